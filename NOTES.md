@@ -12,7 +12,7 @@ Who may see and do what:
 - Everyone in a household claims and confirms meals, and logs treats.
 - Only an owner sets up pets, changes the household, invites people, and changes or removes them. Anyone may leave.
 - Nobody gets into a household without an owner's invitation, and a household always has an owner.
-- A sitter who has a last day can't see or do anything there after it.
+- A sitter has a last day, and can't see or do anything there after it.
 
 Feeding:
 - When two people claim the same meal, only one gets it, and the other sees who did.
