@@ -1,0 +1,96 @@
+// What one pet has had on one day, and what it has still to come.
+import ../../share/plans { Allowance, Plan, TreatWorth }
+import ../../share/scoops { Amount, first_share }
+import ./meal { Meal, Stamp, closing_minute }
+import ./portions { promised, spent }
+
+// A treat keeps the name and the worth that its kind had when it was given.
+pub data Treat { id: Text, name: Text, worth: TreatWorth, stamp: Stamp }
+
+// The meals are in order of time. No Day can be made or saved whose portions are over its
+// remainder.
+pub data Day { allowance: Allowance, meals: List<Meal>, treats: List<Treat> }
+  where promised(meals) <= max(0, allowance - total_worth(treats) - spent(meals))
+
+fn total_worth(treats: [Treat]) -> Int { treats.sum(treat => treat.worth) }
+
+// A day on which nothing has happened yet.
+pub fn Day.new(plan: Plan) -> Day { portioned(plan.allowance, usual_meals(plan), []) }
+
+pub fn usual_meals(plan: Plan) -> List<Meal> {
+  plan.usual_portions()
+    .map(((usual, portion)) => Meal { name: usual.name, time: usual.time, portion })
+}
+
+// Makes a day of these, with new portions for the meals that are still to come.
+pub fn portioned(allowance: Allowance, take meals: List<Meal>, take treats: List<Treat>) -> Day {
+  claim never panics
+
+  budget = min(max(0, allowance - total_worth(treats)), limit_after_miss(allowance, meals))
+  portions.spread(budget, edit meals)
+  Day { allowance, meals, treats }
+}
+
+// A meal can be missed while it's small, and the treat that shrank it then be taken back. So that
+// the later meals don't make up for it even then, each is held to an even share of the allowance.
+fn limit_after_miss(allowance: Allowance, meals: [Meal]) -> Int {
+  if not meals.any(meal => meal.status is :missed) { return allowance }
+  even_share = first_share(allowance, meals.size)
+  meals.sum(meal => match meal.status {
+    :waiting => even_share
+    :claimed(held) => held.portion
+    :fed(_) | :missed => meal.portion
+  })
+}
+
+// The day as it stands at this minute. Nothing is saved when a meal is missed, so whatever reads or
+// changes a day calls this first.
+pub fn Day.as_of(self, minute: Int) -> Day {
+  // Missing a meal changes no portion.
+  claim result.meals.size == @meals.size
+  claim every i in 0..@meals.size { result.meals[i].portion == @meals[i].portion }
+
+  // Time never takes a meal from the person who claimed or fed it.
+  claim every i in 0..@meals.size { @meals[i].status is :waiting or result.meals[i] == @meals[i] }
+
+  Day { ..self, meals: mark_missed(@meals, minute) }
+}
+
+pub fn mark_missed(meals: [Meal], minute: Int) -> List<Meal> {
+  var marked = List<Meal>()
+  for i, meal in meals {
+    is_missed = meal.status is :waiting and minute >= closing_minute(meals, i)
+    marked.push(if is_missed { Meal { ..meal, status: :missed } } else { meal })
+  }
+
+  marked
+}
+
+pub fn Day.with_treat(self, treat: Treat) -> Day {
+  portioned(@allowance, @meals, @treats + [treat])
+}
+
+pub fn Day.without_treat(self, id: Str) -> Day {
+  portioned(@allowance, @meals, @treats.filter(treat => treat.id != id))
+}
+
+// Where the allowance has gone. `set_aside` is what missed meals hold of it.
+pub data Totals { allowance: Int, meals: Int, treats: Int, set_aside: Int, left: Int, over: Int }
+
+pub fn Day.totals(self) -> Totals {
+  claim result.meals + result.treats + result.set_aside + result.left == @allowance + result.over
+  claim promised(@meals) <= result.left
+
+  meals = @meals.sum(meal => if meal.status is :fed(_) { meal.portion } else { 0 })
+  treats = total_worth(@treats)
+  uneaten = @allowance - meals - treats
+  left = max(0, @allowance - treats - spent(@meals))
+  Totals {
+    allowance: @allowance,
+    meals,
+    treats,
+    set_aside: max(0, uneaten) - left,
+    left,
+    over: max(0, -uneaten),
+  }
+}

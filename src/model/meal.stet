@@ -1,0 +1,57 @@
+// One meal of one day, and the hours in which it can be served.
+import time { TimeOfDay }
+import ../../share/plans { minute_of }
+import ../../share/scoops { Portion }
+
+// Who did something, and when.
+pub data Stamp { user_id: Text, at: Moment }
+
+// `portion` is what the meal had when it was claimed. It gets no more than that, and only gets less
+// while treats leave no room for it.
+pub data Claim { stamp: Stamp, portion: Portion }
+
+pub type Status = waiting | claimed(Claim) | fed(Stamp) | missed
+
+pub data Meal {
+  name: Text,
+  time: TimeOfDay,  // No other meal of the day has the same.
+  portion: Portion,
+  status: Status = :waiting,
+
+  // Its time had already gone when it was put on the plan, so nobody is blamed for missing it.
+  was_added_late: Bool = false,
+}
+
+pub fn Meal.is_to_come(self) -> Bool { @status is :waiting | :claimed(_) }
+
+// Who has claimed or fed it.
+pub fn Meal.feeder(self) -> Stamp? {
+  match @status {
+    :claimed(held) => held.stamp
+    :fed(stamp) => stamp
+    :waiting | :missed => none
+  }
+}
+
+// How early a meal can be claimed, and how late it can be before it's missed.
+const leeway_minutes = 120
+
+// The minute of the day from which a meal can be claimed. Meals that are close together share the
+// time between them, so that two are never open at once.
+pub fn opening_minute(meals: [Meal], index: Int) -> Int {
+  minute = minute_of(meals[index].time)
+  earliest = if index == 0 { 0 } else { (minute_of(meals[index - 1].time) + minute) / 2 }
+  max(earliest, minute - leeway_minutes)
+}
+
+// The minute at which a meal that nobody has claimed is missed.
+pub fn closing_minute(meals: [Meal], index: Int) -> Int {
+  min(minute_of(meals[index].time) + leeway_minutes, last_call_minute(meals, index))
+}
+
+// The minute from which even a missed meal can't be served.
+pub fn last_call_minute(meals: [Meal], index: Int) -> Int {
+  if index + 1 < meals.size { opening_minute(meals, index + 1) } else { end_of_day }
+}
+
+pub const end_of_day = 24 * 60
