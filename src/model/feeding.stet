@@ -1,0 +1,85 @@
+// Claiming a meal, confirming it, and giving it back. Each of these takes a day that's up to date,
+// and returns the day as it is afterwards.
+import ./day { Day, mark_missed, portioned }
+import ./meal { Claim, Meal, Stamp, Status, last_call_minute, opening_minute }
+
+pub type Refusal =
+  | being_fed(Stamp)
+  | already_fed(Stamp)
+  | too_early
+  | too_late
+  | nothing_left
+  | not_claimed
+  | portion_changed(Int)
+
+// Why nobody can claim this meal now, or none if anybody can.
+pub fn claim_refusal(day: Day, index: Int, minute: Int) -> Refusal? {
+  meal = day.meals[index]
+  if meal.status is :claimed(held) { return :being_fed(held.stamp) }
+  if meal.status is :fed(stamp) { return :already_fed(stamp) }
+  if minute < opening_minute(day.meals, index) { return :too_early }
+  if minute >= last_call_minute(day.meals, index) { return :too_late }
+  if meal.portion == 0 { return :nothing_left }
+  none
+}
+
+pub fn claim_meal(day: Day, index: Int, minute: Int, stamp: Stamp) -> Day {
+  require 0 <= index < day.meals.size
+  spec wanted = day.meals[index]
+
+  // A meal goes to whoever asks for it in its hours, unless someone has it or there's no food for
+  // it.
+  claim succeeds
+    == (wanted.feeder() is none
+      and wanted.portion > 0
+      and opening_minute(day.meals, index) <= minute < last_call_minute(day.meals, index))
+  claim if succeeds {
+    sets_status(day, result, index, :claimed(Claim { stamp, portion: wanted.portion }))
+  }
+
+  if claim_refusal(day, index, minute) is some(refusal) { fail refusal }
+  held = Claim { stamp, portion: day.meals[index].portion }
+  portioned(day.allowance, with_status(day.meals, index, :claimed(held)), day.treats)
+}
+
+// `measured` is the portion that the feeder was shown.
+pub fn confirm(day: Day, index: Int, measured: Int, stamp: Stamp) -> Day {
+  require 0 <= index < day.meals.size
+  spec served = day.meals[index]
+
+  // Only its claimer confirms a meal, and what's recorded is what they measured.
+  claim succeeds
+    == (served.status is :claimed(theirs)
+      and theirs.stamp.user_id == stamp.user_id
+      and measured == served.portion
+      and measured > 0)
+  claim if succeeds {
+    sets_status(day, result, index, :fed(stamp)) and result.meals[index].portion == measured
+  }
+
+  meal = day.meals[index]
+  if meal.status is :fed(earlier) { fail Refusal.already_fed(earlier) }
+  :claimed(held) = meal.status else fail Refusal.not_claimed
+  if held.stamp.user_id != stamp.user_id { fail Refusal.being_fed(held.stamp) }
+  if meal.portion == 0 { fail Refusal.nothing_left }
+  if meal.portion != measured { fail Refusal.portion_changed(meal.portion) }
+  Day { ..day, meals: with_status(day.meals, index, :fed(stamp)) }
+}
+
+// Takes back a claim or a confirmation. A meal whose time has gone is missed before any portion is
+// worked out, so that its food doesn't go to the later ones.
+pub fn reopen(day: Day, index: Int, minute: Int) -> Day {
+  portioned(day.allowance, mark_missed(with_status(day.meals, index, :waiting), minute), day.treats)
+}
+
+fn with_status(take meals: List<Meal>, index: Int, take status: Status) -> List<Meal> {
+  meals[index].status = status
+  meals
+}
+
+// One meal has a new status, and the others have the ones that they had.
+spec fn sets_status(before: Day, after: Day, index: Int, status: Status) -> Bool {
+  after.meals.size == before.meals.size and every i in 0..after.meals.size {
+    after.meals[i].status == if i == index { status } else { before.meals[i].status }
+  }
+}

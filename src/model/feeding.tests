@@ -1,0 +1,72 @@
+import ../../share/plans { TreatWorth, three_meals }
+import ./day { by, minute, sizes, treat }
+
+fn claimed(day: Day, index: Int, time: Str) -> Day {
+  claim_meal(day.as_of(minute(time)), index, minute(time), by("ann"))
+}
+
+test "a second claim is told who has the meal, before and after it's confirmed" {
+  day = claimed(Day(three_meals()), 0, "08:00")
+  expect claim_meal(day, 0, minute("08:00"), by("bo")) fails e and e == :being_fed(by("ann"))
+  expect confirm(day, 0, 8, by("bo")) fails e and e == :being_fed(by("ann"))
+  fed = confirm(day, 0, 8, by("ann"))
+  expect claim_meal(fed, 0, minute("08:00"), by("bo")) fails e and e == :already_fed(by("ann"))
+}
+
+test "a meal can be claimed from two hours early until the next one opens" {
+  day = Day(three_meals())
+  expect claimed(day, 0, "05:59") fails :too_early
+  expect sizes(claimed(day, 0, each("06:00", "10:59"))) == "1 1 1"
+  expect claimed(day, 0, "11:00") fails :too_late
+}
+
+test "a meal isn't confirmed without a claim, or claimed without food" {
+  expect confirm(Day(three_meals()), 0, 8, by("ann")) fails :not_claimed
+  expect claimed(Day(three_meals()).with_treat(treat(23)), 0, "08:00") fails :nothing_left
+}
+
+test "treats only shrink a claimed portion once the later meals are used up" {
+  day = claimed(Day(three_meals()), 0, "08:00")
+  expect sizes(day.with_treat(treat(12))) == "1 ¼ ¼"
+  squeezed = day.with_treat(treat(19))
+  expect sizes(squeezed) == "½ 0 0"
+  expect confirm(squeezed, 0, 8, by("ann")) fails :portion_changed(4)
+  expect sizes(squeezed.without_treat("19")) == "1 1 1"
+}
+
+test "a claim that's given up late is a missed meal, and enlarges no other" {
+  day = reopen(claimed(Day(three_meals()), 0, "08:00"), 0, minute("10:30"))
+  expect day.meals[0].status is :missed and sizes(day) == "1 1 1"
+}
+
+type Minutes = Int where 0 <= it <= 300
+type Worth = Int where 0 <= it <= 12
+type Step = pass(Minutes) | give(Worth) | take_back | claim_open | confirm_claimed | give_up
+
+test "whatever people do, no meal is over its usual size or takes the pet over its allowance" (
+  steps: List<Step>,
+) {
+  var day = Day(three_meals()), now = minute("06:00")
+  for step in steps {
+    open = [0, 1, 2].filter(i => claim_refusal(day, i, now) is none)
+    expect open.size <= 1
+    held = day.meals.find_where(meal => meal.status is :claimed(_) and meal.portion > 0)
+    match step {
+      :pass(minutes) => now += minutes
+      :give(worth) => day = day.with_treat(treat(worth))
+      :take_back => day = day.without_treat(day.treats.first()?.id else "")
+      :claim_open => day = claim_meal(day, open.first() else continue, now, by("ann"))
+      :give_up => day = reopen(day, held else continue, now)
+      :confirm_claimed => {
+        index = held else continue
+        day = confirm(day, index, day.meals[index].portion, by("ann"))
+        expect day.totals().over == 0
+      }
+    }
+
+    day = day.as_of(now)
+
+    // Taking a treat back after a small meal rightly leaves more for the later ones.
+    expect day.meals.all(meal => meal.portion <= 8) or steps.has(:take_back)
+  }
+}
