@@ -11,6 +11,7 @@
 h1, h2, h3 { overflow-wrap: anywhere }
 .account { text-decoration: none }
 .short-form { width: 100%; max-width: 30rem }
+.long-form { width: 100%; max-width: 42rem }
 
 .portrait {
   display: grid;

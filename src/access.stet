@@ -3,8 +3,9 @@
 import calls
 import zone { LocalTime }
 import server/backend { User }
+import server/private_rows { Reader }
 import ./model/household { Household }
-import ./state { State }
+import ./state { Pet, State }
 
 // Someone whom a household lets in at this moment. Only this module can make one.
 pub check Viewer {
@@ -12,12 +13,35 @@ pub check Viewer {
   pub readonly household_id: Text,
   pub readonly household: Household,
   pub readonly now: LocalTime,
+  reader: Reader,
 }
 
-fn find_viewer(db: State, user: User, now: Moment, household_id: Str) -> Viewer? {
+pub fn find_viewer(db: State, user: User, now: Moment, household_id: Str) -> Viewer? {
+  claim (result is not none)
+    == (db.households.get(household_id) is some(saved) and saved.lets_in(user.id, now))
+  claim if result is some(found) { found.reader.owner == household_id and found.id == user.id }
+
   home = try db.households.get(household_id)
   if not home.lets_in(user.id, now) { return none }
-  Viewer { id: user.id, household_id, now: home.local_time(now), household: home }
+  Viewer {
+    id: user.id,
+    household_id,
+    now: home.local_time(now),
+    household: home,
+    reader: private_rows.read_as(household_id),
+  }
+}
+
+// A stranger is told the same as if there were no such household.
+pub fn member(db: State, user: User, now: Moment, household_id: Str) -> Viewer {
+  find_viewer(db, user, now, household_id)
+    else fail calls.not_found("That isn't one of your households.")
+}
+
+pub fn owner(db: State, user: User, now: Moment, household_id: Str) -> Viewer {
+  viewer = member(db, user, now, household_id)
+  viewer.check_is_owner()
+  viewer
 }
 
 // The user as they are in each household that lets them in, oldest first.
@@ -27,3 +51,27 @@ pub fn viewers(db: State, user: User, now: Moment) -> List<Viewer> {
 }
 
 pub fn Viewer.is_owner(self) -> Bool { @household.is_owner(@id) }
+
+pub fn Viewer.check_is_owner(self) {
+  if not @is_owner() {
+    fail calls.forbidden("Only an owner of the household can do that.")
+  }
+}
+
+// ## Pets
+
+pub fn pet(db: State, user: User, now: Moment, id: Str) -> (Viewer, Pet) {
+  if db.pets.get(id) is some(stored)
+      and find_viewer(db, user, now, stored.owner) is some(viewer)
+      and stored.read(viewer.reader) is some(found) {
+    return (viewer, found)
+  }
+
+  fail calls.not_found("That pet isn't in any of your households.")
+}
+
+// The household's pets with their ids, in the order that they were added.
+pub fn Viewer.pets(self, db: State) -> List<(Text, Pet)> {
+  rows = db.pets.all_with_key(it => it.household, @household_id).to_list()
+  rows.filter_map(((id, stored)) => some((copy id, copy try stored.read(@reader))))
+}

@@ -3,6 +3,8 @@ import server/scenarios
 import ./account { joined }
 import ./households { Settings }
 import ./main { play }
+import ./pets
+import ./scenes { dog }
 
 // This fails if someone can see or change what's another household's. It finds each export by
 // itself, including any that's added later.
@@ -17,6 +19,7 @@ test "each route keeps households apart" with scenarios {
 fn set_up_household(name: Str) -> Customer {
   (owner, signed_out) = (joined(name), joined("old-{name}"))
   expect signed_out.post("/_calls/sign_out", "").status() == 204
-  _ = owner.send(Server.households.create(Settings { name: "{name}'s house", time_zone: "UTC" }))
+  home = owner.send(Server.households.create(Settings { name: "{name}'s house", time_zone: "UTC" }))
+  _ = owner.send(Server.pets.add(home, dog("{name}'s dog")))
   Customer { people: [owner], refused: [(signed_out, "/_calls/account/my_name")] }
 }

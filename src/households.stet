@@ -4,6 +4,7 @@ import tzdata
 import server/backend { Now, Tx, User }
 import ../share/names { Name }
 import ../share/places { Place }
+import ../share/profiles { Profile }
 import ./access
 import ./model/household { Household }
 import ./state { State }
@@ -11,11 +12,20 @@ import ./state { State }
 const max_households = 20
 
 pub data Settings { name: Name, time_zone: Text }
-pub data Summary { key id: Text, name: Text }
+pub data ListedPet { key id: Text, profile: Profile }
+pub data Overview { key id: Text, settings: Settings, is_owner: Bool, pets: List<ListedPet> }
 
-export query mine(user: User, db: State, now: Now) -> List<Summary> {
-  access.viewers(db, user, now)
-    .map(viewer => Summary { id: viewer.household_id, name: viewer.household.name })
+export query mine(user: User, db: State, now: Now) -> List<Overview> {
+  access.viewers(db, user, now).map(viewer => Overview {
+    id: viewer.household_id,
+    settings: settings_of(viewer.household),
+    is_owner: viewer.is_owner(),
+    pets: viewer.pets(db).map(((id, pet)) => ListedPet { id, profile: pet.profile }),
+  })
+}
+
+fn settings_of(home: Household) -> Settings {
+  Settings { name: home.name, time_zone: home.time_zone }
 }
 
 export mutation create(user: User, edit db: State, edit tx: Tx, settings: Settings) -> Text {

@@ -1,8 +1,11 @@
 // What the server saves, and the rules that every change has to follow.
+import time { Date }
 import server/members
+import server/private_rows { Private }
 import server/saved_state
 import server/store
 import ../share/names { Name }
+import ../share/profiles { Profile }
 import ./model/household { Household }
 
 pub data HouseholdIndexes { member: store.Index<Text> }
@@ -13,9 +16,19 @@ pub HouseholdIndexes is store.Indexes<Text, Household> {
   }
 }
 
+pub data Pet { profile: Profile, added_on: Date }
+
+pub data PetIndexes { household: store.Index<Text> }
+
+pub PetIndexes is store.Indexes<Text, Private<Pet>> {
+  fn add_keys(edit self, _id: Text, pet: Private<Pet>) { @household.add(pet.owner) }
+}
+
+// A private row's owner is its household's id.
 pub type State {
   pub names: store.Table<Text, Name> = store.Table(),  // by user id
   pub households: store.Table<Text, Household, store.InMemory, HouseholdIndexes> = store.Table(),
+  pub pets: store.Table<Text, Private<Pet>, store.InMemory, PetIndexes> = store.Table(),
 }
 
 pub State is store.Tables
@@ -33,7 +46,7 @@ pub State is saved_state.Stored {
 
   // This runs after every change. If a rule is broken, nothing is saved.
   fn rules(before: State, after: State, edit tx: saved_state.Tx) {
-    State { names, households } = after
+    State { names, households, pets } = after
     user_id = copy tx.user_id
 
     only_own_name = names.all_changes(before.names, (id, _, _) => id == user_id)
@@ -43,5 +56,14 @@ pub State is saved_state.Stored {
     only_owners = households.all_old_rows(before.households, home => home.is_owner(user_id))
     kept_households = tx.keeps_rule("only an owner changes a household", only_owners)
     proved require kept_households
+
+    only_owners_pets = pets.all_old_rows(before.pets, pet => before.has_owner(pet.owner, user_id))
+      and pets.all_new_values(before.pets, pet => pet.owner, id => before.has_owner(id, user_id))
+    kept_pets = tx.keeps_rule("only an owner adds, changes or removes a pet", only_owners_pets)
+    proved require kept_pets
   }
+}
+
+fn State.has_owner(self, household_id: Str, user_id: Str) -> Bool {
+  @households.get(household_id) is some(home) and home.is_owner(user_id)
 }

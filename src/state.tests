@@ -2,6 +2,7 @@
 // one were weakened.
 import time
 import ../share/places { Place }
+import ./scenes { dog }
 
 const today = time.Date { year: 2027, month: 3, day: 1 }
 const yesterday = time.Date { year: 2027, month: 2, day: 28 }
@@ -14,7 +15,12 @@ fn sample_state() -> State {
   people["sam"] = Place { role: :sitter, last_day: today }
   people["sid"] = Place { role: :sitter, last_day: yesterday }
   sample.households.insert("elm", Household { name: "Elm", time_zone: "UTC", members: people })
+  sample.pets.insert("rex", pet_of("elm"))
   sample
+}
+
+fn pet_of(household_id: Str) -> Private<Pet> {
+  Private(household_id, Pet { profile: dog("Rex"), added_on: today })
 }
 
 fn is_allowed(user_id: Str, make_edit: fn(edit State)) -> Bool {
@@ -38,4 +44,15 @@ test "only an owner changes or deletes a household" {
   }) == "ann"
 
   expect who_may(db => db.households.remove("elm")) == "ann"
+}
+
+test "only an owner adds, changes or removes a pet" {
+  expect who_may(db => db.pets.put("fido", pet_of("elm"))) == "ann"
+  expect who_may(db => db.pets.put("rex", Private("elm", Pet {
+    profile: dog("Max"),
+    added_on: today,
+  }))) == "ann"
+
+  expect who_may(db => db.pets.remove("rex")) == "ann"
+  expect who_may(db => db.pets.put("rex", pet_of("oak"))) == ""
 }

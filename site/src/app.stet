@@ -4,6 +4,8 @@ import site
 import ./layout { Layout }
 import ./account_screen
 import ./board_screen
+import ./household_screen
+import ./pet_screens
 import ./reset_screens
 import ./sign_in { Welcome }
 

@@ -7,5 +7,5 @@ view BoardScreen() at "/" in Shell {
   live homes = await Server.households.mine()
 
   if @homes.is_empty() { <NewHouseholdForm/> }
-  for home in @homes { <h1>{home.name}</h1> }
+  for home in @homes { <h1>{home.settings.name}</h1> }
 }

@@ -36,6 +36,9 @@ pub view Shell(children: view()) in Layout {
         <a href="/" aria-current={if is_in("") { "page" }}>
           <Icon name={icons.paw_print}/>"Today"
         </a>
+        <a href="/household" aria-current={if is_in("household") { "page" }}>
+          <Icon name={icons.house}/>"Household"
+        </a>
       </nav>
       <a class="account" href="/account" aria-label="Your account"><Avatar name={@name}/></a>
     </header>

@@ -1,0 +1,59 @@
+// A household's pets, people and settings.
+import icons { Icon }
+import locale
+import ../../share/scoops { figure }
+import ../../src/households { ListedPet, Overview }
+import ./household_forms { NewHouseholdForm }
+import ./layout { Shell }
+import ./portrait { Portrait }
+
+view HouseholdScreen(edit id: Text = "") at "/household" in Shell {
+  live homes = await Server.households.mine()
+  live chosen = @homes.get(@homes.find_where(home => home.id == @id) else 0)
+
+  <title>"Household"</title>
+  if @chosen is some(home) {
+    <header><h1>{home.settings.name}</h1></header>
+    <Pets home={home}/>
+  } else {
+    <NewHouseholdForm/>
+  }
+}
+
+view Pets(home: Overview) {
+  <section>
+    <header>
+      <h2>"Pets"</h2>
+      if home.is_owner {
+        <a class="button" href="/household/new-pet/{home.id}">
+          <Icon name={icons.plus}/>"Add a pet"
+        </a>
+      }
+    </header>
+    if home.pets.is_empty() { <p class="empty">"There are no pets here yet."</p> }
+    <ul class="list">
+      for pet in home.pets { <PetRow pet={pet} may_edit={home.is_owner}/> }
+    </ul>
+  </section>
+}
+
+view PetRow(pet: ListedPet, may_edit: Bool) {
+  live plan = pet.profile.plan
+  live meals = @plan.usual_portions()
+    .map(((meal, portion)) => "{meal.name} {locale.time(meal.time)}: {figure(portion)}")
+  live treats = @plan.treat_kinds.map(kind => "{kind.name}: {figure(kind.worth)}")
+
+  <li>
+    <Portrait species={pet.profile.species}/>
+    <div>
+      <span><strong>{pet.profile.name}</strong> ", {scoops.text(@plan.allowance)} a day"</span>
+      <small class="usual-meals">{@meals.join(" · ")}</small>
+      <small class="treat-kinds">{@treats.join(" · ")}</small>
+    </div>
+    if may_edit {
+      <a class="button" href="/household/pets/{pet.id}" aria-label="Edit {pet.profile.name}">
+        "Edit"
+      </a>
+    }
+  </li>
+}

@@ -1,0 +1,66 @@
+import test_tabs { css }
+import server/scenarios
+import ./main { play }
+import ./scenes { dog, home_with_rex }
+
+with scenarios
+
+test "an owner sets up a pet, and sees its portions as they type" with test_tabs {
+  play(() => {
+    tab = home_with_rex().ann.open_tab("/household")
+    tab.click("Add a pet")
+    tab.type("Pet's name", "Miso")
+    tab.type("Daily allowance", "1¼ scoops")
+    expect tab.texts(css("output")) == ["¾ scoop", "½ scoop"]
+    tab.click("Add a mealtime")
+    tab.type("Name of meal 3", "Lunch")
+    tab.type("Time of meal 3", "12:30")
+    expect tab.texts(css("output")) == ["½ scoop", "¼ scoop", "½ scoop"]
+    tab.click("Add a kind of treat")
+    tab.type("Name of treat 2", "Tuna")
+    tab.type("What treat 2 counts for", "⅜ scoop")
+    tab.click("Add the pet")
+
+    tab.visit("/household")
+    expect tab.texts(css(".usual-meals"))[1]
+      == "Breakfast 7:30 AM: ½ · Lunch 12:30 PM: ½ · Dinner 6:00 PM: ¼"
+    expect tab.texts(css(".treat-kinds"))[1] == "Biscuit: ⅛ · Tuna: ⅜"
+  })
+}
+
+test "a plan that can't work is explained, and isn't saved" with test_tabs {
+  play(() => {
+    home = home_with_rex()
+    tab = home.ann.open_tab("/household/pets/{home.rex}")
+    (field, entry, message) = each(
+      ("Time of meal 2", "12:01", "Keep mealtimes at least an hour apart."),
+      ("Name of meal 2", "Lunch", "Give each meal its own name."),
+      ("Name of treat 1", "Chew", "Give each treat its own name."),
+      ("Daily allowance", "½ scoop", "Allow at least ¼ scoop for each meal."),
+    )
+    tab.type(field, entry)
+    tab.click("Save")
+    expect tab.has_text(css("form"), message)
+    expect home.ann.send(Server.pets.profile(home.rex)) == dog("Rex")
+  })
+}
+
+test "an edit from a screen that's out of date doesn't overwrite a newer one" {
+  play(() => {
+    home = home_with_rex()
+    _ = home.ann.send(Server.pets.update(home.rex, Edit.of(dog("Rex"), dog("Rexy"))))
+    expect home.ann.send(Server.pets.update(home.rex, Edit.of(dog("Rex"), dog("Max")))) fails e
+      and e.code == "changed_elsewhere"
+    expect home.ann.send(Server.pets.profile(home.rex)).name == "Rexy"
+  })
+}
+
+test "an owner removes a pet, after being asked" with test_tabs {
+  play(() => {
+    home = home_with_rex()
+    tab = home.ann.open_tab("/household/pets/{home.rex}")
+    tab.click("Remove Rex")
+    tab.click("Remove for good")
+    expect tab.is_visible("There are no pets here yet.")
+  })
+}
