@@ -4,7 +4,7 @@ import calls
 import zone { LocalTime }
 import server/backend { User }
 import server/private_rows { Reader }
-import ./model/household { Household }
+import ./model/household { Household, Invitation }
 import ./state { Pet, State }
 
 // Someone whom a household lets in at this moment. Only this module can make one.
@@ -56,6 +56,28 @@ pub fn Viewer.check_is_owner(self) {
   if not @is_owner() {
     fail calls.forbidden("Only an owner of the household can do that.")
   }
+}
+
+// ## Invitations
+
+// Whoever has an invitation's code can use it, so only owners see them.
+pub fn Viewer.invitations(self, now: Moment) -> List<(Text, Invitation)> {
+  claim @is_owner() or result.is_empty()
+
+  if not @is_owner() { return [] }
+  all = @household.invitations.map((code, sent) => (copy code, copy sent))
+  all.filter(((_, sent)) => @household.honors(sent, now))
+}
+
+// Gives the id of the household that a code is for, that household, and the invitation.
+pub fn invitation(db: State, now: Moment, code: Str) -> (Text, Household, Invitation) {
+  if db.households.find(it => it.invitation, code) is some((id, home))
+      and home.invitations.get(code) is some(found)
+      and home.honors(found, now) {
+    return (id, home, found)
+  }
+
+  fail calls.not_found("This invitation has been used or has run out. Ask for a new link.")
 }
 
 // ## Pets

@@ -1,11 +1,13 @@
 // Starting and running a household.
 import calls
+import time { Date }
 import tzdata
 import server/backend { Now, Tx, User }
 import ../share/names { Name }
 import ../share/places { Place }
 import ../share/profiles { Profile }
-import ./access
+import ./access { Viewer }
+import ./account
 import ./model/household { Household }
 import ./state { State }
 
@@ -13,7 +15,17 @@ const max_households = 20
 
 pub data Settings { name: Name, time_zone: Text }
 pub data ListedPet { key id: Text, profile: Profile }
-pub data Overview { key id: Text, settings: Settings, is_owner: Bool, pets: List<ListedPet> }
+pub data Person { key id: Text, name: Text, place: Place, is_you: Bool, has_ended: Bool }
+pub data Invited { key code: Text, label: Text, place: Place, expires_on: Date }
+
+pub data Overview {
+  key id: Text,
+  settings: Settings,
+  is_owner: Bool,
+  pets: List<ListedPet>,
+  people: List<Person>,
+  invited: List<Invited>,
+}
 
 export query mine(user: User, db: State, now: Now) -> List<Overview> {
   access.viewers(db, user, now).map(viewer => Overview {
@@ -21,6 +33,27 @@ export query mine(user: User, db: State, now: Now) -> List<Overview> {
     settings: settings_of(viewer.household),
     is_owner: viewer.is_owner(),
     pets: viewer.pets(db).map(((id, pet)) => ListedPet { id, profile: pet.profile }),
+    people: people_of(db, viewer),
+    invited: invited_to(viewer, now),
+  })
+}
+
+fn people_of(db: State, viewer: Viewer) -> List<Person> {
+  viewer.household.members.map((id, place) => Person {
+    id,
+    name: account.name_of(db, id),
+    place,
+    is_you: id == viewer.id,
+    has_ended: place.has_ended(viewer.now.date),
+  })
+}
+
+fn invited_to(viewer: Viewer, now: Moment) -> List<Invited> {
+  viewer.invitations(now).map(((code, sent)) => Invited {
+    code,
+    label: sent.label,
+    place: sent.place,
+    expires_on: viewer.household.local_time(sent.expires).date,
   })
 }
 
@@ -30,9 +63,7 @@ fn settings_of(home: Household) -> Settings {
 
 export mutation create(user: User, edit db: State, edit tx: Tx, settings: Settings) -> Text {
   check_time_zone(settings.time_zone)
-  if access.viewers(db, user, tx.now).size >= max_households {
-    fail calls.invalid("You're already in {max_households} households. Leave one first.")
-  }
+  check_room_for_another(db, user, tx.now)
 
   var members = Map<Text, Place>()
   members[user.id] = Place { role: :owner }
@@ -49,5 +80,17 @@ export mutation create(user: User, edit db: State, edit tx: Tx, settings: Settin
 fn check_time_zone(name: Str) {
   if tzdata.load(name) is none {
     fail calls.invalid("Choose a time zone from the list.", field: "time_zone")
+  }
+}
+
+pub fn check_room_for_another(db: State, user: User, now: Moment) {
+  if access.viewers(db, user, now).size >= max_households {
+    fail calls.invalid("You're already in {max_households} households. Leave one first.")
+  }
+}
+
+pub fn check_not_ended(place: Place, today: Date) {
+  if place.has_ended(today) {
+    fail calls.invalid("That day has already passed.", field: "last_day")
   }
 }

@@ -4,6 +4,7 @@ import server/http
 import ./account
 import ./account_mail
 import ./households
+import ./invitations
 import ./pets
 import ./reset
 import ./state { database }
@@ -19,6 +20,7 @@ pub fn config() -> http.Config {
 pub fn add(edit router: backend.Router) {
   account.add_routes(edit router)
   households.add_routes(edit router)
+  invitations.add_routes(edit router)
   pets.add_routes(edit router)
   reset.add_routes(edit router)
   backend.add_sign_out(edit router, database)

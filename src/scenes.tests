@@ -1,10 +1,13 @@
 // What the scenes share. Each begins on Monday, March 1, 2027, just after 9:00 UTC.
+import time { Date }
 import server/scenarios { TestClient }
 import ../share/names { Name }
+import ../share/places { Place }
 import ../share/plans { three_meals }
 import ../share/profiles { Profile }
 import ./account { joined }
 import ./households { Settings }
+import ./invitations
 import ./pets
 
 pub fn dog(name: Name) -> Profile {
@@ -19,4 +22,21 @@ pub fn home_with_rex() -> Home {
   id = ann.send(Server.households.create(Settings { name: "Elm Street", time_zone: "UTC" }))
   rex = ann.send(Server.pets.add(id, dog("Rex")))
   Home { ann, id, rex }
+}
+
+pub const family = Place { role: :family }
+
+pub fn march(day: Int) -> Date { Date.of(2027, 3, day) else panic("March has no such day") }
+
+pub fn sitter_until(day: Int) -> Place { Place { role: :sitter, last_day: march(day) } }
+
+// Returns the code of a new invitation.
+pub fn Home.invite(self, place: Place) -> Text {
+  @ann.send(Server.invitations.create(@id, "A friend", place))
+}
+
+pub fn Home.add(self, name: Str, place: Place = family) -> TestClient {
+  newcomer = joined(name)
+  newcomer.send(Server.invitations.accept(@invite(place)))
+  newcomer
 }

@@ -6,13 +6,14 @@ import server/saved_state
 import server/store
 import ../share/names { Name }
 import ../share/profiles { Profile }
-import ./model/household { Household }
+import ./model/household { Household, is_own_move }
 
-pub data HouseholdIndexes { member: store.Index<Text> }
+pub data HouseholdIndexes { member: store.Index<Text>, invitation: store.Index<Text> }
 
 pub HouseholdIndexes is store.Indexes<Text, Household> {
   fn add_keys(edit self, _id: Text, home: Household) {
     for user_id, _ in home.members { @member.add(user_id) }
+    for code, _ in home.invitations { @invitation.add_unique(code) }
   }
 }
 
@@ -47,14 +48,19 @@ pub State is saved_state.Stored {
   // This runs after every change. If a rule is broken, nothing is saved.
   fn rules(before: State, after: State, edit tx: saved_state.Tx) {
     State { names, households, pets } = after
-    user_id = copy tx.user_id
+    (user_id, now) = (copy tx.user_id, tx.now)
 
     only_own_name = names.all_changes(before.names, (id, _, _) => id == user_id)
     kept_names = tx.keeps_rule("nobody sets someone else's name", only_own_name)
     proved require kept_names
 
-    only_owners = households.all_old_rows(before.households, home => home.is_owner(user_id))
-    kept_households = tx.keeps_rule("only an owner changes a household", only_owners)
+    only_owners = households.all_changes(before.households, (_, old_home, new_home) => {
+      was = old_home else return true
+      was.is_owner(user_id) or (new_home is some(home) and is_own_move(was, home, user_id, now))
+    })
+
+    kept_households =
+      tx.keeps_rule("others than owners can only leave, or accept an invitation", only_owners)
     proved require kept_households
 
     only_owners_pets = pets.all_old_rows(before.pets, pet => before.has_owner(pet.owner, user_id))

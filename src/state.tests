@@ -2,7 +2,8 @@
 // one were weakened.
 import time
 import ../share/places { Place }
-import ./scenes { dog }
+import ./model/household { Invitation }
+import ./scenes { dog, family }
 
 const today = time.Date { year: 2027, month: 3, day: 1 }
 const yesterday = time.Date { year: 2027, month: 2, day: 28 }
@@ -15,8 +16,23 @@ fn sample_state() -> State {
   people["sam"] = Place { role: :sitter, last_day: today }
   people["sid"] = Place { role: :sitter, last_day: yesterday }
   sample.households.insert("elm", Household { name: "Elm", time_zone: "UTC", members: people })
+  change_elm(edit sample, home => { home.invitations["open"] = invitation(24h) })
+  change_elm(edit sample, home => { home.invitations["expired"] = invitation(1h) })
   sample.pets.insert("rex", pet_of("elm"))
   sample
+}
+
+fn change_elm(edit db: State, change: fn(edit Household)) {
+  _ = db.households.update("elm", change)
+}
+
+fn invitation(lasting: Duration) -> Invitation {
+  Invitation {
+    label: "Gran",
+    place: family,
+    invited_by: "ann",
+    expires: today.start_of_day() + lasting,
+  }
 }
 
 fn pet_of(household_id: Str) -> Private<Pet> {
@@ -44,6 +60,27 @@ test "only an owner changes or deletes a household" {
   }) == "ann"
 
   expect who_may(db => db.households.remove("elm")) == "ann"
+}
+
+test "only an owner invites people, gives roles or removes someone else" {
+  expect who_may(db => change_elm(edit db, home => { home.invitations["new"] = invitation(24h) }))
+    == "ann"
+  expect who_may(db => change_elm(edit db, home => { home.members["sid"] = family })) == "ann"
+  expect who_may(db => change_elm(edit db, home => { _ = home.members.swap_remove("bo") }))
+    == "ann bo"
+}
+
+fn lets_stranger_join(code: Str, place: Place) -> Bool {
+  is_allowed("mal", db => change_elm(edit db, home => {
+    _ = home.invitations.swap_remove(code)
+    home.members["mal"] = place
+  }))
+}
+
+test "a stranger only gets in by using up an open invitation, in the place that it offers" {
+  expect lets_stranger_join("open", family)
+  expect not lets_stranger_join("open", Place { role: :owner })
+  expect not lets_stranger_join(each("expired", "made up"), family)
 }
 
 test "only an owner adds, changes or removes a pet" {

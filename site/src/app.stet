@@ -5,6 +5,7 @@ import ./layout { Layout }
 import ./account_screen
 import ./board_screen
 import ./household_screen
+import ./join_screen
 import ./pet_screens
 import ./reset_screens
 import ./sign_in { Welcome }

@@ -5,6 +5,7 @@ import ../../share/scoops { figure }
 import ../../src/households { ListedPet, Overview }
 import ./household_forms { NewHouseholdForm }
 import ./layout { Shell }
+import ./people_list { People }
 import ./portrait { Portrait }
 
 view HouseholdScreen(edit id: Text = "") at "/household" in Shell {
@@ -15,6 +16,7 @@ view HouseholdScreen(edit id: Text = "") at "/household" in Shell {
   if @chosen is some(home) {
     <header><h1>{home.settings.name}</h1></header>
     <Pets home={home}/>
+    <People home={home}/>
   } else {
     <NewHouseholdForm/>
   }
