@@ -1,11 +1,14 @@
+import calls { Seen }
 import server/access_test { Customer }
-import server/scenarios
+import server/scenarios { anonymous, move_clock }
+import server/two_worlds
 import ./account { joined }
 import ./households { Settings }
 import ./invitations
 import ./main { play }
+import ./people
 import ./pets
-import ./scenes { dog, family }
+import ./scenes { dog, family, home_with_rex, id_of, sitter_until }
 
 // This fails if someone can see or change what's another household's. It finds each export by
 // itself, including any that's added later.
@@ -14,9 +17,35 @@ test "each route keeps households apart" with scenarios {
   access_test.run(play, set_up_household, [
     :shared("/_calls/account/join"),
     :shared("/_calls/reset/*"),
+    :shared("/_calls/households/time_zones"),
     :shared_input("/_calls/invitations/offer", "code"),  // A link works for whoever has it.
     :shared_input("/_calls/invitations/accept", "code"),
   ])
+}
+
+// An outsider tries every word of a scene, including Ann's password, and each session is random.
+const signing_in = "POST /_calls/account/sign_in"
+
+// This plays a scene twice, with and without what Ann does in secret, and fails if any route then
+// tells an outsider something different. It stands in for the test above's `leavers`, which can't
+// allow for a leaver's having a household of their own.
+test "a stranger, a past sitter and someone who was removed learn nothing of a household"
+    with scenarios {
+  set_time_limit(5m)
+  two_worlds.run(
+    play,
+    worlds => {
+      home = home_with_rex()
+      (removed, past_sitter) = (home.add("Bo"), home.add("Sam", sitter_until(1)))
+      home.ann.send(Server.people.remove(home.id, id_of(removed)))
+      move_clock(24h)
+      outsiders = [joined("Mal"), removed, past_sitter, anonymous()]
+      _ = worlds.secretly(owner: home.ann, outsiders: outsiders, () => {
+        home.ann.post_call(Server.pets.add(home.id, dog("Secret")))
+      })
+    },
+    except: [signing_in],
+  )
 }
 
 fn set_up_household(name: Str) -> Customer {
@@ -27,6 +56,12 @@ fn set_up_household(name: Str) -> Customer {
   relative = joined("young-{name}")
   inviting = Server.invitations.create(home, "{name}'s friend", family)
   relative.send(Server.invitations.accept(owner.send(inviting)))
+  owner.send(Server.invitations.withdraw(home, owner.send(inviting)))
   _ = owner.send(Server.invitations.offer(owner.send(inviting)))
-  Customer { people: [owner, relative], refused: [(signed_out, "/_calls/account/my_name")] }
+  sitter = joined("sitter-{name}")
+  hiring = Server.invitations.create(home, "{name}'s sitter", sitter_until(5))
+  sitter.send(Server.invitations.accept(owner.send(hiring)))
+  sitter_id = id_of(sitter)
+  owner.send(Server.people.set_place(home, sitter_id, Seen.of(sitter_until(5)), sitter_until(9)))
+  Customer { people: [owner, relative, sitter], refused: [(signed_out, "/_calls/account/my_name")] }
 }

@@ -1,5 +1,5 @@
 // Starting and running a household.
-import calls
+import calls { Edit }
 import time { Date }
 import tzdata
 import server/backend { Now, Tx, User }
@@ -76,6 +76,33 @@ export mutation create(user: User, edit db: State, edit tx: Tx, settings: Settin
 
   id
 }
+
+export mutation update(
+  user: User,
+  edit db: State,
+  edit tx: Tx,
+  id: Text,
+  change: Edit<Settings>,
+) -> Settings {
+  viewer = access.owner(db, user, tx.now, id)
+  edited = change.over(settings_of(viewer.household))
+  check_time_zone(edited.time_zone)
+  db.households.put(id, Household {
+    ..viewer.household,
+    name: edited.name,
+    time_zone: edited.time_zone,
+  })
+
+  edited
+}
+
+export mutation delete(user: User, edit db: State, edit tx: Tx, id: Text) {
+  _ = access.owner(db, user, tx.now, id)
+  for pet_id in db.pets.all_with_key(it => it.household, id).keys() { db.remove_pet(pet_id) }
+  db.households.remove(id)
+}
+
+export query time_zones(_: User) -> List<Text> { tzdata.names() }
 
 fn check_time_zone(name: Str) {
   if tzdata.load(name) is none {

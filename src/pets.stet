@@ -48,5 +48,5 @@ export mutation update(
 export mutation remove(user: User, edit db: State, edit tx: Tx, id: Text) {
   (viewer, _) = access.pet(db, user, tx.now, id)
   viewer.check_is_owner()
-  db.pets.remove(id)
+  db.remove_pet(id)
 }

@@ -40,3 +40,8 @@ pub fn Home.add(self, name: Str, place: Place = family) -> TestClient {
   newcomer.send(Server.invitations.accept(@invite(place)))
   newcomer
 }
+
+pub fn id_of(member: TestClient) -> Text {
+  people = copy member.send(Server.households.mine())[0].people
+  copy (people.first_where(person => person.is_you) else panic("they aren't listed")).id
+}

@@ -73,3 +73,5 @@ pub State is saved_state.Stored {
 fn State.has_owner(self, household_id: Str, user_id: Str) -> Bool {
   @households.get(household_id) is some(home) and home.is_owner(user_id)
 }
+
+pub fn State.remove_pet(edit self, id: Str) { @pets.remove(id) }

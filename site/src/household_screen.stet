@@ -1,24 +1,52 @@
 // A household's pets, people and settings.
 import icons { Icon }
 import locale
+import widgets/menus
 import ../../share/scoops { figure }
 import ../../src/households { ListedPet, Overview }
-import ./household_forms { NewHouseholdForm }
+import ./household_forms { NewHouseholdForm, SettingsDialog }
 import ./layout { Shell }
 import ./people_list { People }
 import ./portrait { Portrait }
 
-view HouseholdScreen(edit id: Text = "") at "/household" in Shell {
+view HouseholdScreen(id: Text = "") at "/household" in Shell {
   live homes = await Server.households.mine()
-  live chosen = @homes.get(@homes.find_where(home => home.id == @id) else 0)
+  live chosen = @homes.get(@homes.find_where(home => home.id == id) else 0)
 
   <title>"Household"</title>
   if @chosen is some(home) {
-    <header><h1>{home.settings.name}</h1></header>
-    <Pets home={home}/>
-    <People home={home}/>
+    <Household key={home.id} home={home} others={@homes.filter(other => other.id != home.id)}/>
   } else {
     <NewHouseholdForm/>
+  }
+}
+
+view NewHouseholdScreen() at "/household/new" in Shell {
+  <title>"Start a household"</title>
+  <NewHouseholdForm/>
+}
+
+view Household(home: Overview, others: List<Overview>) {
+  var is_editing = false
+
+  <header>
+    <hgroup>
+      <h1>{home.settings.name}</h1>
+      <p>"Meals go by the clock in {home.settings.time_zone}."</p>
+    </hgroup>
+    <menus.Menu>
+      view label() { "Households" <Icon name={icons.chevron_down}/> }
+      for other in others {
+        <menus.MenuLink href="/household?id={other.id}">{other.settings.name}</menus.MenuLink>
+      }
+      <menus.MenuLink href="/household/new">"Start another household"</menus.MenuLink>
+    </menus.Menu>
+    if home.is_owner { <button on.click={@is_editing = true}>"Settings"</button> }
+  </header>
+  <Pets home={home}/>
+  <People home={home}/>
+  if @is_editing {
+    <SettingsDialog id={home.id} settings={home.settings} on.close={@is_editing = false}/>
   }
 }
 
