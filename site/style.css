@@ -25,6 +25,44 @@ h1, h2, h3 { overflow-wrap: anywhere }
 }
 .portrait svg { width: 58%; height: 58% }
 
+/* How a meal stands */
+.tone-good { --tone: var(--success); --tone-soft: var(--success-soft) }
+.tone-busy { --tone: light-dark(#1d5aa8, #9cc4ff); --tone-soft: light-dark(#e7f0fd, #17283f) }
+.tone-warning { --tone: var(--warning); --tone-soft: var(--warning-soft) }
+.tone-bad { --tone: var(--destructive); --tone-soft: var(--destructive-soft) }
+.tone-calm { --tone: var(--primary-text); --tone-soft: light-dark(#fdf3e1, #322618) }
+.tone-quiet { --tone: var(--muted-foreground); --tone-soft: var(--secondary) }
+
+.mark {
+  display: grid;
+  flex: none;
+  place-items: center;
+  width: 2rem;
+  height: 2rem;
+  border-radius: 50%;
+  color: var(--tone);
+  background: var(--tone-soft);
+}
+.amount { flex: none; font-weight: 600; white-space: nowrap }
+
+/* Where an allowance has gone */
+.fill-meals { background: var(--success-mark) }
+.fill-treats { background: light-dark(#8b5cd6, #b79af0) }
+.fill-aside { background: repeating-linear-gradient(135deg, var(--input) 0 2px, var(--secondary) 2px 6px) }
+.fill-left { background: light-dark(#efd3a3, #6b5230) }
+
+.allowance-bar { display: flex; gap: 2px; height: 1rem; border-radius: 0.5rem; overflow: clip }
+.legend {
+  display: flex;
+  flex-wrap: wrap;
+  gap: 0.25rem 1rem;
+  margin: 0.5rem 0 0;
+  padding: 0;
+  font-size: 0.875rem;
+}
+.legend li { display: flex; align-items: center; gap: 0.375rem; margin: 0 }
+.legend span { width: 0.75rem; height: 0.75rem; border-radius: 0.25rem }
+
 /* Signing in */
 .welcome {
   display: grid;

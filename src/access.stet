@@ -1,10 +1,14 @@
 // Who may see and do what. Queries and mutations get their rows from these functions, and don't
 // test the user themselves.
 import calls
+import time { Date }
 import zone { LocalTime }
 import server/backend { User }
 import server/private_rows { Reader }
+import ../share/plans { minute_of }
+import ./model/day { Day }
 import ./model/household { Household, Invitation }
+import ./model/meal { end_of_day }
 import ./state { Pet, State }
 
 // Someone whom a household lets in at this moment. Only this module can make one.
@@ -96,4 +100,21 @@ pub fn pet(db: State, user: User, now: Moment, id: Str) -> (Viewer, Pet) {
 pub fn Viewer.pets(self, db: State) -> List<(Text, Pet)> {
   rows = db.pets.all_with_key(it => it.household, @household_id).to_list()
   rows.filter_map(((id, stored)) => some((copy id, copy try stored.read(@reader))))
+}
+
+// ## Days
+
+// How far the household's clock has got through a day that's today or earlier.
+pub fn Viewer.minute_on(self, date: Date) -> Int {
+  if date < @now.date { end_of_day } else { minute_of(@now.time) }
+}
+
+// A pet's day as it stands now, or none if nothing has been done on it.
+pub fn Viewer.day(self, db: State, pet_id: Str, date: Date) -> Day? {
+  stored = try db.days.get((pet_id, date))
+  (try stored.read(@reader)).as_of(@minute_on(date))
+}
+
+pub fn Viewer.today(self, db: State, pet_id: Str, of_pet: Pet) -> Day {
+  @day(db, pet_id, @now.date) else Day(of_pet.profile.plan).as_of(minute_of(@now.time))
 }

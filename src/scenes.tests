@@ -1,9 +1,9 @@
 // What the scenes share. Each begins on Monday, March 1, 2027, just after 9:00 UTC.
 import time { Date }
-import server/scenarios { TestClient }
+import server/scenarios { TestClient, checkpoint, move_clock }
 import ../share/names { Name }
 import ../share/places { Place }
-import ../share/plans { three_meals }
+import ../share/plans { at, three_meals }
 import ../share/profiles { Profile }
 import ./account { joined }
 import ./households { Settings }
@@ -44,4 +44,9 @@ pub fn Home.add(self, name: Str, place: Place = family) -> TestClient {
 pub fn id_of(member: TestClient) -> Text {
   people = copy member.send(Server.households.mine())[0].people
   copy (people.first_where(person => person.is_you) else panic("they aren't listed")).id
+}
+
+// Moves the clock to this time in UTC, on a day in March.
+pub fn set_clock(clock: Str, day: Int = 1) {
+  move_clock(march(day).at(at(clock)) - Moment.from_ms(checkpoint().at))
 }

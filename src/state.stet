@@ -6,6 +6,7 @@ import server/saved_state
 import server/store
 import ../share/names { Name }
 import ../share/profiles { Profile }
+import ./model/day { Day }
 import ./model/household { Household, is_own_move }
 
 pub data HouseholdIndexes { member: store.Index<Text>, invitation: store.Index<Text> }
@@ -30,6 +31,9 @@ pub type State {
   pub names: store.Table<Text, Name> = store.Table(),  // by user id
   pub households: store.Table<Text, Household, store.InMemory, HouseholdIndexes> = store.Table(),
   pub pets: store.Table<Text, Private<Pet>, store.InMemory, PetIndexes> = store.Table(),
+
+  // By pet id and date. A day is only saved once something has been done on it.
+  pub days: store.Table<(Text, Date), Private<Day>> = store.Table(),
 }
 
 pub State is store.Tables
@@ -47,7 +51,7 @@ pub State is saved_state.Stored {
 
   // This runs after every change. If a rule is broken, nothing is saved.
   fn rules(before: State, after: State, edit tx: saved_state.Tx) {
-    State { names, households, pets } = after
+    State { names, households, pets, days } = after
     (user_id, now) = (copy tx.user_id, tx.now)
 
     only_own_name = names.all_changes(before.names, (id, _, _) => id == user_id)
@@ -67,6 +71,11 @@ pub State is saved_state.Stored {
       and pets.all_new_values(before.pets, pet => pet.owner, id => before.has_owner(id, user_id))
     kept_pets = tx.keeps_rule("only an owner adds, changes or removes a pet", only_owners_pets)
     proved require kept_pets
+
+    only_members = days.all_old_rows(before.days, day => before.lets_in(day.owner, user_id, now))
+      and days.all_new_values(before.days, day => day.owner, id => before.lets_in(id, user_id, now))
+    kept_days = tx.keeps_rule("only a household's people change its pets' days", only_members)
+    proved require kept_days
   }
 }
 
@@ -74,4 +83,11 @@ fn State.has_owner(self, household_id: Str, user_id: Str) -> Bool {
   @households.get(household_id) is some(home) and home.is_owner(user_id)
 }
 
-pub fn State.remove_pet(edit self, id: Str) { @pets.remove(id) }
+fn State.lets_in(self, household_id: Str, user_id: Str, now: Moment) -> Bool {
+  @households.get(household_id) is some(home) and home.lets_in(user_id, now)
+}
+
+pub fn State.remove_pet(edit self, id: Str) {
+  for key in @days.all().under(id).keys() { @days.remove(key) }
+  @pets.remove(id)
+}

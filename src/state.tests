@@ -2,6 +2,7 @@
 // one were weakened.
 import time
 import ../share/places { Place }
+import ../share/plans { three_meals }
 import ./model/household { Invitation }
 import ./scenes { dog, family }
 
@@ -92,4 +93,9 @@ test "only an owner adds, changes or removes a pet" {
 
   expect who_may(db => db.pets.remove("rex")) == "ann"
   expect who_may(db => db.pets.put("rex", pet_of("oak"))) == ""
+}
+
+test "only a household's people change its pets' days" {
+  expect who_may(db => db.days.put(("rex", today), Private("elm", Day(three_meals()))))
+    == "ann bo sam"
 }

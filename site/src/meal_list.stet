@@ -1,0 +1,34 @@
+// A day's meals, and what has become of each.
+import icons { Icon }
+import locale
+import ../../share/scoops
+import ../../src/diary { Phase, ShownDay, ShownMeal }
+import ./wording { Tone }
+
+pub view MealList(day: ShownDay) {
+  <ul class="list meals" aria-label="Meals">
+    for meal in day.meals { <MealRow meal={meal}/> }
+  </ul>
+}
+
+view MealRow(meal: ShownMeal) {
+  (tone, icon) = mark(meal.phase)
+
+  <li>
+    <span class="mark tone-{tone.name}"><Icon name={icon}/></span>
+    <div>
+      <span>"{meal.name}, {locale.time(meal.time)}"</span>
+      <small class.danger={meal.phase is :missed}>{wording.status(meal)}</small>
+    </div>
+    <span class="amount">{scoops.text(meal.portion)}</span>
+  </li>
+}
+
+table mark(phase: Phase) -> (Tone, icons.Drawing) {
+  :upcoming(_)              => (:quiet, icons.clock)
+  :due                      => (:calm, icons.bell)
+  :claimed(_)               => (:busy, icons.hand)
+  :fed(_)                   => (:good, icons.check)
+  :missed                   => (:bad, icons.x)
+  :not_needed or :untracked => (:quiet, icons.minus)
+}

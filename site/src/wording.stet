@@ -1,0 +1,57 @@
+// The sentences that the board says about a day.
+import locale
+import ../../src/diary { Deed, ShownDay, ShownMeal }
+
+pub type Tone = good | busy | warning | bad | calm | quiet
+
+pub data Answer { tone: Tone, headline: Text, detail: Text }
+
+// The meal that someone means when they ask whether the pet has eaten: one that's being served, or
+// else the latest to have opened.
+pub fn meal_in_question(day: ShownDay) -> ShownMeal? {
+  serving = day.meals.find_last_where(meal => meal.phase is :claimed(_))
+  latest = day.meals.find_last_where(meal => meal.phase is not :upcoming(_))
+  day.meals.get(serving else (latest else 0))
+}
+
+pub fn answer(pet: Str, meal: ShownMeal) -> Answer {
+  time = locale.time(meal.time)
+  match meal.phase {
+    :upcoming(_) | :due => Answer(:calm, "Not yet", "{meal.name} is at {time}.")
+    :claimed(by) => Answer(
+      :busy,
+      "{who_is(by)} feeding {pet} now",
+      "{meal.name} was claimed at {locale.time(by.time)}.",
+    )
+    :fed(by) => Answer(:good, "Yes, {pet} has eaten", "{meal.name} was served by {byline(by)}.")
+    :missed => Answer(:bad, "No, {pet} missed a meal", "{meal.name} was due at {time}.")
+    :not_needed => Answer(:warning, "No meal for now", "There's not enough left for {meal.name}.")
+    :untracked => Answer(:quiet, "Not recorded", "{meal.name} was over before it was on the board.")
+  }
+}
+
+fn Answer.new(tone: Tone, headline: Str, detail: Str) -> Answer {
+  Answer { tone, headline, detail }
+}
+
+pub fn status(meal: ShownMeal) -> Text {
+  match meal.phase {
+    :upcoming(opens) if meal.portion > 0 => "Can be claimed from {locale.time(opens)}"
+    :upcoming(_) | :not_needed => "Nothing left for it"
+    :due => "Ready to be claimed"
+    :claimed(by) => "Claimed by {byline(by)}"
+    :fed(by) => "Fed by {byline(by)}"
+    :missed => "Missed"
+    :untracked => "Not recorded"
+  }
+}
+
+pub fn byline(deed: Deed) -> Text { "{whom(deed)} at {locale.time(deed.time)}" }
+
+fn whom(deed: Deed) -> Text {
+  if deed.is_you { "you" } else { deed.name }
+}
+
+fn who_is(deed: Deed) -> Text {
+  if deed.is_you { "You're" } else { "{deed.name} is" }
+}

@@ -1,0 +1,30 @@
+// The front screen's query.
+import time { Date }
+import server/backend { Now, User }
+import ../share/profiles { Profile }
+import ./access { Viewer }
+import ./diary { ShownDay, show_day }
+import ./state { Pet, State }
+
+pub data PetCard { key id: Text, profile: Profile, today: ShownDay }
+
+pub data Board { key id: Text, name: Text, date: Date, is_owner: Bool, pets: List<PetCard> }
+
+// There's a board for each of the user's households.
+export query today(user: User, db: State, now: Now) -> List<Board> {
+  access.viewers(db, user, now).map(viewer => Board {
+    id: viewer.household_id,
+    name: viewer.household.name,
+    date: viewer.now.date,
+    is_owner: viewer.is_owner(),
+    pets: viewer.pets(db).map(((id, pet)) => card(db, viewer, id, pet)),
+  })
+}
+
+fn card(db: State, viewer: Viewer, id: Str, pet: Pet) -> PetCard {
+  PetCard {
+    id,
+    profile: pet.profile,
+    today: show_day(db, viewer, viewer.now.date, viewer.today(db, id, pet)),
+  }
+}

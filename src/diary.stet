@@ -1,0 +1,60 @@
+// A pet's day as the page shows it, with names in place of ids and times on the household's clock.
+import time { Date, TimeOfDay }
+import ./access { Viewer }
+import ./account
+import ./model/day { Day, Totals }
+import ./model/meal { Meal, Stamp, opening_minute }
+import ./state { State }
+
+// Who did something, and when.
+pub data Deed { name: Text, is_you: Bool, time: TimeOfDay }
+
+pub type Phase =
+  | upcoming(opens: TimeOfDay)
+  | due
+  | claimed(Deed)
+  | fed(Deed)
+  | missed
+  | not_needed  // Treats have left nothing for it.
+  | untracked   // It was over before it was put on the plan.
+
+pub data ShownMeal { key name: Text, time: TimeOfDay, portion: Int, phase: Phase }
+
+pub data ShownDay { date: Date, totals: Totals, meals: List<ShownMeal> }
+
+pub fn show_day(db: State, viewer: Viewer, date: Date, day: Day) -> ShownDay {
+  meals = List.filled_by(day.meals.size, index => show_meal(db, viewer, date, day, index))
+  ShownDay { date, totals: day.totals(), meals }
+}
+
+fn show_meal(db: State, viewer: Viewer, date: Date, day: Day, index: Int) -> ShownMeal {
+  meal = day.meals[index]
+  ShownMeal {
+    name: meal.name,
+    time: meal.time,
+    portion: meal.portion,
+    phase: phase_of(db, viewer, date, day, index),
+  }
+}
+
+pub fn phase_of(db: State, viewer: Viewer, date: Date, day: Day, index: Int) -> Phase {
+  meal = day.meals[index]
+  opens = opening_minute(day.meals, index)
+  match meal.status {
+    :claimed(held) => :claimed(deed(db, viewer, held.stamp))
+    :fed(stamp) => :fed(deed(db, viewer, stamp))
+    :waiting if viewer.minute_on(date) < opens =>
+      :upcoming(TimeOfDay.from_ms_since_midnight(opens * 60_000))
+    :waiting | :missed if meal.portion == 0 => :not_needed
+    :waiting => :due
+    :missed => if meal.was_added_late { :untracked } else { :missed }
+  }
+}
+
+pub fn deed(db: State, viewer: Viewer, stamp: Stamp) -> Deed {
+  Deed {
+    name: account.name_of(db, stamp.user_id),
+    is_you: stamp.user_id == viewer.id,
+    time: viewer.household.local_time(stamp.at).time,
+  }
+}
