@@ -4,11 +4,11 @@ import calls
 import time { Date }
 import zone { LocalTime }
 import server/backend { User }
-import server/private_rows { Reader }
+import server/private_rows { Private, Reader }
 import ../share/plans { minute_of }
 import ./model/day { Day }
 import ./model/household { Household, Invitation }
-import ./model/meal { end_of_day }
+import ./model/meal { Meal, Stamp, end_of_day }
 import ./state { Pet, State }
 
 // Someone whom a household lets in at this moment. Only this module can make one.
@@ -17,6 +17,7 @@ pub check Viewer {
   pub readonly household_id: Text,
   pub readonly household: Household,
   pub readonly now: LocalTime,
+  pub readonly moment: Moment,
   reader: Reader,
 }
 
@@ -31,6 +32,7 @@ pub fn find_viewer(db: State, user: User, now: Moment, household_id: Str) -> Vie
     id: user.id,
     household_id,
     now: home.local_time(now),
+    moment: now,
     household: home,
     reader: private_rows.read_as(household_id),
   }
@@ -65,12 +67,12 @@ pub fn Viewer.check_is_owner(self) {
 // ## Invitations
 
 // Whoever has an invitation's code can use it, so only owners see them.
-pub fn Viewer.invitations(self, now: Moment) -> List<(Text, Invitation)> {
+pub fn Viewer.invitations(self) -> List<(Text, Invitation)> {
   claim @is_owner() or result.is_empty()
 
   if not @is_owner() { return [] }
   all = @household.invitations.map((code, sent) => (copy code, copy sent))
-  all.filter(((_, sent)) => @household.honors(sent, now))
+  all.filter(((_, sent)) => @household.honors(sent, @moment))
 }
 
 // Gives the id of the household that a code is for, that household, and the invitation.
@@ -117,4 +119,39 @@ pub fn Viewer.day(self, db: State, pet_id: Str, date: Date) -> Day? {
 
 pub fn Viewer.today(self, db: State, pet_id: Str, of_pet: Pet) -> Day {
   @day(db, pet_id, @now.date) else Day(of_pet.profile.plan).as_of(minute_of(@now.time))
+}
+
+// Yesterday can still be put right, since a meal may be claimed before midnight and confirmed
+// after.
+pub fn Viewer.may_change(self, date: Date) -> Bool { 0 <= time.days_between(date, @now.date) <= 1 }
+
+pub fn day_to_change(db: State, user: User, now: Moment, pet_id: Str, date: Date) -> (Viewer, Day) {
+  (viewer, found) = pet(db, user, now, pet_id)
+  if date == viewer.now.date {
+    today = viewer.today(db, pet_id, found)
+    return (viewer, today)
+  }
+
+  if viewer.may_change(date) and viewer.day(db, pet_id, date) is some(saved) {
+    return (viewer, saved)
+  }
+
+  fail calls.invalid("That's for another day. Please look at today's board.")
+}
+
+pub fn Viewer.save_day(self, edit db: State, pet_id: Str, date: Date, take changed: Day) {
+  db.days.put((pet_id, date), Private(@household_id, changed))
+}
+
+pub fn Viewer.stamp(self) -> Stamp { Stamp { user_id: @id, at: @moment } }
+
+pub fn Viewer.may_reopen(self, meal: Meal) -> Bool {
+  meal.feeder() is some(feeder)
+    and (feeder.user_id == @id or @is_owner() or meal.is_stalled(@moment))
+}
+
+pub fn Viewer.check_may_reopen(self, meal: Meal) {
+  if not @may_reopen(meal) {
+    fail calls.forbidden("Only an owner, or whoever claimed that meal, can take it back.")
+  }
 }

@@ -6,9 +6,10 @@ import ./account { joined }
 import ./households { Settings }
 import ./invitations
 import ./main { play }
+import ./meals
 import ./people
 import ./pets
-import ./scenes { dog, family, home_with_rex, id_of, sitter_until }
+import ./scenes { Home, dog, family, home_with_rex, id_of, sitter_until }
 
 // This fails if someone can see or change what's another household's. It finds each export by
 // itself, including any that's added later.
@@ -52,7 +53,8 @@ fn set_up_household(name: Str) -> Customer {
   (owner, signed_out) = (joined(name), joined("old-{name}"))
   expect signed_out.post("/_calls/sign_out", "").status() == 204
   home = owner.send(Server.households.create(Settings { name: "{name}'s house", time_zone: "UTC" }))
-  _ = owner.send(Server.pets.add(home, dog("{name}'s dog")))
+  pet_id = owner.send(Server.pets.add(home, dog("{name}'s dog")))
+  set_up_day(Home { ann: owner, id: home, rex: pet_id })
   relative = joined("young-{name}")
   inviting = Server.invitations.create(home, "{name}'s friend", family)
   relative.send(Server.invitations.accept(owner.send(inviting)))
@@ -64,4 +66,9 @@ fn set_up_household(name: Str) -> Customer {
   sitter_id = id_of(sitter)
   owner.send(Server.people.set_place(home, sitter_id, Seen.of(sitter_until(5)), sitter_until(9)))
   Customer { people: [owner, relative, sitter], refused: [(signed_out, "/_calls/account/my_name")] }
+}
+
+fn set_up_day(home: Home) {
+  home.feed(home.ann, "Breakfast")
+  home.ann.send(Server.meals.reopen(home.meal("Breakfast"), Seen.of(home.today().meals[0].phase)))
 }

@@ -3,6 +3,7 @@ import time { Date, TimeOfDay }
 import ./access { Viewer }
 import ./account
 import ./model/day { Day, Totals }
+import ./model/feeding
 import ./model/meal { Meal, Stamp, opening_minute }
 import ./state { State }
 
@@ -18,7 +19,16 @@ pub type Phase =
   | not_needed  // Treats have left nothing for it.
   | untracked   // It was over before it was put on the plan.
 
-pub data ShownMeal { key name: Text, time: TimeOfDay, portion: Int, phase: Phase }
+pub data ShownMeal {
+  key name: Text,
+  time: TimeOfDay,
+  portion: Int,
+  phase: Phase,
+  is_stalled: Bool,
+  may_claim: Bool,
+  may_confirm: Bool,
+  may_reopen: Bool,
+}
 
 pub data ShownDay { date: Date, totals: Totals, meals: List<ShownMeal> }
 
@@ -28,12 +38,17 @@ pub fn show_day(db: State, viewer: Viewer, date: Date, day: Day) -> ShownDay {
 }
 
 fn show_meal(db: State, viewer: Viewer, date: Date, day: Day, index: Int) -> ShownMeal {
-  meal = day.meals[index]
+  (meal, may_change) = (day.meals[index], viewer.may_change(date))
+  phase = phase_of(db, viewer, date, day, index)
   ShownMeal {
     name: meal.name,
     time: meal.time,
     portion: meal.portion,
-    phase: phase_of(db, viewer, date, day, index),
+    phase,
+    is_stalled: meal.is_stalled(viewer.moment),
+    may_claim: feeding.claim_refusal(day, index, viewer.minute_on(date)) is none,
+    may_confirm: may_change and phase is :claimed(by) and by.is_you and meal.portion > 0,
+    may_reopen: may_change and viewer.may_reopen(meal),
   }
 }
 

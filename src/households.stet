@@ -34,7 +34,7 @@ export query mine(user: User, db: State, now: Now) -> List<Overview> {
     is_owner: viewer.is_owner(),
     pets: viewer.pets(db).map(((id, pet)) => ListedPet { id, profile: pet.profile }),
     people: people_of(db, viewer),
-    invited: invited_to(viewer, now),
+    invited: invited_to(viewer),
   })
 }
 
@@ -48,8 +48,8 @@ fn people_of(db: State, viewer: Viewer) -> List<Person> {
   })
 }
 
-fn invited_to(viewer: Viewer, now: Moment) -> List<Invited> {
-  viewer.invitations(now).map(((code, sent)) => Invited {
+fn invited_to(viewer: Viewer) -> List<Invited> {
+  viewer.invitations().map(((code, sent)) => Invited {
     code,
     label: sent.label,
     place: sent.place,

@@ -6,6 +6,7 @@ import ./account_mail
 import ./board
 import ./households
 import ./invitations
+import ./meals
 import ./people
 import ./pets
 import ./reset
@@ -24,6 +25,7 @@ pub fn add(edit router: backend.Router) {
   board.add_routes(edit router)
   households.add_routes(edit router)
   invitations.add_routes(edit router)
+  meals.add_routes(edit router)
   people.add_routes(edit router)
   pets.add_routes(edit router)
   reset.add_routes(edit router)

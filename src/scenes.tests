@@ -6,8 +6,11 @@ import ../share/places { Place }
 import ../share/plans { at, three_meals }
 import ../share/profiles { Profile }
 import ./account { joined }
+import ./board
+import ./diary { ShownDay }
 import ./households { Settings }
 import ./invitations
+import ./meals { Slot }
 import ./pets
 
 pub fn dog(name: Name) -> Profile {
@@ -49,4 +52,19 @@ pub fn id_of(member: TestClient) -> Text {
 // Moves the clock to this time in UTC, on a day in March.
 pub fn set_clock(clock: Str, day: Int = 1) {
   move_clock(march(day).at(at(clock)) - Moment.from_ms(checkpoint().at))
+}
+
+pub fn Home.meal(self, name: Str, day: Int = 1) -> Slot {
+  Slot { pet_id: @rex, date: march(day), name }
+}
+
+// Rex's day, as Ann sees it.
+pub fn Home.today(self) -> ShownDay { copy @ann.send(Server.board.today())[0].pets[0].today }
+
+// Has someone claim one of today's meals and confirm it.
+pub fn Home.feed(self, feeder: TestClient, name: Str) {
+  day = @today()
+  portion = day.meals.first_where(meal => meal.name == name)?.portion else panic("no such meal")
+  feeder.send(Server.meals.claim_meal(@meal(name, day.date.day)))
+  feeder.send(Server.meals.confirm(@meal(name, day.date.day), portion))
 }

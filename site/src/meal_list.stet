@@ -1,17 +1,19 @@
 // A day's meals, and what has become of each.
 import icons { Icon }
 import locale
+import time { Date }
 import ../../share/scoops
 import ../../src/diary { Phase, ShownDay, ShownMeal }
+import ./meal_buttons { UndoButton }
 import ./wording { Tone }
 
-pub view MealList(day: ShownDay) {
+pub view MealList(pet_id: Text, day: ShownDay) {
   <ul class="list meals" aria-label="Meals">
-    for meal in day.meals { <MealRow meal={meal}/> }
+    for meal in day.meals { <MealRow pet_id={pet_id} date={day.date} meal={meal}/> }
   </ul>
 }
 
-view MealRow(meal: ShownMeal) {
+view MealRow(pet_id: Text, date: Date, meal: ShownMeal) {
   (tone, icon) = mark(meal.phase)
 
   <li>
@@ -20,6 +22,9 @@ view MealRow(meal: ShownMeal) {
       <span>"{meal.name}, {locale.time(meal.time)}"</span>
       <small class.danger={meal.phase is :missed}>{wording.status(meal)}</small>
     </div>
+    if meal.may_reopen and meal.phase is :fed(_) {
+      <UndoButton pet_id={pet_id} date={date} meal={meal}/>
+    }
     <span class="amount">{scoops.text(meal.portion)}</span>
   </li>
 }

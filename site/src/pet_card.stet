@@ -4,6 +4,7 @@ import ../../share/scoops
 import ../../src/board { PetCard }
 import ../../src/diary { ShownDay, ShownMeal }
 import ./allowance_bar { AllowanceBar }
+import ./meal_buttons { FeedButtons }
 import ./meal_list { MealList }
 import ./portrait { Portrait }
 import ./wording
@@ -20,7 +21,7 @@ pub view Card(pet: PetCard) {
         }
       </div>
       <div class="stack">
-        <MealList day={pet.today}/>
+        <MealList pet_id={pet.id} day={pet.today}/>
       </div>
     </div>
   </article>
@@ -36,6 +37,7 @@ view Banner(pet: PetCard, meal: ShownMeal) {
       <p class="headline">{@answer.headline}</p>
       <p class="detail">{@answer.detail}</p>
     </div>
+    <FeedButtons pet_id={pet.id} date={pet.today.date} meal={meal}/>
   </div>
 }
 

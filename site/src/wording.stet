@@ -1,5 +1,6 @@
 // The sentences that the board says about a day.
 import locale
+import ../../share/scoops
 import ../../src/diary { Deed, ShownDay, ShownMeal }
 
 pub type Tone = good | busy | warning | bad | calm | quiet
@@ -9,7 +10,7 @@ pub data Answer { tone: Tone, headline: Text, detail: Text }
 // The meal that someone means when they ask whether the pet has eaten: one that's being served, or
 // else the latest to have opened.
 pub fn meal_in_question(day: ShownDay) -> ShownMeal? {
-  serving = day.meals.find_last_where(meal => meal.phase is :claimed(_))
+  serving = day.meals.find_last_where(meal => meal.phase is :claimed(_) and not meal.is_stalled)
   latest = day.meals.find_last_where(meal => meal.phase is not :upcoming(_))
   day.meals.get(serving else (latest else 0))
 }
@@ -18,9 +19,21 @@ pub fn answer(pet: Str, meal: ShownMeal) -> Answer {
   time = locale.time(meal.time)
   match meal.phase {
     :upcoming(_) | :due => Answer(:calm, "Not yet", "{meal.name} is at {time}.")
+    :claimed(_) if meal.portion == 0 =>
+      Answer(:warning, "Don't fill the bowl", "There's no longer anything left for {meal.name}.")
+    :claimed(by) if by.is_you and not meal.is_stalled => Answer(
+      :busy,
+      "Serve {pet} {scoops.text(meal.portion)}",
+      "{meal.name} is yours. Confirm when the bowl is down.",
+    )
+    :claimed(by) if meal.is_stalled => Answer(
+      :warning,
+      if by.is_you { "Did you feed {pet}?" } else { "Maybe. Ask {by.name}" },
+      "{meal.name} was claimed by {byline(by)}, and isn't confirmed.",
+    )
     :claimed(by) => Answer(
       :busy,
-      "{who_is(by)} feeding {pet} now",
+      "{by.name} is feeding {pet} now",
       "{meal.name} was claimed at {locale.time(by.time)}.",
     )
     :fed(by) => Answer(:good, "Yes, {pet} has eaten", "{meal.name} was served by {byline(by)}.")
@@ -50,8 +63,4 @@ pub fn byline(deed: Deed) -> Text { "{whom(deed)} at {locale.time(deed.time)}" }
 
 fn whom(deed: Deed) -> Text {
   if deed.is_you { "you" } else { deed.name }
-}
-
-fn who_is(deed: Deed) -> Text {
-  if deed.is_you { "You're" } else { "{deed.name} is" }
 }

@@ -13,8 +13,8 @@ pub data Claim { stamp: Stamp, portion: Portion }
 pub type Status = waiting | claimed(Claim) | fed(Stamp) | missed
 
 pub data Meal {
-  name: Text,
-  time: TimeOfDay,  // No other meal of the day has the same.
+  name: Text,  // No other meal of the day has the same.
+  time: TimeOfDay,
   portion: Portion,
   status: Status = :waiting,
 
@@ -31,6 +31,12 @@ pub fn Meal.feeder(self) -> Stamp? {
     :fed(stamp) => stamp
     :waiting | :missed => none
   }
+}
+
+// Whether it has been claimed for so long that the claimer has probably forgotten it. Such a claim
+// doesn't end by itself, since they may have filled the bowl.
+pub fn Meal.is_stalled(self, now: Moment) -> Bool {
+  @status is :claimed(held) and now >= held.stamp.at + 15m
 }
 
 // How early a meal can be claimed, and how late it can be before it's missed.

@@ -1,0 +1,71 @@
+// The buttons that claim, confirm and give back a meal.
+import calls { Seen }
+import icons { Icon }
+import time { Date }
+import widgets/dialog
+import ../../share/scoops
+import ../../src/diary { Phase, ShownMeal }
+import ../../src/meals { Slot }
+
+pub view FeedButtons(pet_id: Text, date: Date, meal: ShownMeal) {
+  live slot = Slot { pet_id, date, name: meal.name }
+
+  <div class="buttons">
+    if meal.may_claim {
+      <button class="primary" on.click={await Server.meals.claim_meal(@slot)}>
+        <Icon name={icons.hand}/>
+        if meal.phase is :due { "Claim {meal.name}" } else { "Claim {meal.name} late" }
+      </button>
+    }
+    if meal.may_confirm {
+      <ConfirmButton key={meal.name} slot={@slot} portion={meal.portion}/>
+    }
+    if meal.may_reopen and meal.phase is :claimed(by) {
+      <button on.click={await reopen(@slot, meal.phase)}>
+        if by.is_you { "Give it back" } else { "Release the claim" }
+      </button>
+    }
+  </div>
+}
+
+// The feeder is looking at the bowl, so they may not notice that the portion has changed. If it
+// has, the first press tells them.
+view ConfirmButton(slot: Slot, portion: Int) {
+  var measured = portion
+
+  <button
+    class="primary"
+    on.click={
+      sent = replace(edit @measured, portion)
+      await Server.meals.confirm(slot, sent)
+    }
+  >
+    <Icon name={icons.check}/>"I served {scoops.text(portion)}"
+  </button>
+}
+
+pub view UndoButton(pet_id: Text, date: Date, meal: ShownMeal) {
+  <button
+    class="ghost small"
+    aria-label="Undo {meal.name}"
+    on.click={await reopen(Slot { pet_id, date, name: meal.name }, meal.phase)}
+  >
+    "Undo"
+  </button>
+}
+
+// Reopening a meal that was served gets it served twice, so this asks first, unless the person is
+// giving back their own claim.
+fn reopen(slot: Slot, phase: Phase) {
+  is_own_claim = phase is :claimed(by) and by.is_you
+  detail = "Only go on if you're sure, since someone could then serve it again."
+  if is_own_claim
+      or await dialog.confirm(
+        "Was {slot.name} not served?",
+        detail: detail,
+        accept: "It wasn't served",
+      ) {
+    // allow(unchecked-edit): each phase has its own button, and this is the one that was pressed.
+    await Server.meals.reopen(slot, Seen.of(phase))
+  }
+}

@@ -1,0 +1,74 @@
+// Claiming a meal, confirming it, and taking either back. Mutations run one at a time, so of two
+// claims that arrive together, the second finds the first.
+import calls { CallError, Seen }
+import time { Date }
+import server/backend { Tx, User }
+import ../share/scoops
+import ./access { Viewer }
+import ./diary { Phase }
+import ./model/day { Day }
+import ./model/feeding { Refusal }
+import ./state { State }
+import ./account
+
+// Names one meal. It has the date so that a screen that was left open overnight can't claim the
+// next day's.
+pub data Slot { pet_id: Text, date: Date, name: Text }
+
+export mutation claim_meal(user: User, edit db: State, edit tx: Tx, slot: Slot) {
+  (viewer, day, index) = find(db, user, tx.now, slot)
+  claimed = feeding.claim_meal(
+    day,
+    index,
+    viewer.minute_on(slot.date),
+    viewer.stamp(),
+  ) catch refusal {
+    fail explain(db, viewer, slot.name, refusal)
+  }
+
+  viewer.save_day(edit db, slot.pet_id, slot.date, claimed)
+}
+
+// `portion` is the one that the feeder was shown, and so has measured.
+export mutation confirm(user: User, edit db: State, edit tx: Tx, slot: Slot, portion: Int) {
+  (viewer, day, index) = find(db, user, tx.now, slot)
+  fed = feeding.confirm(day, index, portion, viewer.stamp()) catch refusal {
+    fail explain(db, viewer, slot.name, refusal)
+  }
+
+  viewer.save_day(edit db, slot.pet_id, slot.date, fed)
+}
+
+// Releases a claim, or undoes a confirmation.
+export mutation reopen(user: User, edit db: State, edit tx: Tx, slot: Slot, seen: Seen<Phase>) {
+  (viewer, day, index) = find(db, user, tx.now, slot)
+  seen.check_unchanged(diary.phase_of(db, viewer, slot.date, day, index))
+  viewer.check_may_reopen(day.meals[index])
+  reopened = feeding.reopen(day, index, viewer.minute_on(slot.date))
+  viewer.save_day(edit db, slot.pet_id, slot.date, reopened)
+}
+
+fn find(db: State, user: User, now: Moment, slot: Slot) -> (Viewer, Day, Int) {
+  (viewer, day) = access.day_to_change(db, user, now, slot.pet_id, slot.date)
+  index = day.meals.find_where(meal => meal.name == slot.name)
+    else fail calls.invalid("That meal is no longer on the plan.")
+
+  (viewer, day, index)
+}
+
+fn explain(db: State, viewer: Viewer, meal: Str, refusal: Refusal) -> CallError {
+  calls.invalid(match refusal {
+    :being_fed(stamp) => "{who_has(db, viewer, stamp.user_id)} already claimed {meal}."
+    :already_fed(stamp) => "{who_has(db, viewer, stamp.user_id)} already served {meal}."
+    :too_early => "It's too early for {meal}."
+    :too_late => "It's too late for {meal}. Please wait for the next meal."
+    :nothing_left => "There's nothing left for {meal}, so please don't serve it."
+    :not_claimed => "Nobody has a claim on {meal}. Claim it first, and then confirm."
+    :portion_changed(portion) =>
+      "The portion has just changed to {scoops.text(portion)}. Adjust the bowl, and confirm again."
+  })
+}
+
+fn who_has(db: State, viewer: Viewer, user_id: Str) -> Text {
+  if user_id == viewer.id { "You have" } else { "{account.name_of(db, user_id)} has" }
+}
