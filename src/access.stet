@@ -6,7 +6,7 @@ import zone { LocalTime }
 import server/backend { User }
 import server/private_rows { Private, Reader }
 import ../share/plans { minute_of }
-import ./model/day { Day }
+import ./model/day { Day, Treat }
 import ./model/household { Household, Invitation }
 import ./model/meal { Meal, Stamp, end_of_day }
 import ./state { Pet, State }
@@ -153,5 +153,15 @@ pub fn Viewer.may_reopen(self, meal: Meal) -> Bool {
 pub fn Viewer.check_may_reopen(self, meal: Meal) {
   if not @may_reopen(meal) {
     fail calls.forbidden("Only an owner, or whoever claimed that meal, can take it back.")
+  }
+}
+
+pub fn Viewer.may_take_back(self, treat: Treat) -> Bool {
+  treat.stamp.user_id == @id or @is_owner()
+}
+
+pub fn Viewer.check_may_take_back(self, treat: Treat) {
+  if not @may_take_back(treat) {
+    fail calls.forbidden("Only an owner, or whoever logged that treat, can take it back.")
   }
 }

@@ -2,7 +2,9 @@ import calls { Seen }
 import server/access_test { Customer }
 import server/scenarios { anonymous, move_clock }
 import server/two_worlds
+import ../share/plans { biscuit }
 import ./account { joined }
+import ./diary { Phase }
 import ./households { Settings }
 import ./invitations
 import ./main { play }
@@ -10,6 +12,7 @@ import ./meals
 import ./people
 import ./pets
 import ./scenes { Home, dog, family, home_with_rex, id_of, sitter_until }
+import ./treats
 
 // This fails if someone can see or change what's another household's. It finds each export by
 // itself, including any that's added later.
@@ -42,8 +45,24 @@ test "a stranger, a past sitter and someone who was removed learn nothing of a h
       move_clock(24h)
       outsiders = [joined("Mal"), removed, past_sitter, anonymous()]
       _ = worlds.secretly(owner: home.ann, outsiders: outsiders, () => {
+        home.feed(home.ann, "Breakfast")
+        _ = home.ann.send(Server.treats.log(home.rex, biscuit))
         home.ann.post_call(Server.pets.add(home.id, dog("Secret")))
       })
+
+      // It can't work out the arguments of these by itself.
+      (breakfast, ann_id) = (home.meal("Breakfast", 2), id_of(home.ann))
+      for outsider in outsiders {
+        replies = [
+          outsider.post_call(Server.meals.claim_meal(breakfast)),
+          outsider.post_call(Server.meals.confirm(breakfast, 8)),
+          outsider.post_call(Server.meals.reopen(breakfast, Seen.of(Phase.due))),
+          outsider.post_call(Server.people.set_place(home.id, ann_id, Seen.of(family), family)),
+          outsider.post_call(Server.people.leave(home.id)),
+        ]
+
+        for reply in replies { expect reply.status() is 401 | 404 }
+      }
     },
     except: [signing_in],
   )
@@ -69,6 +88,8 @@ fn set_up_household(name: Str) -> Customer {
 }
 
 fn set_up_day(home: Home) {
+  _ = home.ann.send(Server.treats.log(home.rex, biscuit))
+  home.ann.send(Server.treats.take_back(home.ann.send(Server.treats.log(home.rex, biscuit))))
   home.feed(home.ann, "Breakfast")
   home.ann.send(Server.meals.reopen(home.meal("Breakfast"), Seen.of(home.today().meals[0].phase)))
 }

@@ -30,11 +30,22 @@ pub data ShownMeal {
   may_reopen: Bool,
 }
 
-pub data ShownDay { date: Date, totals: Totals, meals: List<ShownMeal> }
+pub data ShownTreat { key id: Text, name: Text, worth: Int, given: Deed, may_take_back: Bool }
+
+// The newest treat comes first.
+pub data ShownDay { date: Date, totals: Totals, meals: List<ShownMeal>, treats: List<ShownTreat> }
 
 pub fn show_day(db: State, viewer: Viewer, date: Date, day: Day) -> ShownDay {
   meals = List.filled_by(day.meals.size, index => show_meal(db, viewer, date, day, index))
-  ShownDay { date, totals: day.totals(), meals }
+  treats = day.treats.reversed().map(treat => ShownTreat {
+    id: treat.id,
+    name: treat.name,
+    worth: treat.worth,
+    given: deed(db, viewer, treat.stamp),
+    may_take_back: viewer.may_change(date) and viewer.may_take_back(treat),
+  })
+
+  ShownDay { date, totals: day.totals(), meals, treats }
 }
 
 fn show_meal(db: State, viewer: Viewer, date: Date, day: Day, index: Int) -> ShownMeal {
@@ -66,7 +77,7 @@ pub fn phase_of(db: State, viewer: Viewer, date: Date, day: Day, index: Int) -> 
   }
 }
 
-pub fn deed(db: State, viewer: Viewer, stamp: Stamp) -> Deed {
+fn deed(db: State, viewer: Viewer, stamp: Stamp) -> Deed {
   Deed {
     name: account.name_of(db, stamp.user_id),
     is_you: stamp.user_id == viewer.id,

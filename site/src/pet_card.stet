@@ -7,6 +7,7 @@ import ./allowance_bar { AllowanceBar }
 import ./meal_buttons { FeedButtons }
 import ./meal_list { MealList }
 import ./portrait { Portrait }
+import ./treat_views { TreatButtons, TreatList }
 import ./wording
 
 pub view Card(pet: PetCard) {
@@ -19,9 +20,12 @@ pub view Card(pet: PetCard) {
         if not pet.profile.instructions.is_blank() {
           <p class="instructions">{pet.profile.instructions}</p>
         }
+        kinds = pet.profile.plan.treat_kinds
+        if not kinds.is_empty() { <TreatButtons pet_id={pet.id} kinds={kinds}/> }
       </div>
       <div class="stack">
         <MealList pet_id={pet.id} day={pet.today}/>
+        <TreatList pet_id={pet.id} day={pet.today}/>
       </div>
     </div>
   </article>

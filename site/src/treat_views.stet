@@ -1,0 +1,60 @@
+// The buttons that log a treat, and the list of those that have been given.
+import icons { Icon }
+import widgets/toasts
+import ../../share/plans { TreatKind }
+import ../../share/scoops
+import ../../src/diary { ShownDay }
+import ../../src/treats { Logged }
+import ./wording { byline }
+
+pub view TreatButtons(pet_id: Text, kinds: List<TreatKind>) {
+  <h3>"Log a treat"</h3>
+  <div class="row">
+    for kind in kinds {
+      <button
+        class="treat"
+        aria-label="Log {kind.name}"
+        on.click={
+          logged = await Server.treats.log(pet_id, kind.id)
+          offer_undo(kind.name, logged)
+        }
+      >
+        <Icon name={icons.plus}/>{kind.name} <span class="muted">{scoops.figure(kind.worth)}</span>
+      </button>
+    }
+  </div>
+}
+
+action offer_undo(name: Text, logged: Logged) {
+  restart if running
+
+  if await toasts.show_with_button("{name} logged", "Undo", kind: :success) {
+    await Server.treats.take_back(logged)
+  }
+}
+
+pub view TreatList(pet_id: Text, day: ShownDay) {
+  if day.treats.is_empty() { return }
+  <ul class="list treats" aria-label="Treats">
+    for treat in day.treats {
+      <li>
+        <span class="mark"><Icon name={icons.bone}/></span>
+        <div><span>{treat.name}</span><small>"From {byline(treat.given)}"</small></div>
+        if treat.may_take_back {
+          <button
+            class="ghost small"
+            aria-label="Undo {treat.name} from {byline(treat.given)}"
+            on.click={await Server.treats.take_back(Logged {
+              pet_id,
+              date: day.date,
+              id: treat.id,
+            })}
+          >
+            "Undo"
+          </button>
+        }
+        <span class="amount">{scoops.text(treat.worth)}</span>
+      </li>
+    }
+  </ul>
+}

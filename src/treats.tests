@@ -1,0 +1,103 @@
+import tasks
+import test_tabs { css }
+import server/scenarios { becomes_true, wait }
+import ../share/plans { biscuit, bone, chew }
+import ./main { play }
+import ./meals
+import ./scenes { home_with_rex, set_clock }
+
+with scenarios
+
+test "everyone's treats come out of the meals that are still to come" with test_tabs {
+  play(() => {
+    home = home_with_rex()
+    home.feed(home.ann, "Breakfast")
+    (ann, bo) = (home.ann.open_tab("/"), home.add("Bo").open_tab("/"))
+    ann.click("Log Chew")
+    bo.click("Log Biscuit")
+
+    // 3 - 1 - ½ - ⅛ leaves 1⅜, which has five whole quarters.
+    expect bo.texts(css(".left-today dd")) == ["1⅜ scoops", "of 3 scoops"]
+    expect bo.texts(css(".next-portion dd")) == ["¾ scoop", "Lunch, 1:00 PM"]
+    expect bo.texts(css(".meals .amount")) == ["1 scoop", "¾ scoop", "½ scoop"]
+    expect bo.texts(css(".treats small")) == ["From you at 9:00 AM", "From Ann at 9:00 AM"]
+    expect bo.texts(css(".treats .amount")) == ["⅛ scoop", "½ scoop"]
+    expect bo.texts(css(".legend li")) == ["Meals 1", "Treats ⅝", "Left 1⅜"]
+    for (part, eighths) in [("meals", 8), ("treats", 5), ("left", 11)] {
+      expect bo.attribute(css(".allowance-bar .fill-{part}"), "style") == "flex-grow: {eighths};"
+    }
+
+    bo.click("Undo")
+    expect bo.texts(css(".meals .amount")) == ["1 scoop", "¾ scoop", "¾ scoop"]
+  })
+}
+
+test "treats that go over the allowance leave no meal to claim, or to miss" with test_tabs {
+  play(() => {
+    home = home_with_rex()
+    for kind in [bone, chew, biscuit] { _ = home.ann.send(Server.treats.log(home.rex, kind)) }
+    set_clock("10:30")
+    tab = home.ann.open_tab("/")
+    expect tab.texts(css(".left-today dd")) == ["0 scoops", "⅛ scoop over"]
+    expect tab.is_visible("No meal for now") and tab.count(css(".banner button")) == 0
+    expect not tab.is_visible("Missed")
+    expect home.ann.send(Server.meals.claim_meal(home.meal("Breakfast"))) fails e
+      and e.message.contains("nothing left")
+
+    set_clock("00:00", day: 2)
+    expect becomes_true(5s, () => tab.texts(css(".left-today dd")) == ["3 scoops", "of 3 scoops"])
+  })
+}
+
+test "a feeder is stopped once if a treat shrinks the portion that they're measuring"
+    with test_tabs {
+  play(() => {
+    home = home_with_rex()
+    tab = home.add("Bo").open_tab("/")
+    tab.click("Claim Breakfast")
+    _ = home.ann.send(Server.treats.log(home.rex, bone))
+    wait(3s)
+    tab.click("I served ½ scoop")
+    expect tab.has_text(css("body"), "The portion has just changed to ½ scoop.")
+    tab.click("I served ½ scoop")
+    expect tab.texts(css(".legend li")) == ["Meals ½", "Treats 2½"]
+  })
+}
+
+test "a treat is taken back by whoever logged it or an owner, until the next day is over"
+    with test_tabs {
+  play(() => {
+    home = home_with_rex()
+    (bo, cy) = (home.add("Bo"), home.add("Cy"))
+    given = [biscuit, chew, bone].map(kind => bo.send(Server.treats.log(home.rex, kind)))
+    expect cy.open_tab("/").count(css(".treats button")) == 0
+    expect cy.send(Server.treats.take_back(given[0])) fails e and e.kind is :forbidden
+    bo.open_tab("/").click("Undo Chew from you at 9:00 AM")
+    home.ann.open_tab("/").click("Undo Bone from Bo at 9:00 AM")
+    expect home.today().treats.map(treat => treat.name) == ["Biscuit"]
+
+    set_clock("00:00", day: 3)
+    expect bo.send(Server.treats.take_back(given[0])) fails e and e.message.contains("another day")
+  })
+}
+
+test "treats that several people log at once are all counted" {
+  play(() => {
+    home = home_with_rex()
+    people = ["Bo", "Cy", "Di"].map(name => home.add(name))
+    simulate(only: [], () => {
+      _ = tasks.map_index(people.size, i => people[i].post_call(Server.treats.log(home.rex, chew)))
+      expect home.today().totals.treats == 12
+    })
+  })
+}
+
+test "a treat is counted once, even if the server crashes or its disk fails" {
+  play(() => {
+    home = home_with_rex()
+    same_call = home.ann.with_header("idempotency-key", "one-chew")
+    _ = simulate(() => same_call.post_call(Server.treats.log(home.rex, chew)))
+    _ = same_call.send(Server.treats.log(home.rex, chew))
+    expect home.today().treats.size == 1
+  })
+}
