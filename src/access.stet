@@ -106,9 +106,9 @@ pub fn Viewer.pets(self, db: State) -> List<(Text, Pet)> {
 
 // ## Days
 
-// How far the household's clock has got through a day that's today or earlier.
+// How far the household's clock has got through a day.
 pub fn Viewer.minute_on(self, date: Date) -> Int {
-  if date < @now.date { end_of_day } else { minute_of(@now.time) }
+  if date < @now.date { end_of_day } else if date > @now.date { 0 } else { minute_of(@now.time) }
 }
 
 // A pet's day as it stands now, or none if nothing has been done on it.

@@ -2,8 +2,10 @@
 import calls { Edit }
 import server/backend { Now, Tx, User }
 import server/private_rows { Private }
+import ../share/plans { Plan }
 import ../share/profiles { Profile }
-import ./access
+import ./access { Viewer }
+import ./model/replanning { first_day, replanned }
 import ./state { Pet, State }
 
 const max_pets = 12
@@ -26,8 +28,9 @@ export mutation add(
     fail calls.invalid("A household can have up to {max_pets} pets.")
   }
 
-  id = tx.new_id()
-  db.pets.insert(id, Private(household_id, Pet { profile: details, added_on: viewer.now.date }))
+  (id, today) = (tx.new_id(), viewer.now.date)
+  db.pets.insert(id, Private(household_id, Pet { profile: details, added_on: today }))
+  viewer.save_day(edit db, id, today, first_day(details.plan, viewer.minute_on(today)))
   id
 }
 
@@ -42,7 +45,18 @@ export mutation update(
   viewer.check_is_owner()
   edited = change.over(pet.profile)
   db.pets.put(id, Private(viewer.household_id, Pet { ..pet, profile: edited }))
+  if edited.plan != pet.profile.plan { apply_plan(edit db, viewer, id, pet, edited.plan) }
   edited
+}
+
+// A later day than today can have been saved, if the household has since moved its clock back.
+fn apply_plan(edit db: State, viewer: Viewer, id: Str, old_pet: Pet, plan: Plan) {
+  today = viewer.now.date
+  viewer.save_day(edit db, id, today, viewer.today(db, id, old_pet))
+  for (_, date) in db.days.all().under(id).from((id, today)).keys() {
+    day = viewer.day(db, id, date) else continue
+    viewer.save_day(edit db, id, date, replanned(day, plan, viewer.minute_on(date)))
+  }
 }
 
 export mutation remove(user: User, edit db: State, edit tx: Tx, id: Text) {

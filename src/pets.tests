@@ -1,7 +1,7 @@
 import test_tabs { css }
-import server/scenarios
+import server/scenarios { stored_rows }
 import ./main { play }
-import ./scenes { dog, home_with_rex }
+import ./scenes { dog, home_with_rex, set_clock }
 
 with scenarios
 
@@ -61,6 +61,30 @@ test "an owner removes a pet, after being asked" with test_tabs {
     tab = home.ann.open_tab("/household/pets/{home.rex}")
     tab.click("Remove Rex")
     tab.click("Remove for good")
-    expect tab.is_visible("There are no pets here yet.")
+    expect tab.is_visible("There are no pets here yet.") and stored_rows("days").is_empty()
+  })
+}
+
+test "a new plan changes today's later meals, but not what has been eaten" with test_tabs {
+  play(() => {
+    home = home_with_rex()
+    home.feed(home.ann, "Breakfast")
+    tab = home.ann.open_tab("/")
+    tab.click("Log Chew")
+    tab.click("Household")
+    tab.click("Edit Rex")
+    tab.type("Daily allowance", "2¼ scoops")
+    tab.type("What treat 2 counts for", "1 scoop")
+    tab.click("Save")
+    expect tab.texts(css(".amount")) == ["1 scoop", "½ scoop", "¼ scoop", "½ scoop"]
+  })
+}
+
+test "a pet that's added in the evening hasn't missed anything" with test_tabs {
+  play(() => {
+    set_clock("17:00")
+    tab = home_with_rex().ann.open_tab("/")
+    expect tab.texts(css(".meals small")) == ["Not recorded", "Not recorded", "Ready to be claimed"]
+    expect tab.texts(css(".next-portion dd")) == ["1 scoop", "Dinner, 6:00 PM"]
   })
 }

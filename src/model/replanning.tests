@@ -1,0 +1,49 @@
+import ../../share/plans { Mealtime, at, three_meals }
+import ./day { by, minute, sizes, treat }
+import ./feeding { claim_meal, confirm }
+
+fn after_breakfast() -> Day {
+  confirm(claim_meal(Day(three_meals()), 0, minute("08:00"), by("ann")), 0, 8, by("ann"))
+}
+
+fn with_times(times: [(Str, Str)]) -> Plan {
+  mealtimes = times.map(((name, time)) => Mealtime { id: minute(time), name, time: at(time) })
+  Plan { ..three_meals(), mealtimes }
+}
+
+fn changed_at(time: Str, day: Day, plan: Plan) -> Day {
+  replanned(day.as_of(minute(time)), plan, minute(time))
+}
+
+test "a pet that's added in the afternoon doesn't get the whole day's food at dinner" {
+  day = first_day(three_meals(), minute("17:00"))
+  expect sizes(day) == "1 1 1" and day.totals().left == 8
+  expect day.meals.map(meal => meal.was_added_late) == [true, true, false]
+  expect sizes(changed_at("17:05", day, Plan { ..three_meals(), allowance: 12 })) == "½ ½ ½"
+}
+
+test "a new allowance counts what has been eaten" {
+  day = after_breakfast().with_treat(treat(4))
+  expect sizes(changed_at("09:00", day, Plan { ..three_meals(), allowance: 16 })) == "1 ¼ ¼"
+  expect sizes(changed_at("09:00", day, Plan { ..three_meals(), allowance: 6 })) == "1 0 0"
+}
+
+test "a meal that was served isn't offered again when it's moved or renamed" {
+  first = each(("Breakfast", "10:00"), ("Morning", "08:30"))
+  plan = with_times([first, ("Lunch", "13:00"), ("Dinner", "18:00")])
+  expect changed_at("09:00", after_breakfast(), plan) == after_breakfast()
+}
+
+test "a missed meal stays missed, and set aside, through a change of plan" {
+  plan = with_times([("Lunch", "13:00"), ("Dinner", "18:00")])
+  day = changed_at("10:30", Day(three_meals()), plan)
+  expect day == Day(three_meals()).as_of(minute("10:30"))
+}
+
+test "a new mealtime shares in today's food only if it can still be served" {
+  plan = with_times([
+    ("Breakfast", "08:00"), ("Snack", "11:00"), ("Lunch", "13:00"), ("Dinner", "18:00"),
+  ])
+  expect sizes(changed_at("09:00", after_breakfast(), plan)) == "1 ¾ ¾ ½"
+  expect sizes(changed_at("12:00", after_breakfast(), plan)) == "1 1 1"
+}
