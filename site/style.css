@@ -9,9 +9,13 @@
 }
 
 h1, h2, h3 { overflow-wrap: anywhere }
+.list > li { align-items: center; gap: 0.5rem 0.75rem }
 .account { text-decoration: none }
 .short-form { width: 100%; max-width: 30rem }
 .long-form { width: 100%; max-width: 42rem }
+
+/* On a phone, this keeps toasts clear of the tabs at the bottom. */
+.toasts { --toasts-inset: auto 1rem 4.5rem auto }
 
 .portrait {
   display: grid;
@@ -43,6 +47,7 @@ h1, h2, h3 { overflow-wrap: anywhere }
   color: var(--tone);
   background: var(--tone-soft);
 }
+.amount.unserved { color: var(--muted-foreground); font-weight: 400; text-decoration: line-through }
 .amount { flex: none; font-weight: 600; white-space: nowrap }
 
 /* Where an allowance has gone */

@@ -14,13 +14,14 @@ test "a sitter claims and confirms a meal, while the family watches" with test_t
     expect sam.is_visible("Serve Rex 1 scoop")
     expect becomes_true(3s, () => bo.is_visible("Sam is feeding Rex now"))
     expect bo.count(css(".banner button")) == 0
-    expect bo.texts(css(".next-portion dd")) == ["1 scoop", "Lunch, 1:00 PM"]
+    expect bo.texts(css(".next-portion dd")) == ["1 scoop", "Breakfast, 8:00 AM"]
 
     set_clock("09:05")
     sam.click("I served 1 scoop")
     expect becomes_true(3s, () => bo.is_visible("Yes, Rex has eaten"))
     expect bo.is_visible("Fed by Sam at 9:05 AM") and not bo.is_visible("Undo Breakfast")
     expect bo.texts(css(".legend li")) == ["Meals 1", "Left 2"]
+    expect bo.texts(css(".next-portion dd")) == ["1 scoop", "Lunch, 1:00 PM"]
   })
 }
 

@@ -51,7 +51,7 @@ view Household(home: Overview, others: List<Overview>) {
 }
 
 view Pets(home: Overview) {
-  <section>
+  <section class="card stack">
     <header>
       <h2>"Pets"</h2>
       if home.is_owner {

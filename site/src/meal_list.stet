@@ -25,7 +25,9 @@ view MealRow(pet_id: Text, date: Date, meal: ShownMeal) {
     if meal.may_reopen and meal.phase is :fed(_) {
       <UndoButton pet_id={pet_id} date={date} meal={meal}/>
     }
-    <span class="amount">{scoops.text(meal.portion)}</span>
+    <span class="amount" class.unserved={meal.phase is :missed | :untracked}>
+      {scoops.text(meal.portion)}
+    </span>
   </li>
 }
 

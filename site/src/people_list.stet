@@ -12,7 +12,7 @@ import ./place_fields { PlaceFields, describe }
 pub view People(home: Overview) {
   var is_inviting = false
 
-  <section>
+  <section class="card stack">
     <header>
       <h2>"People"</h2>
       if home.is_owner {

@@ -1,4 +1,5 @@
-.pet { padding: 0; overflow: clip }
+.pet { gap: 0; padding: 0; overflow: clip }
+.pet > *, .words > * { margin: 0 }
 
 .banner {
   display: flex;

@@ -51,7 +51,7 @@ view Figures(day: ShownDay) {
   <dl class="figures">
     <div class="next-portion">
       <dt>"Next portion"</dt>
-      if day.meals.first_where(meal => meal.phase is :due | :upcoming(_)) is some(next) {
+      if day.meals.first_where(is_to_be_served) is some(next) {
         <dd><Scoops amount={next.portion}/></dd>
         <dd class="muted">"{next.name}, {locale.time(next.time)}"</dd>
       } else {
@@ -69,6 +69,10 @@ view Figures(day: ShownDay) {
       }
     </div>
   </dl>
+}
+
+fn is_to_be_served(meal: ShownMeal) -> Bool {
+  meal.phase is :upcoming(_) | :due | :claimed(_) and not meal.is_stalled
 }
 
 view Scoops(amount: Int) {
