@@ -6,7 +6,13 @@ import ./access { Viewer }
 import ./diary { ShownDay, show_day }
 import ./state { Pet, State }
 
-pub data PetCard { key id: Text, profile: Profile, today: ShownDay }
+pub data PetCard {
+  key id: Text,
+  profile: Profile,
+  today: ShownDay,
+  yesterday: ShownDay?,  // It's none if nothing was logged.
+  is_new: Bool,          // It was added today.
+}
 
 pub data Board { key id: Text, name: Text, date: Date, is_owner: Bool, pets: List<PetCard> }
 
@@ -26,5 +32,11 @@ fn card(db: State, viewer: Viewer, id: Str, pet: Pet) -> PetCard {
     id,
     profile: pet.profile,
     today: show_day(db, viewer, viewer.now.date, viewer.today(db, id, pet)),
+    yesterday: if viewer.now.date.plus_days(-1) is some(date) {
+      diary.saved_day(db, viewer, id, date)
+    } else {
+      none
+    },
+    is_new: pet.added_on >= viewer.now.date,
   }
 }

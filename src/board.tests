@@ -3,6 +3,7 @@ import test_tabs { css }
 import server/scenarios { becomes_true }
 import ./households { Settings }
 import ./main { play }
+import ./meals
 import ./scenes { home_with_rex, set_clock }
 
 with scenarios
@@ -41,5 +42,45 @@ test "the board goes by the household's clock, even as that springs forward" wit
     tab.reload()
     expect tab.is_visible("Sunday, March 14, 2027")
       and tab.is_visible("Breakfast was due at 8:00 AM.")
+  })
+}
+
+test "yesterday's missed meal shows until the pet has eaten, and adds nothing to today"
+    with test_tabs {
+  play(() => {
+    home = home_with_rex()
+    tab = home.ann.open_tab("/")
+    expect tab.count(css(".yesterday")) == 0
+    home.feed(home.ann, "Breakfast")
+    set_clock("13:00")
+    home.feed(home.ann, "Lunch")
+    set_clock("07:00", day: 2)
+    tab.reload()
+    expect tab.texts(css(".yesterday")) == ["Yesterday's Dinner was missed."]
+    expect tab.texts(css(".meals .amount")) == ["1 scoop", "1 scoop", "1 scoop"]
+    tab.click("Claim Breakfast")
+    tab.click("I served 1 scoop")
+    expect tab.count(css(".yesterday")) == 0
+
+    set_clock("07:00", day: 4)
+    tab.reload()
+    expect tab.texts(css(".yesterday")) == ["No meals were logged yesterday."]
+  })
+}
+
+test "a meal that's claimed before midnight and confirmed after counts for its own day"
+    with test_tabs {
+  play(() => {
+    home = home_with_rex()
+    set_clock("23:58")
+    home.ann.send(Server.meals.claim_meal(home.meal("Dinner")))
+    set_clock("00:03", day: 2)
+    expect home.ann.send(Server.meals.claim_meal(home.meal("Lunch"))) fails e
+      and e.message.contains("too late")
+    tab = home.ann.open_tab("/")
+    expect tab.is_visible("Yesterday's Dinner was claimed by you at 11:58 PM, and isn't confirmed.")
+    tab.click("I served 1 scoop")
+    expect tab.texts(css(".legend li")) == ["Left 3"]
+    expect home.ann.send(Server.board.today())[0].pets[0].yesterday?.totals.meals == 8
   })
 }

@@ -35,6 +35,11 @@ pub data ShownTreat { key id: Text, name: Text, worth: Int, given: Deed, may_tak
 // The newest treat comes first.
 pub data ShownDay { date: Date, totals: Totals, meals: List<ShownMeal>, treats: List<ShownTreat> }
 
+// Gives none if nothing was done on that day.
+pub fn saved_day(db: State, viewer: Viewer, pet_id: Str, date: Date) -> ShownDay? {
+  show_day(db, viewer, date, try viewer.day(db, pet_id, date))
+}
+
 pub fn show_day(db: State, viewer: Viewer, date: Date, day: Day) -> ShownDay {
   meals = List.filled_by(day.meals.size, index => show_meal(db, viewer, date, day, index))
   treats = day.treats.reversed().map(treat => ShownTreat {
