@@ -98,7 +98,14 @@ export mutation update(
 
 export mutation delete(user: User, edit db: State, edit tx: Tx, id: Text) {
   _ = access.owner(db, user, tx.now, id)
-  for pet_id in db.pets.all_with_key(it => it.household, id).keys() { db.remove_pet(pet_id) }
+  for pet_id in db.pets.all_with_key(it => it.household, id).keys() {
+    invariant every key: (Text, Date) {
+      (old db).pets.row(key.0)?.owner == id or identical(db.days.row(key), (old db).days.row(key))
+    }
+
+    db.remove_pet(pet_id)
+  }
+
   db.households.remove(id)
 }
 

@@ -16,8 +16,8 @@ import ./access
 import ./routes
 import ./state { database }
 
-// Only someone whom a household lets in can look inside its private rows.
-claim never uses private_rows.read_as except [access.find_viewer]
+// Only the rules, and someone whom a household lets in, can look inside its private rows.
+claim never uses private_rows.read_as except [access.find_viewer, state.State.rules]
 
 fn main() {
   system.private_file_modes()  // so that this machine's other users can't read what it saves

@@ -54,6 +54,8 @@ fn apply_plan(edit db: State, viewer: Viewer, id: Str, old_pet: Pet, plan: Plan)
   today = viewer.now.date
   viewer.save_day(edit db, id, today, viewer.today(db, id, old_pet))
   for (_, date) in db.days.all().under(id).from((id, today)).keys() {
+    invariant db.has_same_days_except(old db, id)
+
     day = viewer.day(db, id, date) else continue
     viewer.save_day(edit db, id, date, replanned(day, plan, viewer.minute_on(date)))
   }

@@ -7,6 +7,7 @@ import server/store
 import ../share/names { Name }
 import ../share/profiles { Profile }
 import ./model/day { Day }
+import ./model/day_changes { Actor }
 import ./model/household { Household, is_own_move }
 
 pub data HouseholdIndexes { member: store.Index<Text>, invitation: store.Index<Text> }
@@ -72,10 +73,38 @@ pub State is saved_state.Stored {
     kept_pets = tx.keeps_rule("only an owner adds, changes or removes a pet", only_owners_pets)
     proved require kept_pets
 
-    only_members = days.all_old_rows(before.days, day => before.lets_in(day.owner, user_id, now))
-      and days.all_new_values(before.days, day => day.owner, id => before.lets_in(id, user_id, now))
+    only_members = days.all_changes(before.days, ((pet_id, _), _, _) => {
+      pet = before.pets.get(pet_id) else (pets.get(pet_id) else return false)
+      before.lets_in(pet.owner, user_id, now)
+    })
+
     kept_days = tx.keeps_rule("only a household's people change its pets' days", only_members)
     proved require kept_days
+
+    is_fair = days.all_changes(before.days, (_, old_row, new_row) => {
+      household_id = copy (old_row?.owner else (new_row?.owner else ""))
+      reader = private_rows.read_as(household_id)
+      actor = Actor { id: user_id, is_owner: before.has_owner(household_id, user_id), now }
+      actor.may_turn(old_row?.read(reader), new_row?.read(reader))
+    })
+
+    tx.guard_rule("nobody takes, forges or wrongly undoes another's meal or treat", is_fair)
+  }
+
+  fn invariants(before: State, after: State, edit checks: saved_state.Checks) {
+    State { households, pets, days, .. } = after
+    pets_have_homes = pets.all_new_values(before.pets, pet => pet.owner, id => households.has(id))
+      and households.all_changes(
+        before.households,
+        (id, _, _) => households.has(id) or pets.count_by(it => it.household, id) == 0,
+      )
+    checks.guard_rule("every pet has a household", pets_have_homes)
+
+    days_have_pets = days.all_changes(
+      before.days,
+      ((id, _), _, day) => day is none or day?.owner == pets.get(id)?.owner,
+    ) and pets.all_changes(before.pets, (id, _, _) => pets.has(id) or days.count_under(id) == 0)
+    checks.guard_rule("every day is for a pet of its household", days_have_pets)
   }
 }
 
@@ -88,6 +117,17 @@ fn State.lets_in(self, household_id: Str, user_id: Str, now: Moment) -> Bool {
 }
 
 pub fn State.remove_pet(edit self, id: Str) {
-  for key in @days.all().under(id).keys() { @days.remove(key) }
+  for (_, date) in @days.all().under(id).keys() {
+    invariant @has_same_days_except(old self, id)
+
+    @days.remove((id, date))
+  }
+
   @pets.remove(id)
+}
+
+pub spec fn State.has_same_days_except(self, other: State, pet_id: Str) -> Bool {
+  every key: (Text, Date) {
+    key.0 == pet_id or identical(@days.row(key), other.days.row(key))
+  }
 }

@@ -3,7 +3,9 @@
 import time
 import ../share/places { Place }
 import ../share/plans { three_meals }
+import ./model/day { Treat }
 import ./model/household { Invitation }
+import ./model/meal { Claim, Stamp, Status }
 import ./scenes { dog, family }
 
 const today = time.Date { year: 2027, month: 3, day: 1 }
@@ -40,8 +42,7 @@ fn pet_of(household_id: Str) -> Private<Pet> {
   Private(household_id, Pet { profile: dog("Rex"), added_on: today })
 }
 
-fn is_allowed(user_id: Str, make_edit: fn(edit State)) -> Bool {
-  before = sample_state()
+fn is_allowed(user_id: Str, before: State = sample_state(), make_edit: fn(edit State)) -> Bool {
   var after = copy before, tx = saved_state.fake_tx(user_id, today.start_of_day() + 9h)
   make_edit(edit after)
   saved_state.run_rules(before, after, edit tx)
@@ -49,8 +50,8 @@ fn is_allowed(user_id: Str, make_edit: fn(edit State)) -> Bool {
 }
 
 // Lists who may make the edit. Mal is a stranger.
-fn who_may(make_edit: fn(edit State)) -> Text {
-  ["ann", "bo", "sam", "sid", "mal"].filter(id => is_allowed(id, make_edit)).join(" ")
+fn who_may(before: State = sample_state(), make_edit: fn(edit State)) -> Text {
+  ["ann", "bo", "sam", "sid", "mal"].filter(id => is_allowed(id, before, make_edit)).join(" ")
 }
 
 test "nobody sets someone else's name" { expect who_may(db => db.names.put("bo", "Bo")) == "bo" }
@@ -60,7 +61,10 @@ test "only an owner changes or deletes a household" {
     _ = db.households.update("elm", home => { home.name = "Oak" })
   }) == "ann"
 
-  expect who_may(db => db.households.remove("elm")) == "ann"
+  expect who_may(db => {
+    db.remove_pet("rex")
+    db.households.remove("elm")
+  }) == "ann"
 }
 
 test "only an owner invites people, gives roles or removes someone else" {
@@ -98,4 +102,54 @@ test "only an owner adds, changes or removes a pet" {
 test "only a household's people change its pets' days" {
   expect who_may(db => db.days.put(("rex", today), Private("elm", Day(three_meals()))))
     == "ann bo sam"
+}
+
+// Rex's day, with this status for his breakfast, and a treat from each of `givers`.
+fn day_with(status: Status, givers: [Str] = []) -> Private<Day> {
+  var meals = copy Day(three_meals()).meals
+  meals[0].status = status
+  treats = givers.map(id => Treat { id, name: "Carrot", worth: 0, stamp: stamp(id) })
+  Private("elm", Day { allowance: 24, meals, treats })
+}
+
+fn stamp(user_id: Str, ago: Duration = 0s) -> Stamp {
+  Stamp { user_id, at: today.start_of_day() + 9h - ago }
+}
+
+fn claimed_by(user_id: Str, ago: Duration = 0s) -> Status {
+  :claimed(Claim { stamp: stamp(user_id, ago), portion: 8 })
+}
+
+fn who_may_turn(from: Private<Day>, into: Private<Day>) -> Text {
+  var before = sample_state()
+  before.days.put(("rex", today), from)
+  who_may(before, db => db.days.put(("rex", today), into))
+}
+
+test "a meal has one claimer, who alone confirms it" {
+  expect who_may_turn(day_with(:waiting), day_with(claimed_by("bo"))) == "bo"
+  expect who_may_turn(day_with(claimed_by("bo")), day_with(:fed(stamp("bo")))) == "bo"
+  expect who_may_turn(day_with(claimed_by("bo")), day_with(claimed_by("ann"))) == ""
+  expect who_may_turn(day_with(claimed_by("bo")), day_with(:fed(stamp("ann")))) == ""
+  expect who_may_turn(day_with(:fed(stamp("bo"))), day_with(claimed_by("ann"))) == ""
+  expect who_may_turn(day_with(:waiting), day_with(:fed(stamp("bo")))) == ""
+}
+
+test "nobody logs a treat in another's name" {
+  expect who_may_turn(day_with(:waiting), day_with(:waiting, ["bo"])) == "bo"
+}
+
+test "only an owner undoes someone else's meal or treat, unless it's a stalled claim" {
+  expect who_may_turn(day_with(:waiting, ["bo"]), day_with(:waiting)) == "ann bo"
+  expect who_may_turn(day_with(:fed(stamp("bo", 1h))), day_with(:waiting)) == "ann bo"
+  expect who_may_turn(day_with(claimed_by("bo", 14m)), day_with(:waiting)) == "ann bo"
+  expect who_may_turn(day_with(claimed_by("bo", 15m)), day_with(:waiting)) == "ann bo sam"
+}
+
+test "no pet is left without its household, and no day without its pet" {
+  expect who_may(db => db.households.remove("elm")) == ""
+  expect who_may(db => db.days.put(("fido", today), day_with(:waiting))) == ""
+  var before = sample_state()
+  before.days.put(("rex", today), day_with(:waiting))
+  expect who_may(before, db => db.pets.remove("rex")) == ""
 }

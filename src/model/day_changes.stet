@@ -1,0 +1,55 @@
+// What one person's change may do to a day. `State.rules` holds every mutation to these. They're
+// written apart from the checks that the mutations make, so that one slip can't get past both.
+import ./day { Day }
+import ./meal { Status }
+
+pub data Actor { id: Text, is_owner: Bool, now: Moment }
+
+// A day is none before it's first saved, and after it's removed.
+pub fn Actor.may_turn(self, before: Day?, after: Day?) -> Bool {
+  if after is some(day) {
+    if not claims_are_fair(before, day, @id) { return false }
+    if not new_treats_are_own(before, day, @id) { return false }
+  }
+
+  earlier = before else return true
+  @is_owner or keeps_others_deeds(earlier, after, @id, @now)
+}
+
+// Each new claim is the user's own, on a meal that nobody had, and each new confirmation is of
+// their own claim.
+fn claims_are_fair(before: Day?, after: Day, user_id: Str) -> Bool {
+  after.meals.all(meal => {
+    feeder = meal.feeder() else return true
+    earlier = status_in(before, meal.name)
+    earlier == meal.status
+      or (feeder.user_id == user_id and match (earlier, meal.status) {
+        (:waiting | :missed, :claimed(_)) => true
+        (:claimed(held), :fed(_)) => held.stamp.user_id == user_id
+        else => false
+      })
+  })
+}
+
+fn status_in(day: Day?, name: Str) -> Status {
+  saved = day else return :waiting
+  saved.meals.first_where(meal => meal.name == name)?.status else :waiting
+}
+
+fn new_treats_are_own(before: Day?, after: Day, user_id: Str) -> Bool {
+  after.treats.all(
+    treat => treat.stamp.user_id == user_id or (before is some(day) and day.treats.has(treat))
+  )
+}
+
+// Other people's meals and treats are still there, apart from a claim that has stalled.
+fn keeps_others_deeds(before: Day, after: Day?, user_id: Str, now: Moment) -> Bool {
+  day = after else return false
+  before.treats.all(treat => treat.stamp.user_id == user_id or day.treats.has(treat))
+    and before.meals.all(meal => {
+      feeder = meal.feeder() else return true
+      feeder.user_id == user_id
+        or meal.is_stalled(now)
+        or status_in(after, meal.name) == meal.status
+    })
+}
