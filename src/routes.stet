@@ -4,6 +4,7 @@ import server/http
 import ./account
 import ./account_mail
 import ./board
+import ./history
 import ./households
 import ./invitations
 import ./meals
@@ -24,6 +25,7 @@ pub fn config() -> http.Config {
 pub fn add(edit router: backend.Router) {
   account.add_routes(edit router)
   board.add_routes(edit router)
+  history.add_routes(edit router)
   households.add_routes(edit router)
   invitations.add_routes(edit router)
   meals.add_routes(edit router)

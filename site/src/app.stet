@@ -4,6 +4,7 @@ import site
 import ./layout { Layout }
 import ./account_screen
 import ./board_screen
+import ./history_screen
 import ./household_screen
 import ./join_screen
 import ./pet_screens

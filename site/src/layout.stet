@@ -36,6 +36,9 @@ pub view Shell(children: view()) in Layout {
         <a href="/" aria-current={if is_in("") { "page" }}>
           <Icon name={icons.paw_print}/>"Today"
         </a>
+        <a href="/history" aria-current={if is_in("history") { "page" }}>
+          <Icon name={icons.chart_column}/>"History"
+        </a>
         <a href="/household" aria-current={if is_in("household") { "page" }}>
           <Icon name={icons.house}/>"Household"
         </a>

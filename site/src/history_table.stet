@@ -1,0 +1,45 @@
+// The history's figures, in a table that can be sorted.
+import fields
+import locale
+import time { Date }
+import extra/data_table
+import ../../share/scoops { figure }
+import ../../src/history { Entry }
+
+data Row { date: Date, meals: Int = 0, treats: Int = 0, note: Text }
+
+Row is fields.Fields
+
+fn Row.new(entry: Entry) -> Row {
+  day = entry.day else return Row { date: entry.date, note: "Nothing logged" }
+  var notes = List<Text>()
+  for meal in day.meals {
+    if meal.phase is :missed { notes.push("{meal.name} missed") }
+    if meal.phase is :claimed(_) { notes.push("{meal.name} not confirmed") }
+  }
+
+  if day.totals.over > 0 { notes.push("{figure(day.totals.over)} over") }
+  Row { date: day.date, meals: day.totals.meals, treats: day.totals.treats, note: notes.join(", ") }
+}
+
+pub view DayTable(entries: List<Entry>) {
+  live rows = entries.reversed().map(entry => Row(entry))
+  live columns = [
+    data_table.column("date", "Day"),
+    data_table.column("meals", "Meals", numeric: true),
+    data_table.column("treats", "Treats", numeric: true),
+    data_table.column("note", "Notes"),
+  ]
+  live table = data_table.table(@rows, row => "{row.date}", @columns)
+
+  <data_table.Table table={@table} label="Days" cards={false}>
+    view cell(row, field) {
+      match field {
+        "date" => "{locale.weekday_name(row.date.weekday(), short: true)}, {locale.date(row.date, :month_and_day)}"
+        "meals" => "{figure(row.meals)}"
+        "treats" => "{figure(row.treats)}"
+        else => <span class="danger">{row.note}</span>
+      }
+    }
+  </data_table.Table>
+}

@@ -1,0 +1,68 @@
+// A pet's past days, two weeks at a time.
+import time { Date }
+import server/backend { Now, User }
+import ./access { Viewer }
+import ./account
+import ./diary { ShownDay, show_day }
+import ./model/day { Day }
+import ./state { State }
+
+const days_shown = 14
+
+// `day` is none if nothing was logged.
+pub data Entry { key date: Date, day: ShownDay? }
+
+// What one person has given. `treat_worth` is what their treats add up to.
+pub data Tally { key id: Text, name: Text, meals: Int = 0, treats: Int = 0, treat_worth: Int = 0 }
+
+// The oldest entry comes first. `earlier` and `later` are what to pass as `until` for more.
+pub data History {
+  pet_id: Text,
+  entries: List<Entry>,
+  tallies: List<Tally>,
+  earlier: Date?,
+  later: Date?,
+}
+
+// With no `pet_id`, this is for the user's first pet, or none if they have none.
+export query fortnight(user: User, db: State, now: Now, pet_id: Text?, until: Date?) -> History? {
+  id = pet_id else try first_pet(db, user, now)
+  (viewer, pet) = access.pet(db, user, now, id)
+  today = viewer.now.date
+  last = min(max(until else today, pet.added_on), today)
+  first = min(max(last.plus_days(1 - days_shown) else last, pet.added_on), last)
+
+  var entries = List<Entry>(), tallies = Map<Text, Tally>()
+  for date in first.through(last) {
+    found: Day? = if date == today { viewer.today(db, id, pet) } else { viewer.day(db, id, date) }
+    entries.push(Entry { date, day: found.map(day => show_day(db, viewer, date, day)) })
+    if found is some(day) { count_deeds(db, day, edit tallies) }
+  }
+
+  History {
+    pet_id: id,
+    entries,
+    tallies: tallies.values().sorted_by(tally => (-tally.meals, -tally.treats)),
+    earlier: if first > pet.added_on { first.plus_days(-1) } else { none },
+    later: if last < today { last.plus_days(days_shown) } else { none },
+  }
+}
+
+fn first_pet(db: State, user: User, now: Moment) -> Text? {
+  access.viewers(db, user, now).flat_map(viewer => viewer.pets(db)).first()?.0
+}
+
+fn count_deeds(db: State, day: Day, edit tallies: Map<Text, Tally>) {
+  for meal in day.meals {
+    :fed(stamp) = meal.status else continue
+    tallies.get_or_insert(stamp.user_id, Tally(db, stamp.user_id)).meals += 1
+  }
+
+  for treat in day.treats {
+    edit tally = tallies.get_or_insert(treat.stamp.user_id, Tally(db, treat.stamp.user_id))
+    tally.treats += 1
+    tally.treat_worth += treat.worth
+  }
+}
+
+fn Tally.new(db: State, id: Str) -> Tally { Tally { id, name: account.name_of(db, id) } }

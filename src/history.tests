@@ -1,0 +1,86 @@
+import test_tabs { css }
+import server/scenarios
+import ../share/plans { biscuit, bone, chew }
+import ./account { joined }
+import ./main { play }
+import ./meals
+import ./pets
+import ./scenes { Home, dog, home_with_rex, set_clock }
+import ./treats
+
+with scenarios
+
+// On the 1st Rex has breakfast, and goes a scoop over on treats. Nothing is logged on the 2nd. On
+// the 3rd he has a biscuit and breakfast, his lunch is only claimed, and his dinner is missed.
+fn three_days() -> Home {
+  home = home_with_rex()
+  bo = home.add("Bo")
+  home.feed(bo, "Breakfast")
+  for kind in [bone, chew] { _ = home.ann.send(Server.treats.log(home.rex, kind)) }
+  set_clock("08:00", day: 3)
+  _ = bo.send(Server.treats.log(home.rex, biscuit))
+  home.feed(bo, "Breakfast")
+  set_clock("13:00", day: 3)
+  home.ann.send(Server.meals.claim_meal(home.meal("Lunch", 3)))
+  set_clock("05:00", day: 4)
+  home
+}
+
+test "the history lists each day, and what each person gave" with test_tabs {
+  play(() => {
+    tab = three_days().ann.open_tab("/history")
+    expect tab.texts(css("tbody td")).chunks(4).map(cells => cells.join("|")) == [
+      "Thu, Mar 4|0|0|",
+      "Wed, Mar 3|1|⅛|Lunch not confirmed, Dinner missed",
+      "Tue, Mar 2|0|0|Nothing logged",
+      "Mon, Mar 1|1|3|1 over",
+    ]
+    expect tab.texts(css(".tallies div span")) == ["Bo", "Ann"]
+    expect tab.texts(css(".tallies small"))
+      == ["2 meals, 1 treat worth ⅛ scoop", "0 meals, 2 treats worth 3 scoops"]
+
+    tab.click("Show Mar 3")
+    expect tab.texts(css(".meals small"))
+      == ["Fed by Bo at 8:00 AM", "Claimed by you at 1:00 PM", "Missed"]
+    expect tab.is_visible("Undo Breakfast")
+    tab.click("Show Mar 1")
+    expect tab.count(css(".list button")) == 0
+  })
+}
+
+test "the chart's bars are to scale, up to the largest day's four scoops" with test_tabs {
+  play(() => {
+    tab = three_days().ann.open_tab("/history")
+    expect tab.texts(css(".chart .total")) == ["4", "–", "1⅛", "0"]
+    styles = ["fill-meals", "fill-treats", "limit"].map(part => {
+      tab.attribute(css(".chart button:first-child .{part}"), "style") else ""
+    })
+
+    expect styles == ["height: 25%;", "height: 75%;", "bottom: 75%;"]
+  })
+}
+
+test "the history goes back two weeks at a time, to the day that each pet was added"
+    with test_tabs {
+  play(() => {
+    home = home_with_rex()
+    set_clock("09:00", day: 16)
+    _ = home.ann.send(Server.pets.add(home.id, dog("Fido")))
+    tab = home.ann.open_tab("/history")
+    expect tab.texts(css(".chart .date")).join(" ") == "3 4 5 6 7 8 9 10 11 12 13 14 15 16"
+    tab.click("Earlier")
+    expect tab.texts(css(".chart .date")) == ["1", "2"] and not tab.is_visible("Earlier")
+    tab.click("Later")
+    expect tab.count(css(".chart .date")) == 14 and not tab.is_visible("Later")
+    tab.click("Fido")
+    expect tab.texts(css(".chart .date")) == ["16"]
+    tab.visit("/history?until={each("0000-01-01", "9999-12-31")}")
+    expect tab.is_visible("Who gave what")
+  })
+}
+
+test "someone with no pets has an empty history" with test_tabs {
+  play(() => {
+    expect joined("Bo").open_tab("/history").has_text(css("main"), "Once you have a pet")
+  })
+}
