@@ -50,21 +50,22 @@ test "yesterday's missed meal shows until the pet has eaten, and adds nothing to
   play(() => {
     home = home_with_rex()
     tab = home.ann.open_tab("/")
-    expect tab.count(css(".yesterday")) == 0
+    expect tab.count(css(".loose-end")) == 0
     home.feed(home.ann, "Breakfast")
     set_clock("13:00")
     home.feed(home.ann, "Lunch")
     set_clock("07:00", day: 2)
     tab.reload()
-    expect tab.texts(css(".yesterday")) == ["Yesterday's Dinner was missed."]
+    expect tab.texts(css(".loose-end"))
+      == ["Yesterday's Dinner was missed. Later meals won't make up for it."]
     expect tab.texts(css(".meals .amount")) == ["1 scoop", "1 scoop", "1 scoop"]
     tab.click("Claim Breakfast")
     tab.click("I served 1 scoop")
-    expect tab.count(css(".yesterday")) == 0
+    expect tab.count(css(".loose-end")) == 0
 
     set_clock("07:00", day: 4)
     tab.reload()
-    expect tab.texts(css(".yesterday")) == ["No meals were logged yesterday."]
+    expect tab.texts(css(".loose-end")) == ["No meals were logged yesterday."]
   })
 }
 
@@ -82,5 +83,24 @@ test "a meal that's claimed before midnight and confirmed after counts for its o
     tab.click("I served 1 scoop")
     expect tab.texts(css(".legend li")) == ["Left 3"]
     expect home.ann.send(Server.board.today())[0].pets[0].yesterday?.totals.meals == 8
+  })
+}
+
+test "once dinner is due, a missed breakfast still shows and a forgotten lunch can be confirmed"
+    with test_tabs {
+  play(() => {
+    home = home_with_rex()
+    set_clock("13:00")
+    home.ann.send(Server.meals.claim_meal(home.meal("Lunch")))
+    set_clock("17:00")
+    tab = home.ann.open_tab("/")
+    expect tab.is_visible("Claim Dinner")
+    expect tab.texts(css(".next-portion dd")) == ["1 scoop", "Dinner, 6:00 PM"]
+    expect tab.texts(css(".loose-end p")) == [
+      "Breakfast was missed. Later meals won't make up for it.",
+      "Lunch was claimed by you at 1:00 PM, and isn't confirmed.",
+    ]
+    tab.click("I served 1 scoop")
+    expect tab.texts(css(".legend li")) == ["Meals 1", "Set aside 1", "Left 1"]
   })
 }

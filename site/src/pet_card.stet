@@ -4,17 +4,17 @@ import ../../share/scoops
 import ../../src/board { PetCard }
 import ../../src/diary { ShownDay, ShownMeal }
 import ./allowance_bar { AllowanceBar }
+import ./loose_ends { LooseEnds }
 import ./meal_buttons { FeedButtons }
 import ./meal_list { MealList }
 import ./portrait { Portrait }
 import ./treat_views { TreatButtons, TreatList }
 import ./wording
-import ./yesterday { Yesterday }
 
 pub view Card(pet: PetCard) {
   <article class="card pet" aria-label={pet.profile.name}>
     if wording.meal_in_question(pet.today) is some(meal) { <Banner pet={pet} meal={meal}/> }
-    <Yesterday pet={pet}/>
+    <LooseEnds pet={pet}/>
     <div class="body">
       <div class="stack">
         <Figures day={pet.today}/>

@@ -1,4 +1,4 @@
-.yesterday {
+.loose-end {
   display: flex;
   flex-wrap: wrap;
   align-items: center;
@@ -8,4 +8,4 @@
   color: var(--tone);
   background: var(--tone-soft);
 }
-p { flex: 1000 1 14rem; margin: 0; font-weight: 500 }
+p { flex: 1000 1 14rem; max-width: none; margin: 0; font-weight: 500 }
