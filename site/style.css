@@ -10,7 +10,9 @@
 
 h1, h2, h3 { overflow-wrap: anywhere }
 .list > li { align-items: center; gap: 0.5rem 0.75rem }
+.list > li small { white-space: normal }
 .account { text-decoration: none }
+.zone-field { gap: 0.375rem }
 .short-form { width: 100%; max-width: 30rem }
 .long-form { width: 100%; max-width: 42rem }
 
@@ -67,6 +69,12 @@ h1, h2, h3 { overflow-wrap: anywhere }
 }
 .legend li { display: flex; align-items: center; gap: 0.375rem; margin: 0 }
 .legend span { width: 0.75rem; height: 0.75rem; border-radius: 0.25rem }
+
+/* The history's table has to fit a phone without scrolling sideways. */
+@media (width < 34rem) {
+  .days :is(th, td) { min-width: 0; padding-inline: 0.25rem; font-size: 0.8125rem }
+  .days :is(th, td):last-child { padding-inline-start: 0.75rem; white-space: normal }
+}
 
 /* Signing in */
 .welcome {

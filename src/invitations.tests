@@ -40,7 +40,11 @@ test "a link stops working once it's used, withdrawn, a week old or past its sta
     code = home.invite(if ending == "past" { sitter_until(1) } else { family })
     match ending {
       "used" => joined("Bo").send(Server.invitations.accept(code))
-      "withdrawn" => home.ann.open_tab("/household").click("Withdraw A friend's invitation")
+      "withdrawn" => {
+        tab = home.ann.open_tab("/household")
+        tab.click("Options for A friend's invitation")
+        tab.click("Withdraw")
+      }
       "old" => move_clock(day * 7)
       else => move_clock(day)
     }

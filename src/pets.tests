@@ -22,9 +22,13 @@ test "an owner sets up a pet, and sees its portions as they type" with test_tabs
     tab.click("Add the pet")
 
     tab.visit("/household")
-    expect tab.texts(css(".usual-meals"))[1]
-      == "Breakfast 7:30 AM: ½ · Lunch 12:30 PM: ½ · Dinner 6:00 PM: ¼"
-    expect tab.texts(css(".treat-kinds"))[1] == "Biscuit: ⅛ · Tuna: ⅜"
+    expect tab.texts(css("li:nth-child(2) .badge")) == [
+      "Breakfast at 7:30 AM: ½ scoop",
+      "Lunch at 12:30 PM: ½ scoop",
+      "Dinner at 6:00 PM: ¼ scoop",
+      "Biscuit: ⅛ scoop",
+      "Tuna: ⅜ scoop",
+    ]
   })
 }
 

@@ -43,8 +43,8 @@ view Fortnight(past: History) {
   live open =
     past.entries.get(past.entries.find_where(it => it.date == @picked) else (past.entries.size - 1))
 
-  <div class="columns">
-    <section class="wide card stack">
+  <div class="panels">
+    <section class="card stack">
       <header>
         <h2>"Scoops eaten each day"</h2>
         if past.earlier is some(date) {
@@ -57,9 +57,7 @@ view Fortnight(past: History) {
       <Chart entries={past.entries} picked={@open?.date} on.pick={@picked = value}/>
     </section>
     if @open is some(entry) { <DayDetail pet_id={past.pet_id} entry={entry}/> }
-  </div>
-  <div class="columns">
-    <section class="wide card stack">
+    <section class="card stack">
       <h2>"Day by day, in scoops"</h2><DayTable entries={past.entries}/>
     </section>
     <Tallies tallies={past.tallies}/>

@@ -32,7 +32,7 @@ pub view DayTable(entries: List<Entry>) {
   ]
   live table = data_table.table(@rows, row => "{row.date}", @columns)
 
-  <data_table.Table table={@table} label="Days" cards={false}>
+  <data_table.Table table={@table} label="Days" class="days" cards={false}>
     view cell(row, field) {
       match field {
         "date" => "{locale.weekday_name(row.date.weekday(), short: true)}, {locale.date(row.date, :month_and_day)}"

@@ -73,7 +73,7 @@ view TimeZoneField(edit zone: Draft<Text>) {
   live matches =
     (@names else []).filter(name => text_search.contains(name, @typed.replace(" ", "_")))
 
-  <div>
+  <div class="stack zone-field">
     <label for="time-zone">"Time zone"</label>
     <combobox.Combobox
       id="time-zone"

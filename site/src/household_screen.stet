@@ -2,7 +2,7 @@
 import icons { Icon }
 import locale
 import widgets/menus
-import ../../share/scoops { figure }
+import ../../share/scoops
 import ../../src/households { ListedPet, Overview }
 import ./household_forms { NewHouseholdForm, SettingsDialog }
 import ./layout { Shell }
@@ -69,21 +69,26 @@ view Pets(home: Overview) {
 
 view PetRow(pet: ListedPet, may_edit: Bool) {
   live plan = pet.profile.plan
-  live meals = @plan.usual_portions()
-    .map(((meal, portion)) => "{meal.name} {locale.time(meal.time)}: {figure(portion)}")
-  live treats = @plan.treat_kinds.map(kind => "{kind.name}: {figure(kind.worth)}")
 
   <li>
     <Portrait species={pet.profile.species}/>
     <div>
       <span><strong>{pet.profile.name}</strong> ", {scoops.text(@plan.allowance)} a day"</span>
-      <small class="usual-meals">{@meals.join(" · ")}</small>
-      <small class="treat-kinds">{@treats.join(" · ")}</small>
     </div>
     if may_edit {
       <a class="button" href="/household/pets/{pet.id}" aria-label="Edit {pet.profile.name}">
         "Edit"
       </a>
     }
+    <p class="row plan">
+      for (meal, portion) in @plan.usual_portions() key meal.id {
+        <span class="badge success">
+          "{meal.name} at {locale.time(meal.time)}: {scoops.text(portion)}"
+        </span>
+      }
+      for kind in @plan.treat_kinds {
+        <span class="badge">"{kind.name}: {scoops.text(kind.worth)}"</span>
+      }
+    </p>
   </li>
 }

@@ -3,6 +3,7 @@ import browser { window }
 import icons { Icon }
 import locale
 import widgets/dialog
+import widgets/menus
 import widgets/toasts
 import ../../share/places { Place }
 import ../../src/households { Invited }
@@ -49,16 +50,13 @@ pub view InvitedRow(household_id: Text, invited: Invited) {
         "{describe(invited.place)}. The link runs out on {locale.date(invited.expires_on, :month_and_day)}."
       </small>
     </div>
-    <button aria-label="Copy {invited.label}'s link" on.click={await copy_link(invited.code)}>
-      "Copy link"
-    </button>
-    <button
-      class="ghost"
-      aria-label="Withdraw {invited.label}'s invitation"
-      on.click={await Server.invitations.withdraw(household_id, invited.code)}
-    >
-      "Withdraw"
-    </button>
+    <menus.Menu class="ghost icon" aria-label="Options for {invited.label}'s invitation">
+      view label() { <Icon name={icons.ellipsis}/> }
+      <menus.MenuItem on.click={await copy_link(invited.code)}>"Copy the link"</menus.MenuItem>
+      <menus.MenuItem on.click={await Server.invitations.withdraw(household_id, invited.code)}>
+        "Withdraw"
+      </menus.MenuItem>
+    </menus.Menu>
   </li>
 }
 

@@ -46,11 +46,12 @@ view ConfirmButton(slot: Slot, portion: Int) {
 
 pub view UndoButton(pet_id: Text, date: Date, meal: ShownMeal) {
   <button
-    class="ghost small"
+    class="ghost icon small"
     aria-label="Undo {meal.name}"
+    title="Undo"
     on.click={await reopen(Slot { pet_id, date, name: meal.name }, meal.phase)}
   >
-    "Undo"
+    <Icon name={icons.undo_2}/>
   </button>
 }
 

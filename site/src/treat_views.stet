@@ -42,15 +42,16 @@ pub view TreatList(pet_id: Text, day: ShownDay) {
         <div><span>{treat.name}</span><small>"From {byline(treat.given)}"</small></div>
         if treat.may_take_back {
           <button
-            class="ghost small"
+            class="ghost icon small"
             aria-label="Undo {treat.name} from {byline(treat.given)}"
+            title="Undo"
             on.click={await Server.treats.take_back(Logged {
               pet_id,
               date: day.date,
               id: treat.id,
             })}
           >
-            "Undo"
+            <Icon name={icons.undo_2}/>
           </button>
         }
         <span class="amount">{scoops.text(treat.worth)}</span>
