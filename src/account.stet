@@ -1,4 +1,5 @@
 // Joining, signing in, and a user's own account.
+import calls { Edit }
 import server/backend { Password, Session, User }
 import ../share/names { Name }
 import ./account_mail
@@ -6,7 +7,18 @@ import ./state { database, State }
 
 pub fn name_of(db: State, user_id: Str) -> Text { db.names.get(user_id) else "" }
 
-export query my_name(user: User, db: State) -> Text { name_of(db, user.id) }
+export query my_name(user: User, db: State) -> Name { own_name(db, user) }
+
+fn own_name(db: State, user: User) -> Name {
+  db.names.get(user.id) else panic("joining saves a name")
+}
+
+// The household goes by this to tell who is feeding, so two people with one name can change theirs.
+export mutation rename(user: User, edit db: State, name: Edit<Name>) -> Name {
+  edited = name.over(own_name(db, user))
+  db.names.put(user.id, edited)
+  edited
+}
 
 // The page calls this twice: the first call mails a code, and the second brings it. Without that, a
 // stranger could take someone's address. The function that's passed last runs in the transaction

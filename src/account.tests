@@ -65,3 +65,13 @@ test "nobody joins without the code that was mailed to their address" with scena
     expect anonymous().send(Server.account.sign_in("bo@example.com", "a-password")) fails _
   })
 }
+
+test "someone changes the name that they go by" with scenarios, test_tabs {
+  play(() => {
+    ann = joined("ann")
+    tab = ann.open_tab("/account")
+    tab.type("The name that your household sees", "Granny Ann")
+    tab.click("Save name")
+    expect ann.send(Server.account.my_name()) == "Granny Ann"
+  })
+}

@@ -1,8 +1,12 @@
 // A user's own account.
+import editing { Draft }
+import widgets/toasts
+import ../../share/names { Name }
 import ../../src/account
 import ./layout { Field, Shell }
 
 view AccountScreen() at "/account" in Shell {
+  live name = await Server.account.my_name()
   var is_changed = false
 
   <title>"Your account"</title>
@@ -10,6 +14,7 @@ view AccountScreen() at "/account" in Shell {
     <h1>"Your account"</h1>
     <button on.click={Server.sign_out("/")}>"Sign out"</button>
   </header>
+  <NameForm name={@name}/>
   <form
     class="card short-form"
     on.submit={
@@ -37,5 +42,22 @@ view AccountScreen() at "/account" in Shell {
     <p role="status">
       if @is_changed { "Your password has been changed." }
     </p>
+  </form>
+}
+
+view NameForm(name: Name) {
+  var draft = Draft.of(name)
+
+  <form
+    class="card short-form"
+    edits={edit @draft}
+    key="name"
+    on.submit={
+      await Server.account.rename(form)
+      toasts.show("Your name is saved.", kind: :success)
+    }
+  >
+    <Field label="The name that your household sees" value={edit @draft} required/>
+    <button>"Save name"</button>
   </form>
 }
