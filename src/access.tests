@@ -1,7 +1,9 @@
-import calls { Seen }
+import calls { Edit, Seen }
 import server/access_test { Customer }
+import server/request_search
 import server/scenarios { anonymous, move_clock }
 import server/two_worlds
+import ../share/places { Place }
 import ../share/plans { biscuit }
 import ./account { joined }
 import ./diary { Phase }
@@ -25,6 +27,12 @@ test "each route keeps households apart" with scenarios {
     :shared_input("/_calls/invitations/offer", "code"),  // A link works for whoever has it.
     :shared_input("/_calls/invitations/accept", "code"),
   ])
+}
+
+// A seed takes about 15 seconds, so this tries three of the 128.
+test "no request breaks a rule or panics" with scenarios {
+  set_time_limit(5m)
+  request_search.run(play, each(0, 1, 2), set_up_household)
 }
 
 // An outsider tries every word of a scene, including Ann's password, and each session is random.
@@ -78,16 +86,26 @@ fn set_up_household(name: Str) -> Customer {
   inviting = Server.invitations.create(home, "{name}'s friend", family)
   relative.send(Server.invitations.accept(owner.send(inviting)))
   owner.send(Server.invitations.withdraw(home, owner.send(inviting)))
-  _ = owner.send(Server.invitations.offer(owner.send(inviting)))
   sitter = joined("sitter-{name}")
   hiring = Server.invitations.create(home, "{name}'s sitter", sitter_until(5))
   sitter.send(Server.invitations.accept(owner.send(hiring)))
+  owner.send(Server.people.set_place(home, id_of(relative), Seen.of(family), Place {
+    role: :owner,
+  }))
+
+  relative.send(Server.people.leave(home))
+  relative.send(Server.invitations.accept(owner.send(inviting)))
+  _ = owner.send(Server.invitations.offer(owner.send(inviting)))
   sitter_id = id_of(sitter)
   owner.send(Server.people.set_place(home, sitter_id, Seen.of(sitter_until(5)), sitter_until(9)))
   Customer { people: [owner, relative, sitter], refused: [(signed_out, "/_calls/account/my_name")] }
 }
 
 fn set_up_day(home: Home) {
+  was = home.ann.send(Server.pets.profile(home.rex))
+  var on_a_diet = copy was
+  on_a_diet.plan.allowance = 16
+  _ = home.ann.send(Server.pets.update(home.rex, Edit.of(was, on_a_diet)))
   _ = home.ann.send(Server.treats.log(home.rex, biscuit))
   home.ann.send(Server.treats.take_back(home.ann.send(Server.treats.log(home.rex, biscuit))))
   home.feed(home.ann, "Breakfast")

@@ -34,6 +34,7 @@ test "one person leaves and another is removed" with test_tabs {
     home = home_with_rex()
     (bo, cy) = (home.add("Bo").open_tab("/household"), home.add("Cy"))
     expect not bo.is_visible("Options for Cy")
+    expect not bo.received_text().contains("@example.com")
     bo.click("Options for Bo")
     bo.click("Leave the household")
     bo.click("Leave")

@@ -1,5 +1,6 @@
 import test_tabs { css }
 import server/scenarios { stored_rows }
+import ./households { Settings }
 import ./main { play }
 import ./scenes { dog, home_with_rex, set_clock }
 
@@ -90,5 +91,21 @@ test "a pet that's added in the evening hasn't missed anything" with test_tabs {
     tab = home_with_rex().ann.open_tab("/")
     expect tab.texts(css(".meals small")) == ["Not recorded", "Not recorded", "Ready to be claimed"]
     expect tab.texts(css(".next-portion dd")) == ["1 scoop", "Dinner, 6:00 PM"]
+  })
+}
+
+test "a new plan also covers a day that began before the household moved its clock back" {
+  play(() => {
+    home = home_with_rex()
+    was = Settings { name: "Elm Street", time_zone: "UTC" }
+    moving = Edit.of(was, Settings { ..was, time_zone: "Pacific/Honolulu" })
+    _ = home.ann.send(Server.households.update(home.id, moving))
+    expect home.today().date.day == 28
+
+    var on_a_diet = dog("Rex")
+    on_a_diet.plan.allowance = 12
+    _ = home.ann.send(Server.pets.update(home.rex, Edit.of(dog("Rex"), on_a_diet)))
+    set_clock("18:00")
+    expect home.today().date.day == 1 and home.today().totals.left == 12
   })
 }

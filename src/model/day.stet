@@ -25,6 +25,13 @@ pub fn usual_meals(plan: Plan) -> List<Meal> {
 // Makes a day of these, with new portions for the meals that are still to come.
 pub fn portioned(allowance: Allowance, take meals: List<Meal>, take treats: List<Treat>) -> Day {
   claim never panics
+  claim result.allowance == allowance and result.treats == old treats
+
+  // While the pet is still to get anything, its meals and treats are within its allowance, even
+  // counting the meals that it missed.
+  claim if result.meals.any(meal => meal.status is :waiting | :claimed(_) and meal.portion > 0) {
+    result.meals.sum(meal => meal.portion) + result.treats.sum(treat => treat.worth) <= allowance
+  }
 
   budget = min(max(0, allowance - total_worth(treats)), limit_after_miss(allowance, meals))
   portions.spread(budget, edit meals)
@@ -67,6 +74,8 @@ pub fn mark_missed(meals: [Meal], minute: Int) -> List<Meal> {
 }
 
 pub fn Day.with_treat(self, treat: Treat) -> Day {
+  claim result.treats == @treats + [treat]
+
   portioned(@allowance, @meals, @treats + [treat])
 }
 

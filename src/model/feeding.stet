@@ -57,6 +57,13 @@ pub fn confirm(day: Day, index: Int, measured: Int, stamp: Stamp) -> Day {
     sets_status(day, result, index, :fed(stamp)) and result.meals[index].portion == measured
   }
 
+  // A meal never takes the pet over its allowance.
+  claim if succeeds {
+    result.meals.sum(it => if it.status is :fed(_) { it.portion } else { 0 })
+        + result.treats.sum(it => it.worth)
+      <= day.allowance
+  }
+
   meal = day.meals[index]
   if meal.status is :fed(earlier) { fail Refusal.already_fed(earlier) }
   :claimed(held) = meal.status else fail Refusal.not_claimed

@@ -23,6 +23,13 @@ pub fn Household.is_owner(self, user_id: Str) -> Bool { @members.get(user_id)?.r
 
 // A sitter stays listed after their last day, so that an owner can have them back.
 pub fn Household.lets_in(self, user_id: Str, now: Moment) -> Bool {
+  // The rules and the code both call this, so only this claim would notice a mistake in it.
+  claim result
+    == (@members.get(user_id) is some(theirs) and match theirs.last_day {
+      some(last_day) => @local_time(now).date <= last_day
+      none => theirs.role is not :sitter
+    })
+
   @members.get(user_id) is some(place) and not place.has_ended(@local_time(now).date)
 }
 

@@ -1,6 +1,6 @@
 import ../../share/plans { Mealtime, at, three_meals }
 import ./day { by, minute, sizes, treat }
-import ./feeding { claim_meal, confirm }
+import ./feeding { claim_meal, claim_refusal, confirm }
 
 fn after_breakfast() -> Day {
   confirm(claim_meal(Day(three_meals()), 0, minute("08:00"), by("ann")), 0, 8, by("ann"))
@@ -46,4 +46,37 @@ test "a new mealtime shares in today's food only if it can still be served" {
   ])
   expect sizes(changed_at("09:00", after_breakfast(), plan)) == "1 ¾ ¾ ½"
   expect sizes(changed_at("12:00", after_breakfast(), plan)) == "1 1 1"
+}
+
+type Hour = Int where 0 <= it <= 23
+type Wait = Int where 0 <= it <= 240
+data Change { hours: (Hour, Hour, Hour), wait: Wait, claims: Bool }
+
+test "through any changes of plan, a day keeps its claims, and its meals stay distinct and in order" (
+  changes: List<Change>,
+) {
+  var day = Day(three_meals()), now = 0
+  for change in changes {
+    (a, b, c) = change.hours
+    if a == b or b == c or a == c { continue }  // No plan can have two meals at one time.
+    now = min(now + change.wait, minute("23:59"))
+    day = day.as_of(now)
+    for i in 0..day.meals.size {
+      if change.claims and claim_refusal(day, i, now) is none {
+        day = claim_meal(day, i, now, by("ann"))
+      }
+    }
+
+    times = [a, b, c].map(hour => "{hour.zero_pad(2)}:00")
+    claimed = day.meals.count(meal => meal.feeder() is not none)
+    day = replanned(
+      day,
+      with_times([("Breakfast", times[0]), ("Tea", times[1]), ("Dinner", times[2])]),
+      now,
+    )
+    expect day.meals.count(meal => meal.feeder() is not none) == claimed
+    expect Set.of(day.meals.map(meal => copy meal.name)).size == day.meals.size
+      and not day.meals.is_empty()
+    for i in 1..day.meals.size { expect day.meals[i - 1].time < day.meals[i].time }
+  }
 }

@@ -1,0 +1,78 @@
+#!/usr/bin/env python3
+"""Starts the built server with no data, and fills a household to its limits."""
+import http.cookiejar
+import json
+import os
+import re
+import subprocess
+import time
+import urllib.error
+import urllib.request
+import uuid
+
+URL = os.environ["URL"].rstrip("/")
+browser = urllib.request.build_opener(
+    urllib.request.ProxyHandler({}), urllib.request.HTTPCookieProcessor(http.cookiejar.CookieJar())
+)
+
+
+def call(export, **arguments):
+    """Returns the export's result, or its refusal."""
+    headers = {"Content-Type": "application/json", "Idempotency-Key": str(uuid.uuid4()), "Origin": URL}
+    request = urllib.request.Request(f"{URL}/_calls/{export}", json.dumps(arguments).encode(), headers)
+    try:
+        reply = browser.open(request, timeout=30)
+    except urllib.error.HTTPError as refusal:
+        reply = refusal
+    return json.loads(reply.read() or "null")
+
+
+def wait_for(find):
+    for _ in range(300):
+        try:
+            if found := find():
+                return found
+        except OSError:
+            pass  # The server isn't listening yet.
+        time.sleep(0.1)
+    raise TimeoutError(open("server.log").read())
+
+
+def join():
+    details = {"name": "Ann", "email": "ann@example.com", "password": "a long password"}
+    call("account/join", code=None, **details)
+    mail = wait_for(lambda: re.search(r"mail: +(\w+-\w+-\w+)\n", open("server.log").read()))
+    call("account/join", code=mail[1], **details)
+
+
+def fill_household():
+    home = call("households/create", settings={"name": "Ark", "time_zone": "Europe/London"})
+    plan = {
+        "allowance": 160,
+        "mealtimes": [{"id": i, "name": f"Meal {i}", "time": f"{3 * i:02}:00"} for i in range(8)],
+        "treat_kinds": [{"id": i, "name": f"Treat {i}", "worth": 32} for i in range(12)],
+    }
+    details = {"name": "Rex", "species": "dog", "instructions": "x" * 300, "plan": plan}
+    pets = [call("pets/add", household_id=home, details=details) for _ in range(13)]
+    assert "up to 12 pets" in pets.pop()["message"]
+
+    logged = [call("treats/log", pet_id=pet, kind_id=0) for pet in pets for _ in range(100)]
+    started = time.monotonic()
+    [board] = call("board/today")
+    print(f"A full household's board took {(time.monotonic() - started) * 1000:.0f} ms.")
+
+    # Midnight may have passed while the treats were being logged.
+    todays = sum(treat["date"] == board["date"] for treat in logged)
+    assert sum(pet["today"]["totals"]["treats"] for pet in board["pets"]) == todays * 32
+
+
+os.environ["SMTP"] = "log"  # The code to join is then printed.
+with open("server.log", "w") as log:
+    server = subprocess.Popen([os.environ["PROGRAM"]], stdout=log, stderr=log)
+try:
+    wait_for(lambda: browser.open(f"{URL}/healthz", timeout=5))
+    join()
+    fill_household()
+finally:
+    server.terminate()
+    server.wait()
