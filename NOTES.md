@@ -2,7 +2,7 @@
 
 ## Open questions
 - **Can a missed meal still be served?** The brief doesn't say. Here it can, late and no larger, until the next meal opens.
-- **What if a treat is logged while someone is filling the bowl?** Later meals shrink first. If that isn't enough, the claimed portion shrinks too, and the feeder is told before they can confirm.
+- **What if a treat is logged while someone is filling the bowl?** Later meals shrink first. If that isn't enough, the claimed portion shrinks too, and the feeder is told before they can confirm. They can't confirm more, so if the pet has already eaten the larger portion, the record is too low.
 - **Should a claim that's never confirmed run out?** Here it doesn't, since the bowl may have been filled. After 15 minutes anyone may release it.
 - **May treats go over the allowance?** Here they may, since the pet has already eaten them. The board says by how much.
 
@@ -17,7 +17,29 @@ Who may see and do what:
 Feeding:
 - When two people claim the same meal, only one gets it, and the other sees who did.
 - Only the person who claimed a meal can confirm it. Nobody claims a meal or logs a treat in someone else's name.
-- Only an owner, or whoever logged it, can undo a meal or a treat.
+- Only an owner, or whoever logged it, can undo a confirmed meal or a treat.
 - Portions are whole quarter scoops.
 - The portions still to come never add up to more than what's left of the day's allowance.
 - A missed meal doesn't enlarge later ones.
+
+## Other rules
+Meals:
+- Days and mealtimes go by the household's time zone, which starts as its founder's. Nothing carries over midnight.
+- A meal can be claimed from two hours before its time, and is missed two hours after, or at midnight. Meals less than four hours apart split the time between them.
+- Meals share the remainder evenly. Odd quarters go to the earlier ones, and an odd eighth goes unserved.
+- A missed meal's portion is set aside, and isn't part of what's left today. While a meal stands missed, taking back a treat or changing the plan can't raise a later one above an even share of the allowance.
+- A meal that treats have left nothing for can't be claimed, and isn't called missed.
+- A claimer can give a meal back, and an owner can release it at any time.
+- Today's and yesterday's entries can be confirmed or undone. Older ones are fixed.
+- Yesterday's missed meals stay on the board until the pet has had a meal today. A day on which nothing was done says that nothing was logged.
+
+Plans:
+- An allowance is from ¼ to 20 scoops, with at least ¼ for each meal. A treat counts for 0 to 4 scoops, in eighths.
+- A pet has 1 to 8 mealtimes, at least an hour apart, and up to 12 kinds of treat. Each has its own name.
+- A new plan applies at once. Treats keep what they counted for, and a meal that was claimed, served or missed stays on the day. It isn't offered again under the same name, or within an hour of its time. A new mealtime that's too late to serve starts tomorrow.
+- On the day that a pet is added, the meals that are already over are "not recorded", and their portions are set aside.
+
+People:
+- An invitation works once, for whoever has its link, for a week. All of a household's invitations end when anyone stops being its owner.
+- What someone logged stays after they leave. Removing a pet or deleting a household deletes its history.
+- A household has up to 12 pets and 30 people, counting invitations. A person is in up to 20 households, and a pet has up to 100 treats a day.
