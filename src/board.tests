@@ -42,6 +42,8 @@ test "the board goes by the household's clock, even as that springs forward" wit
     tab.reload()
     expect tab.is_visible("Sunday, March 14, 2027")
       and tab.is_visible("Breakfast was due at 8:00 AM.")
+    tab.click("Claim Breakfast late")
+    expect tab.is_visible("Claimed by you at 10:00 AM")
   })
 }
 

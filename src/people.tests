@@ -49,6 +49,16 @@ test "one person leaves and another is removed" with test_tabs {
   })
 }
 
+test "a change of role from a screen that's out of date is refused" {
+  play(() => {
+    home = home_with_rex()
+    bo = id_of(home.add("Bo"))
+    home.ann.send(Server.people.set_place(home.id, bo, Seen.of(family), sitter_until(5)))
+    promoting = Server.people.set_place(home.id, bo, Seen.of(family), Place { role: :owner })
+    expect home.ann.send(promoting) fails e and e.code == "changed_elsewhere"
+  })
+}
+
 test "if two owners leave at once, one has to stay" {
   play(() => {
     home = home_with_rex()

@@ -19,7 +19,11 @@ pub fn Household.local_time(self, now: Moment) -> LocalTime {
   clock.to_local(now)
 }
 
-pub fn Household.is_owner(self, user_id: Str) -> Bool { @members.get(user_id)?.role == :owner }
+pub fn Household.is_owner(self, user_id: Str) -> Bool {
+  claim result == (@members.get(user_id) is some(theirs) and theirs.role is :owner)
+
+  @members.get(user_id)?.role == :owner
+}
 
 // A sitter stays listed after their last day, so that an owner can have them back.
 pub fn Household.lets_in(self, user_id: Str, now: Moment) -> Bool {
