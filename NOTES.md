@@ -2,6 +2,7 @@
 
 ## Open questions
 - **Can a missed meal still be served?** The brief doesn't say. Here it can, late and no larger, until the next meal opens.
+- **Is a meal that's "not recorded" served after all, if an owner moves it to later in the day?** Here it is, if it keeps its name, so that a dinner that was put at 6 AM by mistake isn't lost. Its portion is then part of what's left again, so if the pet did have that meal, it's offered twice.
 - **What if a treat is logged while someone is filling the bowl?** Later meals shrink first. If that isn't enough, the claimed portion shrinks too, and the feeder is told before they can confirm. They can't confirm more, so if the pet has already eaten the larger portion, the record is too low.
 - **Should a claim that's never confirmed run out?** Here it doesn't, since the bowl may have been filled. After 15 minutes anyone may release it.
 - **May treats go over the allowance?** Here they may, since the pet has already eaten them. The board says by how much.
@@ -37,7 +38,7 @@ Plans:
 - An allowance is from ¼ to 20 scoops, with at least ¼ for each meal. A treat counts for 0 to 4 scoops, in eighths.
 - A pet has 1 to 8 mealtimes, at least an hour apart, and up to 12 kinds of treat. Each has its own name.
 - A new plan applies at once. Treats keep what they counted for, and a meal that was claimed, served or missed stays on the day. It isn't offered again under the same name, or within an hour of its time. A new mealtime that's too late to serve starts tomorrow.
-- On the day that a pet is added, the meals that are already over are "not recorded", and their portions are set aside.
+- A meal that's already over when a pet is added, or when a new plan puts it on the day, is "not recorded", and its portion is set aside. It stays on the day through later changes of plan, and takes an even share of any rise or cut in the allowance.
 
 People:
 - An invitation works once, for whoever has its link, for a week. All of a household's invitations end when anyone stops being its owner.

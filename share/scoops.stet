@@ -18,6 +18,14 @@ pub fn first_share(amount: Amount, meals: Int) -> Portion {
   (amount / quarter).ceil_div(meals) * quarter
 }
 
+// The same for any of those meals, counting from 0.
+pub fn nth_share(amount: Amount, meals: Int, index: Int) -> Portion {
+  require 0 <= index < meals
+
+  quarters = amount / quarter
+  (quarters / meals + if index < quarters % meals { 1 } else { 0 }) * quarter
+}
+
 // Writes an amount as a cook would, as in "1¾".
 pub fn figure(eighths: Int) -> Text {
   (whole, part) = (eighths / scoop, fraction(eighths % scoop))

@@ -7,4 +7,5 @@ test "an odd quarter goes to the first meal, and an odd eighth to none" {
   expect text(first_share(10 * quarter, 3)) == "1 scoop"
   expect text(first_share(9 * quarter + 1, 3)) == "¾ scoop"
   expect first_share(1, 1) == 0
+  expect [0, 1, 2].map(i => figure(nth_share(11 * quarter + 1, 3, i))) == ["1", "1", "¾"]
 }

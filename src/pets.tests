@@ -94,6 +94,20 @@ test "a pet that's added in the evening hasn't missed anything" with test_tabs {
   })
 }
 
+test "replacing a meal that wasn't recorded doesn't enlarge the later ones" with test_tabs {
+  play(() => {
+    set_clock("12:00")
+    home = home_with_rex()
+    tab = home.ann.open_tab("/household/pets/{home.rex}")
+    tab.type("Name of meal 2", "Morning")
+    tab.type("Time of meal 2", "07:00")
+    tab.click("Save")
+    expect home.ann.send(Server.pets.profile(home.rex)).plan.mealtimes[1].name == "Morning"
+    expect tab.texts(css(".meals .amount")) == ["1 scoop", "1 scoop", "1 scoop"]
+    expect tab.texts(css(".legend li")) == ["Set aside 1", "Left 2"]
+  })
+}
+
 test "a new plan also covers a day that began before the household moved its clock back" {
   play(() => {
     home = home_with_rex()

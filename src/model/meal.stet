@@ -24,6 +24,8 @@ pub data Meal {
 
 pub fn Meal.is_to_come(self) -> Bool { @status is :waiting | :claimed(_) }
 
+pub fn Meal.is_unrecorded(self) -> Bool { @status is :missed and @was_added_late }
+
 // Who has claimed or fed it.
 pub fn Meal.feeder(self) -> Stamp? {
   match @status {

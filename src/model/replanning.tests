@@ -22,6 +22,44 @@ test "a pet that's added in the afternoon doesn't get the whole day's food at di
   expect sizes(changed_at("17:05", day, Plan { ..three_meals(), allowance: 12 })) == "½ ½ ½"
 }
 
+fn added_at_noon() -> Day { first_day(three_meals(), minute("12:00")) }
+
+test "a meal that wasn't recorded stays set aside when it's replaced or dropped" {
+  replaced = with_times([("Morning", "07:00"), ("Lunch", "13:00"), ("Dinner", "18:00")])
+  dropped = with_times([("Lunch", "13:00"), ("Dinner", "18:00")])
+  day = changed_at("12:05", added_at_noon(), each(replaced, dropped))
+  expect sizes(day) == "1 1 1" and day.totals().left == 16
+  expect day == added_at_noon()
+}
+
+test "more mealtimes take nothing from a meal that wasn't recorded" {
+  time = each("08:00", "06:00")
+  plan =
+    with_times([("Breakfast", time), ("Lunch", "13:00"), ("Dinner", "18:00"), ("Supper", "22:00")])
+  day = changed_at("12:05", added_at_noon(), plan)
+  expect sizes(day) == "1 ¾ ¾ ½" and day.meals[0].time == at(time)
+  expect sizes(changed_at("12:10", day, Plan { ..plan, allowance: 22 })) == "1 ¾ ½ ½"
+}
+
+test "a meal that wasn't recorded takes its share of a new allowance, and gives it back" {
+  (allowance, portions) = each((8, "½ ¼ ¼"), (22, "1 1 ¾"), (50, "2¼ 2 2"))
+  day = changed_at("12:05", added_at_noon(), Plan { ..three_meals(), allowance })
+  expect sizes(day) == portions
+  expect changed_at("12:10", day, three_meals()) == added_at_noon()
+}
+
+test "a dinner that was put in the morning by mistake is served once that's put right" {
+  mistaken = with_times([("Breakfast", "08:00"), ("Lunch", "13:00"), ("Dinner", "06:00")])
+  day = changed_at("12:00", after_breakfast(), mistaken)
+  expect day.totals().left == 8
+  expect changed_at("12:05", day, three_meals()) == after_breakfast()
+}
+
+test "a meal that wasn't recorded stays set aside when it's moved onto one that was claimed" {
+  day = claim_meal(added_at_noon(), 1, minute("12:00"), by("ann"))
+  expect changed_at("12:05", day, with_times([("Breakfast", "13:30"), ("Dinner", "18:00")])) == day
+}
+
 test "a new allowance counts what has been eaten" {
   day = after_breakfast().with_treat(treat(4))
   expect sizes(changed_at("09:00", day, Plan { ..three_meals(), allowance: 16 })) == "1 ¼ ¼"
