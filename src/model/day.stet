@@ -12,7 +12,7 @@ pub data Treat { id: Text, name: Text, worth: TreatWorth, stamp: Stamp }
 pub data Day { allowance: Allowance, meals: List<Meal>, treats: List<Treat> }
   where promised(meals) <= max(0, allowance - total_worth(treats) - spent(meals))
 
-fn total_worth(treats: [Treat]) -> Int { treats.sum(treat => treat.worth) }
+pub fn total_worth(treats: [Treat]) -> Int { treats.sum(treat => treat.worth) }
 
 // A day on which nothing has happened yet.
 pub fn Day.new(plan: Plan) -> Day { portioned(plan.allowance, usual_meals(plan), []) }

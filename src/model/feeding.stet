@@ -1,7 +1,9 @@
 // Claiming a meal, confirming it, and giving it back. Each of these takes a day that's up to date,
 // and returns the day as it is afterwards.
-import ./day { Day, mark_missed, portioned }
+import ../../share/scoops { quarter }
+import ./day { Day, mark_missed, portioned, total_worth }
 import ./meal { Claim, Meal, Stamp, Status, last_call_minute, opening_minute }
+import ./portions { reserved, spent }
 
 pub type Refusal =
   | being_fed(Stamp)
@@ -20,7 +22,14 @@ pub fn claim_refusal(day: Day, index: Int, minute: Int) -> Refusal? {
   if minute < opening_minute(day.meals, index) { return :too_early }
   if minute >= last_call_minute(day.meals, index) { return :too_late }
   if meal.portion == 0 { return :nothing_left }
+  if meal.status is :missed and room_for_late(day, index) < quarter { return :nothing_left }
   none
+}
+
+// A missed meal keeps its portion whatever treats follow, so there may no longer be food for it.
+fn room_for_late(day: Day, index: Int) -> Int {
+  others = spent(day.meals) - day.meals[index].portion + reserved(day.meals[..index])
+  day.allowance - total_worth(day.treats) - others
 }
 
 pub fn claim_meal(day: Day, index: Int, minute: Int, stamp: Stamp) -> Day {
@@ -32,14 +41,18 @@ pub fn claim_meal(day: Day, index: Int, minute: Int, stamp: Stamp) -> Day {
   claim succeeds
     == (wanted.feeder() is none
       and wanted.portion > 0
+      and (wanted.status is :waiting or room_for_late(day, index) >= quarter)
       and opening_minute(day.meals, index) <= minute < last_call_minute(day.meals, index))
   claim if succeeds {
     sets_status(day, result, index, :claimed(Claim { stamp, portion: wanted.portion }))
   }
 
   if claim_refusal(day, index, minute) is some(refusal) { fail refusal }
-  held = Claim { stamp, portion: day.meals[index].portion }
-  portioned(day.allowance, with_status(day.meals, index, :claimed(held)), day.treats)
+  var meals = copy day.meals
+  edit meal = meals[index]
+  if meal.status is :missed { meal.missed_portion = meal.portion }
+  meal.status = :claimed(Claim { stamp, portion: meal.portion })
+  portioned(day.allowance, meals, day.treats)
 }
 
 // `measured` is the portion that the feeder was shown.
@@ -76,7 +89,12 @@ pub fn confirm(day: Day, index: Int, measured: Int, stamp: Stamp) -> Day {
 // Takes back a claim or a confirmation. A meal whose time has gone is missed before any portion is
 // worked out, so that its food doesn't go to the later ones.
 pub fn reopen(day: Day, index: Int, minute: Int) -> Day {
-  portioned(day.allowance, mark_missed(with_status(day.meals, index, :waiting), minute), day.treats)
+  var meals = with_status(day.meals, index, :waiting)
+  if day.meals[index].missed_portion is some(portion) {
+    meals[index] = Meal { ..day.meals[index], status: :missed, portion, missed_portion: none }
+  }
+
+  portioned(day.allowance, mark_missed(meals, minute), day.treats)
 }
 
 fn with_status(take meals: List<Meal>, index: Int, take status: Status) -> List<Meal> {

@@ -39,6 +39,22 @@ test "a claim that's given up late is a missed meal, and enlarges no other" {
   expect day.meals[0].status is :missed and sizes(day) == "1 1 1"
 }
 
+test "a late meal that's given back or undone sets aside all that it did before" {
+  missed = Day(three_meals()).as_of(minute("10:00")).with_treat(treat(16)).with_treat(treat(4))
+  late = claimed(missed, 0, "10:30")
+  expect sizes(missed) == "1 0 0" and sizes(late) == "½ 0 0"
+
+  day = reopen(each(late, confirm(late, 0, 4, by("ann"))), 0, minute("10:35"))
+  expect sizes(day.without_treat("16")) == "1 ¾ ¾"
+  expect day == missed
+}
+
+test "a missed meal can't be claimed late if treats have since left nothing for it" {
+  missed = Day(three_meals()).as_of(minute("10:00"))
+  expect claimed(missed.with_treat(treat(23)), 0, "10:30") fails :nothing_left
+  expect sizes(claimed(missed.with_treat(treat(22)), 0, "10:30")) == "¼ 0 0"
+}
+
 type Minutes = Int where 0 <= it <= 300
 type Worth = Int where 0 <= it <= 12
 type Step = pass(Minutes) | give(Worth) | take_back | claim_open | confirm_claimed | give_up

@@ -20,6 +20,9 @@ pub data Meal {
 
   // Its time had already gone when it was put on the plan, so nobody is blamed for missing it.
   was_added_late: Bool = false,
+
+  // If it was missed and then claimed late, this is what had been set aside for it.
+  missed_portion: Portion? = none,
 }
 
 pub fn Meal.is_to_come(self) -> Bool { @status is :waiting | :claimed(_) }

@@ -13,6 +13,11 @@ pub fn spent(meals: [Meal]) -> Int {
   meals.sum(meal => if meal.status is :fed(_) | :missed { meal.portion } else { 0 })
 }
 
+// What the claimed meals were claimed with.
+pub fn reserved(meals: [Meal]) -> Int {
+  meals.sum(meal => if meal.status is :claimed(held) { held.portion } else { 0 })
+}
+
 // `budget` is the allowance less the treats.
 pub fn spread(budget: Amount, edit meals: List<Meal>) {
   spec remainder = max(0, budget - spent(old meals))

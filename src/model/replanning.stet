@@ -57,7 +57,7 @@ fn moved(meal: Meal, day: Day, usual: [Meal]) -> Meal {
   })
 
   if time == meal.time or is_taken { return meal }
-  Meal { name: meal.name, time, portion: meal.portion }
+  Meal { ..meal, time, status: :waiting, was_added_late: false }
 }
 
 // A meal that has been renamed or moved is still the same meal, and mustn't be served again.
