@@ -57,6 +57,14 @@ pub fn Day.as_of(self, minute: Int) -> Day {
   claim result.meals.size == @meals.size
   claim every i in 0..@meals.size { result.meals[i].portion == @meals[i].portion }
 
+  // A meal that nobody has claimed is missed just when its hours are over.
+  claim every i in 0..@meals.size {
+    if @meals[i].status is :waiting {
+      result.meals[i]
+        == if minute >= closing_minute(@meals, i) { Meal { ..@meals[i], status: :missed } } else { @meals[i] }
+    }
+  }
+
   // Time never takes a meal from the person who claimed or fed it.
   claim every i in 0..@meals.size { @meals[i].status is :waiting or result.meals[i] == @meals[i] }
 

@@ -66,3 +66,43 @@ pub fn last_call_minute(meals: [Meal], index: Int) -> Int {
 }
 
 pub const end_of_day = 24 * 60
+
+// Whether they're in order of time, and at least an hour apart.
+pub spec fn are_in_order(meals: [Meal]) -> Bool {
+  every j in 0..meals.size {
+    every i in 0..j { minute_of(meals[i].time) + 60 <= minute_of(meals[j].time) }
+  }
+}
+
+pub proof fn hours_are_as_promised(meals: [Meal], index: Int) {
+  require are_in_order(meals), 0 <= index < meals.size
+
+  spec due = minute_of(meals[index].time)
+  spec opens = opening_minute(meals, index)
+  spec closes = closing_minute(meals, index)
+  spec last_call = last_call_minute(meals, index)
+
+  // A meal is open at its own time, and its hours are all on its own day.
+  claim 0 <= opens <= due < closes <= last_call <= 24 * 60
+
+  // Two meals are never open at once, even if the first is late.
+  claim every later in index + 1..meals.size { last_call <= opening_minute(meals, later) }
+
+  // It's open for two hours on either side, or half way to a meal that's under four hours off.
+  claim opens
+    == if index > 0 and due - minute_of(meals[index - 1].time) < 240 {
+      (minute_of(meals[index - 1].time) + due) / 2
+    } else {
+      max(0, due - 120)
+    }
+
+  claim closes
+    == if index + 1 < meals.size and minute_of(meals[index + 1].time) - due < 240 {
+      (due + minute_of(meals[index + 1].time)) / 2
+    } else {
+      min(due + 120, 24 * 60)
+    }
+
+  // It can be served late until the next one opens.
+  claim last_call == if index + 1 < meals.size { opening_minute(meals, index + 1) } else { 24 * 60 }
+}
