@@ -69,6 +69,14 @@ fn show_meal(db: State, viewer: Viewer, date: Date, day: Day, index: Int) -> Sho
 }
 
 pub fn phase_of(db: State, viewer: Viewer, date: Date, day: Day, index: Int) -> Phase {
+  // The board names whoever has claimed or served a meal.
+  claim if day.meals[index].status is :claimed(theirs) {
+    result is :claimed(shown) and shown.is_by(db, viewer, theirs.stamp.user_id)
+  }
+  claim if day.meals[index].status is :fed(theirs) {
+    result is :fed(shown) and shown.is_by(db, viewer, theirs.user_id)
+  }
+
   meal = day.meals[index]
   opens = opening_minute(day.meals, index)
   match meal.status {
@@ -88,4 +96,8 @@ fn deed(db: State, viewer: Viewer, stamp: Stamp) -> Deed {
     is_you: stamp.user_id == viewer.id,
     time: viewer.household.local_time(stamp.at).time,
   }
+}
+
+spec fn Deed.is_by(self, db: State, viewer: Viewer, user_id: Str) -> Bool {
+  @is_you == (user_id == viewer.id) and if db.names.row(user_id) is some(name) { @name == name }
 }

@@ -16,6 +16,13 @@ import ./account
 pub data Slot { pet_id: Text, date: Date, name: Text }
 
 export mutation claim_meal(user: User, edit db: State, edit tx: Tx, slot: Slot) {
+  // The reply to a second claim names whoever has the meal.
+  claim if find(old db, user, old tx.now, slot) returns (_, found, place) {
+    if found.meals[place].feeder() is some(winner) {
+      fails CallError(reply) and names_winner(reply.message, old db, user.id, winner.user_id)
+    }
+  }
+
   (viewer, day, index) = find(db, user, tx.now, slot)
   claimed = feeding.claim_meal(
     day,
@@ -27,6 +34,12 @@ export mutation claim_meal(user: User, edit db: State, edit tx: Tx, slot: Slot) 
   }
 
   viewer.save_day(edit db, slot.pet_id, slot.date, claimed)
+}
+
+spec fn names_winner(message: Str, db: State, loser_id: Str, winner_id: Str) -> Bool {
+  if winner_id == loser_id { return message.starts_with("You have already ") }
+  name = db.names.row(winner_id) else return true
+  message.starts_with("{name} has already ")
 }
 
 // `portion` is the one that the feeder was shown, and so has measured.

@@ -47,6 +47,10 @@ pub fn claim_meal(day: Day, index: Int, minute: Int, stamp: Stamp) -> Day {
     sets_status(day, result, index, :claimed(Claim { stamp, portion: wanted.portion }))
   }
 
+  // Whoever loses a meal is told who has it, whatever else stands in their way.
+  claim if wanted.status is :claimed(winner) { fails :being_fed(named) and named == winner.stamp }
+  claim if wanted.status is :fed(winner) { fails :already_fed(named) and named == winner }
+
   if claim_refusal(day, index, minute) is some(refusal) { fail refusal }
   var meals = copy day.meals
   edit meal = meals[index]
@@ -69,6 +73,12 @@ pub fn confirm(day: Day, index: Int, measured: Int, stamp: Stamp) -> Day {
   claim if succeeds {
     sets_status(day, result, index, :fed(stamp)) and result.meals[index].portion == measured
   }
+
+  // Anyone else is told who has it.
+  claim if served.status is :claimed(winner) and winner.stamp.user_id != stamp.user_id {
+    fails :being_fed(named) and named == winner.stamp
+  }
+  claim if served.status is :fed(winner) { fails :already_fed(named) and named == winner }
 
   // A meal never takes the pet over its allowance.
   claim if succeeds {
