@@ -73,6 +73,7 @@ pub fn phase_of(db: State, viewer: Viewer, date: Date, day: Day, index: Int) -> 
   claim if day.meals[index].status is :claimed(theirs) {
     result is :claimed(shown) and shown.is_by(db, viewer, theirs.stamp.user_id)
   }
+
   claim if day.meals[index].status is :fed(theirs) {
     result is :fed(shown) and shown.is_by(db, viewer, theirs.user_id)
   }

@@ -3,7 +3,7 @@
 import time
 import ../share/places { Place }
 import ../share/plans { three_meals }
-import ./model/day { Treat }
+import ./model/day { Treat, portioned }
 import ./model/household { Invitation }
 import ./model/meal { Claim, Stamp, Status }
 import ./scenes { dog, family }
@@ -109,7 +109,7 @@ fn day_with(status: Status, givers: [Str] = []) -> Private<Day> {
   var meals = copy Day(three_meals()).meals
   meals[0].status = status
   treats = givers.map(id => Treat { id, name: "Carrot", worth: 0, stamp: stamp(id) })
-  Private("elm", Day { allowance: 24, meals, treats })
+  Private("elm", portioned(24, meals, treats))
 }
 
 fn stamp(user_id: Str, ago: Duration = 0s) -> Stamp {

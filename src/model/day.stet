@@ -1,16 +1,24 @@
 // What one pet has had on one day, and what it has still to come.
+import server/store
 import ../../share/plans { Allowance, Plan, TreatWorth }
 import ../../share/scoops { Amount, first_share }
 import ./meal { Meal, Stamp, closing_minute }
-import ./portions { promised, spent }
+import ./portions { are_even, claims_come_first, due, is_waiting, promised, reserved, spent }
 
 // A treat keeps the name and the worth that its kind had when it was given.
 pub data Treat { id: Text, name: Text, worth: TreatWorth, stamp: Stamp }
 
 // The meals are in order of time. No Day can be made or saved whose portions are over its
-// remainder.
-pub data Day { allowance: Allowance, meals: List<Meal>, treats: List<Treat> }
-  where promised(meals) <= max(0, allowance - total_worth(treats) - spent(meals))
+// remainder, or uneven.
+pub type Day {
+  pub readonly allowance: Allowance,
+  pub readonly meals: List<Meal>,
+  pub readonly treats: List<Treat>,
+} where promised(meals) <= max(0, allowance - total_worth(treats) - spent(meals))
+  // allow(slow-guard): meals are an hour apart, so a day has at most 24.
+  claim are_even(@meals) and claims_come_first(@meals)
+
+pub Day is store.Row
 
 pub fn total_worth(treats: [Treat]) -> Int { treats.sum(treat => treat.worth) }
 
@@ -26,6 +34,9 @@ pub fn usual_meals(plan: Plan) -> List<Meal> {
 pub fn portioned(allowance: Allowance, take meals: List<Meal>, take treats: List<Treat>) -> Day {
   claim never panics
   claim result.allowance == allowance and result.treats == old treats
+  claim result.is_shared_out()
+  claim result.meals.size == old meals.size
+  claim every i in 0..result.meals.size { result.meals[i].continues(old meals[i]) }
 
   // While the pet is still to get anything, its meals and treats are within its allowance, even
   // counting the meals that it missed.
@@ -35,19 +46,43 @@ pub fn portioned(allowance: Allowance, take meals: List<Meal>, take treats: List
 
   budget = min(max(0, allowance - total_worth(treats)), limit_after_miss(allowance, meals))
   portions.spread(budget, edit meals)
+  prove meals.any(meal => meal.status is :missed) == (old meals).any(meal => meal.status is :missed)
+  prove meals.sum(meal => meal.portion) == promised(meals) + spent(meals)
+  prove every i in 0..meals.size {
+    due(budget, meals, i) == fair_portion(allowance, total_worth(treats), meals, i)
+  } by {
+    portions.limit_holds_each_meal(
+      allowance - total_worth(treats),
+      first_share(allowance, meals.size),
+      meals,
+      i,
+    )
+  }
+
   Day { allowance, meals, treats }
+}
+
+// Every meal has its fair portion.
+pub spec fn Day.is_shared_out(self) -> Bool {
+  every i in 0..@meals.size {
+    @meals[i].portion == fair_portion(@allowance, @treats.sum(treat => treat.worth), @meals, i)
+  }
+}
+
+// What's due to a meal once the treats are counted, within the limit that follows a miss.
+pub spec fn fair_portion(allowance: Allowance, treats: Int, meals: [Meal], index: Int) -> Int {
+  require 0 <= index < meals.size
+
+  portion = due(allowance - treats, meals, index)
+  is_limited = meals[index].status is :waiting and meals.any(meal => meal.status is :missed)
+  if is_limited { min(portion, first_share(allowance, meals.size)) } else { portion }
 }
 
 // A meal can be missed while it's small, and the treat that shrank it then be taken back. So that
 // the later meals don't make up for it even then, each is held to an even share of the allowance.
 fn limit_after_miss(allowance: Allowance, meals: [Meal]) -> Int {
   if not meals.any(meal => meal.status is :missed) { return allowance }
-  even_share = first_share(allowance, meals.size)
-  meals.sum(meal => match meal.status {
-    :waiting => even_share
-    :claimed(held) => held.portion
-    :fed(_) | :missed => meal.portion
-  })
+  spent(meals) + reserved(meals) + meals.count(is_waiting) * first_share(allowance, meals.size)
 }
 
 // The day as it stands at this minute. Nothing is saved when a meal is missed, so whatever reads or
@@ -61,7 +96,11 @@ pub fn Day.as_of(self, minute: Int) -> Day {
   claim every i in 0..@meals.size {
     if @meals[i].status is :waiting {
       result.meals[i]
-        == if minute >= closing_minute(@meals, i) { Meal { ..@meals[i], status: :missed } } else { @meals[i] }
+        == if minute >= closing_minute(@meals, i) {
+          Meal { ..@meals[i], status: :missed }
+        } else {
+          @meals[i]
+        }
     }
   }
 
@@ -79,6 +118,14 @@ pub fn mark_missed(meals: [Meal], minute: Int) -> List<Meal> {
   }
 
   marked
+}
+
+pub fn Day.with_served(self, index: Int, stamp: Stamp) -> Day {
+  proved require 0 <= index < @meals.size and @meals[index].status is :claimed(_)
+
+  var meals = copy @meals
+  meals[index].status = :fed(stamp)
+  Day { ..self, meals }
 }
 
 pub fn Day.with_treat(self, treat: Treat) -> Day {

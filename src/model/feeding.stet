@@ -78,6 +78,7 @@ pub fn confirm(day: Day, index: Int, measured: Int, stamp: Stamp) -> Day {
   claim if served.status is :claimed(winner) and winner.stamp.user_id != stamp.user_id {
     fails :being_fed(named) and named == winner.stamp
   }
+
   claim if served.status is :fed(winner) { fails :already_fed(named) and named == winner }
 
   // A meal never takes the pet over its allowance.
@@ -93,7 +94,7 @@ pub fn confirm(day: Day, index: Int, measured: Int, stamp: Stamp) -> Day {
   if held.stamp.user_id != stamp.user_id { fail Refusal.being_fed(held.stamp) }
   if meal.portion == 0 { fail Refusal.nothing_left }
   if meal.portion != measured { fail Refusal.portion_changed(meal.portion) }
-  Day { ..day, meals: with_status(day.meals, index, :fed(stamp)) }
+  day.with_served(index, stamp)
 }
 
 // Takes back a claim or a confirmation. A meal whose time has gone is missed before any portion is

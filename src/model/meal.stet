@@ -29,6 +29,11 @@ pub fn Meal.is_to_come(self) -> Bool { @status is :waiting | :claimed(_) }
 
 pub fn Meal.is_unrecorded(self) -> Bool { @status is :missed and @was_added_late }
 
+// Whether it's still as it was, apart from the portion of a meal that's to come.
+pub spec fn Meal.continues(self, was: Meal) -> Bool {
+  self == if was.is_to_come() { Meal { ..was, portion: @portion } } else { was }
+}
+
 // Who has claimed or fed it.
 pub fn Meal.feeder(self) -> Stamp? {
   match @status {

@@ -1,5 +1,5 @@
 // Spreads what's left of a day's food over the meals that are still to come.
-import ../../share/scoops { Amount, first_share, quarter }
+import ../../share/scoops { Amount, Portion, first_share, quarter }
 import ./meal { Meal }
 
 // What the meals that are still to come add up to.
@@ -35,16 +35,80 @@ pub fn spread(budget: Amount, edit meals: List<Meal>) {
   // The pet isn't short-changed: while a meal is waiting, less than a quarter scoop goes unused.
   claim if (old meals).any(is_waiting) { promised(meals) > remainder - quarter }
 
+  // The waiting meals share evenly, and each meal gets just what's due to it.
+  claim are_even(meals)
+  claim claims_come_first(meals)
+  claim every i in 0..meals.size { meals[i].portion == due(budget, meals, i) }
+
   left = keep_claims(max(0, budget - spent(meals)), edit meals)
   share_out(left, edit meals)
+}
+
+// No two waiting meals differ by more than a quarter scoop, and the earlier is never the smaller.
+pub spec fn are_even(meals: [Meal]) -> Bool {
+  every j in 0..meals.size {
+    every i in 0..j {
+      if meals[i].status is :waiting and meals[j].status is :waiting {
+        0 <= meals[i].portion - meals[j].portion <= quarter
+      }
+    }
+  }
+}
+
+// A claimed meal never grows past what it was claimed with, and only shrinks once the waiting ones
+// have nothing left to give.
+pub spec fn claims_come_first(meals: [Meal]) -> Bool {
+  every meal in meals {
+    if meal.status is :claimed(held) and meal.portion != held.portion {
+      meal.portion < held.portion and every other in meals {
+        if other.status is :waiting { other.portion == 0 }
+      }
+    }
+  }
+}
+
+// What one meal should get. The claimed meals come first, in order, and the waiting ones share the
+// rest.
+pub spec fn due(budget: Int, meals: [Meal], index: Int) -> Int {
+  require 0 <= index < meals.size
+
+  (remainder, earlier) = (budget - spent(meals), meals[..index])
+  match meals[index].status {
+    :fed(_) | :missed => meals[index].portion
+    :claimed(held) => min(held.portion, max(0, remainder - reserved(earlier)) / quarter * quarter)
+    :waiting => even_part(
+      max(0, remainder - reserved(meals)) / quarter,
+      meals.count(is_waiting),
+      earlier.count(is_waiting),
+    ) * quarter
+  }
+}
+
+// How many quarters a meal gets if they're dealt out in turn, and `ahead` meals come before it.
+pub spec fn even_part(quarters: Int, sharers: Int, ahead: Int) -> Int {
+  if sharers < 1 { return 0 }
+  quarters / sharers + if ahead < quarters % sharers { 1 } else { 0 }
 }
 
 // Gives each claimed meal the portion that it was claimed with, or as much of that as there's room
 // for. Returns what's left for the waiting meals.
 fn keep_claims(remainder: Amount, edit meals: List<Meal>) -> Amount {
+  claim meals.size == old meals.size and spent(meals) == spent(old meals)
+  claim result + claimed_total(meals) == remainder
+  claim result / quarter == max(0, remainder - reserved(old meals)) / quarter
+  claim every i in 0..meals.size {
+    meals[i] == Meal { ..old meals[i], portion: meals[i].portion }
+      and meals[i].portion == match old meals[i].status {
+        :claimed(held) =>
+          min(held.portion, max(0, remainder - reserved((old meals)[..i])) / quarter * quarter)
+        else => old meals[i].portion
+      }
+  }
+
   var left: Amount = remainder
   for i, edit meal in meals {
     invariant left + claimed_total(meals[..i]) == remainder
+    invariant left / quarter == max(0, remainder - reserved((old meals)[..i])) / quarter
 
     :claimed(held) = copy meal.status else continue
     meal.portion = min(held.portion, first_share(left, 1))
@@ -55,21 +119,61 @@ fn keep_claims(remainder: Amount, edit meals: List<Meal>) -> Amount {
 }
 
 fn share_out(amount: Amount, edit meals: List<Meal>) {
+  spec count = (old meals).count(is_waiting)
+  claim meals.size == old meals.size
+  claim every i in 0..meals.size {
+    meals[i] == Meal { ..old meals[i], portion: meals[i].portion }
+      and meals[i].portion == match old meals[i].status {
+        :waiting => even_part(amount / quarter, count, (old meals)[..i].count(is_waiting)) * quarter
+        else => old meals[i].portion
+      }
+  }
+
   var left: Amount = amount, sharers = meals.count(is_waiting)
   for i, edit meal in meals {
     invariant sharers == meals[i..].count(is_waiting)
     invariant left + promised(meals[..i]) == amount + claimed_total((old meals)[..i])
     invariant sharers > 0 or left < quarter or not (old meals).any(is_waiting)
+    invariant sharers == count - (old meals)[..i].count(is_waiting)
+    invariant sharers == 0 or left / quarter == undealt(amount / quarter, count, count - sharers)
 
     if not is_waiting(meal) { continue }
+    proof deals_in_turn(amount / quarter, count, left, sharers)
     meal.portion = first_share(left, sharers)
     left -= meal.portion
     sharers -= 1
   }
 }
 
-fn is_waiting(meal: Meal) -> Bool { meal.status is :waiting }
+pub fn is_waiting(meal: Meal) -> Bool { meal.status is :waiting }
 
 spec fn claimed_total(meals: [Meal]) -> Int {
   meals.sum(meal => if meal.status is :claimed(_) { meal.portion } else { 0 })
+}
+
+// How many quarters are left for the rest, once `served` meals have had their even parts.
+spec fn undealt(quarters: Int, sharers: Int, served: Int) -> Int {
+  if sharers < 1 { return 0 }
+  quarters / sharers * (sharers - served) + max(0, quarters % sharers - served)
+}
+
+proof fn deals_in_turn(quarters: Int, count: Int, left: Amount, sharers: Size) {
+  require quarters >= 0, 1 <= sharers <= count
+  require left / quarter == undealt(quarters, count, count - sharers)
+  claim first_share(left, sharers) == even_part(quarters, count, count - sharers) * quarter
+  claim (left - first_share(left, sharers)) / quarter
+    == undealt(quarters, count, count - sharers + 1)
+}
+
+// A budget with room for just `limit` in each waiting meal holds each of them to that, and takes
+// nothing from a claimed one.
+pub proof fn limit_holds_each_meal(budget: Int, limit: Portion, meals: [Meal], index: Int) {
+  require 0 <= index < meals.size
+
+  spec room = spent(meals) + reserved(meals) + meals.count(is_waiting) * limit
+  spec unlimited = due(budget, meals, index)
+
+  claim due(max(0, budget), meals, index) == unlimited
+  claim due(min(max(0, budget), room), meals, index)
+    == if meals[index].status is :waiting { min(unlimited, limit) } else { unlimited }
 }
