@@ -35,8 +35,7 @@ pub fn portioned(allowance: Allowance, take meals: List<Meal>, take treats: List
   claim never panics
   claim result.allowance == allowance and result.treats == old treats
   claim result.is_shared_out()
-  claim result.meals.size == old meals.size
-  claim every i in 0..result.meals.size { result.meals[i].continues(old meals[i]) }
+  claim result.has_meals(old meals)
 
   // While the pet is still to get anything, its meals and treats are within its allowance, even
   // counting the meals that it missed.
@@ -62,6 +61,11 @@ pub fn portioned(allowance: Allowance, take meals: List<Meal>, take treats: List
   Day { allowance, meals, treats }
 }
 
+// It has just these meals, though those that are to come may have other portions.
+pub spec fn Day.has_meals(self, meals: [Meal]) -> Bool {
+  @meals.size == meals.size and every i in 0..meals.size { @meals[i].continues(meals[i]) }
+}
+
 // Every meal has its fair portion.
 pub spec fn Day.is_shared_out(self) -> Bool {
   every i in 0..@meals.size {
@@ -85,10 +89,36 @@ fn limit_after_miss(allowance: Allowance, meals: [Meal]) -> Int {
   spent(meals) + reserved(meals) + meals.count(is_waiting) * first_share(allowance, meals.size)
 }
 
+// However a day has come about, no waiting meal is larger than it would be if the missed ones had
+// been eaten.
+pub proof fn misses_enlarge_no_meal(day: Day, stamp: Stamp) {
+  spec eaten = day.meals.map(meal => if meal.status is :missed {
+    Meal { ..meal, status: :fed(stamp) }
+  } else {
+    meal
+  })
+
+  spec other = portioned(day.allowance, eaten, day.treats)
+
+  claim every i in 0..day.meals.size {
+    if day.meals[i].status is :waiting { day.meals[i].portion <= other.meals[i].portion }
+  }
+
+  spec budget = day.allowance - total_worth(day.treats)
+  portions.same_dues(budget, day.meals, other.meals)
+  prove not other.meals.any(meal => meal.status is :missed)
+  prove every i in 0..day.meals.size {
+    if day.meals[i].status is :waiting { day.meals[i].portion <= due(budget, day.meals, i) }
+  } by {
+    portions.even_is_within_due(budget, day.meals, i)
+  }
+}
+
 // The day as it stands at this minute. Nothing is saved when a meal is missed, so whatever reads or
 // changes a day calls this first.
 pub fn Day.as_of(self, minute: Int) -> Day {
   // Missing a meal changes no portion.
+  claim result.allowance == @allowance and result.treats == @treats
   claim result.meals.size == @meals.size
   claim every i in 0..@meals.size { result.meals[i].portion == @meals[i].portion }
 
@@ -130,12 +160,31 @@ pub fn Day.with_served(self, index: Int, stamp: Stamp) -> Day {
 
 pub fn Day.with_treat(self, treat: Treat) -> Day {
   claim result.treats == @treats + [treat]
+  claim result.allowance == @allowance and result.has_meals(@meals) and result.is_shared_out()
 
   portioned(@allowance, @meals, @treats + [treat])
 }
 
 pub fn Day.without_treat(self, id: Str) -> Day {
+  // Just that treat goes, and only the meals to come get its food back.
+  claim result.treats == @treats.filter(treat => treat.id != id)
+  claim result.allowance == @allowance and result.has_meals(@meals) and result.is_shared_out()
+
   portioned(@allowance, @meals, @treats.filter(treat => treat.id != id))
+}
+
+pub proof fn taking_back_undoes_a_treat(day: Day, treat: Treat) {
+  require day.is_shared_out(), every other in day.treats { other.id != treat.id }
+
+  spec after = day.with_treat(treat).without_treat(treat.id)
+
+  claim after == day
+
+  prove after.treats == day.treats and after.has_meals(day.meals)
+  prove after.meals.any(meal => meal.status is :missed)
+    == day.meals.any(meal => meal.status is :missed)
+  portions.same_dues(day.allowance - total_worth(day.treats), day.meals, after.meals)
+  prove every i in 0..day.meals.size { after.meals[i] == day.meals[i] }
 }
 
 // Where the allowance has gone. `set_aside` is what missed meals hold of it.

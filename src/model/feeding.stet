@@ -2,7 +2,7 @@
 // and returns the day as it is afterwards.
 import ../../share/scoops { quarter }
 import ./day { Day, mark_missed, portioned, total_worth }
-import ./meal { Claim, Meal, Stamp, Status, last_call_minute, opening_minute }
+import ./meal { Claim, Meal, Stamp, Status, closing_minute, last_call_minute, opening_minute }
 import ./portions { reserved, spent }
 
 pub type Refusal =
@@ -47,6 +47,15 @@ pub fn claim_meal(day: Day, index: Int, minute: Int, stamp: Stamp) -> Day {
     sets_status(day, result, index, :claimed(Claim { stamp, portion: wanted.portion }))
   }
 
+  // There's food in a meal that has just been claimed, and a late one remembers what was set aside.
+  claim if succeeds {
+    result.is_shared_out() and 0 < result.meals[index].portion <= wanted.portion
+  }
+
+  claim if succeeds and wanted.status is :missed {
+    result.meals[index].missed_portion == wanted.portion
+  }
+
   // Whoever loses a meal is told who has it, whatever else stands in their way.
   claim if wanted.status is :claimed(winner) { fails :being_fed(named) and named == winner.stamp }
   claim if wanted.status is :fed(winner) { fails :already_fed(named) and named == winner }
@@ -56,7 +65,14 @@ pub fn claim_meal(day: Day, index: Int, minute: Int, stamp: Stamp) -> Day {
   edit meal = meals[index]
   if meal.status is :missed { meal.missed_portion = meal.portion }
   meal.status = :claimed(Claim { stamp, portion: meal.portion })
-  portioned(day.allowance, meals, day.treats)
+  claimed = portioned(day.allowance, meals, day.treats)
+  proof portions.new_claim_has_food(
+    day.allowance - total_worth(day.treats),
+    day.meals,
+    claimed.meals,
+    index,
+  )
+  claimed
 }
 
 // `measured` is the portion that the feeder was shown.
@@ -71,7 +87,9 @@ pub fn confirm(day: Day, index: Int, measured: Int, stamp: Stamp) -> Day {
       and measured == served.portion
       and measured > 0)
   claim if succeeds {
-    sets_status(day, result, index, :fed(stamp)) and result.meals[index].portion == measured
+    sets_status(day, result, index, :fed(stamp))
+      and result.meals[index].portion == measured
+      and result.meals[index].missed_portion == served.missed_portion
   }
 
   // Anyone else is told who has it.
@@ -100,6 +118,28 @@ pub fn confirm(day: Day, index: Int, measured: Int, stamp: Stamp) -> Day {
 // Takes back a claim or a confirmation. A meal whose time has gone is missed before any portion is
 // worked out, so that its food doesn't go to the later ones.
 pub fn reopen(day: Day, index: Int, minute: Int) -> Day {
+  require 0 <= index < day.meals.size
+  spec was = day.meals[index]
+  spec is_late = was.missed_portion is not none or minute >= closing_minute(day.meals, index)
+
+  // The meal is free again. If it's late, all of its food is set aside.
+  claim result.meals.size == day.meals.size
+  claim result.meals[index].continues(Meal {
+    ..was,
+    status: if is_late { :missed } else { :waiting },
+    portion: was.missed_portion else was.portion,
+    missed_portion: none,
+  })
+
+  // Nobody else loses a meal or a treat.
+  claim result.allowance == day.allowance and result.treats == day.treats and result.is_shared_out()
+  claim every i in 0..day.meals.size {
+    if i != index
+        and (day.meals[i].status is not :waiting or minute < closing_minute(day.meals, i)) {
+      result.meals[i].continues(day.meals[i])
+    }
+  }
+
   var meals = with_status(day.meals, index, :waiting)
   if day.meals[index].missed_portion is some(portion) {
     meals[index] = Meal { ..day.meals[index], status: :missed, portion, missed_portion: none }
@@ -113,9 +153,17 @@ fn with_status(take meals: List<Meal>, index: Int, take status: Status) -> List<
   meals
 }
 
-// One meal has a new status, and the others have the ones that they had.
+// One meal has a new status, and nothing else has changed but the portions to come.
 spec fn sets_status(before: Day, after: Day, index: Int, status: Status) -> Bool {
-  after.meals.size == before.meals.size and every i in 0..after.meals.size {
-    after.meals[i].status == if i == index { status } else { before.meals[i].status }
-  }
+  after.allowance == before.allowance
+    and after.treats == before.treats
+    and after.meals.size == before.meals.size
+    and every i in 0..after.meals.size {
+      (was, meal) = (before.meals[i], after.meals[i])
+      if i == index {
+        meal.status == status and meal.name == was.name and meal.time == was.time
+      } else {
+        meal.continues(was)
+      }
+    }
 }

@@ -2,6 +2,8 @@
 import ../../share/scoops { Amount, Portion, first_share, quarter }
 import ./meal { Meal }
 
+part lemmas/portions
+
 // What the meals that are still to come add up to.
 pub fn promised(meals: [Meal]) -> Int {
   meals.sum(meal => if meal.is_to_come() { meal.portion } else { 0 })
@@ -149,31 +151,4 @@ pub fn is_waiting(meal: Meal) -> Bool { meal.status is :waiting }
 
 spec fn claimed_total(meals: [Meal]) -> Int {
   meals.sum(meal => if meal.status is :claimed(_) { meal.portion } else { 0 })
-}
-
-// How many quarters are left for the rest, once `served` meals have had their even parts.
-spec fn undealt(quarters: Int, sharers: Int, served: Int) -> Int {
-  if sharers < 1 { return 0 }
-  quarters / sharers * (sharers - served) + max(0, quarters % sharers - served)
-}
-
-proof fn deals_in_turn(quarters: Int, count: Int, left: Amount, sharers: Size) {
-  require quarters >= 0, 1 <= sharers <= count
-  require left / quarter == undealt(quarters, count, count - sharers)
-  claim first_share(left, sharers) == even_part(quarters, count, count - sharers) * quarter
-  claim (left - first_share(left, sharers)) / quarter
-    == undealt(quarters, count, count - sharers + 1)
-}
-
-// A budget with room for just `limit` in each waiting meal holds each of them to that, and takes
-// nothing from a claimed one.
-pub proof fn limit_holds_each_meal(budget: Int, limit: Portion, meals: [Meal], index: Int) {
-  require 0 <= index < meals.size
-
-  spec room = spent(meals) + reserved(meals) + meals.count(is_waiting) * limit
-  spec unlimited = due(budget, meals, index)
-
-  claim due(max(0, budget), meals, index) == unlimited
-  claim due(min(max(0, budget), room), meals, index)
-    == if meals[index].status is :waiting { min(unlimited, limit) } else { unlimited }
 }

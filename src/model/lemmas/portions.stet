@@ -1,0 +1,119 @@
+// Steps in the proofs about portions.
+part of portions
+
+// How many quarters are left for the rest, once `served` meals have had their even parts.
+spec fn undealt(quarters: Int, sharers: Int, served: Int) -> Int {
+  if sharers < 1 { return 0 }
+  quarters / sharers * (sharers - served) + max(0, quarters % sharers - served)
+}
+
+proof fn deals_in_turn(quarters: Int, count: Int, left: Amount, sharers: Size) {
+  require quarters >= 0, 1 <= sharers <= count
+  require left / quarter == undealt(quarters, count, count - sharers)
+  claim first_share(left, sharers) == even_part(quarters, count, count - sharers) * quarter
+  claim (left - first_share(left, sharers)) / quarter
+    == undealt(quarters, count, count - sharers + 1)
+}
+
+// A budget with room for just `limit` in each waiting meal holds each of them to that, and takes
+// nothing from a claimed one.
+pub proof fn limit_holds_each_meal(budget: Int, limit: Portion, meals: [Meal], index: Int) {
+  require 0 <= index < meals.size
+
+  spec room = spent(meals) + reserved(meals) + meals.count(is_waiting) * limit
+  spec unlimited = due(budget, meals, index)
+
+  claim due(max(0, budget), meals, index) == unlimited
+  claim due(min(max(0, budget), room), meals, index)
+    == if meals[index].status is :waiting { min(unlimited, limit) } else { unlimited }
+}
+
+// What's due to a meal doesn't depend on whether the earlier ones were eaten or missed, or on what
+// the meals to come had before.
+pub proof fn same_dues(budget: Int, a: [Meal], b: [Meal]) {
+  require a.size == b.size, every i in 0..a.size { counts_alike(a[i], b[i]) }
+  claim every i in 0..a.size { due(budget, a, i) == due(budget, b, i) }
+
+  same_totals(a, b)
+  prove every i in 0..a.size { due(budget, a, i) == due(budget, b, i) } by {
+    same_totals(a[..i], b[..i])
+  }
+}
+
+pub spec fn counts_alike(a: Meal, b: Meal) -> Bool {
+  if a.is_to_come() { a.status == b.status } else { not b.is_to_come() and a.portion == b.portion }
+}
+
+proof fn same_totals(a: [Meal], b: [Meal]) {
+  require a.size == b.size, every i in 0..a.size { counts_alike(a[i], b[i]) }
+  claim spent(a) == spent(b) and reserved(a) == reserved(b)
+  claim a.count(is_waiting) == b.count(is_waiting)
+}
+
+// If portions are even and fit the remainder, none is more than what's due to it.
+pub proof fn even_is_within_due(budget: Int, meals: [Meal], index: Int) {
+  require are_even(meals),
+    claims_come_first(meals),
+    promised(meals) <= max(0, budget - spent(meals))
+  require 0 <= index < meals.size, meals[index].status is :waiting
+
+  spec portion = meals[index].portion
+  claim portion <= due(budget, meals, index)
+
+  if portion == 0 { return }
+  promises_at_least(meals[..index + 1], portion)
+  promises_at_least(meals[index + 1..], portion - quarter)
+  spec ahead = meals[..index].count(is_waiting)
+  spec sharers = meals.count(is_waiting)
+  prove meals[..index + 1].count(is_waiting) == ahead + 1
+  prove meals[index + 1..].count(is_waiting) == sharers - ahead - 1
+  prove promised(meals) >= reserved(meals) + (portion - quarter) * sharers + quarter * (ahead + 1)
+  even_part_at_least(
+    (budget - spent(meals) - reserved(meals)) / quarter,
+    sharers,
+    ahead,
+    portion / quarter,
+  )
+}
+
+proof fn promises_at_least(meals: [Meal], least: Int) {
+  require every meal in meals {
+    match meal.status {
+      :waiting => meal.portion >= least
+      :claimed(held) => meal.portion == held.portion
+      else => true
+    }
+  }
+
+  claim promised(meals) >= reserved(meals) + least * meals.count(is_waiting)
+
+  if meals.size > 0 { promises_at_least(meals[1..], least) }
+}
+
+proof fn even_part_at_least(quarters: Int, sharers: Int, ahead: Int, least: Int) {
+  require 0 <= ahead < sharers, least >= 1, quarters > (least - 1) * sharers + ahead
+  claim even_part(quarters, sharers, ahead) >= least
+}
+
+pub proof fn new_claim_has_food(budget: Int, before: [Meal], after: [Meal], index: Int) {
+  require 0 <= index < before.size, after.size == before.size
+
+  spec was = before[index]
+
+  require claims_come_first(before), promised(before) <= max(0, budget - spent(before))
+  require every i in 0..after.size { i == index or counts_alike(before[i], after[i]) }
+  require after[index].status is :claimed(held) and held.portion == was.portion, was.portion > 0
+  require was.status is :waiting
+    or (was.status is :missed
+      and budget - spent(before) + was.portion - reserved(before[..index]) >= quarter)
+
+  claim due(budget, after, index) > 0
+
+  same_totals(before[..index], after[..index])
+  same_totals(before[index + 1..], after[index + 1..])
+  prove spent(after) == spent(before) - if was.status is :missed { was.portion } else { 0 }
+  if was.status is :waiting {
+    promises_at_least(before[..index], 0)
+    prove promised(before[..index]) + was.portion <= promised(before)
+  }
+}
