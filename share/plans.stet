@@ -38,12 +38,34 @@ pub fn minute_of(time: TimeOfDay) -> Int { time.hour * 60 + time.minute }
 
 // The mealtimes in order, each with what it gets on a day without treats.
 pub fn Plan.usual_portions(self) -> List<(Mealtime, Portion)> {
+  claim is_permutation(result.map(usual => usual.0), @mealtimes)
+  claim every j in 0..result.size {
+    every i in 0..j {
+      result[i].0.time <= result[j].0.time and are_apart(result[i].0, result[j].0)
+    }
+  }
+
+  proof mealtimes_are_apart(self)
   var portions = List<(Mealtime, Portion)>(), left: scoops.Amount = @allowance
-  for i, mealtime in @mealtimes.sorted_by(meal => meal.time) {
+  in_order = @mealtimes.sorted_by(meal => meal.time)
+  for i, mealtime in in_order {
+    invariant portions.map(usual => usual.0) == in_order[..i]
+
     portion = scoops.first_share(left, @mealtimes.size - i)
     portions.push((mealtime, portion))
     left -= portion
   }
 
   portions
+}
+
+pub spec fn are_apart(a: Mealtime, b: Mealtime) -> Bool {
+  a.name.trim() != b.name.trim() and not are_close(a.time, b.time)
+}
+
+proof fn mealtimes_are_apart(plan: Plan) {
+  spec all = plan.mealtimes
+  claim every j in 0..all.size {
+    every i in 0..j { are_apart(all[i], all[j]) }
+  }
 }

@@ -2,21 +2,24 @@
 import server/store
 import ../../share/plans { Allowance, Plan, TreatWorth }
 import ../../share/scoops { Amount, first_share }
-import ./meal { Meal, Stamp, closing_minute }
+import ./meal { Meal, Stamp, are_in_order, closing_minute, have_own_names }
 import ./portions { are_even, claims_come_first, due, is_waiting, promised, reserved, spent }
 
 // A treat keeps the name and the worth that its kind had when it was given.
 pub data Treat { id: Text, name: Text, worth: TreatWorth, stamp: Stamp }
 
-// The meals are in order of time. No Day can be made or saved whose portions are over its
-// remainder, or uneven.
+// No Day can be made or saved whose portions are over its remainder or uneven, or that has the same
+// meal twice.
 pub type Day {
   pub readonly allowance: Allowance,
   pub readonly meals: List<Meal>,
   pub readonly treats: List<Treat>,
 } where promised(meals) <= max(0, allowance - total_worth(treats) - spent(meals))
   // allow(slow-guard): meals are an hour apart, so a day has at most 24.
-  claim are_even(@meals) and claims_come_first(@meals)
+  claim are_in_order(@meals)
+    and have_own_names(@meals)
+    and are_even(@meals)
+    and claims_come_first(@meals)
 
 pub Day is store.Row
 
@@ -26,12 +29,15 @@ pub fn total_worth(treats: [Treat]) -> Int { treats.sum(treat => treat.worth) }
 pub fn Day.new(plan: Plan) -> Day { portioned(plan.allowance, usual_meals(plan), []) }
 
 pub fn usual_meals(plan: Plan) -> List<Meal> {
+  claim are_in_order(result) and have_own_names(result)
+
   plan.usual_portions()
     .map(((usual, portion)) => Meal { name: usual.name, time: usual.time, portion })
 }
 
 // Makes a day of these, with new portions for the meals that are still to come.
 pub fn portioned(allowance: Allowance, take meals: List<Meal>, take treats: List<Treat>) -> Day {
+  proved require are_in_order(meals) and have_own_names(meals)
   claim never panics
   claim result.allowance == allowance and result.treats == old treats
   claim result.is_shared_out()

@@ -79,6 +79,12 @@ pub spec fn are_in_order(meals: [Meal]) -> Bool {
   }
 }
 
+pub spec fn have_own_names(meals: [Meal]) -> Bool {
+  every j in 0..meals.size {
+    every i in 0..j { meals[i].name.trim() != meals[j].name.trim() }
+  }
+}
+
 pub proof fn hours_are_as_promised(meals: [Meal], index: Int) {
   require are_in_order(meals), 0 <= index < meals.size
 
