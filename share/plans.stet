@@ -38,6 +38,10 @@ pub fn minute_of(time: TimeOfDay) -> Int { time.hour * 60 + time.minute }
 
 // The mealtimes in order, each with what it gets on a day without treats.
 pub fn Plan.usual_portions(self) -> List<(Mealtime, Portion)> {
+  claim every i, usual in result {
+    usual.1 == scoops.even_part(@allowance / quarter, @mealtimes.size, i) * quarter
+  }
+
   claim is_permutation(result.map(usual => usual.0), @mealtimes)
   claim every j in 0..result.size {
     every i in 0..j {
@@ -50,7 +54,12 @@ pub fn Plan.usual_portions(self) -> List<(Mealtime, Portion)> {
   in_order = @mealtimes.sorted_by(meal => meal.time)
   for i, mealtime in in_order {
     invariant portions.map(usual => usual.0) == in_order[..i]
+    invariant left / quarter == scoops.undealt(@allowance / quarter, @mealtimes.size, i)
+    invariant every at, usual in portions {
+      usual.1 == scoops.even_part(@allowance / quarter, @mealtimes.size, at) * quarter
+    }
 
+    proof scoops.deals_in_turn(@allowance / quarter, @mealtimes.size, left, @mealtimes.size - i)
     portion = scoops.first_share(left, @mealtimes.size - i)
     portions.push((mealtime, portion))
     left -= portion

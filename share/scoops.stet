@@ -49,3 +49,25 @@ table fraction(eighths: Int) -> Str {
   7    => "⅞"
   else => ""
 }
+
+// ## For proofs
+
+// How many quarters a meal gets if they're dealt out in turn, and `ahead` meals come before it.
+pub spec fn even_part(quarters: Int, sharers: Int, ahead: Int) -> Int {
+  if sharers < 1 { return 0 }
+  quarters / sharers + if ahead < quarters % sharers { 1 } else { 0 }
+}
+
+// How many quarters are left for the rest, once `served` meals have had their even parts.
+pub spec fn undealt(quarters: Int, sharers: Int, served: Int) -> Int {
+  if sharers < 1 { return 0 }
+  quarters / sharers * (sharers - served) + max(0, quarters % sharers - served)
+}
+
+pub proof fn deals_in_turn(quarters: Int, count: Int, left: Amount, sharers: Size) {
+  require quarters >= 0, 1 <= sharers <= count
+  require left / quarter == undealt(quarters, count, count - sharers)
+  claim first_share(left, sharers) == even_part(quarters, count, count - sharers) * quarter
+  claim (left - first_share(left, sharers)) / quarter
+    == undealt(quarters, count, count - sharers + 1)
+}

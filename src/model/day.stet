@@ -31,6 +31,21 @@ pub fn Day.new(plan: Plan) -> Day { portioned(plan.allowance, usual_meals(plan),
 pub fn usual_meals(plan: Plan) -> List<Meal> {
   claim are_in_order(result) and have_own_names(result)
 
+  // They're the plan's mealtimes, and nothing has happened to them.
+  claim result.size == plan.mealtimes.size
+  claim every i, meal in result {
+    meal.portion
+      == scoops.even_part(plan.allowance / scoops.quarter, result.size, i) * scoops.quarter
+  }
+
+  claim every meal in result {
+    plan.mealtimes.any(it => meal == Meal { name: it.name, time: it.time, portion: meal.portion })
+  }
+
+  claim every it in plan.mealtimes {
+    result.any(meal => meal.name == it.name and meal.time == it.time)
+  }
+
   plan.usual_portions()
     .map(((usual, portion)) => Meal { name: usual.name, time: usual.time, portion })
 }
@@ -147,6 +162,16 @@ pub fn Day.as_of(self, minute: Int) -> Day {
 }
 
 pub fn mark_missed(meals: [Meal], minute: Int) -> List<Meal> {
+  claim result.size == meals.size
+  claim every i, meal in meals {
+    result[i]
+      == if meal.status is :waiting and minute >= closing_minute(meals, i) {
+        Meal { ..meal, status: :missed }
+      } else {
+        meal
+      }
+  }
+
   var marked = List<Meal>()
   for i, meal in meals {
     is_missed = meal.status is :waiting and minute >= closing_minute(meals, i)

@@ -1,5 +1,7 @@
 // Spreads what's left of a day's food over the meals that are still to come.
-import ../../share/scoops { Amount, Portion, first_share, quarter }
+import ../../share/scoops {
+  Amount, Portion, deals_in_turn, even_part, first_share, quarter, undealt,
+}
 import ./meal { Meal }
 
 part lemmas/portions
@@ -84,12 +86,6 @@ pub spec fn due(budget: Int, meals: [Meal], index: Int) -> Int {
       earlier.count(is_waiting),
     ) * quarter
   }
-}
-
-// How many quarters a meal gets if they're dealt out in turn, and `ahead` meals come before it.
-pub spec fn even_part(quarters: Int, sharers: Int, ahead: Int) -> Int {
-  if sharers < 1 { return 0 }
-  quarters / sharers + if ahead < quarters % sharers { 1 } else { 0 }
 }
 
 // Gives each claimed meal the portion that it was claimed with, or as much of that as there's room

@@ -1,36 +1,147 @@
 // What happens to a day that's under way when a pet is added, or its plan is changed.
-import ../../share/plans { Allowance, Plan, are_close }
-import ../../share/scoops { Portion, max_allowance, nth_share }
+import ../../share/plans { Allowance, Plan, are_close, minute_of }
+import ../../share/scoops { Portion, even_part, max_allowance, nth_share, quarter }
 import ./day { Day, mark_missed, portioned, usual_meals }
 import ./meal { Meal, are_in_order, closing_minute, have_own_names, last_call_minute }
+import ./portions { spent }
+
+part lemmas/replanning
 
 // The meals that are already over were probably served, so their portions are set aside.
 pub fn first_day(plan: Plan, minute: Int) -> Day {
-  portioned(plan.allowance, excuse_overdue(usual_meals(plan), minute), [])
+  // Each meal has its usual portion, however late in the day it is.
+  claim result.meals.size == plan.mealtimes.size
+  claim every i, meal in result.meals {
+    meal.portion == even_part(plan.allowance / quarter, result.meals.size, i) * quarter
+      and if minute < closing_minute(result.meals, i) {
+        meal.status is :waiting
+      } else {
+        meal.is_unrecorded()
+      }
+  }
+
+  day = portioned(plan.allowance, excuse_overdue(usual_meals(plan), minute), [])
+  prove every j in 0..day.meals.size {
+    every i in 0..j { closing_minute(day.meals, i) <= closing_minute(day.meals, j) }
+  }
+
+  prove every i in 0..day.meals.size {
+    (day.meals[i].status is :waiting) == (minute < closing_minute(day.meals, i))
+  }
+
+  prove every i in 0..day.meals.size {
+    day.meals[i].portion == even_part(plan.allowance / quarter, day.meals.size, i) * quarter
+  } by {
+    portions.usual_after_usual(plan.allowance, day.meals, i)
+  }
+
+  day
 }
 
 // What has happened stays as it is, and the rest of the day follows the new plan. `day` has to be
 // up to date.
 pub fn replanned(day: Day, plan: Plan, minute: Int) -> Day {
+  claim result.allowance == plan.allowance
+    and result.treats == day.treats
+    and result.is_shared_out()
+
+  // A meal that was claimed, served or missed stays, and no other is said to have been.
+  claim every was in day.meals {
+    if has_happened(was) { result.meals.any(meal => meal.continues(was)) }
+  }
+
+  claim every meal in result.meals {
+    if has_happened(meal) { day.meals.any(was => meal.continues(was)) }
+  }
+
+  // One that wasn't recorded stays too.
+  claim every was in day.meals {
+    if was.is_unrecorded() { result.meals.any(meal => stands_for(meal, was, day, plan)) }
+  }
+
+  // Unless one of those is moved, only a larger allowance adds to what's left today.
+  claim day.meals.any(was => was.is_unrecorded() and moves(plan, was))
+    or result.totals().left <= day.totals().left + max(0, plan.allowance - day.allowance)
+
+  // The waiting meals are the new plan's and aren't over, and each of its mealtimes to come is
+  // there.
+  claim every i, meal in result.meals {
+    if meal.status is :waiting { minute < closing_minute(result.meals, i) }
+  }
+
+  claim every meal in result.meals {
+    if meal.status is :waiting { is_planned(plan, meal) }
+  }
+
+  claim every mealtime in plan.mealtimes {
+    minute > minute_of(mealtime.time)
+      or result.meals.any(
+        meal => meal.name.trim() == mealtime.name.trim() or are_close(meal.time, mealtime.time)
+      )
+  }
+
   usual = usual_meals(plan)
-  all = merged(carried_over(day, plan.allowance, usual), usual)
-  portioned(plan.allowance, excuse_overdue(for_today(all, day, minute), minute), day.treats)
+  kept = carried_over(day, plan.allowance, usual)
+  all = merged(kept, usual)
+  today = for_today(all, day, minute)
+  changed = portioned(plan.allowance, excuse_overdue(today, minute), day.treats)
+
+  proof kept_meals_get_through(day, plan, usual, kept, all)
+  proof plan_gets_through(usual, kept, today, changed.meals, minute)
+  proof nothing_is_lost(day, plan, usual, kept, today, changed.meals)
+  proof nothing_is_made_up(day, plan, usual, kept, today, changed.meals)
+  changed
+}
+
+spec fn has_happened(meal: Meal) -> Bool {
+  meal.status is :claimed(_) | :fed(_) or (meal.status is :missed and not meal.was_added_late)
+}
+
+// An unrecorded meal is still set aside, less at most its share of a cut in the allowance. Only a
+// move to a new time can put it back.
+spec fn stands_for(meal: Meal, was: Meal, day: Day, plan: Plan) -> Bool {
+  cut = max(0, day.allowance - plan.allowance)
+  meal.name == was.name
+    and if meal.status is :waiting {
+      meal.time != was.time
+    } else {
+      meal.is_unrecorded() and (was.portion - meal.portion - quarter) * day.meals.size < cut
+    }
+}
+
+spec fn moves(plan: Plan, meal: Meal) -> Bool {
+  plan.mealtimes.any(it => it.name.trim() == meal.name.trim() and it.time != meal.time)
+}
+
+spec fn is_planned(plan: Plan, meal: Meal) -> Bool {
+  plan.mealtimes.any(it => it.name.trim() == meal.name.trim() and it.time == meal.time)
 }
 
 // The meals that stay on the day whatever the plan says.
 fn carried_over(day: Day, allowance: Allowance, usual: [Meal]) -> List<Meal> {
   proved require are_in_order(usual)
   claim are_all_different(result)
+  claim are_carried(result, day, allowance, usual)
+  claim result.any(meal => meal.status is :waiting)
+    or spent(result) >= spent(day.meals) - max(0, day.allowance - allowance)
 
   var kept = List<Meal>()
   for i, meal in day.meals {
     invariant are_all_different(kept)
+    invariant every at in 0..i {
+      day.meals[at].status is :waiting or kept.has(carried(day, at, allowance, usual))
+    }
+
+    invariant kept.any(it => it.status is :waiting)
+      or spent(kept)
+        >= spent(day.meals[..i]) - cut_from_first(day.allowance, allowance, day.meals.size, i)
     invariant every other in kept {
       any at in 0..i {
         day.meals[at].status is not :waiting and other == carried(day, at, allowance, usual)
       }
     }
 
+    proof cuts_add_up(day.allowance, allowance, day.meals.size, i)
     if meal.status is :waiting { continue }
     prove every at in 0..i {
       day.meals[at].status is :waiting
@@ -46,6 +157,8 @@ fn carried_over(day: Day, allowance: Allowance, usual: [Meal]) -> List<Meal> {
 // A meal that wasn't recorded is only a guess, so an owner can still put its size and its time
 // right.
 fn carried(day: Day, index: Int, allowance: Allowance, usual: [Meal]) -> Meal {
+  proved require 0 <= index < day.meals.size
+
   meal = day.meals[index]
   if not meal.is_unrecorded() { return meal }
   moved(Meal { ..meal, portion: resized(day, index, allowance) }, day, usual)
@@ -53,6 +166,11 @@ fn carried(day: Day, index: Int, allowance: Allowance, usual: [Meal]) -> Meal {
 
 // A meal's portion, once it has taken its share of a rise or a cut in the allowance.
 fn resized(day: Day, index: Int, allowance: Allowance) -> Portion {
+  proved require 0 <= index < day.meals.size
+  claim (day.meals[index].portion - result - quarter) * day.meals.size
+    < max(0, day.allowance - allowance)
+
+  proof cuts_add_up(day.allowance, allowance, day.meals.size, index)
   count = day.meals.size
   change = nth_share(allowance, count, index) - nth_share(day.allowance, count, index)
   (day.meals[index].portion + change).clamp(0, max_allowance)
@@ -74,6 +192,10 @@ fn moved(meal: Meal, day: Day, usual: [Meal]) -> Meal {
 fn merged(kept: [Meal], usual: [Meal]) -> List<Meal> {
   proved require are_all_different(kept), are_in_order(usual), have_own_names(usual)
   claim are_in_order(result) and have_own_names(result)
+  claim every meal in kept { result.has(meal) }
+  claim every meal in usual { is_among(kept, meal) or result.has(meal) }
+  claim every meal in result { kept.has(meal) or usual.has(meal) }
+  claim if usual.all(meal => meal.status is :waiting) { spent(result) == spent(kept) }
 
   planned = usual.filter(meal => not is_among(kept, meal))
   prove are_all_different(planned)
@@ -85,10 +207,22 @@ fn merged(kept: [Meal], usual: [Meal]) -> List<Meal> {
 fn for_today(all: [Meal], day: Day, minute: Int) -> List<Meal> {
   proved require are_in_order(all), have_own_names(all)
   claim are_in_order(result) and have_own_names(result)
+  claim every meal in result { all.has(meal) }
+  claim every meal in all {
+    if is_among(day.meals, meal) or minute <= minute_of(meal.time) { result.has(meal) }
+  }
+
+  spec keeps_spent = all.all(meal => meal.status is :waiting or is_among(day.meals, meal))
+  claim if keeps_spent { spent(result) == spent(all) }
 
   var meals = List<Meal>()
   for i, meal in all {
     invariant are_in_order(meals) and have_own_names(meals)
+    invariant every other in all[..i] {
+      if is_among(day.meals, other) or minute <= minute_of(other.time) { meals.has(other) }
+    }
+
+    invariant if keeps_spent { spent(meals) == spent(all[..i]) }
     invariant every other in meals {
       any at in 0..i { all[at] == other }
     }
@@ -114,7 +248,7 @@ fn have_same_name(a: Meal, b: Meal) -> Bool { a.name.trim() == b.name.trim() }
 
 // Marks the waiting meals whose time has gone as missed, through nobody's fault.
 fn excuse_overdue(meals: [Meal], minute: Int) -> List<Meal> {
-  claim result.size == meals.size
+  claim result.size == meals.size and spent(result) >= spent(meals)
   claim every i in 0..meals.size {
     result[i]
       == if meals[i].status is :waiting and minute >= closing_minute(meals, i) {
@@ -125,6 +259,7 @@ fn excuse_overdue(meals: [Meal], minute: Int) -> List<Meal> {
   }
 
   var marked = mark_missed(meals, minute)
+  prove spent(marked) >= spent(meals)
   for i, edit meal in marked {
     if meal.status != meals[i].status { meal.was_added_late = true }
   }

@@ -1,20 +1,6 @@
 // Steps in the proofs about portions.
 part of portions
 
-// How many quarters are left for the rest, once `served` meals have had their even parts.
-spec fn undealt(quarters: Int, sharers: Int, served: Int) -> Int {
-  if sharers < 1 { return 0 }
-  quarters / sharers * (sharers - served) + max(0, quarters % sharers - served)
-}
-
-proof fn deals_in_turn(quarters: Int, count: Int, left: Amount, sharers: Size) {
-  require quarters >= 0, 1 <= sharers <= count
-  require left / quarter == undealt(quarters, count, count - sharers)
-  claim first_share(left, sharers) == even_part(quarters, count, count - sharers) * quarter
-  claim (left - first_share(left, sharers)) / quarter
-    == undealt(quarters, count, count - sharers + 1)
-}
-
 // A budget with room for just `limit` in each waiting meal holds each of them to that, and takes
 // nothing from a claimed one.
 pub proof fn limit_holds_each_meal(budget: Int, limit: Portion, meals: [Meal], index: Int) {
@@ -116,4 +102,42 @@ pub proof fn new_claim_has_food(budget: Int, before: [Meal], after: [Meal], inde
     promises_at_least(before[..index], 0)
     prove promised(before[..index]) + was.portion <= promised(before)
   }
+}
+
+// If the first meals are missed with their usual portions, the rest are due their usual ones.
+pub proof fn usual_after_usual(allowance: Portion, meals: [Meal], index: Int) {
+  spec quarters = allowance / quarter
+
+  require 0 <= index < meals.size
+  require every j in 0..meals.size {
+    meals[j].status is :waiting
+      or (meals[j].portion == even_part(quarters, meals.size, j) * quarter
+        and every i in 0..=j { meals[i].status is :missed })
+  }
+
+  claim due(allowance, meals, index) == even_part(quarters, meals.size, index) * quarter
+  claim due(allowance, meals, index) <= first_share(allowance, meals.size)
+
+  deals_in_turn(quarters, meals.size, allowance, meals.size)
+  if meals[index].status is not :waiting { return }
+  spec over = meals.find_where(is_waiting) else 0
+  prove every k in 0..=over {
+    spent(meals[..k]) == (quarters - undealt(quarters, meals.size, k)) * quarter
+  }
+
+  prove every k in over..meals.size { meals[k].status is :waiting }
+  prove every k in over..=meals.size {
+    spent(meals[..k]) == spent(meals[..over]) and meals[..k].count(is_waiting) == k - over
+  }
+
+  prove reserved(meals) == 0
+    and spent(meals) == spent(meals[..over])
+    and meals.count(is_waiting) == meals.size - over
+  rest_is_dealt_alike(quarters, meals.size, over, index)
+}
+
+proof fn rest_is_dealt_alike(quarters: Int, count: Int, served: Int, index: Int) {
+  require quarters >= 0, 0 <= served <= index < count
+  claim even_part(undealt(quarters, count, served), count - served, index - served)
+    == even_part(quarters, count, index)
 }
