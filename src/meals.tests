@@ -1,8 +1,10 @@
 import tasks
 import test_tabs { css }
 import server/scenarios { becomes_true, kill, start, wait }
+import ../share/plans { bone }
 import ./main { play }
 import ./scenes { home_with_rex, set_clock, sitter_until }
+import ./treats
 
 with scenarios
 
@@ -119,6 +121,22 @@ test "an owner can undo someone's confirmation, and family can't" with test_tabs
     expect tab.texts(css(".legend li")) == ["Set aside 1", "Left 2"]
     tab.click("Claim Breakfast late")
     expect tab.texts(css(".meals .amount")) == ["1 scoop", "1 scoop", "1 scoop"]
+  })
+}
+
+test "a late meal that's given back is set aside in full again, even after a restart" {
+  play(() => {
+    home = home_with_rex()
+    set_clock("10:30")
+    treat = home.ann.send(Server.treats.log(home.rex, bone))
+    home.ann.send(Server.meals.claim_meal(home.meal("Breakfast")))
+    expect home.today().meals[0].portion == 4
+
+    kill()
+    start([])
+    home.ann.send(Server.meals.reopen(home.meal("Breakfast"), Seen.of(home.today().meals[0].phase)))
+    home.ann.send(Server.treats.take_back(treat))
+    expect home.today().totals.set_aside == 8 and home.today().totals.left == 16
   })
 }
 

@@ -89,6 +89,16 @@ pub State is saved_state.Stored {
     })
 
     tx.guard_rule("nobody takes, forges or wrongly undoes another's meal or treat", is_fair)
+
+    stays_set_aside = days.all_changes(before.days, (_, old_row, new_row) => {
+      household_id = old_row?.owner else return true
+      reader = private_rows.read_as(household_id)
+      was = old_row?.read(reader) else return true
+      actor = Actor { id: user_id, is_owner: before.has_owner(household_id, user_id), now }
+      actor.keeps_set_aside(was, new_row?.read(reader) else return true)
+    })
+
+    tx.guard_rule("a missed meal's portion stays set aside", stays_set_aside)
   }
 
   fn invariants(before: State, after: State, edit checks: saved_state.Checks) {

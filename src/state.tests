@@ -2,10 +2,11 @@
 // one were weakened.
 import time
 import ../share/places { Place }
-import ../share/plans { three_meals }
+import ../share/plans { at, three_meals }
 import ./model/day { Treat, portioned }
 import ./model/household { Invitation }
-import ./model/meal { Claim, Stamp, Status }
+import ./model/meal { Claim, Meal, Stamp, Status }
+import ./model/replanning { first_day }
 import ./scenes { dog, family }
 
 const today = time.Date { year: 2027, month: 3, day: 1 }
@@ -144,6 +145,29 @@ test "only an owner undoes someone else's meal or treat, unless it's a stalled c
   expect who_may_turn(day_with(:fed(stamp("bo", 1h))), day_with(:waiting)) == "ann bo"
   expect who_may_turn(day_with(claimed_by("bo", 14m)), day_with(:waiting)) == "ann bo"
   expect who_may_turn(day_with(claimed_by("bo", 15m)), day_with(:waiting)) == "ann bo sam"
+}
+
+test "nobody hands a missed meal's portion to the later ones" {
+  missed = each(Day(three_meals()).as_of(10 * 60), first_day(three_meals(), 10 * 60))
+  breakfast = missed.meals[0]
+  late = Meal { ..breakfast, status: claimed_by("bo") }
+  expect who_may_turn(Private("elm", missed), Private("elm", missed.as_of(15 * 60))) == "ann bo sam"
+  expect who_may_replace_breakfast(missed, [Meal { ..late, missed_portion: 8 }]) == "bo"
+  expect who_may_replace_breakfast(missed, [late]) == ""
+  expect who_may_replace_breakfast(missed, []) == ""
+  expect who_may_replace_breakfast(missed, [Meal { ..breakfast, portion: 6 }]) == ""
+  expect who_may_replace_breakfast(missed, [Meal { ..breakfast, status: :waiting }]) == ""
+}
+
+test "an owner can move a meal that wasn't recorded to later, but not a missed one" {
+  (day, people) =
+    each((first_day(three_meals(), 10 * 60), "ann"), (Day(three_meals()).as_of(10 * 60), ""))
+  moved = Meal { name: "Breakfast", time: at("11:00"), portion: 8 }
+  expect who_may_replace_breakfast(day, [moved]) == people
+}
+
+fn who_may_replace_breakfast(day: Day, meals: [Meal]) -> Text {
+  who_may_turn(Private("elm", day), Private("elm", portioned(24, meals + day.meals[1..], [])))
 }
 
 test "no pet is left without its household, and no day without its pet" {

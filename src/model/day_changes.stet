@@ -1,7 +1,7 @@
 // What one person's change may do to a day. `State.rules` holds every mutation to these. They're
 // written apart from the checks that the mutations make, so that one slip can't get past both.
 import ./day { Day }
-import ./meal { Status }
+import ./meal { Meal, Status }
 
 pub data Actor { id: Text, is_owner: Bool, now: Moment }
 
@@ -52,4 +52,25 @@ fn keeps_others_deeds(before: Day, after: Day?, user_id: Str, now: Moment) -> Bo
         or meal.is_stalled(now)
         or status_in(after, meal.name) == meal.status
     })
+}
+
+// What was set aside for a missed meal still is, even if it's being served late. If it wasn't
+// recorded, an owner may resize it by a new allowance, or move it to a time at which it's waiting.
+pub fn Actor.keeps_set_aside(self, before: Day, after: Day) -> Bool {
+  before.meals.all(was => {
+    if set_aside(was) is none { return true }
+    meal = after.meals.first_where(it => it.name == was.name) else return false
+    is_corrected = match meal.status {
+      :missed => after.allowance != before.allowance
+      :waiting => meal.time != was.time
+      else => false
+    }
+
+    set_aside(meal) == set_aside(was) or (@is_owner and was.is_unrecorded() and is_corrected)
+  })
+}
+
+fn set_aside(meal: Meal) -> Int? {
+  if meal.status is :missed { return meal.portion }
+  try meal.missed_portion
 }

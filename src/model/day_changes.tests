@@ -32,6 +32,7 @@ fn Sketch.plan(self) -> Plan {
 
 type Step =
   | pass(Minutes)
+  | turn_clock_back
   | give(Worth)
   | take_back(u8)
   | claim_open
@@ -43,7 +44,7 @@ type Step =
 fn after_step(day: Day, step: Step, now: Int) -> Day? {
   places = List.filled_by(day.meals.size, i => i)
   match step {
-    :pass(_) => day.as_of(now)
+    :pass(_) | :turn_clock_back => day.as_of(now)
     :give(worth) => day.with_treat(treat(worth))
     :take_back(n) => day.without_treat(try day.treats.get(n % max(1, day.treats.size))?.id)
     :claim_open => {
@@ -103,8 +104,12 @@ test "whatever follows a miss, no meal is larger than if the missed one had been
   note_misses(edit missed, day)
   for step in steps {
     if step is :pass(minutes) { now = min(now + minutes, 23 * 60 + 59) }
+    if step is :turn_clock_back { now = max(0, now - 60) }
     changed = after_step(day, step, now) else continue
-    expect Actor { id: "ann", is_owner: false, now: Moment.epoch() }.may_turn(day, changed)
+
+    // The rules that every save is held to let each of these steps through.
+    ann = Actor { id: "ann", is_owner: step is :replan(_), now: Moment.epoch() }
+    expect ann.may_turn(day, changed) and ann.keeps_set_aside(day, changed)
 
     forget_corrected(edit missed, day, changed)
     day = changed
