@@ -21,6 +21,11 @@ pub check Viewer {
   reader: Reader,
 }
 
+// Each query claims this of what it shows.
+pub spec fn may_see(db: State, user_id: Str, now: Moment, household_id: Str) -> Bool {
+  db.households.row(household_id) is some(home) and home.lets_in(user_id, now)
+}
+
 pub fn find_viewer(db: State, user: User, now: Moment, household_id: Str) -> Viewer? {
   claim (result is not none)
     == (db.households.get(household_id) is some(saved) and saved.lets_in(user.id, now))
@@ -40,6 +45,10 @@ pub fn find_viewer(db: State, user: User, now: Moment, household_id: Str) -> Vie
 
 // A stranger is told the same as if there were no such household.
 pub fn member(db: State, user: User, now: Moment, household_id: Str) -> Viewer {
+  claim if not may_see(db, user.id, now, household_id) {
+    fails calls.CallError(reply) and reply == calls.not_found("That isn't one of your households.")
+  }
+
   find_viewer(db, user, now, household_id)
     else fail calls.not_found("That isn't one of your households.")
 }
@@ -88,7 +97,17 @@ pub fn invitation(db: State, now: Moment, code: Str) -> (Text, Household, Invita
 
 // ## Pets
 
+pub spec fn may_see_pet(db: State, user_id: Str, now: Moment, id: Str) -> Bool {
+  db.pets.row(id) is some(stored) and may_see(db, user_id, now, stored.owner)
+}
+
 pub fn pet(db: State, user: User, now: Moment, id: Str) -> (Viewer, Pet) {
+  // The refusal is the same whether or not there's such a pet.
+  claim if not may_see_pet(db, user.id, now, id) {
+    fails calls.CallError(reply)
+      and reply == calls.not_found("That pet isn't in any of your households.")
+  }
+
   if db.pets.get(id) is some(stored)
       and find_viewer(db, user, now, stored.owner) is some(viewer)
       and stored.read(viewer.reader) is some(found) {

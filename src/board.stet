@@ -18,6 +18,10 @@ pub data Board { key id: Text, name: Text, date: Date, is_owner: Bool, pets: Lis
 
 // There's a board for each of the user's households.
 export query today(user: User, db: State, now: Now) -> List<Board> {
+  claim if succeeds {
+    every board in result { access.may_see(db, user.id, now, board.id) }
+  }
+
   access.viewers(db, user, now).map(viewer => Board {
     id: viewer.household_id,
     name: viewer.household.name,

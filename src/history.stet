@@ -26,6 +26,8 @@ pub data History {
 
 // With no `pet_id`, this is for the user's first pet, or none if they have none.
 export query fortnight(user: User, db: State, now: Now, pet_id: Text?, until: Date?) -> History? {
+  claim if succeeds and result is some(shown) { access.may_see_pet(db, user.id, now, shown.pet_id) }
+
   id = pet_id else try first_pet(db, user, now)
   (viewer, pet) = access.pet(db, user, now, id)
   today = viewer.now.date

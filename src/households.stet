@@ -28,6 +28,10 @@ pub data Overview {
 }
 
 export query mine(user: User, db: State, now: Now) -> List<Overview> {
+  claim if succeeds {
+    every shown in result { access.may_see(db, user.id, now, shown.id) }
+  }
+
   access.viewers(db, user, now).map(viewer => Overview {
     id: viewer.household_id,
     settings: settings_of(viewer.household),

@@ -11,6 +11,8 @@ import ./state { Pet, State }
 const max_pets = 12
 
 export query profile(user: User, db: State, now: Now, id: Text) -> Profile {
+  claim if succeeds { access.may_see_pet(db, user.id, now, id) }
+
   (viewer, pet) = access.pet(db, user, now, id)
   viewer.check_is_owner()
   pet.profile
