@@ -52,7 +52,12 @@ test "a stranger, a past sitter and someone who was removed learn nothing of a h
       home.ann.send(Server.people.remove(home.id, id_of(removed)))
       move_clock(24h)
       outsiders = [joined("Mal"), removed, past_sitter, anonymous()]
+      newcomer = joined("Gran")
       _ = worlds.secretly(owner: home.ann, outsiders: outsiders, () => {
+        newcomer.send(Server.invitations.accept(home.invite(family)))
+        was = Settings { name: "Elm Street", time_zone: "UTC" }
+        renaming = Edit.of(was, Settings { ..was, name: "Hideaway" })
+        _ = home.ann.send(Server.households.update(home.id, renaming))
         home.feed(home.ann, "Breakfast")
         _ = home.ann.send(Server.treats.log(home.rex, biscuit))
         home.ann.post_call(Server.pets.add(home.id, dog("Secret")))
@@ -65,6 +70,7 @@ test "a stranger, a past sitter and someone who was removed learn nothing of a h
           outsider.post_call(Server.meals.claim_meal(breakfast)),
           outsider.post_call(Server.meals.confirm(breakfast, 8)),
           outsider.post_call(Server.meals.reopen(breakfast, Seen.of(Phase.due))),
+          outsider.post_call(Server.pets.update(home.rex, Edit.of(dog("Rex"), dog("Max")))),
           outsider.post_call(Server.people.set_place(home.id, ann_id, Seen.of(family), family)),
           outsider.post_call(Server.people.leave(home.id)),
         ]

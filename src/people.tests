@@ -2,11 +2,16 @@ import calls { Edit }
 import tasks
 import test_tabs { css }
 import server/scenarios { move_clock }
+import ../share/plans { biscuit }
+import ./board
+import ./history
 import ./households { Settings }
 import ./invitations
 import ./main { play }
+import ./meals
 import ./pets
 import ./scenes { dog, family, home_with_rex, id_of, sitter_until }
+import ./treats
 
 with scenarios
 
@@ -46,6 +51,26 @@ test "one person leaves and another is removed" with test_tabs {
     ann.click("Remove them")
     expect ann.texts(css(".people div span")) == ["Ann (you)"]
     expect cy.send(Server.households.mine()).is_empty()
+  })
+}
+
+test "no reply that names someone gives their email address" {
+  play(() => {
+    home = home_with_rex()
+    bo = home.add("Bo")
+    home.feed(home.ann, "Breakfast")
+    _ = home.ann.send(Server.treats.log(home.rex, biscuit))
+    replies = [
+      bo.post_call(Server.board.today()),
+      bo.post_call(Server.households.mine()),
+      bo.post_call(Server.history.fortnight(home.rex, none)),
+      bo.post_call(Server.invitations.offer(home.invite(family))),
+      bo.post_call(Server.meals.claim_meal(home.meal("Breakfast"))),
+    ]
+
+    for reply in replies {
+      expect reply.contains("Ann") and not reply.contains("@example.com")
+    }
   })
 }
 
