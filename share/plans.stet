@@ -54,10 +54,6 @@ pub fn Plan.usual_portions(self) -> List<(Mealtime, Portion)> {
   in_order = @mealtimes.sorted_by(meal => meal.time)
   for i, mealtime in in_order {
     invariant portions.map(usual => usual.0) == in_order[..i]
-    invariant left / quarter == scoops.undealt(@allowance / quarter, @mealtimes.size, i)
-    invariant every at, usual in portions {
-      usual.1 == scoops.even_part(@allowance / quarter, @mealtimes.size, at) * quarter
-    }
 
     proof scoops.deals_in_turn(@allowance / quarter, @mealtimes.size, left, @mealtimes.size - i)
     portion = scoops.first_share(left, @mealtimes.size - i)

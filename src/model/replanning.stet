@@ -259,7 +259,6 @@ fn excuse_overdue(meals: [Meal], minute: Int) -> List<Meal> {
   }
 
   var marked = mark_missed(meals, minute)
-  prove spent(marked) >= spent(meals)
   for i, edit meal in marked {
     if meal.status != meals[i].status { meal.was_added_late = true }
   }

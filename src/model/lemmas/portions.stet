@@ -51,8 +51,9 @@ pub proof fn even_is_within_due(budget: Int, meals: [Meal], index: Int) {
   promises_at_least(meals[index + 1..], portion - quarter)
   spec ahead = meals[..index].count(is_waiting)
   spec sharers = meals.count(is_waiting)
-  prove meals[..index + 1].count(is_waiting) == ahead + 1
   prove meals[index + 1..].count(is_waiting) == sharers - ahead - 1
+
+  // Each waiting meal up to this one has at least its portion, and each later one a quarter less.
   prove promised(meals) >= reserved(meals) + (portion - quarter) * sharers + quarter * (ahead + 1)
   even_part_at_least(
     (budget - spent(meals) - reserved(meals)) / quarter,

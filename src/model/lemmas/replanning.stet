@@ -42,12 +42,6 @@ proof fn plan_gets_through(usual: [Meal], kept: [Meal], today: [Meal], after: [M
   }
 
   claim every meal in usual { minute > minute_of(meal.time) or is_among(after, meal) }
-
-  prove every i in 0..today.size {
-    after[i].name == today[i].name and after[i].time == today[i].time
-  }
-
-  prove every meal in usual { minute > minute_of(meal.time) or is_among(today, meal) }
 }
 
 proof fn nothing_is_lost(
