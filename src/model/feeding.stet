@@ -52,8 +52,15 @@ pub fn claim_meal(day: Day, index: Int, minute: Int, stamp: Stamp) -> Day {
     result.is_shared_out() and 0 < result.meals[index].portion <= wanted.portion
   }
 
-  claim if succeeds and wanted.status is :missed {
-    result.meals[index].missed_portion == wanted.portion
+  claim if succeeds {
+    result.meals[index].missed_portion
+      == if wanted.status is :missed { some(wanted.portion) } else { wanted.missed_portion }
+  }
+
+  // A late meal is only refused for lack of food if the allowance can no longer cover it.
+  claim if fails :nothing_left and wanted.portion > 0 {
+    spent(day.meals) + reserved(day.meals) + day.treats.sum(it => it.worth)
+      > day.allowance + wanted.portion - quarter
   }
 
   // Whoever loses a meal is told who has it, whatever else stands in their way.
