@@ -22,6 +22,7 @@ Feeding:
 - Portions are whole quarter scoops.
 - The portions still to come never add up to more than what's left of the day's allowance.
 - A missed meal doesn't enlarge later ones.
+- Two meals are never open at once, and each is open at its own time.
 
 ## Other rules
 Meals:
