@@ -225,7 +225,12 @@ pub fn Day.totals(self) -> Totals {
   claim result.meals + result.treats + result.set_aside + result.left == @allowance + result.over
   claim promised(@meals) <= result.left
   claim result.treats == @treats.sum(treat => treat.worth)
-  claim result.left == max(0, @allowance - result.treats - @meals.sum(meal => if meal.status is :fed(_) | :missed { meal.portion } else { 0 }))
+  claim result.left == max(
+    0,
+    @allowance
+      - result.treats
+      - @meals.sum(meal => if meal.status is :fed(_) | :missed { meal.portion } else { 0 }),
+  )
 
   meals = @meals.sum(meal => if meal.status is :fed(_) { meal.portion } else { 0 })
   treats = total_worth(@treats)
