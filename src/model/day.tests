@@ -45,6 +45,14 @@ test "later meals don't make up for a missed one when a treat is taken back" {
   expect sizes(day.without_treat("18")) == "¼ 1 1"
 }
 
+test "later meals don't make up for a missed one when the usual portions are uneven" {
+  usual = Day(Plan { ..three_meals(), allowance: 8 })
+  expect sizes(usual) == "½ ¼ ¼"
+  (worth, portions) = each((1, "¼ ¼ ¼"), (8, "0 ¼ ¼"))
+  day = usual.with_treat(treat(worth)).as_of(minute("10:00"))
+  expect sizes(day.without_treat("{worth}")) == portions
+}
+
 type Quarters = Int where 3 <= it <= 80
 
 test "no meal is larger after a missed breakfast than after an eaten one" (
