@@ -1,7 +1,7 @@
 // What one pet has had on one day, and what it has still to come.
 import server/store
 import ../../share/plans { Allowance, Plan, TreatWorth }
-import ../../share/scoops { Amount, first_share }
+import ../../share/scoops { Amount, even_part, first_share, quarter }
 import ./meal { Meal, Stamp, are_in_order, closing_minute, have_own_names }
 import ./portions { are_even, claims_come_first, due, is_waiting, promised, reserved, spent }
 
@@ -34,8 +34,7 @@ pub fn usual_meals(plan: Plan) -> List<Meal> {
   // They're the plan's mealtimes, and nothing has happened to them.
   claim result.size == plan.mealtimes.size
   claim every i, meal in result {
-    meal.portion
-      == scoops.even_part(plan.allowance / scoops.quarter, result.size, i) * scoops.quarter
+    meal.portion == even_part(plan.allowance / quarter, result.size, i) * quarter
   }
 
   claim every meal in result {
@@ -62,6 +61,13 @@ pub fn portioned(allowance: Allowance, take meals: List<Meal>, take treats: List
   // counting the meals that it missed.
   claim if result.meals.any(meal => meal.status is :waiting | :claimed(_) and meal.portion > 0) {
     result.meals.sum(meal => meal.portion) + result.treats.sum(treat => treat.worth) <= allowance
+  }
+
+  // After a miss, no meal that's waiting is larger than on a day when nothing goes wrong.
+  claim every i, meal in result.meals {
+    if meal.status is :waiting and result.meals.any(other => other.status is :missed) {
+      meal.portion <= even_part(allowance / quarter, result.meals.size, i) * quarter
+    }
   }
 
   budget = min(max(0, allowance - total_worth(treats)), limit_after_miss(allowance, meals))
