@@ -29,7 +29,7 @@ Meals:
 - Days and mealtimes go by the household's time zone, which starts as its founder's. Nothing carries over midnight.
 - A meal can be claimed from two hours before its time, and is missed two hours after, or at midnight. Meals less than four hours apart split the time between them.
 - Meals share the remainder evenly. Odd quarters go to the earlier ones, and an odd eighth goes unserved.
-- A missed meal's portion is set aside, and isn't part of what's left today. While a meal stands missed, taking back a treat or changing the plan can't raise a later one above an even share of the allowance.
+- A missed meal's portion is set aside, and isn't part of what's left today. While a meal stands missed, taking back a treat or changing the plan can't raise a later one above what it would get on a day without treats.
 - A meal that treats have left nothing for can't be claimed, even late. It isn't called missed, unless it was before those treats.
 - A claimer can give a meal back, and an owner can release it at any time. A late meal that's given back or undone is missed again, with the portion that was first set aside.
 - Today's and yesterday's entries can be confirmed or undone. Older ones are fixed.

@@ -26,6 +26,16 @@ pub fn nth_share(amount: Amount, meals: Int, index: Int) -> Portion {
   (quarters / meals + if index < quarters % meals { 1 } else { 0 }) * quarter
 }
 
+// What the last `count` of those meals get between them.
+pub fn last_shares(amount: Amount, meals: Int, count: Int) -> Int {
+  require 0 <= count < meals
+  claim result == undealt(amount / quarter, meals, meals - count) * quarter
+  claim 0 <= result <= amount
+
+  quarters = amount / quarter
+  (quarters / meals * count + max(0, quarters % meals - (meals - count))) * quarter
+}
+
 // Writes an amount as a cook would, as in "1¾".
 pub fn figure(eighths: Int) -> Text {
   (whole, part) = (eighths / scoop, fraction(eighths % scoop))

@@ -1,9 +1,11 @@
 // What one pet has had on one day, and what it has still to come.
 import server/store
 import ../../share/plans { Allowance, Plan, TreatWorth }
-import ../../share/scoops { Amount, even_part, first_share, quarter }
+import ../../share/scoops { Amount, even_part, last_shares, quarter }
 import ./meal { Meal, Stamp, are_in_order, closing_minute, have_own_names }
-import ./portions { are_even, claims_come_first, due, is_waiting, promised, reserved, spent }
+import ./portions {
+  are_even, claims_come_first, due, is_waiting, promised, reserved, spent, usual_share,
+}
 
 // A treat keeps the name and the worth that its kind had when it was given.
 pub data Treat { id: Text, name: Text, worth: TreatWorth, stamp: Stamp }
@@ -77,12 +79,7 @@ pub fn portioned(allowance: Allowance, take meals: List<Meal>, take treats: List
   prove every i in 0..meals.size {
     due(budget, meals, i) == fair_portion(allowance, total_worth(treats), meals, i)
   } by {
-    portions.limit_holds_each_meal(
-      allowance - total_worth(treats),
-      first_share(allowance, meals.size),
-      meals,
-      i,
-    )
+    portions.limit_holds_each_meal(allowance - total_worth(treats), allowance, meals, i)
   }
 
   Day { allowance, meals, treats }
@@ -106,14 +103,15 @@ pub spec fn fair_portion(allowance: Allowance, treats: Int, meals: [Meal], index
 
   portion = due(allowance - treats, meals, index)
   is_limited = meals[index].status is :waiting and meals.any(meal => meal.status is :missed)
-  if is_limited { min(portion, first_share(allowance, meals.size)) } else { portion }
+  if is_limited { min(portion, usual_share(allowance, meals, index)) } else { portion }
 }
 
 // A meal can be missed while it's small, and the treat that shrank it then be taken back. So that
-// the later meals don't make up for it even then, each is held to an even share of the allowance.
+// the later meals don't make up for it even then, they're held to what the day's last meals
+// usually get.
 fn limit_after_miss(allowance: Allowance, meals: [Meal]) -> Int {
   if not meals.any(meal => meal.status is :missed) { return allowance }
-  spent(meals) + reserved(meals) + meals.count(is_waiting) * first_share(allowance, meals.size)
+  spent(meals) + reserved(meals) + last_shares(allowance, meals.size, meals.count(is_waiting))
 }
 
 // However a day has come about, no waiting meal is larger than it would be if the missed ones had
@@ -221,7 +219,9 @@ pub proof fn taking_back_undoes_a_treat(day: Day, treat: Treat) {
   prove after.meals.any(meal => meal.status is :missed)
     == day.meals.any(meal => meal.status is :missed)
   portions.same_dues(day.allowance - total_worth(day.treats), day.meals, after.meals)
-  prove every i in 0..day.meals.size { after.meals[i] == day.meals[i] }
+  prove every i in 0..day.meals.size { after.meals[i] == day.meals[i] } by {
+    portions.same_totals(day.meals[i..], after.meals[i..])
+  }
 }
 
 // Where the allowance has gone. `set_aside` is what missed meals hold of it.

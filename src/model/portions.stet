@@ -88,6 +88,14 @@ pub spec fn due(budget: Int, meals: [Meal], index: Int) -> Int {
   }
 }
 
+// What a waiting meal gets on a day without treats, taking the waiting meals to be the day's last.
+pub spec fn usual_share(allowance: Int, meals: [Meal], index: Int) -> Int {
+  require 0 <= index < meals.size
+
+  ahead = meals.size - meals[index..].count(is_waiting)
+  even_part(allowance / quarter, meals.size, ahead) * quarter
+}
+
 // Gives each claimed meal the portion that it was claimed with, or as much of that as there's room
 // for. Returns what's left for the waiting meals.
 fn keep_claims(remainder: Amount, edit meals: List<Meal>) -> Amount {

@@ -1,17 +1,25 @@
 // Steps in the proofs about portions.
 part of portions
 
-// A budget with room for just `limit` in each waiting meal holds each of them to that, and takes
-// nothing from a claimed one.
-pub proof fn limit_holds_each_meal(budget: Int, limit: Portion, meals: [Meal], index: Int) {
+// A budget with room for just the waiting meals' usual shares holds each of them to its own, and
+// takes nothing from a claimed one.
+pub proof fn limit_holds_each_meal(budget: Int, allowance: Portion, meals: [Meal], index: Int) {
   require 0 <= index < meals.size
 
-  spec room = spent(meals) + reserved(meals) + meals.count(is_waiting) * limit
+  spec others = meals.size - meals.count(is_waiting)
+  spec shares = undealt(allowance / quarter, meals.size, others) * quarter
+  spec room = spent(meals) + reserved(meals) + shares
+  spec limit = usual_share(allowance, meals, index)
   spec unlimited = due(budget, meals, index)
 
   claim due(max(0, budget), meals, index) == unlimited
   claim due(min(max(0, budget), room), meals, index)
     == if meals[index].status is :waiting { min(unlimited, limit) } else { unlimited }
+
+  if meals[index].status is :waiting {
+    spec ahead = others + meals[..index].count(is_waiting)
+    rest_is_dealt_alike(allowance / quarter, meals.size, others, ahead)
+  }
 }
 
 // What's due to a meal doesn't depend on whether the earlier ones were eaten or missed, or on what
@@ -30,7 +38,7 @@ pub spec fn counts_alike(a: Meal, b: Meal) -> Bool {
   if a.is_to_come() { a.status == b.status } else { not b.is_to_come() and a.portion == b.portion }
 }
 
-proof fn same_totals(a: [Meal], b: [Meal]) {
+pub proof fn same_totals(a: [Meal], b: [Meal]) {
   require a.size == b.size, every i in 0..a.size { counts_alike(a[i], b[i]) }
   claim spent(a) == spent(b) and reserved(a) == reserved(b)
   claim a.count(is_waiting) == b.count(is_waiting)
@@ -117,9 +125,10 @@ pub proof fn usual_after_usual(allowance: Portion, meals: [Meal], index: Int) {
   }
 
   claim due(allowance, meals, index) == even_part(quarters, meals.size, index) * quarter
-  claim due(allowance, meals, index) <= first_share(allowance, meals.size)
+  claim if meals[index].status is :waiting {
+    due(allowance, meals, index) == usual_share(allowance, meals, index)
+  }
 
-  deals_in_turn(quarters, meals.size, allowance, meals.size)
   if meals[index].status is not :waiting { return }
   spec over = meals.find_where(is_waiting) else 0
   prove every k in 0..=over {
