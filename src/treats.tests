@@ -49,6 +49,19 @@ test "treats that go over the allowance leave no meal to claim, or to miss" with
   })
 }
 
+test "a meal that was skipped for treats is shown as missed once they're taken back"
+    with test_tabs {
+  play(() => {
+    home = home_with_rex()
+    given = [bone, chew].map(kind => home.ann.send(Server.treats.log(home.rex, kind)))
+    set_clock("10:15")
+    for treat in given { home.ann.send(Server.treats.take_back(treat)) }
+    tab = home.ann.open_tab("/")
+    expect tab.texts(css(".words p")) == ["No, Rex missed a meal", "Breakfast was due at 8:00 AM."]
+    expect tab.texts(css(".meals .amount")) == ["0 scoops", "1 scoop", "1 scoop"]
+  })
+}
+
 test "a feeder is stopped once if a treat shrinks the portion that they're measuring"
     with test_tabs {
   play(() => {
