@@ -1,5 +1,6 @@
 // A pet's day as the page shows it, with names in place of ids and times on the household's clock.
 import time { Date, TimeOfDay }
+import ../share/scoops { quarter }
 import ./access { Viewer }
 import ./account
 import ./model/day { Day, Totals }
@@ -77,6 +78,14 @@ pub fn phase_of(db: State, viewer: Viewer, date: Date, day: Day, index: Int) -> 
   claim if day.meals[index].status is :fed(theirs) {
     result is :fed(shown) and shown.is_by(db, viewer, theirs.user_id)
   }
+
+  // It owns up to each missed meal, unless that was empty and the allowance still has no room for
+  // it.
+  spec actual = day.meals[index]
+  spec spoken_for = day.meals.sum(it => it.portion) + day.treats.sum(it => it.worth)
+  claim (result is :missed | :untracked)
+    == (actual.status is :missed and (actual.portion > 0 or spoken_for + quarter <= day.allowance))
+  claim if result is :untracked { actual.was_added_late }
 
   meal = day.meals[index]
   opens = opening_minute(day.meals, index)
