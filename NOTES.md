@@ -30,7 +30,7 @@ Meals:
 - A meal can be claimed from two hours before its time, and is missed two hours after, or at midnight. Meals less than four hours apart split the time between them.
 - Meals share the remainder evenly. Odd quarters go to the earlier ones, and an odd eighth goes unserved.
 - A missed meal's portion is set aside, and isn't part of what's left today. While a meal stands missed, taking back a treat or changing the plan can't raise a later one above what it would get on a day without treats.
-- A meal that treats have left nothing for can't be claimed, even late. It isn't called missed, unless it was before those treats.
+- A meal that treats have left nothing for can't be claimed, even late. It isn't called missed, unless it was before those treats, or the day turns out to have food to spare, as when they're taken back.
 - A claimer can give a meal back, and an owner can release it at any time. A late meal that's given back or undone is missed again, with the portion that was first set aside.
 - Today's and yesterday's entries can be confirmed or undone. Older ones are fixed.
 - Yesterday's missed meals stay on the board until the pet has had a meal today. A day on which nothing was done says that nothing was logged.

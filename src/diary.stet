@@ -94,8 +94,8 @@ pub fn phase_of(db: State, viewer: Viewer, date: Date, day: Day, index: Int) -> 
     :fed(stamp) => :fed(deed(db, viewer, stamp))
     :waiting if viewer.minute_on(date) < opens =>
       :upcoming(TimeOfDay.from_ms_since_midnight(opens * 60_000))
-    :waiting | :missed if meal.portion == 0 => :not_needed
-    :waiting => :due
+    :waiting => if meal.portion == 0 { :not_needed } else { :due }
+    :missed if meal.portion == 0 and not day.has_spare_food() => :not_needed
     :missed => if meal.was_added_late { :untracked } else { :missed }
   }
 }
