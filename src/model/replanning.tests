@@ -78,6 +78,14 @@ test "a missed meal stays missed, and set aside, through a change of plan" {
   expect day == Day(three_meals()).as_of(minute("10:30"))
 }
 
+test "a meal that's due is missed, with its portion, if a new plan ends its hours" {
+  (breakfast, lunch) = each(("07:00", "13:00"), ("08:00", "10:30"))
+  plan = with_times([("Breakfast", breakfast), ("Lunch", lunch), ("Dinner", "18:00")])
+  day = changed_at("09:30", Day(three_meals()).with_treat(treat(12)), plan)
+  expect day.meals[0].status is :missed and not day.meals[0].is_unrecorded()
+  expect sizes(day) == "½ ½ ½"
+}
+
 test "a new mealtime shares in today's food only if it can still be served" {
   plan = with_times([
     ("Breakfast", "08:00"), ("Snack", "11:00"), ("Lunch", "13:00"), ("Dinner", "18:00"),
