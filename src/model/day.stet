@@ -224,7 +224,8 @@ pub proof fn taking_back_undoes_a_treat(day: Day, treat: Treat) {
   }
 }
 
-// Whether there's a quarter scoop that no meal will get, as when a treat is taken back after a miss.
+// Whether there's a quarter scoop that no meal will get, as when a treat is taken back after a
+// miss.
 pub fn Day.has_spare_food(self) -> Bool { @totals().left - promised(@meals) >= quarter }
 
 // Where the allowance has gone. `set_aside` is what missed meals hold of it.

@@ -2,7 +2,9 @@
 import ../../share/plans { Allowance, Plan, are_close, minute_of }
 import ../../share/scoops { Portion, even_part, max_allowance, nth_share, quarter }
 import ./day { Day, mark_missed, portioned, usual_meals }
-import ./meal { Meal, are_in_order, closing_minute, have_own_names, last_call_minute }
+import ./meal {
+  Meal, are_in_order, closing_minute, have_own_names, last_call_minute, opening_minute,
+}
 import ./portions { spent }
 
 part lemmas/replanning
@@ -54,6 +56,9 @@ pub fn replanned(day: Day, plan: Plan, minute: Int) -> Day {
     if has_happened(meal) { day.meals.any(was => meal.continues(was)) }
   }
 
+  // If the new hours end a meal that was on offer, it's missed like any other, with its portion.
+  claim every meal in result.meals { is_owned_up_to(meal, day.meals) }
+
   // One that wasn't recorded stays too.
   claim every was in day.meals {
     if was.is_unrecorded() { result.meals.any(meal => stands_for(meal, was, day, plan)) }
@@ -95,6 +100,23 @@ pub fn replanned(day: Day, plan: Plan, minute: Int) -> Day {
 
 spec fn has_happened(meal: Meal) -> Bool {
   meal.status is :claimed(_) | :fed(_) or (meal.status is :missed and not meal.was_added_late)
+}
+
+spec fn is_owned_up_to(meal: Meal, earlier: [Meal]) -> Bool {
+  every i, was in earlier {
+    if meal.status is :missed and was_on_offer(meal, earlier, i) {
+      not meal.is_unrecorded() and meal.portion == was.portion
+    }
+  }
+}
+
+// It was waiting under the old plan, which had opened it by the time that it has now.
+spec fn was_on_offer(meal: Meal, earlier: [Meal], index: Int) -> Bool {
+  require 0 <= index < earlier.size
+
+  earlier[index].status is :waiting
+    and earlier[index].name.trim() == meal.name.trim()
+    and opening_minute(earlier, index) <= minute_of(meal.time)
 }
 
 // An unrecorded meal is still set aside, less at most its share of a cut in the allowance. Only a
