@@ -39,6 +39,7 @@ Plans:
 - An allowance is from ¼ to 20 scoops, with at least ¼ for each meal. A treat counts for 0 to 4 scoops, in eighths.
 - A pet has 1 to 8 mealtimes, at least an hour apart, and up to 12 kinds of treat. Each has its own name.
 - A new plan applies at once. Treats keep what they counted for, and a meal that was claimed, served or missed stays on the day. It isn't offered again under the same name, or within an hour of its time. A new mealtime that's too late to serve starts tomorrow.
+- If a new plan ends the hours of a meal that was open, that meal is missed, with the portion that it had. If it's moved to before it used to open, it's "not recorded" instead.
 - A meal that's already over when a pet is added, or when a new plan puts it on the day, is "not recorded", and its portion is set aside. It stays on the day through later changes of plan, and takes an even share of any rise or cut in the allowance.
 
 People:

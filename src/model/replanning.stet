@@ -22,7 +22,7 @@ pub fn first_day(plan: Plan, minute: Int) -> Day {
       }
   }
 
-  day = portioned(plan.allowance, excuse_overdue(usual_meals(plan), minute), [])
+  day = portioned(plan.allowance, close_overdue(usual_meals(plan), [], minute), [])
   prove every j in 0..day.meals.size {
     every i in 0..j { closing_minute(day.meals, i) <= closing_minute(day.meals, j) }
   }
@@ -53,7 +53,7 @@ pub fn replanned(day: Day, plan: Plan, minute: Int) -> Day {
   }
 
   claim every meal in result.meals {
-    if has_happened(meal) { day.meals.any(was => meal.continues(was)) }
+    if has_happened(meal) { comes_from(meal, day.meals) }
   }
 
   // If the new hours end a meal that was on offer, it's missed like any other, with its portion.
@@ -89,17 +89,25 @@ pub fn replanned(day: Day, plan: Plan, minute: Int) -> Day {
   kept = carried_over(day, plan.allowance, usual)
   all = merged(kept, usual)
   today = for_today(all, day, minute)
-  changed = portioned(plan.allowance, excuse_overdue(today, minute), day.treats)
+  changed = portioned(plan.allowance, close_overdue(today, day.meals, minute), day.treats)
 
   proof kept_meals_get_through(day, plan, usual, kept, all)
-  proof plan_gets_through(usual, kept, today, changed.meals, minute)
+  proof plan_gets_through(day, usual, kept, today, changed.meals, minute)
   proof nothing_is_lost(day, plan, usual, kept, today, changed.meals)
   proof nothing_is_made_up(day, plan, usual, kept, today, changed.meals)
+  proof no_miss_is_excused(day, plan, usual, kept, today, changed.meals)
   changed
 }
 
 spec fn has_happened(meal: Meal) -> Bool {
   meal.status is :claimed(_) | :fed(_) or (meal.status is :missed and not meal.was_added_late)
+}
+
+// It's one of those meals, which is either as it was or has just been missed.
+spec fn comes_from(meal: Meal, earlier: [Meal]) -> Bool {
+  any i in 0..earlier.size {
+    meal.continues(earlier[i]) or (meal.status is :missed and was_on_offer(meal, earlier, i))
+  }
 }
 
 spec fn is_owned_up_to(meal: Meal, earlier: [Meal]) -> Bool {
@@ -268,22 +276,53 @@ spec fn are_all_different(meals: [Meal]) -> Bool {
 
 fn have_same_name(a: Meal, b: Meal) -> Bool { a.name.trim() == b.name.trim() }
 
-// Marks the waiting meals whose time has gone as missed, through nobody's fault.
-fn excuse_overdue(meals: [Meal], minute: Int) -> List<Meal> {
+// Marks the waiting meals whose time has gone as missed. `earlier` is the day's meals under the old
+// plan.
+fn close_overdue(meals: [Meal], earlier: [Meal], minute: Int) -> List<Meal> {
+  proved require have_own_names(earlier)
   claim result.size == meals.size and spent(result) >= spent(meals)
   claim every i in 0..meals.size {
-    result[i]
-      == if meals[i].status is :waiting and minute >= closing_minute(meals, i) {
-        Meal { ..meals[i], status: :missed, was_added_late: true }
-      } else {
-        meals[i]
-      }
+    if meals[i].status is :waiting and minute >= closing_minute(meals, i) {
+      is_closed(result[i], meals[i], earlier)
+    } else {
+      result[i] == meals[i]
+    }
   }
 
   var marked = mark_missed(meals, minute)
   for i, edit meal in marked {
-    if meal.status != meals[i].status { meal.was_added_late = true }
+    if meal.status == meals[i].status { continue }
+    match offered_portion(meals[i], earlier) {
+      some(portion) => meal = Meal { ..meal, portion, was_added_late: false }
+      none => meal.was_added_late = true
+    }
   }
 
   marked
+}
+
+spec fn is_closed(meal: Meal, was: Meal, earlier: [Meal]) -> Bool {
+  if meal.was_added_late {
+    meal == Meal { ..was, status: :missed, was_added_late: true }
+      and every i in 0..earlier.size { not was_on_offer(was, earlier, i) }
+  } else {
+    meal == Meal { ..was, status: :missed, was_added_late: false, portion: meal.portion }
+      and any i in 0..earlier.size {
+        was_on_offer(was, earlier, i) and earlier[i].portion == meal.portion
+      }
+  }
+}
+
+// Gives none if nobody could have served the meal at its new time, as when dinner is put at 6 AM.
+fn offered_portion(meal: Meal, earlier: [Meal]) -> Portion? {
+  proved require have_own_names(earlier)
+  claim match result {
+    some(portion) => any i in 0..earlier.size {
+      was_on_offer(meal, earlier, i) and earlier[i].portion == portion
+    }
+    none => every i in 0..earlier.size { not was_on_offer(meal, earlier, i) }
+  }
+
+  index = try earlier.find_where(was => was.status is :waiting and have_same_name(was, meal))
+  if opening_minute(earlier, index) <= minute_of(meal.time) { earlier[index].portion } else { none }
 }

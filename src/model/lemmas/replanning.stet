@@ -16,12 +16,11 @@ spec fn are_fresh(usual: [Meal], plan: Plan) -> Bool {
   every meal in usual { meal.status is :waiting and is_planned(plan, meal) }
 }
 
-// Each meal has only been given its portion, or excused.
-spec fn are_settled(today: [Meal], after: [Meal]) -> Bool {
+// Each meal has only been given its portion, or closed.
+spec fn are_settled(today: [Meal], after: [Meal], day: Day) -> Bool {
   after.size == today.size and every i in 0..today.size {
     after[i].continues(today[i])
-      or (today[i].status is :waiting
-        and after[i] == Meal { ..today[i], status: :missed, was_added_late: true })
+      or (today[i].status is :waiting and is_closed(after[i], today[i], day.meals))
   }
 }
 
@@ -35,8 +34,15 @@ proof fn kept_meals_get_through(day: Day, plan: Plan, usual: [Meal], kept: [Meal
   }
 }
 
-proof fn plan_gets_through(usual: [Meal], kept: [Meal], today: [Meal], after: [Meal], minute: Int) {
-  require are_settled(today, after), every meal in kept { today.has(meal) }
+proof fn plan_gets_through(
+  day: Day,
+  usual: [Meal],
+  kept: [Meal],
+  today: [Meal],
+  after: [Meal],
+  minute: Int,
+) {
+  require are_settled(today, after, day), every meal in kept { today.has(meal) }
   require every meal in usual {
     minute > minute_of(meal.time) or is_among(kept, meal) or today.has(meal)
   }
@@ -52,7 +58,7 @@ proof fn nothing_is_lost(
   today: [Meal],
   after: [Meal],
 ) {
-  require are_carried(kept, day, plan.allowance, usual), are_settled(today, after)
+  require are_carried(kept, day, plan.allowance, usual), are_settled(today, after, day)
   require every meal in kept { today.has(meal) }
   claim every was in day.meals {
     if has_happened(was) { after.any(meal => meal.continues(was)) }
@@ -72,16 +78,31 @@ proof fn nothing_is_made_up(
   after: [Meal],
 ) {
   require are_carried(kept, day, plan.allowance, usual),
-    are_settled(today, after),
+    are_settled(today, after, day),
     are_fresh(usual, plan)
   require every meal in today { kept.has(meal) or usual.has(meal) }
   claim every meal in after {
-    if has_happened(meal) { day.meals.any(was => meal.continues(was)) }
+    if has_happened(meal) { comes_from(meal, day.meals) }
   }
 
   claim every meal in after {
     if meal.status is :waiting { is_planned(plan, meal) }
   }
+}
+
+proof fn no_miss_is_excused(
+  day: Day,
+  plan: Plan,
+  usual: [Meal],
+  kept: [Meal],
+  today: [Meal],
+  after: [Meal],
+) {
+  require are_carried(kept, day, plan.allowance, usual),
+    are_settled(today, after, day),
+    are_fresh(usual, plan)
+  require every meal in today { kept.has(meal) or usual.has(meal) }
+  claim every meal in after { is_owned_up_to(meal, day.meals) }
 }
 
 // How much of a cut in the allowance falls on the first `count` meals.
