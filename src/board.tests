@@ -1,7 +1,5 @@
-import calls { Edit }
 import test_tabs { css }
 import server/scenarios { becomes_true }
-import ./households { Settings }
 import ./main { play }
 import ./meals
 import ./scenes { home_with_rex, set_clock }
@@ -30,9 +28,7 @@ test "an open board shows a meal as missed by itself, and the later ones stay as
 test "the board goes by the household's clock, even as that springs forward" with test_tabs {
   play(() => {
     home = home_with_rex()
-    was = Settings { name: "Elm Street", time_zone: "UTC" }
-    moving = Edit.of(was, Settings { ..was, time_zone: "America/New_York" })
-    _ = home.ann.send(Server.households.update(home.id, moving))
+    home.move_to("America/New_York")
     set_clock("04:30", day: 14)
     tab = home.ann.open_tab("/")
     expect tab.is_visible("Saturday, March 13, 2027") and tab.is_visible("No more meals today")

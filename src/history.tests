@@ -79,6 +79,18 @@ test "the history goes back two weeks at a time, to the day that each pet was ad
   })
 }
 
+test "a new pet's first dinner is in its history, though its time zone had to be put right" {
+  play(() => {
+    set_clock("02:00", day: 2)
+    home = home_with_rex()
+    home.move_to("America/Los_Angeles")  // It's 6 PM on the 1st there.
+    home.feed(home.ann, "Dinner")
+    set_clock("20:00", day: 2)
+    past = home.ann.send(Server.history.fortnight(home.rex, none)) else panic("Rex has no history")
+    expect past.entries.map(entry => entry.day?.totals.meals else -1) == [8, 0]
+  })
+}
+
 test "someone with no pets has an empty history" with test_tabs {
   play(() => {
     expect joined("Bo").open_tab("/history").has_text(css("main"), "Once you have a pet")

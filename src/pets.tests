@@ -1,6 +1,5 @@
 import test_tabs { css }
 import server/scenarios { stored_rows }
-import ./households { Settings }
 import ./main { play }
 import ./scenes { dog, home_with_rex, set_clock }
 
@@ -111,9 +110,7 @@ test "replacing a meal that wasn't recorded doesn't enlarge the later ones" with
 test "a new plan also covers a day that began before the household moved its clock back" {
   play(() => {
     home = home_with_rex()
-    was = Settings { name: "Elm Street", time_zone: "UTC" }
-    moving = Edit.of(was, Settings { ..was, time_zone: "Pacific/Honolulu" })
-    _ = home.ann.send(Server.households.update(home.id, moving))
+    home.move_to("Pacific/Honolulu")
     expect home.today().date.day == 28
 
     var on_a_diet = dog("Rex")

@@ -1,4 +1,5 @@
 // What the scenes share. Each begins on Monday, March 1, 2027, just after 9:00 UTC.
+import calls { Edit }
 import time { Date }
 import server/scenarios { TestClient, checkpoint, move_clock }
 import ../share/names { Name }
@@ -52,6 +53,11 @@ pub fn id_of(member: TestClient) -> Text {
 // Moves the clock to this time in UTC, on a day in March.
 pub fn set_clock(clock: Str, day: Int = 1) {
   move_clock(march(day).at(at(clock)) - Moment.from_ms(checkpoint().at))
+}
+
+pub fn Home.move_to(self, time_zone: Str) {
+  was = copy @ann.send(Server.households.mine())[0].settings
+  _ = @ann.send(Server.households.update(@id, Edit.of(was, Settings { ..was, time_zone })))
 }
 
 pub fn Home.meal(self, name: Str, day: Int = 1) -> Slot {
