@@ -91,6 +91,29 @@ test "a new pet's first dinner is in its history, though its time zone had to be
   })
 }
 
+// Pages back through all of Rex's history.
+fn treats_on_record(home: Home, until: Date? = none) -> Int {
+  past = home.ann.send(Server.history.fortnight(home.rex, until)) else panic("Rex has no history")
+  count = past.entries.sum(entry => entry.day?.treats.size else 0)
+  if past.earlier is some(date) { count + treats_on_record(home, date) } else { count }
+}
+
+test "the history has each treat once, however the household's clock has been moved" {
+  play(() => {
+    home = home_with_rex()
+    for _ in 0..2 {
+      home.move_to(each("Etc/GMT+12", "UTC", "Pacific/Kiritimati"))
+      _ = home.ann.send(Server.treats.log(home.rex, biscuit))
+    }
+
+    // The first days fall on either side of a page's edge.
+    for day in [3, 13, 14, 15] {
+      set_clock("09:00", day: day)
+      expect treats_on_record(home) == 2
+    }
+  })
+}
+
 test "someone with no pets has an empty history" with test_tabs {
   play(() => {
     expect joined("Bo").open_tab("/history").has_text(css("main"), "Once you have a pet")
