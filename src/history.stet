@@ -5,7 +5,7 @@ import ./access { Viewer }
 import ./account
 import ./diary { ShownDay, show_day }
 import ./model/day { Day }
-import ./state { State }
+import ./state { Pet, State }
 
 const days_shown = 14
 
@@ -30,9 +30,9 @@ export query fortnight(user: User, db: State, now: Now, pet_id: Text?, until: Da
 
   id = pet_id else try first_pet(db, user, now)
   (viewer, pet) = access.pet(db, user, now, id)
-  today = viewer.now.date
-  last = min(max(until else today, pet.added_on), today)
-  first = min(max(last.plus_days(1 - days_shown) else last, pet.added_on), last)
+  (began, today) = (first_date(db, id, pet), viewer.now.date)
+  last = min(max(until else today, began), today)
+  first = min(max(last.plus_days(1 - days_shown) else last, began), last)
 
   var entries = List<Entry>(), tallies = Map<Text, Tally>()
   for date in first.through(last) {
@@ -45,13 +45,19 @@ export query fortnight(user: User, db: State, now: Now, pet_id: Text?, until: Da
     pet_id: id,
     entries,
     tallies: tallies.values().sorted_by(tally => (-tally.meals, -tally.treats)),
-    earlier: if first > pet.added_on { first.plus_days(-1) } else { none },
+    earlier: if first > began { first.plus_days(-1) } else { none },
     later: if last < today { last.plus_days(days_shown) } else { none },
   }
 }
 
 fn first_pet(db: State, user: User, now: Moment) -> Text? {
   access.viewers(db, user, now).flat_map(viewer => viewer.pets(db)).first()?.0
+}
+
+// A day can be earlier than the one that the pet was added on, if the clock was then moved back.
+fn first_date(db: State, id: Str, pet: Pet) -> Date {
+  (_, saved) = db.days.all().under(id).limit(1).keys().first() else return pet.added_on
+  min(saved, pet.added_on)
 }
 
 fn count_deeds(db: State, day: Day, edit tallies: Map<Text, Tally>) {
