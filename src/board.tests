@@ -43,6 +43,19 @@ test "the board goes by the household's clock, even as that springs forward" wit
   })
 }
 
+test "breakfast can be claimed once the time zone is put right, though lunch had seemed over"
+    with test_tabs {
+  play(() => {
+    set_clock("17:00")
+    home = home_with_rex()
+    home.move_to("America/Los_Angeles")  // It's 9 AM there.
+    tab = home.ann.open_tab("/")
+    tab.click("Claim Breakfast late")
+    tab.click("I served 1 scoop")
+    expect tab.is_visible("Yes, Rex has eaten")
+  })
+}
+
 test "yesterday's missed meal shows until the pet has eaten, and adds nothing to today"
     with test_tabs {
   play(() => {
