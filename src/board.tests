@@ -56,6 +56,21 @@ test "breakfast can be claimed once the time zone is put right, though lunch had
   })
 }
 
+test "on a day with no claims, the board offers just what the server would, wherever the clock is moved"
+    with test_tabs {
+  play(() => {
+    set_clock(each("10:30", "15:30", "21:00"))
+    home = home_with_rex()
+    tab = home.ann.open_tab("/")
+    for hours in ["+12", "+9", "+6", "+3", "+0", "-3", "-12"] {
+      home.move_to("Etc/GMT{hours}")
+      tab.reload()
+      offered = tab.texts(css(".buttons button")).map(label => label.replace(" late", ""))
+      expect offered == home.today().meals.filter(it => it.may_claim).map(it => "Claim {it.name}")
+    }
+  })
+}
+
 test "yesterday's missed meal shows until the pet has eaten, and adds nothing to today"
     with test_tabs {
   play(() => {
