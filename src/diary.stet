@@ -25,6 +25,7 @@ pub data ShownMeal {
   time: TimeOfDay,
   portion: Int,
   phase: Phase,
+  has_opened: Bool,  // Even a missed meal may not have, if the clock has been moved back.
   is_stalled: Bool,
   may_claim: Bool,
   may_confirm: Bool,
@@ -62,6 +63,7 @@ fn show_meal(db: State, viewer: Viewer, date: Date, day: Day, index: Int) -> Sho
     time: meal.time,
     portion: meal.portion,
     phase,
+    has_opened: viewer.minute_on(date) >= opening_minute(day.meals, index),
     is_stalled: meal.is_stalled(viewer.moment),
     may_claim: feeding.claim_refusal(day, index, viewer.minute_on(date)) is none,
     may_confirm: may_change and phase is :claimed(by) and by.is_you and meal.portion > 0,

@@ -8,10 +8,10 @@ pub type Tone = good | busy | warning | bad | calm | quiet
 pub data Answer { tone: Tone, headline: Text, detail: Text }
 
 // The meal that someone means when they ask whether the pet has eaten: one that's being served, or
-// else the latest to have opened.
+// else the latest to have opened or been claimed.
 pub fn meal_in_question(day: ShownDay) -> ShownMeal? {
   serving = day.meals.find_last_where(meal => meal.phase is :claimed(_) and not meal.is_stalled)
-  latest = day.meals.find_last_where(meal => meal.phase is not :upcoming(_))
+  latest = day.meals.find_last_where(meal => meal.has_opened or meal.phase is :claimed(_) | :fed(_))
   day.meals.get(serving else (latest else 0))
 }
 
