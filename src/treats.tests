@@ -77,6 +77,33 @@ test "a feeder is stopped once if a treat shrinks the portion that they're measu
   })
 }
 
+test "a feeder is only stopped once if a treat overtakes their confirmation" with test_tabs {
+  play(() => {
+    home = home_with_rex()
+    tab = home.add("Bo").open_tab("/")
+    tab.click("Claim Breakfast")
+    tab.set_network(:late_request(2s))
+    tab.click("I served 1 scoop")
+    _ = home.ann.send(Server.treats.log(home.rex, bone))
+    wait(10s)
+    expect tab.has_text(css("body"), "The portion has just changed to ½ scoop.")
+    tab.set_network(:ok)
+    tab.click("I served ½ scoop")
+    expect tab.is_visible("Yes, Rex has eaten")
+  })
+}
+
+test "a feeder is told that their portion has shrunk, even if their page reloads" with test_tabs {
+  play(() => {
+    home = home_with_rex()
+    tab = home.add("Bo").open_tab("/")
+    tab.click("Claim Breakfast")
+    _ = home.ann.send(Server.treats.log(home.rex, bone))
+    tab.reload()
+    expect tab.is_visible("Breakfast has been cut from 1 scoop to ½ scoop.")
+  })
+}
+
 test "a treat is taken back by whoever logged it or an owner, until the next day is over"
     with test_tabs {
   play(() => {
