@@ -104,6 +104,47 @@ test "a feeder is told that their portion has shrunk, even if their page reloads
   })
 }
 
+// What the feeder is doing as a treat is logged.
+type Doing = waiting | confirming | reloading | browsing
+
+test "whatever a feeder is doing, they're told of each cut, and stopped no more than once"
+    with test_tabs {
+  play(() => {
+    home = home_with_rex()
+    tab = home.add("Bo").open_tab("/")
+    tab.click("Claim Breakfast")
+    for _ in 0..4 { _ = home.ann.send(Server.treats.log(home.rex, chew)) }
+    set_clock(each("09:05", "11:05"))  // By the second of these, lunch has the banner.
+    wait(10s)
+
+    var doing = Doing.waiting
+    for (shown, cut) in [("1", "¾"), ("¾", "½")] {
+      doing = each(:waiting, :confirming, :reloading, :browsing)
+      if doing is :browsing { tab.click("History") }
+      if doing is :confirming {
+        tab.set_network(:late_request(2s))
+        tab.click("I served {shown} scoop")
+      }
+
+      for _ in 0..2 { _ = home.ann.send(Server.treats.log(home.rex, biscuit)) }
+      wait(10s)
+      tab.set_network(:ok)
+      if doing is :reloading { tab.reload() }
+      if doing is :browsing { tab.click("Today") }
+      expect tab.is_visible("Breakfast has been cut from 1 scoop to {cut} scoop.")
+    }
+
+    // Only someone who hasn't touched the page since the cut is stopped.
+    tab.click("I served ½ scoop")
+    if doing is :waiting {
+      expect tab.has_text(css("body"), "The portion has just changed to ½ scoop.")
+      tab.click("I served ½ scoop")
+    }
+
+    expect home.today().totals.meals == 4
+  })
+}
+
 test "a treat is taken back by whoever logged it or an owner, until the next day is over"
     with test_tabs {
   play(() => {
