@@ -3,7 +3,7 @@
 ## Open questions
 - **Can a missed meal still be served?** The brief doesn't say. Here it can, late and no larger, until the next meal opens.
 - **Is a meal that's "not recorded" served after all, if an owner moves it to later in the day?** Here it is, if it keeps its name, so that a dinner that was put at 6 AM by mistake isn't lost. Its portion is then part of what's left again, so if the pet did have that meal, it's offered twice.
-- **What if a treat is logged while someone is filling the bowl?** Later meals shrink first. If that isn't enough, the claimed portion shrinks too, and the feeder is told before they can confirm. They can't confirm more, so if the pet has already eaten the larger portion, the record is too low.
+- **What if a treat is logged while someone is filling the bowl?** Later meals shrink first. If that isn't enough, the claimed portion shrinks too, and the board says what it was cut from. A feeder whose page has stayed open is also stopped once as they confirm. They can't confirm more, so if the pet has already eaten the larger portion, the record is too low.
 - **Should a claim that's never confirmed run out?** Here it doesn't, since the bowl may have been filled. After 15 minutes anyone may release it.
 - **May treats go over the allowance?** Here they may, since the pet has already eaten them. The board says by how much.
 

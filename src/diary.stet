@@ -24,6 +24,7 @@ pub data ShownMeal {
   key name: Text,
   time: TimeOfDay,
   portion: Int,
+  cut_from: Int?,  // What it was claimed with, if it now has less.
   phase: Phase,
   has_opened: Bool,  // Even a missed meal may not have, if the clock has been moved back.
   is_stalled: Bool,
@@ -62,6 +63,10 @@ fn show_meal(db: State, viewer: Viewer, date: Date, day: Day, index: Int) -> Sho
     name: meal.name,
     time: meal.time,
     portion: meal.portion,
+    cut_from: match meal.status {
+      :claimed(held) if held.portion > meal.portion => held.portion
+      else => none
+    },
     phase,
     has_opened: viewer.minute_on(date) >= opening_minute(day.meals, index),
     is_stalled: meal.is_stalled(viewer.moment),

@@ -3,6 +3,7 @@
 import calls { CallError, Seen }
 import time { Date }
 import server/backend { Tx, User }
+import ../share/portion_codes { code_for }
 import ../share/scoops
 import ./access { Viewer }
 import ./diary { Phase }
@@ -70,7 +71,7 @@ fn find(db: State, user: User, now: Moment, slot: Slot) -> (Viewer, Day, Int) {
 }
 
 fn explain(db: State, viewer: Viewer, meal: Str, refusal: Refusal) -> CallError {
-  calls.invalid(match refusal {
+  error = calls.invalid(match refusal {
     :being_fed(stamp) => "{who_has(db, viewer, stamp.user_id)} already claimed {meal}."
     :already_fed(stamp) => "{who_has(db, viewer, stamp.user_id)} already served {meal}."
     :too_early => "It's too early for {meal}."
@@ -80,6 +81,8 @@ fn explain(db: State, viewer: Viewer, meal: Str, refusal: Refusal) -> CallError 
     :portion_changed(portion) =>
       "The portion has just changed to {scoops.text(portion)}. Adjust the bowl, and confirm again."
   })
+
+  if refusal is :portion_changed(portion) { error.with_code(code_for(portion)) } else { error }
 }
 
 fn who_has(db: State, viewer: Viewer, user_id: Str) -> Text {

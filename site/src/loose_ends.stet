@@ -30,7 +30,10 @@ view LooseEnd(pet_id: Text, date: Date, meal: ShownMeal, title: Str) {
   }
   if meal.phase is :claimed(by) {
     <div class="loose-end tone-warning">
-      <p>"{title} was claimed by {byline(by)}, and isn't confirmed."</p>
+      <p>
+        "{title} was claimed by {byline(by)}, and isn't confirmed."
+        if wording.cut_notice(meal) is some(notice) { " " <strong>{notice}</strong> }
+      </p>
       <FeedButtons pet_id={pet_id} date={date} meal={meal}/>
     </div>
   }

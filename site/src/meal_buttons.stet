@@ -3,6 +3,7 @@ import calls { Seen }
 import icons { Icon }
 import time { Date }
 import widgets/dialog
+import ../../share/portion_codes
 import ../../share/scoops
 import ../../src/diary { Phase, ShownMeal }
 import ../../src/meals { Slot }
@@ -36,8 +37,10 @@ view ConfirmButton(slot: Slot, portion: Int) {
   <button
     class="primary"
     on.click={
-      sent = replace(edit @measured, portion)
-      await Server.meals.confirm(slot, sent)
+      await Server.meals.confirm(slot, @measured) catch error {
+        if portion_codes.portion_in(error.code else "") is some(told) { @measured = told }
+        fail error
+      }
     }
   >
     <Icon name={icons.check}/>"I served {scoops.text(portion)}"

@@ -42,6 +42,7 @@ view Banner(pet: PetCard, meal: ShownMeal) {
       <h2>"Has {pet.profile.name} eaten?"</h2>
       <p class="headline">{@answer.headline}</p>
       <p class="detail">{@answer.detail}</p>
+      if wording.cut_notice(meal) is some(notice) { <p><strong>{notice}</strong></p> }
     </div>
     <FeedButtons pet_id={pet.id} date={pet.today.date} meal={meal}/>
   </div>

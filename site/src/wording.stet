@@ -59,6 +59,10 @@ pub fn status(meal: ShownMeal) -> Text {
   }
 }
 
+pub fn cut_notice(meal: ShownMeal) -> Text? {
+  "{meal.name} has been cut from {scoops.text(try meal.cut_from)} to {scoops.text(meal.portion)}."
+}
+
 pub fn byline(deed: Deed) -> Text { "{whom(deed)} at {locale.time(deed.time)}" }
 
 fn whom(deed: Deed) -> Text {
