@@ -1,7 +1,7 @@
 import calls { Edit }
 import tasks
 import test_tabs { css }
-import server/scenarios { move_clock }
+import server/scenarios { TestClient, move_clock }
 import ../share/plans { biscuit }
 import ./board
 import ./history
@@ -31,6 +31,24 @@ test "a sitter is shut out after their last day, until an owner extends it" with
     tab.type("Last day", "2027-03-02")
     tab.click("Save")
     expect sam.send(Server.households.mine()).size == 1
+  })
+}
+
+fn start_households(founder: TestClient, count: Int) {
+  for _ in 0..count {
+    _ = founder.send(Server.households.create(Settings { name: "Kennel", time_zone: "UTC" }))
+  }
+}
+
+test "a past sitter who is in 20 other households can't be brought back" {
+  play(() => {
+    home = home_with_rex()
+    sam = home.add("Sam", sitter_until(1))
+    extending =
+      Server.people.set_place(home.id, id_of(sam), Seen.of(sitter_until(1)), sitter_until(5))
+    move_clock(24h)
+    start_households(sam, 20)
+    expect home.ann.send(extending) fails e and e.message.contains("already in 20 households")
   })
 }
 
