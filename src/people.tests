@@ -52,6 +52,28 @@ test "a past sitter who is in 20 other households can't be brought back" {
   })
 }
 
+test "each way into a household works for someone's 20th, and not for their 21st" {
+  play(() => {
+    home = home_with_rex()
+    sam = home.add("Sam", sitter_until(1))
+    (id, ended) = (id_of(sam), Seen.of(sitter_until(1)))
+    move_clock(24h)
+    count = each(19, 20)
+    start_households(sam, count)
+    reply = match each("starts", "accepts", "is brought back") {
+      "starts" =>
+        sam.post_call(Server.households.create(Settings { name: "Den", time_zone: "UTC" }))
+      "accepts" => sam.post_call(Server.invitations.accept(home.invite(family)))
+      else => home.ann.post_call(
+        Server.people.set_place(home.id, id, ended, each(family, sitter_until(2)))
+      )
+    }
+
+    expect (reply.status() == 200) == (count == 19)
+    expect sam.send(Server.households.mine()).size == 20
+  })
+}
+
 test "one person leaves and another is removed" with test_tabs {
   play(() => {
     home = home_with_rex()
