@@ -67,7 +67,7 @@ fn settings_of(home: Household) -> Settings {
 
 export mutation create(user: User, edit db: State, edit tx: Tx, settings: Settings) -> Text {
   check_time_zone(settings.time_zone)
-  check_room_for_another(db, user, tx.now)
+  check_room_for_another(db, user, user.id, tx.now)
 
   var members = Map<Text, Place>()
   members[user.id] = Place { role: :owner }
@@ -121,10 +121,15 @@ fn check_time_zone(name: Str) {
   }
 }
 
-pub fn check_room_for_another(db: State, user: User, now: Moment) {
-  if access.viewers(db, user, now).size >= max_households {
-    fail calls.invalid("You're already in {max_households} households. Leave one first.")
-  }
+// `user` is the one who's asking, and `person_id` the one who would be let in.
+pub fn check_room_for_another(db: State, user: User, person_id: Str, now: Moment) {
+  listed_in = db.households.all_with_key(it => it.member, person_id).values()
+  if listed_in.count(home => home.lets_in(person_id, now)) < max_households { return }
+  fail calls.invalid(if person_id == user.id {
+    "You're already in {max_households} households. Leave one first."
+  } else {
+    "They're already in {max_households} households. Ask them to leave one first."
+  })
 }
 
 pub fn check_not_ended(place: Place, today: Date) {

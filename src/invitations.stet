@@ -66,7 +66,7 @@ export mutation accept(user: User, edit db: State, edit tx: Tx, code: Text) {
     fail calls.invalid("You're already in {saved.name}. Send this link to the person it's for.")
   }
 
-  households.check_room_for_another(db, user, tx.now)
+  households.check_room_for_another(db, user, user.id, tx.now)
   var home = copy saved
   home.invitations.retain((other, _) => other != code)
   home.members[user.id] = invitation.place

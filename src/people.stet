@@ -19,6 +19,10 @@ export mutation set_place(
   viewer = access.owner(db, user, tx.now, household_id)
   seen.check_unchanged(place_of(viewer.household, person_id))
   households.check_not_ended(place, viewer.now.date)
+  if not viewer.household.lets_in(person_id, tx.now) {
+    households.check_room_for_another(db, user, person_id, tx.now)
+  }
+
   db.households.put(household_id, with_place(viewer.household, person_id, place))
 }
 
