@@ -1,5 +1,6 @@
 // A pet's day as the page shows it, with names in place of ids and times on the household's clock.
 import time { Date, TimeOfDay }
+import tzdata
 import ../share/scoops { quarter }
 import ./access { Viewer }
 import ./account
@@ -44,6 +45,9 @@ pub fn saved_day(db: State, viewer: Viewer, pet_id: Str, date: Date) -> ShownDay
 }
 
 pub fn show_day(db: State, viewer: Viewer, date: Date, day: Day) -> ShownDay {
+  // Loading a zone parses it, which is too slow to do for each treat.
+  claim never uses tzdata.load
+
   meals = List.filled_by(day.meals.size, index => show_meal(db, viewer, date, day, index))
   treats = day.treats.reversed().map(treat => ShownTreat {
     id: treat.id,
