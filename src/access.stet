@@ -2,7 +2,7 @@
 // test the user themselves.
 import calls
 import time { Date }
-import zone { LocalTime }
+import zone { LocalTime, Zone }
 import server/backend { User }
 import server/private_rows { Private, Reader }
 import ../share/plans { minute_of }
@@ -16,6 +16,7 @@ pub check Viewer {
   pub readonly id: Text,
   pub readonly household_id: Text,
   pub readonly household: Household,
+  pub readonly clock: Zone,
   pub readonly now: LocalTime,
   pub readonly moment: Moment,
   reader: Reader,
@@ -36,6 +37,7 @@ pub fn find_viewer(db: State, user: User, now: Moment, household_id: Str) -> Vie
   Viewer {
     id: user.id,
     household_id,
+    clock: home.clock(),
     now: home.local_time(now),
     moment: now,
     household: home,

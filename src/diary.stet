@@ -115,7 +115,7 @@ fn deed(db: State, viewer: Viewer, stamp: Stamp) -> Deed {
   Deed {
     name: account.name_of(db, stamp.user_id),
     is_you: stamp.user_id == viewer.id,
-    time: viewer.household.local_time(stamp.at).time,
+    time: viewer.clock.to_local(stamp.at).time,
   }
 }
 

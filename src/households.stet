@@ -57,7 +57,7 @@ fn invited_to(viewer: Viewer) -> List<Invited> {
     code,
     label: sent.label,
     place: sent.place,
-    expires_on: viewer.household.local_time(sent.expires).date,
+    expires_on: viewer.clock.to_local(sent.expires).date,
   })
 }
 

@@ -1,6 +1,6 @@
 // A household: the people who share some pets, and the clock that its days go by.
 import tzdata
-import zone { LocalTime }
+import zone { LocalTime, Zone }
 import ../../share/names { Name }
 import ../../share/places { Place }
 
@@ -13,11 +13,13 @@ pub data Household {
   invitations: Map<Text, Invitation> = Map(),  // by the code in their link
 } where members.any((_, place) => place.role is :owner)
 
-// What the kitchen clock and calendar show, wherever the person who's asking is.
-pub fn Household.local_time(self, now: Moment) -> LocalTime {
-  clock = tzdata.load(@time_zone) else panic("a time zone is checked before it's saved")
-  clock.to_local(now)
+// This parses the zone, so keep the result if there are many times to convert.
+pub fn Household.clock(self) -> Zone {
+  tzdata.load(@time_zone) else panic("a time zone is checked before it's saved")
 }
+
+// What the kitchen clock and calendar show, wherever the person who's asking is.
+pub fn Household.local_time(self, now: Moment) -> LocalTime { @clock().to_local(now) }
 
 pub fn Household.is_owner(self, user_id: Str) -> Bool {
   claim result == (@members.get(user_id) is some(theirs) and theirs.role is :owner)
