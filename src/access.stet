@@ -122,7 +122,10 @@ pub fn pet(db: State, user: User, now: Moment, id: Str) -> (Viewer, Pet) {
 // The household's pets with their ids, in the order that they were added.
 pub fn Viewer.pets(self, db: State) -> List<(Text, Pet)> {
   rows = db.pets.all_with_key(it => it.household, @household_id).to_list()
-  rows.filter_map(((id, stored)) => some((copy id, copy try stored.read(@reader))))
+  rows.map(((id, stored)) => {
+    found = stored.read(@reader) else panic("pets are indexed by their household")
+    (copy id, copy found)
+  })
 }
 
 // ## Days
@@ -135,7 +138,8 @@ pub fn Viewer.minute_on(self, date: Date) -> Int {
 // A pet's day as it stands now, or none if nothing has been done on it.
 pub fn Viewer.day(self, db: State, pet_id: Str, date: Date) -> Day? {
   stored = try db.days.get((pet_id, date))
-  (try stored.read(@reader)).as_of(@minute_on(date))
+  saved = stored.read(@reader) else panic("a day belongs to its pet's household")
+  saved.as_of(@minute_on(date))
 }
 
 pub fn Viewer.today(self, db: State, pet_id: Str, of_pet: Pet) -> Day {

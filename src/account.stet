@@ -5,17 +5,15 @@ import ../share/names { Name }
 import ./account_mail
 import ./state { database, State }
 
-pub fn name_of(db: State, user_id: Str) -> Text { db.names.get(user_id) else "" }
-
-export query my_name(user: User, db: State) -> Name { own_name(db, user) }
-
-fn own_name(db: State, user: User) -> Name {
-  db.names.get(user.id) else panic("joining saves a name")
+pub fn name_of(db: State, user_id: Str) -> Name {
+  db.names.get(user_id) else panic("joining saves a name")
 }
+
+export query my_name(user: User, db: State) -> Name { name_of(db, user.id) }
 
 // The household goes by this to tell who is feeding, so two people with one name can change theirs.
 export mutation rename(user: User, edit db: State, name: Edit<Name>) -> Name {
-  edited = name.over(own_name(db, user))
+  edited = name.over(name_of(db, user.id))
   db.names.put(user.id, edited)
   edited
 }

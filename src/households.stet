@@ -125,11 +125,13 @@ fn check_time_zone(name: Str) {
 pub fn check_room_for_another(db: State, user: User, person_id: Str, now: Moment) {
   listed_in = db.households.all_with_key(it => it.member, person_id).values()
   if listed_in.count(home => home.lets_in(person_id, now)) < max_households { return }
-  fail calls.invalid(if person_id == user.id {
-    "You're already in {max_households} households. Leave one first."
-  } else {
-    "They're already in {max_households} households. Ask them to leave one first."
-  })
+  fail calls.invalid(
+    if person_id == user.id {
+      "You're already in {max_households} households. Leave one first."
+    } else {
+      "They're already in {max_households} households. Ask them to leave one first."
+    }
+  )
 }
 
 pub fn check_not_ended(place: Place, today: Date) {

@@ -36,12 +36,10 @@ view ConfirmButton(slot: Slot, portion: Int) {
 
   <button
     class="primary"
-    on.click={
-      await Server.meals.confirm(slot, @measured) catch error {
-        if portion_codes.portion_in(error.code else "") is some(told) { @measured = told }
-        fail error
-      }
-    }
+    on.click={await Server.meals.confirm(slot, @measured) catch error {
+      if portion_codes.portion_in(error.code else "") is some(told) { @measured = told }
+      fail error
+    }}
   >
     <Icon name={icons.check}/>"I served {scoops.text(portion)}"
   </button>
