@@ -2,8 +2,12 @@
 
 ## Open questions
 - **Can a missed meal still be served?** The brief doesn't say. Here it can, late and no larger, until the next meal opens.
-- **Is a meal that's "not recorded" served after all, if an owner moves it to later in the day?** Here it is, if it keeps its name, so that a dinner that was put at 6 AM by mistake isn't lost. Its portion is then part of what's left again, so if the pet did have that meal, it's offered twice.
-- **What if a treat is logged while someone is filling the bowl?** Later meals shrink first. If that isn't enough, the claimed portion shrinks too, and the board says what it was cut from. A feeder whose page has stayed open is also stopped once as they confirm. They can't confirm more, so if the pet has already eaten the larger portion, the record is too low.
+- **Is a meal that's "not recorded" served after all, if an owner moves it to later in the day?** Here it is, if it keeps its name, so that a dinner that was put at 6 AM by mistake isn't lost. Its portion is then part of what's left again, so if the pet did have that meal, it's offered twice. If the owner then drops it, the later meals get its food.
+- **Is a served meal a new one if it's both renamed and moved by an hour or more?** Here it is, even if only a capital changes, so it's offered again out of what's left. Going by its row in the form would stop that, but would cost the pet a meal if an owner reused the row.
+- **Should a missed meal get its portion back when the treat that shrank it is undone?** Here it doesn't, so it can only be served late at the small size, or not at all. The difference shows as left today, though no later meal gets it while the meal stands missed.
+- **Should a change of time zone redo the day?** Here it only moves the clock. Meals that it jumps over are missed, even for a new pet, and a new date has a full allowance. If it goes back, a meal that was saved as missed or "not recorded" stays so, and is claimed "late" in its hours.
+- **May two people in a household have the same name?** Here they may, and anyone can change theirs, so the board may not tell them apart.
+- **What if a treat is logged while someone is filling the bowl?** Later meals shrink first. If that isn't enough, the claimed portion shrinks too, and the board says what it was cut from. A feeder whose page has stayed open is also stopped once as they confirm. They can't confirm more, so if the pet has already eaten the larger portion, the record is too low, or there's none if the portion is now nothing. Letting them record what they served would mend that, but a meal could then go over the allowance.
 - **Should a claim that's never confirmed run out?** Here it doesn't, since the bowl may have been filled. After 15 minutes anyone may release it.
 - **May treats go over the allowance?** Here they may, since the pet has already eaten them. The board says by how much.
 
@@ -45,4 +49,4 @@ Plans:
 People:
 - An invitation works once, for whoever has its link, for a week. All of a household's invitations end when anyone stops being its owner.
 - What someone logged stays after they leave. Removing a pet or deleting a household deletes its history.
-- A household has up to 12 pets and 30 people, counting invitations. A person is in up to 20 households, and a pet has up to 100 treats a day.
+- A household has up to 12 pets and 30 people, counting invitations. Someone who is in 20 households can't start, join or be brought back to another, and a pet has up to 100 treats a day.
