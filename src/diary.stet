@@ -1,11 +1,11 @@
 // A pet's day as the page shows it, with names in place of ids and times on the household's clock.
 import time { Date, TimeOfDay }
-import tzdata
 import ../share/scoops { quarter }
 import ./access { Viewer }
 import ./account
 import ./model/day { Day, Totals }
 import ./model/feeding
+import ./model/household
 import ./model/meal { Meal, Stamp, opening_minute }
 import ./state { State }
 
@@ -46,7 +46,7 @@ pub fn saved_day(db: State, viewer: Viewer, pet_id: Str, date: Date) -> ShownDay
 
 pub fn show_day(db: State, viewer: Viewer, date: Date, day: Day) -> ShownDay {
   // Loading a zone parses it, which is too slow to do for each treat.
-  claim never uses tzdata.load
+  claim never uses household.Household.clock
 
   meals = List.filled_by(day.meals.size, index => show_meal(db, viewer, date, day, index))
   treats = day.treats.reversed().map(treat => ShownTreat {
