@@ -1,15 +1,8 @@
 # Notes
 
 ## Open questions
-- **Can a missed meal still be served?** The brief doesn't say. Here it can, late and no larger, until the next meal opens.
-- **Is a meal that's "not recorded" served after all, if an owner moves it to later in the day?** Here it is, if it keeps its name, so that a dinner that was put at 6 AM by mistake isn't lost. Its portion is then part of what's left again, so if the pet did have that meal, it's offered twice. If the owner then drops it, the later meals get its food.
 - **Is a served meal a new one if it's both renamed and moved by an hour or more?** Here it is, even if only a capital changes, so it's offered again out of what's left. Going by its row in the form would stop that, but would cost the pet a meal if an owner reused the row.
-- **Should a missed meal get its portion back when the treat that shrank it is undone?** Here it doesn't, so it can only be served late at the small size, or not at all. The difference shows as left today, though no later meal gets it while the meal stands missed.
-- **Should a change of time zone redo the day?** Here it only moves the clock. Meals that it jumps over are missed, even for a new pet, and a new date has a full allowance. If it goes back, a meal that was saved as missed or "not recorded" stays so, and is claimed "late" in its hours.
-- **May two people in a household have the same name?** Here they may, and anyone can change theirs, so the board may not tell them apart.
 - **What if a treat is logged while someone is filling the bowl?** Later meals shrink first. If that isn't enough, the claimed portion shrinks too, and the board says what it was cut from. A feeder whose page has stayed open is also stopped once as they confirm. They can't confirm more, so if the pet has already eaten the larger portion, the record is too low, or there's none if the portion is now nothing. Letting them record what they served would mend that, but a meal could then go over the allowance.
-- **Should a claim that's never confirmed run out?** Here it doesn't, since the bowl may have been filled. After 15 minutes anyone may release it.
-- **May treats go over the allowance?** Here they may, since the pet has already eaten them. The board says by how much.
 
 ## Rules that always hold
 Who may see and do what:
@@ -31,10 +24,15 @@ Feeding:
 ## Other rules
 Meals:
 - Days and mealtimes go by the household's time zone, which starts as its founder's. Nothing carries over midnight.
+- A change of time zone only moves the clock. Meals that it jumps over are missed, even for a new pet, and a new date has a full allowance. If it goes back, a meal that was saved as missed or "not recorded" stays so, and is claimed "late" in its hours.
 - A meal can be claimed from two hours before its time, and is missed two hours after, or at midnight. Meals less than four hours apart split the time between them.
 - Meals share the remainder evenly. Odd quarters go to the earlier ones, and an odd eighth goes unserved.
 - A missed meal's portion is set aside, and isn't part of what's left today. While a meal stands missed, taking back a treat or changing the plan can't raise a later one above what it would get on a day without treats.
+- A missed meal can still be served, late and no larger, until the next meal opens.
+- A missed meal doesn't get its portion back when the treat that shrank it is undone. The difference shows as left today.
+- Treats may go over the allowance, since the pet has already eaten them. The board says by how much.
 - A meal that treats have left nothing for can't be claimed, even late. It isn't called missed, unless it was before those treats, or the day turns out to have food to spare, as when they're taken back.
+- A claim never runs out, since the bowl may have been filled. After 15 minutes anyone may release it.
 - A claimer can give a meal back, and an owner can release it at any time. A late meal that's given back or undone is missed again, with the portion that was first set aside.
 - Today's and yesterday's entries can be confirmed or undone. Older ones are fixed.
 - Yesterday's missed meals stay on the board until the pet has had a meal today. A day on which nothing was done says that nothing was logged.
@@ -45,8 +43,10 @@ Plans:
 - A new plan applies at once. Treats keep what they counted for, and a meal that was claimed, served or missed stays on the day. It isn't offered again under the same name, or within an hour of its time. A new mealtime that's too late to serve starts tomorrow.
 - If a new plan ends the hours of a meal that was open, that meal is missed, with the portion that it had. If it's moved to before it used to open, it's "not recorded" instead.
 - A meal that's already over when a pet is added, or when a new plan puts it on the day, is "not recorded", and its portion is set aside. It stays on the day through later changes of plan, and takes an even share of any rise or cut in the allowance.
+- A meal that's "not recorded" is offered after all if an owner moves it to later in the day and it keeps its name. Its portion is then part of what's left again, and goes to the later meals if the owner then drops it.
 
 People:
 - An invitation works once, for whoever has its link, for a week. All of a household's invitations end when anyone stops being its owner.
+- Two people in a household may have the same name, and anyone can change theirs.
 - What someone logged stays after they leave. Removing a pet or deleting a household deletes its history.
 - A household has up to 12 pets and 30 people, counting invitations. Someone who is in 20 households can't start, join or be brought back to another, and a pet has up to 100 treats a day.
