@@ -1,9 +1,9 @@
 import tasks
 import test_tabs { css }
-import server/scenarios { becomes_true, kill, start, wait }
-import ../share/plans { bone }
+import server/scenarios { TestClient, becomes_true, kill, start, wait }
+import ../share/plans { bone, chew }
 import ./main { play }
-import ./scenes { home_with_rex, set_clock, sitter_until }
+import ./scenes { Home, home_with_rex, set_clock, sitter_until }
 import ./treats
 
 with scenarios
@@ -155,5 +155,58 @@ test "a meal can't be claimed outside its hours, or for another day" {
     for (slot, reason) in refusals {
       expect home.ann.send(Server.meals.claim_meal(slot)) fails e and e.message.starts_with(reason)
     }
+  })
+}
+
+// Breakfast and lunch are served, Bo claims a dinner of 1 scoop, and Ann then logs some chews.
+fn dinner_cut_by(chews: Int) -> (Home, TestClient) {
+  home = home_with_rex()
+  bo = home.add("Bo")
+  home.feed(home.ann, "Breakfast")
+  set_clock("13:00")
+  home.feed(home.ann, "Lunch")
+  set_clock("18:00")
+  bo.send(Server.meals.claim_meal(home.meal("Dinner")))
+  for _ in 0..chews { _ = home.ann.send(Server.treats.log(home.rex, chew)) }
+  (home, bo)
+}
+
+test "a feeder records the whole dinner that they had served before a treat cut it" with test_tabs {
+  play(() => {
+    (home, bo) = dinner_cut_by(1)
+    tab = bo.open_tab("/")
+    expect tab.is_visible("Dinner has been cut from 1 scoop to ½ scoop.")
+    expect tab.is_visible("Serve Rex ½ scoop")
+    expect bo.send(Server.meals.confirm(home.meal("Dinner"), 8)) fails e
+      and e.message.starts_with("The portion has just changed to ½ scoop.")
+
+    tab.reload()
+    tab.click("I had already served more")
+    tab.click("Record it")
+    expect tab.texts(css(".meals .amount")) == ["1 scoop", "1 scoop", "1 scoop"]
+    expect tab.texts(css(".legend li")) == ["Meals 3", "Treats ½"]
+    expect tab.texts(css(".left-today dd")) == ["0 scoops", "½ scoop over"]
+
+    past = home.ann.open_tab("/history")
+    expect past.is_visible("Fed by Bo at 6:00 PM")
+    expect past.texts(css("tbody td")) == ["Mon, Mar 1", "3", "½", "½ over"]
+  })
+}
+
+test "a dinner that was cut to nothing can be recorded, and undone" with test_tabs {
+  play(() => {
+    tab = dinner_cut_by(2).1.open_tab("/")
+    expect tab.is_visible("Don't fill the bowl")
+    tab.click("I had already served more")
+    tab.type("What you served", "¾ scoop")
+    tab.click("Record it")
+    expect tab.texts(css(".legend li")) == ["Meals 2¾", "Treats 1"]
+    expect tab.texts(css(".left-today dd")) == ["0 scoops", "¾ scoop over"]
+
+    set_clock("18:10")
+    tab.click("Undo Dinner")
+    tab.click("It wasn't served")
+    expect tab.is_visible("Nothing left for it")
+    expect tab.texts(css(".left-today dd")) == ["0 scoops", "of 3 scoops"]
   })
 }
