@@ -1,7 +1,8 @@
 import tasks
 import test_tabs { css }
 import server/scenarios { TestClient, becomes_true, kill, start, wait }
-import ../share/plans { bone, chew }
+import ../share/plans { biscuit, bone, chew }
+import ./history
 import ./main { play }
 import ./scenes { Home, home_with_rex, set_clock, sitter_until }
 import ./treats
@@ -208,5 +209,43 @@ test "a dinner that was cut to nothing can be recorded, and undone" with test_ta
     tab.click("It wasn't served")
     expect tab.is_visible("Nothing left for it")
     expect tab.texts(css(".left-today dd")) == ["0 scoops", "of 3 scoops"]
+  })
+}
+
+type Cause = treats | diet
+type Return = at_once | after_reload | next_morning
+
+test "however a meal is cut, and whenever its feeder comes back, they can record what they served"
+    with test_tabs {
+  set_time_limit(5m)
+  play(() => {
+    (home, bo) = dinner_cut_by(0)
+    tab = bo.open_tab("/")
+    expect not tab.is_visible("I had already served more")
+
+    (cut, served) = each((0, 2), (0, 8), (2, 4), (2, 6), (4, 6), (6, 8))
+    match each(Cause.treats, :diet) {
+      :treats => for _ in cut..8 { _ = home.ann.send(Server.treats.log(home.rex, biscuit)) }
+      :diet => home.change_plan(plan => { plan.allowance = 16 + cut })
+    }
+
+    match each(Return.at_once, :after_reload, :next_morning) {
+      :at_once => {}
+      :after_reload => tab.reload()
+      :next_morning => set_clock("07:00", day: 2)
+    }
+
+    wait(10s)
+    expect not home.ann.open_tab("/").is_visible("I had already served more")
+    tab.click("I had already served more")
+    expect tab.texts(css("dialog option"))
+      == ["¼", "½", "¾", "1"][cut / 2..].map(it => "{it} scoop")
+    tab.type("What you served", scoops.text(served))
+    tab.click("Record it")
+
+    past = bo.send(Server.history.fortnight(home.rex, none))
+    day = past?.entries[0].day else panic("Rex has no history")
+    expect day.meals[2].phase is :fed(by) and by.is_you
+    expect day.totals.meals == 16 + served and day.totals.over == served - cut
   })
 }

@@ -4,7 +4,7 @@ import time { Date }
 import server/scenarios { TestClient, checkpoint, move_clock }
 import ../share/names { Name }
 import ../share/places { Place }
-import ../share/plans { at, three_meals }
+import ../share/plans { Plan, at, three_meals }
 import ../share/profiles { Profile }
 import ./account { joined }
 import ./board
@@ -58,6 +58,13 @@ pub fn set_clock(clock: Str, day: Int = 1) {
 pub fn Home.move_to(self, time_zone: Str) {
   was = copy @ann.send(Server.households.mine())[0].settings
   _ = @ann.send(Server.households.update(@id, Edit.of(was, Settings { ..was, time_zone })))
+}
+
+pub fn Home.change_plan(self, change: fn(edit Plan)) {
+  was = @ann.send(Server.pets.profile(@rex))
+  var edited = copy was
+  change(edit edited.plan)
+  _ = @ann.send(Server.pets.update(@rex, Edit.of(was, edited)))
 }
 
 pub fn Home.meal(self, name: Str, day: Int = 1) -> Slot {
