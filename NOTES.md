@@ -2,7 +2,6 @@
 
 ## Open questions
 - **Is a served meal a new one if it's both renamed and moved by an hour or more?** Here it is, even if only a capital changes, so it's offered again out of what's left. Going by its row in the form would stop that, but would cost the pet a meal if an owner reused the row.
-- **What if a treat is logged while someone is filling the bowl?** Later meals shrink first. If that isn't enough, the claimed portion shrinks too, and the board says what it was cut from. A feeder whose page has stayed open is also stopped once as they confirm. They can't confirm more, so if the pet has already eaten the larger portion, the record is too low, or there's none if the portion is now nothing. Letting them record what they served would mend that, but a meal could then go over the allowance.
 
 ## Rules that always hold
 Who may see and do what:
@@ -14,7 +13,9 @@ Who may see and do what:
 
 Feeding:
 - When two people claim the same meal, only one gets it, and the other sees who did.
-- Only the person who claimed a meal can confirm it. Nobody claims a meal or logs a treat in someone else's name.
+- Only its claimer records a meal, and at no more than it was claimed with.
+- An ordinary confirmation never takes a day over its allowance.
+- Nobody claims a meal or logs a treat in someone else's name.
 - Only an owner, or whoever logged it, can undo a confirmed meal or a treat.
 - Portions are whole quarter scoops.
 - The portions still to come never add up to more than what's left of the day's allowance.
@@ -32,6 +33,8 @@ Meals:
 - A missed meal doesn't get its portion back when the treat that shrank it is undone. The difference shows as left today.
 - Treats may go over the allowance, since the pet has already eaten them. The board says by how much.
 - A meal that treats have left nothing for can't be claimed, even late. It isn't called missed, unless it was before those treats, or the day turns out to have food to spare, as when they're taken back.
+- A treat or a smaller allowance shrinks the waiting meals first, and then a claimed one. The board says what that was cut from, and asks for the smaller portion. A feeder whose page has stayed open is stopped once as they confirm.
+- The claimer of a meal that's cut may instead say that they had already served more: any whole quarters above the cut portion, up to what it was cut from. That may take the day over its allowance. A late meal counts as cut from what was set aside for it.
 - A claim never runs out, since the bowl may have been filled. After 15 minutes anyone may release it.
 - A claimer can give a meal back, and an owner can release it at any time. A late meal that's given back or undone is missed again, with the portion that was first set aside.
 - Today's and yesterday's entries can be confirmed or undone. Older ones are fixed.

@@ -31,6 +31,7 @@ pub data ShownMeal {
   is_stalled: Bool,
   may_claim: Bool,
   may_confirm: Bool,
+  may_record_more: Bool,
   may_reopen: Bool,
 }
 
@@ -63,19 +64,23 @@ pub fn show_day(db: State, viewer: Viewer, date: Date, day: Day) -> ShownDay {
 fn show_meal(db: State, viewer: Viewer, date: Date, day: Day, index: Int) -> ShownMeal {
   (meal, may_change) = (day.meals[index], viewer.may_change(date))
   phase = phase_of(db, viewer, date, day, index)
+  may_record = may_change and phase is :claimed(by) and by.is_you
+  cut_from: Int? = match meal.status {
+    :claimed(held) if held.portion > meal.portion => held.portion
+    else => none
+  }
+
   ShownMeal {
     name: meal.name,
     time: meal.time,
     portion: meal.portion,
-    cut_from: match meal.status {
-      :claimed(held) if held.portion > meal.portion => held.portion
-      else => none
-    },
+    cut_from,
     phase,
     has_opened: viewer.minute_on(date) >= opening_minute(day.meals, index),
     is_stalled: meal.is_stalled(viewer.moment),
     may_claim: feeding.claim_refusal(day, index, viewer.minute_on(date)) is none,
-    may_confirm: may_change and phase is :claimed(by) and by.is_you and meal.portion > 0,
+    may_confirm: may_record and meal.portion > 0,
+    may_record_more: may_record and cut_from is not none,
     may_reopen: may_change and viewer.may_reopen(meal),
   }
 }

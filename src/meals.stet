@@ -53,6 +53,16 @@ export mutation confirm(user: User, edit db: State, edit tx: Tx, slot: Slot, por
   viewer.save_day(edit db, slot.pet_id, slot.date, fed)
 }
 
+// `portion` is what the feeder had already served when the meal was cut to less.
+export mutation record_more(user: User, edit db: State, edit tx: Tx, slot: Slot, portion: Int) {
+  (viewer, day, index) = find(db, user, tx.now, slot)
+  fed = feeding.record_more(day, index, portion, viewer.stamp()) catch refusal {
+    fail explain(db, viewer, slot.name, refusal)
+  }
+
+  viewer.save_day(edit db, slot.pet_id, slot.date, fed)
+}
+
 // Releases a claim, or undoes a confirmation.
 export mutation reopen(user: User, edit db: State, edit tx: Tx, slot: Slot, seen: Seen<Phase>) {
   (viewer, day, index) = find(db, user, tx.now, slot)
@@ -80,6 +90,9 @@ fn explain(db: State, viewer: Viewer, meal: Str, refusal: Refusal) -> CallError 
     :not_claimed => "Nobody has a claim on {meal}. Claim it first, and then confirm."
     :portion_changed(portion) =>
       "The portion has just changed to {scoops.text(portion)}. Adjust the bowl, and confirm again."
+    :not_cut => "{meal} has its whole portion, so confirm it as usual."
+    :outside_cut(least, most) =>
+      "Choose from {scoops.figure(least)} to {scoops.text(most)}, in whole quarters."
   })
 
   if refusal is :portion_changed(portion) { error.with_code(code_for(portion)) } else { error }

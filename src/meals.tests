@@ -6,6 +6,7 @@ import ./history
 import ./main { play }
 import ./scenes { Home, home_with_rex, set_clock, sitter_until }
 import ./treats
+import ./board
 
 with scenarios
 
@@ -209,6 +210,58 @@ test "a dinner that was cut to nothing can be recorded, and undone" with test_ta
     tab.click("It wasn't served")
     expect tab.is_visible("Nothing left for it")
     expect tab.texts(css(".left-today dd")) == ["0 scoops", "of 3 scoops"]
+  })
+}
+
+test "only its claimer records more of a meal, in quarters, and up to what it was cut from" {
+  play(() => {
+    (home, bo) = dinner_cut_by(0)
+    dinner = home.meal("Dinner")
+    expect bo.send(Server.meals.record_more(dinner, 8)) fails e
+      and e.message == "Dinner has its whole portion, so confirm it as usual."
+
+    _ = home.ann.send(Server.treats.log(home.rex, chew))
+    for portion in [10, 7, 4, 2, 0, -2] {
+      expect bo.send(Server.meals.record_more(dinner, portion)) fails e
+        and e.message == "Choose from ¾ to 1 scoop, in whole quarters."
+    }
+
+    expect home.ann.send(Server.meals.record_more(dinner, 8)) fails e
+      and e.message == "Bo has already claimed Dinner."
+    expect home.today().meals[2].phase is :claimed(_) and home.today().meals[2].portion == 4
+  })
+}
+
+test "yesterday's dinner is recorded against yesterday's allowance" with test_tabs {
+  play(() => {
+    (home, bo) = dinner_cut_by(2)
+    set_clock("07:00", day: 2)
+    home.change_plan(plan => { plan.allowance = 48 })
+    tab = bo.open_tab("/")
+    tab.click("I had already served more")
+    tab.click("Record it")
+    expect tab.texts(css(".left-today dd")) == ["6 scoops", "of 6 scoops"]
+    expect tab.texts(css(".meals .amount")) == ["2 scoops", "2 scoops", "2 scoops"]
+    expect bo.send(Server.board.today())[0].pets[0].yesterday?.totals.allowance == 24
+    tab.click("History")
+    expect tab.texts(css("tbody tr:last-child td")) == ["Mon, Mar 1", "3", "1", "1 over"]
+  })
+}
+
+test "a meal is recorded once, at the size that won, if it races a confirmation and a treat" {
+  play(() => {
+    (home, bo) = dinner_cut_by(1)
+    simulate(only: [], () => {
+      replies = tasks.map_index(3, i => match i {
+        0 => bo.post_call(Server.meals.record_more(home.meal("Dinner"), 8))
+        1 => bo.post_call(Server.meals.confirm(home.meal("Dinner"), 4))
+        else => home.ann.post_call(Server.treats.log(home.rex, chew))
+      })
+
+      (worked, totals) = (replies.map(reply => reply.status() == 200), home.today().totals)
+      expect worked[0] != worked[1] and totals.treats == 8
+      expect totals.meals == if worked[0] { 24 } else { 20 }
+    })
   })
 }
 

@@ -4,7 +4,7 @@ import icons { Icon }
 import time { Date }
 import widgets/dialog
 import ../../share/portion_codes
-import ../../share/scoops
+import ../../share/scoops { quarter }
 import ../../src/diary { Phase, ShownMeal }
 import ../../src/meals { Slot }
 
@@ -20,6 +20,9 @@ pub view FeedButtons(pet_id: Text, date: Date, meal: ShownMeal) {
     }
     if meal.may_confirm {
       <ConfirmButton key={meal.name} slot={@slot} portion={meal.portion}/>
+    }
+    if meal.may_record_more and meal.cut_from is some(cut_from) {
+      <ServedMoreButton key={meal.name} slot={@slot} cut_from={cut_from} cut_to={meal.portion}/>
     }
     if meal.may_reopen and meal.phase is :claimed(by) {
       <button on.click={await reopen(@slot, meal.phase)}>
@@ -43,6 +46,36 @@ view ConfirmButton(slot: Slot, portion: Int) {
   >
     <Icon name={icons.check}/>"I served {scoops.text(portion)}"
   </button>
+}
+
+// This can take the pet over its allowance, so it asks first.
+view ServedMoreButton(slot: Slot, cut_from: Int, cut_to: Int) {
+  var is_asking = false
+  var served = cut_from
+
+  <button on.click={@is_asking = true}>"I had already served more"</button>
+  if @is_asking {
+    <dialog.Dialog aria-label="Record {slot.name}" on.close={@is_asking = false}>
+      <form on.submit={await Server.meals.record_more(slot, @served)}>
+        <hgroup>
+          <h2>"How much had you served?"</h2>
+          <p>"It will count as {slot.name}, even if that takes the day over its allowance."</p>
+        </hgroup>
+        <label>
+          "What you served"
+          <select value={edit @served}>
+            for portion in cut_to + quarter..=cut_from by quarter {
+              <option value="{portion}">{scoops.text(portion)}</option>
+            }
+          </select>
+        </label>
+        <footer>
+          <button class="primary">"Record it"</button>
+          <button type="button" on.click={@is_asking = false}>"Cancel"</button>
+        </footer>
+      </form>
+    </dialog.Dialog>
+  }
 }
 
 pub view UndoButton(pet_id: Text, date: Date, meal: ShownMeal) {

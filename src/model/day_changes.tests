@@ -2,7 +2,7 @@
 import time { TimeOfDay }
 import ../../share/plans { Mealtime, Plan }
 import ./day { by, treat }
-import ./feeding { claim_meal, claim_refusal, confirm, reopen }
+import ./feeding { claim_meal, claim_refusal, confirm, record_more, reopen }
 import ./replanning { first_day, replanned }
 
 // There are few names, so that two plans often share one.
@@ -37,6 +37,7 @@ type Step =
   | take_back(u8)
   | claim_open
   | confirm_latest
+  | record_whole
   | reopen_any(u8)
   | replan(Sketch)
 
@@ -54,6 +55,12 @@ fn after_step(day: Day, step: Step, now: Int) -> Day? {
     :confirm_latest => {
       index = try day.meals.find_last_where(meal => meal.status is :claimed(_) and meal.portion > 0)
       confirm(day, index, day.meals[index].portion, by("ann"))
+    }
+    :record_whole => {
+      index =
+        try day.meals.find_where(it => it.status is :claimed(held) and held.portion > it.portion)
+      :claimed(whole) = day.meals[index].status else panic("it was just found")
+      record_more(day, index, whole.portion, by("ann"))
     }
     :reopen_any(n) => {
       taken = places.filter(i => day.meals[i].feeder() is not none)

@@ -13,6 +13,8 @@ pub type Refusal =
   | nothing_left
   | not_claimed
   | portion_changed(Int)
+  | not_cut
+  | outside_cut(least: Int, most: Int)
 
 // Why nobody can claim this meal now, or none if anybody can.
 pub fn claim_refusal(day: Day, index: Int, minute: Int) -> Refusal? {
@@ -106,7 +108,7 @@ pub fn confirm(day: Day, index: Int, measured: Int, stamp: Stamp) -> Day {
 
   claim if served.status is :fed(winner) { fails :already_fed(named) and named == winner }
 
-  // A meal never takes the pet over its allowance.
+  // It never takes the pet over its allowance.
   claim if succeeds {
     result.meals.sum(it => if it.status is :fed(_) { it.portion } else { 0 })
         + result.treats.sum(it => it.worth)
@@ -114,12 +116,56 @@ pub fn confirm(day: Day, index: Int, measured: Int, stamp: Stamp) -> Day {
   }
 
   meal = day.meals[index]
-  if meal.status is :fed(earlier) { fail Refusal.already_fed(earlier) }
-  :claimed(held) = meal.status else fail Refusal.not_claimed
-  if held.stamp.user_id != stamp.user_id { fail Refusal.being_fed(held.stamp) }
+  _ = own_claim(meal, stamp.user_id)
   if meal.portion == 0 { fail Refusal.nothing_left }
   if meal.portion != measured { fail Refusal.portion_changed(meal.portion) }
   day.with_served(index, stamp)
+}
+
+// Confirms a meal that was in the bowl before it was cut. The pet has had it, so like a treat it's
+// counted even if that's over the allowance.
+pub fn record_more(day: Day, index: Int, served: Int, stamp: Stamp) -> Day {
+  require 0 <= index < day.meals.size
+  spec cut = day.meals[index]
+
+  // Only its claimer can, in whole quarters, and for no more than it was claimed with.
+  claim succeeds
+    == (cut.status is :claimed(theirs)
+      and theirs.stamp.user_id == stamp.user_id
+      and served % quarter == 0
+      and cut.portion < served <= theirs.portion)
+
+  // What they served is what's counted, and the meals to come make room for it.
+  claim if succeeds {
+    sets_status(day, result, index, :fed(stamp))
+      and result.meals[index].portion == served
+      and result.meals[index].missed_portion == cut.missed_portion
+      and result.is_shared_out()
+  }
+
+  // If that uses up the allowance, nobody is asked to serve any more.
+  claim if succeeds
+      and result.meals.any(it => it.status is :waiting | :claimed(_) and it.portion > 0) {
+    result.meals.sum(it => it.portion) + result.treats.sum(it => it.worth) <= day.allowance
+  }
+
+  meal = day.meals[index]
+  (least, most) = (meal.portion + quarter, own_claim(meal, stamp.user_id).portion)
+  if most < least { fail Refusal.not_cut }
+  if served < least or served > most or served % quarter != 0 {
+    fail Refusal.outside_cut(least, most)
+  }
+
+  var meals = with_status(day.meals, index, :fed(stamp))
+  meals[index].portion = served
+  portioned(day.allowance, meals, day.treats)
+}
+
+fn own_claim(meal: Meal, user_id: Str) -> Claim {
+  if meal.status is :fed(earlier) { fail Refusal.already_fed(earlier) }
+  :claimed(held) = meal.status else fail Refusal.not_claimed
+  if held.stamp.user_id != user_id { fail Refusal.being_fed(held.stamp) }
+  held
 }
 
 // Takes back a claim or a confirmation. A meal whose time has gone is missed before any portion is

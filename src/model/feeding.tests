@@ -34,6 +34,14 @@ test "treats only shrink a claimed portion once the later meals are used up" {
   expect sizes(squeezed.without_treat("19")) == "1 1 1"
 }
 
+test "recording more of one meal cuts another that's claimed" {
+  day = claimed(claimed(Day(three_meals()), 0, "08:00"), 1, "13:00").with_treat(treat(12))
+  expect sizes(day) == "1 ½ 0"
+  fed = record_more(day, 1, 8, by("ann"))
+  expect sizes(fed) == "½ 1 0" and fed.totals().over == 0
+  expect confirm(fed, 0, 8, by("ann")) fails :portion_changed(4)
+}
+
 test "a claim that's given up late is a missed meal, and enlarges no other" {
   day = reopen(claimed(Day(three_meals()), 0, "08:00"), 0, minute("10:30"))
   expect day.meals[0].status is :missed and sizes(day) == "1 1 1"
@@ -44,7 +52,11 @@ test "a late meal that's given back or undone sets aside all that it did before"
   late = claimed(missed, 0, "10:30")
   expect sizes(missed) == "1 0 0" and sizes(late) == "½ 0 0"
 
-  day = reopen(each(late, confirm(late, 0, 4, by("ann"))), 0, minute("10:35"))
+  day = reopen(
+    each(late, confirm(late, 0, 4, by("ann")), record_more(late, 0, 6, by("ann"))),
+    0,
+    minute("10:35"),
+  )
   expect sizes(day.without_treat("16")) == "1 ¾ ¾"
   expect day == missed
 }
