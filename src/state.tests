@@ -147,6 +147,19 @@ test "only an owner undoes someone else's meal or treat, unless it's a stalled c
   expect who_may_turn(day_with(claimed_by("bo", 15m)), day_with(:waiting)) == "ann bo sam"
 }
 
+test "nobody shrinks a breakfast that was served" {
+  var meals = copy Day(three_meals()).meals
+  meals[0].status = :fed(stamp("ann"))
+  meals[0].portion = 2
+  expect who_may_turn(day_with(:fed(stamp("ann"))), Private("elm", portioned(24, meals, []))) == ""
+}
+
+test "nobody saves a day of 6 scoops while the plan says 3" {
+  var meals = copy Day(three_meals()).meals
+  meals[0].status = :fed(stamp("ann"))
+  expect who_may_turn(day_with(:fed(stamp("ann"))), Private("elm", portioned(48, meals, []))) == ""
+}
+
 test "nobody hands a missed meal's portion to the later ones" {
   missed = each(Day(three_meals()).as_of(10 * 60), first_day(three_meals(), 10 * 60))
   breakfast = missed.meals[0]
