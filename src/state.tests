@@ -2,7 +2,8 @@
 // one were weakened.
 import time
 import ../share/places { Place }
-import ../share/plans { at, three_meals }
+import ../share/plans { Allowance, Plan, at, three_meals }
+import ../share/scoops { Portion }
 import ./model/day { Treat, portioned }
 import ./model/household { Invitation }
 import ./model/meal { Claim, Meal, Stamp, Status }
@@ -11,6 +12,7 @@ import ./scenes { dog, family }
 
 const today = time.Date { year: 2027, month: 3, day: 1 }
 const yesterday = time.Date { year: 2027, month: 2, day: 28 }
+const tomorrow = time.Date { year: 2027, month: 3, day: 2 }
 
 // Ann owns the household and Bo is family. Sam is sitting, and Sid's stay is over.
 fn sample_state() -> State {
@@ -147,17 +149,60 @@ test "only an owner undoes someone else's meal or treat, unless it's a stalled c
   expect who_may_turn(day_with(claimed_by("bo", 15m)), day_with(:waiting)) == "ann bo sam"
 }
 
-test "nobody shrinks a breakfast that was served" {
+fn served_by(user_id: Str, portion: Portion, allowance: Allowance = 24) -> Private<Day> {
   var meals = copy Day(three_meals()).meals
-  meals[0].status = :fed(stamp("ann"))
-  meals[0].portion = 2
-  expect who_may_turn(day_with(:fed(stamp("ann"))), Private("elm", portioned(24, meals, []))) == ""
+  meals[0].status = :fed(stamp(user_id))
+  meals[0].portion = portion
+  Private("elm", portioned(allowance, meals, []))
+}
+
+test "nobody shrinks a breakfast that was served" {
+  expect who_may_turn(served_by("ann", 8), served_by("ann", 2)) == ""
 }
 
 test "nobody saves a day of 6 scoops while the plan says 3" {
-  var meals = copy Day(three_meals()).meals
-  meals[0].status = :fed(stamp("ann"))
-  expect who_may_turn(day_with(:fed(stamp("ann"))), Private("elm", portioned(48, meals, []))) == ""
+  expect who_may_turn(served_by("ann", 8), served_by("ann", 8, allowance: 48)) == ""
+}
+
+type Quarters = Int where 1 <= it <= 6
+
+test "a meal is recorded at no more than its claim, and then keeps that size" (
+  first: Quarters,
+  second: Quarters,
+) {
+  (recorded, resized) = (served_by("bo", first * 2), served_by("bo", second * 2))
+  expect who_may_turn(day_with(claimed_by("bo")), recorded) == if first <= 4 { "bo" } else { "" }
+  expect second == first or who_may_turn(recorded, resized) == ""
+}
+
+fn set_plan(edit db: State, allowance: Allowance) {
+  var profile = dog("Rex")
+  profile.plan.allowance = allowance
+  db.pets.put("rex", Private("elm", Pet { profile, added_on: today }))
+}
+
+fn set_day(edit db: State, date: time.Date, allowance: Allowance) {
+  db.days.put(("rex", date), Private("elm", Day(Plan { ..three_meals(), allowance })))
+}
+
+test "a day begins with its plan's allowance, and isn't begun once it's over" {
+  (date, allowance) = (each(yesterday, today, tomorrow), each(12, 24, 48))
+  expect who_may(db => set_day(edit db, date, allowance))
+    == if date != yesterday and allowance == 24 { "ann bo sam" } else { "" }
+}
+
+test "a day's allowance follows the plan's, until the day is over on the household's clock" {
+  (time_zone, local_date) = each(("UTC", today), ("Pacific/Honolulu", yesterday))
+  (date, planned, saved) = (each(yesterday, today, tomorrow), each(12, 24, 48), each(12, 24, 48))
+  var before = sample_state()
+  change_elm(edit before, home => { home.time_zone = time_zone })
+  set_day(edit before, date, 24)
+  is_let_through = is_allowed("ann", before, db => {
+    set_plan(edit db, planned)
+    set_day(edit db, date, saved)
+  })
+
+  expect is_let_through == (saved == if date < local_date { 24 } else { planned })
 }
 
 test "nobody hands a missed meal's portion to the later ones" {
