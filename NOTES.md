@@ -13,10 +13,11 @@ Who may see and do what:
 
 Feeding:
 - When two people claim the same meal, only one gets it, and the other sees who did.
-- Only its claimer records a meal, and at no more than it was claimed with.
+- Only its claimer records a meal, at no more than it was claimed with, and it keeps that size until it's undone.
 - An ordinary confirmation never takes a day over its allowance.
 - Nobody claims a meal or logs a treat in someone else's name.
 - Only an owner, or whoever logged it, can undo a confirmed meal or a treat.
+- A day's allowance comes only from its pet's plan, and a day that's over keeps the one that it had.
 - Portions are whole quarter scoops.
 - The portions still to come never add up to more than what's left of the day's allowance.
 - A missed meal doesn't enlarge later ones.

@@ -120,3 +120,14 @@ test "a new plan also covers a day that began before the household moved its clo
     expect home.today().date.day == 1 and home.today().totals.left == 12
   })
 }
+
+test "a day that was over keeps its allowance, and can be fed, if the clock is moved back into it" {
+  play(() => {
+    home = home_with_rex()
+    set_clock("02:00", day: 2)
+    home.change_plan(plan => { plan.allowance = 48 })
+    home.move_to("America/Los_Angeles")  // It's 6 PM on the 1st there.
+    home.feed(home.ann, "Dinner")
+    expect home.today().totals.allowance == 24 and home.today().totals.meals == 8
+  })
+}

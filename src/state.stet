@@ -1,13 +1,14 @@
 // What the server saves, and the rules that every change has to follow.
 import time { Date }
 import server/members
-import server/private_rows { Private }
+import server/private_rows { Private, Reader }
 import server/saved_state
 import server/store
 import ../share/names { Name }
+import ../share/plans { Allowance }
 import ../share/profiles { Profile }
 import ./model/day { Day }
-import ./model/day_changes { Actor }
+import ./model/day_changes { Actor, keeps_servings }
 import ./model/household { Household, is_own_move }
 
 pub data HouseholdIndexes { member: store.Index<Text>, invitation: store.Index<Text> }
@@ -99,6 +100,37 @@ pub State is saved_state.Stored {
     })
 
     tx.guard_rule("a missed meal's portion stays set aside", stays_set_aside)
+
+    sizes_stay = days.all_changes(before.days, (_, old_row, new_row) => {
+      reader = private_rows.read_as(old_row?.owner else return true)
+      was = old_row?.read(reader) else return true
+      keeps_servings(was, new_row?.read(reader) else return true)
+    })
+
+    tx.guard_rule("a served meal is within its claim, and keeps its size", sizes_stay)
+
+    is_from_plan = days.all_changes(before.days, ((pet_id, date), old_row, new_row) => {
+      row = new_row else return true
+      reader = private_rows.read_as(row.owner)
+      allowance = row.read(reader)?.allowance
+      if allowance == old_row?.read(reader)?.allowance { return true }
+      home = households.get(row.owner) else return false
+      allowance == after.planned_allowance(pet_id, reader) and date >= home.local_time(now).date
+    })
+
+    tx.guard_rule("a day only takes its plan's allowance, and not once it's over", is_from_plan)
+
+    days_follow = pets.all_changes(before.pets, (id, _, new_row) => {
+      household_id = new_row?.owner else return true
+      reader = private_rows.read_as(household_id)
+      allowance = after.planned_allowance(id, reader)
+      if allowance == before.planned_allowance(id, reader) { return true }
+      home = households.get(household_id) else return false
+      unfinished = days.all().under(id).from((id, home.local_time(now).date)).values()
+      unfinished.all(row => row.read(reader)?.allowance == allowance)
+    })
+
+    tx.guard_rule("a plan's new allowance applies at once", days_follow)
   }
 
   fn invariants(before: State, after: State, edit checks: saved_state.Checks) {
@@ -124,6 +156,11 @@ fn State.has_owner(self, household_id: Str, user_id: Str) -> Bool {
 
 fn State.lets_in(self, household_id: Str, user_id: Str, now: Moment) -> Bool {
   @households.get(household_id) is some(home) and home.lets_in(user_id, now)
+}
+
+fn State.planned_allowance(self, pet_id: Str, reader: Reader) -> Allowance? {
+  stored = try @pets.get(pet_id)
+  stored.read(reader)?.profile.plan.allowance
 }
 
 pub fn State.remove_pet(edit self, id: Str) {

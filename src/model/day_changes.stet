@@ -54,6 +54,19 @@ fn keeps_others_deeds(before: Day, after: Day?, user_id: Str, now: Moment) -> Bo
     })
 }
 
+// A meal is recorded at no more than it was claimed with, and keeps that size until it's undone.
+pub fn keeps_servings(before: Day, after: Day) -> Bool {
+  after.meals.all(meal => {
+    if meal.status is not :fed(_) { return true }
+    was = before.meals.first_where(it => it.name == meal.name) else return false
+    match was.status {
+      :claimed(held) => meal.portion <= held.portion
+      :fed(_) => meal.portion == was.portion
+      :waiting | :missed => false
+    }
+  })
+}
+
 // What was set aside for a missed meal still is, even if it's being served late. If it wasn't
 // recorded, an owner may resize it by a new allowance, or move it to a time at which it's waiting.
 pub fn Actor.keeps_set_aside(self, before: Day, after: Day) -> Bool {

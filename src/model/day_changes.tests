@@ -117,6 +117,7 @@ test "whatever follows a miss, no meal is larger than if the missed one had been
     // The rules that every save is held to let each of these steps through.
     ann = Actor { id: "ann", is_owner: step is :replan(_), now: Moment.epoch() }
     expect ann.may_turn(day, changed) and ann.keeps_set_aside(day, changed)
+    expect keeps_servings(day, changed)
 
     forget_corrected(edit missed, day, changed)
     day = changed
