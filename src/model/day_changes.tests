@@ -5,26 +5,32 @@ import ./day { by, treat }
 import ./feeding { claim_meal, claim_refusal, confirm, record_more, reopen }
 import ./replanning { first_day, replanned }
 
-// There are few names, so that two plans often share one.
+// There are few names and rows, so that two plans often share one.
+type RowId = Int where 0 <= it < 8
 type MealName = breakfast | morning | lunch | tea | dinner | supper
 type HalfHour = Int where 0 <= it < 48
 type Quarters = Int where 6 <= it <= 30
 type Minutes = Int where 0 <= it <= 400
 type Worth = Int where 0 <= it <= 32
 
-data Sketch { quarters: Quarters, first: (MealName, HalfHour), others: List<(MealName, HalfHour)> }
+data Row { id: RowId, name: MealName, slot: HalfHour }
+data Sketch { quarters: Quarters, first: Row, others: List<Row> }
 
 // Leaves out each mealtime that clashes with an earlier one.
 fn Sketch.plan(self) -> Plan {
-  var chosen = List<(MealName, HalfHour)>()
-  for (name, slot) in [@first] + @others {
-    if chosen.all(it => it.0 != name and (it.1 - slot).abs() >= 2) { chosen.push((name, slot)) }
+  var chosen = List<Row>()
+  for row in [@first] + @others {
+    if chosen.all(
+      it => it.id != row.id and it.name != row.name and (it.slot - row.slot).abs() >= 2
+    ) {
+      chosen.push(row)
+    }
   }
 
-  mealtimes = chosen.map(((name, slot)) => Mealtime {
-    id: slot,
-    name: name.name,
-    time: TimeOfDay.from_ms_since_midnight(slot * 1_800_000),
+  mealtimes = chosen.map(row => Mealtime {
+    id: row.id,
+    name: row.name.name,
+    time: TimeOfDay.from_ms_since_midnight(row.slot * 1_800_000),
   })
 
   Plan { allowance: @quarters * 2, mealtimes, treat_kinds: [] }
@@ -40,6 +46,14 @@ type Step =
   | record_whole
   | reopen_any(u8)
   | replan(Sketch)
+
+fn minute_after(step: Step, now: Int) -> Int {
+  match step {
+    :pass(minutes) => min(now + minutes, 23 * 60 + 59)
+    :turn_clock_back => max(0, now - 60)
+    else => now
+  }
+}
 
 // Gives none if the step doesn't apply to this day.
 fn after_step(day: Day, step: Step, now: Int) -> Day? {
@@ -110,8 +124,7 @@ test "whatever follows a miss, no meal is larger than if the missed one had been
   var now = start * 30, day = first_day(sketch.plan(), now), missed = Map<Text, Int>()
   note_misses(edit missed, day)
   for step in steps {
-    if step is :pass(minutes) { now = min(now + minutes, 23 * 60 + 59) }
-    if step is :turn_clock_back { now = max(0, now - 60) }
+    now = minute_after(step, now)
     changed = after_step(day, step, now) else continue
 
     // The rules that every save is held to let each of these steps through.
@@ -133,5 +146,50 @@ test "whatever follows a miss, no meal is larger than if the missed one had been
       expect meal.portion <= limits[i]
       if missed.is_empty() { expect meal.portion == limits[i] }
     }
+  }
+}
+
+// Names each row for its id, so that no row is ever renamed.
+fn numbered(plan: Plan) -> Plan {
+  Plan { ..plan, mealtimes: plan.mealtimes.map(row => Mealtime { ..row, name: "{row.id}" }) }
+}
+
+fn without_names(day: Day) -> List<Meal> { day.meals.map(meal => Meal { ..meal, name: "" }) }
+
+// A name does matter if a row takes it from a meal that was claimed, served or missed, or if a new
+// row takes it from one that's gone.
+fn takes_over_a_name(was: Plan, plan: Plan, day: Day, twin: Day) -> Bool {
+  for i, meal in day.meals {
+    own_id = twin.meals[i].name.to_int() else panic("a twin's meals are numbered")
+    row = plan.mealtimes.first_where(it => it.name == meal.name and it.id != own_id) else continue
+    if meal.status is not :waiting and not meal.is_unrecorded() { return true }
+    if plan.mealtimes.all(it => it.id != own_id) and was.mealtimes.all(it => it.id != row.id) {
+      return true
+    }
+  }
+
+  false
+}
+
+test "however its rows are edited, a day goes just as it would had they kept their names" (
+  sketch: Sketch,
+  start: HalfHour,
+  steps: List<Step>,
+) {
+  var now = start * 30, plan = sketch.plan()
+  var day = first_day(plan, now), twin = first_day(numbered(plan), now)
+  for step in steps {
+    now = minute_after(step, now)
+    if step is :replan(edited) {
+      if takes_over_a_name(plan, edited.plan(), day, twin) { continue }
+      plan = edited.plan()
+      day = replanned(day, plan, now)
+      twin = replanned(twin, numbered(plan), now)
+    } else {
+      day = after_step(day, step, now) else continue
+      twin = after_step(twin, step, now) else panic("the two were alike")
+    }
+
+    expect without_names(day) == without_names(twin)
   }
 }
