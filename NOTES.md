@@ -1,7 +1,7 @@
 # Notes
 
 ## Open questions
-- **Is a served meal a new one if it's both renamed and moved by an hour or more?** Here it is, even if only a capital changes, so it's offered again out of what's left. Going by its row in the form would stop that, but would cost the pet a meal if an owner reused the row.
+- **Should moving the next meal give a missed one longer?** Here it does, since a missed meal can be served until the next one opens. So if Lunch is put off at 11:30, a missed Breakfast can be claimed late again, out of what was set aside for it.
 
 ## Rules that always hold
 Who may see and do what:
@@ -21,6 +21,7 @@ Feeding:
 - Portions are whole quarter scoops.
 - The portions still to come never add up to more than what's left of the day's allowance.
 - A missed meal doesn't enlarge later ones.
+- Editing a mealtime never offers its meal again, if that was claimed, served or missed today.
 - Two meals are never open at once, and each is open at its own time.
 
 ## Other rules
@@ -45,9 +46,12 @@ Plans:
 - An allowance is from ¼ to 20 scoops, with at least ¼ for each meal. A treat counts for 0 to 4 scoops, in eighths.
 - A pet has 1 to 8 mealtimes, at least an hour apart, and up to 12 kinds of treat. Each has its own name.
 - A new plan applies at once. Treats keep what they counted for, and a meal that was claimed, served or missed stays on the day. It isn't offered again under the same name, or within an hour of its time. A new mealtime that's too late to serve starts tomorrow.
+- An edited row is the same meal, whatever its name and time become. If today's was claimed, served or missed, the edit starts tomorrow. If it's waiting or "not recorded", it's handled as if it had kept its name.
+- An added row is an extra meal, unless it has the name of one of today's whose row was removed. Then it's that meal.
 - If a new plan ends the hours of a meal that was open, that meal is missed, with the portion that it had. If it's moved to before it used to open, it's "not recorded" instead.
 - A meal that's already over when a pet is added, or when a new plan puts it on the day, is "not recorded", and its portion is set aside. It stays on the day through later changes of plan, and takes an even share of any rise or cut in the allowance.
-- A meal that's "not recorded" is offered after all if an owner moves it to later in the day and it keeps its name. Its portion is then part of what's left again, and goes to the later meals if the owner then drops it.
+- A meal that's "not recorded" is offered after all if an owner moves it to later in the day. Its portion is then part of what's left again, and goes to the later meals if the owner then drops it.
+- If another row takes the name of a meal that's "not recorded", and that meal gets no new one, it's shown with "(old)" after its name.
 
 People:
 - An invitation works once, for whoever has its link, for a week. All of a household's invitations end when anyone stops being its owner.

@@ -36,6 +36,8 @@ pub fn are_close(a: TimeOfDay, b: TimeOfDay) -> Bool { (minute_of(a) - minute_of
 
 pub fn minute_of(time: TimeOfDay) -> Int { time.hour * 60 + time.minute }
 
+pub fn Plan.has_row(self, id: Int?) -> Bool { @mealtimes.any(row => id == row.id) }
+
 // The mealtimes in order, each with what it gets on a day without treats.
 pub fn Plan.usual_portions(self) -> List<(Mealtime, Portion)> {
   claim every i, usual in result {
@@ -65,7 +67,7 @@ pub fn Plan.usual_portions(self) -> List<(Mealtime, Portion)> {
 }
 
 pub spec fn are_apart(a: Mealtime, b: Mealtime) -> Bool {
-  a.name.trim() != b.name.trim() and not are_close(a.time, b.time)
+  a.id != b.id and a.name.trim() != b.name.trim() and not are_close(a.time, b.time)
 }
 
 proof fn mealtimes_are_apart(plan: Plan) {

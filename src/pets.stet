@@ -59,7 +59,8 @@ fn apply_plan(edit db: State, viewer: Viewer, id: Str, old_pet: Pet, plan: Plan)
     invariant db.has_same_days_except(old db, id)
 
     day = viewer.day(db, id, date) else panic("that day was just listed")
-    viewer.save_day(edit db, id, date, replanned(day, plan, viewer.minute_on(date)))
+    changed = replanned(day, old_pet.profile.plan, plan, viewer.minute_on(date))
+    viewer.save_day(edit db, id, date, changed)
   }
 }
 

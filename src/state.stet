@@ -5,11 +5,12 @@ import server/private_rows { Private, Reader }
 import server/saved_state
 import server/store
 import ../share/names { Name }
-import ../share/plans { Allowance }
+import ../share/plans { Plan }
 import ../share/profiles { Profile }
 import ./model/day { Day }
 import ./model/day_changes { Actor, keeps_servings }
 import ./model/household { Household, is_own_move }
+import ./model/rows { with_rows }
 
 pub data HouseholdIndexes { member: store.Index<Text>, invitation: store.Index<Text> }
 
@@ -91,10 +92,11 @@ pub State is saved_state.Stored {
 
     tx.guard_rule("nobody takes, forges or wrongly undoes another's meal or treat", is_fair)
 
-    stays_set_aside = days.all_changes(before.days, (_, old_row, new_row) => {
+    stays_set_aside = days.all_changes(before.days, ((pet_id, _), old_row, new_row) => {
       household_id = old_row?.owner else return true
       reader = private_rows.read_as(household_id)
-      was = old_row?.read(reader) else return true
+      plan = before.plan_of(pet_id, reader) else return false
+      was = with_rows(old_row?.read(reader) else return true, plan)
       actor = Actor { id: user_id, is_owner: before.has_owner(household_id, user_id), now }
       actor.keeps_set_aside(was, new_row?.read(reader) else return true)
     })
@@ -115,7 +117,7 @@ pub State is saved_state.Stored {
       allowance = row.read(reader)?.allowance
       if allowance == old_row?.read(reader)?.allowance { return true }
       home = households.get(row.owner) else return false
-      allowance == after.planned_allowance(pet_id, reader) and date >= home.local_time(now).date
+      allowance == after.plan_of(pet_id, reader)?.allowance and date >= home.local_time(now).date
     })
 
     tx.guard_rule("a day only takes its plan's allowance, and not once it's over", is_from_plan)
@@ -123,8 +125,8 @@ pub State is saved_state.Stored {
     days_follow = pets.all_changes(before.pets, (id, _, new_row) => {
       household_id = new_row?.owner else return true
       reader = private_rows.read_as(household_id)
-      allowance = after.planned_allowance(id, reader)
-      if allowance == before.planned_allowance(id, reader) { return true }
+      allowance = after.plan_of(id, reader)?.allowance
+      if allowance == before.plan_of(id, reader)?.allowance { return true }
       home = households.get(household_id) else return false
       unfinished = days.all().under(id).from((id, home.local_time(now).date)).values()
       unfinished.all(row => row.read(reader)?.allowance == allowance)
@@ -158,9 +160,9 @@ fn State.lets_in(self, household_id: Str, user_id: Str, now: Moment) -> Bool {
   @households.get(household_id) is some(home) and home.lets_in(user_id, now)
 }
 
-fn State.planned_allowance(self, pet_id: Str, reader: Reader) -> Allowance? {
+fn State.plan_of(self, pet_id: Str, reader: Reader) -> Plan? {
   stored = try @pets.get(pet_id)
-  stored.read(reader)?.profile.plan.allowance
+  stored.read(reader)?.profile.plan
 }
 
 pub fn State.remove_pet(edit self, id: Str) {

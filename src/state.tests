@@ -4,7 +4,7 @@ import time
 import ../share/places { Place }
 import ../share/plans { Allowance, Plan, at, three_meals }
 import ../share/scoops { Portion }
-import ./model/day { Treat, portioned }
+import ./model/day { Treat, portioned, without_rows }
 import ./model/household { Invitation }
 import ./model/meal { Claim, Meal, Stamp, Status }
 import ./model/replanning { first_day }
@@ -222,6 +222,17 @@ test "an owner can move a meal that wasn't recorded to later, but not a missed o
     each((first_day(three_meals(), 10 * 60), "ann"), (Day(three_meals()).as_of(10 * 60), ""))
   moved = Meal { name: "Breakfast", time: at("11:00"), portion: 8 }
   expect who_may_replace_breakfast(day, [moved]) == people
+}
+
+test "only an owner renames a meal that wasn't recorded, and another row can't take its place" {
+  unrecorded = first_day(three_meals(), 10 * 60)
+  day = each(unrecorded, without_rows(unrecorded))
+  renamed = Meal { ..unrecorded.meals[0], name: "Brunch" }
+  moved = Meal { name: "Brunch", time: at("11:00"), portion: 8, row_id: 1 }
+  expect who_may_replace_breakfast(day, [each(renamed, moved)]) == "ann"
+  expect who_may_replace_breakfast(day, [Meal { ..renamed, portion: 6 }]) == ""
+  expect who_may_replace_breakfast(day, [Meal { ..moved, row_id: 9 }]) == ""
+  expect who_may_replace_breakfast(Day(three_meals()).as_of(10 * 60), [moved]) == ""
 }
 
 fn who_may_replace_breakfast(day: Day, meals: [Meal]) -> Text {

@@ -72,7 +72,10 @@ view EditPet(id: Text) at "/household/pets/{id}" in Shell {
   <title>"Edit {@saved.name}"</title>
   <hgroup>
     <h1>"Edit {@saved.name}"</h1>
-    <p>"Changes apply at once, to the meals that are still to come."</p>
+    <p>
+      "Changes apply at once, to the meals that are still to come. "
+      "If today's was claimed, served or missed, a meal's new name and time start tomorrow."
+    </p>
   </hgroup>
   <form
     class="long-form"

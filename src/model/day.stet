@@ -2,7 +2,7 @@
 import server/store
 import ../../share/plans { Allowance, Plan, TreatWorth }
 import ../../share/scoops { Amount, even_part, last_shares, quarter }
-import ./meal { Meal, Stamp, are_in_order, closing_minute, have_own_names }
+import ./meal { Meal, Stamp, are_distinct, are_in_order, closing_minute }
 import ./portions {
   are_even, claims_come_first, due, is_waiting, promised, reserved, spent, usual_share,
 }
@@ -19,7 +19,7 @@ pub type Day {
 } where promised(meals) <= max(0, allowance - total_worth(treats) - spent(meals))
   // allow(slow-guard): meals are an hour apart, so a day has at most 24.
   claim are_in_order(@meals)
-    and have_own_names(@meals)
+    and are_distinct(@meals)
     and are_even(@meals)
     and claims_come_first(@meals)
 
@@ -31,7 +31,7 @@ pub fn total_worth(treats: [Treat]) -> Int { treats.sum(treat => treat.worth) }
 pub fn Day.new(plan: Plan) -> Day { portioned(plan.allowance, usual_meals(plan), []) }
 
 pub fn usual_meals(plan: Plan) -> List<Meal> {
-  claim are_in_order(result) and have_own_names(result)
+  claim are_in_order(result) and are_distinct(result)
 
   // They're the plan's mealtimes, and nothing has happened to them.
   claim result.size == plan.mealtimes.size
@@ -40,20 +40,26 @@ pub fn usual_meals(plan: Plan) -> List<Meal> {
   }
 
   claim every meal in result {
-    plan.mealtimes.any(it => meal == Meal { name: it.name, time: it.time, portion: meal.portion })
+    plan.mealtimes.any(
+      it => meal == Meal { name: it.name, time: it.time, portion: meal.portion, row_id: it.id }
+    )
   }
 
   claim every it in plan.mealtimes {
-    result.any(meal => meal.name == it.name and meal.time == it.time)
+    result.any(meal => meal.name == it.name and meal.time == it.time and meal.row_id == it.id)
   }
 
-  plan.usual_portions()
-    .map(((usual, portion)) => Meal { name: usual.name, time: usual.time, portion })
+  plan.usual_portions().map(((usual, portion)) => Meal {
+    name: usual.name,
+    time: usual.time,
+    portion,
+    row_id: usual.id,
+  })
 }
 
 // Makes a day of these, with new portions for the meals that are still to come.
 pub fn portioned(allowance: Allowance, take meals: List<Meal>, take treats: List<Treat>) -> Day {
-  proved require are_in_order(meals) and have_own_names(meals)
+  proved require are_in_order(meals) and are_distinct(meals)
   claim never panics
   claim result.allowance == allowance and result.treats == old treats
   claim result.is_shared_out()
@@ -191,6 +197,19 @@ pub fn Day.with_served(self, index: Int, stamp: Stamp) -> Day {
   var meals = copy @meals
   meals[index].status = :fed(stamp)
   Day { ..self, meals }
+}
+
+// Makes a meal that row's, unless the row already has one.
+pub fn Day.attach(edit self, index: Int, row_id: Int) {
+  proved require 0 <= index < @meals.size
+
+  if not @meals.any(meal => meal.row_id == row_id) { @meals[index].row_id = row_id }
+}
+
+pub fn Day.rename(edit self, index: Int, name: Str) {
+  proved require 0 <= index < @meals.size and not @meals.any(meal => meal.is_called(name))
+
+  @meals[index].name = name
 }
 
 pub fn Day.with_treat(self, treat: Treat) -> Day {

@@ -11,6 +11,11 @@ pub fn treat(worth: TreatWorth) -> Treat {
 
 pub fn sizes(day: Day) -> Text { day.meals.map(meal => figure(meal.portion)).join(" ") }
 
+// The day as an earlier release would have saved it.
+pub fn without_rows(day: Day) -> Day {
+  Day { ..day, meals: day.meals.map(meal => Meal { ..meal, row_id: none }) }
+}
+
 test "treats come out of the meals in whole quarters, from the last meal back" {
   day = Day(three_meals())
   expect sizes(day) == "1 1 1"

@@ -68,19 +68,29 @@ pub fn keeps_servings(before: Day, after: Day) -> Bool {
 }
 
 // What was set aside for a missed meal still is, even if it's being served late. If it wasn't
-// recorded, an owner may resize it by a new allowance, or move it to a time at which it's waiting.
+// recorded, an owner may rename it, resize it by a new allowance, or move it to a time at which
+// it's waiting.
 pub fn Actor.keeps_set_aside(self, before: Day, after: Day) -> Bool {
   before.meals.all(was => {
     if set_aside(was) is none { return true }
-    meal = after.meals.first_where(it => it.name == was.name) else return false
-    is_corrected = match meal.status {
-      :missed => after.allowance != before.allowance
-      :waiting => meal.time != was.time
-      else => false
+    if not @is_owner or not was.is_unrecorded() {
+      return after.meals.any(meal => meal.name == was.name and set_aside(meal) == set_aside(was))
     }
 
-    set_aside(meal) == set_aside(was) or (@is_owner and was.is_unrecorded() and is_corrected)
+    successors(was, after).any(
+      meal => set_aside(meal) == set_aside(was) or match meal.status {
+        :missed => after.allowance != before.allowance
+        :waiting => meal.time != was.time
+        else => false
+      }
+    )
   })
+}
+
+// What a meal may have become. If it hasn't kept its row, it has kept its name or its time.
+fn successors(was: Meal, day: Day) -> List<Meal> {
+  if day.meals.first_where(meal => meal.shares_row(was)) is some(found) { return [found] }
+  day.meals.filter(meal => meal.is_called(was.name) or meal.time == was.time)
 }
 
 fn set_aside(meal: Meal) -> Int? {

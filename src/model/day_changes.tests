@@ -1,9 +1,10 @@
 // Whole days, on which anything may happen in any order.
 import time { TimeOfDay }
 import ../../share/plans { Mealtime, Plan }
-import ./day { by, treat }
+import ./day { by, treat, without_rows }
 import ./feeding { claim_meal, claim_refusal, confirm, record_more, reopen }
 import ./replanning { first_day, replanned }
+import ./rows { with_rows }
 
 // There are few names and rows, so that two plans often share one.
 type RowId = Int where 0 <= it < 8
@@ -55,8 +56,8 @@ fn minute_after(step: Step, now: Int) -> Int {
   }
 }
 
-// Gives none if the step doesn't apply to this day.
-fn after_step(day: Day, step: Step, now: Int) -> Day? {
+// Gives none if the step doesn't apply to this day, which is on `plan`.
+fn after_step(day: Day, plan: Plan, step: Step, now: Int) -> Day? {
   places = List.filled_by(day.meals.size, i => i)
   match step {
     :pass(_) | :turn_clock_back => day.as_of(now)
@@ -80,7 +81,7 @@ fn after_step(day: Day, step: Step, now: Int) -> Day? {
       taken = places.filter(i => day.meals[i].feeder() is not none)
       reopen(day, try taken.get(n % max(1, taken.size)), now)
     }
-    :replan(sketch) => replanned(day, sketch.plan(), now)
+    :replan(sketch) => replanned(day, plan, sketch.plan(), now)
   }
 }
 
@@ -105,11 +106,23 @@ fn note_misses(edit missed: Map<Text, Int>, day: Day) {
   }
 }
 
+// A meal that wasn't recorded can get a new name, so this finds it by its row.
+fn follow_renames(missed: Map<Text, Int>, before: Day, after: Day) -> Map<Text, Int> {
+  noted = before.meals.filter(was => missed.has(was.name))
+  Map.of(noted, was => (now_as(was, after).name, missed.get(was.name) else panic("it's noted")))
+}
+
+// If its row was replaced, it has the same name.
+fn now_as(was: Meal, day: Day) -> Meal {
+  day.meals.first_where(it => it.row_id == was.row_id)
+    else (day.meals.first_where(it => it.name == was.name) else panic("a missed meal is lost"))
+}
+
 // An owner can correct a meal that wasn't recorded, by a new allowance or by moving it to a time
 // that's still to come.
 fn forget_corrected(edit missed: Map<Text, Int>, before: Day, after: Day) {
   for was in before.meals.filter(it => it.status is :missed and it.was_added_late) {
-    meal = after.meals.first_where(it => it.name == was.name) else continue
+    meal = now_as(was, after)
     if after.allowance != before.allowance or (meal.status is :waiting and meal.time != was.time) {
       _ = missed.swap_remove(was.name)
     }
@@ -121,11 +134,13 @@ test "whatever follows a miss, no meal is larger than if the missed one had been
   start: HalfHour,
   steps: List<Step>,
 ) {
-  var now = start * 30, day = first_day(sketch.plan(), now), missed = Map<Text, Int>()
+  var now = start * 30, plan = sketch.plan()
+  var day = first_day(plan, now), missed = Map<Text, Int>()
   note_misses(edit missed, day)
   for step in steps {
     now = minute_after(step, now)
-    changed = after_step(day, step, now) else continue
+    changed = after_step(day, plan, step, now) else continue
+    if step is :replan(edited) { plan = edited.plan() }
 
     // The rules that every save is held to let each of these steps through.
     ann = Actor { id: "ann", is_owner: step is :replan(_), now: Moment.epoch() }
@@ -133,6 +148,7 @@ test "whatever follows a miss, no meal is larger than if the missed one had been
     expect keeps_servings(day, changed)
 
     forget_corrected(edit missed, day, changed)
+    missed = follow_renames(missed, day, changed)
     day = changed
     note_misses(edit missed, day)
     for name, portion in missed {
@@ -182,14 +198,40 @@ test "however its rows are edited, a day goes just as it would had they kept the
     now = minute_after(step, now)
     if step is :replan(edited) {
       if takes_over_a_name(plan, edited.plan(), day, twin) { continue }
+      day = replanned(day, plan, edited.plan(), now)
+      twin = replanned(twin, numbered(plan), numbered(edited.plan()), now)
       plan = edited.plan()
-      day = replanned(day, plan, now)
-      twin = replanned(twin, numbered(plan), now)
     } else {
-      day = after_step(day, step, now) else continue
-      twin = after_step(twin, step, now) else panic("the two were alike")
+      day = after_step(day, plan, step, now) else continue
+      twin = after_step(twin, numbered(plan), step, now) else panic("the two were alike")
     }
 
     expect without_names(day) == without_names(twin)
+  }
+}
+
+test "a day that was saved without its rows takes a new plan like any other" (
+  sketch: Sketch,
+  start: HalfHour,
+  steps: List<Step>,
+  last: Sketch,
+) {
+  var now = start * 30, plan = sketch.plan()
+  var day = first_day(plan, now)
+  for step in steps {
+    now = minute_after(step, now)
+    day = after_step(day, plan, step, now) else continue
+    if step is :replan(edited) { plan = edited.plan() }
+
+    changed = replanned(without_rows(day), plan, last.plan(), now)
+    ann = Actor { id: "ann", is_owner: true, now: Moment.epoch() }
+    expect ann.keeps_set_aside(with_rows(without_rows(day), plan), changed)
+
+    // After an earlier edit, a meal's row can only be guessed.
+    if day.meals.all(
+      meal => plan.mealtimes.any(it => meal.row_id == it.id and meal.name == it.name)
+    ) {
+      expect changed == replanned(day, plan, last.plan(), now)
+    }
   }
 }

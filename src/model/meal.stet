@@ -23,6 +23,16 @@ pub data Meal {
 
   // If it was missed and then claimed late, this is what had been set aside for it.
   missed_portion: Portion? = none,
+
+  // The id of its mealtime, which stays the same however that row of the plan is edited. Meals that
+  // earlier releases saved have none.
+  row_id: Int? = none,
+}
+
+pub fn Meal.is_called(self, name: Str) -> Bool { @name.trim() == name.trim() }
+
+pub fn Meal.shares_row(self, other: Meal) -> Bool {
+  @row_id is not none and @row_id == other.row_id
 }
 
 pub fn Meal.is_to_come(self) -> Bool { @status is :waiting | :claimed(_) }
@@ -79,9 +89,13 @@ pub spec fn are_in_order(meals: [Meal]) -> Bool {
   }
 }
 
-pub spec fn have_own_names(meals: [Meal]) -> Bool {
+// Whether each has its own name, and no row of the plan has two of them.
+pub spec fn are_distinct(meals: [Meal]) -> Bool {
   every j in 0..meals.size {
-    every i in 0..j { meals[i].name.trim() != meals[j].name.trim() }
+    every i in 0..j {
+      meals[i].name.trim() != meals[j].name.trim()
+        and (meals[i].row_id is none or meals[i].row_id != meals[j].row_id)
+    }
   }
 }
 

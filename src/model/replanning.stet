@@ -2,10 +2,9 @@
 import ../../share/plans { Allowance, Plan, are_close, minute_of }
 import ../../share/scoops { Portion, even_part, max_allowance, nth_share, quarter }
 import ./day { Day, mark_missed, portioned, usual_meals }
-import ./meal {
-  Meal, are_in_order, closing_minute, have_own_names, last_call_minute, opening_minute,
-}
+import ./meal { Meal, are_distinct, are_in_order, closing_minute, last_call_minute, opening_minute }
 import ./portions { spent }
+import ./rows
 
 part lemmas/replanning
 
@@ -42,7 +41,20 @@ pub fn first_day(plan: Plan, minute: Int) -> Day {
 
 // What has happened stays as it is, and the rest of the day follows the new plan. `day` has to be
 // up to date.
-pub fn replanned(day: Day, plan: Plan, minute: Int) -> Day {
+pub fn replanned(day: Day, old_plan: Plan, plan: Plan, minute: Int) -> Day {
+  // Whatever its row becomes, a meal that was claimed, served or missed is that row's only meal.
+  claim every was in day.meals {
+    if has_happened(was) and plan.mealtimes.any(it => was.row_id == it.id) {
+      result.meals.any(meal => meal.continues(was))
+        and every meal in result.meals { meal.row_id != was.row_id or meal.continues(was) }
+    }
+  }
+
+  fitted(rows.matched(day, old_plan, plan), plan, minute)
+}
+
+// The same, for a day whose meals have been matched with the plan's rows.
+fn fitted(day: Day, plan: Plan, minute: Int) -> Day {
   claim result.allowance == plan.allowance
     and result.treats == day.treats
     and result.is_shared_out()
@@ -81,7 +93,9 @@ pub fn replanned(day: Day, plan: Plan, minute: Int) -> Day {
   claim every mealtime in plan.mealtimes {
     minute > minute_of(mealtime.time)
       or result.meals.any(
-        meal => meal.name.trim() == mealtime.name.trim() or are_close(meal.time, mealtime.time)
+        meal => meal.row_id == mealtime.id
+          or meal.name.trim() == mealtime.name.trim()
+          or are_close(meal.time, mealtime.time)
       )
   }
 
@@ -123,7 +137,7 @@ spec fn was_on_offer(meal: Meal, earlier: [Meal], index: Int) -> Bool {
   require 0 <= index < earlier.size
 
   earlier[index].status is :waiting
-    and earlier[index].name.trim() == meal.name.trim()
+    and earlier[index].shares_row(meal)
     and opening_minute(earlier, index) <= minute_of(meal.time)
 }
 
@@ -131,7 +145,9 @@ spec fn was_on_offer(meal: Meal, earlier: [Meal], index: Int) -> Bool {
 // move to a new time can put it back.
 spec fn stands_for(meal: Meal, was: Meal, day: Day, plan: Plan) -> Bool {
   cut = max(0, day.allowance - plan.allowance)
-  meal.name == was.name
+  meal.row_id == was.row_id
+    and (meal.name == was.name
+      or plan.mealtimes.any(it => was.row_id == it.id and it.name.trim() == meal.name.trim()))
     and if meal.status is :waiting {
       meal.time != was.time
     } else {
@@ -140,16 +156,18 @@ spec fn stands_for(meal: Meal, was: Meal, day: Day, plan: Plan) -> Bool {
 }
 
 spec fn moves(plan: Plan, meal: Meal) -> Bool {
-  plan.mealtimes.any(it => it.name.trim() == meal.name.trim() and it.time != meal.time)
+  plan.mealtimes.any(it => meal.row_id == it.id and it.time != meal.time)
 }
 
 spec fn is_planned(plan: Plan, meal: Meal) -> Bool {
-  plan.mealtimes.any(it => it.name.trim() == meal.name.trim() and it.time == meal.time)
+  plan.mealtimes.any(
+    it => meal.row_id == it.id and it.name.trim() == meal.name.trim() and it.time == meal.time
+  )
 }
 
 // The meals that stay on the day whatever the plan says.
 fn carried_over(day: Day, allowance: Allowance, usual: [Meal]) -> List<Meal> {
-  proved require are_in_order(usual)
+  proved require are_in_order(usual), are_distinct(usual)
   claim are_all_different(result)
   claim are_carried(result, day, allowance, usual)
   claim result.any(meal => meal.status is :waiting)
@@ -184,8 +202,8 @@ fn carried_over(day: Day, allowance: Allowance, usual: [Meal]) -> List<Meal> {
   kept
 }
 
-// A meal that wasn't recorded is only a guess, so an owner can still put its size and its time
-// right.
+// A meal that wasn't recorded is only a guess, so an owner can still put its size, its name and its
+// time right.
 fn carried(day: Day, index: Int, allowance: Allowance, usual: [Meal]) -> Meal {
   proved require 0 <= index < day.meals.size
 
@@ -206,22 +224,25 @@ fn resized(day: Day, index: Int, allowance: Allowance) -> Portion {
   (day.meals[index].portion + change).clamp(0, max_allowance)
 }
 
-// If the plan gives this meal a new time that's free, it's waiting there. It takes its portion
-// along, which is set aside again if that time has gone too.
+// The meal takes its row's name, if that's free. If the row also has a new time that's free, it's
+// waiting there. It takes its portion along, which is set aside again if that time has gone too.
 fn moved(meal: Meal, day: Day, usual: [Meal]) -> Meal {
-  time = usual.first_where(other => have_same_name(other, meal))?.time else return meal
-  is_taken = day.meals.any(other => {
-    other.status is not :waiting and other.time != meal.time and are_close(other.time, time)
-  })
+  row = usual.first_where(other => other.shares_row(meal)) else return meal
+  others = day.meals.filter(other => other.status is not :waiting and other.time != meal.time)
+  if others.any(other => other.is_called(row.name)) { return meal }
 
-  if time == meal.time or is_taken { return meal }
-  Meal { ..meal, time, status: :waiting, was_added_late: false }
+  renamed = Meal { ..meal, name: row.name }
+  if row.time == meal.time or others.any(other => are_close(other.time, row.time)) {
+    return renamed
+  }
+
+  Meal { ..renamed, time: row.time, status: :waiting, was_added_late: false }
 }
 
 // Adds the plan's other meals to those that are kept.
 fn merged(kept: [Meal], usual: [Meal]) -> List<Meal> {
-  proved require are_all_different(kept), are_in_order(usual), have_own_names(usual)
-  claim are_in_order(result) and have_own_names(result)
+  proved require are_all_different(kept), are_in_order(usual), are_distinct(usual)
+  claim are_in_order(result) and are_distinct(result)
   claim every meal in kept { result.has(meal) }
   claim every meal in usual { is_among(kept, meal) or result.has(meal) }
   claim every meal in result { kept.has(meal) or usual.has(meal) }
@@ -235,21 +256,21 @@ fn merged(kept: [Meal], usual: [Meal]) -> List<Meal> {
 
 // A wholly new mealtime that can no longer be served starts tomorrow.
 fn for_today(all: [Meal], day: Day, minute: Int) -> List<Meal> {
-  proved require are_in_order(all), have_own_names(all)
-  claim are_in_order(result) and have_own_names(result)
+  proved require are_in_order(all), are_distinct(all)
+  claim are_in_order(result) and are_distinct(result)
   claim every meal in result { all.has(meal) }
   claim every meal in all {
-    if is_among(day.meals, meal) or minute <= minute_of(meal.time) { result.has(meal) }
+    if had_place(day, meal) or minute <= minute_of(meal.time) { result.has(meal) }
   }
 
-  spec keeps_spent = all.all(meal => meal.status is :waiting or is_among(day.meals, meal))
+  spec keeps_spent = all.all(meal => meal.status is :waiting or had_place(day, meal))
   claim if keeps_spent { spent(result) == spent(all) }
 
   var meals = List<Meal>()
   for i, meal in all {
-    invariant are_in_order(meals) and have_own_names(meals)
+    invariant are_in_order(meals) and are_distinct(meals)
     invariant every other in all[..i] {
-      if is_among(day.meals, other) or minute <= minute_of(other.time) { meals.has(other) }
+      if had_place(day, other) or minute <= minute_of(other.time) { meals.has(other) }
     }
 
     invariant if keeps_spent { spent(meals) == spent(all[..i]) }
@@ -257,7 +278,7 @@ fn for_today(all: [Meal], day: Day, minute: Int) -> List<Meal> {
       any at in 0..i { all[at] == other }
     }
 
-    if is_among(day.meals, meal) or minute < last_call_minute(all, i) { meals.push(meal) }
+    if had_place(day, meal) or minute < last_call_minute(all, i) { meals.push(meal) }
   }
 
   meals
@@ -265,8 +286,15 @@ fn for_today(all: [Meal], day: Day, minute: Int) -> List<Meal> {
 
 fn is_among(meals: [Meal], meal: Meal) -> Bool { meals.any(other => are_same(other, meal)) }
 
-// A meal that has been renamed or moved is still the same meal, and mustn't be served again.
-fn are_same(a: Meal, b: Meal) -> Bool { have_same_name(a, b) or are_close(a.time, b.time) }
+// Whether the day had a meal for that row, or at about that time.
+fn had_place(day: Day, meal: Meal) -> Bool {
+  day.meals.any(was => was.shares_row(meal) or are_close(was.time, meal.time))
+}
+
+// A meal mustn't be served again, whether for its row, under its name or within its hour.
+fn are_same(a: Meal, b: Meal) -> Bool {
+  a.shares_row(b) or a.is_called(b.name) or are_close(a.time, b.time)
+}
 
 spec fn are_all_different(meals: [Meal]) -> Bool {
   every j in 0..meals.size {
@@ -274,12 +302,10 @@ spec fn are_all_different(meals: [Meal]) -> Bool {
   }
 }
 
-fn have_same_name(a: Meal, b: Meal) -> Bool { a.name.trim() == b.name.trim() }
-
 // Marks the waiting meals whose time has gone as missed. `earlier` is the day's meals under the old
 // plan.
 fn close_overdue(meals: [Meal], earlier: [Meal], minute: Int) -> List<Meal> {
-  proved require have_own_names(earlier)
+  proved require are_distinct(earlier)
   claim result.size == meals.size and spent(result) >= spent(meals)
   claim every i in 0..meals.size {
     if meals[i].status is :waiting and minute >= closing_minute(meals, i) {
@@ -315,7 +341,7 @@ spec fn is_closed(meal: Meal, was: Meal, earlier: [Meal]) -> Bool {
 
 // Gives none if nobody could have served the meal at its new time, as when dinner is put at 6 AM.
 fn offered_portion(meal: Meal, earlier: [Meal]) -> Portion? {
-  proved require have_own_names(earlier)
+  proved require are_distinct(earlier)
   claim match result {
     some(portion) => any i in 0..earlier.size {
       was_on_offer(meal, earlier, i) and earlier[i].portion == portion
@@ -323,6 +349,6 @@ fn offered_portion(meal: Meal, earlier: [Meal]) -> Portion? {
     none => every i in 0..earlier.size { not was_on_offer(meal, earlier, i) }
   }
 
-  index = try earlier.find_where(was => was.status is :waiting and have_same_name(was, meal))
+  index = try earlier.find_where(was => was.status is :waiting and was.shares_row(meal))
   if opening_minute(earlier, index) <= minute_of(meal.time) { earlier[index].portion } else { none }
 }

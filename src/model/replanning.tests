@@ -2,17 +2,23 @@ import ../../share/plans { Mealtime, at, three_meals }
 import ./day { by, minute, sizes, treat }
 import ./feeding { claim_meal, claim_refusal, confirm }
 
-fn after_breakfast() -> Day {
+pub fn after_breakfast() -> Day {
   confirm(claim_meal(Day(three_meals()), 0, minute("08:00"), by("ann")), 0, 8, by("ann"))
 }
 
+// Each name has its own row, and the first three are those of `three_meals`.
+fn row_for(name: Str) -> Int {
+  names: [Str] = ["Breakfast", "Lunch", "Dinner", "Morning", "Snack", "Tea", "Supper"]
+  (names.find(name) else panic("that name has no row")) + 1
+}
+
 fn with_times(times: [(Str, Str)]) -> Plan {
-  mealtimes = times.map(((name, time)) => Mealtime { id: minute(time), name, time: at(time) })
+  mealtimes = times.map(((name, time)) => Mealtime { id: row_for(name), name, time: at(time) })
   Plan { ..three_meals(), mealtimes }
 }
 
-fn changed_at(time: Str, day: Day, plan: Plan) -> Day {
-  replanned(day.as_of(minute(time)), plan, minute(time))
+pub fn changed_at(time: Str, day: Day, plan: Plan, from: Plan = three_meals()) -> Day {
+  replanned(day.as_of(minute(time)), from, plan, minute(time))
 }
 
 test "a pet that's added in the afternoon doesn't get the whole day's food at dinner" {
@@ -101,7 +107,7 @@ data Change { hours: (Hour, Hour, Hour), wait: Wait, claims: Bool }
 test "through any changes of plan, a day keeps its claims, and its meals stay distinct and in order" (
   changes: List<Change>,
 ) {
-  var day = Day(three_meals()), now = 0
+  var plan = three_meals(), day = Day(three_meals()), now = 0
   for change in changes {
     (a, b, c) = change.hours
     if a == b or b == c or a == c { continue }  // No plan can have two meals at one time.
@@ -115,11 +121,9 @@ test "through any changes of plan, a day keeps its claims, and its meals stay di
 
     times = [a, b, c].map(hour => "{hour.zero_pad(2)}:00")
     claimed = day.meals.count(meal => meal.feeder() is not none)
-    day = replanned(
-      day,
-      with_times([("Breakfast", times[0]), ("Tea", times[1]), ("Dinner", times[2])]),
-      now,
-    )
+    edited = with_times([("Breakfast", times[0]), ("Tea", times[1]), ("Dinner", times[2])])
+    day = replanned(day, plan, edited, now)
+    plan = edited
     expect day.meals.count(meal => meal.feeder() is not none) == claimed
     expect Set.of(day.meals.map(meal => copy meal.name)).size == day.meals.size
       and not day.meals.is_empty()

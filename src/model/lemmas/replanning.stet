@@ -1,4 +1,4 @@
-// Steps in the proofs about a change of plan. Their parameters are named as in `replanned`.
+// Steps in the proofs about a change of plan. Their parameters are named as in `fitted`.
 part of replanning
 
 spec fn are_carried(kept: [Meal], day: Day, allowance: Allowance, usual: [Meal]) -> Bool {
@@ -27,8 +27,8 @@ spec fn are_settled(today: [Meal], after: [Meal], day: Day) -> Bool {
 proof fn kept_meals_get_through(day: Day, plan: Plan, usual: [Meal], kept: [Meal], all: [Meal]) {
   require are_carried(kept, day, plan.allowance, usual), are_fresh(usual, plan)
   require every meal in all { kept.has(meal) or usual.has(meal) }
-  claim every meal in kept { is_among(day.meals, meal) }
-  claim all.all(meal => meal.status is :waiting or is_among(day.meals, meal))
+  claim every meal in kept { had_place(day, meal) }
+  claim all.all(meal => meal.status is :waiting or had_place(day, meal))
   claim if kept.any(meal => meal.status is :waiting) {
     day.meals.any(was => was.is_unrecorded() and moves(plan, was))
   }
@@ -59,13 +59,19 @@ proof fn nothing_is_lost(
   after: [Meal],
 ) {
   require are_carried(kept, day, plan.allowance, usual), are_settled(today, after, day)
-  require every meal in kept { today.has(meal) }
+  require are_fresh(usual, plan), every meal in kept { today.has(meal) }
   claim every was in day.meals {
     if has_happened(was) { after.any(meal => meal.continues(was)) }
   }
 
   claim every was in day.meals {
     if was.is_unrecorded() { after.any(meal => stands_for(meal, was, day, plan)) }
+  }
+
+  prove every i, was in day.meals {
+    if was.is_unrecorded() {
+      stands_for(carried(day, i, plan.allowance, usual), was, day, plan)
+    }
   }
 }
 
