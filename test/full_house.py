@@ -56,6 +56,13 @@ def fill_household():
     pets = [call("pets/add", household_id=home, details=details) for _ in range(13)]
     assert "up to 12 pets" in pets.pop()["message"]
 
+    # Some meal is open at any time of day, and the treats will cut it to nothing.
+    today = call("board/today")[0]["pets"][0]["today"]
+    meal = next(meal for meal in today["meals"] if meal["may_claim"])
+    slot = {"pet_id": pets[0], "date": today["date"], "name": meal["name"]}
+    refusal = call("meals/claim_meal", slot=slot)
+    assert not refusal or "too late" in refusal["message"]  # The next meal may have just opened.
+
     logged = [call("treats/log", pet_id=pet, kind_id=0) for pet in pets for _ in range(100)]
     started = time.monotonic()
     [board] = call("board/today")
@@ -64,6 +71,17 @@ def fill_household():
     # Midnight may have passed while the treats were being logged.
     todays = sum(treat["date"] == board["date"] for treat in logged)
     assert sum(pet["today"]["totals"]["treats"] for pet in board["pets"]) == todays * 32
+
+    if not refusal and logged[99]["date"] == slot["date"]:
+        assert not call("meals/record_more", slot=slot, portion=meal["portion"])
+
+    # Every row moves by an hour, and takes another's name.
+    rows = [{"id": i, "name": f"Meal {7 - i}", "time": f"{3 * i + 1:02}:00"} for i in range(8)]
+    edited = {**details, "plan": {**plan, "allowance": 16, "mealtimes": rows}}
+    started = time.monotonic()
+    saved = call("pets/update", id=pets[0], change={"was": details, "now": edited})
+    print(f"Changing a full day's plan took {(time.monotonic() - started) * 1000:.0f} ms.")
+    assert saved.get("plan", {}).get("allowance") == 16, saved
 
 
 os.environ["SMTP"] = "log"  # The code to join is then printed.
