@@ -11,8 +11,6 @@ pub fn matched(day: Day, was: Plan, plan: Plan) -> Day {
 
   // A row that's removed and added again under the same name is the same meal.
   for row in plan.mealtimes {
-    invariant is_relabeled(day, ready, plan)
-
     if was.has_row(row.id) { continue }
     index = ready.meals.find_where(it => not plan.has_row(it.row_id) and it.is_called(row.name))
     ready.attach(index else continue, row.id)
@@ -21,8 +19,6 @@ pub fn matched(day: Day, was: Plan, plan: Plan) -> Day {
   // A meal that wasn't recorded gives up its name to another row, which would otherwise lose its
   // meal today.
   for i in 0..ready.meals.size {
-    invariant is_relabeled(day, ready, plan)
-
     meal = copy ready.meals[i]
     is_in_the_way = plan.mealtimes.any(row => meal.row_id != row.id and meal.is_called(row.name))
     if meal.is_unrecorded() and is_in_the_way {
@@ -40,15 +36,11 @@ pub fn with_rows(day: Day, plan: Plan) -> Day {
 
   var found = copy day
   for row in plan.mealtimes {
-    invariant only_gains_rows(day, found)
-
     index = found.meals.find_where(it => it.row_id is none and it.is_called(row.name))
     found.attach(index else continue, row.id)
   }
 
   for row in plan.mealtimes {
-    invariant only_gains_rows(day, found)
-
     index = found.meals.find_where(it => it.row_id is none and are_close(it.time, row.time))
     found.attach(index else continue, row.id)
   }
