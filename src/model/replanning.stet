@@ -50,6 +50,22 @@ pub fn replanned(day: Day, old_plan: Plan, plan: Plan, minute: Int) -> Day {
     }
   }
 
+  // Matching rows loses nothing that has happened, and what's offered is on the new plan.
+  claim result.allowance == plan.allowance
+    and result.treats == day.treats
+    and result.is_shared_out()
+  claim every was in day.meals {
+    if has_happened(was) {
+      result.meals.any(meal => meal.continues(Meal { ..was, row_id: meal.row_id }))
+    }
+  }
+
+  claim every i, meal in result.meals {
+    if meal.status is :waiting {
+      is_planned(plan, meal) and minute < closing_minute(result.meals, i)
+    }
+  }
+
   fitted(rows.matched(day, old_plan, plan), plan, minute)
 }
 
