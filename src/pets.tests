@@ -136,6 +136,7 @@ test "a day that was over keeps its allowance, and can be fed, if the clock is m
 // Has Ann fill in the row of the form that began as Breakfast at 8:00.
 fn edit_breakfast(home: Home, name: Str, time: Str) {
   tab = home.ann.open_tab("/household/pets/{home.rex}")
+  expect tab.has_text(css("hgroup"), "its new name and time start tomorrow.")
   tab.type("Name of meal 2", name)
   tab.type("Time of meal 2", time)
   tab.click("Save")

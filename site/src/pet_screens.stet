@@ -74,7 +74,7 @@ view EditPet(id: Text) at "/household/pets/{id}" in Shell {
     <h1>"Edit {@saved.name}"</h1>
     <p>
       "Changes apply at once, to the meals that are still to come. "
-      "If today's was claimed, served or missed, a meal's new name and time start tomorrow."
+      "If a meal was claimed, served or missed today, its new name and time start tomorrow."
     </p>
   </hgroup>
   <form
