@@ -1,23 +1,28 @@
 # Notes
 
 ## Open questions
-- **Should moving the next meal give a missed one longer?** Here it does, since a missed meal can be served until the next one opens. So if Lunch is put off at 11:30, a missed Breakfast can be claimed late again, out of what was set aside for it.
+- **If a kind of treat is changed today, what does it count for yesterday?** Here it counts for what the plan says now, which the form shows. To log it at its old worth, or after it's removed, use a one-off treat.
 
 ## Rules that always hold
 Who may see and do what:
 - Only a household's people see its pets, meals, treats and people. Nobody sees anyone's email address.
-- Everyone in a household claims and confirms meals, and logs treats.
+- Everyone in a household claims, confirms and records meals, notes leftovers, and logs treats.
 - Only an owner sets up pets, changes the household, invites people, and changes or removes them. Anyone may leave.
 - Nobody gets into a household without an owner's invitation, and a household always has an owner.
 - A sitter has a last day, and can't see or do anything there after it.
 
 Feeding:
 - When two people claim the same meal, only one gets it, and the other sees who did.
-- Only its claimer records a meal, at no more than it was claimed with, and it keeps that size until it's undone.
+- Only its claimer records a claimed meal, at no more than it was claimed with. A served meal keeps its size until it's undone.
+- Nobody records over a claim or a served meal, and whoever tries sees who has it.
+- Recording a meal without a claim, leftovers or a treat never enlarges a portion to come, or what's left today.
+- The board and the history count as eaten exactly what was served, less leftovers, plus treats.
 - An ordinary confirmation never takes a day over its allowance.
-- Nobody claims a meal or logs a treat in someone else's name.
-- Only an owner, or whoever logged it, can undo a confirmed meal or a treat.
-- A day's allowance comes only from its pet's plan, and a day that's over keeps the one that it had.
+- Nobody claims or records a meal, notes leftovers or logs a treat in someone else's name.
+- Only an owner, or whoever logged it, can undo a served meal or a treat.
+- A meal has one note of leftovers. Only an owner, or whoever last wrote it, can change or remove it, and anyone else is told who wrote it. Undoing the meal removes it too.
+- A day's allowance comes only from its pet's plan, and a day that's over keeps the one that it had, even if nothing was logged on it.
+- An entry for yesterday never changes today's amounts, and nothing is entered for a day before the pet was added.
 - Portions are whole quarter scoops.
 - The portions still to come never add up to more than what's left of the day's allowance.
 - A missed meal doesn't enlarge later ones.
@@ -30,8 +35,8 @@ Meals:
 - A change of time zone only moves the clock. Meals that it jumps over are missed, even for a new pet, and a new date has a full allowance. If it goes back, a meal that was saved as missed or "not recorded" stays so, and is claimed "late" in its hours.
 - A meal can be claimed from two hours before its time, and is missed two hours after, or at midnight. Meals less than four hours apart split the time between them.
 - Meals share the remainder evenly. Odd quarters go to the earlier ones, and an odd eighth goes unserved.
-- A missed meal's portion is set aside, and isn't part of what's left today. While a meal stands missed, taking back a treat or changing the plan can't raise a later one above what it would get on a day without treats.
-- A missed meal can still be served, late and no larger, until the next meal opens.
+- A missed meal's portion is set aside, and isn't part of what's left today. While a meal stands missed, or was recorded after it was missed, taking back a treat or changing the plan can't raise a later one above what it would get on a day without treats.
+- A missed meal can still be served, late and no larger, until the next meal opens. So putting off the next meal gives it longer.
 - A missed meal doesn't get its portion back when the treat that shrank it is undone. The difference shows as left today.
 - Treats may go over the allowance, since the pet has already eaten them. The board says by how much.
 - A meal that treats have left nothing for can't be claimed, even late. It isn't called missed, unless it was before those treats, or the day turns out to have food to spare, as when they're taken back.
@@ -39,8 +44,25 @@ Meals:
 - The claimer of a meal that's cut may instead say that they had already served more: any whole quarters above the cut portion, up to what it was cut from. That may take the day over its allowance. A late meal counts as cut from what was set aside for it.
 - A claim never runs out, since the bowl may have been filled. After 15 minutes anyone may release it.
 - A claimer can give a meal back, and an owner can release it at any time. A late meal that's given back or undone is missed again, with the portion that was first set aside.
-- Today's and yesterday's entries can be confirmed or undone. Older ones are fixed.
-- Yesterday's missed meals stay on the board until the pet has had a meal today. A day on which nothing was done says that nothing was logged.
+- Today's and yesterday's entries can be made, confirmed or undone, from the board or the history. Older ones are fixed.
+- Yesterday's missed and refused meals stay on the board until the pet has eaten some of a meal today. A day on which nothing was done says that nothing was logged.
+
+A meal fed without a claim:
+- It can be recorded once it has opened, if nobody has claimed or served it: whole quarters from ¼ to 20 scoops, at any time on its day that isn't in the future. It's then a served meal, shown as "recorded later".
+- The form suggests its portion (at least ¼), and its mealtime, or now if that's earlier.
+- More than its portion shrinks what's to come, and may take the day over its allowance. If it's less, the difference is set aside.
+- Undoing it makes it waiting, if it was waiting and is still in its hours. Otherwise it's missed, or "not recorded" if it was that, with the portion that it had before.
+- A time that the clocks skipped is refused, and one that they showed twice is taken as the first. That goes for a treat's time too.
+
+Leftovers:
+- They're whole quarters, from ¼ to all of a served meal. The meal keeps its served size, and shows what was eaten and who noted it.
+- They're set aside, which changes no portion, nor what's left today. They don't count toward being over the allowance.
+- A meal that was all left is "refused". It isn't offered again, the headline doesn't answer "Yes", and it's flagged wherever a missed meal is. In "Who gave what" it's still one of its feeder's meals.
+
+Treats and yesterday:
+- A one-off treat has a name and a worth within a kind of treat's limits, and doesn't join the plan. It may have the same name as a kind.
+- Any treat can be logged for yesterday, with a time. It counts toward that day's 100, and a day's treats are listed by when they were given.
+- If nothing was logged yesterday, its first entry gives it the allowance and mealtimes that it really had, and its other meals are missed at their usual portions.
 
 Plans:
 - An allowance is from ¼ to 20 scoops, with at least ¼ for each meal. A treat counts for 0 to 4 scoops, in eighths.
