@@ -7,6 +7,7 @@ import ./model/day { Day, Totals }
 import ./model/feeding
 import ./model/household
 import ./model/meal { Meal, Stamp, opening_minute }
+import ./model/portions { shortfall }
 import ./state { State }
 
 // Who did something, and when.
@@ -98,7 +99,7 @@ pub fn phase_of(db: State, viewer: Viewer, date: Date, day: Day, index: Int) -> 
   // It owns up to each missed meal, unless that was empty and the allowance still has no room for
   // it.
   spec actual = day.meals[index]
-  spec spoken_for = day.meals.sum(it => it.portion) + day.treats.sum(it => it.worth)
+  spec spoken_for = day.meals.sum(it => it.portion) + shortfall(day.meals) + day.treats.sum(it => it.worth)
   claim (result is :missed | :untracked)
     == (actual.status is :missed and (actual.portion > 0 or spoken_for + quarter <= day.allowance))
   claim if result is :untracked { actual.was_added_late }

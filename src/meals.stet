@@ -91,7 +91,7 @@ fn explain(db: State, viewer: Viewer, meal: Str, refusal: Refusal) -> CallError 
     :portion_changed(portion) =>
       "The portion has just changed to {scoops.text(portion)}. Adjust the bowl, and confirm again."
     :not_cut => "{meal} has its whole portion, so confirm it as usual."
-    :outside_cut(least, most) =>
+    :outside_range(least, most) =>
       "Choose from {scoops.figure(least)} to {scoops.text(most)}, in whole quarters."
   })
 

@@ -175,6 +175,34 @@ test "a meal is recorded at no more than its claim, and then keeps that size" (
   expect second == first or who_may_turn(recorded, resized) == ""
 }
 
+fn with_breakfast(change: fn(edit Meal)) -> Private<Day> {
+  var meals = copy Day(three_meals()).meals
+  change(edit meals[0])
+  Private("elm", portioned(24, meals, []))
+}
+
+// `had` is the portion that the breakfast is said to have had before.
+fn recorded_by(user_id: Str, portion: Portion, had: Portion = 8) -> Private<Day> {
+  with_breakfast(meal => {
+    meal = Meal { ..meal, status: :fed(stamp(user_id)), portion, unclaimed_portion: had }
+  })
+}
+
+test "a meal is recorded without a claim in one's own name, and only if nobody has it" {
+  expect who_may_turn(day_with(:waiting), recorded_by("bo", each(2, 160))) == "bo"
+  taken = each(claimed_by("bo"), claimed_by("ann"), claimed_by("bo", 1h), :fed(stamp("bo")))
+  expect who_may_turn(day_with(taken), recorded_by("ann", 8)) == ""
+}
+
+test "a recorded meal keeps its size, and none of its portion goes to the later ones" {
+  expect who_may_turn(day_with(:waiting), each(recorded_by("bo", 2, had: 2), recorded_by("bo", 0)))
+    == ""
+  expect who_may_turn(recorded_by("bo", 2), each(recorded_by("bo", 4), served_by("bo", 2))) == ""
+
+  // This one has forgotten that it was missed.
+  expect who_may_turn(day_with(:missed), recorded_by("bo", 2)) == ""
+}
+
 fn set_plan(edit db: State, allowance: Allowance) {
   var profile = dog("Rex")
   profile.plan.allowance = allowance

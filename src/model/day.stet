@@ -4,7 +4,7 @@ import ../../share/plans { Allowance, Plan, TreatWorth }
 import ../../share/scoops { Amount, even_part, last_shares, quarter }
 import ./meal { Meal, Stamp, are_distinct, are_in_order, closing_minute }
 import ./portions {
-  are_even, claims_come_first, due, is_waiting, promised, reserved, spent, usual_share,
+  are_even, claims_come_first, due, is_waiting, promised, reserved, shortfall, spent, usual_share,
 }
 
 // A treat keeps the name and the worth that its kind had when it was given.
@@ -73,15 +73,15 @@ pub fn portioned(allowance: Allowance, take meals: List<Meal>, take treats: List
 
   // After a miss, no meal that's waiting is larger than on a day when nothing goes wrong.
   claim every i, meal in result.meals {
-    if meal.status is :waiting and result.meals.any(other => other.status is :missed) {
+    if meal.status is :waiting and result.meals.any(other => other.counts_as_miss()) {
       meal.portion <= even_part(allowance / quarter, result.meals.size, i) * quarter
     }
   }
 
   budget = min(max(0, allowance - total_worth(treats)), limit_after_miss(allowance, meals))
   portions.spread(budget, edit meals)
-  prove meals.any(meal => meal.status is :missed) == (old meals).any(meal => meal.status is :missed)
-  prove meals.sum(meal => meal.portion) == promised(meals) + spent(meals)
+  prove has_miss(meals) == has_miss(old meals)
+  prove meals.sum(meal => meal.portion) <= promised(meals) + spent(meals)
   prove every i in 0..meals.size {
     due(budget, meals, i) == fair_portion(allowance, total_worth(treats), meals, i)
   } by {
@@ -108,15 +108,17 @@ pub spec fn fair_portion(allowance: Allowance, treats: Int, meals: [Meal], index
   require 0 <= index < meals.size
 
   portion = due(allowance - treats, meals, index)
-  is_limited = meals[index].status is :waiting and meals.any(meal => meal.status is :missed)
+  is_limited = meals[index].status is :waiting and has_miss(meals)
   if is_limited { min(portion, usual_share(allowance, meals, index)) } else { portion }
 }
+
+fn has_miss(meals: [Meal]) -> Bool { meals.any(meal => meal.counts_as_miss()) }
 
 // A meal can be missed while it's small, and the treat that shrank it then be taken back. So that
 // the later meals don't make up for it even then, they're held to what the day's last meals
 // usually get.
 fn limit_after_miss(allowance: Allowance, meals: [Meal]) -> Int {
-  if not meals.any(meal => meal.status is :missed) { return allowance }
+  if not has_miss(meals) { return allowance }
   spent(meals) + reserved(meals) + last_shares(allowance, meals.size, meals.count(is_waiting))
 }
 
@@ -247,7 +249,7 @@ pub proof fn taking_back_undoes_a_treat(day: Day, treat: Treat) {
 // miss.
 pub fn Day.has_spare_food(self) -> Bool { @totals().left - promised(@meals) >= quarter }
 
-// Where the allowance has gone. `set_aside` is what missed meals hold of it.
+// Where the allowance has gone. `set_aside` is what earlier meals hold of it, but wasn't eaten.
 pub data Totals { allowance: Int, meals: Int, treats: Int, set_aside: Int, left: Int, over: Int }
 
 pub fn Day.totals(self) -> Totals {
@@ -258,7 +260,8 @@ pub fn Day.totals(self) -> Totals {
     0,
     @allowance
       - result.treats
-      - @meals.sum(meal => if meal.status is :fed(_) | :missed { meal.portion } else { 0 }),
+      - @meals.sum(meal => if meal.status is :fed(_) | :missed { meal.portion } else { 0 })
+      - shortfall(@meals),
   )
 
   meals = @meals.sum(meal => if meal.status is :fed(_) { meal.portion } else { 0 })

@@ -16,8 +16,8 @@ pub fn Actor.may_turn(self, before: Day?, after: Day?) -> Bool {
   @is_owner or keeps_others_deeds(earlier, after, @id, @now)
 }
 
-// Each new claim is the user's own, on a meal that nobody had, and each new confirmation is of
-// their own claim.
+// Each meal that's newly claimed or recorded is the user's own, and nobody had it. Each new
+// confirmation is of their own claim.
 fn claims_are_fair(before: Day?, after: Day, user_id: Str) -> Bool {
   after.meals.all(meal => {
     feeder = meal.feeder() else return true
@@ -25,6 +25,7 @@ fn claims_are_fair(before: Day?, after: Day, user_id: Str) -> Bool {
     earlier == meal.status
       or (feeder.user_id == user_id and match (earlier, meal.status) {
         (:waiting | :missed, :claimed(_)) => true
+        (:waiting | :missed, :fed(_)) => meal.unclaimed_portion is not none
         (:claimed(held), :fed(_)) => held.stamp.user_id == user_id
         else => false
       })
@@ -54,15 +55,16 @@ fn keeps_others_deeds(before: Day, after: Day?, user_id: Str, now: Moment) -> Bo
     })
 }
 
-// A meal is recorded at no more than it was claimed with, and keeps that size until it's undone.
+// A meal is recorded at no more than it was claimed with, or else remembers the portion that it
+// had. It stays so until it's undone.
 pub fn keeps_servings(before: Day, after: Day) -> Bool {
   after.meals.all(meal => {
     if meal.status is not :fed(_) { return true }
     was = before.meals.first_where(it => it.name == meal.name) else return false
     match was.status {
-      :claimed(held) => meal.portion <= held.portion
-      :fed(_) => meal.portion == was.portion
-      :waiting | :missed => false
+      :claimed(held) => meal.portion <= held.portion and meal.unclaimed_portion is none
+      :fed(_) => meal.portion == was.portion and meal.unclaimed_portion == was.unclaimed_portion
+      :waiting | :missed => meal.portion > 0 and meal.unclaimed_portion == was.portion
     }
   })
 }

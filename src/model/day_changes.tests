@@ -2,7 +2,9 @@
 import time { TimeOfDay }
 import ../../share/plans { Mealtime, Plan }
 import ./day { by, treat, without_rows }
-import ./feeding { claim_meal, claim_refusal, confirm, record_more, reopen }
+import ./feeding {
+  claim_meal, claim_refusal, confirm, record_more, record_refusal, record_unclaimed, reopen,
+}
 import ./replanning { first_day, replanned }
 import ./rows { with_rows }
 
@@ -12,6 +14,7 @@ type MealName = breakfast | morning | lunch | tea | dinner | supper
 type HalfHour = Int where 0 <= it < 48
 type Quarters = Int where 6 <= it <= 30
 type Minutes = Int where 0 <= it <= 400
+type Served = Int where 1 <= it <= 12
 type Worth = Int where 0 <= it <= 32
 
 data Row { id: RowId, name: MealName, slot: HalfHour }
@@ -45,6 +48,7 @@ type Step =
   | claim_open
   | confirm_latest
   | record_whole
+  | record_any(u8, Served)
   | reopen_any(u8)
   | replan(Sketch)
 
@@ -77,6 +81,10 @@ fn after_step(day: Day, plan: Plan, step: Step, now: Int) -> Day? {
       :claimed(whole) = day.meals[index].status else panic("it was just found")
       record_more(day, index, whole.portion, by("ann"))
     }
+    :record_any(n, quarters) => {
+      free = places.filter(i => record_refusal(day, i, now) is none)
+      record_unclaimed(day, try free.get(n % max(1, free.size)), now, quarters * 2, by("ann"))
+    }
     :reopen_any(n) => {
       taken = places.filter(i => day.meals[i].feeder() is not none)
       reopen(day, try taken.get(n % max(1, taken.size)), now)
@@ -90,7 +98,7 @@ fn after_step(day: Day, plan: Plan, step: Step, now: Int) -> Day? {
 fn portions_if_eaten(day: Day, missed: Map<Text, Int>) -> List<Int> {
   var left: Int = day.allowance - day.treats.sum(it => it.worth) - missed.values().sum()
   for meal in day.meals.filter(it => it.feeder() is not none) {
-    left += (missed.get(meal.name) else 0) - meal.portion
+    left += (missed.get(meal.name) else 0) - max(meal.portion, meal.unclaimed_portion else 0)
   }
 
   var bowls = List.filled(day.meals.count(meal => meal.status is :waiting), 0)
@@ -161,6 +169,31 @@ test "whatever follows a miss, no meal is larger than if the missed one had been
     for i, meal in day.meals.filter(it => it.status is :waiting) {
       expect meal.portion <= limits[i]
       if missed.is_empty() { expect meal.portion == limits[i] }
+    }
+  }
+}
+
+test "however a day has gone, recording what was eaten enlarges no portion, nor what's left" (
+  sketch: Sketch,
+  start: HalfHour,
+  steps: List<Step>,
+) {
+  var now = start * 30, plan = sketch.plan()
+  var day = first_day(plan, now)
+  for step in steps {
+    now = minute_after(step, now)
+    day = after_step(day, plan, step, now) else continue
+    if step is :replan(edited) { plan = edited.plan() }
+
+    // The smallest entries are the likeliest to leave food over.
+    var entries: List<Step> = [:give(0)]
+    for i in 0..day.meals.size { entries.push(:record_any(u8(i), 1)) }
+    for entry in entries {
+      after = after_step(day, plan, entry, now) else continue
+      expect after.totals().left <= day.totals().left
+      for i, meal in after.meals {
+        expect not meal.is_to_come() or meal.portion <= day.meals[i].portion
+      }
     }
   }
 }

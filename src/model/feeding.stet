@@ -1,6 +1,6 @@
-// Claiming a meal, confirming it, and giving it back. Each of these takes a day that's up to date,
-// and returns the day as it is afterwards.
-import ../../share/scoops { quarter }
+// Claiming a meal, confirming or recording it, and giving it back. Each of these takes a day that's
+// up to date, and returns the day as it is afterwards.
+import ../../share/scoops { max_allowance, quarter }
 import ./day { Day, mark_missed, portioned, total_worth }
 import ./meal { Claim, Meal, Stamp, Status, closing_minute, last_call_minute, opening_minute }
 import ./portions { reserved, spent }
@@ -14,14 +14,21 @@ pub type Refusal =
   | not_claimed
   | portion_changed(Int)
   | not_cut
-  | outside_cut(least: Int, most: Int)
+  | outside_range(least: Int, most: Int)
 
-// Why nobody can claim this meal now, or none if anybody can.
-pub fn claim_refusal(day: Day, index: Int, minute: Int) -> Refusal? {
+// Why nobody can record this meal without a claim now, or none if anybody can.
+pub fn record_refusal(day: Day, index: Int, minute: Int) -> Refusal? {
   meal = day.meals[index]
   if meal.status is :claimed(held) { return :being_fed(held.stamp) }
   if meal.status is :fed(stamp) { return :already_fed(stamp) }
   if minute < opening_minute(day.meals, index) { return :too_early }
+  none
+}
+
+// Why nobody can claim this meal now, or none if anybody can.
+pub fn claim_refusal(day: Day, index: Int, minute: Int) -> Refusal? {
+  meal = day.meals[index]
+  if record_refusal(day, index, minute) is some(refusal) { return refusal }
   if minute >= last_call_minute(day.meals, index) { return :too_late }
   if meal.portion == 0 { return :nothing_left }
   if meal.status is :missed and room_for_late(day, index) < quarter { return :nothing_left }
@@ -152,13 +159,53 @@ pub fn record_more(day: Day, index: Int, served: Int, stamp: Stamp) -> Day {
   meal = day.meals[index]
   (least, most) = (meal.portion + quarter, own_claim(meal, stamp.user_id).portion)
   if most < least { fail Refusal.not_cut }
-  if served < least or served > most or served % quarter != 0 {
-    fail Refusal.outside_cut(least, most)
-  }
-
+  check_quarters(served, least, most)
   var meals = with_status(day.meals, index, :fed(stamp))
   meals[index].portion = served
   portioned(day.allowance, meals, day.treats)
+}
+
+// Records a meal that was fed without a claim. `stamp` has the time at which it was fed.
+pub fn record_unclaimed(day: Day, index: Int, minute: Int, served: Int, stamp: Stamp) -> Day {
+  require 0 <= index < day.meals.size
+  spec was = day.meals[index]
+
+  // Anyone can, once it has opened, unless someone has it. Then they're told who.
+  claim succeeds
+    == (was.feeder() is none
+      and opening_minute(day.meals, index) <= minute
+      and served % quarter == 0
+      and quarter <= served <= 20 * scoops.scoop)
+  claim if was.status is :claimed(winner) { fails :being_fed(named) and named == winner.stamp }
+  claim if was.status is :fed(winner) { fails :already_fed(named) and named == winner }
+
+  // What they served is what's counted, and the meal remembers how it stood.
+  claim if succeeds {
+    sets_status(day, result, index, :fed(stamp)) and result.is_shared_out()
+  }
+
+  claim if succeeds {
+    result.meals[index].portion == served
+      and result.meals[index].unclaimed_portion == was.portion
+      and result.meals[index].missed_portion
+        == if was.status is :missed { some(was.portion) } else { none }
+  }
+
+  if record_refusal(day, index, minute) is some(refusal) { fail refusal }
+  check_quarters(served, quarter, max_allowance)
+  var meals = copy day.meals
+  edit meal = meals[index]
+  meal.missed_portion = if meal.status is :missed { meal.portion } else { none }
+  meal.unclaimed_portion = meal.portion
+  meal.portion = served
+  meal.status = :fed(stamp)
+  portioned(day.allowance, meals, day.treats)
+}
+
+fn check_quarters(amount: Int, least: Int, most: Int) {
+  if amount < least or amount > most or amount % quarter != 0 {
+    fail Refusal.outside_range(least, most)
+  }
 }
 
 fn own_claim(meal: Meal, user_id: Str) -> Claim {
@@ -168,7 +215,7 @@ fn own_claim(meal: Meal, user_id: Str) -> Claim {
   held
 }
 
-// Takes back a claim or a confirmation. A meal whose time has gone is missed before any portion is
+// Takes back a claim or a serving. A meal whose time has gone is missed before any portion is
 // worked out, so that its food doesn't go to the later ones.
 pub fn reopen(day: Day, index: Int, minute: Int) -> Day {
   require 0 <= index < day.meals.size
@@ -180,8 +227,9 @@ pub fn reopen(day: Day, index: Int, minute: Int) -> Day {
   claim result.meals[index].continues(Meal {
     ..was,
     status: if is_late { :missed } else { :waiting },
-    portion: was.missed_portion else was.portion,
+    portion: was.missed_portion else (was.unclaimed_portion else was.portion),
     missed_portion: none,
+    unclaimed_portion: none,
   })
 
   // Nobody else loses a meal or a treat.
@@ -193,9 +241,14 @@ pub fn reopen(day: Day, index: Int, minute: Int) -> Day {
     }
   }
 
-  var meals = with_status(day.meals, index, :waiting)
-  if day.meals[index].missed_portion is some(portion) {
-    meals[index] = Meal { ..day.meals[index], status: :missed, portion, missed_portion: none }
+  meal = day.meals[index]
+  var meals = copy day.meals
+  meals[index] = Meal {
+    ..meal,
+    status: if meal.missed_portion is none { :waiting } else { :missed },
+    portion: meal.missed_portion else (meal.unclaimed_portion else meal.portion),
+    missed_portion: none,
+    unclaimed_portion: none,
   }
 
   portioned(day.allowance, mark_missed(meals, minute), day.treats)

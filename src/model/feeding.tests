@@ -1,5 +1,6 @@
 import ../../share/plans { TreatWorth, three_meals }
 import ./day { by, minute, sizes, treat }
+import ./replanning { first_day }
 
 fn claimed(day: Day, index: Int, time: Str) -> Day {
   claim_meal(day.as_of(minute(time)), index, minute(time), by("ann"))
@@ -65,6 +66,41 @@ test "a missed meal can't be claimed late if treats have since left nothing for 
   missed = Day(three_meals()).as_of(minute("10:00"))
   expect claimed(missed.with_treat(treat(23)), 0, "10:30") fails :nothing_left
   expect sizes(claimed(missed.with_treat(treat(22)), 0, "10:30")) == "¼ 0 0"
+}
+
+fn recorded(day: Day, index: Int, time: Str, served: Int) -> Day {
+  record_unclaimed(day.as_of(minute(time)), index, minute(time), served, by("ann"))
+}
+
+test "recording more than a meal's portion shrinks the rest, and recording less enlarges none" {
+  (served, portions, set_aside, left, over) =
+    each((4, "½ 1 1", 4, 16, 0), (12, "1½ ¾ ¾", 0, 12, 0), (160, "20 0 0", 0, 0, 136))
+  day = recorded(Day(three_meals()), 0, each("06:00", "12:00"), served)
+  totals = day.totals()
+  expect sizes(day) == portions
+  expect (totals.meals, totals.set_aside, totals.left, totals.over)
+    == (served, set_aside, left, over)
+}
+
+test "a meal isn't recorded early, at an odd size, or over someone's claim or serving" {
+  day = Day(three_meals())
+  expect recorded(day, 0, "05:59", 8) fails :too_early
+  expect recorded(day, 0, "08:00", each(-2, 0, 7, 162)) fails :outside_range(2, 160)
+  expect recorded(claimed(day, 0, "08:00"), 0, "12:00", 8) fails :being_fed(_)
+  expect recorded(recorded(day, 0, "08:00", 8), 0, "12:00", 8) fails :already_fed(_)
+}
+
+test "a missed meal that's recorded goes on holding the later ones to their usual size" {
+  missed = Day(three_meals()).with_treat(treat(20)).as_of(minute("11:00"))
+  expect sizes(recorded(missed.without_treat("20"), 0, "11:00", 2)) == "¼ 1 1"
+  expect sizes(recorded(missed, 0, "11:00", 2).without_treat("20")) == "¼ 1 1"
+}
+
+test "undoing a recorded meal leaves the day as if it had never been recorded" {
+  day = each(Day(three_meals()), first_day(three_meals(), minute("10:00")))
+  (first, then) = each(("09:00", "09:59"), ("09:00", "10:00"), ("10:15", "10:30"))
+  fed = recorded(day, 0, first, each(2, 8, 40))
+  expect reopen(fed, 0, minute(then)) == day.as_of(minute(then))
 }
 
 type Minutes = Int where 0 <= it <= 300

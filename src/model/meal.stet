@@ -21,12 +21,15 @@ pub data Meal {
   // Its time had already gone when it was put on the plan, so nobody is blamed for missing it.
   was_added_late: Bool = false,
 
-  // If it was missed and then claimed late, this is what had been set aside for it.
+  // If it was missed and then claimed late or recorded, this is what had been set aside for it.
   missed_portion: Portion? = none,
 
   // The id of its mealtime, which stays the same however that row of the plan is edited. Meals that
   // earlier releases saved have none.
   row_id: Int? = none,
+
+  // If it was fed without a claim, this is the portion that it had until that was recorded.
+  unclaimed_portion: Portion? = none,
 }
 
 pub fn Meal.is_called(self, name: Str) -> Bool { @name.trim() == name.trim() }
@@ -38,6 +41,15 @@ pub fn Meal.shares_row(self, other: Meal) -> Bool {
 pub fn Meal.is_to_come(self) -> Bool { @status is :waiting | :claimed(_) }
 
 pub fn Meal.is_unrecorded(self) -> Bool { @status is :missed and @was_added_late }
+
+pub fn Meal.was_recorded_later(self) -> Bool {
+  @status is :fed(_) and @unclaimed_portion is not none
+}
+
+// Whether it holds the later meals to their usual size. Recording a missed meal doesn't end that.
+pub fn Meal.counts_as_miss(self) -> Bool {
+  @status is :missed or (@was_recorded_later() and @missed_portion is not none)
+}
 
 // Whether it's still as it was, apart from the portion of a meal that's to come.
 pub spec fn Meal.continues(self, was: Meal) -> Bool {

@@ -12,9 +12,21 @@ pub fn promised(meals: [Meal]) -> Int {
 }
 
 // What earlier meals have used up. A missed meal's portion counts just as if it had been eaten,
-// which is what keeps it out of the later ones.
+// which is what keeps it out of the later ones. So does the rest of a portion, if less was recorded.
 pub fn spent(meals: [Meal]) -> Int {
-  meals.sum(meal => if meal.status is :fed(_) | :missed { meal.portion } else { 0 })
+  meals.sum(meal => match meal.status {
+    :fed(_) => max(meal.portion, meal.unclaimed_portion else 0)
+    :missed => meal.portion
+    :waiting | :claimed(_) => 0
+  })
+}
+
+// What's set aside because meals that were fed without a claim got less than their portions.
+pub spec fn shortfall(meals: [Meal]) -> Int {
+  meals.sum(meal => match (meal.status, meal.unclaimed_portion) {
+    (:fed(_), some(offered)) => max(0, offered - meal.portion)
+    else => 0
+  })
 }
 
 // What the claimed meals were claimed with.
