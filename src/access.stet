@@ -1,7 +1,7 @@
 // Who may see and do what. Queries and mutations get their rows from these functions, and don't
 // test the user themselves.
 import calls
-import time { Date }
+import time { Date, TimeOfDay }
 import zone { LocalTime, Zone }
 import server/backend { User }
 import server/private_rows { Private, Reader }
@@ -170,6 +170,19 @@ pub fn Viewer.save_day(self, edit db: State, pet_id: Str, date: Date, take chang
 
 pub fn Viewer.stamp(self) -> Stamp { Stamp { user_id: @id, at: @moment } }
 
+// The stamp for something that they did earlier, by the household's clock.
+pub fn Viewer.stamp_at(self, date: Date, time_of_day: TimeOfDay) -> Stamp {
+  claim if succeeds { result.user_id == @id and result.at <= @moment }
+
+  at = match @clock.to_moment(LocalTime { date, time: time_of_day }) {
+    :unique(first) | :ambiguous(first, _) => first
+    :skipped(_, _) => fail calls.invalid("The clocks skipped that time.", field: "given_at")
+  }
+
+  if at > @moment { fail calls.invalid("That time hasn't come yet.", field: "given_at") }
+  Stamp { user_id: @id, at }
+}
+
 pub fn Viewer.may_reopen(self, meal: Meal) -> Bool {
   meal.feeder() is some(feeder)
     and (feeder.user_id == @id or @is_owner() or meal.is_stalled(@moment))
@@ -177,7 +190,7 @@ pub fn Viewer.may_reopen(self, meal: Meal) -> Bool {
 
 pub fn Viewer.check_may_reopen(self, meal: Meal) {
   if not @may_reopen(meal) {
-    fail calls.forbidden("Only an owner, or whoever claimed that meal, can take it back.")
+    fail calls.forbidden("Only an owner, or whoever claimed or recorded that meal, can take it back.")
   }
 }
 

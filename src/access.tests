@@ -4,7 +4,7 @@ import server/request_search
 import server/scenarios { anonymous, move_clock }
 import server/two_worlds
 import ../share/places { Place }
-import ../share/plans { biscuit, bone }
+import ../share/plans { at, biscuit, bone }
 import ./account { joined }
 import ./diary { Phase }
 import ./households { Settings }
@@ -70,6 +70,7 @@ test "a stranger, a past sitter and someone who was removed learn nothing of a h
           outsider.post_call(Server.meals.claim_meal(breakfast)),
           outsider.post_call(Server.meals.confirm(breakfast, 8)),
           outsider.post_call(Server.meals.record_more(breakfast, 8)),
+          outsider.post_call(Server.meals.record(breakfast, 8, at("08:00"))),
           outsider.post_call(Server.meals.reopen(breakfast, Seen.of(Phase.due))),
           outsider.post_call(Server.pets.update(home.rex, Edit.of(dog("Rex"), dog("Max")))),
           outsider.post_call(Server.people.set_place(home.id, ann_id, Seen.of(family), family)),
@@ -122,4 +123,6 @@ fn set_up_day(home: Home) {
   home.ann.send(Server.meals.record_more(home.meal("Breakfast"), 2))
   home.ann.send(Server.meals.reopen(home.meal("Breakfast"), Seen.of(home.today().meals[0].phase)))
   home.ann.send(Server.treats.take_back(cutting))
+  home.record(home.ann, "Breakfast", 8, "08:00", day: 1)
+  home.ann.send(Server.meals.reopen(home.meal("Breakfast"), Seen.of(home.today().meals[0].phase)))
 }

@@ -1,5 +1,6 @@
 // A pet's day as the page shows it, with names in place of ids and times on the household's clock.
 import time { Date, TimeOfDay }
+import ../share/plans { minute_of }
 import ../share/scoops { quarter }
 import ./access { Viewer }
 import ./account
@@ -22,6 +23,9 @@ pub type Phase =
   | not_needed  // Treats have left nothing for it.
   | untracked   // It was over before it was put on the plan.
 
+// What the form for recording a meal starts with.
+pub data Suggestion { portion: Int, time: TimeOfDay }
+
 pub data ShownMeal {
   key name: Text,
   time: TimeOfDay,
@@ -30,10 +34,12 @@ pub data ShownMeal {
   phase: Phase,
   has_opened: Bool,  // Even a missed meal may not have, if the clock has been moved back.
   is_stalled: Bool,
+  was_recorded_later: Bool,
   may_claim: Bool,
   may_confirm: Bool,
   may_record_more: Bool,
   may_reopen: Bool,
+  suggestion: Suggestion?,  // It's none unless the meal can be recorded without a claim.
 }
 
 pub data ShownTreat { key id: Text, name: Text, worth: Int, given: Deed, may_take_back: Bool }
@@ -79,10 +85,21 @@ fn show_meal(db: State, viewer: Viewer, date: Date, day: Day, index: Int) -> Sho
     phase,
     has_opened: viewer.minute_on(date) >= opening_minute(day.meals, index),
     is_stalled: meal.is_stalled(viewer.moment),
+    was_recorded_later: meal.was_recorded_later(),
     may_claim: feeding.claim_refusal(day, index, viewer.minute_on(date)) is none,
     may_confirm: may_record and meal.portion > 0,
     may_record_more: may_record and cut_from is not none,
     may_reopen: may_change and viewer.may_reopen(meal),
+    suggestion: if may_change { suggestion_for(day, index, viewer.minute_on(date)) } else { none },
+  }
+}
+
+fn suggestion_for(day: Day, index: Int, minute: Int) -> Suggestion? {
+  if feeding.record_refusal(day, index, minute) is not none { return none }
+  meal = day.meals[index]
+  Suggestion {
+    portion: max(meal.portion, quarter),
+    time: TimeOfDay.from_ms_since_midnight(min(minute_of(meal.time), minute) * 60_000),
   }
 }
 

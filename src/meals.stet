@@ -1,7 +1,7 @@
-// Claiming a meal, confirming it, and taking either back. Mutations run one at a time, so of two
-// claims that arrive together, the second finds the first.
+// Claiming, confirming or recording a meal, and taking that back. Mutations run one at a time, so
+// of two claims that arrive together, the second finds the first.
 import calls { CallError, Seen }
-import time { Date }
+import time { Date, TimeOfDay }
 import server/backend { Tx, User }
 import ../share/portion_codes { code_for }
 import ../share/scoops
@@ -63,7 +63,38 @@ export mutation record_more(user: User, edit db: State, edit tx: Tx, slot: Slot,
   viewer.save_day(edit db, slot.pet_id, slot.date, fed)
 }
 
-// Releases a claim, or undoes a confirmation.
+// Records a meal that was fed without a claim.
+export mutation record(
+  user: User,
+  edit db: State,
+  edit tx: Tx,
+  slot: Slot,
+  portion: Int,
+  given_at: TimeOfDay,
+) {
+  claim if find(old db, user, old tx.now, slot) returns (_, found, place) {
+    if found.meals[place].feeder() is some(winner) {
+      fails CallError(reply) and names_winner(reply.message, old db, user.id, winner.user_id)
+    }
+  }
+
+  (viewer, day, index) = find(db, user, tx.now, slot)
+  minute = viewer.minute_on(slot.date)
+
+  // If someone has the meal, that matters more than a mistake in the time.
+  if feeding.record_refusal(day, index, minute) is some(refusal) {
+    fail explain(db, viewer, slot.name, refusal)
+  }
+
+  stamp = viewer.stamp_at(slot.date, given_at)
+  fed = feeding.record_unclaimed(day, index, minute, portion, stamp) catch refusal {
+    fail explain(db, viewer, slot.name, refusal)
+  }
+
+  viewer.save_day(edit db, slot.pet_id, slot.date, fed)
+}
+
+// Releases a claim, or undoes a serving.
 export mutation reopen(user: User, edit db: State, edit tx: Tx, slot: Slot, seen: Seen<Phase>) {
   (viewer, day, index) = find(db, user, tx.now, slot)
   seen.check_unchanged(diary.phase_of(db, viewer, slot.date, day, index))

@@ -28,6 +28,13 @@ pub fn home_with_rex() -> Home {
   Home { ann, id, rex }
 }
 
+// Rex has been on the board for a week, and it's this time on Monday the 8th.
+pub fn a_week_on(clock: Str) -> Home {
+  home = home_with_rex()
+  set_clock(clock, day: 8)
+  home
+}
+
 pub const family = Place { role: :family }
 
 pub fn march(day: Int) -> Date { Date.of(2027, 3, day) else panic("March has no such day") }
@@ -80,4 +87,9 @@ pub fn Home.feed(self, feeder: TestClient, name: Str) {
   portion = day.meals.first_where(meal => meal.name == name)?.portion else panic("no such meal")
   feeder.send(Server.meals.claim_meal(@meal(name, day.date.day)))
   feeder.send(Server.meals.confirm(@meal(name, day.date.day), portion))
+}
+
+// Has someone record a meal that they fed without a claim.
+pub fn Home.record(self, feeder: TestClient, name: Str, portion: Int, clock: Str, day: Int = 8) {
+  feeder.send(Server.meals.record(@meal(name, day), portion, at(clock)))
 }

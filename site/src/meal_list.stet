@@ -5,6 +5,7 @@ import time { Date }
 import ../../share/scoops
 import ../../src/diary { Phase, ShownDay, ShownMeal }
 import ./meal_buttons { UndoButton }
+import ./record_button { RecordButton }
 import ./wording { Tone }
 
 pub view MealList(pet_id: Text, day: ShownDay) {
@@ -28,6 +29,7 @@ view MealRow(pet_id: Text, date: Date, meal: ShownMeal) {
     <span class="amount" class.unserved={meal.phase is :missed | :untracked}>
       {scoops.text(meal.portion)}
     </span>
+    <footer><RecordButton pet_id={pet_id} date={date} meal={meal}/></footer>
   </li>
 }
 

@@ -36,7 +36,7 @@ pub fn answer(pet: Str, meal: ShownMeal) -> Answer {
       "{by.name} is feeding {pet} now",
       "{meal.name} was claimed at {locale.time(by.time)}.",
     )
-    :fed(by) => Answer(:good, "Yes, {pet} has eaten", "{meal.name} was served by {byline(by)}.")
+    :fed(by) => Answer(:good, "Yes, {pet} has eaten", "{meal.name} was served by {feeder(meal, by)}.")
     :missed => Answer(:bad, "No, {pet} missed a meal", "{meal.name} was due at {time}.")
     :not_needed => Answer(:warning, "No meal for now", "There's not enough left for {meal.name}.")
     :untracked => Answer(:quiet, "Not recorded", "{meal.name} was over before it was on the board.")
@@ -53,7 +53,7 @@ pub fn status(meal: ShownMeal) -> Text {
     :upcoming(_) | :not_needed => "Nothing left for it"
     :due => "Ready to be claimed"
     :claimed(by) => "Claimed by {byline(by)}"
-    :fed(by) => "Fed by {byline(by)}"
+    :fed(by) => "Fed by {feeder(meal, by)}"
     :missed => "Missed"
     :untracked => "Not recorded"
   }
@@ -61,6 +61,10 @@ pub fn status(meal: ShownMeal) -> Text {
 
 pub fn cut_notice(meal: ShownMeal) -> Text? {
   "{meal.name} has been cut from {scoops.text(try meal.cut_from)} to {scoops.text(meal.portion)}."
+}
+
+fn feeder(meal: ShownMeal, deed: Deed) -> Text {
+  if meal.was_recorded_later { "{byline(deed)}, recorded later" } else { byline(deed) }
 }
 
 pub fn byline(deed: Deed) -> Text { "{whom(deed)} at {locale.time(deed.time)}" }
