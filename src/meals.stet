@@ -122,6 +122,7 @@ fn explain(db: State, viewer: Viewer, meal: Str, refusal: Refusal) -> CallError 
     :portion_changed(portion) =>
       "The portion has just changed to {scoops.text(portion)}. Adjust the bowl, and confirm again."
     :not_cut => "{meal} has its whole portion, so confirm it as usual."
+    :not_served => "{meal} hasn't been served, so it has no leftovers."
     :outside_range(least, most) =>
       "Choose from {scoops.figure(least)} to {scoops.text(most)}, in whole quarters."
   })

@@ -8,7 +8,7 @@ import ../share/names { Name }
 import ../share/plans { Plan }
 import ../share/profiles { Profile }
 import ./model/day { Day }
-import ./model/day_changes { Actor, keeps_servings }
+import ./model/day_changes { Actor, keeps_servings, leftovers_fit }
 import ./model/household { Household, is_own_move }
 import ./model/rows { with_rows }
 
@@ -109,7 +109,14 @@ pub State is saved_state.Stored {
       keeps_servings(was, new_row?.read(reader) else return true)
     })
 
-    tx.guard_rule("a served meal is within its claim, and keeps its size", sizes_stay)
+    tx.guard_rule("a served meal is within any claim, and keeps its size", sizes_stay)
+
+    notes_fit = days.all_changes(before.days, (_, _, new_row) => {
+      row = new_row else return true
+      leftovers_fit(row.read(private_rows.read_as(row.owner)) else return false)
+    })
+
+    tx.guard_rule("a pet only leaves what it was served", notes_fit)
 
     is_from_plan = days.all_changes(before.days, ((pet_id, date), old_row, new_row) => {
       row = new_row else return true

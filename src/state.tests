@@ -6,7 +6,7 @@ import ../share/plans { Allowance, Plan, at, three_meals }
 import ../share/scoops { Portion }
 import ./model/day { Treat, portioned, without_rows }
 import ./model/household { Invitation }
-import ./model/meal { Claim, Meal, Stamp, Status }
+import ./model/meal { Claim, Leftovers, Meal, Stamp, Status }
 import ./model/replanning { first_day }
 import ./scenes { dog, family }
 
@@ -201,6 +201,27 @@ test "a recorded meal keeps its size, and none of its portion goes to the later 
 
   // This one has forgotten that it was missed.
   expect who_may_turn(day_with(:missed), recorded_by("bo", 2)) == ""
+}
+
+fn noted_by(user_id: Str, amount: Portion, status: Status = :fed(stamp("bo"))) -> Private<Day> {
+  with_breakfast(meal => {
+    meal = Meal { ..meal, status, leftovers: Leftovers { amount, stamp: stamp(user_id) } }
+  })
+}
+
+test "leftovers are noted in one's own name, and only an owner changes another's note" {
+  (served, noted) = (served_by("bo", 8), noted_by("sam", 4))
+  expect who_may_turn(served, noted) == "sam"
+  expect who_may_turn(noted, noted_by("sam", 2)) == "sam"
+  expect who_may_turn(noted, noted_by("ann", 2)) == "ann"
+  expect who_may_turn(noted, noted_by("bo", 2)) == ""
+  expect who_may_turn(noted, served) == "ann sam"
+  expect who_may_turn(noted, day_with(:waiting)) == "ann bo"
+}
+
+test "a pet only leaves what it was served" {
+  expect who_may_turn(served_by("bo", 8), noted_by("bo", each(0, 10))) == ""
+  expect who_may_turn(noted_by("bo", 4), noted_by("bo", 4, status: :waiting)) == ""
 }
 
 fn set_plan(edit db: State, allowance: Allowance) {

@@ -2,7 +2,7 @@
 import server/store
 import ../../share/plans { Allowance, Plan, TreatWorth }
 import ../../share/scoops { Amount, even_part, last_shares, quarter }
-import ./meal { Meal, Stamp, are_distinct, are_in_order, closing_minute }
+import ./meal { Leftovers, Meal, Stamp, are_distinct, are_in_order, closing_minute }
 import ./portions {
   are_even, claims_come_first, due, is_waiting, promised, reserved, shortfall, spent, usual_share,
 }
@@ -201,6 +201,14 @@ pub fn Day.with_served(self, index: Int, stamp: Stamp) -> Day {
   Day { ..self, meals }
 }
 
+pub fn Day.with_leftovers(self, index: Int, leftovers: Leftovers?) -> Day {
+  proved require 0 <= index < @meals.size and @meals[index].status is :fed(_)
+
+  var meals = copy @meals
+  meals[index].leftovers = leftovers
+  Day { ..self, meals }
+}
+
 // Makes a meal that row's, unless the row already has one.
 pub fn Day.attach(edit self, index: Int, row_id: Int) {
   proved require 0 <= index < @meals.size
@@ -256,6 +264,15 @@ pub fn Day.totals(self) -> Totals {
   claim result.meals + result.treats + result.set_aside + result.left == @allowance + result.over
   claim promised(@meals) <= result.left
   claim result.treats == @treats.sum(treat => treat.worth)
+
+  // What the pet left isn't eaten, and can't take it over its allowance.
+  claim result.meals == @meals.sum(meal => match (meal.status, meal.leftovers) {
+    (:fed(_), some(note)) => meal.portion - note.amount
+    (:fed(_), none) => meal.portion
+    else => 0
+  })
+
+  claim result.over == max(0, result.meals + result.treats - @allowance)
   claim result.left == max(
     0,
     @allowance
@@ -264,7 +281,7 @@ pub fn Day.totals(self) -> Totals {
       - shortfall(@meals),
   )
 
-  meals = @meals.sum(meal => if meal.status is :fed(_) { meal.portion } else { 0 })
+  meals = @meals.sum(meal => meal.eaten())
   treats = total_worth(@treats)
   uneaten = @allowance - meals - treats
   left = max(0, @allowance - treats - spent(@meals))

@@ -1,7 +1,7 @@
 // What one person's change may do to a day. `State.rules` holds every mutation to these. They're
 // written apart from the checks that the mutations make, so that one slip can't get past both.
 import ./day { Day }
-import ./meal { Meal, Status }
+import ./meal { Leftovers, Meal, Status }
 
 pub data Actor { id: Text, is_owner: Bool, now: Moment }
 
@@ -9,6 +9,7 @@ pub data Actor { id: Text, is_owner: Bool, now: Moment }
 pub fn Actor.may_turn(self, before: Day?, after: Day?) -> Bool {
   if after is some(day) {
     if not claims_are_fair(before, day, @id) { return false }
+    if not @notes_are_fair(before, day) { return false }
     if not new_treats_are_own(before, day, @id) { return false }
   }
 
@@ -35,6 +36,30 @@ fn claims_are_fair(before: Day?, after: Day, user_id: Str) -> Bool {
 fn status_in(day: Day?, name: Str) -> Status {
   saved = day else return :waiting
   saved.meals.first_where(meal => meal.name == name)?.status else :waiting
+}
+
+// Each new note of leftovers is the user's own. Unless they're an owner, another person's is still
+// there, or its meal has been undone.
+fn Actor.notes_are_fair(self, before: Day?, after: Day) -> Bool {
+  after.meals.all(meal => {
+    earlier = leftovers_in(before, meal.name)
+    if meal.leftovers == earlier { return true }
+    if meal.leftovers is some(note) and note.stamp.user_id != @id { return false }
+    replaced = earlier else return true
+    replaced.stamp.user_id == @id or @is_owner or meal.status is not :fed(_)
+  })
+}
+
+fn leftovers_in(day: Day?, name: Str) -> Leftovers? {
+  (try (try day).meals.first_where(meal => meal.name == name)).leftovers
+}
+
+// Only a served meal has leftovers, and no more than was served.
+pub fn leftovers_fit(day: Day) -> Bool {
+  day.meals.all(meal => {
+    note = meal.leftovers else return true
+    meal.status is :fed(_) and 0 < note.amount <= meal.portion
+  })
 }
 
 fn new_treats_are_own(before: Day?, after: Day, user_id: Str) -> Bool {

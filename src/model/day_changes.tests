@@ -3,7 +3,8 @@ import time { TimeOfDay }
 import ../../share/plans { Mealtime, Plan }
 import ./day { by, treat, without_rows }
 import ./feeding {
-  claim_meal, claim_refusal, confirm, record_more, record_refusal, record_unclaimed, reopen,
+  claim_meal, claim_refusal, confirm, note_leftovers, record_more, record_refusal, record_unclaimed,
+  reopen,
 }
 import ./replanning { first_day, replanned }
 import ./rows { with_rows }
@@ -49,6 +50,7 @@ type Step =
   | confirm_latest
   | record_whole
   | record_any(u8, Served)
+  | leave(u8, Served)
   | reopen_any(u8)
   | replan(Sketch)
 
@@ -84,6 +86,11 @@ fn after_step(day: Day, plan: Plan, step: Step, now: Int) -> Day? {
     :record_any(n, quarters) => {
       free = places.filter(i => record_refusal(day, i, now) is none)
       record_unclaimed(day, try free.get(n % max(1, free.size)), now, quarters * 2, by("ann"))
+    }
+    :leave(n, quarters) => {
+      served = places.filter(i => day.meals[i].status is :fed(_))
+      index = try served.get(n % max(1, served.size))
+      note_leftovers(day, index, min(quarters * 2, day.meals[index].portion), by("ann"))
     }
     :reopen_any(n) => {
       taken = places.filter(i => day.meals[i].feeder() is not none)
@@ -153,7 +160,7 @@ test "whatever follows a miss, no meal is larger than if the missed one had been
     // The rules that every save is held to let each of these steps through.
     ann = Actor { id: "ann", is_owner: step is :replan(_), now: Moment.epoch() }
     expect ann.may_turn(day, changed) and ann.keeps_set_aside(day, changed)
-    expect keeps_servings(day, changed)
+    expect keeps_servings(day, changed) and leftovers_fit(changed)
 
     forget_corrected(edit missed, day, changed)
     missed = follow_renames(missed, day, changed)
@@ -185,9 +192,9 @@ test "however a day has gone, recording what was eaten enlarges no portion, nor 
     day = after_step(day, plan, step, now) else continue
     if step is :replan(edited) { plan = edited.plan() }
 
-    // The smallest entries are the likeliest to leave food over.
+    // The less that was eaten, the likelier it is that there's food over.
     var entries: List<Step> = [:give(0)]
-    for i in 0..day.meals.size { entries.push(:record_any(u8(i), 1)) }
+    for i in 0..day.meals.size { entries += [:record_any(u8(i), 1), :leave(u8(i), 12)] }
     for entry in entries {
       after = after_step(day, plan, entry, now) else continue
       expect after.totals().left <= day.totals().left

@@ -2,7 +2,9 @@
 // up to date, and returns the day as it is afterwards.
 import ../../share/scoops { max_allowance, quarter }
 import ./day { Day, mark_missed, portioned, total_worth }
-import ./meal { Claim, Meal, Stamp, Status, closing_minute, last_call_minute, opening_minute }
+import ./meal {
+  Claim, Leftovers, Meal, Stamp, Status, closing_minute, last_call_minute, opening_minute,
+}
 import ./portions { reserved, spent }
 
 pub type Refusal =
@@ -14,6 +16,7 @@ pub type Refusal =
   | not_claimed
   | portion_changed(Int)
   | not_cut
+  | not_served
   | outside_range(least: Int, most: Int)
 
 // Why nobody can record this meal without a claim now, or none if anybody can.
@@ -202,6 +205,40 @@ pub fn record_unclaimed(day: Day, index: Int, minute: Int, served: Int, stamp: S
   portioned(day.allowance, meals, day.treats)
 }
 
+// Notes how much of a served meal the pet left. If `amount` is none, this removes the note.
+pub fn note_leftovers(day: Day, index: Int, amount: Int?, stamp: Stamp) -> Day {
+  require 0 <= index < day.meals.size
+  spec was = day.meals[index]
+
+  claim succeeds
+    == (was.status is :fed(_)
+      and if amount is some(asked) { asked % quarter == 0 and quarter <= asked <= was.portion })
+  claim if succeeds {
+    match result.meals[index].leftovers {
+      some(note) => amount == note.amount and note.stamp == stamp
+      none => amount is none
+    }
+  }
+
+  // Only the note changes, and not any portion or what's left today.
+  claim if succeeds {
+    result.allowance == day.allowance
+      and result.treats == day.treats
+      and result.meals.size == day.meals.size
+      and every i, it in result.meals {
+        it == if i == index { Meal { ..was, leftovers: it.leftovers } } else { day.meals[i] }
+      }
+  }
+
+  claim if succeeds { result.totals().left == day.totals().left }
+
+  meal = day.meals[index]
+  if meal.status is not :fed(_) { fail Refusal.not_served }
+  left = amount else return day.with_leftovers(index, none)
+  check_quarters(left, quarter, meal.portion)
+  day.with_leftovers(index, Leftovers { amount: left, stamp })
+}
+
 fn check_quarters(amount: Int, least: Int, most: Int) {
   if amount < least or amount > most or amount % quarter != 0 {
     fail Refusal.outside_range(least, most)
@@ -230,6 +267,7 @@ pub fn reopen(day: Day, index: Int, minute: Int) -> Day {
     portion: was.missed_portion else (was.unclaimed_portion else was.portion),
     missed_portion: none,
     unclaimed_portion: none,
+    leftovers: none,
   })
 
   // Nobody else loses a meal or a treat.
@@ -249,6 +287,7 @@ pub fn reopen(day: Day, index: Int, minute: Int) -> Day {
     portion: meal.missed_portion else (meal.unclaimed_portion else meal.portion),
     missed_portion: none,
     unclaimed_portion: none,
+    leftovers: none,
   }
 
   portioned(day.allowance, mark_missed(meals, minute), day.treats)

@@ -1,5 +1,5 @@
 import ../../share/plans { TreatWorth, three_meals }
-import ./day { by, minute, sizes, treat }
+import ./day { Totals, by, minute, sizes, treat }
 import ./replanning { first_day }
 
 fn claimed(day: Day, index: Int, time: Str) -> Day {
@@ -101,6 +101,24 @@ test "undoing a recorded meal leaves the day as if it had never been recorded" {
   (first, then) = each(("09:00", "09:59"), ("09:00", "10:00"), ("10:15", "10:30"))
   fed = recorded(day, 0, first, each(2, 8, 40))
   expect reopen(fed, 0, minute(then)) == day.as_of(minute(then))
+}
+
+test "leftovers are set aside, even on a day whose portions would be spread differently now" {
+  // Breakfast is small, so the rest grow when the treat is taken back. Then lunch is missed.
+  small = confirm(claimed(Day(three_meals()).with_treat(treat(20)), 0, "08:00"), 0, 2, by("ann"))
+  day = small.without_treat("20").as_of(minute("15:00"))
+  noted = note_leftovers(day, 0, 2, by("bo"))
+  expect sizes(day) == "¼ 1½ 1¼" and sizes(noted) == sizes(day)
+  expect noted.totals() == Totals { ..day.totals(), meals: 0, set_aside: 14 }
+  expect note_leftovers(noted, 0, none, by("bo")) == day
+}
+
+test "leftovers are whole quarters of a served meal, and go when it's undone" {
+  (day, fed) = (Day(three_meals()), recorded(Day(three_meals()), 0, "08:00", 12))
+  unserved = each(day, claimed(day, 0, "08:00"), day.as_of(minute("12:00")))
+  expect note_leftovers(unserved, 0, 2, by("bo")) fails :not_served
+  expect note_leftovers(fed, 0, each(-2, 0, 3, 14), by("bo")) fails :outside_range(2, 12)
+  expect reopen(note_leftovers(fed, 0, 12, by("bo")), 0, minute("09:00")) == day
 }
 
 type Minutes = Int where 0 <= it <= 300

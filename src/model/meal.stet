@@ -10,6 +10,9 @@ pub data Stamp { user_id: Text, at: Moment }
 // while treats leave no room for it.
 pub data Claim { stamp: Stamp, portion: Portion }
 
+// How much of a served meal the pet left, and who last wrote that down.
+pub data Leftovers { amount: Portion, stamp: Stamp }
+
 pub type Status = waiting | claimed(Claim) | fed(Stamp) | missed
 
 pub data Meal {
@@ -30,6 +33,8 @@ pub data Meal {
 
   // If it was fed without a claim, this is the portion that it had until that was recorded.
   unclaimed_portion: Portion? = none,
+
+  leftovers: Leftovers? = none,
 }
 
 pub fn Meal.is_called(self, name: Str) -> Bool { @name.trim() == name.trim() }
@@ -44,6 +49,10 @@ pub fn Meal.is_unrecorded(self) -> Bool { @status is :missed and @was_added_late
 
 pub fn Meal.was_recorded_later(self) -> Bool {
   @status is :fed(_) and @unclaimed_portion is not none
+}
+
+pub fn Meal.eaten(self) -> Int {
+  if @status is :fed(_) { @portion - (@leftovers?.amount else 0) } else { 0 }
 }
 
 // Whether it holds the later meals to their usual size. Recording a missed meal doesn't end that.
