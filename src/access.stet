@@ -6,6 +6,7 @@ import zone { LocalTime, Zone }
 import server/backend { User }
 import server/private_rows { Private, Reader }
 import ../share/plans { minute_of }
+import ./account
 import ./model/day { Day, Treat }
 import ./model/household { Household, Invitation }
 import ./model/meal { Meal, Stamp, end_of_day }
@@ -191,6 +192,18 @@ pub fn Viewer.may_reopen(self, meal: Meal) -> Bool {
 pub fn Viewer.check_may_reopen(self, meal: Meal) {
   if not @may_reopen(meal) {
     fail calls.forbidden("Only an owner, or whoever claimed or recorded that meal, can take it back.")
+  }
+}
+
+pub fn Viewer.may_note(self, meal: Meal) -> Bool {
+  note = meal.leftovers else return true
+  note.stamp.user_id == @id or @is_owner()
+}
+
+pub fn Viewer.check_may_note(self, db: State, meal: Meal) {
+  if meal.leftovers is some(note) and not @may_note(meal) {
+    writer = account.name_of(db, note.stamp.user_id)
+    fail calls.forbidden("{writer} noted those leftovers. Only they or an owner can change that.")
   }
 }
 

@@ -13,7 +13,7 @@ import ./main { play }
 import ./meals
 import ./people
 import ./pets
-import ./scenes { Home, dog, family, home_with_rex, id_of, sitter_until }
+import ./scenes { Home, bowl_seen_by, dog, family, home_with_rex, id_of, sitter_until }
 import ./treats
 
 // This fails if someone can see or change what's another household's. It finds each export by
@@ -50,6 +50,8 @@ test "a stranger, a past sitter and someone who was removed learn nothing of a h
       home = home_with_rex()
       (removed, past_sitter) = (home.add("Bo"), home.add("Sam", sitter_until(1)))
       home.ann.send(Server.people.remove(home.id, id_of(removed)))
+      home.feed(home.ann, "Breakfast")
+      bowl = bowl_seen_by(home.ann, "Breakfast")
       move_clock(24h)
       outsiders = [joined("Mal"), removed, past_sitter, anonymous()]
       newcomer = joined("Gran")
@@ -71,6 +73,7 @@ test "a stranger, a past sitter and someone who was removed learn nothing of a h
           outsider.post_call(Server.meals.confirm(breakfast, 8)),
           outsider.post_call(Server.meals.record_more(breakfast, 8)),
           outsider.post_call(Server.meals.record(breakfast, 8, at("08:00"))),
+          outsider.post_call(Server.meals.note_leftovers(breakfast, bowl, 2)),
           outsider.post_call(Server.meals.reopen(breakfast, Seen.of(Phase.due))),
           outsider.post_call(Server.pets.update(home.rex, Edit.of(dog("Rex"), dog("Max")))),
           outsider.post_call(Server.people.set_place(home.id, ann_id, Seen.of(family), family)),
@@ -124,5 +127,6 @@ fn set_up_day(home: Home) {
   home.ann.send(Server.meals.reopen(home.meal("Breakfast"), Seen.of(home.today().meals[0].phase)))
   home.ann.send(Server.treats.take_back(cutting))
   home.record(home.ann, "Breakfast", 8, "08:00", day: 1)
+  home.note(home.ann, "Breakfast", 2)
   home.ann.send(Server.meals.reopen(home.meal("Breakfast"), Seen.of(home.today().meals[0].phase)))
 }

@@ -19,9 +19,16 @@ pub type Phase =
   | due
   | claimed(Deed)
   | fed(Deed)
+  | refused(Deed)  // It was served, and the pet left all of it.
   | missed
   | not_needed  // Treats have left nothing for it.
   | untracked   // It was over before it was put on the plan.
+
+// How much the pet left, and who says so.
+pub data Note { amount: Int, written: Deed }
+
+// A meal that was served. Whoever notes its leftovers is going by all of this.
+pub data Bowl { served: Deed, portion: Int, note: Note? }
 
 // What the form for recording a meal starts with.
 pub data Suggestion { portion: Int, time: TimeOfDay }
@@ -32,6 +39,7 @@ pub data ShownMeal {
   portion: Int,
   cut_from: Int?,  // What it was claimed with, if it now has less.
   phase: Phase,
+  bowl: Bowl?,
   has_opened: Bool,  // Even a missed meal may not have, if the clock has been moved back.
   is_stalled: Bool,
   was_recorded_later: Bool,
@@ -39,6 +47,7 @@ pub data ShownMeal {
   may_confirm: Bool,
   may_record_more: Bool,
   may_reopen: Bool,
+  may_note: Bool,
   suggestion: Suggestion?,  // It's none unless the meal can be recorded without a claim.
 }
 
@@ -55,6 +64,7 @@ pub fn saved_day(db: State, viewer: Viewer, pet_id: Str, date: Date) -> ShownDay
 pub fn show_day(db: State, viewer: Viewer, date: Date, day: Day) -> ShownDay {
   // Loading a zone parses it, which is too slow to do for each treat.
   claim never uses household.Household.clock
+  claim result.totals == day.totals()
 
   meals = List.filled_by(day.meals.size, index => show_meal(db, viewer, date, day, index))
   treats = day.treats.reversed().map(treat => ShownTreat {
@@ -83,6 +93,7 @@ fn show_meal(db: State, viewer: Viewer, date: Date, day: Day, index: Int) -> Sho
     portion: meal.portion,
     cut_from,
     phase,
+    bowl: bowl_of(db, viewer, meal),
     has_opened: viewer.minute_on(date) >= opening_minute(day.meals, index),
     is_stalled: meal.is_stalled(viewer.moment),
     was_recorded_later: meal.was_recorded_later(),
@@ -90,7 +101,17 @@ fn show_meal(db: State, viewer: Viewer, date: Date, day: Day, index: Int) -> Sho
     may_confirm: may_record and meal.portion > 0,
     may_record_more: may_record and cut_from is not none,
     may_reopen: may_change and viewer.may_reopen(meal),
+    may_note: may_change and meal.status is :fed(_) and viewer.may_note(meal),
     suggestion: if may_change { suggestion_for(day, index, viewer.minute_on(date)) } else { none },
+  }
+}
+
+pub fn bowl_of(db: State, viewer: Viewer, meal: Meal) -> Bowl? {
+  :fed(stamp) = meal.status else return none
+  Bowl {
+    served: deed(db, viewer, stamp),
+    portion: meal.portion,
+    note: meal.leftovers.map(it => Note { amount: it.amount, written: deed(db, viewer, it.stamp) }),
   }
 }
 
@@ -110,8 +131,13 @@ pub fn phase_of(db: State, viewer: Viewer, date: Date, day: Day, index: Int) -> 
   }
 
   claim if day.meals[index].status is :fed(theirs) {
-    result is :fed(shown) and shown.is_by(db, viewer, theirs.user_id)
+    result is :fed(shown) | :refused(shown) and shown.is_by(db, viewer, theirs.user_id)
   }
+
+  claim (result is :refused(_))
+    == (day.meals[index].status is :fed(_)
+      and day.meals[index].leftovers is some(note)
+      and note.amount == day.meals[index].portion)
 
   // It owns up to each missed meal, unless that was empty and the allowance still has no room for
   // it.
@@ -125,6 +151,7 @@ pub fn phase_of(db: State, viewer: Viewer, date: Date, day: Day, index: Int) -> 
   opens = opening_minute(day.meals, index)
   match meal.status {
     :claimed(held) => :claimed(deed(db, viewer, held.stamp))
+    :fed(stamp) if meal.leftovers?.amount == meal.portion => :refused(deed(db, viewer, stamp))
     :fed(stamp) => :fed(deed(db, viewer, stamp))
     :waiting if viewer.minute_on(date) < opens =>
       :upcoming(TimeOfDay.from_ms_since_midnight(opens * 60_000))

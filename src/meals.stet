@@ -6,7 +6,7 @@ import server/backend { Tx, User }
 import ../share/portion_codes { code_for }
 import ../share/scoops
 import ./access { Viewer }
-import ./diary { Phase }
+import ./diary { Bowl, Phase }
 import ./model/day { Day }
 import ./model/feeding { Refusal }
 import ./state { State }
@@ -92,6 +92,25 @@ export mutation record(
   }
 
   viewer.save_day(edit db, slot.pet_id, slot.date, fed)
+}
+
+// Notes how much of a served meal the pet left. If `amount` is none, this removes the note.
+export mutation note_leftovers(
+  user: User,
+  edit db: State,
+  edit tx: Tx,
+  slot: Slot,
+  seen: Seen<Bowl>,
+  amount: Int?,
+) {
+  (viewer, day, index) = find(db, user, tx.now, slot)
+  viewer.check_may_note(db, day.meals[index])
+  noted = feeding.note_leftovers(day, index, amount, viewer.stamp()) catch refusal {
+    fail explain(db, viewer, slot.name, refusal)
+  }
+
+  seen.check_unchanged(diary.bowl_of(db, viewer, day.meals[index]) else panic("it was served"))
+  viewer.save_day(edit db, slot.pet_id, slot.date, noted)
 }
 
 // Releases a claim, or undoes a serving.

@@ -1,5 +1,5 @@
 // What the scenes share. Each begins on Monday, March 1, 2027, just after 9:00 UTC.
-import calls { Edit }
+import calls { Edit, Seen }
 import time { Date }
 import server/scenarios { TestClient, checkpoint, move_clock }
 import ../share/names { Name }
@@ -8,7 +8,7 @@ import ../share/plans { Plan, at, three_meals }
 import ../share/profiles { Profile }
 import ./account { joined }
 import ./board
-import ./diary { ShownDay }
+import ./diary { Bowl, ShownDay }
 import ./households { Settings }
 import ./invitations
 import ./meals { Slot }
@@ -92,4 +92,17 @@ pub fn Home.feed(self, feeder: TestClient, name: Str) {
 // Has someone record a meal that they fed without a claim.
 pub fn Home.record(self, feeder: TestClient, name: Str, portion: Int, clock: Str, day: Int = 8) {
   feeder.send(Server.meals.record(@meal(name, day), portion, at(clock)))
+}
+
+// One of today's served meals, as this person sees it.
+pub fn bowl_seen_by(person: TestClient, name: Str) -> Seen<Bowl> {
+  shown = copy person.send(Server.board.today())[0].pets[0].today.meals
+  meal = shown.first_where(it => it.name == name) else panic("no such meal")
+  Seen.of(meal.bowl else panic("it wasn't served"))
+}
+
+// Has someone note the leftovers of one of today's meals.
+pub fn Home.note(self, writer: TestClient, name: Str, amount: Int?) {
+  slot = @meal(name, @today().date.day)
+  writer.send(Server.meals.note_leftovers(slot, bowl_seen_by(writer, name), amount))
 }

@@ -15,6 +15,7 @@ fn Row.new(entry: Entry) -> Row {
   var notes = List<Text>()
   for meal in day.meals {
     if meal.phase is :missed { notes.push("{meal.name} missed") }
+    if meal.phase is :refused(_) { notes.push("{meal.name} refused") }
     if meal.phase is :claimed(_) { notes.push("{meal.name} not confirmed") }
   }
 

@@ -1,5 +1,5 @@
-// The earlier meals that were missed, or claimed and never confirmed. Yesterday's are here too,
-// since a late meal is only missed at midnight.
+// The earlier meals that were missed, refused, or claimed and never confirmed. Yesterday's are here
+// too, since a late meal is only missed at midnight.
 import time { Date }
 import ../../src/board { PetCard }
 import ../../src/diary { ShownMeal }
@@ -23,9 +23,10 @@ pub view LooseEnds(pet: PetCard) {
 }
 
 view LooseEnd(pet_id: Text, date: Date, meal: ShownMeal, title: Str) {
-  if meal.phase is :missed {
+  if meal.phase is :missed | :refused(_) {
+    fate = if meal.phase is :missed { "missed" } else { "refused" }
     <div class="loose-end tone-bad">
-      <p>"{title} was missed. Later meals won't make up for it."</p>
+      <p>"{title} was {fate}. Later meals won't make up for it."</p>
     </div>
   }
   if meal.phase is :claimed(by) {

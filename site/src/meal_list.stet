@@ -4,6 +4,7 @@ import locale
 import time { Date }
 import ../../share/scoops
 import ../../src/diary { Phase, ShownDay, ShownMeal }
+import ./leftovers_button { LeftoversButton }
 import ./meal_buttons { UndoButton }
 import ./record_button { RecordButton }
 import ./wording { Tone }
@@ -21,15 +22,21 @@ view MealRow(pet_id: Text, date: Date, meal: ShownMeal) {
     <span class="mark tone-{tone.name}"><Icon name={icon}/></span>
     <div>
       <span>"{meal.name}, {locale.time(meal.time)}"</span>
-      <small class.danger={meal.phase is :missed}>{wording.status(meal)}</small>
+      <small class.danger={meal.phase is :missed | :refused(_)}>{wording.status(meal)}</small>
+      if wording.leftovers(meal) is some(line) { <small>{line}</small> }
     </div>
-    if meal.may_reopen and meal.phase is :fed(_) {
+    if meal.may_reopen and meal.bowl is not none {
       <UndoButton pet_id={pet_id} date={date} meal={meal}/>
     }
-    <span class="amount" class.unserved={meal.phase is :missed | :untracked}>
+    <span class="amount" class.unserved={meal.phase is :missed | :refused(_) | :untracked}>
       {scoops.text(meal.portion)}
     </span>
-    <footer><RecordButton pet_id={pet_id} date={date} meal={meal}/></footer>
+    <footer>
+      <RecordButton pet_id={pet_id} date={date} meal={meal}/>
+      if meal.bowl is some(bowl) {
+        <LeftoversButton key={date} pet_id={pet_id} date={date} meal={meal} bowl={bowl}/>
+      }
+    </footer>
   </li>
 }
 
@@ -38,6 +45,6 @@ table mark(phase: Phase) -> (Tone, icons.Drawing) {
   :due                      => (:calm, icons.bell)
   :claimed(_)               => (:busy, icons.hand)
   :fed(_)                   => (:good, icons.check)
-  :missed                   => (:bad, icons.x)
+  :missed or :refused(_) => (:bad, icons.x)
   :not_needed or :untracked => (:quiet, icons.minus)
 }

@@ -11,7 +11,7 @@ pub data Answer { tone: Tone, headline: Text, detail: Text }
 // else the latest to have opened or been claimed.
 pub fn meal_in_question(day: ShownDay) -> ShownMeal? {
   serving = day.meals.find_last_where(meal => meal.phase is :claimed(_) and not meal.is_stalled)
-  latest = day.meals.find_last_where(meal => meal.has_opened or meal.phase is :claimed(_) | :fed(_))
+  latest = day.meals.find_last_where(meal => meal.has_opened or meal.phase is :claimed(_) | :fed(_) | :refused(_))
   day.meals.get(serving else (latest else 0))
 }
 
@@ -36,7 +36,8 @@ pub fn answer(pet: Str, meal: ShownMeal) -> Answer {
       "{by.name} is feeding {pet} now",
       "{meal.name} was claimed at {locale.time(by.time)}.",
     )
-    :fed(by) => Answer(:good, "Yes, {pet} has eaten", "{meal.name} was served by {feeder(meal, by)}.")
+    :fed(by) => Answer(:good, "Yes, {pet} has eaten", served_by(meal, by))
+    :refused(by) => Answer(:bad, "No, {pet} refused {meal.name}", served_by(meal, by))
     :missed => Answer(:bad, "No, {pet} missed a meal", "{meal.name} was due at {time}.")
     :not_needed => Answer(:warning, "No meal for now", "There's not enough left for {meal.name}.")
     :untracked => Answer(:quiet, "Not recorded", "{meal.name} was over before it was on the board.")
@@ -54,6 +55,7 @@ pub fn status(meal: ShownMeal) -> Text {
     :due => "Ready to be claimed"
     :claimed(by) => "Claimed by {byline(by)}"
     :fed(by) => "Fed by {feeder(meal, by)}"
+    :refused(by) => "Refused. Served by {feeder(meal, by)}"
     :missed => "Missed"
     :untracked => "Not recorded"
   }
@@ -61,6 +63,17 @@ pub fn status(meal: ShownMeal) -> Text {
 
 pub fn cut_notice(meal: ShownMeal) -> Text? {
   "{meal.name} has been cut from {scoops.text(try meal.cut_from)} to {scoops.text(meal.portion)}."
+}
+
+pub fn leftovers(meal: ShownMeal) -> Text? {
+  note = try (try meal.bowl).note
+  eaten = if note.amount == meal.portion { "none" } else { scoops.figure(meal.portion - note.amount) }
+  "Ate {eaten} of {scoops.text(meal.portion)}, noted by {whom(note.written)}"
+}
+
+fn served_by(meal: ShownMeal, deed: Deed) -> Text {
+  served = "{meal.name} was served by {feeder(meal, deed)}."
+  if leftovers(meal) is some(line) { "{served} {line}." } else { served }
 }
 
 fn feeder(meal: ShownMeal, deed: Deed) -> Text {
