@@ -151,6 +151,17 @@ pub fn Viewer.today(self, db: State, pet_id: Str, of_pet: Pet) -> Day {
 // after.
 pub fn Viewer.may_change(self, date: Date) -> Bool { 0 <= time.days_between(date, @now.date) <= 1 }
 
+fn Viewer.is_yesterday(self, date: Date) -> Bool { time.days_between(date, @now.date) == 1 }
+
+// Yesterday as its first entry would find it, with every meal missed. This is none for any other day,
+// or if the pet hadn't been added.
+pub fn Viewer.blank_day(self, of_pet: Pet, date: Date) -> Day? {
+  claim if result is not none { of_pet.added_on <= date }
+
+  if not @is_yesterday(date) { return none }
+  Day(try of_pet.plan_on(date)).as_of(end_of_day)
+}
+
 pub fn day_to_change(db: State, user: User, now: Moment, pet_id: Str, date: Date) -> (Viewer, Day) {
   (viewer, found) = pet(db, user, now, pet_id)
   if date == viewer.now.date {
@@ -163,6 +174,18 @@ pub fn day_to_change(db: State, user: User, now: Moment, pet_id: Str, date: Date
   }
 
   fail calls.invalid("That's for another day. Please look at today's board.")
+}
+
+// The same, for an entry that may be yesterday's first.
+pub fn day_to_add_to(db: State, user: User, now: Moment, pet_id: Str, date: Date) -> (Viewer, Day) {
+  (viewer, found) = pet(db, user, now, pet_id)
+  if not viewer.is_yesterday(date) or db.days.has((pet_id, date)) {
+    return day_to_change(db, user, now, pet_id, date)
+  }
+
+  blank = viewer.blank_day(found, date)
+    else fail calls.invalid("That's before {found.profile.name} was added.")
+  (viewer, blank)
 }
 
 pub fn Viewer.save_day(self, edit db: State, pet_id: Str, date: Date, take changed: Day) {

@@ -10,8 +10,9 @@ pub data PetCard {
   key id: Text,
   profile: Profile,
   today: ShownDay,
-  yesterday: ShownDay?,  // It's none if nothing was logged.
-  is_new: Bool,          // It was added today.
+  yesterday: ShownDay?,        // It's none if nothing was logged.
+  blank_yesterday: ShownDay?,  // If so, this is what there is to fill in.
+  is_new: Bool,                // It was added today.
 }
 
 pub data Board { key id: Text, name: Text, date: Date, is_owner: Bool, pets: List<PetCard> }
@@ -32,15 +33,14 @@ export query today(user: User, db: State, now: Now) -> List<Board> {
 }
 
 fn card(db: State, viewer: Viewer, id: Str, pet: Pet) -> PetCard {
+  date = viewer.now.date.plus_days(-1) else panic("today isn't the calendar's first day")
+  yesterday = diary.saved_day(db, viewer, id, date)
   PetCard {
     id,
     profile: pet.profile,
     today: show_day(db, viewer, viewer.now.date, viewer.today(db, id, pet)),
-    yesterday: if viewer.now.date.plus_days(-1) is some(date) {
-      diary.saved_day(db, viewer, id, date)
-    } else {
-      none
-    },
+    blank_yesterday: if yesterday is none { diary.blank_day(db, viewer, pet, date) } else { none },
+    yesterday,
     is_new: pet.added_on >= viewer.now.date,
   }
 }

@@ -9,7 +9,7 @@ import ./model/feeding
 import ./model/household
 import ./model/meal { Meal, Stamp, opening_minute }
 import ./model/portions { shortfall }
-import ./state { State }
+import ./state { Pet, State }
 
 // Who did something, and when.
 pub data Deed { name: Text, is_you: Bool, time: TimeOfDay }
@@ -59,6 +59,11 @@ pub data ShownDay { date: Date, totals: Totals, meals: List<ShownMeal>, treats: 
 // Gives none if nothing was done on that day.
 pub fn saved_day(db: State, viewer: Viewer, pet_id: Str, date: Date) -> ShownDay? {
   show_day(db, viewer, date, try viewer.day(db, pet_id, date))
+}
+
+// What there is to fill in, for a day on which nothing was done.
+pub fn blank_day(db: State, viewer: Viewer, pet: Pet, date: Date) -> ShownDay? {
+  show_day(db, viewer, date, try viewer.blank_day(pet, date))
 }
 
 pub fn show_day(db: State, viewer: Viewer, date: Date, day: Day) -> ShownDay {

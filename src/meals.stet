@@ -72,13 +72,13 @@ export mutation record(
   portion: Int,
   given_at: TimeOfDay,
 ) {
-  claim if find(old db, user, old tx.now, slot) returns (_, found, place) {
+  claim if find_to_record(old db, user, old tx.now, slot) returns (_, found, place) {
     if found.meals[place].feeder() is some(winner) {
       fails CallError(reply) and names_winner(reply.message, old db, user.id, winner.user_id)
     }
   }
 
-  (viewer, day, index) = find(db, user, tx.now, slot)
+  (viewer, day, index) = find_to_record(db, user, tx.now, slot)
   minute = viewer.minute_on(slot.date)
 
   // If someone has the meal, that matters more than a mistake in the time.
@@ -124,10 +124,19 @@ export mutation reopen(user: User, edit db: State, edit tx: Tx, slot: Slot, seen
 
 fn find(db: State, user: User, now: Moment, slot: Slot) -> (Viewer, Day, Int) {
   (viewer, day) = access.day_to_change(db, user, now, slot.pet_id, slot.date)
-  index = day.meals.find_where(meal => meal.name == slot.name)
-    else fail calls.invalid("That meal is no longer on the plan.")
-
+  index = index_of(day, slot.name)
   (viewer, day, index)
+}
+
+fn find_to_record(db: State, user: User, now: Moment, slot: Slot) -> (Viewer, Day, Int) {
+  (viewer, day) = access.day_to_add_to(db, user, now, slot.pet_id, slot.date)
+  index = index_of(day, slot.name)
+  (viewer, day, index)
+}
+
+fn index_of(day: Day, name: Str) -> Int {
+  day.meals.find_where(meal => meal.name == name)
+    else fail calls.invalid("That meal is no longer on the plan.")
 }
 
 fn explain(db: State, viewer: Viewer, meal: Str, refusal: Refusal) -> CallError {

@@ -46,7 +46,7 @@ export mutation update(
   (viewer, pet) = access.pet(db, user, tx.now, id)
   viewer.check_is_owner()
   edited = change.over(pet.profile)
-  db.pets.put(id, Private(viewer.household_id, Pet { ..pet, profile: edited }))
+  db.pets.put(id, Private(viewer.household_id, pet.with_profile(edited, viewer.now.date)))
   if edited.plan != pet.profile.plan { apply_plan(edit db, viewer, id, pet, edited.plan) }
   edited
 }

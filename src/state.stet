@@ -21,7 +21,27 @@ pub HouseholdIndexes is store.Indexes<Text, Household> {
   }
 }
 
-pub data Pet { profile: Profile, added_on: Date }
+// The plan that a pet began a day with, if it was changed on that day.
+pub data PastPlan { plan: Plan, changed_on: Date }
+
+pub data Pet { profile: Profile, added_on: Date, past_plans: List<PastPlan> = [] }
+
+// The plan of a recent day on which nothing was saved, or none if the pet hadn't been added. A
+// change of plan saves its day, so such a day only had the one.
+pub fn Pet.plan_on(self, date: Date) -> Plan? {
+  if date < @added_on { return none }
+  @past_plans.first_where(past => date < past.changed_on)?.plan else @profile.plan
+}
+
+pub fn Pet.with_profile(self, profile: Profile, today: Date) -> Pet {
+  // Only yesterday's plan is needed, but a change of time zone can move the date back by two days.
+  var past_plans = @past_plans.filter(past => time.days_between(past.changed_on, today) <= 2)
+  if profile.plan != @profile.plan and past_plans.all(past => past.changed_on < today) {
+    past_plans.push(PastPlan { plan: @profile.plan, changed_on: today })
+  }
+
+  Pet { ..self, profile, past_plans }
+}
 
 pub data PetIndexes { household: store.Index<Text> }
 
@@ -124,10 +144,23 @@ pub State is saved_state.Stored {
       allowance = row.read(reader)?.allowance
       if allowance == old_row?.read(reader)?.allowance { return true }
       home = households.get(row.owner) else return false
-      allowance == after.plan_of(pet_id, reader)?.allowance and date >= home.local_time(now).date
+      age = time.days_between(date, home.local_time(now).date)
+      if age <= 0 { return allowance == after.plan_of(pet_id, reader)?.allowance }
+      age == 1 and old_row is none and allowance == before.plan_on(pet_id, date, reader)?.allowance
     })
 
-    tx.guard_rule("a day only takes its plan's allowance, and not once it's over", is_from_plan)
+    tx.guard_rule("a day only takes the allowance that its plan had then", is_from_plan)
+
+    past_stays = pets.all_changes(before.pets, (id, old_row, new_row) => {
+      if old_row is none { return true }
+      household_id = new_row?.owner else return true
+      reader = private_rows.read_as(household_id)
+      home = households.get(household_id) else return false
+      date = home.local_time(now).date.plus_days(-1) else return true
+      after.plan_on(id, date, reader) == before.plan_on(id, date, reader)
+    })
+
+    tx.guard_rule("a pet's plan for yesterday doesn't change", past_stays)
 
     days_follow = pets.all_changes(before.pets, (id, _, new_row) => {
       household_id = new_row?.owner else return true
@@ -170,6 +203,11 @@ fn State.lets_in(self, household_id: Str, user_id: Str, now: Moment) -> Bool {
 fn State.plan_of(self, pet_id: Str, reader: Reader) -> Plan? {
   stored = try @pets.get(pet_id)
   stored.read(reader)?.profile.plan
+}
+
+fn State.plan_on(self, pet_id: Str, date: Date, reader: Reader) -> Plan? {
+  stored = try @pets.get(pet_id)
+  (try stored.read(reader)).plan_on(date)
 }
 
 pub fn State.remove_pet(edit self, id: Str) {

@@ -227,17 +227,69 @@ test "a pet only leaves what it was served" {
 fn set_plan(edit db: State, allowance: Allowance) {
   var profile = dog("Rex")
   profile.plan.allowance = allowance
-  db.pets.put("rex", Private("elm", Pet { profile, added_on: today }))
+  stored = db.pets.get("rex") else panic("there's no Rex")
+  was = stored.read(private_rows.read_as("elm")) else panic("Rex has moved")
+  db.pets.put("rex", Private("elm", was.with_profile(profile, today)))
 }
 
 fn set_day(edit db: State, date: time.Date, allowance: Allowance) {
   db.days.put(("rex", date), Private("elm", Day(Plan { ..three_meals(), allowance })))
 }
 
-test "a day begins with its plan's allowance, and isn't begun once it's over" {
+test "a day begins with its plan's allowance, and isn't begun before its pet was added" {
   (date, allowance) = (each(yesterday, today, tomorrow), each(12, 24, 48))
   expect who_may(db => set_day(edit db, date, allowance))
     == if date != yesterday and allowance == 24 { "ann bo sam" } else { "" }
+}
+
+const week_ago = time.Date { year: 2027, month: 2, day: 22 }
+
+fn with_older_rex() -> State {
+  var sample = sample_state()
+  sample.pets.put("rex", Private("elm", Pet { profile: dog("Rex"), added_on: week_ago }))
+  sample
+}
+
+test "of the days that are over, only yesterday is begun, and with the allowance that it had" {
+  var before = with_older_rex()
+  set_plan(edit before, 48)
+  (age, allowance) = (each(1, 2), each(12, 24, 48))
+  date = today.plus_days(-age) else panic("there's such a day")
+  expect who_may(before, db => set_day(edit db, date, allowance))
+    == if age == 1 and allowance == 24 { "ann bo sam" } else { "" }
+}
+
+test "a new plan doesn't become yesterday's" {
+  var forgetful = Pet { profile: dog("Rex"), added_on: week_ago }
+  forgetful.profile.plan.allowance = 48
+  expect who_may(with_older_rex(), db => db.pets.put("rex", Private("elm", forgetful))) == ""
+  expect who_may(with_older_rex(), db => set_plan(edit db, 48)) == "ann"
+}
+
+type Event = midnight | new_allowance(Quarters)
+
+test "a pet remembers the plan that yesterday ended with, and only a few others" (
+  events: List<Event>,
+) {
+  var pet = Pet { profile: dog("Rex"), added_on: week_ago }
+  var date = today
+  var ended_with = three_meals()
+  for event in events {
+    match event {
+      :midnight => {
+        date = date.plus_days(1) else panic("there's such a day")
+        ended_with = pet.profile.plan
+      }
+      :new_allowance(quarters) => {
+        var profile = dog("Rex")
+        profile.plan.allowance = 20 + quarters * 2
+        pet = pet.with_profile(profile, date)
+      }
+    }
+
+    expect pet.plan_on(date.plus_days(-1) else panic("there's such a day")) == ended_with
+    expect pet.past_plans.size <= 3
+  }
 }
 
 test "a day's allowance follows the plan's, until the day is over on the household's clock" {

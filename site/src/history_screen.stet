@@ -7,11 +7,10 @@ import widgets/tabs
 import ../../share/scoops
 import ../../src/history { Entry, History, Tally }
 import ../../src/households
+import ./day_log { DayLog }
 import ./history_chart { Chart }
 import ./history_table { DayTable }
 import ./layout { Shell }
-import ./meal_list { MealList }
-import ./treat_views { TreatList }
 
 view HistoryScreen(pet: Text? = none, until: Date? = none) at "/history" in Shell {
   live found = await Server.history.fortnight(pet, until)
@@ -67,12 +66,7 @@ view Fortnight(past: History) {
 view DayDetail(pet_id: Text, entry: Entry) {
   <section class="card stack">
     <h2>{locale.date(entry.date, :full)}</h2>
-    if entry.day is some(day) {
-      <MealList pet_id={pet_id} day={day}/>
-      <TreatList pet_id={pet_id} day={day}/>
-    } else {
-      <p class="muted">"No meals or treats were logged."</p>
-    }
+    <DayLog pet_id={pet_id} logged={entry.day} blank={entry.blank}/>
   </section>
 }
 

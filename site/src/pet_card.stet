@@ -4,6 +4,7 @@ import ../../share/scoops
 import ../../src/board { PetCard }
 import ../../src/diary { ShownDay, ShownMeal }
 import ./allowance_bar { AllowanceBar }
+import ./day_log { Yesterday }
 import ./loose_ends { LooseEnds }
 import ./meal_buttons { FeedButtons }
 import ./meal_list { MealList }
@@ -28,6 +29,7 @@ pub view Card(pet: PetCard) {
       <div class="stack">
         <MealList pet_id={pet.id} day={pet.today}/>
         <TreatList pet_id={pet.id} day={pet.today}/>
+        <Yesterday pet={pet}/>
       </div>
     </div>
   </article>
