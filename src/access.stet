@@ -164,28 +164,23 @@ pub fn Viewer.blank_day(self, of_pet: Pet, date: Date) -> Day? {
 
 pub fn day_to_change(db: State, user: User, now: Moment, pet_id: Str, date: Date) -> (Viewer, Day) {
   (viewer, found) = pet(db, user, now, pet_id)
-  if date == viewer.now.date {
-    today = viewer.today(db, pet_id, found)
-    return (viewer, today)
-  }
+  recent = viewer.recent_day(db, pet_id, found, date)
+  (viewer, recent)
+}
 
-  if viewer.may_change(date) and viewer.day(db, pet_id, date) is some(saved) {
-    return (viewer, saved)
-  }
-
+fn Viewer.recent_day(self, db: State, pet_id: Str, of_pet: Pet, date: Date) -> Day {
+  if date == @now.date { return @today(db, pet_id, of_pet) }
+  if @may_change(date) and @day(db, pet_id, date) is some(saved) { return saved }
   fail calls.invalid("That's for another day. Please look at today's board.")
 }
 
-// The same, for an entry that may be yesterday's first.
-pub fn day_to_add_to(db: State, user: User, now: Moment, pet_id: Str, date: Date) -> (Viewer, Day) {
-  (viewer, found) = pet(db, user, now, pet_id)
-  if not viewer.is_yesterday(date) or db.days.has((pet_id, date)) {
-    return day_to_change(db, user, now, pet_id, date)
+// The day for an entry that may be yesterday's first.
+pub fn Viewer.day_to_add_to(self, db: State, pet_id: Str, of_pet: Pet, date: Date) -> Day {
+  if not @is_yesterday(date) or db.days.has((pet_id, date)) {
+    return @recent_day(db, pet_id, of_pet, date)
   }
 
-  blank = viewer.blank_day(found, date)
-    else fail calls.invalid("That's before {found.profile.name} was added.")
-  (viewer, blank)
+  @blank_day(of_pet, date) else fail calls.invalid("That's before {of_pet.profile.name} was added.")
 }
 
 pub fn Viewer.save_day(self, edit db: State, pet_id: Str, date: Date, take changed: Day) {

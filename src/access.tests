@@ -14,7 +14,7 @@ import ./meals
 import ./people
 import ./pets
 import ./scenes { Home, bowl_seen_by, dog, family, home_with_rex, id_of, sitter_until }
-import ./treats
+import ./treats { Given, When }
 
 // This fails if someone can see or change what's another household's. It finds each export by
 // itself, including any that's added later.
@@ -75,6 +75,7 @@ test "a stranger, a past sitter and someone who was removed learn nothing of a h
           outsider.post_call(Server.meals.record(breakfast, 8, at("08:00"))),
           outsider.post_call(Server.meals.note_leftovers(breakfast, bowl, 2)),
           outsider.post_call(Server.meals.reopen(breakfast, Seen.of(Phase.due))),
+          outsider.post_call(Server.treats.record(home.rex, :one_off("Crust", 1), none)),
           outsider.post_call(Server.pets.update(home.rex, Edit.of(dog("Rex"), dog("Max")))),
           outsider.post_call(Server.people.set_place(home.id, ann_id, Seen.of(family), family)),
           outsider.post_call(Server.people.leave(home.id)),
@@ -119,6 +120,11 @@ fn set_up_day(home: Home) {
   _ = home.ann.send(Server.pets.update(home.rex, Edit.of(was, on_a_diet)))
   _ = home.ann.send(Server.treats.log(home.rex, biscuit))
   home.ann.send(Server.treats.take_back(home.ann.send(Server.treats.log(home.rex, biscuit))))
+  earlier = When { date: home.today().date, time: at("07:00") }
+  for given in [Given.kind(biscuit), Given.one_off("Crust", 1)] {
+    home.ann.send(Server.treats.take_back(home.ann.send(Server.treats.record(home.rex, given, earlier))))
+  }
+
   home.feed(home.ann, "Breakfast")
   home.ann.send(Server.meals.reopen(home.meal("Breakfast"), Seen.of(home.today().meals[0].phase)))
   home.ann.send(Server.meals.claim_meal(home.meal("Breakfast")))

@@ -53,8 +53,10 @@ pub data ShownMeal {
 
 pub data ShownTreat { key id: Text, name: Text, worth: Int, given: Deed, may_take_back: Bool }
 
+pub type Age = today | yesterday | older
+
 // The newest treat comes first.
-pub data ShownDay { date: Date, totals: Totals, meals: List<ShownMeal>, treats: List<ShownTreat> }
+pub data ShownDay { date: Date, age: Age, totals: Totals, meals: List<ShownMeal>, treats: List<ShownTreat> }
 
 // Gives none if nothing was done on that day.
 pub fn saved_day(db: State, viewer: Viewer, pet_id: Str, date: Date) -> ShownDay? {
@@ -72,7 +74,7 @@ pub fn show_day(db: State, viewer: Viewer, date: Date, day: Day) -> ShownDay {
   claim result.totals == day.totals()
 
   meals = List.filled_by(day.meals.size, index => show_meal(db, viewer, date, day, index))
-  treats = day.treats.reversed().map(treat => ShownTreat {
+  treats = day.treats.sorted_by(treat => treat.stamp.at).reversed().map(treat => ShownTreat {
     id: treat.id,
     name: treat.name,
     worth: treat.worth,
@@ -80,7 +82,13 @@ pub fn show_day(db: State, viewer: Viewer, date: Date, day: Day) -> ShownDay {
     may_take_back: viewer.may_change(date) and viewer.may_take_back(treat),
   })
 
-  ShownDay { date, totals: day.totals(), meals, treats }
+  age: Age = match time.days_between(date, viewer.now.date) {
+    0 => :today
+    1 => :yesterday
+    else => :older
+  }
+
+  ShownDay { date, age, totals: day.totals(), meals, treats }
 }
 
 fn show_meal(db: State, viewer: Viewer, date: Date, day: Day, index: Int) -> ShownMeal {

@@ -129,7 +129,8 @@ fn find(db: State, user: User, now: Moment, slot: Slot) -> (Viewer, Day, Int) {
 }
 
 fn find_to_record(db: State, user: User, now: Moment, slot: Slot) -> (Viewer, Day, Int) {
-  (viewer, day) = access.day_to_add_to(db, user, now, slot.pet_id, slot.date)
+  (viewer, pet) = access.pet(db, user, now, slot.pet_id)
+  day = viewer.day_to_add_to(db, slot.pet_id, pet, slot.date)
   index = index_of(day, slot.name)
   (viewer, day, index)
 }

@@ -1,10 +1,11 @@
 import tasks
 import test_tabs { css }
 import server/scenarios { becomes_true, wait }
-import ../share/plans { biscuit, bone, chew }
+import ../share/plans { at, biscuit, bone, chew, three_meals }
 import ./main { play }
 import ./meals
-import ./scenes { home_with_rex, set_clock }
+import ./pets
+import ./scenes { a_week_on, home_with_rex, march, set_clock }
 
 with scenarios
 
@@ -180,5 +181,76 @@ test "a treat is counted once, even if the server crashes or its disk fails" {
     _ = simulate(() => same_call.post_call(Server.treats.log(home.rex, chew)))
     _ = same_call.send(Server.treats.log(home.rex, chew))
     expect home.today().treats.size == 1
+  })
+}
+
+test "a one-off treat takes a day over its allowance, and leftovers bring it back" with test_tabs {
+  play(() => {
+    home = a_week_on("07:00")
+    for (name, clock) in [("Breakfast", "08:00"), ("Lunch", "13:00"), ("Dinner", "18:00")] {
+      set_clock(clock, day: 8)
+      home.feed(home.ann, name)
+    }
+
+    tab = home.add("Bo").open_tab(each("/", "/history"))
+    tab.click("Something else")
+    tab.type("What it was", "Toast crust")
+    tab.type("What it counts for", "3")
+    tab.click("Log it")
+    expect tab.texts(css(".treats div > *")) == ["Toast crust", "From you at 6:00 PM"]
+    expect home.today().totals.over == 3
+    expect home.ann.send(Server.pets.profile(home.rex)).plan == three_meals()
+
+    tab.click("Note leftovers of Dinner on Monday")
+    tab.type("What was left", "4")
+    tab.click("Note it")
+    tab.visit("/")
+    expect tab.texts(css(".legend li")) == ["Meals 2½", "Treats ⅜", "Set aside ⅛"]
+    expect tab.texts(css(".left-today dd")) == ["0 scoops", "of 3 scoops"]
+    tab.visit("/history")
+    expect tab.texts(css("tbody td"))[..4] == ["Mon, Mar 8", "2½", "⅜", ""]
+    expect tab.texts(css(".chart .total")).last() == "2⅞"
+  })
+}
+
+test "a one-off treat is held to a kind's limits, and needs no kinds on the plan" with test_tabs {
+  play(() => {
+    home = a_week_on("12:00")
+    home.change_plan(plan => plan.treat_kinds.clear())
+    tab = home.ann.open_tab("/")
+    tab.click("Something else")
+    tab.type("What it was", " ")
+    tab.click("Log it")
+    expect tab.is_visible("Enter a name of up to 40 characters.")
+
+    longest = "x".repeat(40)
+    for (name, worth, status) in [
+      ("", 2, 400),
+      (" ", 2, 400),
+      ("{longest}x", 2, 400),
+      ("Crust", 33, 400),
+      ("Crust", -1, 400),
+      ("Chew", 0, 200),
+      (longest, 32, 200),
+    ] {
+      given = "\{\"one_off\": [\"{name}\", {worth}]\}"
+      body = "\{\"pet_id\": \"{home.rex}\", \"given\": {given}, \"when\": null\}"
+      expect home.ann.post("/_calls/treats/record", body).status() == status
+    }
+
+    expect home.today().treats.map(treat => treat.worth) == [32, 0]
+  })
+}
+
+test "each treat counts toward its own day's hundred" {
+  play(() => {
+    home = a_week_on("12:00")
+    sunday = some(When { date: march(7), time: at("20:00") })
+    for (when, whose) in [(sunday, "yesterday's"), (none, "today's")] {
+      logging = Server.treats.record(home.rex, :one_off("Pea", 0), when)
+      for _ in 0..100 { _ = home.ann.send(logging) }
+      expect home.ann.send(Server.treats.record(home.rex, :kind(chew), when)) fails e
+        and e.message == "A day has room for 100 treats, and {whose} is full."
+    }
   })
 }

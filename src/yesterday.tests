@@ -1,11 +1,12 @@
 // Entries that are made a day late.
 import test_tabs { css }
 import server/scenarios
-import ../share/plans { at }
+import ../share/plans { at, chew }
 import ./board
 import ./diary { ShownDay }
 import ./main { play }
-import ./scenes { Home, a_week_on, home_with_rex, set_clock, sitter_until }
+import ./scenes { Home, a_week_on, home_with_rex, march, set_clock, sitter_until }
+import ./treats { When }
 
 with scenarios
 
@@ -32,12 +33,17 @@ test "a day with nothing logged is filled in on the plan that it had, and today 
     expect (tab.value("What you served"), tab.value("When")) == ("8", "13:00")
     tab.type("When", "13:10")
     tab.click("Record it")
+    tab.click("Log a treat for yesterday")
+    tab.type("Kind of treat", "{chew}")
+    tab.type("When", "20:00")
+    tab.click("Log it")
+    expect tab.texts(css(".treats div > *")) == ["Chew", "From you at 8:00 PM"]
     expect tab.texts(css(".meals small"))
       == ["Missed", "Fed by you at 1:10 PM, recorded later", "Missed"]
     expect tab.texts(css(".meals .amount")) == ["1 scoop", "1 scoop", "1 scoop"]
     expect tab.texts(css("tbody td"))[4..8]
-      == ["Mon, Mar 8", "1", "0", "Breakfast missed, Dinner missed"]
-    expect tab.texts(css(".tallies div > *")) == ["Sam", "1 meal, 0 treats"]
+      == ["Mon, Mar 8", "1", "½", "Breakfast missed, Dinner missed"]
+    expect tab.texts(css(".tallies div > *")) == ["Sam", "1 meal, 1 treat worth ½ scoop"]
     expect yesterday_of(home)?.totals.allowance == 24
     expect home.today() == tuesday
     expect tuesday.totals.left == 48 and tuesday.meals.map(meal => meal.portion) == [24, 24]
@@ -71,6 +77,26 @@ test "yesterday's meals and leftovers are entered and undone from the board" wit
   })
 }
 
+test "yesterday's treats are logged from the board, and listed by when they were given"
+    with test_tabs {
+  play(() => {
+    home = a_week_on("12:00")
+    (monday, tab) = (home.today(), home.ann.open_tab("/"))
+    tab.click("Yesterday")
+    for (name, clock) in [("Cheese", "15:00"), ("Crust", "07:00"), ("Ham", "23:59")] {
+      tab.click("Log a treat for yesterday")
+      tab.type("What it was", name)
+      tab.type("What it counts for", "32")
+      tab.type("When", clock)
+      tab.click("Log it")
+    }
+
+    expect tab.texts(css(".yesterday .treats div span")) == ["Ham", "Cheese", "Crust"]
+    expect tab.texts(css(".yesterday .meals .amount")) == ["1 scoop", "1 scoop", "1 scoop"]
+    expect yesterday_of(home)?.totals.over == 72 and home.today() == monday
+  })
+}
+
 test "a form that's open over midnight records the meal that it was opened for" with test_tabs {
   play(() => {
     home = a_week_on("23:59")
@@ -87,6 +113,12 @@ test "an entry that's turned down leaves yesterday with nothing logged" {
   play(() => {
     home = a_week_on("12:00")
     expect home.record(home.ann, "Lunch", 7, "13:00", day: 7) fails _
+    for (day, reason) in [(6, "another day"), (8, "hasn't come"), (9, "another day")] {
+      when = When { date: march(day), time: at("12:30") }
+      expect home.ann.send(Server.treats.record(home.rex, :kind(chew), when)) fails e
+        and e.message.contains(reason)
+    }
+
     expect yesterday_of(home) is none
   })
 }
@@ -96,6 +128,9 @@ test "nothing is entered for the day before a pet was added" with test_tabs {
     set_clock("12:00", day: 8)
     home = home_with_rex()
     expect home.record(home.ann, "Lunch", 8, "13:00", day: 7) fails e
+      and e.message == "That's before Rex was added."
+    when = When { date: march(7), time: at("20:00") }
+    expect home.ann.send(Server.treats.record(home.rex, :kind(chew), when)) fails e
       and e.message == "That's before Rex was added."
     expect yesterday_of(home) is none and not home.ann.open_tab("/").is_visible("Yesterday")
   })

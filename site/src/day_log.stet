@@ -1,16 +1,19 @@
 // One day's meals and treats, wherever they're shown apart from today's card.
 import icons { Icon }
+import ../../share/plans { TreatKind }
 import ../../src/board { PetCard }
 import ../../src/diary { ShownDay }
 import ./meal_list { MealList }
-import ./treat_views { TreatList }
+import ./treat_views { LateTreatButton, TreatButtons, TreatList }
 
 // If nothing was `logged`, there may be a `blank` day to fill in.
-pub view DayLog(pet_id: Text, logged: ShownDay?, blank: ShownDay?) {
+pub view DayLog(pet_id: Text, kinds: List<TreatKind>, logged: ShownDay?, blank: ShownDay?) {
   if logged is none { <p class="muted">"No meals or treats were logged."</p> }
   day = logged else (blank else return)
   <MealList pet_id={pet_id} day={day}/>
   <TreatList pet_id={pet_id} day={day}/>
+  if day.age is :today { <TreatButtons pet_id={pet_id} kinds={kinds}/> }
+  if day.age is :yesterday { <LateTreatButton pet_id={pet_id} kinds={kinds} date={day.date}/> }
 }
 
 pub view Yesterday(pet: PetCard) {
@@ -21,6 +24,6 @@ pub view Yesterday(pet: PetCard) {
     <button class="ghost" aria-expanded={@is_open} on.click={@is_open = not @is_open}>
       <Icon name={if @is_open { icons.chevron_down } else { icons.chevron_right }}/>"Yesterday"
     </button>
-    if @is_open { <DayLog pet_id={pet.id} logged={pet.yesterday} blank={pet.blank_yesterday}/> }
+    if @is_open { <DayLog pet_id={pet.id} kinds={pet.profile.plan.treat_kinds} logged={pet.yesterday} blank={pet.blank_yesterday}/> }
   </div>
 }

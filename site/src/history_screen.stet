@@ -4,6 +4,7 @@ import locale
 import router
 import time { Date }
 import widgets/tabs
+import ../../share/plans { TreatKind }
 import ../../share/scoops
 import ../../src/history { Entry, History, Tally }
 import ../../src/households
@@ -31,13 +32,14 @@ view HistoryScreen(pet: Text? = none, until: Date? = none) at "/history" in Shel
         {@pets.first_where(it => it.id == id)?.profile.name else ""}
       }
     </tabs.Tabs>
-    <tabs.Panel id="pets" class="stack"><Fortnight past={past}/></tabs.Panel>
+    kinds = @pets.first_where(it => it.id == past.pet_id)?.profile.plan.treat_kinds else []
+    <tabs.Panel id="pets" class="stack"><Fortnight past={past} kinds={kinds}/></tabs.Panel>
   } else {
     <p class="empty">"Once you have a pet, its meals and treats will be listed here."</p>
   }
 }
 
-view Fortnight(past: History) {
+view Fortnight(past: History, kinds: List<TreatKind>) {
   var picked: Date? = none
   live open =
     past.entries.get(past.entries.find_where(it => it.date == @picked) else (past.entries.size - 1))
@@ -55,7 +57,7 @@ view Fortnight(past: History) {
       </header>
       <Chart entries={past.entries} picked={@open?.date} on.pick={@picked = value}/>
     </section>
-    if @open is some(entry) { <DayDetail pet_id={past.pet_id} entry={entry}/> }
+    if @open is some(entry) { <DayDetail pet_id={past.pet_id} kinds={kinds} entry={entry}/> }
     <section class="card stack">
       <h2>"Day by day, in scoops"</h2><DayTable entries={past.entries}/>
     </section>
@@ -63,10 +65,10 @@ view Fortnight(past: History) {
   </div>
 }
 
-view DayDetail(pet_id: Text, entry: Entry) {
+view DayDetail(pet_id: Text, kinds: List<TreatKind>, entry: Entry) {
   <section class="card stack">
     <h2>{locale.date(entry.date, :full)}</h2>
-    <DayLog pet_id={pet_id} logged={entry.day} blank={entry.blank}/>
+    <DayLog pet_id={pet_id} kinds={kinds} logged={entry.day} blank={entry.blank}/>
   </section>
 }
 

@@ -23,8 +23,7 @@ pub view Card(pet: PetCard) {
         if not pet.profile.instructions.is_blank() {
           <p class="instructions">{pet.profile.instructions}</p>
         }
-        kinds = pet.profile.plan.treat_kinds
-        if not kinds.is_empty() { <TreatButtons pet_id={pet.id} kinds={kinds}/> }
+        <TreatButtons pet_id={pet.id} kinds={pet.profile.plan.treat_kinds}/>
       </div>
       <div class="stack">
         <MealList pet_id={pet.id} day={pet.today}/>

@@ -1,13 +1,17 @@
 // The buttons that log a treat, and the list of those that have been given.
 import icons { Icon }
+import time { Date }
 import widgets/toasts
 import ../../share/plans { TreatKind }
 import ../../share/scoops
 import ../../src/diary { ShownDay }
 import ../../src/treats { Logged }
+import ./treat_form { TreatForm }
 import ./wording { byline }
 
 pub view TreatButtons(pet_id: Text, kinds: List<TreatKind>) {
+  var is_asking = false
+
   <h3>"Log a treat"</h3>
   <div class="row">
     for kind in kinds {
@@ -22,7 +26,22 @@ pub view TreatButtons(pet_id: Text, kinds: List<TreatKind>) {
         <Icon name={icons.plus}/>{kind.name} <span class="muted">{scoops.figure(kind.worth)}</span>
       </button>
     }
+    <button class="treat" on.click={@is_asking = true}><Icon name={icons.plus}/>"Something else"</button>
   </div>
+  if @is_asking { <TreatForm pet_id={pet_id} kinds={kinds} date={none} on.close={@is_asking = false}/> }
+}
+
+pub view LateTreatButton(pet_id: Text, kinds: List<TreatKind>, date: Date) {
+  var asking_for: Date? = none  // The form keeps its date over midnight.
+
+  <div class="row">
+    <button class="treat" on.click={@asking_for = date}>
+      <Icon name={icons.plus}/>"Log a treat for yesterday"
+    </button>
+  </div>
+  if @asking_for is not none {
+    <TreatForm pet_id={pet_id} kinds={kinds} date={@asking_for} on.close={@asking_for = none}/>
+  }
 }
 
 action offer_undo(name: Text, logged: Logged) {
