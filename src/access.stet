@@ -153,8 +153,8 @@ pub fn Viewer.may_change(self, date: Date) -> Bool { 0 <= time.days_between(date
 
 fn Viewer.is_yesterday(self, date: Date) -> Bool { time.days_between(date, @now.date) == 1 }
 
-// Yesterday as its first entry would find it, with every meal missed. This is none for any other day,
-// or if the pet hadn't been added.
+// Yesterday as its first entry would find it, with every meal missed. This is none for any other
+// day, or if the pet hadn't been added.
 pub fn Viewer.blank_day(self, of_pet: Pet, date: Date) -> Day? {
   claim if result is not none { of_pet.added_on <= date }
 
@@ -198,7 +198,10 @@ pub fn Viewer.stamp_at(self, date: Date, time_of_day: TimeOfDay) -> Stamp {
     :skipped(_, _) => fail calls.invalid("The clocks skipped that time.", field: "given_at")
   }
 
-  if at > @moment { fail calls.invalid("That time hasn't come yet.", field: "given_at") }
+  if at > @moment {
+    fail calls.invalid("That time hasn't come yet.", field: "given_at")
+  }
+
   Stamp { user_id: @id, at }
 }
 
@@ -209,7 +212,9 @@ pub fn Viewer.may_reopen(self, meal: Meal) -> Bool {
 
 pub fn Viewer.check_may_reopen(self, meal: Meal) {
   if not @may_reopen(meal) {
-    fail calls.forbidden("Only an owner, or whoever claimed or recorded that meal, can take it back.")
+    fail calls.forbidden(
+      "Only an owner, or whoever claimed or recorded that meal, can take it back."
+    )
   }
 }
 

@@ -122,7 +122,9 @@ fn set_up_day(home: Home) {
   home.ann.send(Server.treats.take_back(home.ann.send(Server.treats.log(home.rex, biscuit))))
   earlier = When { date: home.today().date, time: at("07:00") }
   for given in [Given.kind(biscuit), Given.one_off("Crust", 1)] {
-    home.ann.send(Server.treats.take_back(home.ann.send(Server.treats.record(home.rex, given, earlier))))
+    home.ann.send(
+      Server.treats.take_back(home.ann.send(Server.treats.record(home.rex, given, earlier)))
+    )
   }
 
   home.feed(home.ann, "Breakfast")

@@ -56,7 +56,13 @@ pub data ShownTreat { key id: Text, name: Text, worth: Int, given: Deed, may_tak
 pub type Age = today | yesterday | older
 
 // The newest treat comes first.
-pub data ShownDay { date: Date, age: Age, totals: Totals, meals: List<ShownMeal>, treats: List<ShownTreat> }
+pub data ShownDay {
+  date: Date,
+  age: Age,
+  totals: Totals,
+  meals: List<ShownMeal>,
+  treats: List<ShownTreat>,
+}
 
 // Gives none if nothing was done on that day.
 pub fn saved_day(db: State, viewer: Viewer, pet_id: Str, date: Date) -> ShownDay? {
@@ -155,7 +161,8 @@ pub fn phase_of(db: State, viewer: Viewer, date: Date, day: Day, index: Int) -> 
   // It owns up to each missed meal, unless that was empty and the allowance still has no room for
   // it.
   spec actual = day.meals[index]
-  spec spoken_for = day.meals.sum(it => it.portion) + shortfall(day.meals) + day.treats.sum(it => it.worth)
+  spec spoken_for =
+    day.meals.sum(it => it.portion) + shortfall(day.meals) + day.treats.sum(it => it.worth)
   claim (result is :missed | :untracked)
     == (actual.status is :missed and (actual.portion > 0 or spoken_for + quarter <= day.allowance))
   claim if result is :untracked { actual.was_added_late }

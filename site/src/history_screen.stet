@@ -57,7 +57,9 @@ view Fortnight(past: History, kinds: List<TreatKind>) {
       </header>
       <Chart entries={past.entries} picked={@open?.date} on.pick={@picked = value}/>
     </section>
-    if @open is some(entry) { <DayDetail pet_id={past.pet_id} kinds={kinds} entry={entry}/> }
+    if @open is some(entry) {
+      <DayDetail pet_id={past.pet_id} kinds={kinds} entry={entry}/>
+    }
     <section class="card stack">
       <h2>"Day by day, in scoops"</h2><DayTable entries={past.entries}/>
     </section>

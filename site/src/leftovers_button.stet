@@ -22,7 +22,12 @@ pub view LeftoversButton(pet_id: Text, date: Date, meal: ShownMeal, bowl: Bowl) 
     </button>
   }
   if @is_asking {
-    <LeftoversForm slot={Slot { pet_id, date, name: meal.name }} bowl={bowl} may_note={meal.may_note} on.close={@is_asking = false}/>
+    <LeftoversForm
+      slot={Slot { pet_id, date, name: meal.name }}
+      bowl={bowl}
+      may_note={meal.may_note}
+      on.close={@is_asking = false}
+    />
   }
 }
 

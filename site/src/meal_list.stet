@@ -45,6 +45,6 @@ table mark(phase: Phase) -> (Tone, icons.Drawing) {
   :due                      => (:calm, icons.bell)
   :claimed(_)               => (:busy, icons.hand)
   :fed(_)                   => (:good, icons.check)
-  :missed or :refused(_) => (:bad, icons.x)
+  :missed or :refused(_)    => (:bad, icons.x)
   :not_needed or :untracked => (:quiet, icons.minus)
 }

@@ -34,7 +34,9 @@ view RecordForm(slot: Slot, suggested: Suggestion, on.close) {
     title="Record {slot.name}"
     detail="It will count for {locale.date(slot.date, :full)}, even if that takes the day over its allowance."
     accept="Record it"
-    on.save={await Server.meals.record(slot, @portion, @given_at else fail calls.invalid("Enter a time."))}
+    on.save={
+      await Server.meals.record(slot, @portion, @given_at else fail calls.invalid("Enter a time."))
+    }
     on.close={on.close()}
   >
     <PortionField label="What you served" most={max_allowance} portion={edit @portion}/>

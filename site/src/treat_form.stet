@@ -1,12 +1,10 @@
 // Logging a one-off treat, or any treat for yesterday.
 import calls
-import icons { Icon }
 import locale
 import time { Date, TimeOfDay }
 import ../../share/names { Name }
 import ../../share/plans { TreatKind, TreatWorth, max_treat_worth }
 import ../../share/scoops { quarter }
-import ../../src/diary { ShownDay }
 import ../../src/treats { Given, Logged, When }
 import ./entry_dialog { EntryDialog }
 import ./layout { Field }
@@ -31,11 +29,13 @@ pub view TreatForm(pet_id: Text, kinds: List<TreatKind>, date: Date?, on.close) 
 
   <EntryDialog
     title="Log a treat"
-    detail={if date is some(earlier) {
-      "It will count for {locale.date(earlier, :full)}."
-    } else {
-      "A one-off counts for today, and doesn't join the plan."
-    }}
+    detail={
+      if date is some(earlier) {
+        "It will count for {locale.date(earlier, :full)}."
+      } else {
+        "A one-off counts for today, and doesn't join the plan."
+      }
+    }
     accept="Log it"
     on.save={_ = await Server.treats.record(pet_id, given(), when())}
     on.close={on.close()}
@@ -56,7 +56,9 @@ pub view TreatForm(pet_id: Text, kinds: List<TreatKind>, date: Date?, on.close) 
       <label>
         "What it counts for"
         <select value={edit @worth}>
-          for choice in 0..=max_treat_worth { <option value="{choice}">{scoops.text(choice)}</option> }
+          for choice in 0..=max_treat_worth {
+            <option value="{choice}">{scoops.text(choice)}</option>
+          }
         </select>
       </label>
     }

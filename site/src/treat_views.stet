@@ -26,9 +26,13 @@ pub view TreatButtons(pet_id: Text, kinds: List<TreatKind>) {
         <Icon name={icons.plus}/>{kind.name} <span class="muted">{scoops.figure(kind.worth)}</span>
       </button>
     }
-    <button class="treat" on.click={@is_asking = true}><Icon name={icons.plus}/>"Something else"</button>
+    <button class="treat" on.click={@is_asking = true}>
+      <Icon name={icons.plus}/>"Something else"
+    </button>
   </div>
-  if @is_asking { <TreatForm pet_id={pet_id} kinds={kinds} date={none} on.close={@is_asking = false}/> }
+  if @is_asking {
+    <TreatForm pet_id={pet_id} kinds={kinds} date={none} on.close={@is_asking = false}/>
+  }
 }
 
 pub view LateTreatButton(pet_id: Text, kinds: List<TreatKind>, date: Date) {

@@ -11,7 +11,9 @@ pub data Answer { tone: Tone, headline: Text, detail: Text }
 // else the latest to have opened or been claimed.
 pub fn meal_in_question(day: ShownDay) -> ShownMeal? {
   serving = day.meals.find_last_where(meal => meal.phase is :claimed(_) and not meal.is_stalled)
-  latest = day.meals.find_last_where(meal => meal.has_opened or meal.phase is :claimed(_) | :fed(_) | :refused(_))
+  latest = day.meals.find_last_where(
+    meal => meal.has_opened or meal.phase is :claimed(_) | :fed(_) | :refused(_)
+  )
   day.meals.get(serving else (latest else 0))
 }
 
@@ -67,7 +69,12 @@ pub fn cut_notice(meal: ShownMeal) -> Text? {
 
 pub fn leftovers(meal: ShownMeal) -> Text? {
   note = try (try meal.bowl).note
-  eaten = if note.amount == meal.portion { "none" } else { scoops.figure(meal.portion - note.amount) }
+  eaten = if note.amount == meal.portion {
+    "none"
+  } else {
+    scoops.figure(meal.portion - note.amount)
+  }
+
   "Ate {eaten} of {scoops.text(meal.portion)}, noted by {whom(note.written)}"
 }
 

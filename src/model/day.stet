@@ -126,9 +126,9 @@ fn limit_after_miss(allowance: Allowance, meals: [Meal]) -> Int {
 // been eaten.
 pub proof fn misses_enlarge_no_meal(day: Day, stamp: Stamp) {
   spec eaten = day.meals.map(meal => if meal.status is :missed {
-    Meal { ..meal, status: :fed(stamp) }
+    Meal { ..meal, status: :fed(stamp), unclaimed_portion: none }
   } else {
-    meal
+    Meal { ..meal, missed_portion: none }
   })
 
   spec other = portioned(day.allowance, eaten, day.treats)
@@ -139,7 +139,7 @@ pub proof fn misses_enlarge_no_meal(day: Day, stamp: Stamp) {
 
   spec budget = day.allowance - total_worth(day.treats)
   portions.same_dues(budget, day.meals, other.meals)
-  prove not other.meals.any(meal => meal.status is :missed)
+  prove not has_miss(other.meals)
   prove every i in 0..day.meals.size {
     if day.meals[i].status is :waiting { day.meals[i].portion <= due(budget, day.meals, i) }
   } by {
@@ -245,8 +245,7 @@ pub proof fn taking_back_undoes_a_treat(day: Day, treat: Treat) {
   claim after == day
 
   prove after.treats == day.treats and after.has_meals(day.meals)
-  prove after.meals.any(meal => meal.status is :missed)
-    == day.meals.any(meal => meal.status is :missed)
+  prove has_miss(after.meals) == has_miss(day.meals)
   portions.same_dues(day.allowance - total_worth(day.treats), day.meals, after.meals)
   prove every i in 0..day.meals.size { after.meals[i] == day.meals[i] } by {
     portions.same_totals(day.meals[i..], after.meals[i..])

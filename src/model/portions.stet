@@ -12,13 +12,16 @@ pub fn promised(meals: [Meal]) -> Int {
 }
 
 // What earlier meals have used up. A missed meal's portion counts just as if it had been eaten,
-// which is what keeps it out of the later ones. So does the rest of a portion, if less was recorded.
-pub fn spent(meals: [Meal]) -> Int {
-  meals.sum(meal => match meal.status {
+// which is what keeps it out of the later ones. So does the rest of a portion, if less was
+// recorded.
+pub fn spent(meals: [Meal]) -> Int { meals.sum(meal => spent_on(meal)) }
+
+pub fn spent_on(meal: Meal) -> Int {
+  match meal.status {
     :fed(_) => max(meal.portion, meal.unclaimed_portion else 0)
     :missed => meal.portion
     :waiting | :claimed(_) => 0
-  })
+  }
 }
 
 // What's set aside because meals that were fed without a claim got less than their portions.

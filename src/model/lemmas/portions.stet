@@ -35,7 +35,11 @@ pub proof fn same_dues(budget: Int, a: [Meal], b: [Meal]) {
 }
 
 pub spec fn counts_alike(a: Meal, b: Meal) -> Bool {
-  if a.is_to_come() { a.status == b.status } else { not b.is_to_come() and a.portion == b.portion }
+  if a.is_to_come() {
+    a.status == b.status
+  } else {
+    not b.is_to_come() and a.portion == b.portion and spent_on(a) == spent_on(b)
+  }
 }
 
 pub proof fn same_totals(a: [Meal], b: [Meal]) {
