@@ -52,6 +52,12 @@ h1, h2, h3 { overflow-wrap: anywhere }
 .amount.unserved { color: var(--muted-foreground); font-weight: 400; text-decoration: line-through }
 .amount { flex: none; font-weight: 600; white-space: nowrap }
 
+/* A meal's buttons have a line of their own. Its form may stay open after they've gone. */
+.meals > li { flex-wrap: wrap }
+.meals > li > footer { display: contents }
+.meals > li > footer:has(> button) { display: flex; width: 100%; padding-inline-start: 2.75rem }
+.meals > li > footer > button { max-width: 100%; min-height: 2.25rem; white-space: normal; overflow-wrap: anywhere }
+
 /* Where an allowance has gone */
 .fill-meals { background: var(--success-mark) }
 .fill-treats { background: light-dark(#8b5cd6, #b79af0) }

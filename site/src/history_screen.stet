@@ -33,7 +33,7 @@ view HistoryScreen(pet: Text? = none, until: Date? = none) at "/history" in Shel
       }
     </tabs.Tabs>
     kinds = @pets.first_where(it => it.id == past.pet_id)?.profile.plan.treat_kinds else []
-    <tabs.Panel id="pets" class="stack"><Fortnight past={past} kinds={kinds}/></tabs.Panel>
+    <tabs.Panel id="pets" class="stack"><Fortnight past={past} kinds={copy kinds}/></tabs.Panel>
   } else {
     <p class="empty">"Once you have a pet, its meals and treats will be listed here."</p>
   }

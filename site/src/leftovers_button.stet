@@ -35,8 +35,8 @@ view LeftoversForm(slot: Slot, bowl: Bowl, may_note: Bool, on.close) {
   var amount = bowl.note?.amount else quarter
   live decision = calls.deciding_on(bowl)
 
-  // If the note has become another's, the server's refusal says more than that it has changed.
   fn save(left: Int?) {
+    // allow(unchecked-edit): if the note has become another's, the server refuses, and says whose.
     seen = if may_note { @decision.seen } else { calls.Seen.of(bowl) }
     await Server.meals.note_leftovers(slot, seen, left)
   }
