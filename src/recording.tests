@@ -133,6 +133,15 @@ test "a meal that treats had emptied is recorded, and isn't offered again when i
   })
 }
 
+test "a page that has stayed open suggests the time that it is now" with test_tabs {
+  play(() => {
+    tab = a_week_on("06:30").ann.open_tab("/")
+    wait(10m + 10s)
+    tab.click("I fed Breakfast on Monday")
+    expect tab.value("When") == "06:40"
+  })
+}
+
 test "of those who claim and record a meal at once, one gets it, and the rest are told who" {
   play(() => {
     (home, names) = (home_with_rex(), ["Bo", "Cy", "Di"])

@@ -28,6 +28,7 @@ test "a day with nothing logged is filled in on the plan that it had, and today 
     expect tab.texts(css("tbody td"))[4..8] == ["Mon, Mar 8", "0", "0", "Nothing logged"]
     tab.click("Show Mar 8")
     expect tab.is_visible("No meals or treats were logged.")
+    expect tab.texts(css(".meals small")) == ["Nothing logged", "Nothing logged", "Nothing logged"]
 
     tab.click("I fed Lunch on Monday")
     expect (tab.value("What you served"), tab.value("When")) == ("8", "13:00")

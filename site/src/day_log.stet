@@ -12,7 +12,7 @@ pub view DayLog(pet_id: Text, kinds: List<TreatKind>, logged: ShownDay?, blank: 
 
   day = logged else (blank else return)
 
-  <MealList pet_id={pet_id} day={day}/>
+  <MealList pet_id={pet_id} day={day} is_blank={logged is none}/>
   <TreatList pet_id={pet_id} day={day}/>
   if day.age is :today { <TreatButtons pet_id={pet_id} kinds={kinds}/> }
   if day.age is :yesterday {

@@ -9,20 +9,21 @@ import ./meal_buttons { UndoButton }
 import ./record_button { RecordButton }
 import ./wording { Tone }
 
-pub view MealList(pet_id: Text, day: ShownDay) {
+// A blank day's meals aren't called missed until something is logged on it.
+pub view MealList(pet_id: Text, day: ShownDay, is_blank: Bool = false) {
   <ul class="list meals" aria-label="Meals">
-    for meal in day.meals { <MealRow pet_id={pet_id} date={day.date} meal={meal}/> }
+    for meal in day.meals { <MealRow pet_id={pet_id} date={day.date} meal={meal} is_blank={is_blank}/> }
   </ul>
 }
 
-view MealRow(pet_id: Text, date: Date, meal: ShownMeal) {
-  (tone, icon) = mark(meal.phase)
+view MealRow(pet_id: Text, date: Date, meal: ShownMeal, is_blank: Bool) {
+  (tone, icon) = mark(if is_blank { :untracked } else { meal.phase })
 
   <li>
     <span class="mark tone-{tone.name}"><Icon name={icon}/></span>
     <div>
       <span>"{meal.name}, {locale.time(meal.time)}"</span>
-      <small class.danger={meal.phase is :missed | :refused(_)}>{wording.status(meal)}</small>
+      <small class.danger={tone is :bad}>if is_blank { "Nothing logged" } else { {wording.status(meal)} }</small>
       if wording.leftovers(meal) is some(line) { <small>{line}</small> }
     </div>
     if meal.may_reopen and meal.bowl is not none {
