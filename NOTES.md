@@ -2,6 +2,7 @@
 
 ## Open questions
 - **If a kind of treat is changed today, what does it count for yesterday?** Here it counts for what the plan says now, which the form shows. To log it at its old worth, or after it's removed, use a one-off treat.
+- **May a one-off treat have the same name as a kind?** Here it may, since it doesn't join the plan.
 
 ## Rules that always hold
 Who may see and do what:
@@ -60,7 +61,7 @@ Leftovers:
 - A meal that was all left is "refused". It isn't offered again, the headline doesn't answer "Yes", and it's flagged wherever a missed meal is. In "Who gave what" it's still one of its feeder's meals.
 
 Treats and yesterday:
-- A one-off treat has a name and a worth within a kind of treat's limits, and doesn't join the plan. It may have the same name as a kind.
+- A one-off treat has a name and a worth within a kind of treat's limits, and doesn't join the plan.
 - Any treat can be logged for yesterday, with a time. It counts toward that day's 100, and a day's treats are listed by when they were given.
 - If nothing was logged yesterday, its first entry gives it the allowance and mealtimes that it really had, and its other meals are missed at their usual portions.
 
