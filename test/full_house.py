@@ -75,6 +75,25 @@ def fill_household():
     if not refusal and logged[99]["date"] == slot["date"]:
         assert not call("meals/record_more", slot=slot, portion=meal["portion"])
 
+    # Another full day has the largest of each meal that has opened, and all of it is left.
+    started = time.monotonic()
+    day = board["pets"][1]["today"]
+    for i, meal in enumerate(day["meals"]):
+        if not meal.get("suggestion"):
+            continue
+        slot = {"pet_id": pets[1], "date": day["date"], "name": meal["name"]}
+        assert not call("meals/record", slot=slot, portion=160, given_at="00:00")
+        card = call("board/today")[0]["pets"][1]
+        shown = card["today"] if card["today"]["date"] == day["date"] else card["yesterday"]
+        refusal = call("meals/note_leftovers", slot=slot, seen=shown["meals"][i]["bowl"], amount=160)
+        assert not refusal, refusal
+    print(f"Recording a full day's meals and leftovers took {(time.monotonic() - started) * 1000:.0f} ms.")
+    entries = call("history/fortnight", pet_id=pets[1], until=day["date"])["entries"]
+    assert entries[-1]["day"]["totals"]["meals"] == 0 and entries[-1]["day"]["meals"][0]["portion"] == 160
+
+    one_off = call("treats/record", pet_id=pets[1], given={"one_off": ["x" * 40, 32]}, when=None)
+    assert "is full" in one_off.get("message", "") or one_off["date"] != logged[100]["date"], one_off
+
     # Every row moves by an hour, and takes another's name.
     rows = [{"id": i, "name": f"Meal {7 - i}", "time": f"{3 * i + 1:02}:00"} for i in range(8)]
     edited = {**details, "plan": {**plan, "allowance": 16, "mealtimes": rows}}
