@@ -12,7 +12,9 @@ import ./wording { Tone }
 // A blank day's meals aren't called missed until something is logged on it.
 pub view MealList(pet_id: Text, day: ShownDay, is_blank: Bool = false) {
   <ul class="list meals" aria-label="Meals">
-    for meal in day.meals { <MealRow pet_id={pet_id} date={day.date} meal={meal} is_blank={is_blank}/> }
+    for meal in day.meals {
+      <MealRow pet_id={pet_id} date={day.date} meal={meal} is_blank={is_blank}/>
+    }
   </ul>
 }
 
@@ -23,7 +25,9 @@ view MealRow(pet_id: Text, date: Date, meal: ShownMeal, is_blank: Bool) {
     <span class="mark tone-{tone.name}"><Icon name={icon}/></span>
     <div>
       <span>"{meal.name}, {locale.time(meal.time)}"</span>
-      <small class.danger={tone is :bad}>if is_blank { "Nothing logged" } else { {wording.status(meal)} }</small>
+      <small class.danger={tone is :bad}>
+        if is_blank { "Nothing logged" } else { {wording.status(meal)} }
+      </small>
       if wording.leftovers(meal) is some(line) { <small>{line}</small> }
     </div>
     if meal.may_reopen and meal.bowl is not none {

@@ -224,6 +224,7 @@ pub fn Day.rename(edit self, index: Int, name: Str) {
 
 pub fn Day.with_treat(self, treat: Treat) -> Day {
   claim result.treats == @treats + [treat]
+  claim result.totals().left <= @totals().left
   claim result.allowance == @allowance and result.has_meals(@meals) and result.is_shared_out()
 
   portioned(@allowance, @meals, @treats + [treat])

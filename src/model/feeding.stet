@@ -194,6 +194,9 @@ pub fn record_unclaimed(day: Day, index: Int, minute: Int, served: Int, stamp: S
         == if was.status is :missed { some(was.portion) } else { none }
   }
 
+  // However little it was, there's no more for the rest of the day than there was before.
+  claim if succeeds { result.totals().left <= day.totals().left }
+
   if record_refusal(day, index, minute) is some(refusal) { fail refusal }
   check_quarters(served, quarter, max_allowance)
   var meals = copy day.meals
