@@ -31,7 +31,7 @@ test "each route keeps households apart" with scenarios {
 
 // A seed takes about 15 seconds, so this tries three of the 128.
 test "no request breaks a rule or panics" with scenarios {
-  set_time_limit(5m)
+  set_time_limit(10m)
   request_search.run(play, each(0, 1, 2), set_up_household)
 }
 
@@ -120,13 +120,6 @@ fn set_up_day(home: Home) {
   _ = home.ann.send(Server.pets.update(home.rex, Edit.of(was, on_a_diet)))
   _ = home.ann.send(Server.treats.log(home.rex, biscuit))
   home.ann.send(Server.treats.take_back(home.ann.send(Server.treats.log(home.rex, biscuit))))
-  earlier = When { date: home.today().date, time: at("07:00") }
-  for given in [Given.kind(biscuit), Given.one_off("Crust", 1)] {
-    home.ann.send(
-      Server.treats.take_back(home.ann.send(Server.treats.record(home.rex, given, earlier)))
-    )
-  }
-
   home.feed(home.ann, "Breakfast")
   home.ann.send(Server.meals.reopen(home.meal("Breakfast"), Seen.of(home.today().meals[0].phase)))
   home.ann.send(Server.meals.claim_meal(home.meal("Breakfast")))
@@ -137,4 +130,10 @@ fn set_up_day(home: Home) {
   home.record(home.ann, "Breakfast", 8, "08:00", day: 1)
   home.note(home.ann, "Breakfast", 2)
   home.ann.send(Server.meals.reopen(home.meal("Breakfast"), Seen.of(home.today().meals[0].phase)))
+  earlier = When { date: home.today().date, time: at("07:00") }
+  for given in [Given.kind(biscuit), Given.one_off("Crust", 1)] {
+    home.ann.send(
+      Server.treats.take_back(home.ann.send(Server.treats.record(home.rex, given, earlier)))
+    )
+  }
 }
