@@ -1,8 +1,7 @@
 # Notes
 
 ## Open questions
-- **If a kind of treat is changed today, what does it count for yesterday?** Here it counts for what the plan says now, which the form shows. To log it at its old worth, or after it's removed, use a one-off treat.
-- **May a one-off treat have the same name as a kind?** Here it may, since it doesn't join the plan.
+- **If an owner skips a meal that's already missed, should its portion go to the later meals?** Here it doesn't, since a missed meal must never enlarge them. The warning goes, and the portion stays set aside.
 
 ## Rules that always hold
 Who may see and do what:
@@ -16,6 +15,9 @@ Feeding:
 - When two people claim the same meal, only one gets it, and the other sees who did.
 - Only its claimer records a claimed meal, at no more than it was claimed with. A served meal keeps its size until it's undone.
 - Nobody records over a claim or a served meal, and whoever tries sees who has it.
+- Only an owner skips a meal or takes a skip back, and never over a claim or a served meal. An owner who tries sees who has it.
+- A skipped meal is never offered, and whoever tries to claim it sees who skipped it.
+- Skipping never changes the day's allowance, or what counts as eaten.
 - Recording a meal without a claim, leftovers or a treat never enlarges a portion to come, or what's left today.
 - The board and the history count as eaten exactly what was served, less leftovers, plus treats.
 - An ordinary confirmation never takes a day over its allowance.
@@ -27,7 +29,7 @@ Feeding:
 - Portions are whole quarter scoops.
 - The portions still to come never add up to more than what's left of the day's allowance.
 - A missed meal doesn't enlarge later ones.
-- Editing a mealtime never offers its meal again, if that was claimed, served or missed today.
+- Editing a mealtime never offers its meal again, if that was claimed, served, missed or skipped today.
 - Two meals are never open at once, and each is open at its own time.
 
 ## Other rules
@@ -36,7 +38,7 @@ Meals:
 - A change of time zone only moves the clock. Meals that it jumps over are missed, even for a new pet, and a new date has a full allowance. If it goes back, a meal that was saved as missed or "not recorded" stays so, and is claimed "late" in its hours.
 - A meal can be claimed from two hours before its time, and is missed two hours after, or at midnight. Meals less than four hours apart split the time between them.
 - Meals share the remainder evenly. Odd quarters go to the earlier ones, and an odd eighth goes unserved.
-- A missed meal's portion is set aside, and isn't part of what's left today. While a meal stands missed, or was recorded after it was missed, taking back a treat or changing the plan can't raise a later one above what it would get on a day without treats.
+- A missed meal's portion is set aside, and isn't part of what's left today. While a meal stands missed, or was recorded or skipped after it was missed, taking back a treat or changing the plan can't raise a later one above what it would get on a day with the same skips and no treats.
 - A missed meal can still be served, late and no larger, until the next meal opens. So putting off the next meal gives it longer.
 - A missed meal doesn't get its portion back when the treat that shrank it is undone. The difference shows as left today.
 - Treats may go over the allowance, since the pet has already eaten them. The board says by how much.
@@ -52,8 +54,16 @@ A meal fed without a claim:
 - It can be recorded once it has opened, if nobody has claimed or served it: whole quarters from ¼ to 20 scoops, at any time on its day that isn't in the future. It's then a served meal, shown as "recorded later".
 - The form suggests its portion (at least ¼), and its mealtime, or now if that's earlier.
 - More than its portion shrinks what's to come, and may take the day over its allowance. If it's less, the difference is set aside.
-- Undoing it makes it waiting, if it was waiting and is still in its hours. Otherwise it's missed, or "not recorded" if it was that, with the portion that it had before.
+- Undoing it makes it skipped, if it was that, or waiting, if it was waiting and is still in its hours. Otherwise it's missed, or "not recorded" if it was that, with the portion that it had before.
 - A time that the clocks skipped is refused, and one that they showed twice is taken as the first. That goes for a treat's time too.
+
+A skipped meal:
+- Only today's meals can be skipped, and a skip is for that day alone.
+- It takes no share of the allowance, so what's left is spread over the other meals to come. A claimed one doesn't grow.
+- A meal that's missed or "not recorded" can be skipped too, but its portion stays set aside. The board asks first, since its hours are over.
+- The board and the history say who skipped it, with no warning. While it's the latest meal to have opened, the headline says that it's skipped.
+- It keeps its hours, and can be recorded once it has opened, like any meal that was fed without a claim.
+- Any owner can take a skip back until the meal's hours are over. It's then waiting again, or missed if it was that and the clock has been moved back.
 
 Leftovers:
 - They're whole quarters, from ¼ to all of a served meal. The meal keeps its served size, and shows what was eaten and who noted it.
@@ -61,15 +71,16 @@ Leftovers:
 - A meal that was all left is "refused". It isn't offered again, the headline doesn't answer "Yes", and it's flagged wherever a missed meal is. In "Who gave what" it's still one of its feeder's meals.
 
 Treats and yesterday:
-- A one-off treat has a name and a worth within a kind of treat's limits, and doesn't join the plan.
+- A one-off treat has a name and a worth within a kind of treat's limits, and doesn't join the plan. It may have the same name as a kind.
 - Any treat can be logged for yesterday, with a time. It counts toward that day's 100, and a day's treats are listed by when they were given.
+- A kind of treat that's logged for yesterday counts for what the plan says now, which the form shows.
 - If nothing was logged yesterday, its first entry gives it the allowance and mealtimes that it really had, and its other meals are missed at their usual portions.
 
 Plans:
 - An allowance is from ¼ to 20 scoops, with at least ¼ for each meal. A treat counts for 0 to 4 scoops, in eighths.
 - A pet has 1 to 8 mealtimes, at least an hour apart, and up to 12 kinds of treat. Each has its own name.
-- A new plan applies at once. Treats keep what they counted for, and a meal that was claimed, served or missed stays on the day. It isn't offered again under the same name, or within an hour of its time. A new mealtime that's too late to serve starts tomorrow.
-- An edited row is the same meal, whatever its name and time become. If today's was claimed, served or missed, the edit starts tomorrow. If it's waiting or "not recorded", it's handled as if it had kept its name.
+- A new plan applies at once. Treats keep what they counted for, and a meal that was claimed, served, missed or skipped stays on the day. It isn't offered again under the same name, or within an hour of its time. A new mealtime that's too late to serve starts tomorrow.
+- An edited row is the same meal, whatever its name and time become. If today's was claimed, served, missed or skipped, the edit starts tomorrow. If it's waiting or "not recorded", it's handled as if it had kept its name.
 - An added row is an extra meal, unless it has the name of one of today's whose row was removed. Then it's that meal.
 - If a new plan ends the hours of a meal that was open, that meal is missed, with the portion that it had. If it's moved to before it used to open, it's "not recorded" instead.
 - A meal that's already over when a pet is added, or when a new plan puts it on the day, is "not recorded", and its portion is set aside. It stays on the day through later changes of plan, and takes an even share of any rise or cut in the allowance.
