@@ -76,10 +76,13 @@ h1, h2, h3 { overflow-wrap: anywhere }
 .legend li { display: flex; align-items: center; gap: 0.375rem; margin: 0 }
 .legend span { width: 0.75rem; height: 0.75rem; border-radius: 0.25rem }
 
+/* A day's notes take as many lines as they need. */
+.days td:last-child { white-space: normal; overflow-wrap: anywhere }
+
 /* The history's table has to fit a phone without scrolling sideways. */
 @media (width < 34rem) {
   .days :is(th, td) { min-width: 0; padding-inline: 0.25rem; font-size: 0.8125rem }
-  .days :is(th, td):last-child { padding-inline-start: 0.75rem; white-space: normal }
+  .days :is(th, td):last-child { padding-inline-start: 0.75rem }
 }
 
 /* Signing in */

@@ -48,6 +48,21 @@ test "the history lists each day, and what each person gave" with test_tabs {
   })
 }
 
+test "a day's notes are shown whole, in a window of any width" with test_tabs {
+  set_time_limit(2m)
+  play(() => {
+    (home, last) = (home_with_rex(), each("Dinner", "W".repeat(40)))
+    home.change_plan(plan => { plan.mealtimes[0].name = last })
+    set_clock("21:00")
+    tab = home.ann.open_tab("/history")
+    expect tab.texts(css("tbody td"))[3] == "Breakfast missed, Lunch missed, {last} missed"
+    for width in [360, 600, 900, 1200, 1600] {
+      tab.resize(width, 900)
+      expect not tab.overflows_horizontally(css(".days, .days :is(div, table, td)"))
+    }
+  })
+}
+
 test "the chart's bars are to scale, up to the largest day's four scoops" with test_tabs {
   play(() => {
     tab = three_days().ann.open_tab("/history")
