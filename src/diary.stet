@@ -21,6 +21,7 @@ pub type Phase =
   | fed(Deed)
   | refused(Deed)  // It was served, and the pet left all of it.
   | missed
+  | skipped(Deed)
   | not_needed  // Treats have left nothing for it.
   | untracked   // It was over before it was put on the plan.
 
@@ -153,6 +154,12 @@ pub fn phase_of(db: State, viewer: Viewer, date: Date, day: Day, index: Int) -> 
     result is :fed(shown) | :refused(shown) and shown.is_by(db, viewer, theirs.user_id)
   }
 
+  // It names whoever skipped one, and calls no other skipped.
+  claim match day.meals[index].status {
+    :skipped(theirs) => result is :skipped(shown) and shown.is_by(db, viewer, theirs.user_id)
+    else => result is not :skipped(_)
+  }
+
   claim (result is :refused(_))
     == (day.meals[index].status is :fed(_)
       and day.meals[index].leftovers is some(note)
@@ -173,6 +180,7 @@ pub fn phase_of(db: State, viewer: Viewer, date: Date, day: Day, index: Int) -> 
     :claimed(held) => :claimed(deed(db, viewer, held.stamp))
     :fed(stamp) if meal.leftovers?.amount == meal.portion => :refused(deed(db, viewer, stamp))
     :fed(stamp) => :fed(deed(db, viewer, stamp))
+    :skipped(stamp) => :skipped(deed(db, viewer, stamp))
     :waiting if viewer.minute_on(date) < opens =>
       :upcoming(TimeOfDay.from_ms_since_midnight(opens * 60_000))
     :waiting => if meal.portion == 0 { :not_needed } else { :due }

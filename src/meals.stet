@@ -144,6 +144,7 @@ fn explain(db: State, viewer: Viewer, meal: Str, refusal: Refusal) -> CallError 
   error = calls.invalid(match refusal {
     :being_fed(stamp) => "{who_has(db, viewer, stamp.user_id)} already claimed {meal}."
     :already_fed(stamp) => "{who_has(db, viewer, stamp.user_id)} already served {meal}."
+    :skipped(stamp) => "{who_has(db, viewer, stamp.user_id)} already skipped {meal}."
     :too_early => "It's too early for {meal}."
     :too_late => "It's too late for {meal}. Please wait for the next meal."
     :nothing_left => "There's nothing left for {meal}, so please don't serve it."
@@ -152,6 +153,8 @@ fn explain(db: State, viewer: Viewer, meal: Str, refusal: Refusal) -> CallError 
       "The portion has just changed to {scoops.text(portion)}. Adjust the bowl, and confirm again."
     :not_cut => "{meal} has its whole portion, so confirm it as usual."
     :not_served => "{meal} hasn't been served, so it has no leftovers."
+    :not_skipped => "{meal} isn't skipped."
+    :hours_over => "The hours for {meal} are over, so it stays skipped."
     :outside_range(least, most) =>
       "Choose from {scoops.figure(least)} to {scoops.text(most)}, in whole quarters."
   })

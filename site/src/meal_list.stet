@@ -51,5 +51,6 @@ table mark(phase: Phase) -> (Tone, icons.Drawing) {
   :claimed(_)               => (:busy, icons.hand)
   :fed(_)                   => (:good, icons.check)
   :missed or :refused(_)    => (:bad, icons.x)
+  :skipped(_)               => (:quiet, icons.skip_forward)
   :not_needed or :untracked => (:quiet, icons.minus)
 }

@@ -41,6 +41,7 @@ pub fn answer(pet: Str, meal: ShownMeal) -> Answer {
     :fed(by) => Answer(:good, "Yes, {pet} has eaten", served_by(meal, by))
     :refused(by) => Answer(:bad, "No, {pet} refused {meal.name}", served_by(meal, by))
     :missed => Answer(:bad, "No, {pet} missed a meal", "{meal.name} was due at {time}.")
+    :skipped(by) => Answer(:quiet, "{meal.name} is skipped", "It was skipped by {byline(by)}.")
     :not_needed => Answer(:warning, "No meal for now", "There's not enough left for {meal.name}.")
     :untracked => Answer(:quiet, "Not recorded", "{meal.name} was over before it was on the board.")
   }
@@ -59,6 +60,7 @@ pub fn status(meal: ShownMeal) -> Text {
     :fed(by) => "Fed by {feeder(meal, by)}"
     :refused(by) => "Refused. Served by {feeder(meal, by)}"
     :missed => "Missed"
+    :skipped(by) => "Skipped by {byline(by)}"
     :untracked => "Not recorded"
   }
 }

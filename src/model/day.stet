@@ -277,7 +277,11 @@ pub fn Day.totals(self) -> Totals {
     0,
     @allowance
       - result.treats
-      - @meals.sum(meal => if meal.status is :fed(_) | :missed { meal.portion } else { 0 })
+      - @meals.sum(meal => if meal.status is :fed(_) | :missed | :skipped(_) {
+        meal.portion
+      } else {
+        0
+      })
       - shortfall(@meals),
   )
 

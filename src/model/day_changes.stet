@@ -26,7 +26,7 @@ fn claims_are_fair(before: Day?, after: Day, user_id: Str) -> Bool {
     earlier == meal.status
       or (feeder.user_id == user_id and match (earlier, meal.status) {
         (:waiting | :missed, :claimed(_)) => true
-        (:waiting | :missed, :fed(_)) => meal.unclaimed_portion is not none
+        (:waiting | :missed | :skipped(_), :fed(_)) => meal.unclaimed_portion is not none
         (:claimed(held), :fed(_)) => held.stamp.user_id == user_id
         else => false
       })
@@ -89,7 +89,7 @@ pub fn keeps_servings(before: Day, after: Day) -> Bool {
     match was.status {
       :claimed(held) => meal.portion <= held.portion and meal.unclaimed_portion is none
       :fed(_) => meal.portion == was.portion and meal.unclaimed_portion == was.unclaimed_portion
-      :waiting | :missed => meal.portion > 0 and meal.unclaimed_portion == was.portion
+      :waiting | :missed | :skipped(_) => meal.portion > 0 and meal.unclaimed_portion == was.portion
     }
   })
 }

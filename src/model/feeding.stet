@@ -1,5 +1,5 @@
-// Claiming a meal, confirming or recording it, and giving it back. Each of these takes a day that's
-// up to date, and returns the day as it is afterwards.
+// Claiming a meal, confirming, recording or skipping it, and taking that back. Each of these takes
+// a day that's up to date, and returns the day as it is afterwards.
 import ../../share/scoops { max_allowance, quarter }
 import ./day { Day, mark_missed, portioned, total_worth }
 import ./meal {
@@ -10,6 +10,7 @@ import ./portions { reserved, spent }
 pub type Refusal =
   | being_fed(Stamp)
   | already_fed(Stamp)
+  | skipped(Stamp)
   | too_early
   | too_late
   | nothing_left
@@ -17,13 +18,19 @@ pub type Refusal =
   | portion_changed(Int)
   | not_cut
   | not_served
+  | not_skipped
+  | hours_over
   | outside_range(least: Int, most: Int)
+
+fn taken_refusal(meal: Meal) -> Refusal? {
+  if meal.status is :claimed(held) { return :being_fed(held.stamp) }
+  if meal.status is :fed(stamp) { return :already_fed(stamp) }
+  none
+}
 
 // Why nobody can record this meal without a claim now, or none if anybody can.
 pub fn record_refusal(day: Day, index: Int, minute: Int) -> Refusal? {
-  meal = day.meals[index]
-  if meal.status is :claimed(held) { return :being_fed(held.stamp) }
-  if meal.status is :fed(stamp) { return :already_fed(stamp) }
+  if taken_refusal(day.meals[index]) is some(refusal) { return refusal }
   if minute < opening_minute(day.meals, index) { return :too_early }
   none
 }
@@ -31,6 +38,7 @@ pub fn record_refusal(day: Day, index: Int, minute: Int) -> Refusal? {
 // Why nobody can claim this meal now, or none if anybody can.
 pub fn claim_refusal(day: Day, index: Int, minute: Int) -> Refusal? {
   meal = day.meals[index]
+  if meal.status is :skipped(stamp) { return :skipped(stamp) }
   if record_refusal(day, index, minute) is some(refusal) { return refusal }
   if minute >= last_call_minute(day.meals, index) { return :too_late }
   if meal.portion == 0 { return :nothing_left }
@@ -48,10 +56,10 @@ pub fn claim_meal(day: Day, index: Int, minute: Int, stamp: Stamp) -> Day {
   require 0 <= index < day.meals.size
   spec wanted = day.meals[index]
 
-  // A meal goes to whoever asks for it in its hours, unless someone has it or there's no food for
-  // it.
+  // A meal goes to whoever asks for it in its hours, unless someone has it, it's skipped or there's
+  // no food for it.
   claim succeeds
-    == (wanted.feeder() is none
+    == (wanted.status is :waiting | :missed
       and wanted.portion > 0
       and (wanted.status is :waiting or room_for_late(day, index) >= quarter)
       and opening_minute(day.meals, index) <= minute < last_call_minute(day.meals, index))
@@ -78,6 +86,7 @@ pub fn claim_meal(day: Day, index: Int, minute: Int, stamp: Stamp) -> Day {
   // Whoever loses a meal is told who has it, whatever else stands in their way.
   claim if wanted.status is :claimed(winner) { fails :being_fed(named) and named == winner.stamp }
   claim if wanted.status is :fed(winner) { fails :already_fed(named) and named == winner }
+  claim if wanted.status is :skipped(owner) { fails :skipped(named) and named == owner }
 
   if claim_refusal(day, index, minute) is some(refusal) { fail refusal }
   var meals = copy day.meals
@@ -190,8 +199,12 @@ pub fn record_unclaimed(day: Day, index: Int, minute: Int, served: Int, stamp: S
   claim if succeeds {
     result.meals[index].portion == served
       and result.meals[index].unclaimed_portion == was.portion
-      and result.meals[index].missed_portion
-        == if was.status is :missed { some(was.portion) } else { none }
+      and result.meals[index].skipper() == was.skipper()
+      and result.meals[index].missed_portion == match was.status {
+        :missed => some(was.portion)
+        :skipped(_) => was.missed_portion
+        else => none
+      }
   }
 
   // However little it was, there's no more for the rest of the day than there was before.
@@ -201,7 +214,11 @@ pub fn record_unclaimed(day: Day, index: Int, minute: Int, served: Int, stamp: S
   check_quarters(served, quarter, max_allowance)
   var meals = copy day.meals
   edit meal = meals[index]
-  meal.missed_portion = if meal.status is :missed { meal.portion } else { none }
+  if meal.status is not :skipped(_) {
+    meal.missed_portion = if meal.status is :missed { meal.portion } else { none }
+  }
+
+  meal.earlier_skip = meal.skipper()
   meal.unclaimed_portion = meal.portion
   meal.portion = served
   meal.status = :fed(stamp)
@@ -250,6 +267,7 @@ fn check_quarters(amount: Int, least: Int, most: Int) {
 
 fn own_claim(meal: Meal, user_id: Str) -> Claim {
   if meal.status is :fed(earlier) { fail Refusal.already_fed(earlier) }
+  if meal.status is :skipped(owner) { fail Refusal.skipped(owner) }
   :claimed(held) = meal.status else fail Refusal.not_claimed
   if held.stamp.user_id != user_id { fail Refusal.being_fed(held.stamp) }
   held
@@ -262,15 +280,19 @@ pub fn reopen(day: Day, index: Int, minute: Int) -> Day {
   spec was = day.meals[index]
   spec is_late = was.missed_portion is not none or minute >= closing_minute(day.meals, index)
 
-  // The meal is free again. If it's late, all of its food is set aside.
+  // The meal is free again, unless it had been skipped. If it's late, all of its food is set aside.
   claim result.meals.size == day.meals.size
   claim result.meals[index].continues(Meal {
     ..was,
-    status: if is_late { :missed } else { :waiting },
+    status: match was.skipper() {
+      some(owner) => :skipped(owner)
+      none => if is_late { :missed } else { :waiting }
+    },
     portion: was.missed_portion else (was.unclaimed_portion else was.portion),
-    missed_portion: none,
+    missed_portion: if was.skipper() is none { none } else { was.missed_portion },
     unclaimed_portion: none,
     leftovers: none,
+    earlier_skip: none,
   })
 
   // Nobody else loses a meal or a treat.
@@ -291,9 +313,79 @@ pub fn reopen(day: Day, index: Int, minute: Int) -> Day {
     missed_portion: none,
     unclaimed_portion: none,
     leftovers: none,
+    earlier_skip: none,
+  }
+
+  if meal.skipper() is some(owner) {
+    meals[index].status = :skipped(owner)
+    meals[index].missed_portion = meal.missed_portion
   }
 
   portioned(day.allowance, mark_missed(meals, minute), day.treats)
+}
+
+// Why no owner can skip this meal, or none if any can.
+pub fn skip_refusal(meal: Meal) -> Refusal? {
+  if meal.status is :skipped(stamp) { :skipped(stamp) } else { taken_refusal(meal) }
+}
+
+pub fn skip_meal(day: Day, index: Int, stamp: Stamp) -> Day {
+  require 0 <= index < day.meals.size
+  spec was = day.meals[index]
+
+  // It's never skipped over a claim or a serving, and whoever tries is told who has it.
+  claim succeeds == (was.status is :waiting | :missed)
+  claim if was.status is :claimed(winner) { fails :being_fed(named) and named == winner.stamp }
+  claim if was.status is :fed(winner) { fails :already_fed(named) and named == winner }
+
+  // It takes no share, though what was set aside for a missed meal stays so.
+  claim if succeeds {
+    sets_status(day, result, index, :skipped(stamp))
+      and result.is_shared_out()
+      and result.meals[index].portion == (if was.status is :missed { was.portion } else { 0 })
+      and result.meals[index].counts_as_miss() == (was.status is :missed)
+  }
+
+  claim if succeeds { result.totals() == day.totals() }
+
+  if skip_refusal(day.meals[index]) is some(refusal) { fail refusal }
+  var meals = copy day.meals
+  edit meal = meals[index]
+  meal.missed_portion = if meal.status is :missed { meal.portion } else { none }
+  meal.portion = meal.missed_portion else 0
+  meal.status = :skipped(stamp)
+  portioned(day.allowance, meals, day.treats)
+}
+
+// Why no owner can take back a skip of this meal now, or none if any can.
+pub fn unskip_refusal(day: Day, index: Int, minute: Int) -> Refusal? {
+  meal = day.meals[index]
+  if meal.status is not :skipped(_) { return taken_refusal(meal) else :not_skipped }
+  if minute >= closing_minute(day.meals, index) { return :hours_over }
+  none
+}
+
+// Takes back a skip. A meal that had been missed can only be in its hours if the clock was moved
+// back, and it's missed again.
+pub fn unskip_meal(day: Day, index: Int, minute: Int) -> Day {
+  require 0 <= index < day.meals.size
+  spec was = day.meals[index]
+
+  claim succeeds == (was.status is :skipped(_) and minute < closing_minute(day.meals, index))
+  claim if succeeds {
+    sets_status(day, result, index, if was.missed_portion is none { :waiting } else { :missed })
+      and result.is_shared_out()
+      and (was.missed_portion is none or result.meals[index].portion == was.portion)
+  }
+
+  claim if succeeds { result.totals().meals == day.totals().meals }
+
+  if unskip_refusal(day, index, minute) is some(refusal) { fail refusal }
+  var meals = copy day.meals
+  edit meal = meals[index]
+  meal.status = if meal.missed_portion is none { :waiting } else { :missed }
+  meal.missed_portion = none
+  portioned(day.allowance, meals, day.treats)
 }
 
 fn with_status(take meals: List<Meal>, index: Int, take status: Status) -> List<Meal> {

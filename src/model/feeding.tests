@@ -121,6 +121,48 @@ test "leftovers are whole quarters of a served meal, and go when it's undone" {
   expect reopen(note_leftovers(fed, 0, 12, by("bo")), 0, minute("09:00")) == day
 }
 
+fn skipped(day: Day, index: Int, time: Str) -> Day {
+  skip_meal(day.as_of(minute(time)), index, by("owner"))
+}
+
+test "a skipped meal's share goes to the waiting ones, until that's taken back in its hours" {
+  day = skipped(Day(three_meals()), 0, "07:00")
+  expect sizes(day) == "0 1½ 1½" and day.totals() == Day(three_meals()).totals()
+  expect day.as_of(minute("10:00")) == day
+  expect unskip_meal(day, 0, minute(each("00:00", "09:59"))) == Day(three_meals())
+  expect unskip_meal(day, 0, minute("10:00")) fails :hours_over
+  expect unskip_meal(day, 1, minute("07:00")) fails :not_skipped
+}
+
+test "a skipped meal isn't claimed or skipped again, and one that someone has isn't skipped" {
+  (day, held) = (skipped(Day(three_meals()), 0, "05:00"), claimed(Day(three_meals()), 0, "08:00"))
+  expect claimed(day, 0, each("05:00", "08:00", "12:00")) fails e and e == :skipped(by("owner"))
+  expect skipped(day, 0, "08:00") fails :skipped(_)
+  expect skipped(held, 0, "08:00") fails :being_fed(_)
+  expect skipped(confirm(held, 0, 8, by("ann")), 0, "08:00") fails :already_fed(_)
+  expect sizes(skipped(held, 1, "08:00")) == "1 0 2"
+}
+
+test "a skipped meal can be recorded once it has opened, and is skipped again if that's undone" {
+  day = skipped(Day(three_meals()), 0, "05:00")
+  expect recorded(day, 0, "05:59", 4) fails :too_early
+  fed = recorded(day, 0, "06:00", 4)
+  expect sizes(fed) == "½ 1¼ 1¼" and fed.totals().set_aside == 0
+  expect unskip_meal(fed, 0, minute("08:00")) fails :already_fed(_)
+  expect reopen(fed, 0, minute(each("08:00", "12:00"))) == day
+}
+
+test "skipping a meal that's already over hands its portion to no other" {
+  over = each(Day(three_meals()).as_of(minute("10:00")), first_day(three_meals(), minute("10:00")))
+  day = skipped(over, 0, "10:30")
+  expect sizes(day) == "1 1 1" and day.totals() == over.totals()
+  expect reopen(recorded(day, 0, "10:30", each(2, 40)), 0, minute("10:30")) == day
+  expect unskip_meal(day, 0, minute("09:00")) == over  // The clock has been moved back.
+
+  small = Day(three_meals()).with_treat(treat(18))
+  expect sizes(skipped(small, 0, "10:30").without_treat("18")) == "¼ 1 1"
+}
+
 type Minutes = Int where 0 <= it <= 300
 type Worth = Int where 0 <= it <= 12
 type Step = pass(Minutes) | give(Worth) | take_back | claim_open | confirm_claimed | give_up

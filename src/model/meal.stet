@@ -13,7 +13,7 @@ pub data Claim { stamp: Stamp, portion: Portion }
 // How much of a served meal the pet left, and who last wrote that down.
 pub data Leftovers { amount: Portion, stamp: Stamp }
 
-pub type Status = waiting | claimed(Claim) | fed(Stamp) | missed
+pub type Status = waiting | claimed(Claim) | fed(Stamp) | missed | skipped(Stamp)
 
 pub data Meal {
   name: Text,  // No other meal of the day has the same.
@@ -24,7 +24,8 @@ pub data Meal {
   // Its time had already gone when it was put on the plan, so nobody is blamed for missing it.
   was_added_late: Bool = false,
 
-  // If it was missed and then claimed late or recorded, this is what had been set aside for it.
+  // If it was missed and then claimed late, recorded or skipped, this is what had been set aside
+  // for it.
   missed_portion: Portion? = none,
 
   // The id of its mealtime, which stays the same however that row of the plan is edited. Meals that
@@ -35,6 +36,9 @@ pub data Meal {
   unclaimed_portion: Portion? = none,
 
   leftovers: Leftovers? = none,
+
+  // If it was skipped and then fed anyway, this is who had skipped it.
+  earlier_skip: Stamp? = none,
 }
 
 pub fn Meal.is_called(self, name: Str) -> Bool { @name.trim() == name.trim() }
@@ -55,9 +59,20 @@ pub fn Meal.eaten(self) -> Int {
   if @status is :fed(_) { @portion - (@leftovers?.amount else 0) } else { 0 }
 }
 
-// Whether it holds the later meals to their usual size. Recording a missed meal doesn't end that.
+// Whether it holds the later meals to their usual size. Recording or skipping a missed meal doesn't
+// end that.
 pub fn Meal.counts_as_miss(self) -> Bool {
-  @status is :missed or (@was_recorded_later() and @missed_portion is not none)
+  @status is :missed
+    or ((@was_recorded_later() or @status is :skipped(_)) and @missed_portion is not none)
+}
+
+// Who skipped it, even if it has since been recorded.
+pub fn Meal.skipper(self) -> Stamp? {
+  match @status {
+    :skipped(stamp) => stamp
+    :fed(_) => @earlier_skip
+    :waiting | :claimed(_) | :missed => none
+  }
 }
 
 // Whether it's still as it was, apart from the portion of a meal that's to come.
@@ -70,7 +85,7 @@ pub fn Meal.feeder(self) -> Stamp? {
   match @status {
     :claimed(held) => held.stamp
     :fed(stamp) => stamp
-    :waiting | :missed => none
+    :waiting | :missed | :skipped(_) => none
   }
 }
 

@@ -13,13 +13,13 @@ pub fn promised(meals: [Meal]) -> Int {
 
 // What earlier meals have used up. A missed meal's portion counts just as if it had been eaten,
 // which is what keeps it out of the later ones. So does the rest of a portion, if less was
-// recorded.
+// recorded. A skipped meal only has a portion if it had been missed.
 pub fn spent(meals: [Meal]) -> Int { meals.sum(meal => spent_on(meal)) }
 
 pub fn spent_on(meal: Meal) -> Int {
   match meal.status {
     :fed(_) => max(meal.portion, meal.unclaimed_portion else 0)
-    :missed => meal.portion
+    :missed | :skipped(_) => meal.portion
     :waiting | :claimed(_) => 0
   }
 }
@@ -93,7 +93,7 @@ pub spec fn due(budget: Int, meals: [Meal], index: Int) -> Int {
 
   (remainder, earlier) = (budget - spent(meals), meals[..index])
   match meals[index].status {
-    :fed(_) | :missed => meals[index].portion
+    :fed(_) | :missed | :skipped(_) => meals[index].portion
     :claimed(held) => min(held.portion, max(0, remainder - reserved(earlier)) / quarter * quarter)
     :waiting => even_part(
       max(0, remainder - reserved(meals)) / quarter,

@@ -42,7 +42,8 @@ pub fn first_day(plan: Plan, minute: Int) -> Day {
 // What has happened stays as it is, and the rest of the day follows the new plan. `day` has to be
 // up to date.
 pub fn replanned(day: Day, old_plan: Plan, plan: Plan, minute: Int) -> Day {
-  // Whatever its row becomes, a meal that was claimed, served or missed is that row's only meal.
+  // Whatever its row becomes, a meal that was claimed, served, missed or skipped is that row's only
+  // meal.
   claim every was in day.meals {
     if has_happened(was) and plan.mealtimes.any(it => was.row_id == it.id) {
       result.meals.any(meal => meal.continues(was))
@@ -75,7 +76,7 @@ fn fitted(day: Day, plan: Plan, minute: Int) -> Day {
     and result.treats == day.treats
     and result.is_shared_out()
 
-  // A meal that was claimed, served or missed stays, and no other is said to have been.
+  // A meal that was claimed, served, missed or skipped stays, and no other is said to have been.
   claim every was in day.meals {
     if has_happened(was) { result.meals.any(meal => meal.continues(was)) }
   }
@@ -130,7 +131,8 @@ fn fitted(day: Day, plan: Plan, minute: Int) -> Day {
 }
 
 spec fn has_happened(meal: Meal) -> Bool {
-  meal.status is :claimed(_) | :fed(_) or (meal.status is :missed and not meal.was_added_late)
+  meal.status is :claimed(_) | :fed(_) | :skipped(_)
+    or (meal.status is :missed and not meal.was_added_late)
 }
 
 // It's one of those meals, which is either as it was or has just been missed.

@@ -1,6 +1,6 @@
 import ../../share/plans { Mealtime, at, three_meals }
 import ./day { by, minute, sizes, treat }
-import ./feeding { claim_meal, claim_refusal, confirm }
+import ./feeding { claim_meal, claim_refusal, confirm, skip_meal }
 
 pub fn after_breakfast() -> Day {
   confirm(claim_meal(Day(three_meals()), 0, minute("08:00"), by("ann")), 0, 8, by("ann"))
@@ -76,6 +76,13 @@ test "a meal that was served isn't offered again when it's moved or renamed" {
   first = each(("Breakfast", "10:00"), ("Morning", "08:30"))
   plan = with_times([first, ("Lunch", "13:00"), ("Dinner", "18:00")])
   expect changed_at("09:00", after_breakfast(), plan) == after_breakfast()
+}
+
+test "a skipped meal stays on the day, whether its row is dropped, moved or renamed" {
+  day = skip_meal(after_breakfast(), 1, by("ann"))
+  others: List<(Str, Str)> = [("Breakfast", "08:00"), ("Dinner", "18:00")]
+  plan = with_times(each(others, others + [("Lunch", "15:00")], others + [("Tea", "13:30")]))
+  expect changed_at("09:00", day, plan) == day
 }
 
 test "a missed meal stays missed, and set aside, through a change of plan" {
