@@ -28,7 +28,7 @@ pub fn nth_share(amount: Amount, meals: Int, index: Int) -> Portion {
 
 // What the last `count` of those meals get between them.
 pub fn last_shares(amount: Amount, meals: Int, count: Int) -> Int {
-  require 0 <= count < meals
+  require 0 <= count <= meals, meals >= 1
   claim result == undealt(amount / quarter, meals, meals - count) * quarter
   claim 0 <= result <= amount
 

@@ -1,10 +1,11 @@
 // What one pet has had on one day, and what it has still to come.
 import server/store
 import ../../share/plans { Allowance, Plan, TreatWorth }
-import ../../share/scoops { Amount, even_part, last_shares, quarter }
+import ../../share/scoops { Amount, even_part, quarter }
 import ./meal { Leftovers, Meal, Stamp, are_distinct, are_in_order, closing_minute }
 import ./portions {
   are_even, claims_come_first, due, is_waiting, promised, reserved, shortfall, spent, usual_share,
+  usual_total,
 }
 
 // A treat keeps the name and the worth that its kind had when it was given.
@@ -71,13 +72,21 @@ pub fn portioned(allowance: Allowance, take meals: List<Meal>, take treats: List
     result.meals.sum(meal => meal.portion) + result.treats.sum(treat => treat.worth) <= allowance
   }
 
-  // After a miss, no meal that's waiting is larger than on a day when nothing goes wrong.
+  // After a miss, no meal that's waiting is larger than on a day when nothing goes wrong, unless
+  // skips have had a part in it.
+  spec has_no_skips = every meal in old meals {
+    not meal.gave_up_share() and (meal.status is :waiting or meal.skip_gain == 0)
+  }
+
   claim every i, meal in result.meals {
-    if meal.status is :waiting and result.meals.any(other => other.counts_as_miss()) {
+    if has_no_skips
+        and meal.status is :waiting
+        and result.meals.any(other => other.counts_as_miss()) {
       meal.portion <= even_part(allowance / quarter, result.meals.size, i) * quarter
     }
   }
 
+  portions.note_gains(allowance, edit meals)
   budget = min(max(0, allowance - total_worth(treats)), limit_after_miss(allowance, meals))
   portions.spread(budget, edit meals)
   prove has_miss(meals) == has_miss(old meals)
@@ -116,10 +125,10 @@ fn has_miss(meals: [Meal]) -> Bool { meals.any(meal => meal.counts_as_miss()) }
 
 // A meal can be missed while it's small, and the treat that shrank it then be taken back. So that
 // the later meals don't make up for it even then, they're held to what the day's last meals
-// usually get.
+// usually get, given its skips.
 fn limit_after_miss(allowance: Allowance, meals: [Meal]) -> Int {
   if not has_miss(meals) { return allowance }
-  spent(meals) + reserved(meals) + last_shares(allowance, meals.size, meals.count(is_waiting))
+  spent(meals) + reserved(meals) + usual_total(allowance, meals)
 }
 
 // However a day has come about, no waiting meal is larger than it would be if the missed ones had

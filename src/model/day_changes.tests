@@ -4,7 +4,7 @@ import ../../share/plans { Mealtime, Plan }
 import ./day { by, treat, without_rows }
 import ./feeding {
   claim_meal, claim_refusal, confirm, note_leftovers, record_more, record_refusal, record_unclaimed,
-  reopen,
+  reopen, skip_meal, skip_refusal, unskip_meal, unskip_refusal,
 }
 import ./replanning { first_day, replanned }
 import ./rows { with_rows }
@@ -52,6 +52,8 @@ type Step =
   | record_any(u8, Served)
   | leave(u8, Served)
   | reopen_any(u8)
+  | skip_any(u8)
+  | unskip_any(u8)
   | replan(Sketch)
 
 fn minute_after(step: Step, now: Int) -> Int {
@@ -95,6 +97,14 @@ fn after_step(day: Day, plan: Plan, step: Step, now: Int) -> Day? {
     :reopen_any(n) => {
       taken = places.filter(i => day.meals[i].feeder() is not none)
       reopen(day, try taken.get(n % max(1, taken.size)), now)
+    }
+    :skip_any(n) => {
+      free = places.filter(i => skip_refusal(day.meals[i]) is none)
+      skip_meal(day, try free.get(n % max(1, free.size)), by("ann"))
+    }
+    :unskip_any(n) => {
+      skipped = places.filter(i => unskip_refusal(day, i, now) is none)
+      unskip_meal(day, try skipped.get(n % max(1, skipped.size)), now)
     }
     :replan(sketch) => replanned(day, plan, sketch.plan(), now)
   }
@@ -158,7 +168,12 @@ test "whatever follows a miss, no meal is larger than if the missed one had been
     if step is :replan(edited) { plan = edited.plan() }
 
     // The rules that every save is held to let each of these steps through.
-    ann = Actor { id: "ann", is_owner: step is :replan(_), now: Moment.epoch() }
+    ann = Actor {
+      id: "ann",
+      is_owner: step is :replan(_) | :skip_any(_) | :unskip_any(_),
+      now: Moment.epoch(),
+    }
+
     expect ann.may_turn(day, changed) and ann.keeps_set_aside(day, changed)
     expect keeps_servings(day, changed) and leftovers_fit(changed)
 
@@ -203,6 +218,35 @@ test "however a day has gone, recording what was eaten enlarges no portion, nor 
       }
     }
   }
+}
+
+// `twin` has the same skips, and no treats.
+test "with any skips, a miss takes nothing from later meals, and undoing treats gives them no more" (
+  sketch: Sketch,
+  steps: List<(Minutes, Worth, u8, Bool)>,
+) {
+  plan = sketch.plan()
+  var now = 0, day = Day(plan), twin = Day(plan)
+  for (minutes, worth, n, is_skip) in steps {
+    now = minute_after(:pass(minutes), now)
+    day = day.with_treat(treat(worth)).as_of(now).without_treat("{worth}")
+    twin = twin.as_of(now)
+    step: Step = if is_skip { :skip_any(n) } else { :unskip_any(n) }
+    day = after_step(day, plan, step, now) else day
+    twin = after_step(twin, plan, step, now) else twin
+
+    var missed = Map<Text, Int>()
+    for meal in twin.meals.filter(it => it.status is not :waiting) {
+      missed[meal.name] = meal.portion
+    }
+
+    expect waiting_portions(twin) == portions_if_eaten(twin, missed)
+    expect waiting_portions(day) == waiting_portions(twin)
+  }
+}
+
+fn waiting_portions(day: Day) -> List<Int> {
+  day.meals.filter(meal => meal.status is :waiting).map(meal => Int(meal.portion))
 }
 
 // Names each row for its id, so that no row is ever renamed.

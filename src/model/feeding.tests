@@ -163,6 +163,21 @@ test "skipping a meal that's already over hands its portion to no other" {
   expect sizes(skipped(small, 0, "10:30").without_treat("18")) == "¼ 1 1"
 }
 
+test "after a miss, a skipped meal's share still goes to the later ones, and the missed one's doesn't" {
+  day = skipped(Day(three_meals()), 1, "10:30")
+  expect sizes(day) == "1 0 2" and sizes(recorded(day, 1, "13:00", 4)) == "1 ½ 1½"
+  expect sizes(unskip_meal(day, 1, minute("10:30"))) == "1 1 1"
+
+  small = Day(three_meals()).with_treat(treat(18))
+  expect sizes(skipped(small, 1, "10:30").without_treat("18")) == "¼ 0 2"
+}
+
+test "later meals don't make up for what a missed one would have gained by a skip" {
+  day = skipped(Day(three_meals()), 1, "07:00").with_treat(treat(20)).as_of(minute("10:00"))
+  expect sizes(day.without_treat("20")) == "¼ 0 1½"
+  expect sizes(unskip_meal(day.without_treat("20"), 1, minute("10:00"))) == "¼ ¾ ¾"
+}
+
 type Minutes = Int where 0 <= it <= 300
 type Worth = Int where 0 <= it <= 12
 type Step = pass(Minutes) | give(Worth) | take_back | claim_open | confirm_claimed | give_up

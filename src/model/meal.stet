@@ -1,7 +1,7 @@
 // One meal of one day, and the hours in which it can be served.
 import time { TimeOfDay }
 import ../../share/plans { minute_of }
-import ../../share/scoops { Portion }
+import ../../share/scoops { Portion, max_allowance, quarter }
 
 // Who did something, and when.
 pub data Stamp { user_id: Text, at: Moment }
@@ -14,6 +14,8 @@ pub data Claim { stamp: Stamp, portion: Portion }
 pub data Leftovers { amount: Portion, stamp: Stamp }
 
 pub type Status = waiting | claimed(Claim) | fed(Stamp) | missed | skipped(Stamp)
+
+pub type Gain = Int where -max_allowance <= it <= max_allowance and it % quarter == 0
 
 pub data Meal {
   name: Text,  // No other meal of the day has the same.
@@ -39,6 +41,10 @@ pub data Meal {
 
   // If it was skipped and then fed anyway, this is who had skipped it.
   earlier_skip: Stamp? = none,
+
+  // How much the day's skips had added to its usual share, when it was last waiting. This is below
+  // zero if a skip was taken back after an earlier meal had gained by it.
+  skip_gain: Gain = 0,
 }
 
 pub fn Meal.is_called(self, name: Str) -> Bool { @name.trim() == name.trim() }
@@ -75,9 +81,16 @@ pub fn Meal.skipper(self) -> Stamp? {
   }
 }
 
-// Whether it's still as it was, apart from the portion of a meal that's to come.
+// Whether its share went to the other meals, which it doesn't if it was missed first.
+pub fn Meal.gave_up_share(self) -> Bool { @skipper() is not none and @missed_portion is none }
+
+// Whether it's still as it was, apart from the share of a meal that's to come.
 pub spec fn Meal.continues(self, was: Meal) -> Bool {
-  self == if was.is_to_come() { Meal { ..was, portion: @portion } } else { was }
+  self == match was.status {
+    :waiting => Meal { ..was, portion: @portion, skip_gain: @skip_gain }
+    :claimed(_) => Meal { ..was, portion: @portion }
+    else => was
+  }
 }
 
 // Who has claimed or fed it.

@@ -1,6 +1,6 @@
 // Spreads what's left of a day's food over the meals that are still to come.
 import ../../share/scoops {
-  Amount, Portion, deals_in_turn, even_part, first_share, quarter, undealt,
+  Amount, Portion, deals_in_turn, even_part, first_share, last_shares, nth_share, quarter, undealt,
 }
 import ./meal { Meal }
 
@@ -104,11 +104,45 @@ pub spec fn due(budget: Int, meals: [Meal], index: Int) -> Int {
 }
 
 // What a waiting meal gets on a day without treats, taking the waiting meals to be the day's last.
-pub spec fn usual_share(allowance: Int, meals: [Meal], index: Int) -> Int {
+pub spec fn usual_share(allowance: Amount, meals: [Meal], index: Int) -> Int {
   require 0 <= index < meals.size
 
-  ahead = meals.size - meals[index..].count(is_waiting)
-  even_part(allowance / quarter, meals.size, ahead) * quarter
+  quarters = usual_total(allowance, meals) / quarter
+  even_part(quarters, meals.count(is_waiting), meals[..index].count(is_waiting)) * quarter
+}
+
+// What the waiting meals get between them on such a day. That's their own shares and the skipped
+// meals', less as much of those as has already gone.
+pub fn usual_total(allowance: Amount, meals: [Meal]) -> Amount {
+  require meals.size >= 1
+
+  gone = meals.sum(meal => taken_from_skips(meal))
+  (last_shares(allowance, meals.size, meals.count(has_share_left)) - gone).clamp(0, allowance)
+}
+
+fn has_share_left(meal: Meal) -> Bool { is_waiting(meal) or meal.gave_up_share() }
+
+fn taken_from_skips(meal: Meal) -> Int {
+  if is_waiting(meal) { 0 } else if meal.gave_up_share() { meal.portion } else { meal.skip_gain }
+}
+
+// Each waiting meal is told its gain now, so that it takes that along once it's claimed or missed.
+// Otherwise the later meals would be allowed the whole of a skipped meal's share.
+pub fn note_gains(allowance: Amount, edit meals: List<Meal>) {
+  claim meals.size == old meals.size
+  claim every i, was in old meals {
+    meals[i] == if is_waiting(was) { Meal { ..was, skip_gain: meals[i].skip_gain } } else { was }
+  }
+
+  if meals.is_empty() { return }
+  (count, sharers) = (meals.size, meals.count(is_waiting))
+  (total, first) = (usual_total(allowance, meals), count - meals.count(has_share_left))
+  var ahead = 0
+  for edit meal in meals {
+    if not is_waiting(meal) { continue }
+    meal.skip_gain = nth_share(total, sharers, ahead) - nth_share(allowance, count, first + ahead)
+    ahead += 1
+  }
 }
 
 // Gives each claimed meal the portion that it was claimed with, or as much of that as there's room

@@ -336,8 +336,13 @@ fn close_overdue(meals: [Meal], earlier: [Meal], minute: Int) -> List<Meal> {
   var marked = mark_missed(meals, minute)
   for i, edit meal in marked {
     if meal.status == meals[i].status { continue }
-    match offered_portion(meals[i], earlier) {
-      some(portion) => meal = Meal { ..meal, portion, was_added_late: false }
+    match as_offered(meals[i], earlier) {
+      some(was) => meal = Meal {
+        ..meal,
+        portion: was.portion,
+        skip_gain: was.skip_gain,
+        was_added_late: false,
+      }
       none => meal.was_added_late = true
     }
   }
@@ -350,7 +355,13 @@ spec fn is_closed(meal: Meal, was: Meal, earlier: [Meal]) -> Bool {
     meal == Meal { ..was, status: :missed, was_added_late: true }
       and every i in 0..earlier.size { not was_on_offer(was, earlier, i) }
   } else {
-    meal == Meal { ..was, status: :missed, was_added_late: false, portion: meal.portion }
+    meal == Meal {
+      ..was,
+      status: :missed,
+      was_added_late: false,
+      portion: meal.portion,
+      skip_gain: meal.skip_gain,
+    }
       and any i in 0..earlier.size {
         was_on_offer(was, earlier, i) and earlier[i].portion == meal.portion
       }
@@ -358,15 +369,15 @@ spec fn is_closed(meal: Meal, was: Meal, earlier: [Meal]) -> Bool {
 }
 
 // Gives none if nobody could have served the meal at its new time, as when dinner is put at 6 AM.
-fn offered_portion(meal: Meal, earlier: [Meal]) -> Portion? {
+fn as_offered(meal: Meal, earlier: [Meal]) -> Meal? {
   proved require are_distinct(earlier)
   claim match result {
-    some(portion) => any i in 0..earlier.size {
-      was_on_offer(meal, earlier, i) and earlier[i].portion == portion
+    some(offered) => any i in 0..earlier.size {
+      was_on_offer(meal, earlier, i) and earlier[i] == offered
     }
     none => every i in 0..earlier.size { not was_on_offer(meal, earlier, i) }
   }
 
   index = try earlier.find_where(was => was.status is :waiting and was.shares_row(meal))
-  if opening_minute(earlier, index) <= minute_of(meal.time) { earlier[index].portion } else { none }
+  if opening_minute(earlier, index) <= minute_of(meal.time) { earlier[index] } else { none }
 }
