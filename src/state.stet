@@ -112,6 +112,15 @@ pub State is saved_state.Stored {
 
     tx.guard_rule("nobody takes, forges or wrongly undoes another's meal or treat", is_fair)
 
+    owners_skip = days.all_changes(before.days, (_, old_row, new_row) => {
+      row = new_row else return true
+      reader = private_rows.read_as(row.owner)
+      actor = Actor { id: user_id, is_owner: before.has_owner(row.owner, user_id), now }
+      actor.skips_are_fair(old_row?.read(reader), row.read(reader) else return false)
+    })
+
+    tx.guard_rule("only an owner skips a meal that's free, or takes a skip back", owners_skip)
+
     stays_set_aside = days.all_changes(before.days, ((pet_id, _), old_row, new_row) => {
       household_id = old_row?.owner else return true
       reader = private_rows.read_as(household_id)

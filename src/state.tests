@@ -224,6 +224,53 @@ test "a pet only leaves what it was served" {
   expect who_may_turn(noted_by("bo", 4), noted_by("bo", 4, status: :waiting)) == ""
 }
 
+fn skipped_by(user_id: Str) -> Private<Day> {
+  with_breakfast(meal => {
+    meal = Meal { ..meal, status: :skipped(stamp(user_id)), portion: 0 }
+  })
+}
+
+test "only an owner skips a meal, in their own name, and never over a claim or a serving" {
+  expect who_may_turn(day_with(:waiting), skipped_by("ann")) == "ann"
+  expect who_may_turn(day_with(:waiting), skipped_by("bo")) == ""
+  expect who_may(db => db.days.put(("rex", today), skipped_by("ann"))) == "ann"
+  taken = each(claimed_by("bo"), claimed_by("ann"), claimed_by("bo", 1h), :fed(stamp("ann")))
+  expect who_may_turn(day_with(taken), skipped_by("ann")) == ""
+}
+
+test "only an owner takes a skip back, and nobody claims or drops a skipped meal" {
+  expect who_may_turn(skipped_by("ann"), day_with(:waiting)) == "ann"
+  expect who_may_turn(skipped_by("ann"), day_with(claimed_by(each("ann", "bo")))) == ""
+  expect who_may_turn(
+    skipped_by("ann"),
+    Private("elm", portioned(24, Day(three_meals()).meals[1..], [])),
+  ) == ""
+}
+
+test "a skip outlasts the recording of its meal, and the undoing of that" {
+  recorded = with_breakfast(meal => {
+    meal = Meal {
+      ..meal,
+      status: :fed(stamp("bo")),
+      unclaimed_portion: 0,
+      earlier_skip: stamp("ann"),
+    }
+  })
+
+  expect who_may_turn(skipped_by("ann"), recorded) == "bo"
+  expect who_may_turn(skipped_by("ann"), recorded_by("bo", 8, had: 0)) == ""
+  expect who_may_turn(recorded, skipped_by("ann")) == "ann bo"
+  expect who_may_turn(recorded, day_with(:waiting)) == ""
+}
+
+test "a missed meal that's skipped keeps its portion" {
+  missed = Day(three_meals()).as_of(10 * 60)
+  skipped = Meal { ..missed.meals[0], status: :skipped(stamp("ann")), missed_portion: 8 }
+  expect who_may_replace_breakfast(missed, [skipped]) == "ann"
+  expect who_may_replace_breakfast(missed, [Meal { ..skipped, portion: 0 }]) == ""
+  expect who_may_turn(Private("elm", missed), skipped_by("ann")) == ""
+}
+
 fn set_plan(edit db: State, allowance: Allowance) {
   var profile = dog("Rex")
   profile.plan.allowance = allowance

@@ -1,7 +1,7 @@
 // What one person's change may do to a day. `State.rules` holds every mutation to these. They're
 // written apart from the checks that the mutations make, so that one slip can't get past both.
 import ./day { Day }
-import ./meal { Leftovers, Meal, Status }
+import ./meal { Leftovers, Meal, Stamp, Status }
 
 pub data Actor { id: Text, is_owner: Bool, now: Moment }
 
@@ -52,6 +52,30 @@ fn Actor.notes_are_fair(self, before: Day?, after: Day) -> Bool {
 
 fn leftovers_in(day: Day?, name: Str) -> Leftovers? {
   (try (try day).meals.first_where(meal => meal.name == name)).leftovers
+}
+
+// Only an owner skips a meal, in their own name and if nobody has it, or takes a skip back.
+// Otherwise a skip stays on the day, even while its meal is recorded.
+pub fn Actor.skips_are_fair(self, before: Day?, after: Day) -> Bool {
+  if before is some(day)
+      and day.meals.any(
+        was => was.skipper() is not none and not after.meals.any(meal => meal.name == was.name)
+      ) {
+    return false
+  }
+
+  after.meals.all(meal => {
+    if meal.skipper() == skipper_in(before, meal.name) { return true }
+    @is_owner and match (status_in(before, meal.name), meal.status) {
+      (:waiting | :missed, :skipped(stamp)) => stamp.user_id == @id
+      (:skipped(_), :waiting | :missed) => true
+      else => false
+    }
+  })
+}
+
+fn skipper_in(day: Day?, name: Str) -> Stamp? {
+  (try (try day).meals.first_where(meal => meal.name == name)).skipper()
 }
 
 // Only a served meal has leftovers, and no more than was served.
@@ -122,5 +146,6 @@ fn successors(was: Meal, day: Day) -> List<Meal> {
 
 fn set_aside(meal: Meal) -> Int? {
   if meal.status is :missed { return meal.portion }
+  if meal.status is :skipped(_) and meal.missed_portion is not none { return meal.portion }
   try meal.missed_portion
 }

@@ -176,6 +176,7 @@ test "whatever follows a miss, no meal is larger than if the missed one had been
 
     expect ann.may_turn(day, changed) and ann.keeps_set_aside(day, changed)
     expect keeps_servings(day, changed) and leftovers_fit(changed)
+    expect ann.skips_are_fair(day, changed)
 
     forget_corrected(edit missed, day, changed)
     missed = follow_renames(missed, day, changed)
