@@ -55,7 +55,7 @@ h1, h2, h3 { overflow-wrap: anywhere }
 /* A meal's buttons have a line of their own. Its form may stay open after they've gone. */
 .meals > li { flex-wrap: wrap }
 .meals > li > footer { display: contents }
-.meals > li > footer:has(> button) { display: flex; width: 100%; padding-inline-start: 2.75rem }
+.meals > li > footer:has(> button) { display: flex; flex-wrap: wrap; gap: 0.5rem; width: 100%; padding-inline-start: 2.75rem }
 .meals > li > footer > button { max-width: 100%; min-height: 2.25rem; white-space: normal; overflow-wrap: anywhere }
 
 /* Where an allowance has gone */
@@ -77,7 +77,7 @@ h1, h2, h3 { overflow-wrap: anywhere }
 .legend span { width: 0.75rem; height: 0.75rem; border-radius: 0.25rem }
 
 /* A day's notes take as many lines as they need. */
-.days td:last-child { white-space: normal; overflow-wrap: anywhere }
+.days td:last-child { padding-block: 0.25rem; white-space: normal; overflow-wrap: anywhere }
 
 /* The history's table has to fit a phone without scrolling sideways. */
 @media (width < 34rem) {

@@ -171,7 +171,11 @@ pub fn day_to_change(db: State, user: User, now: Moment, pet_id: Str, date: Date
 fn Viewer.recent_day(self, db: State, pet_id: Str, of_pet: Pet, date: Date) -> Day {
   if date == @now.date { return @today(db, pet_id, of_pet) }
   if @may_change(date) and @day(db, pet_id, date) is some(saved) { return saved }
-  fail calls.invalid("That's for another day. Please look at today's board.")
+  fail another_day()
+}
+
+fn another_day() -> calls.CallError {
+  calls.invalid("That's for another day. Please look at today's board.")
 }
 
 // The day for an entry that may be yesterday's first.
@@ -216,6 +220,16 @@ pub fn Viewer.check_may_reopen(self, meal: Meal) {
       "Only an owner, or whoever claimed or recorded that meal, can take it back."
     )
   }
+}
+
+// This goes for taking a skip back too.
+pub fn Viewer.may_skip(self, date: Date) -> Bool { @is_owner() and date == @now.date }
+
+pub fn Viewer.check_may_skip(self, date: Date) {
+  claim succeeds == (@household.is_owner(@id) and date == @now.date)
+
+  @check_is_owner()
+  if not @may_skip(date) { fail another_day() }
 }
 
 pub fn Viewer.may_note(self, meal: Meal) -> Bool {

@@ -61,6 +61,7 @@ test "a stranger, a past sitter and someone who was removed learn nothing of a h
         renaming = Edit.of(was, Settings { ..was, name: "Hideaway" })
         _ = home.ann.send(Server.households.update(home.id, renaming))
         home.feed(home.ann, "Breakfast")
+        home.skip_meal("Dinner")
         _ = home.ann.send(Server.treats.log(home.rex, biscuit))
         home.ann.post_call(Server.pets.add(home.id, dog("Secret")))
       })
@@ -75,6 +76,8 @@ test "a stranger, a past sitter and someone who was removed learn nothing of a h
           outsider.post_call(Server.meals.record(breakfast, 8, at("08:00"))),
           outsider.post_call(Server.meals.note_leftovers(breakfast, bowl, 2)),
           outsider.post_call(Server.meals.reopen(breakfast, Seen.of(Phase.due))),
+          outsider.post_call(Server.meals.skip_meal(home.meal("Lunch", 2))),
+          outsider.post_call(Server.meals.unskip_meal(home.meal("Dinner", 2))),
           outsider.post_call(Server.treats.record(home.rex, :one_off("Crust", 1), none)),
           outsider.post_call(Server.pets.update(home.rex, Edit.of(dog("Rex"), dog("Max")))),
           outsider.post_call(Server.people.set_place(home.id, ann_id, Seen.of(family), family)),
@@ -130,6 +133,8 @@ fn set_up_day(home: Home) {
   home.record(home.ann, "Breakfast", 8, "08:00", day: 1)
   home.note(home.ann, "Breakfast", 2)
   home.ann.send(Server.meals.reopen(home.meal("Breakfast"), Seen.of(home.today().meals[0].phase)))
+  home.skip_meal("Lunch")
+  home.ann.send(Server.meals.unskip_meal(home.meal("Lunch")))
   earlier = When { date: home.today().date, time: at("07:00") }
   for given in [Given.kind(biscuit), Given.one_off("Crust", 1)] {
     home.ann.send(

@@ -49,6 +49,8 @@ pub data ShownMeal {
   may_record_more: Bool,
   may_reopen: Bool,
   may_note: Bool,
+  may_skip: Bool,
+  may_unskip: Bool,
   suggestion: Suggestion?,  // It's none unless the meal can be recorded without a claim.
 }
 
@@ -99,6 +101,11 @@ pub fn show_day(db: State, viewer: Viewer, date: Date, day: Day) -> ShownDay {
 }
 
 fn show_meal(db: State, viewer: Viewer, date: Date, day: Day, index: Int) -> ShownMeal {
+  // A skipped meal is never offered.
+  claim if day.meals[index].status is :skipped(_) {
+    not result.may_claim and not result.may_confirm
+  }
+
   (meal, may_change) = (day.meals[index], viewer.may_change(date))
   phase = phase_of(db, viewer, date, day, index)
   may_record = may_change and phase is :claimed(by) and by.is_you
@@ -122,6 +129,9 @@ fn show_meal(db: State, viewer: Viewer, date: Date, day: Day, index: Int) -> Sho
     may_record_more: may_record and cut_from is not none,
     may_reopen: may_change and viewer.may_reopen(meal),
     may_note: may_change and meal.status is :fed(_) and viewer.may_note(meal),
+    may_skip: viewer.may_skip(date) and feeding.skip_refusal(meal) is none,
+    may_unskip: viewer.may_skip(date)
+      and feeding.unskip_refusal(day, index, viewer.minute_on(date)) is none,
     suggestion: if may_change { suggestion_for(day, index, viewer.minute_on(date)) } else { none },
   }
 }

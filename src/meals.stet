@@ -1,5 +1,5 @@
-// Claiming, confirming or recording a meal, and taking that back. Mutations run one at a time, so
-// of two claims that arrive together, the second finds the first.
+// Claiming, confirming, recording or skipping a meal, and taking that back. Mutations run one at a
+// time, so of two claims that arrive together, the second finds the first.
 import calls { CallError, Seen }
 import time { Date, TimeOfDay }
 import server/backend { Tx, User }
@@ -21,6 +21,13 @@ export mutation claim_meal(user: User, edit db: State, edit tx: Tx, slot: Slot) 
   claim if find(old db, user, old tx.now, slot) returns (_, found, place) {
     if found.meals[place].feeder() is some(winner) {
       fails CallError(reply) and names_winner(reply.message, old db, user.id, winner.user_id)
+    }
+  }
+
+  // If the meal is skipped, the reply names whoever skipped it.
+  claim if find(old db, user, old tx.now, slot) returns (_, found, place) {
+    if found.meals[place].status is :skipped(owner) {
+      fails CallError(reply) and names_winner(reply.message, old db, user.id, owner.user_id)
     }
   }
 
@@ -120,6 +127,37 @@ export mutation reopen(user: User, edit db: State, edit tx: Tx, slot: Slot, seen
   viewer.check_may_reopen(day.meals[index])
   reopened = feeding.reopen(day, index, viewer.minute_on(slot.date))
   viewer.save_day(edit db, slot.pet_id, slot.date, reopened)
+}
+
+export mutation skip_meal(user: User, edit db: State, edit tx: Tx, slot: Slot) {
+  // Only an owner can, and only for today. If someone has the meal, the owner is told who.
+  claim if find(old db, user, old tx.now, slot) returns (asker, found, place) {
+    if not asker.is_owner() or slot.date != asker.now.date {
+      fails
+    } else if found.meals[place].feeder() is some(winner) {
+      fails CallError(reply) and names_winner(reply.message, old db, user.id, winner.user_id)
+    }
+  }
+
+  (viewer, day, index) = find(db, user, tx.now, slot)
+  viewer.check_may_skip(slot.date)
+  skipped = feeding.skip_meal(day, index, viewer.stamp()) catch refusal {
+    fail explain(db, viewer, slot.name, refusal)
+  }
+
+  viewer.save_day(edit db, slot.pet_id, slot.date, skipped)
+}
+
+export mutation unskip_meal(user: User, edit db: State, edit tx: Tx, slot: Slot) {
+  claim if find(old db, user, old tx.now, slot) returns (asker, _, _) { asker.is_owner() or fails }
+
+  (viewer, day, index) = find(db, user, tx.now, slot)
+  viewer.check_may_skip(slot.date)
+  restored = feeding.unskip_meal(day, index, viewer.minute_on(slot.date)) catch refusal {
+    fail explain(db, viewer, slot.name, refusal)
+  }
+
+  viewer.save_day(edit db, slot.pet_id, slot.date, restored)
 }
 
 fn find(db: State, user: User, now: Moment, slot: Slot) -> (Viewer, Day, Int) {

@@ -94,6 +94,11 @@ pub fn Home.record(self, feeder: TestClient, name: Str, portion: Int, clock: Str
   feeder.send(Server.meals.record(@meal(name, day), portion, at(clock)))
 }
 
+// Has Ann skip one of today's meals.
+pub fn Home.skip_meal(self, name: Str) {
+  @ann.send(Server.meals.skip_meal(@meal(name, @today().date.day)))
+}
+
 // One of today's served meals, as this person sees it.
 pub fn bowl_seen_by(person: TestClient, name: Str) -> Seen<Bowl> {
   shown = copy person.send(Server.board.today())[0].pets[0].today.meals

@@ -1,4 +1,4 @@
-// The buttons that claim, confirm and give back a meal.
+// The buttons that claim, confirm, skip and give back a meal.
 import calls { Seen }
 import icons { Icon }
 import time { Date }
@@ -75,6 +75,28 @@ view ServedMoreButton(slot: Slot, cut_from: Int, cut_to: Int) {
         </footer>
       </form>
     </dialog.Dialog>
+  }
+}
+
+pub view SkipButton(pet_id: Text, date: Date, meal: ShownMeal) {
+  live slot = Slot { pet_id, date, name: meal.name }
+
+  if meal.may_skip {
+    <button class="small" on.click={await skip_meal(@slot, meal.phase)}>"Skip {meal.name}"</button>
+  }
+  if meal.may_unskip {
+    <button class="small" on.click={await Server.meals.unskip_meal(@slot)}>
+      "Don't skip {meal.name}"
+    </button>
+  }
+}
+
+// Once a meal's hours are over, its skip can't be taken back, so this asks first.
+fn skip_meal(slot: Slot, phase: Phase) {
+  detail = "Its hours are over, so this can't be taken back, and later meals won't make up for it."
+  if phase is not :missed | :untracked
+      or await dialog.confirm("Skip {slot.name}?", detail: detail, accept: "Skip it") {
+    await Server.meals.skip_meal(slot)
   }
 }
 

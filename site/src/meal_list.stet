@@ -5,7 +5,7 @@ import time { Date }
 import ../../share/scoops
 import ../../src/diary { Phase, ShownDay, ShownMeal }
 import ./leftovers_button { LeftoversButton }
-import ./meal_buttons { UndoButton }
+import ./meal_buttons { SkipButton, UndoButton }
 import ./record_button { RecordButton }
 import ./wording { Tone }
 
@@ -33,11 +33,15 @@ view MealRow(pet_id: Text, date: Date, meal: ShownMeal, is_blank: Bool) {
     if meal.may_reopen and meal.bowl is not none {
       <UndoButton pet_id={pet_id} date={date} meal={meal}/>
     }
-    <span class="amount" class.unserved={meal.phase is :missed | :refused(_) | :untracked}>
+    <span
+      class="amount"
+      class.unserved={meal.phase is :missed | :refused(_) | :skipped(_) | :untracked}
+    >
       {scoops.text(meal.portion)}
     </span>
     <footer>
       <RecordButton pet_id={pet_id} date={date} meal={meal}/>
+      <SkipButton pet_id={pet_id} date={date} meal={meal}/>
       if meal.bowl is some(bowl) {
         <LeftoversButton key={date} pet_id={pet_id} date={date} meal={meal} bowl={bowl}/>
       }

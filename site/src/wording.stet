@@ -91,6 +91,6 @@ fn feeder(meal: ShownMeal, deed: Deed) -> Text {
 
 pub fn byline(deed: Deed) -> Text { "{whom(deed)} at {locale.time(deed.time)}" }
 
-fn whom(deed: Deed) -> Text {
+pub fn whom(deed: Deed) -> Text {
   if deed.is_you { "you" } else { deed.name }
 }
