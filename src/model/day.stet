@@ -4,8 +4,8 @@ import ../../share/plans { Allowance, Plan, TreatWorth }
 import ../../share/scoops { Amount, even_part, quarter }
 import ./meal { Leftovers, Meal, Stamp, are_distinct, are_in_order, closing_minute }
 import ./portions {
-  are_even, claims_come_first, due, is_waiting, promised, reserved, shortfall, spent, usual_share,
-  usual_total,
+  are_even, claims_come_first, due, gain, has_no_skips, is_waiting, promised, reserved, shortfall,
+  spent, usual_left, usual_share, usual_total,
 }
 
 // A treat keeps the name and the worth that its kind had when it was given.
@@ -74,12 +74,8 @@ pub fn portioned(allowance: Allowance, take meals: List<Meal>, take treats: List
 
   // After a miss, no meal that's waiting is larger than on a day when nothing goes wrong, unless
   // skips have had a part in it.
-  spec has_no_skips = every meal in old meals {
-    not meal.gave_up_share() and (meal.status is :waiting or meal.skip_gain == 0)
-  }
-
   claim every i, meal in result.meals {
-    if has_no_skips
+    if has_no_skips(result.meals)
         and meal.status is :waiting
         and result.meals.any(other => other.counts_as_miss()) {
       meal.portion <= even_part(allowance / quarter, result.meals.size, i) * quarter
@@ -88,13 +84,36 @@ pub fn portioned(allowance: Allowance, take meals: List<Meal>, take treats: List
 
   portions.note_gains(allowance, edit meals)
   budget = min(max(0, allowance - total_worth(treats)), limit_after_miss(allowance, meals))
+  spec noted = meals
   portions.spread(budget, edit meals)
-  prove has_miss(meals) == has_miss(old meals)
+  proof portions.same_usual_shares(allowance, old meals, meals)
+  proof portions.same_usual_shares(allowance, noted, meals)
+  prove has_miss(meals) == has_miss(old meals) and has_miss(meals) == has_miss(noted)
+  proof portions.same_totals(noted, meals)
+  prove budget == min(
+    max(0, allowance - total_worth(treats)),
+    if has_miss(meals) {
+      spent(meals) + reserved(meals) + usual_left(allowance, meals)
+    } else {
+      allowance
+    },
+  )
+
   prove meals.sum(meal => meal.portion) <= promised(meals) + spent(meals)
   prove every i in 0..meals.size {
     due(budget, meals, i) == fair_portion(allowance, total_worth(treats), meals, i)
   } by {
     portions.limit_holds_each_meal(allowance - total_worth(treats), allowance, meals, i)
+  }
+
+  prove every i in 0..meals.size {
+    if has_no_skips(meals) and meals[i].status is :waiting {
+      usual_share(allowance, meals, i) <= even_part(allowance / quarter, meals.size, i) * quarter
+    }
+  } by {
+    if has_no_skips(meals) and meals[i].status is :waiting {
+      portions.usual_without_skips(allowance, meals, i)
+    }
   }
 
   Day { allowance, meals, treats }
@@ -109,6 +128,7 @@ pub spec fn Day.has_meals(self, meals: [Meal]) -> Bool {
 pub spec fn Day.is_shared_out(self) -> Bool {
   every i in 0..@meals.size {
     @meals[i].portion == fair_portion(@allowance, @treats.sum(treat => treat.worth), @meals, i)
+      and if @meals[i].status is :waiting { @meals[i].skip_gain == gain(@allowance, @meals, i) }
   }
 }
 
@@ -257,6 +277,7 @@ pub proof fn taking_back_undoes_a_treat(day: Day, treat: Treat) {
   prove after.treats == day.treats and after.has_meals(day.meals)
   prove has_miss(after.meals) == has_miss(day.meals)
   portions.same_dues(day.allowance - total_worth(day.treats), day.meals, after.meals)
+  portions.same_usual_shares(day.allowance, day.meals, after.meals)
   prove every i in 0..day.meals.size { after.meals[i] == day.meals[i] } by {
     portions.same_totals(day.meals[i..], after.meals[i..])
   }

@@ -5,7 +5,7 @@ import ./day { Day, mark_missed, portioned, total_worth }
 import ./meal {
   Claim, Leftovers, Meal, Stamp, Status, closing_minute, last_call_minute, opening_minute,
 }
-import ./portions { reserved, spent }
+import ./portions { reserved, spent, spent_on }
 
 pub type Refusal =
   | being_fed(Stamp)
@@ -354,7 +354,16 @@ pub fn skip_meal(day: Day, index: Int, stamp: Stamp) -> Day {
   meal.missed_portion = if meal.status is :missed { meal.portion } else { none }
   meal.portion = meal.missed_portion else 0
   meal.status = :skipped(stamp)
-  portioned(day.allowance, meals, day.treats)
+  skipped = portioned(day.allowance, meals, day.treats)
+  prove every i in 0..day.meals.size {
+    skipped.meals[i].eaten() == day.meals[i].eaten()
+      and spent_on(skipped.meals[i]) == spent_on(day.meals[i])
+  }
+
+  prove spent(skipped.meals) == spent(day.meals)
+  prove skipped.totals().meals == day.totals().meals
+  prove skipped.totals().left == day.totals().left
+  skipped
 }
 
 // Why no owner can take back a skip of this meal now, or none if any can.

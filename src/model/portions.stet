@@ -2,7 +2,7 @@
 import ../../share/scoops {
   Amount, Portion, deals_in_turn, even_part, first_share, last_shares, nth_share, quarter, undealt,
 }
-import ./meal { Meal }
+import ./meal { Gain, Meal }
 
 part lemmas/portions
 
@@ -104,41 +104,68 @@ pub spec fn due(budget: Int, meals: [Meal], index: Int) -> Int {
 }
 
 // What a waiting meal gets on a day without treats, taking the waiting meals to be the day's last.
-pub spec fn usual_share(allowance: Amount, meals: [Meal], index: Int) -> Int {
+pub spec fn usual_share(allowance: Portion, meals: [Meal], index: Int) -> Int {
   require 0 <= index < meals.size
 
-  quarters = usual_total(allowance, meals) / quarter
+  quarters = usual_left(allowance, meals) / quarter
   even_part(quarters, meals.count(is_waiting), meals[..index].count(is_waiting)) * quarter
 }
 
 // What the waiting meals get between them on such a day. That's their own shares and the skipped
 // meals', less as much of those as has already gone.
-pub fn usual_total(allowance: Amount, meals: [Meal]) -> Amount {
-  require meals.size >= 1
+pub spec fn usual_left(allowance: Int, meals: [Meal]) -> Int {
+  shares = undealt(allowance / quarter, meals.size, meals.size - meals.count(has_share_left))
+  max(0, min(allowance, shares * quarter - meals.sum(taken_from_skips)))
+}
 
-  gone = meals.sum(meal => taken_from_skips(meal))
+pub fn usual_total(allowance: Portion, meals: [Meal]) -> Amount {
+  require meals.size >= 1
+  claim result == usual_left(allowance, meals)
+
+  gone = meals.sum(taken_from_skips)
   (last_shares(allowance, meals.size, meals.count(has_share_left)) - gone).clamp(0, allowance)
+}
+
+// No meal is skipped, and none has taken a gain from a skip.
+pub spec fn has_no_skips(meals: [Meal]) -> Bool {
+  every meal in meals {
+    not meal.gave_up_share() and (is_waiting(meal) or meal.skip_gain == 0)
+  }
+}
+
+// What skips add to a waiting meal's usual share.
+pub spec fn gain(allowance: Portion, meals: [Meal], index: Int) -> Int {
+  require 0 <= index < meals.size
+
+  place = meals.size - meals.count(has_share_left) + meals[..index].count(is_waiting)
+  usual_share(allowance, meals, index) - even_part(allowance / quarter, meals.size, place) * quarter
 }
 
 fn has_share_left(meal: Meal) -> Bool { is_waiting(meal) or meal.gave_up_share() }
 
-fn taken_from_skips(meal: Meal) -> Int {
+fn taken_from_skips(meal: Meal) -> Gain {
   if is_waiting(meal) { 0 } else if meal.gave_up_share() { meal.portion } else { meal.skip_gain }
 }
 
 // Each waiting meal is told its gain now, so that it takes that along once it's claimed or missed.
 // Otherwise the later meals would be allowed the whole of a skipped meal's share.
-pub fn note_gains(allowance: Amount, edit meals: List<Meal>) {
+pub fn note_gains(allowance: Portion, edit meals: List<Meal>) {
   claim meals.size == old meals.size
   claim every i, was in old meals {
     meals[i] == if is_waiting(was) { Meal { ..was, skip_gain: meals[i].skip_gain } } else { was }
+  }
+
+  claim every i, was in old meals {
+    if is_waiting(was) { meals[i].skip_gain == gain(allowance, old meals, i) }
   }
 
   if meals.is_empty() { return }
   (count, sharers) = (meals.size, meals.count(is_waiting))
   (total, first) = (usual_total(allowance, meals), count - meals.count(has_share_left))
   var ahead = 0
-  for edit meal in meals {
+  for i, edit meal in meals {
+    invariant ahead == (old meals)[..i].count(is_waiting)
+
     if not is_waiting(meal) { continue }
     meal.skip_gain = nth_share(total, sharers, ahead) - nth_share(allowance, count, first + ahead)
     ahead += 1

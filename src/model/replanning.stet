@@ -120,8 +120,12 @@ fn fitted(day: Day, plan: Plan, minute: Int) -> Day {
   kept = carried_over(day, plan.allowance, usual)
   all = merged(kept, usual)
   today = for_today(all, day, minute)
-  changed = portioned(plan.allowance, close_overdue(today, day.meals, minute), day.treats)
+  closed = close_overdue(today, day.meals, minute)
+  spec unportioned = closed
+  changed = portioned(plan.allowance, closed, day.treats)
 
+  proof portions.same_totals(unportioned, changed.meals)
+  prove every i in 0..today.size { closing_minute(changed.meals, i) == closing_minute(today, i) }
   proof kept_meals_get_through(day, plan, usual, kept, all)
   proof plan_gets_through(day, usual, kept, today, changed.meals, minute)
   proof nothing_is_lost(day, plan, usual, kept, today, changed.meals)

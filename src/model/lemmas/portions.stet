@@ -6,19 +6,45 @@ part of portions
 pub proof fn limit_holds_each_meal(budget: Int, allowance: Portion, meals: [Meal], index: Int) {
   require 0 <= index < meals.size
 
-  spec others = meals.size - meals.count(is_waiting)
-  spec shares = undealt(allowance / quarter, meals.size, others) * quarter
-  spec room = spent(meals) + reserved(meals) + shares
+  spec room = spent(meals) + reserved(meals) + usual_left(allowance, meals)
   spec limit = usual_share(allowance, meals, index)
   spec unlimited = due(budget, meals, index)
 
   claim due(max(0, budget), meals, index) == unlimited
   claim due(min(max(0, budget), room), meals, index)
     == if meals[index].status is :waiting { min(unlimited, limit) } else { unlimited }
+}
 
-  if meals[index].status is :waiting {
-    spec ahead = others + meals[..index].count(is_waiting)
-    rest_is_dealt_alike(allowance / quarter, meals.size, others, ahead)
+// Without skips, a waiting meal's usual share is no more than the plan gives it.
+pub proof fn usual_without_skips(allowance: Portion, meals: [Meal], index: Int) {
+  require has_no_skips(meals), 0 <= index < meals.size, meals[index].status is :waiting
+
+  spec others = meals.size - meals.count(is_waiting)
+  spec ahead = others + meals[..index].count(is_waiting)
+
+  claim index <= ahead < meals.size
+  claim usual_share(allowance, meals, index)
+    == even_part(allowance / quarter, meals.size, ahead) * quarter
+
+  prove meals.count(has_share_left) == meals.count(is_waiting) and meals.sum(taken_from_skips) == 0
+  rest_is_dealt_alike(allowance / quarter, meals.size, others, ahead)
+}
+
+// Nor do the usual shares depend on what the meals to come had before.
+pub proof fn same_usual_shares(allowance: Portion, a: [Meal], b: [Meal]) {
+  require a.size == b.size, every i in 0..a.size { b[i].continues(a[i]) }
+  claim usual_left(allowance, a) == usual_left(allowance, b)
+  claim every i in 0..a.size {
+    usual_share(allowance, a, i) == usual_share(allowance, b, i)
+      and gain(allowance, a, i) == gain(allowance, b, i)
+  }
+
+  prove a.count(has_share_left) == b.count(has_share_left)
+  prove a.sum(taken_from_skips) == b.sum(taken_from_skips)
+
+  same_totals(a, b)
+  prove every i in 0..a.size { a[..i].count(is_waiting) == b[..i].count(is_waiting) } by {
+    same_totals(a[..i], b[..i])
   }
 }
 
@@ -121,7 +147,7 @@ pub proof fn new_claim_has_food(budget: Int, before: [Meal], after: [Meal], inde
 pub proof fn usual_after_usual(allowance: Portion, meals: [Meal], index: Int) {
   spec quarters = allowance / quarter
 
-  require 0 <= index < meals.size
+  require 0 <= index < meals.size, has_no_skips(meals)
   require every j in 0..meals.size {
     meals[j].status is :waiting
       or (meals[j].portion == even_part(quarters, meals.size, j) * quarter
@@ -134,6 +160,7 @@ pub proof fn usual_after_usual(allowance: Portion, meals: [Meal], index: Int) {
   }
 
   if meals[index].status is not :waiting { return }
+  usual_without_skips(allowance, meals, index)
   spec over = meals.find_where(is_waiting) else 0
   prove every k in 0..=over {
     spent(meals[..k]) == (quarters - undealt(quarters, meals.size, k)) * quarter
