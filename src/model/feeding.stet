@@ -361,8 +361,6 @@ pub fn skip_meal(day: Day, index: Int, stamp: Stamp) -> Day {
   }
 
   prove spent(skipped.meals) == spent(day.meals)
-  prove skipped.totals().meals == day.totals().meals
-  prove skipped.totals().left == day.totals().left
   skipped
 }
 

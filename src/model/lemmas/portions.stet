@@ -26,7 +26,6 @@ pub proof fn usual_without_skips(allowance: Portion, meals: [Meal], index: Int) 
   claim usual_share(allowance, meals, index)
     == even_part(allowance / quarter, meals.size, ahead) * quarter
 
-  prove meals.count(has_share_left) == meals.count(is_waiting) and meals.sum(taken_from_skips) == 0
   rest_is_dealt_alike(allowance / quarter, meals.size, others, ahead)
 }
 
@@ -43,9 +42,7 @@ pub proof fn same_usual_shares(allowance: Portion, a: [Meal], b: [Meal]) {
   prove a.sum(taken_from_skips) == b.sum(taken_from_skips)
 
   same_totals(a, b)
-  prove every i in 0..a.size { a[..i].count(is_waiting) == b[..i].count(is_waiting) } by {
-    same_totals(a[..i], b[..i])
-  }
+  prove every i in 0..a.size { a[..i].count(is_waiting) == b[..i].count(is_waiting) }
 }
 
 // What's due to a meal doesn't depend on whether the earlier ones were eaten or missed, or on what
@@ -89,7 +86,6 @@ pub proof fn even_is_within_due(budget: Int, meals: [Meal], index: Int) {
   promises_at_least(meals[index + 1..], portion - quarter)
   spec ahead = meals[..index].count(is_waiting)
   spec sharers = meals.count(is_waiting)
-  prove meals[index + 1..].count(is_waiting) == sharers - ahead - 1
 
   // Each waiting meal up to this one has at least its portion, and each later one a quarter less.
   prove promised(meals) >= reserved(meals) + (portion - quarter) * sharers + quarter * (ahead + 1)
@@ -134,8 +130,6 @@ pub proof fn new_claim_has_food(budget: Int, before: [Meal], after: [Meal], inde
 
   claim due(budget, after, index) > 0
 
-  same_totals(before[..index], after[..index])
-  same_totals(before[index + 1..], after[index + 1..])
   prove spent(after) == spent(before) - if was.status is :missed { was.portion } else { 0 }
   if was.status is :waiting {
     promises_at_least(before[..index], 0)

@@ -69,19 +69,12 @@ proof fn nothing_is_lost(
   }
 
   prove every i, was in day.meals {
-    if was.is_unrecorded() {
-      stands_for(carried(day, i, plan.allowance, usual), was, day, plan)
-    }
-  }
-
-  prove every i, was in day.meals {
     if was.is_unrecorded() { after.any(meal => stands_for(meal, was, day, plan)) }
   } by {
     if was.is_unrecorded() {
       spec moved_meal = carried(day, i, plan.allowance, usual)
       spec at = today.find(moved_meal) else 0
       prove today[at] == moved_meal
-      prove stands_for(after[at], was, day, plan)
     }
   }
 }
