@@ -1,11 +1,13 @@
 import calls { Edit, Seen }
 import server/access_test { Customer }
 import server/request_search
-import server/scenarios { anonymous, move_clock }
+import server/scenarios { TestClient, anonymous, checkpoint, move_clock }
 import server/two_worlds
+import ../share/names { Name }
 import ../share/places { Place }
 import ../share/plans { at, biscuit, bone }
-import ./account { joined }
+import ../share/profiles { Profile }
+import ./account { joined, mailed_code }
 import ./diary { Phase }
 import ./households { Settings }
 import ./invitations
@@ -13,6 +15,7 @@ import ./main { play }
 import ./meals
 import ./people
 import ./pets
+import ./reset
 import ./scenes { Home, bowl_seen_by, dog, family, home_with_rex, id_of, sitter_until }
 import ./treats { Given, When }
 
@@ -29,7 +32,8 @@ test "each route keeps households apart" with scenarios {
   ])
 }
 
-// A seed takes about 15 seconds, so this tries three of the 128.
+// A seed takes about 45 seconds, so this tries three of the 128. Its report names any mutation that
+// it never got to save a change, and there should be none.
 test "no request breaks a rule or panics" with scenarios {
   set_time_limit(10m)
   request_search.run(play, each(0, 1, 2), set_up_household)
@@ -91,12 +95,21 @@ test "a stranger, a past sitter and someone who was removed learn nothing of a h
   )
 }
 
+// The search replays these requests once they've all been sent. So one that needs a certain state
+// is sent, and then that state is set up again.
 fn set_up_household(name: Str) -> Customer {
   (owner, signed_out) = (joined(name), joined("old-{name}"))
   expect signed_out.post("/_calls/sign_out", "").status() == 204
-  home = owner.send(Server.households.create(Settings { name: "{name}'s house", time_zone: "UTC" }))
-  pet_id = owner.send(Server.pets.add(home, dog("{name}'s dog")))
-  set_up_day(Home { ann: owner, id: home, rex: pet_id })
+  settings = Settings { name: "{name}'s house", time_zone: "UTC" }
+  home = owner.send(Server.households.create(settings))
+  renamed = Settings { ..settings, name: "{name}'s flat" }
+  for change in [Edit.of(settings, renamed), Edit.of(renamed, settings)] {
+    _ = owner.send(Server.households.update(home, change))
+  }
+
+  set_up_day(with_new_pet(owner, home, "{name}'s dog"))
+  set_up_cut_meal(with_new_pet(owner, home, "{name}'s puppy"))
+  set_up_served_meal(with_new_pet(owner, home, "{name}'s hound"))
   relative = joined("young-{name}")
   inviting = Server.invitations.create(home, "{name}'s friend", family)
   relative.send(Server.invitations.accept(owner.send(inviting)))
@@ -110,35 +123,82 @@ fn set_up_household(name: Str) -> Customer {
 
   relative.send(Server.people.leave(home))
   relative.send(Server.invitations.accept(owner.send(inviting)))
+  owner.send(Server.people.remove(home, id_of(relative)))
+  relative.send(Server.invitations.accept(owner.send(inviting)))
   _ = owner.send(Server.invitations.offer(owner.send(inviting)))
   sitter_id = id_of(sitter)
   owner.send(Server.people.set_place(home, sitter_id, Seen.of(sitter_until(5)), sitter_until(9)))
+  owner.send(Server.people.set_place(home, sitter_id, Seen.of(sitter_until(9)), sitter_until(5)))
+  set_up_reset(with_new_pet(owner, home, "{name}'s pointer"), name)
   Customer { people: [owner, relative, sitter], refused: [(signed_out, "/_calls/account/my_name")] }
 }
 
+fn with_new_pet(owner: TestClient, id: Str, name: Name) -> Home {
+  Home { ann: owner, id, rex: owner.send(Server.pets.add(id, dog(name))) }
+}
+
+fn undo_breakfast(home: Home) {
+  home.ann.send(Server.meals.reopen(home.meal("Breakfast"), Seen.of(home.today().meals[0].phase)))
+}
+
 fn set_up_day(home: Home) {
-  was = home.ann.send(Server.pets.profile(home.rex))
-  var on_a_diet = copy was
-  on_a_diet.plan.allowance = 16
-  _ = home.ann.send(Server.pets.update(home.rex, Edit.of(was, on_a_diet)))
+  home.change_plan(plan => { plan.allowance = 16 })
   _ = home.ann.send(Server.treats.log(home.rex, biscuit))
   home.ann.send(Server.treats.take_back(home.ann.send(Server.treats.log(home.rex, biscuit))))
   home.feed(home.ann, "Breakfast")
-  home.ann.send(Server.meals.reopen(home.meal("Breakfast"), Seen.of(home.today().meals[0].phase)))
-  home.ann.send(Server.meals.claim_meal(home.meal("Breakfast")))
-  cutting = home.ann.send(Server.treats.log(home.rex, bone))
-  home.ann.send(Server.meals.record_more(home.meal("Breakfast"), 2))
-  home.ann.send(Server.meals.reopen(home.meal("Breakfast"), Seen.of(home.today().meals[0].phase)))
-  home.ann.send(Server.treats.take_back(cutting))
+  undo_breakfast(home)
   home.record(home.ann, "Breakfast", 8, "08:00", day: 1)
-  home.note(home.ann, "Breakfast", 2)
-  home.ann.send(Server.meals.reopen(home.meal("Breakfast"), Seen.of(home.today().meals[0].phase)))
+  undo_breakfast(home)
+  for name in ["Lunch", "Dinner"] {
+    home.skip_meal(name)
+    home.ann.send(Server.meals.unskip_meal(home.meal(name)))
+  }
+
   home.skip_meal("Lunch")
-  home.ann.send(Server.meals.unskip_meal(home.meal("Lunch")))
   earlier = When { date: home.today().date, time: at("07:00") }
   for given in [Given.kind(biscuit), Given.one_off("Crust", 1)] {
     home.ann.send(
       Server.treats.take_back(home.ann.send(Server.treats.record(home.rex, given, earlier)))
     )
   }
+}
+
+fn set_up_cut_meal(home: Home) {
+  claiming = Server.meals.claim_meal(home.meal("Breakfast"))
+  home.ann.send(claiming)
+  cutting = home.ann.send(Server.treats.log(home.rex, bone))
+  home.ann.send(Server.meals.record_more(home.meal("Breakfast"), 8))
+  undo_breakfast(home)
+  home.ann.send(Server.treats.take_back(cutting))
+  home.ann.send(claiming)
+  _ = home.ann.send(Server.treats.log(home.rex, bone))
+}
+
+fn set_up_served_meal(home: Home) {
+  home.record(home.ann, "Breakfast", 8, "08:00", day: 1)
+  undo_breakfast(home)
+  home.record(home.ann, "Breakfast", 8, "08:00", day: 1)
+  amounts: List<Int?> = [2, none]
+  for amount in amounts {
+    bowl = home.today().meals[0].bowl else panic("it was just served")
+    home.ann.send(Server.meals.note_leftovers(home.meal("Breakfast"), Seen.of(bowl), amount))
+  }
+}
+
+// A link works once, so a second is left open for the search.
+fn set_up_reset(home: Home, name: Str) {
+  home.ann.send(Server.reset.set_password(pin_up_code(home, "old-{name}"), "another-password"))
+  _ = joined("lost-{name}")
+  _ = pin_up_code(home, "lost-{name}")
+}
+
+// The search doesn't read mail, and only follows a code that it has seen in a reply. So this asks
+// for someone's link, and reads its code back from the pet's instructions.
+fn pin_up_code(home: Home, name: Str) -> Text {
+  since = checkpoint()
+  anonymous().send(Server.reset.send_link("{name}@example.com"))
+  was = home.ann.send(Server.pets.profile(home.rex))
+  pinned = Profile { ..was, instructions: mailed_code(name, since) }
+  _ = home.ann.send(Server.pets.update(home.rex, Edit.of(was, pinned)))
+  home.ann.send(Server.pets.profile(home.rex)).instructions
 }

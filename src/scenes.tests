@@ -79,7 +79,10 @@ pub fn Home.meal(self, name: Str, day: Int = 1) -> Slot {
 }
 
 // Rex's day, as Ann sees it.
-pub fn Home.today(self) -> ShownDay { copy @ann.send(Server.board.today())[0].pets[0].today }
+pub fn Home.today(self) -> ShownDay {
+  cards = @ann.send(Server.board.today()).flat_map(home => copy home.pets)
+  copy (cards.first_where(pet => pet.id == @rex) else panic("Rex has gone")).today
+}
 
 // Has someone claim one of today's meals and confirm it.
 pub fn Home.feed(self, feeder: TestClient, name: Str) {
