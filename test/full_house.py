@@ -94,6 +94,19 @@ def fill_household():
     one_off = call("treats/record", pet_id=pets[1], given={"one_off": ["x" * 40, 32]}, when=None)
     assert "is full" in one_off.get("message", "") or one_off["date"] != logged[100]["date"], one_off
 
+    # A third has every meal skipped, and each skip taken back that can be.
+    started = time.monotonic()
+    day = board["pets"][2]["today"]
+    for export in ["meals/skip_meal", "meals/unskip_meal"]:
+        for meal in day["meals"]:
+            refusal = call(export, slot={"pet_id": pets[2], "date": day["date"], "name": meal["name"]})
+            assert not refusal or re.search("are over|another day", refusal["message"]), refusal
+        today = call("board/today")[0]["pets"][2]["today"]
+        if today["date"] == day["date"]:
+            assert today["totals"] == day["totals"]
+            assert export != "meals/skip_meal" or all("skipped" in meal["phase"] for meal in today["meals"])
+    print(f"Skipping a full day's meals and taking that back took {(time.monotonic() - started) * 1000:.0f} ms.")
+
     # Every row moves by an hour, and takes another's name.
     rows = [{"id": i, "name": f"Meal {7 - i}", "time": f"{3 * i + 1:02}:00"} for i in range(8)]
     edited = {**details, "plan": {**plan, "allowance": 16, "mealtimes": rows}}
