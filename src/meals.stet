@@ -179,6 +179,10 @@ fn index_of(day: Day, name: Str) -> Int {
 }
 
 fn explain(db: State, viewer: Viewer, meal: Str, refusal: Refusal) -> CallError {
+  claim if refusal is :being_fed(winner) | :already_fed(winner) | :skipped(winner) {
+    names_winner(result.message, db, viewer.id, winner.user_id)
+  }
+
   error = calls.invalid(match refusal {
     :being_fed(stamp) => "{who_has(db, viewer, stamp.user_id)} already claimed {meal}."
     :already_fed(stamp) => "{who_has(db, viewer, stamp.user_id)} already served {meal}."

@@ -222,7 +222,11 @@ pub fn record_unclaimed(day: Day, index: Int, minute: Int, served: Int, stamp: S
   meal.unclaimed_portion = meal.portion
   meal.portion = served
   meal.status = :fed(stamp)
-  portioned(day.allowance, meals, day.treats)
+  prove spent(meals) >= spent(day.meals)
+  spec unportioned = meals
+  recorded = portioned(day.allowance, meals, day.treats)
+  proof portions.same_totals(unportioned, recorded.meals)
+  recorded
 }
 
 // Notes how much of a served meal the pet left. If `amount` is none, this removes the note.
