@@ -45,3 +45,48 @@ These follow NOTES.md or README.md, but could hurt someone.
 - On the page: lost and repeated requests, a board left open as a meal is missed, every meal skipped, and a skip taken back after its row was removed.
 
 Upgrading an earlier build's data wasn't tried.
+
+## 2027-01-08, a second review, at 347e5a0
+This looked where the first didn't: the built page in Chromium, slow connections, accounts, and upgrades. The code is the same, so bugs 1 to 4 still stand, and the numbers go on from there. Rex is as above, Bo is family, and a Chew counts for ½.
+
+### Bugs, worst first
+**5. An Undo that arrives late erases a corrected meal, and the board offers that meal again.**
+- Input: at 9:00 Bo records Breakfast with "I fed Breakfast", at 3 scoops by mistake. Ann presses Undo, loses her connection, and presses "It wasn't served". Bo undoes it himself, and records it again at 1. Both times he leaves the form's suggested time, 8:00. Ten seconds later, Ann's connection comes back.
+- Right answer: Ann is told that the meal has changed, and Bo's 1 scoop stays. She only agreed to undo the 3 scoops. A page that's connected does stop her.
+- What it did: the new record was erased, with no warning to either of them. The board went from "Yes, Rex has eaten" to "Not yet", with "Claim Breakfast" and 3 scoops left, so Rex could be fed twice. Leftovers that Bo had noted on it were lost too. This was seen in a scene, and by calling the built server.
+
+**6. A feeder isn't stopped over a cut, if the portion was 0 for a moment.**
+- Input: Ann claims Breakfast at 1, and leaves her page open. Bo logs a Bone, and then a Chew by mistake, which he takes back. Breakfast goes from 1 to ½, to 0, and back to ½. Ann presses "I served ½ scoop".
+- Right answer: she's stopped once, as NOTES.md says, since she may have measured 1.
+- What it did: the first press recorded ½. The notice of the cut was on the screen. It's the harm of bug 4, but all within Breakfast's own hours.
+
+**7. A claimed meal can't be confirmed from the history.**
+- Input: Ann claims Dinner. The next morning she opens History, and picks yesterday. The same goes for a claim of today's.
+- Right answer: she can confirm it. NOTES.md says that today's and yesterday's entries can be "made, confirmed or undone, from the board or the history".
+- What it did: the row said "Claimed by you", and had no button to confirm it or give it back. The board has both, so rewording the rule may be enough.
+
+**8. An invitation shows the wrong last day for its link.**
+- Input: on March 8, Ann invites a sitter until March 9.
+- Right answer: the link is shown to run out on March 9.
+- What it did: it said "The link runs out on Mar 15", and the link was refused on March 10. Refusing it is right, though NOTES.md says that a link works "for a week".
+
+**9. Some allowed text doesn't fit a phone.**
+- Input: a window 360 pixels wide, a meal called "Lunch with half of the thyroid tablet", and days of 11 to 15 scoops.
+- Right answer: it can all be read, and fits the window.
+- What it did: the Claim button's text was cut off at the card's edge, and the Household screen was 416 pixels wide. The chart's totals ran into each other. The buttons and the table were still there to use.
+
+### For the owner to decide
+- **Should a second press of a treat count while the first is being saved?** With replies taking 1½ seconds, four presses of Biscuit a second apart logged two. The button dims, but nothing says that a press was dropped, so the later meals are too large. With replies taking 0.3 seconds, all four counted.
+- **Should someone who was removed still be able to rename their entries?** Sam logs a treat, is removed, and changes his name to "Bo". The board now says that Bo gave it, and "Who gave what" has two Bos. He can put any 40 characters there, and no owner can change them.
+- **Should a time zone's exact name come first in the list?** Typing "MST" and pressing Enter picks Europe/Amsterdam, and "EST" picks America/Creston, though both are on the list themselves. A second Enter saves it, which moves the clock at once.
+- **Should one claim hide the next meal's button?** Bo claims Breakfast late, at 10:58. At 11:02 Lunch is "Ready to be claimed", with no Claim button. That looks like bug 2, but here it may be wanted, since Bo is feeding Rex.
+- **Should a meal at midnight open the evening before?** At 23:50 a meal at 0:00 can't be claimed, and the board says "No more meals today". NOTES.md says both that a meal opens two hours early and that nothing carries over midnight.
+
+### What else was tried, and held
+- Upgrading data from four earlier builds (e23f1aa, f8fb30c, 0be658a and e133082), with served, cut, late and unrecorded meals. Each day's meals and totals were the same, sessions and invitations lasted, and editing rows and skipping then worked. Each old build refused the upgraded data.
+- About 29,000 random steps on the built server, mixing changes of time zone and plan with entries for today and yesterday. None failed with a server error. The server allowed just what the board's reply said that it would, the history agreed with the board, and no entry for yesterday changed today.
+- In Chromium: joining from an invitation's link, joining with a taken address, resetting and changing a password with another session open, and signing out and going Back. Also canceled forms, bad addresses, devices in far time zones, and plain HTTP under a local name.
+- Two owners adding mealtimes that clash, a treat logged while offline, and the night that the clocks go back.
+- 800 days of history, paged through and then deleted. A board with 12 pets and 1,188 treats loaded in 1.3 seconds.
+
+Backing up and restoring weren't tried, since `stet deploy docker` needs a tool that this copy of Stet lacks. README.md's list of what's proved wasn't checked again.
