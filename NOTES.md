@@ -23,6 +23,7 @@ Feeding:
 - An ordinary confirmation never takes a day over its allowance.
 - Nobody claims or records a meal, notes leftovers or logs a treat in someone else's name.
 - Only an owner, or whoever logged it, can undo a served meal or a treat.
+- An Undo only ever erases the serving that its sender saw. It's refused if the meal's amount, time, feeder or leftovers have changed, or if it has been undone and served afresh.
 - A meal has one note of leftovers. Only an owner, or whoever last wrote it, can change or remove it, and anyone else is told who wrote it. Undoing the meal removes it too.
 - A day's allowance comes only from its pet's plan, and a day that's over keeps the one that it had, even if nothing was logged on it.
 - An entry for yesterday never changes today's amounts, and nothing is entered for a day before the pet was added.

@@ -8,7 +8,6 @@ import ../share/places { Place }
 import ../share/plans { at, biscuit, bone }
 import ../share/profiles { Profile }
 import ./account { joined, mailed_code }
-import ./diary { Phase }
 import ./households { Settings }
 import ./invitations
 import ./main { play }
@@ -33,7 +32,8 @@ test "each route keeps households apart" with scenarios {
 }
 
 // A seed takes about 45 seconds, so this tries three of the 128. Its report names any mutation that
-// it never got to save a change, and there should be none.
+// it never got to save a change, which should only be reopen. An Undo is for one serving, so it
+// can't be replayed.
 test "no request breaks a rule or panics" with scenarios {
   set_time_limit(10m)
   request_search.run(play, each(0, 1, 2), set_up_household)
@@ -56,6 +56,7 @@ test "a stranger, a past sitter and someone who was removed learn nothing of a h
       home.ann.send(Server.people.remove(home.id, id_of(removed)))
       home.feed(home.ann, "Breakfast")
       bowl = bowl_seen_by(home.ann, "Breakfast")
+      taken = copy home.today().meals[0].taken
       move_clock(24h)
       outsiders = [joined("Mal"), removed, past_sitter, anonymous()]
       newcomer = joined("Gran")
@@ -79,7 +80,7 @@ test "a stranger, a past sitter and someone who was removed learn nothing of a h
           outsider.post_call(Server.meals.record_more(breakfast, 8)),
           outsider.post_call(Server.meals.record(breakfast, 8, at("08:00"))),
           outsider.post_call(Server.meals.note_leftovers(breakfast, bowl, 2)),
-          outsider.post_call(Server.meals.reopen(breakfast, Seen.of(Phase.due))),
+          outsider.post_call(Server.meals.reopen(breakfast, Seen.of(taken))),
           outsider.post_call(Server.meals.skip_meal(home.meal("Lunch", 2))),
           outsider.post_call(Server.meals.unskip_meal(home.meal("Dinner", 2))),
           outsider.post_call(Server.treats.record(home.rex, :one_off("Crust", 1), none)),
@@ -137,9 +138,7 @@ fn with_new_pet(owner: TestClient, id: Str, name: Name) -> Home {
   Home { ann: owner, id, rex: owner.send(Server.pets.add(id, dog(name))) }
 }
 
-fn undo_breakfast(home: Home) {
-  home.ann.send(Server.meals.reopen(home.meal("Breakfast"), Seen.of(home.today().meals[0].phase)))
-}
+fn undo_breakfast(home: Home) { home.reopen(home.ann, "Breakfast") }
 
 fn set_up_day(home: Home) {
   home.change_plan(plan => { plan.allowance = 16 })

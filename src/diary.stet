@@ -31,6 +31,10 @@ pub data Note { amount: Int, written: Deed }
 // A meal that was served. Whoever notes its leftovers is going by all of this.
 pub data Bowl { served: Deed, portion: Int, note: Note? }
 
+// A claim or a serving. Whoever takes it back is going by all of this. `at` and `record_id` tell it
+// from a later one that looks the same.
+pub data Taken { by: Deed, at: Moment, record_id: Text?, bowl: Bowl? }
+
 // What the form for recording a meal starts with.
 pub data Suggestion { portion: Int, time: TimeOfDay }
 
@@ -41,6 +45,7 @@ pub data ShownMeal {
   cut_from: Int?,  // What it was claimed with, if it now has less.
   phase: Phase,
   bowl: Bowl?,
+  taken: Taken?,
   has_opened: Bool,  // Even a missed meal may not have, if the clock has been moved back.
   is_stalled: Bool,
   was_recorded_later: Bool,
@@ -121,6 +126,7 @@ fn show_meal(db: State, viewer: Viewer, date: Date, day: Day, index: Int) -> Sho
     cut_from,
     phase,
     bowl: bowl_of(db, viewer, meal),
+    taken: taken_of(db, viewer, meal),
     has_opened: viewer.minute_on(date) >= opening_minute(day.meals, index),
     is_stalled: meal.is_stalled(viewer.moment),
     was_recorded_later: meal.was_recorded_later(),
@@ -145,6 +151,16 @@ pub fn bowl_of(db: State, viewer: Viewer, meal: Meal) -> Bowl? {
   }
 }
 
+pub fn taken_of(db: State, viewer: Viewer, meal: Meal) -> Taken? {
+  stamp = try meal.feeder()
+  Taken {
+    by: deed(db, viewer, stamp),
+    at: stamp.at,
+    record_id: meal.record_id,
+    bowl: bowl_of(db, viewer, meal),
+  }
+}
+
 fn suggestion_for(day: Day, index: Int, minute: Int) -> Suggestion? {
   if feeding.record_refusal(day, index, minute) is not none { return none }
   meal = day.meals[index]
@@ -154,7 +170,7 @@ fn suggestion_for(day: Day, index: Int, minute: Int) -> Suggestion? {
   }
 }
 
-pub fn phase_of(db: State, viewer: Viewer, date: Date, day: Day, index: Int) -> Phase {
+fn phase_of(db: State, viewer: Viewer, date: Date, day: Day, index: Int) -> Phase {
   // The board names whoever has claimed or served a meal.
   claim if day.meals[index].status is :claimed(theirs) {
     result is :claimed(shown) and shown.is_by(db, viewer, theirs.stamp.user_id)

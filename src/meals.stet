@@ -6,9 +6,10 @@ import server/backend { Tx, User }
 import ../share/portion_codes { code_for }
 import ../share/scoops
 import ./access { Viewer }
-import ./diary { Bowl, Phase }
+import ./diary { Bowl, Taken }
 import ./model/day { Day }
 import ./model/feeding { Refusal }
+import ./model/meal { Meal }
 import ./state { State }
 import ./account
 
@@ -94,7 +95,7 @@ export mutation record(
   }
 
   stamp = viewer.stamp_at(slot.date, given_at)
-  fed = feeding.record_unclaimed(day, index, minute, portion, stamp) catch refusal {
+  fed = feeding.record_unclaimed(day, index, minute, portion, stamp, tx.new_id()) catch refusal {
     fail explain(db, viewer, slot.name, refusal)
   }
 
@@ -121,12 +122,33 @@ export mutation note_leftovers(
 }
 
 // Releases a claim, or undoes a serving.
-export mutation reopen(user: User, edit db: State, edit tx: Tx, slot: Slot, seen: Seen<Phase>) {
+export mutation reopen(user: User, edit db: State, edit tx: Tx, slot: Slot, seen: Seen<Taken?>) {
+  // It only erases the serving that its sender saw.
+  claim if succeeds and find(old db, user, old tx.now, slot) returns (_, found, place) {
+    if found.meals[place].status is :fed(_) {
+      seen.value is some(shown) and is_serving(shown, found.meals[place])
+    }
+  }
+
   (viewer, day, index) = find(db, user, tx.now, slot)
-  seen.check_unchanged(diary.phase_of(db, viewer, slot.date, day, index))
+  seen.check_unchanged(
+    diary.taken_of(db, viewer, day.meals[index]),
+    message: "{slot.name} has changed since you saw it, so nothing was undone. Please look again.",
+  )
+
   viewer.check_may_reopen(day.meals[index])
   reopened = feeding.reopen(day, index, viewer.minute_on(slot.date))
   viewer.save_day(edit db, slot.pet_id, slot.date, reopened)
+}
+
+// It's the same entry, and has the same time, amount and leftovers.
+spec fn is_serving(shown: Taken, meal: Meal) -> Bool {
+  meal.status is :fed(stamp)
+    and shown.record_id == meal.record_id
+    and shown.at == stamp.at
+    and shown.bowl is some(bowl)
+    and bowl.portion == meal.portion
+    and bowl.note?.amount == meal.leftovers?.amount
 }
 
 export mutation skip_meal(user: User, edit db: State, edit tx: Tx, slot: Slot) {

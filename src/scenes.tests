@@ -79,8 +79,10 @@ pub fn Home.meal(self, name: Str, day: Int = 1) -> Slot {
 }
 
 // Rex's day, as Ann sees it.
-pub fn Home.today(self) -> ShownDay {
-  cards = @ann.send(Server.board.today()).flat_map(home => copy home.pets)
+pub fn Home.today(self) -> ShownDay { @today_for(@ann) }
+
+fn Home.today_for(self, person: TestClient) -> ShownDay {
+  cards = person.send(Server.board.today()).flat_map(home => copy home.pets)
   copy (cards.first_where(pet => pet.id == @rex) else panic("Rex has gone")).today
 }
 
@@ -107,6 +109,13 @@ pub fn bowl_seen_by(person: TestClient, name: Str) -> Seen<Bowl> {
   shown = copy person.send(Server.board.today())[0].pets[0].today.meals
   meal = shown.first_where(it => it.name == name) else panic("no such meal")
   Seen.of(meal.bowl else panic("it wasn't served"))
+}
+
+// Has someone release the claim on one of today's meals, or undo its serving.
+pub fn Home.reopen(self, person: TestClient, name: Str) {
+  day = @today_for(person)
+  meal = day.meals.first_where(it => it.name == name) else panic("no such meal")
+  person.send(Server.meals.reopen(@meal(name, day.date.day), Seen.of(meal.taken)))
 }
 
 // Has someone note the leftovers of one of today's meals.

@@ -1,13 +1,11 @@
 // An Undo that's overtaken by other changes to its meal.
-import calls { Edit, Seen }
+import calls { Edit }
 import test_tabs { BrowserTab, css }
-import server/scenarios { TestClient, wait }
+import server/scenarios { wait }
 import ../share/plans { chew }
 import ./main { play }
-import ./meals
 import ./scenes { Home, a_week_on }
 import ./treats
-import ./board
 import ./account
 
 with scenarios
@@ -21,18 +19,13 @@ fn undo_slowly(home: Home, screen: Str = "/") -> BrowserTab {
   tab
 }
 
-fn undo_at_once(home: Home, person: TestClient) {
-  seen = Seen.of(person.send(Server.board.today())[0].pets[0].today.meals[0].phase)
-  person.send(Server.meals.reopen(home.meal("Breakfast", 8), seen))
-}
-
 test "a late Undo doesn't erase a meal that its feeder has corrected" with test_tabs {
   play(() => {
     home = a_week_on("09:00")
     bo = home.add("Bo")
     home.record(bo, "Breakfast", 24, "08:00")
     tab = undo_slowly(home)
-    undo_at_once(home, bo)
+    home.reopen(bo, "Breakfast")
     home.record(bo, "Breakfast", 8, "08:00")
     wait(15s)
     expect tab.is_visible("Yes, Rex has eaten")
@@ -83,7 +76,7 @@ test "whatever overtakes an Undo, it erases the serving that its sender saw, or 
 
     tab = undo_slowly(home, each("/", "/history"))
     if meanwhile is :other_amount | :other_time | :namesake | :served_alike {
-      undo_at_once(home, bo)
+      home.reopen(bo, "Breakfast")
     }
 
     match meanwhile {
@@ -103,7 +96,7 @@ test "whatever overtakes an Undo, it erases the serving that its sender saw, or 
     if meanwhile is :treat | :lunch_skipped {
       expect home.today().meals[0].phase is :due
     } else {
-      expect home.today() == before and tab.has_text(css("body"), "has changed")
+      expect home.today() == before and tab.has_text(css("body"), "Breakfast has changed")
     }
   })
 }

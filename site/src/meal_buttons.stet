@@ -25,7 +25,7 @@ pub view FeedButtons(pet_id: Text, date: Date, meal: ShownMeal) {
       <ServedMoreButton key={meal.name} slot={@slot} cut_from={cut_from} cut_to={meal.portion}/>
     }
     if meal.may_reopen and meal.phase is :claimed(by) {
-      <button on.click={await reopen(@slot, meal.phase)}>
+      <button on.click={await reopen(@slot, meal)}>
         if by.is_you { "Give it back" } else { "Release the claim" }
       </button>
     }
@@ -105,7 +105,7 @@ pub view UndoButton(pet_id: Text, date: Date, meal: ShownMeal) {
     class="ghost icon small"
     aria-label="Undo {meal.name}"
     title="Undo"
-    on.click={await reopen(Slot { pet_id, date, name: meal.name }, meal.phase)}
+    on.click={await reopen(Slot { pet_id, date, name: meal.name }, meal)}
   >
     <Icon name={icons.undo_2}/>
   </button>
@@ -113,8 +113,8 @@ pub view UndoButton(pet_id: Text, date: Date, meal: ShownMeal) {
 
 // Reopening a meal that was served gets it served twice, so this asks first, unless the person is
 // giving back their own claim.
-fn reopen(slot: Slot, phase: Phase) {
-  is_own_claim = phase is :claimed(by) and by.is_you
+fn reopen(slot: Slot, meal: ShownMeal) {
+  is_own_claim = meal.phase is :claimed(by) and by.is_you
   detail = "Only go on if you're sure, since someone could then serve it again."
   if is_own_claim
       or await dialog.confirm(
@@ -122,7 +122,7 @@ fn reopen(slot: Slot, phase: Phase) {
         detail: detail,
         accept: "It wasn't served",
       ) {
-    // allow(unchecked-edit): each phase has its own button, and this is the one that was pressed.
-    await Server.meals.reopen(slot, Seen.of(phase))
+    // allow(unchecked-edit): this is the meal as it was shown when the button was pressed.
+    await Server.meals.reopen(slot, Seen.of(meal.taken))
   }
 }

@@ -87,7 +87,8 @@ fn after_step(day: Day, plan: Plan, step: Step, now: Int) -> Day? {
     }
     :record_any(n, quarters) => {
       free = places.filter(i => record_refusal(day, i, now) is none)
-      record_unclaimed(day, try free.get(n % max(1, free.size)), now, quarters * 2, by("ann"))
+      index = try free.get(n % max(1, free.size))
+      record_unclaimed(day, index, now, quarters * 2, by("ann"), "{now}")
     }
     :leave(n, quarters) => {
       served = places.filter(i => day.meals[i].status is :fed(_))

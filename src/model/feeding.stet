@@ -178,7 +178,14 @@ pub fn record_more(day: Day, index: Int, served: Int, stamp: Stamp) -> Day {
 }
 
 // Records a meal that was fed without a claim. `stamp` has the time at which it was fed.
-pub fn record_unclaimed(day: Day, index: Int, minute: Int, served: Int, stamp: Stamp) -> Day {
+pub fn record_unclaimed(
+  day: Day,
+  index: Int,
+  minute: Int,
+  served: Int,
+  stamp: Stamp,
+  record_id: Str,
+) -> Day {
   require 0 <= index < day.meals.size
   spec was = day.meals[index]
 
@@ -199,6 +206,7 @@ pub fn record_unclaimed(day: Day, index: Int, minute: Int, served: Int, stamp: S
   claim if succeeds {
     result.meals[index].portion == served
       and result.meals[index].unclaimed_portion == was.portion
+      and result.meals[index].record_id == record_id
       and result.meals[index].skipper() == was.skipper()
       and result.meals[index].missed_portion == match was.status {
         :missed => some(was.portion)
@@ -220,6 +228,7 @@ pub fn record_unclaimed(day: Day, index: Int, minute: Int, served: Int, stamp: S
 
   meal.earlier_skip = meal.skipper()
   meal.unclaimed_portion = meal.portion
+  meal.record_id = record_id
   meal.portion = served
   meal.status = :fed(stamp)
   prove spent(meals) >= spent(day.meals)
@@ -295,6 +304,7 @@ pub fn reopen(day: Day, index: Int, minute: Int) -> Day {
     portion: was.missed_portion else (was.unclaimed_portion else was.portion),
     missed_portion: if was.skipper() is none { none } else { was.missed_portion },
     unclaimed_portion: none,
+    record_id: none,
     leftovers: none,
     earlier_skip: none,
   })
@@ -316,6 +326,7 @@ pub fn reopen(day: Day, index: Int, minute: Int) -> Day {
     portion: meal.missed_portion else (meal.unclaimed_portion else meal.portion),
     missed_portion: none,
     unclaimed_portion: none,
+    record_id: none,
     leftovers: none,
     earlier_skip: none,
   }

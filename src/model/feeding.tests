@@ -69,7 +69,7 @@ test "a missed meal can't be claimed late if treats have since left nothing for 
 }
 
 fn recorded(day: Day, index: Int, time: Str, served: Int) -> Day {
-  record_unclaimed(day.as_of(minute(time)), index, minute(time), served, by("ann"))
+  record_unclaimed(day.as_of(minute(time)), index, minute(time), served, by("ann"), time)
 }
 
 test "recording more than a meal's portion shrinks the rest, and recording less enlarges none" {

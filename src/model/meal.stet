@@ -37,6 +37,10 @@ pub data Meal {
   // If it was fed without a claim, this is the portion that it had until that was recorded.
   unclaimed_portion: Portion? = none,
 
+  // This tells that record from an earlier one that says the same. Meals that earlier releases
+  // saved have none.
+  record_id: Text? = none,
+
   leftovers: Leftovers? = none,
 
   // If it was skipped and then fed anyway, this is who had skipped it.
