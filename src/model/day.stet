@@ -72,6 +72,14 @@ pub fn portioned(allowance: Allowance, take meals: List<Meal>, take treats: List
     result.meals.sum(meal => meal.portion) + result.treats.sum(treat => treat.worth) <= allowance
   }
 
+  // Whatever has been missed, a waiting meal only shrinks to its even share of what's left.
+  claim every i, was in old meals {
+    if was.status is :waiting {
+      result.meals[i].portion
+        >= min(was.portion, due(allowance - total_worth(result.treats), result.meals, i))
+    }
+  }
+
   // After a miss, no meal that's waiting is larger than on a day when nothing goes wrong, unless
   // skips have had a part in it.
   claim every i, meal in result.meals {
@@ -265,6 +273,17 @@ pub fn Day.without_treat(self, id: Str) -> Day {
   claim result.allowance == @allowance and result.has_meals(@meals) and result.is_shared_out()
 
   portioned(@allowance, @meals, @treats.filter(treat => treat.id != id))
+}
+
+// However a day has come about, a treat that's taken straight back costs no waiting meal anything.
+pub proof fn taking_back_restores_each_meal(day: Day, treat: Treat) {
+  require every other in day.treats { other.id != treat.id }
+
+  spec after = day.with_treat(treat).without_treat(treat.id)
+
+  claim every i, was in day.meals {
+    if was.status is :waiting { after.meals[i].portion >= was.portion }
+  }
 }
 
 pub proof fn taking_back_undoes_a_treat(day: Day, treat: Treat) {

@@ -1,7 +1,7 @@
 // Whole days, on which anything may happen in any order.
 import time { TimeOfDay }
 import ../../share/plans { Mealtime, Plan }
-import ./day { by, treat, without_rows }
+import ./day { Treat, by, treat, without_rows }
 import ./feeding {
   claim_meal, claim_refusal, confirm, note_leftovers, record_more, record_refusal, record_unclaimed,
   reopen, skip_meal, skip_refusal, unskip_meal, unskip_refusal,
@@ -217,6 +217,87 @@ test "however a day has gone, recording what was eaten enlarges no portion, nor 
       expect after.totals().left <= day.totals().left
       for i, meal in after.meals {
         expect not meal.is_to_come() or meal.portion <= day.meals[i].portion
+      }
+    }
+  }
+}
+
+// What each waiting meal gets if they share all that's left today.
+fn even_shares(day: Day) -> List<Int> {
+  unserved = day.meals.filter(meal => meal.status is :missed | :skipped(_))
+  portions_if_eaten(day, Map.of(unserved, meal => (copy meal.name, Int(meal.portion))))
+}
+
+type MealCount = Int where 3 <= it <= 6
+
+// A day on which the later meals have more than usual, which few drawn days reach by themselves.
+// Its meals are three hours apart, and the allowance was raised once the first had been served.
+data Morning { meals: MealCount, quarters: Quarters, raise: Worth }
+
+const first_mealtime = 3 * 60
+
+fn Morning.begin(self) -> (Plan, Day) {
+  rows = List.filled_by(@meals, i => Row { id: i, name: MealName.all[i], slot: 6 + 6 * i })
+  was = Sketch { quarters: @quarters, first: rows[0], others: rows[1..] }.plan()
+  plan = Plan { ..was, allowance: was.allowance + @raise * 2 }
+  claimed = claim_meal(Day(was), 0, first_mealtime, by("ann"))
+  fed = confirm(claimed, 0, claimed.meals[0].portion, by("ann"))
+  (plan, replanned(fed, was, plan, first_mealtime))
+}
+
+// Taking a skip back also takes back what that gave the other meals, so it's tried further down.
+test "however a day has gone, a waiting meal only shrinks to its even share of what's left" (
+  morning: Morning,
+  steps: List<(Minutes, Step)>,
+) {
+  begun = morning.begin()
+  var now = first_mealtime, plan = begun.0, day = begun.1
+  for (minutes, step) in steps {
+    now = minute_after(step, minute_after(:pass(minutes), now))
+    before = day.as_of(now)
+    day = after_step(before, plan, step, now) else before
+    if step is :replan(edited) { plan = edited.plan() }
+    if step is :unskip_any(_) { continue }
+
+    shares = even_shares(day)
+    for i, meal in day.meals.filter(it => it.status is :waiting) {
+      was = before.meals.first_where(it => it.status is :waiting and it.shares_row(meal))
+      expect meal.portion >= min(was?.portion else 0, shares[i])
+    }
+  }
+}
+
+test "however a day has gone, settling a missed meal or undoing an entry leaves the rest as they were" (
+  morning: Morning,
+  steps: List<(Minutes, Step)>,
+  worth: Worth,
+) {
+  begun = morning.begin()
+  var now = first_mealtime, plan = begun.0, day = begun.1
+  for (minutes, step) in steps {
+    day = after_step(day, plan, step, now) else day
+    if step is :replan(edited) { plan = edited.plan() }
+    now = minute_after(step, minute_after(:pass(minutes), now))
+    day = day.as_of(now)
+
+    had = waiting_portions(day)
+    treated = day.with_treat(Treat { ..treat(worth), id: "latest" })
+    for i, share in even_shares(treated) {
+      expect waiting_portions(treated)[i] == min(had[i], share)
+    }
+
+    expect waiting_portions(treated.without_treat("latest")) == had
+
+    for i, meal in day.meals {
+      if meal.status is :waiting {
+        expect waiting_portions(unskip_meal(skip_meal(day, i, by("ann")), i, now)) == had
+      }
+
+      if meal.status is not :missed { continue }
+      expect waiting_portions(skip_meal(day, i, by("ann"))) == had
+      if record_refusal(day, i, now) is not none { continue }
+      for served in 2..=meal.portion by 2 {
+        expect waiting_portions(record_unclaimed(day, i, now, served, by("ann"), "new")) == had
       }
     }
   }
