@@ -1,7 +1,8 @@
 # Notes
 
 ## Open questions
-- **If an owner skips a meal that's already missed, should its portion go to the later meals?** Here it doesn't, since a missed meal must never enlarge them. The warning goes, and the portion stays set aside.
+- **Should a treat from before a miss, taken back after it, restore a meal that was larger than usual?** Here it doesn't, since that raises the meal. Dinner is 2½ where 2 is usual, a Biscuit makes it 2¼, and Lunch is then missed. Taking the Biscuit back leaves Dinner at 2¼.
+- **After a miss, should undoing a rise bring the later meals back to their usual portions?** Here that's only so for a skip that's taken back, or skipping would be a way to make up for the miss. Otherwise the limit never cuts. So if the allowance is raised and put back, or a late claim is given back, they keep their even share of what's left, which is more than usual if the missed meal was small.
 
 ## Rules that always hold
 Who may see and do what:
@@ -29,7 +30,7 @@ Feeding:
 - An entry for yesterday never changes today's amounts, and nothing is entered for a day before the pet was added.
 - Portions are whole quarter scoops.
 - The portions still to come never add up to more than what's left of the day's allowance.
-- A missed meal doesn't enlarge later ones.
+- Missing a meal never enlarges a later one, nor takes away what that already had.
 - Editing a mealtime never offers its meal again, if that was claimed, served, missed or skipped today.
 - Two meals are never open at once, and each is open at its own time.
 
@@ -39,7 +40,10 @@ Meals:
 - A change of time zone only moves the clock. Meals that it jumps over are missed, even for a new pet, and a new date has a full allowance. If it goes back, a meal that was saved as missed or "not recorded" stays so, and is claimed "late" in its hours.
 - A meal can be claimed from two hours before its time, and is missed two hours after, or at midnight. Meals less than four hours apart split the time between them.
 - Meals share the remainder evenly. Odd quarters go to the earlier ones, and an odd eighth goes unserved.
-- A missed meal's portion is set aside, and isn't part of what's left today. While a meal stands missed, or was recorded or skipped after it was missed, taking back a treat or changing the plan can't raise a later one above what it would get on a day with the same skips and no treats.
+- A missed meal's portion is set aside, and isn't part of what's left today.
+- While a meal stands missed, or was recorded or skipped after it was missed, a later one isn't raised above its usual portion, which is an even share of the allowance with the day's skips. It may go back up to the most that it has had since the miss, if the allowance hasn't changed, and a meal that's added or restored may match the others.
+- That limit never cuts a meal. Skipping a missed meal, or recording it at up to its portion, changes no later portion. A treat shrinks a meal only to its even share of what's left, and taking it straight back restores the meal. Taking back a skip still takes back what that gave.
+- After a miss, taking back a treat may raise a meal to its usual portion, even if an earlier meal was recorded at more than its own.
 - A missed meal can still be served, late and no larger, until the next meal opens. So putting off the next meal gives it longer.
 - A missed meal doesn't get its portion back when the treat that shrank it is undone. The difference shows as left today.
 - Treats may go over the allowance, since the pet has already eaten them. The board says by how much.

@@ -4,8 +4,8 @@ import ../../share/plans { Allowance, Plan, TreatWorth }
 import ../../share/scoops { Amount, even_part, quarter }
 import ./meal { Leftovers, Meal, Stamp, are_distinct, are_in_order, closing_minute }
 import ./portions {
-  are_even, claims_come_first, due, gain, has_no_skips, is_waiting, promised, reserved, shortfall,
-  spent, usual_left, usual_share, usual_total,
+  are_even, claims_come_first, due, gain, has_miss, has_no_skips, limit_after_miss, peak_of,
+  promised, shortfall, spent, usual_share, with_peaks,
 }
 
 // A treat keeps the name and the worth that its kind had when it was given.
@@ -65,6 +65,7 @@ pub fn portioned(allowance: Allowance, take meals: List<Meal>, take treats: List
   claim result.allowance == allowance and result.treats == old treats
   claim result.is_shared_out()
   claim result.has_meals(old meals)
+  claim result.follows(old meals)
 
   // While the pet is still to get anything, its meals and treats are within its allowance, even
   // counting the meals that it missed.
@@ -81,50 +82,74 @@ pub fn portioned(allowance: Allowance, take meals: List<Meal>, take treats: List
   }
 
   // After a miss, no meal that's waiting is larger than on a day when nothing goes wrong, unless
-  // skips have had a part in it.
+  // skips have had a part in it, or a waiting meal has already had that much.
   claim every i, meal in result.meals {
     if has_no_skips(result.meals)
         and meal.status is :waiting
         and result.meals.any(other => other.counts_as_miss()) {
       meal.portion <= even_part(allowance / quarter, result.meals.size, i) * quarter
+        or (old meals).any(
+          was => was.status is :waiting and meal.portion <= max(was.portion, was.peak)
+        )
     }
   }
 
+  spec before = meals
+  give_portions(allowance, total_worth(treats), edit meals)
+  spec given = meals
   portions.note_gains(allowance, edit meals)
-  budget = min(max(0, allowance - total_worth(treats)), limit_after_miss(allowance, meals))
-  spec noted = meals
-  portions.spread(budget, edit meals)
-  proof portions.same_usual_shares(allowance, old meals, meals)
-  proof portions.same_usual_shares(allowance, noted, meals)
-  prove has_miss(meals) == has_miss(old meals) and has_miss(meals) == has_miss(noted)
-  proof portions.same_totals(noted, meals)
-  prove budget == min(
-    max(0, allowance - total_worth(treats)),
-    if has_miss(meals) {
-      spent(meals) + reserved(meals) + usual_left(allowance, meals)
-    } else {
-      allowance
-    },
-  )
+  settled = with_peaks(allowance, meals)
 
-  prove meals.sum(meal => meal.portion) <= promised(meals) + spent(meals)
-  prove every i in 0..meals.size {
-    due(budget, meals, i) == fair_portion(allowance, total_worth(treats), meals, i)
-  } by {
-    portions.limit_holds_each_meal(allowance - total_worth(treats), allowance, meals, i)
+  prove every i in 0..before.size { settled[i].continues(before[i]) }
+  proof portions.same_usual_shares(allowance, given, settled)
+  proof portions.same_usual_shares(allowance, before, meals)
+  proof portions.same_usual_shares(allowance, before, settled)
+  proof portions.same_totals(given, settled)
+  proof portions.same_dues(allowance - total_worth(treats), before, settled)
+  proof portions.promises_no_more(given, settled)
+  prove are_even(settled) and claims_come_first(settled)
+  prove settled.sum(meal => meal.portion) <= promised(settled) + spent(settled)
+  proof if has_miss(before) { portions.limits_stay(allowance, before, settled) }
+  prove every i in 0..before.size {
+    settled[i].portion == fair_portion(allowance, total_worth(treats), settled, i)
   }
 
-  prove every i in 0..meals.size {
-    if has_no_skips(meals) and meals[i].status is :waiting {
-      usual_share(allowance, meals, i) <= even_part(allowance / quarter, meals.size, i) * quarter
+  prove every i in 0..before.size {
+    if has_no_skips(settled) and settled[i].status is :waiting {
+      usual_share(allowance, settled, i)
+        <= even_part(allowance / quarter, settled.size, i) * quarter
     }
   } by {
-    if has_no_skips(meals) and meals[i].status is :waiting {
-      portions.usual_without_skips(allowance, meals, i)
+    if has_no_skips(settled) and settled[i].status is :waiting {
+      portions.usual_without_skips(allowance, settled, i)
     }
   }
 
-  Day { allowance, meals, treats }
+  Day { allowance, meals: settled, treats }
+}
+
+fn give_portions(allowance: Allowance, treats: Int, edit meals: List<Meal>) {
+  proved require treats >= 0
+  claim meals.size == old meals.size
+  claim every i, was in old meals {
+    meals[i] == Meal { ..was, portion: meals[i].portion }
+      and meals[i].portion == fair_portion(allowance, treats, old meals, i)
+  }
+
+  claim promised(meals) <= max(0, allowance - treats - spent(meals))
+  claim are_even(meals) and claims_come_first(meals)
+
+  before = copy meals
+  portions.spread(max(0, allowance - treats), edit meals)
+  proof portions.same_dues(max(0, allowance - treats), before, meals)
+  proof portions.debt_is_as_nothing(allowance - treats, before)
+  if not has_miss(before) { return }
+
+  spec unlimited = meals
+  portions.hold_back(allowance, before, edit meals)
+  proof portions.same_totals(unlimited, meals)
+  proof portions.promises_no_more(unlimited, meals)
+  proof portions.limits_are_even(allowance, before)
 }
 
 // It has just these meals, though those that are to come may have other portions.
@@ -132,11 +157,29 @@ pub spec fn Day.has_meals(self, meals: [Meal]) -> Bool {
   @meals.size == meals.size and every i in 0..meals.size { @meals[i].continues(meals[i]) }
 }
 
+// Its portions are the fair ones for these meals. A peak is only ever a portion that its meal has
+// had, and lasts while there's a miss.
+pub spec fn Day.follows(self, meals: [Meal]) -> Bool {
+  @meals.size == meals.size and every i, was in meals {
+    meal = @meals[i]
+    meal.portion == fair_portion(@allowance, total_worth(@treats), meals, i)
+      and if was.status is :waiting {
+        meal.peak == max(
+          if has_miss(meals) { was.peak } else { 0 },
+          if meal.portion > usual_share(@allowance, meals, i) { meal.portion } else { 0 },
+        )
+      }
+  }
+}
+
 // Every meal has its fair portion.
 pub spec fn Day.is_shared_out(self) -> Bool {
   every i in 0..@meals.size {
     @meals[i].portion == fair_portion(@allowance, @treats.sum(treat => treat.worth), @meals, i)
-      and if @meals[i].status is :waiting { @meals[i].skip_gain == gain(@allowance, @meals, i) }
+      and if @meals[i].status is :waiting {
+        @meals[i].skip_gain == gain(@allowance, @meals, i)
+          and @meals[i].peak == peak_of(@allowance, @meals, i)
+      }
   }
 }
 
@@ -146,17 +189,7 @@ pub spec fn fair_portion(allowance: Allowance, treats: Int, meals: [Meal], index
 
   portion = due(allowance - treats, meals, index)
   is_limited = meals[index].status is :waiting and has_miss(meals)
-  if is_limited { min(portion, usual_share(allowance, meals, index)) } else { portion }
-}
-
-fn has_miss(meals: [Meal]) -> Bool { meals.any(meal => meal.counts_as_miss()) }
-
-// A meal can be missed while it's small, and the treat that shrank it then be taken back. So that
-// the later meals don't make up for it even then, they're held to what the day's last meals
-// usually get, given its skips.
-fn limit_after_miss(allowance: Allowance, meals: [Meal]) -> Int {
-  if not has_miss(meals) { return allowance }
-  spent(meals) + reserved(meals) + usual_total(allowance, meals)
+  if is_limited { min(portion, limit_after_miss(allowance, meals, index)) } else { portion }
 }
 
 // However a day has come about, no waiting meal is larger than it would be if the missed ones had
@@ -181,6 +214,25 @@ pub proof fn misses_enlarge_no_meal(day: Day, stamp: Stamp) {
     if day.meals[i].status is :waiting { day.meals[i].portion <= due(budget, day.meals, i) }
   } by {
     portions.even_is_within_due(budget, day.meals, i)
+  }
+}
+
+// A waiting meal has no more than is due to it, on this day or one that counts the same.
+pub proof fn dues_cover_portions(day: Day, meals: [Meal]) {
+  require meals.size == day.meals.size
+  require every i, was in day.meals { portions.spends_alike(was, meals[i]) }
+
+  spec budget = day.allowance - total_worth(day.treats)
+  claim every i, was in day.meals {
+    if was.status is :waiting { was.portion <= due(budget, meals, i) }
+  }
+
+  portions.same_totals(day.meals, meals)
+  prove every i, was in day.meals {
+    if was.status is :waiting { was.portion <= due(budget, meals, i) }
+  } by {
+    portions.same_totals(day.meals[..i], meals[..i])
+    if was.status is :waiting { portions.even_is_within_due(budget, day.meals, i) }
   }
 }
 
@@ -264,41 +316,74 @@ pub fn Day.with_treat(self, treat: Treat) -> Day {
   claim result.totals().left <= @totals().left
   claim result.allowance == @allowance and result.has_meals(@meals) and result.is_shared_out()
 
-  portioned(@allowance, @meals, @treats + [treat])
+  // It shrinks a waiting meal only to its even share of what's left.
+  claim every i, was in @meals {
+    if was.status is :waiting {
+      result.meals[i].portion
+        >= min(was.portion, due(@allowance - total_worth(result.treats), result.meals, i))
+    }
+  }
+
+  // After a miss, the meal can go back up to what it had, and is allowed no more than it was.
+  claim every i, was in @meals {
+    if was.status is :waiting and has_miss(@meals) {
+      was.portion <= max(usual_share(@allowance, @meals, i), result.meals[i].peak)
+        and if @is_shared_out() {
+          result.meals[i].portion <= was.portion and result.meals[i].peak == was.peak
+        }
+    }
+  }
+
+  // A day that an earlier release saved has no peaks yet.
+  noted = with_peaks(@allowance, @meals)
+  proof portions.same_usual_shares(@allowance, @meals, noted)
+  proof if @is_shared_out() {
+    prove noted == @meals
+    spec budget = @allowance - total_worth(@treats)
+    portions.less_is_due(budget, budget - treat.worth, @meals)
+  }
+
+  portioned(@allowance, noted, @treats + [treat])
 }
 
 pub fn Day.without_treat(self, id: Str) -> Day {
   // Just that treat goes, and only the meals to come get its food back.
   claim result.treats == @treats.filter(treat => treat.id != id)
   claim result.allowance == @allowance and result.has_meals(@meals) and result.is_shared_out()
+  claim result.follows(@meals)
 
   portioned(@allowance, @meals, @treats.filter(treat => treat.id != id))
 }
 
-// However a day has come about, a treat that's taken straight back costs no waiting meal anything.
-pub proof fn taking_back_restores_each_meal(day: Day, treat: Treat) {
+pub proof fn taking_back_undoes_a_treat(day: Day, treat: Treat) {
   require every other in day.treats { other.id != treat.id }
 
-  spec after = day.with_treat(treat).without_treat(treat.id)
+  spec undone = day.with_treat(treat).without_treat(treat.id)
 
+  // However a day has come about, no waiting meal is any the worse.
   claim every i, was in day.meals {
-    if was.status is :waiting { after.meals[i].portion >= was.portion }
+    if was.status is :waiting { undone.meals[i].portion >= was.portion }
   }
-}
 
-pub proof fn taking_back_undoes_a_treat(day: Day, treat: Treat) {
-  require day.is_shared_out(), every other in day.treats { other.id != treat.id }
+  claim if day.is_shared_out() { undone == day }
 
-  spec after = day.with_treat(treat).without_treat(treat.id)
+  if day.with_treat(treat) returns treated and treated.without_treat(treat.id) returns after {
+    prove after.treats == day.treats and after.has_meals(day.meals)
+    portions.same_usual_shares(day.allowance, day.meals, treated.meals)
+    portions.same_usual_shares(day.allowance, day.meals, after.meals)
+    portions.same_dues(day.allowance - total_worth(day.treats), day.meals, treated.meals)
+    dues_cover_portions(day, treated.meals)
+    prove every i, was in day.meals {
+      if was.status is :waiting { after.meals[i].portion >= was.portion }
+    }
 
-  claim after == day
+    if not day.is_shared_out() { return }
+    if has_miss(day.meals) {
+      portions.limits_stay(day.allowance, day.meals, treated.meals)
+    }
 
-  prove after.treats == day.treats and after.has_meals(day.meals)
-  prove has_miss(after.meals) == has_miss(day.meals)
-  portions.same_dues(day.allowance - total_worth(day.treats), day.meals, after.meals)
-  portions.same_usual_shares(day.allowance, day.meals, after.meals)
-  prove every i in 0..day.meals.size { after.meals[i] == day.meals[i] } by {
-    portions.same_totals(day.meals[i..], after.meals[i..])
+    prove every i in 0..day.meals.size { after.meals[i].portion == day.meals[i].portion }
+    prove every i in 0..day.meals.size { after.meals[i] == day.meals[i] }
   }
 }
 

@@ -16,6 +16,10 @@ pub fn without_rows(day: Day) -> Day {
   Day { ..day, meals: day.meals.map(meal => Meal { ..meal, row_id: none }) }
 }
 
+pub fn without_peaks(day: Day) -> Day {
+  Day { ..day, meals: day.meals.map(meal => Meal { ..meal, peak: 0 }) }
+}
+
 test "treats come out of the meals in whole quarters, from the last meal back" {
   day = Day(three_meals())
   expect sizes(day) == "1 1 1"

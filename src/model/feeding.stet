@@ -1,7 +1,7 @@
 // Claiming a meal, confirming, recording or skipping it, and taking that back. Each of these takes
 // a day that's up to date, and returns the day as it is afterwards.
 import ../../share/scoops { max_allowance, quarter }
-import ./day { Day, mark_missed, portioned, total_worth }
+import ./day { Day, dues_cover_portions, mark_missed, portioned, total_worth }
 import ./meal {
   Claim, Leftovers, Meal, Stamp, Status, closing_minute, last_call_minute, opening_minute,
 }
@@ -215,6 +215,11 @@ pub fn record_unclaimed(
       }
   }
 
+  // Recording a missed meal at up to its portion cuts no other.
+  claim if succeeds and was.status is :missed and served <= was.portion {
+    cuts_no_meal(day, result)
+  }
+
   // However little it was, there's no more for the rest of the day than there was before.
   claim if succeeds { result.totals().left <= day.totals().left }
 
@@ -235,6 +240,10 @@ pub fn record_unclaimed(
   spec unportioned = meals
   recorded = portioned(day.allowance, meals, day.treats)
   proof portions.same_totals(unportioned, recorded.meals)
+  proof if was.status is :missed and served <= was.portion {
+    dues_cover_portions(day, recorded.meals)
+  }
+
   recorded
 }
 
@@ -362,6 +371,7 @@ pub fn skip_meal(day: Day, index: Int, stamp: Stamp) -> Day {
   }
 
   claim if succeeds { result.totals() == day.totals() }
+  claim if succeeds and was.status is :missed { cuts_no_meal(day, result) }
 
   if skip_refusal(day.meals[index]) is some(refusal) { fail refusal }
   var meals = copy day.meals
@@ -376,6 +386,7 @@ pub fn skip_meal(day: Day, index: Int, stamp: Stamp) -> Day {
   }
 
   prove spent(skipped.meals) == spent(day.meals)
+  proof if was.status is :missed { dues_cover_portions(day, skipped.meals) }
   skipped
 }
 
@@ -404,6 +415,13 @@ pub fn unskip_meal(day: Day, index: Int, minute: Int) -> Day {
 
   if unskip_refusal(day, index, minute) is some(refusal) { fail refusal }
   var meals = copy day.meals
+  if meals[index].missed_portion is none {
+    // The others give back what the skip gave them, even after a miss.
+    for edit other in meals {
+      if other.status is :waiting { other.portion = 0 }
+    }
+  }
+
   edit meal = meals[index]
   meal.status = if meal.missed_portion is none { :waiting } else { :missed }
   meal.missed_portion = none
@@ -413,6 +431,13 @@ pub fn unskip_meal(day: Day, index: Int, minute: Int) -> Day {
 fn with_status(take meals: List<Meal>, index: Int, take status: Status) -> List<Meal> {
   meals[index].status = status
   meals
+}
+
+// No waiting meal is cut.
+spec fn cuts_no_meal(before: Day, after: Day) -> Bool {
+  after.meals.size == before.meals.size and every i, was in before.meals {
+    if was.status is :waiting { after.meals[i].portion >= was.portion }
+  }
 }
 
 // One meal has a new status, and nothing else has changed but the portions to come.

@@ -62,6 +62,12 @@ test "a late meal that's given back or undone sets aside all that it did before"
   expect day == missed
 }
 
+test "a claim that's given up late takes nothing from the later meals" {
+  small = Day(three_meals()).with_treat(treat(18))
+  day = claimed(small, 0, each("08:00", "10:15")).without_treat("18")
+  expect sizes(day) == "¼ 1½ 1¼" and sizes(reopen(day, 0, minute("10:30"))) == "¼ 1½ 1¼"
+}
+
 test "a missed meal can't be claimed late if treats have since left nothing for it" {
   missed = Day(three_meals()).as_of(minute("10:00"))
   expect claimed(missed.with_treat(treat(23)), 0, "10:30") fails :nothing_left

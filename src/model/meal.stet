@@ -49,6 +49,10 @@ pub data Meal {
   // How much the day's skips had added to its usual share, when it was last waiting. This is below
   // zero if a skip was taken back after an earlier meal had gained by it.
   skip_gain: Gain = 0,
+
+  // If it has had more than its usual share since the day's first miss, this is the most, which it
+  // can go back up to. Until that miss, it's what the meal has now, if that's more than usual.
+  peak: Portion = 0,
 }
 
 pub fn Meal.is_called(self, name: Str) -> Bool { @name.trim() == name.trim() }
@@ -91,7 +95,7 @@ pub fn Meal.gave_up_share(self) -> Bool { @skipper() is not none and @missed_por
 // Whether it's still as it was, apart from the share of a meal that's to come.
 pub spec fn Meal.continues(self, was: Meal) -> Bool {
   self == match was.status {
-    :waiting => Meal { ..was, portion: @portion, skip_gain: @skip_gain }
+    :waiting => Meal { ..was, portion: @portion, skip_gain: @skip_gain, peak: @peak }
     :claimed(_) => Meal { ..was, portion: @portion }
     else => was
   }

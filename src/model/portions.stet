@@ -118,7 +118,15 @@ pub spec fn usual_left(allowance: Int, meals: [Meal]) -> Int {
   max(0, min(allowance, shares * quarter - meals.sum(taken_from_skips)))
 }
 
-pub fn usual_total(allowance: Portion, meals: [Meal]) -> Amount {
+fn usual_portion(allowance: Portion, meals: [Meal], index: Int) -> Portion {
+  proved require 0 <= index < meals.size and is_waiting(meals[index])
+  claim result == usual_share(allowance, meals, index)
+
+  (sharers, ahead) = (meals.count(is_waiting), meals[..index].count(is_waiting))
+  nth_share(usual_total(allowance, meals), sharers, ahead)
+}
+
+fn usual_total(allowance: Portion, meals: [Meal]) -> Amount {
   require meals.size >= 1
   claim result == usual_left(allowance, meals)
 
@@ -170,6 +178,81 @@ pub fn note_gains(allowance: Portion, edit meals: List<Meal>) {
     meal.skip_gain = nth_share(total, sharers, ahead) - nth_share(allowance, count, first + ahead)
     ahead += 1
   }
+}
+
+pub fn has_miss(meals: [Meal]) -> Bool { meals.any(meal => meal.counts_as_miss()) }
+
+// A meal can be missed while it's small, and the treat that shrank it then be taken back. So that
+// the later meals don't make up for it even then, none is raised above this. It's never less than
+// what the meal has.
+pub fn limit_after_miss(allowance: Portion, meals: [Meal], index: Int) -> Portion {
+  proved require 0 <= index < meals.size and is_waiting(meals[index])
+
+  max(usual_portion(allowance, meals, index), level(meals, index))
+}
+
+// The least that a waiting meal has to be allowed, if they're all to stay even and none is to lose
+// what it has had.
+fn level(meals: [Meal], index: Int) -> Portion {
+  claim every i, meal in meals { asks_of(meal, i, index) <= result }
+  claim result == 0 or any i in 0..meals.size { asks_of(meals[i], i, index) == result }
+
+  var most: Portion = 0
+  for i, meal in meals { most = max(most, asks_of(meal, i, index)) }
+
+  most
+}
+
+// What the meal at `place` needs the one at `index` to be allowed. Odd quarters go to the earlier
+// meals, so a later one may have a quarter less.
+fn asks_of(meal: Meal, place: Int, index: Int) -> Int {
+  if not is_waiting(meal) { return 0 }
+  max(meal.portion, meal.peak) - if place < index { quarter } else { 0 }
+}
+
+// Holds each waiting meal to its limit. `before` is these meals before the food was spread.
+pub fn hold_back(allowance: Portion, before: [Meal], edit meals: List<Meal>) {
+  proved require before.size == meals.size
+  claim meals.size == old meals.size
+  claim every i, was in old meals {
+    meals[i]
+      == if is_waiting(before[i]) {
+        Meal { ..was, portion: min(was.portion, limit_after_miss(allowance, before, i)) }
+      } else {
+        was
+      }
+  }
+
+  for i, edit meal in meals {
+    if not is_waiting(before[i]) { continue }
+    meal.portion = min(meal.portion, limit_after_miss(allowance, before, i))
+  }
+}
+
+// Has each waiting meal remember its portion, if that's more than its usual share.
+pub fn with_peaks(allowance: Portion, meals: [Meal]) -> List<Meal> {
+  claim result.size == meals.size
+  claim every i, was in meals {
+    result[i]
+      == if is_waiting(was) { Meal { ..was, peak: peak_of(allowance, meals, i) } } else { was }
+  }
+
+  var noted = List<Meal>()
+  for i, meal in meals {
+    peak = if is_waiting(meal) { peak_of(allowance, meals, i) } else { meal.peak }
+    noted.push(Meal { ..meal, peak })
+  }
+
+  noted
+}
+
+pub fn peak_of(allowance: Portion, meals: [Meal], index: Int) -> Portion {
+  proved require 0 <= index < meals.size and is_waiting(meals[index])
+
+  meal = meals[index]
+  earlier = if has_miss(meals) { meal.peak } else { 0 }
+  is_above_usual = meal.portion > usual_portion(allowance, meals, index)
+  if is_above_usual { max(earlier, meal.portion) } else { earlier }
 }
 
 // Gives each claimed meal the portion that it was claimed with, or as much of that as there's room

@@ -122,7 +122,7 @@ fn fitted(day: Day, plan: Plan, minute: Int) -> Day {
   today = for_today(all, day, minute)
   closed = close_overdue(today, day.meals, minute)
   spec unportioned = closed
-  changed = portioned(plan.allowance, closed, day.treats)
+  changed = portioned(plan.allowance, with_old_portions(closed, day, plan.allowance), day.treats)
 
   proof portions.same_totals(unportioned, changed.meals)
   prove every i in 0..today.size { closing_minute(changed.meals, i) == closing_minute(today, i) }
@@ -352,6 +352,19 @@ fn close_overdue(meals: [Meal], earlier: [Meal], minute: Int) -> List<Meal> {
   }
 
   marked
+}
+
+// Gives each waiting meal the portion that it had, or nothing if it's new, since that's what the
+// limit after a miss goes by. What it had earlier still doesn't count under another allowance.
+fn with_old_portions(meals: [Meal], day: Day, allowance: Allowance) -> List<Meal> {
+  claim result.size == meals.size and every i in 0..meals.size { result[i].continues(meals[i]) }
+
+  meals.map(meal => {
+    if meal.status is not :waiting { return copy meal }
+    was = day.meals.first_where(it => it.status is :waiting and it.shares_row(meal))
+    peak = if allowance == day.allowance { was?.peak else 0 } else { 0 }
+    Meal { ..meal, portion: was?.portion else 0, peak }
+  })
 }
 
 spec fn is_closed(meal: Meal, was: Meal, earlier: [Meal]) -> Bool {

@@ -1,5 +1,5 @@
-import ../../share/plans { Mealtime, at, three_meals }
-import ./day { by, minute, sizes, treat }
+import ../../share/plans { Allowance, Mealtime, at, three_meals }
+import ./day { by, minute, sizes, treat, without_peaks }
 import ./feeding { claim_meal, claim_refusal, confirm, skip_meal }
 
 pub fn after_breakfast() -> Day {
@@ -89,6 +89,30 @@ test "a missed meal stays missed, and set aside, through a change of plan" {
   plan = with_times([("Lunch", "13:00"), ("Dinner", "18:00")])
   day = changed_at("10:30", Day(three_meals()), plan)
   expect day == Day(three_meals()).as_of(minute("10:30"))
+}
+
+fn with_allowance(allowance: Allowance) -> Plan { Plan { ..three_meals(), allowance } }
+
+test "after a miss, a new plan only cuts a meal to its even share, and only raises it to its usual one" {
+  raised = changed_at("09:00", after_breakfast(), with_allowance(48))
+  day = changed_at("15:30", raised, with_allowance(48))
+  expect sizes(day) == "1 2½ 2½"
+  expect sizes(changed_at("15:30", day, with_allowance(56))) == "1 2½ 2½"
+  expect sizes(changed_at("15:30", day, with_allowance(72))) == "1 2½ 3"
+  expect sizes(changed_at("15:30", day, with_allowance(46))) == "1 2½ 2¼"
+
+  cut = changed_at("15:30", day, with_allowance(40))
+  expect sizes(cut) == "1 2½ 1½"
+  expect sizes(changed_at("15:30", cut, with_allowance(48))) == "1 2½ 2"
+
+  edited = changed_at("15:30", day.with_treat(treat(1)), with_allowance(48))
+  expect sizes(edited.without_treat("1")) == "1 2½ 2½"
+}
+
+test "after a miss, a day that was saved without its peaks gets back what a treat took" {
+  day = without_peaks(changed_at("09:00", after_breakfast(), with_allowance(48)))
+  treated = day.as_of(minute("15:30")).with_treat(treat(1))
+  expect sizes(treated) == "1 2½ 2¼" and sizes(treated.without_treat("1")) == "1 2½ 2½"
 }
 
 test "a meal that's due is missed, with its portion, if a new plan ends its hours" {

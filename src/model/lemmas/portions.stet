@@ -1,18 +1,62 @@
 // Steps in the proofs about portions.
 part of portions
 
-// A budget with room for just the waiting meals' usual shares holds each of them to its own, and
-// takes nothing from a claimed one.
-pub proof fn limit_holds_each_meal(budget: Int, allowance: Portion, meals: [Meal], index: Int) {
-  require 0 <= index < meals.size
+pub proof fn debt_is_as_nothing(budget: Int, meals: [Meal]) {
+  claim every i in 0..meals.size { due(max(0, budget), meals, i) == due(budget, meals, i) }
 
-  spec room = spent(meals) + reserved(meals) + usual_left(allowance, meals)
-  spec limit = usual_share(allowance, meals, index)
-  spec unlimited = due(budget, meals, index)
+  prove spent(meals) >= 0 and reserved(meals) >= 0
+  prove every i in 0..meals.size { reserved(meals[..i]) >= 0 }
+}
 
-  claim due(max(0, budget), meals, index) == unlimited
-  claim due(min(max(0, budget), room), meals, index)
-    == if meals[index].status is :waiting { min(unlimited, limit) } else { unlimited }
+// With less food, no meal is due more.
+pub proof fn less_is_due(budget: Int, smaller: Int, meals: [Meal]) {
+  require smaller <= budget
+  claim every i in 0..meals.size { due(smaller, meals, i) <= due(budget, meals, i) }
+}
+
+// The limits are as even as the portions have to be.
+pub proof fn limits_are_even(allowance: Portion, meals: [Meal]) {
+  claim every j in 0..meals.size {
+    every i in 0..j {
+      if is_waiting(meals[i]) and is_waiting(meals[j]) {
+        0
+          <= limit_after_miss(allowance, meals, i) - limit_after_miss(allowance, meals, j)
+          <= quarter
+      }
+    }
+  }
+
+  prove every j in 0..meals.size {
+    every i in 0..j { 0 <= level(meals, i) - level(meals, j) <= quarter }
+  }
+
+  prove every j in 0..meals.size {
+    every i in 0..j {
+      0 <= usual_share(allowance, meals, i) - usual_share(allowance, meals, j) <= quarter
+    }
+  }
+}
+
+// Meals that have stayed within their limits haven't raised them.
+pub proof fn limits_stay(allowance: Portion, a: [Meal], b: [Meal]) {
+  require a.size == b.size, every i in 0..a.size { b[i].continues(a[i]) }
+  require every i in 0..a.size {
+    if is_waiting(a[i]) {
+      max(b[i].portion, b[i].peak) <= limit_after_miss(allowance, a, i)
+    }
+  }
+
+  claim every i in 0..a.size {
+    if is_waiting(a[i]) {
+      limit_after_miss(allowance, b, i) <= limit_after_miss(allowance, a, i)
+    }
+  }
+
+  same_usual_shares(allowance, a, b)
+  limits_are_even(allowance, a)
+  prove every i in 0..a.size {
+    if is_waiting(a[i]) { level(b, i) <= limit_after_miss(allowance, a, i) }
+  }
 }
 
 // Without skips, a waiting meal's usual share is no more than the plan gives it.
@@ -32,7 +76,7 @@ pub proof fn usual_without_skips(allowance: Portion, meals: [Meal], index: Int) 
 // Nor do the usual shares depend on what the meals to come had before.
 pub proof fn same_usual_shares(allowance: Portion, a: [Meal], b: [Meal]) {
   require a.size == b.size, every i in 0..a.size { b[i].continues(a[i]) }
-  claim usual_left(allowance, a) == usual_left(allowance, b)
+  claim usual_left(allowance, a) == usual_left(allowance, b) and has_miss(a) == has_miss(b)
   claim every i in 0..a.size {
     usual_share(allowance, a, i) == usual_share(allowance, b, i)
       and gain(allowance, a, i) == gain(allowance, b, i)
@@ -58,17 +102,29 @@ pub proof fn same_dues(budget: Int, a: [Meal], b: [Meal]) {
 }
 
 pub spec fn counts_alike(a: Meal, b: Meal) -> Bool {
+  spends_alike(a, b) and (a.is_to_come() or a.portion == b.portion)
+}
+
+pub spec fn spends_alike(a: Meal, b: Meal) -> Bool {
   if a.is_to_come() {
     a.status == b.status
   } else {
-    not b.is_to_come() and a.portion == b.portion and spent_on(a) == spent_on(b)
+    not b.is_to_come() and spent_on(a) == spent_on(b)
   }
 }
 
 pub proof fn same_totals(a: [Meal], b: [Meal]) {
-  require a.size == b.size, every i in 0..a.size { counts_alike(a[i], b[i]) }
+  require a.size == b.size, every i in 0..a.size { spends_alike(a[i], b[i]) }
   claim spent(a) == spent(b) and reserved(a) == reserved(b)
   claim a.count(is_waiting) == b.count(is_waiting)
+}
+
+pub proof fn promises_no_more(a: [Meal], b: [Meal]) {
+  require a.size == b.size
+  require every i in 0..a.size { b[i].status == a[i].status and b[i].portion <= a[i].portion }
+  claim promised(b) <= promised(a)
+
+  if a.size > 0 { promises_no_more(a[1..], b[1..]) }
 }
 
 // If portions are even and fit the remainder, none is more than what's due to it.
