@@ -1,10 +1,11 @@
 // A feeder whose meal is cut while they're filling the bowl.
 import test_tabs { BrowserTab, css }
 import server/scenarios { TestClient, wait }
-import ../share/plans { bone }
+import ../share/plans { at, biscuit, bone, chew }
 import ./main { play }
 import ./scenes { Home, a_week_on, set_clock }
 import ./treats
+import ./board
 
 with scenarios
 
@@ -29,5 +30,59 @@ test "a feeder is stopped over a cut, even once the next meal has opened" with t
     expect home.today().totals.meals == 0 and tab.has_text(css("body"), warning)
     tab.click("I served ½ scoop")
     expect home.today().totals.meals == 4
+  })
+}
+
+type Event = nothing | next_meal_opens | cut_to_nothing | uncut | new_plan | new_zone | midnight
+
+// Each of these leaves Breakfast claimed at ½, and gives the page time to show every step.
+fn happen(event: Event, home: Home, bo: TestClient) {
+  match event {
+    :nothing => {}
+    :next_meal_opens => set_clock("11:07", day: 8)
+    :cut_to_nothing => {
+      mistake = bo.send(Server.treats.log(home.rex, chew))
+      wait(5s)
+      bo.send(Server.treats.take_back(mistake))
+    }
+    :uncut => {
+      home.change_plan(plan => { plan.allowance = 40 })
+      wait(5s)
+      home.change_plan(plan => { plan.allowance = 24 })
+    }
+    :new_plan => home.change_plan(plan => { plan.mealtimes[2].time = at("10:00") })
+    :new_zone => home.move_to("Etc/GMT-3")
+    :midnight => set_clock("00:05", day: 9)
+  }
+
+  wait(5s)
+}
+
+test "whatever happens to the day after a cut, its feeder is stopped just once" with test_tabs {
+  set_time_limit(5m)
+  play(() => {
+    (home, bo, tab) = breakfast_cut()
+    (event, is_before_press) = (each(Event.all), each(true, false))
+    if is_before_press { happen(event, home, bo) }
+    tab.click("I served ½ scoop")
+    expect tab.has_text(css("body"), warning)
+
+    if not is_before_press { happen(event, home, bo) }
+    tab.click("I served ½ scoop")
+    card = copy bo.send(Server.board.today())[0].pets[0]
+    expect (card.yesterday else card.today).totals.meals == 4
+  })
+}
+
+test "a feeder isn't stopped over a portion that they were never asked to serve" with test_tabs {
+  play(() => {
+    (home, _, tab) = breakfast_cut()
+    tab.click("Give it back")
+    if each(false, true) { set_clock("10:30", day: 8) }
+    _ = home.ann.send(Server.treats.log(home.rex, biscuit))
+    wait(5s)
+    tab.click(css(".banner button"))
+    tab.click("I served ¼ scoop")
+    expect home.today().totals.meals == 2
   })
 }
