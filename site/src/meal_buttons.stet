@@ -8,7 +8,11 @@ import ../../share/scoops { quarter }
 import ../../src/diary { Phase, ShownMeal }
 import ../../src/meals { Slot }
 
-pub view FeedButtons(pet_id: Text, date: Date, meal: ShownMeal) {
+// For each of the person's claims, by when it was made, the portion that they were first asked to
+// serve, or were last stopped over.
+pub type Measured = Map<Moment, Int>
+
+pub view FeedButtons(pet_id: Text, date: Date, meal: ShownMeal, edit measured: Measured) {
   live slot = Slot { pet_id, date, name: meal.name }
 
   <div class="buttons">
@@ -18,8 +22,14 @@ pub view FeedButtons(pet_id: Text, date: Date, meal: ShownMeal) {
         if meal.phase is :due { "Claim {meal.name}" } else { "Claim {meal.name} late" }
       </button>
     }
-    if meal.may_confirm {
-      <ConfirmButton key={meal.name} slot={@slot} portion={meal.portion}/>
+    if meal.may_confirm and meal.taken is some(taken) {
+      <ConfirmButton
+        key={taken.at}
+        slot={@slot}
+        claimed_at={taken.at}
+        portion={meal.portion}
+        measured={edit @measured}
+      />
     }
     if meal.may_record_more and meal.cut_from is some(cut_from) {
       <ServedMoreButton key={meal.name} slot={@slot} cut_from={cut_from} cut_to={meal.portion}/>
@@ -34,13 +44,13 @@ pub view FeedButtons(pet_id: Text, date: Date, meal: ShownMeal) {
 
 // The feeder is looking at the bowl, so they may not notice that the portion has changed. If it
 // has, the first press tells them.
-view ConfirmButton(slot: Slot, portion: Int) {
-  var measured = portion
+view ConfirmButton(slot: Slot, claimed_at: Moment, portion: Int, edit measured: Measured) {
+  task remember { _ = @measured.get_or_insert(claimed_at, portion) }
 
   <button
     class="primary"
-    on.click={await Server.meals.confirm(slot, @measured) catch error {
-      if portion_codes.portion_in(error.code else "") is some(told) { @measured = told }
+    on.click={await Server.meals.confirm(slot, @measured.get(claimed_at) else portion) catch error {
+      if portion_codes.portion_in(error.code else "") is some(told) { @measured[claimed_at] = told }
       fail error
     }}
   >

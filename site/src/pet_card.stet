@@ -6,16 +6,22 @@ import ../../src/diary { ShownDay, ShownMeal }
 import ./allowance_bar { AllowanceBar }
 import ./day_log { Yesterday }
 import ./loose_ends { LooseEnds }
-import ./meal_buttons { FeedButtons }
+import ./meal_buttons { FeedButtons, Measured }
 import ./meal_list { MealList }
 import ./portrait { Portrait }
 import ./treat_views { TreatButtons, TreatList }
 import ./wording
 
 pub view Card(pet: PetCard) {
+  // The card keeps this, since a claim's buttons come and go, and move from the banner to a loose
+  // end.
+  var measured: Measured = Map()
+
   <article class="card pet" aria-label={pet.profile.name}>
-    if wording.meal_in_question(pet.today) is some(meal) { <Banner pet={pet} meal={meal}/> }
-    <LooseEnds pet={pet}/>
+    if wording.meal_in_question(pet.today) is some(meal) {
+      <Banner pet={pet} meal={meal} measured={edit @measured}/>
+    }
+    <LooseEnds pet={pet} measured={edit @measured}/>
     <div class="body">
       <div class="stack">
         <Figures day={pet.today}/>
@@ -34,7 +40,7 @@ pub view Card(pet: PetCard) {
   </article>
 }
 
-view Banner(pet: PetCard, meal: ShownMeal) {
+view Banner(pet: PetCard, meal: ShownMeal, edit measured: Measured) {
   live answer = wording.answer(pet.profile.name, meal)
 
   <div class="banner tone-{@answer.tone.name}">
@@ -45,7 +51,7 @@ view Banner(pet: PetCard, meal: ShownMeal) {
       <p class="detail">{@answer.detail}</p>
       if wording.cut_notice(meal) is some(notice) { <p><strong>{notice}</strong></p> }
     </div>
-    <FeedButtons pet_id={pet.id} date={pet.today.date} meal={meal}/>
+    <FeedButtons pet_id={pet.id} date={pet.today.date} meal={meal} measured={edit @measured}/>
   </div>
 }
 
