@@ -1,8 +1,9 @@
 import test_tabs { css }
 import server/scenarios { becomes_true }
+import ../share/plans { Mealtime, at }
 import ./main { play }
 import ./meals
-import ./scenes { home_with_rex, set_clock }
+import ./scenes { Home, a_week_on, home_with_rex, set_clock }
 
 with scenarios
 
@@ -68,6 +69,30 @@ test "on a day with no claims, the board offers just what the server would, wher
       offered = tab.texts(css(".buttons button")).map(label => label.replace(" late", ""))
       expect offered == home.today().meals.filter(it => it.may_claim).map(it => "Claim {it.name}")
     }
+  })
+}
+
+fn add_snack(home: Home) {
+  home.change_plan(plan => plan.mealtimes.push(Mealtime {
+    id: 9,
+    name: "Snack",
+    time: at("12:00"),
+  }))
+}
+
+test "a snack that's added before a lunch that was served early can be claimed" with test_tabs {
+  play(() => {
+    home = a_week_on("08:00")
+    home.feed(home.ann, "Breakfast")
+    set_clock("11:05", day: 8)
+    home.feed(home.ann, "Lunch")
+    add_snack(home)
+    set_clock("12:00", day: 8)
+    tab = home.ann.open_tab("/")
+    tab.click("Claim Snack")
+    tab.click("I served ½ scoop")
+    expect tab.texts(css(".meals .amount")) == ["1 scoop", "½ scoop", "1 scoop", "½ scoop"]
+    expect tab.texts(css(".legend li")) == ["Meals 2½", "Left ½"]
   })
 }
 
