@@ -1,4 +1,4 @@
-import test_tabs { css }
+import test_tabs { BrowserTab, css }
 import server/scenarios { becomes_true }
 import ../share/plans { Mealtime, at }
 import ./main { play }
@@ -93,6 +93,59 @@ test "a snack that's added before a lunch that was served early can be claimed" 
     tab.click("I served ½ scoop")
     expect tab.texts(css(".meals .amount")) == ["1 scoop", "½ scoop", "1 scoop", "½ scoop"]
     expect tab.texts(css(".legend li")) == ["Meals 2½", "Left ½"]
+  })
+}
+
+fn claim_buttons(tab: BrowserTab) -> List<Text> {
+  labels = tab.texts(css("button")).filter(label => label.starts_with("Claim "))
+  labels.map(label => label.replace(" late", ""))
+}
+
+type Fate = served | refused | claimed | skipped
+type Shift = nothing | snack_added | clock_back | clock_forward
+
+test "whatever became of lunch, a meal that can be claimed has its button, unless another is being fed"
+    with test_tabs {
+  set_time_limit(5m)
+  play(() => {
+    home = a_week_on("11:05")
+    (bo, fate) = (home.add("Bo"), each(Fate.all))
+    match fate {
+      :served | :refused => home.feed(bo, "Lunch")
+      :claimed => bo.send(Server.meals.claim_meal(home.meal("Lunch", 8)))
+      :skipped => home.skip_meal("Lunch")
+    }
+
+    if fate is :refused { home.note(bo, "Lunch", 8) }
+    match each(Shift.all) {
+      :nothing => {}
+      :snack_added => add_snack(home)
+      :clock_back => home.move_to("Etc/GMT+2")
+      :clock_forward => home.move_to("Etc/GMT-5")
+    }
+
+    tab = home.ann.open_tab("/")
+    for clock in ["11:19", "11:21", "12:15", "14:00", "16:30", "20:30"] {
+      set_clock(clock, day: 8)
+      tab.reload()
+      is_being_fed = fate is :claimed and clock == "11:19"
+      free = home.today().meals.filter(it => it.may_claim and not is_being_fed)
+      expect claim_buttons(tab) == free.map(it => "Claim {it.name}")
+    }
+  })
+}
+
+test "a claim from just before midnight holds back the next day's button for 15 minutes"
+    with test_tabs {
+  play(() => {
+    home = a_week_on("23:55")
+    home.change_plan(plan => { plan.mealtimes[1].time = at("01:00") })
+    home.add("Bo").send(Server.meals.claim_meal(home.meal("Dinner", 8)))
+    set_clock("00:09", day: 9)
+    tab = home.ann.open_tab("/")
+    expect home.today().meals[0].may_claim and claim_buttons(tab).is_empty()
+    set_clock("00:11", day: 9)
+    expect becomes_true(5s, () => claim_buttons(tab) == ["Claim Breakfast"])
   })
 }
 
