@@ -50,6 +50,7 @@ Meals:
 - A meal that treats have left nothing for can't be claimed, even late. It isn't called missed, unless it was before those treats, or the day turns out to have food to spare, as when they're taken back.
 - A treat or a smaller allowance shrinks the waiting meals first, and then a claimed one. The board says what that was cut from, and asks for the smaller portion. A feeder whose page has stayed open is stopped once as they confirm, whatever else has happened to the day since.
 - The claimer of a meal that's cut may instead say that they had already served more: any whole quarters above the cut portion, up to what it was cut from. That may take the day over its allowance. A late meal counts as cut from what was set aside for it.
+- Whenever a meal can be claimed, the board has its button, which is under the headline if that's about another meal. The exception is while another of that pet's meals has a claim under 15 minutes old, even one of yesterday's.
 - A claim never runs out, since the bowl may have been filled. After 15 minutes anyone may release it.
 - A claimer can give a meal back, and an owner can release it at any time. A late meal that's given back or undone is missed again, with the portion that was first set aside.
 - Today's and yesterday's entries can be made, confirmed or undone, from the board or the history. Older ones are fixed.

@@ -1,10 +1,10 @@
-// The earlier meals that were missed, refused, or claimed and never confirmed. Yesterday's are here
-// too, since a late meal is only missed at midnight.
+// The meals outside the banner that were missed, refused, or claimed and never confirmed, or that
+// can be claimed. Yesterday's are here too, since a late meal is only missed at midnight.
 import time { Date }
 import ../../src/board { PetCard }
 import ../../src/diary { ShownMeal }
-import ./meal_buttons { FeedButtons, Measured }
-import ./wording { byline, meal_in_question }
+import ./meal_buttons { FeedButtons, Measured, is_offered }
+import ./wording { Tone, byline, meal_in_question }
 
 pub view LooseEnds(pet: PetCard, edit measured: Measured) {
   live has_eaten_today = pet.today.meals.any(meal => meal.phase is :fed(_))
@@ -12,7 +12,7 @@ pub view LooseEnds(pet: PetCard, edit measured: Measured) {
 
   for meal in pet.today.meals if meal.name != @in_banner {
     <LooseEnd
-      pet_id={pet.id}
+      pet={pet}
       date={pet.today.date}
       meal={meal}
       title={meal.name}
@@ -22,7 +22,7 @@ pub view LooseEnds(pet: PetCard, edit measured: Measured) {
   if pet.yesterday is some(day) {
     for meal in day.meals if meal.phase is :claimed(_) or not @has_eaten_today {
       <LooseEnd
-        pet_id={pet.id}
+        pet={pet}
         date={day.date}
         meal={meal}
         title="Yesterday's {meal.name}"
@@ -34,20 +34,19 @@ pub view LooseEnds(pet: PetCard, edit measured: Measured) {
   }
 }
 
-view LooseEnd(pet_id: Text, date: Date, meal: ShownMeal, title: Str, edit measured: Measured) {
-  if meal.phase is :missed | :refused(_) {
-    fate = if meal.phase is :missed { "missed" } else { "refused" }
-    <div class="loose-end tone-bad">
-      <p>"{title} was {fate}. Later meals won't make up for it."</p>
-    </div>
+view LooseEnd(pet: PetCard, date: Date, meal: ShownMeal, title: Str, edit measured: Measured) {
+  (tone, sentence) = match meal.phase {
+    :missed => (Tone.bad, "{title} was missed. Later meals won't make up for it.")
+    :refused(_) => (Tone.bad, "{title} was refused. Later meals won't make up for it.")
+    :claimed(by) => (Tone.warning, "{title} was claimed by {byline(by)}, and isn't confirmed.")
+    else => if is_offered(pet, meal) { (Tone.calm, "{title} can be claimed now.") } else { return }
   }
-  if meal.phase is :claimed(by) {
-    <div class="loose-end tone-warning">
-      <p>
-        "{title} was claimed by {byline(by)}, and isn't confirmed."
-        if wording.cut_notice(meal) is some(notice) { " " <strong>{notice}</strong> }
-      </p>
-      <FeedButtons pet_id={pet_id} date={date} meal={meal} measured={edit @measured}/>
-    </div>
-  }
+
+  <div class="loose-end tone-{tone.name}">
+    <p>
+      {sentence}
+      if wording.cut_notice(meal) is some(notice) { " " <strong>{notice}</strong> }
+    </p>
+    <FeedButtons pet={pet} date={date} meal={meal} measured={edit @measured}/>
+  </div>
 }

@@ -5,18 +5,20 @@ import time { Date }
 import widgets/dialog
 import ../../share/portion_codes
 import ../../share/scoops { quarter }
+import ../../src/board { PetCard }
 import ../../src/diary { Phase, ShownMeal }
 import ../../src/meals { Slot }
+import ./wording { is_being_fed }
 
 // For each of the person's claims, by when it was made, the portion that they were first asked to
 // serve, or were last stopped over.
 pub type Measured = Map<Moment, Int>
 
-pub view FeedButtons(pet_id: Text, date: Date, meal: ShownMeal, edit measured: Measured) {
-  live slot = Slot { pet_id, date, name: meal.name }
+pub view FeedButtons(pet: PetCard, date: Date, meal: ShownMeal, edit measured: Measured) {
+  live slot = Slot { pet_id: pet.id, date, name: meal.name }
 
   <div class="buttons">
-    if meal.may_claim {
+    if is_offered(pet, meal) {
       <button class="primary" on.click={await Server.meals.claim_meal(@slot)}>
         <Icon name={icons.hand}/>
         if meal.phase is :due { "Claim {meal.name}" } else { "Claim {meal.name} late" }
@@ -40,6 +42,13 @@ pub view FeedButtons(pet_id: Text, date: Date, meal: ShownMeal, edit measured: M
       </button>
     }
   </div>
+}
+
+// No other meal is offered while someone is feeding the pet, even if they began before midnight.
+pub fn is_offered(pet: PetCard, meal: ShownMeal) -> Bool {
+  meal.may_claim
+    and not pet.today.meals.any(is_being_fed)
+    and not (pet.yesterday is some(day) and day.meals.any(is_being_fed))
 }
 
 // The feeder is looking at the bowl, so they may not notice that the portion has changed. If it

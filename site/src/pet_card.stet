@@ -51,7 +51,7 @@ view Banner(pet: PetCard, meal: ShownMeal, edit measured: Measured) {
       <p class="detail">{@answer.detail}</p>
       if wording.cut_notice(meal) is some(notice) { <p><strong>{notice}</strong></p> }
     </div>
-    <FeedButtons pet_id={pet.id} date={pet.today.date} meal={meal} measured={edit @measured}/>
+    <FeedButtons pet={pet} date={pet.today.date} meal={meal} measured={edit @measured}/>
   </div>
 }
 

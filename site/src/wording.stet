@@ -10,12 +10,14 @@ pub data Answer { tone: Tone, headline: Text, detail: Text }
 // The meal that someone means when they ask whether the pet has eaten: one that's being served, or
 // else the latest to have opened or been claimed.
 pub fn meal_in_question(day: ShownDay) -> ShownMeal? {
-  serving = day.meals.find_last_where(meal => meal.phase is :claimed(_) and not meal.is_stalled)
+  serving = day.meals.find_last_where(is_being_fed)
   latest = day.meals.find_last_where(
     meal => meal.has_opened or meal.phase is :claimed(_) | :fed(_) | :refused(_)
   )
   day.meals.get(serving else (latest else 0))
 }
+
+pub fn is_being_fed(meal: ShownMeal) -> Bool { meal.phase is :claimed(_) and not meal.is_stalled }
 
 pub fn answer(pet: Str, meal: ShownMeal) -> Answer {
   time = locale.time(meal.time)
