@@ -174,6 +174,22 @@ test "treats that several people log at once are all counted" {
   })
 }
 
+test "four presses a second apart log four treats, though each reply takes longer" with test_tabs {
+  play(() => {
+    tab = a_week_on("09:00").ann.open_tab("/")
+    for _ in 0..4 {
+      tab.set_network(:late_reply(1.5s), optional: true)
+      tab.click("Log Biscuit")
+      wait(1s)
+    }
+
+    wait(10s)
+    expect tab.count(css(".treats li")) == 4
+    expect tab.texts(css(".left-today dd")) == ["2½ scoops", "of 3 scoops"]
+    expect tab.texts(css(".meals .amount")) == ["1 scoop", "¾ scoop", "¾ scoop"]
+  })
+}
+
 test "a treat is counted once, even if the server crashes or its disk fails" {
   play(() => {
     home = home_with_rex()
