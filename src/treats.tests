@@ -1,4 +1,5 @@
 import tasks
+import test_server { NetworkMode }
 import test_tabs { css }
 import server/scenarios { becomes_true, wait }
 import ../share/plans { at, biscuit, bone, chew, three_meals }
@@ -187,6 +188,62 @@ test "four presses a second apart log four treats, though each reply takes longe
     expect tab.count(css(".treats li")) == 4
     expect tab.texts(css(".left-today dd")) == ["2½ scoops", "of 3 scoops"]
     expect tab.texts(css(".meals .amount")) == ["1 scoop", "¾ scoop", "¾ scoop"]
+  })
+}
+
+test "whatever the connection does, each press logs one treat, even if the screen is then left"
+    with test_tabs {
+  set_time_limit(5m)
+  play(() => {
+    home = a_week_on("09:00")
+    (screen, other) = each(("/", "History"), ("/history", "Today"))
+    (tab, pause) = (home.ann.open_tab(screen), each(600ms, 3s))
+    fault: NetworkMode = each(
+      :late_request(5s),
+      :late_reply(5s),
+      :lost_request(2),
+      :lost_reply(2),
+      :repeat(2s),
+      :offline,
+    )
+    for name in ["Biscuit", "Biscuit", "Chew", "Biscuit"] {
+      tab.set_network(fault, optional: true)
+      tab.click("Log {name}")
+      wait(pause)
+    }
+
+    tab.set_network(:ok)
+    tab.click(other)
+    wait(1m)
+    expect home.today().treats.map(treat => treat.name) == ["Biscuit", "Chew", "Biscuit", "Biscuit"]
+  })
+}
+
+test "the page tells of each treat that can't be saved, even once a later one has been"
+    with test_tabs {
+  play(() => {
+    home = a_week_on("09:00")
+    tab = home.ann.open_tab("/")
+    is_outage = each(false, true)
+    tab.set_network(if is_outage { :offline } else { :late_request(1.5s) })
+    for _ in 0..2 {
+      tab.click("Log Bone")
+      wait(600ms)
+    }
+
+    if is_outage {
+      wait(2m)
+      tab.set_network(:ok)
+      wait(10s)
+    } else {
+      home.change_plan(plan => plan.treat_kinds.retain(kind => kind.id != bone))
+      wait(5s)
+    }
+
+    tab.click("Log Biscuit")
+    wait(1m)
+    expect home.today().treats.map(treat => treat.name) == ["Biscuit"]
+    expect tab.texts(css("[data-kind=error]")).count(it => it.contains("Bone wasn't logged.")) == 2
   })
 }
 
