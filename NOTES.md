@@ -77,6 +77,7 @@ Leftovers:
 - A meal that was all left is "refused". It isn't offered again, the headline doesn't answer "Yes", and it's flagged wherever a missed meal is. In "Who gave what" it's still one of its feeder's meals.
 
 Treats and yesterday:
+- Each press of a treat's button logs one treat, however slow the replies, so a double-click logs two. A request that the connection repeats counts once. If a treat can't be saved, the page says so until that's dismissed.
 - A one-off treat has a name and a worth within a kind of treat's limits, and doesn't join the plan. It may have the same name as a kind.
 - Any treat can be logged for yesterday, with a time. It counts toward that day's 100, and a day's treats are listed by when they were given.
 - A kind of treat that's logged for yesterday counts for what the plan says now, which the form shows.

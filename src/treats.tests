@@ -184,8 +184,9 @@ test "four presses a second apart log four treats, though each reply takes longe
       wait(1s)
     }
 
+    expect tab.is_visible("Saving…")
     wait(10s)
-    expect tab.count(css(".treats li")) == 4
+    expect tab.count(css(".treats li")) == 4 and not tab.is_visible("Saving…")
     expect tab.texts(css(".left-today dd")) == ["2½ scoops", "of 3 scoops"]
     expect tab.texts(css(".meals .amount")) == ["1 scoop", "¾ scoop", "¾ scoop"]
   })
@@ -216,6 +217,19 @@ test "whatever the connection does, each press logs one treat, even if the scree
     tab.click(other)
     wait(1m)
     expect home.today().treats.map(treat => treat.name) == ["Biscuit", "Chew", "Biscuit", "Biscuit"]
+  })
+}
+
+test "a treat's Undo isn't lost while the next treat is being saved" with test_tabs {
+  play(() => {
+    home = a_week_on("09:00")
+    tab = home.ann.open_tab("/")
+    tab.click("Log Bone")
+    tab.set_network(:late_reply(1.5s))
+    tab.click("Log Biscuit")
+    tab.click("Undo")
+    wait(10s)
+    expect home.today().treats.map(treat => treat.name) == ["Biscuit"]
   })
 }
 

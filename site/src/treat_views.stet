@@ -12,17 +12,13 @@ import ./wording { byline }
 pub view TreatButtons(pet_id: Text, kinds: List<TreatKind>) {
   var is_asking = false
 
-  <h3>"Log a treat"</h3>
+  <h3>
+    "Log a treat"
+    if Server.treats.log.pending_for(pet_id) is not none { " " <small class="muted">"Saving…"</small> }
+  </h3>
   <div class="row">
     for kind in kinds {
-      <button
-        class="treat"
-        aria-label="Log {kind.name}"
-        on.click={
-          logged = await Server.treats.log(pet_id, kind.id)
-          offer_undo(kind.name, logged)
-        }
-      >
+      <button class="treat" aria-label="Log {kind.name}" on.click={log_treat(pet_id, kind)}>
         <Icon name={icons.plus}/>{kind.name} <span class="muted">{scoops.figure(kind.worth)}</span>
       </button>
     }
@@ -46,6 +42,20 @@ pub view LateTreatButton(pet_id: Text, kinds: List<TreatKind>, date: Date) {
   if @asking_for is not none {
     <TreatForm pet_id={pet_id} kinds={kinds} date={@asking_for} on.close={@asking_for = none}/>
   }
+}
+
+// A button that awaited its own save would drop any press until the reply came.
+action log_treat(pet_id: Text, kind: TreatKind) {
+  queue if running
+
+  logged = await Server.treats.log(pet_id, kind.id) catch error {
+    // This stays until it's dismissed, where the page's own notice would go at the next press.
+    fate = if error.kind is :uncertain { "may not have been" } else { "wasn't" }
+    toasts.show("{kind.name} {fate} logged. {error.message}", kind: :error, duration: 0s)
+    return
+  }
+
+  offer_undo(kind.name, logged)
 }
 
 action offer_undo(name: Text, logged: Logged) {
