@@ -91,6 +91,18 @@ def fill_household():
     entries = call("history/fortnight", pet_id=pets[1], until=day["date"])["entries"]
     assert entries[-1]["day"]["totals"]["meals"] == 0 and entries[-1]["day"]["meals"][0]["portion"] == 160
 
+    # Each is undone, though not by someone who hadn't seen its leftovers.
+    started = time.monotonic()
+    for meal in entries[-1]["day"]["meals"]:
+        if not (taken := meal.get("taken")):
+            continue
+        slot = {"pet_id": pets[1], "date": day["date"], "name": meal["name"]}
+        stale = {**taken, "bowl": {**taken["bowl"], "note": None}}
+        assert "has changed" in call("meals/reopen", slot=slot, seen=stale)["message"]
+        refusal = call("meals/reopen", slot=slot, seen=taken)
+        assert not refusal, refusal
+    print(f"Undoing a full day's meals took {(time.monotonic() - started) * 1000:.0f} ms.")
+
     one_off = call("treats/record", pet_id=pets[1], given={"one_off": ["x" * 40, 32]}, when=None)
     assert "is full" in one_off.get("message", "") or one_off["date"] != logged[100]["date"], one_off
 
