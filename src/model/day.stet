@@ -209,7 +209,6 @@ pub proof fn misses_enlarge_no_meal(day: Day, stamp: Stamp) {
 
   spec budget = day.allowance - total_worth(day.treats)
   portions.same_dues(budget, day.meals, other.meals)
-  prove not has_miss(other.meals)
   prove every i in 0..day.meals.size {
     if day.meals[i].status is :waiting { day.meals[i].portion <= due(budget, day.meals, i) }
   } by {

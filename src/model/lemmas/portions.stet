@@ -3,9 +3,6 @@ part of portions
 
 pub proof fn debt_is_as_nothing(budget: Int, meals: [Meal]) {
   claim every i in 0..meals.size { due(max(0, budget), meals, i) == due(budget, meals, i) }
-
-  prove spent(meals) >= 0 and reserved(meals) >= 0
-  prove every i in 0..meals.size { reserved(meals[..i]) >= 0 }
 }
 
 // With less food, no meal is due more.
@@ -23,16 +20,6 @@ pub proof fn limits_are_even(allowance: Portion, meals: [Meal]) {
           <= limit_after_miss(allowance, meals, i) - limit_after_miss(allowance, meals, j)
           <= quarter
       }
-    }
-  }
-
-  prove every j in 0..meals.size {
-    every i in 0..j { 0 <= level(meals, i) - level(meals, j) <= quarter }
-  }
-
-  prove every j in 0..meals.size {
-    every i in 0..j {
-      0 <= usual_share(allowance, meals, i) - usual_share(allowance, meals, j) <= quarter
     }
   }
 }
@@ -54,9 +41,6 @@ pub proof fn limits_stay(allowance: Portion, a: [Meal], b: [Meal]) {
 
   same_usual_shares(allowance, a, b)
   limits_are_even(allowance, a)
-  prove every i in 0..a.size {
-    if is_waiting(a[i]) { level(b, i) <= limit_after_miss(allowance, a, i) }
-  }
 }
 
 // Without skips, a waiting meal's usual share is no more than the plan gives it.
