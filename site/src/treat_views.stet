@@ -14,7 +14,9 @@ pub view TreatButtons(pet_id: Text, kinds: List<TreatKind>) {
 
   <h3>
     "Log a treat"
-    if Server.treats.log.pending_for(pet_id) is not none { " " <small class="muted">"Saving…"</small> }
+    if Server.treats.log.pending_for(pet_id) is not none {
+      " " <small class="muted">"Saving…"</small>
+    }
   </h3>
   <div class="row">
     for kind in kinds {

@@ -342,7 +342,9 @@ pub fn Day.with_treat(self, treat: Treat) -> Day {
     portions.less_is_due(budget, budget - treat.worth, @meals)
   }
 
-  portioned(@allowance, noted, @treats + [treat])
+  treated = portioned(@allowance, noted, @treats + [treat])
+  proof portions.same_totals(@meals, treated.meals)
+  treated
 }
 
 pub fn Day.without_treat(self, id: Str) -> Day {

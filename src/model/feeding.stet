@@ -425,7 +425,9 @@ pub fn unskip_meal(day: Day, index: Int, minute: Int) -> Day {
   edit meal = meals[index]
   meal.status = if meal.missed_portion is none { :waiting } else { :missed }
   meal.missed_portion = none
-  portioned(day.allowance, meals, day.treats)
+  restored = portioned(day.allowance, meals, day.treats)
+  prove every i in 0..day.meals.size { restored.meals[i].eaten() == day.meals[i].eaten() }
+  restored
 }
 
 fn with_status(take meals: List<Meal>, index: Int, take status: Status) -> List<Meal> {

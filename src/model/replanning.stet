@@ -30,6 +30,7 @@ pub fn first_day(plan: Plan, minute: Int) -> Day {
     (day.meals[i].status is :waiting) == (minute < closing_minute(day.meals, i))
   }
 
+  prove portions.has_no_skips(day.meals)
   prove every i in 0..day.meals.size {
     day.meals[i].portion == even_part(plan.allowance / quarter, day.meals.size, i) * quarter
   } by {
