@@ -303,6 +303,26 @@ test "however a day has gone, settling a missed meal or undoing an entry leaves 
   }
 }
 
+test "on a day without skips, nothing after a miss raises a meal above its usual size or any so far" (
+  morning: Morning,
+  steps: List<(Minutes, Step)>,
+) {
+  begun = morning.begin()
+  var now = first_mealtime, plan = begun.0, day = begun.1, largest = 0
+  for (minutes, step) in steps {
+    if step is :skip_any(_) { continue }
+    now = minute_after(step, minute_after(:pass(minutes), now))
+    day = day.as_of(now)
+    largest = max(largest, waiting_portions(day).max() else 0)
+    day = after_step(day, plan, step, now) else continue
+    if step is :replan(edited) { plan = edited.plan() }
+
+    if not day.meals.any(meal => meal.status is :missed) { continue }
+    usual = (day.allowance / 2).ceil_div(day.meals.size) * 2
+    expect waiting_portions(day).all(portion => portion <= max(usual, largest))
+  }
+}
+
 // `twin` has the same skips, and no treats.
 test "with any skips, a miss takes nothing from later meals, and undoing treats gives them no more" (
   sketch: Sketch,
