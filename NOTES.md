@@ -38,7 +38,7 @@ Feeding:
 Meals:
 - Days and mealtimes go by the household's time zone, which starts as its founder's. Nothing carries over midnight.
 - A change of time zone only moves the clock. Meals that it jumps over are missed, even for a new pet, and a new date has a full allowance. If it goes back, a meal that was saved as missed or "not recorded" stays so, and is claimed "late" in its hours.
-- A meal can be claimed from two hours before its time, and is missed two hours after, or at midnight. Meals less than four hours apart split the time between them.
+- A meal can be claimed from two hours before its time, though not before midnight, and is missed two hours after, or at midnight. Meals less than four hours apart split the time between them.
 - Meals share the remainder evenly. Odd quarters go to the earlier ones, and an odd eighth goes unserved.
 - A missed meal's portion is set aside, and isn't part of what's left today.
 - While a meal stands missed, or was recorded or skipped after it was missed, a later one isn't raised above its usual portion, which is an even share of the allowance with the day's skips. It may go back up to the most that it has had since the miss, if the allowance hasn't changed, and a meal that's added or restored may match the others.
@@ -53,7 +53,8 @@ Meals:
 - Whenever a meal can be claimed, the board has its button, which is under the headline if that's about another meal. The exception is while another of that pet's meals has a claim under 15 minutes old, even one of yesterday's.
 - A claim never runs out, since the bowl may have been filled. After 15 minutes anyone may release it.
 - A claimer can give a meal back, and an owner can release it at any time. A late meal that's given back or undone is missed again, with the portion that was first set aside.
-- Today's and yesterday's entries can be made, confirmed or undone, from the board or the history. Older ones are fixed.
+- Today's and yesterday's entries can be made or undone, from the board or the history. Older ones are fixed.
+- A claim is made, confirmed or given back from the board, and not from the history.
 - Yesterday's missed and refused meals stay on the board until the pet has eaten some of a meal today. A day on which nothing was done says that nothing was logged.
 
 A meal fed without a claim:
@@ -68,7 +69,8 @@ A skipped meal:
 - It takes no share of the allowance, so what's left is spread over the other meals to come. A claimed one doesn't grow.
 - A meal that's missed or "not recorded" can be skipped too, but its portion stays set aside. The board asks first, since its hours are over.
 - The board and the history say who skipped it, with no warning. While it's the latest meal to have opened, the headline says that it's skipped.
-- It keeps its hours, and can be recorded once it has opened, like any meal that was fed without a claim.
+- It keeps its hours, so it still shortens its neighbors', and no new mealtime within an hour of it is offered today.
+- It can be recorded once it has opened, like any meal that was fed without a claim.
 - Any owner can take a skip back until the meal's hours are over. It's then waiting again, or missed if it was that and the clock has been moved back.
 
 Leftovers:
@@ -95,7 +97,7 @@ Plans:
 - If another row takes the name of a meal that's "not recorded", and that meal gets no new one, it's shown with "(old)" after its name.
 
 People:
-- An invitation works once, for whoever has its link, for a week. All of a household's invitations end when anyone stops being its owner.
-- Two people in a household may have the same name, and anyone can change theirs.
+- An invitation works once, for whoever has its link, for a week. A sitter's link also ends with their last day, though the page gives only the week's end. All of a household's invitations end when anyone stops being its owner.
+- Two people in a household may have the same name, and anyone can change theirs. That also renames their entries in a household that they've left.
 - What someone logged stays after they leave. Removing a pet or deleting a household deletes its history.
 - A household has up to 12 pets and 30 people, counting invitations. Someone who is in 20 households can't start, join or be brought back to another, and a pet has up to 100 treats a day.
