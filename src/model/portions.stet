@@ -183,10 +183,15 @@ pub fn note_gains(allowance: Portion, edit meals: List<Meal>) {
 pub fn has_miss(meals: [Meal]) -> Bool { meals.any(meal => meal.counts_as_miss()) }
 
 // A meal can be missed while it's small, and the treat that shrank it then be taken back. So that
-// the later meals don't make up for it even then, none is raised above this. It's never less than
-// what the meal has.
+// the later meals don't make up for it even then, none is raised above this.
 pub fn limit_after_miss(allowance: Portion, meals: [Meal], index: Int) -> Portion {
   proved require 0 <= index < meals.size and is_waiting(meals[index])
+
+  // It allows the meal's usual share and what it has had, and no more than some meal has had.
+  spec usual = usual_share(allowance, meals, index)
+  claim result >= usual and result >= meals[index].portion and result >= meals[index].peak
+  claim result == usual
+    or meals.any(meal => meal.status is :waiting and result <= max(meal.portion, meal.peak))
 
   max(usual_portion(allowance, meals, index), level(meals, index))
 }
