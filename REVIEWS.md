@@ -1,5 +1,5 @@
 # Reviews
-Bugs 1, 2, 4, 5 and 6 have since been fixed, and so have the dropped presses of a treat. The owner settled bugs 3, 7 and 8 and the other questions as the program stands, which NOTES.md describes. Bug 9 is still open.
+Bugs 1, 2, 4, 5 and 6 have since been fixed, and so have the dropped presses of a treat. The owner settled bugs 3, 7 and 8 and the other questions as the program stands. Bug 9 is still open.
 
 ## 2027-01-08, at e26d14f
 In each case Rex has 3 scoops a day, with Breakfast at 8:00, Lunch at 13:00 and Dinner at 18:00, and Ann is the owner. A Biscuit counts for ⅛, and a Bone for 2½. Each bug was seen on the real page, in a scene.
