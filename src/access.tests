@@ -67,12 +67,12 @@ test "a stranger, a past sitter and someone who was removed learn nothing of a h
         _ = home.ann.send(Server.households.update(home.id, renaming))
         home.feed(home.ann, "Breakfast")
         home.skip_meal("Dinner")
-        _ = home.ann.send(Server.treats.log(home.rex, biscuit))
+        _ = home.log_treat(home.ann, biscuit)
         home.ann.post_call(Server.pets.add(home.id, dog("Secret")))
       })
 
       // It can't work out the arguments of these by itself.
-      (breakfast, ann_id) = (home.meal("Breakfast", 2), id_of(home.ann))
+      (breakfast, ann_id) = (home.meal("Breakfast"), id_of(home.ann))
       for outsider in outsiders {
         replies = [
           outsider.post_call(Server.meals.claim_meal(breakfast)),
@@ -81,8 +81,8 @@ test "a stranger, a past sitter and someone who was removed learn nothing of a h
           outsider.post_call(Server.meals.record(breakfast, 8, at("08:00"))),
           outsider.post_call(Server.meals.note_leftovers(breakfast, bowl, 2)),
           outsider.post_call(Server.meals.reopen(breakfast, Seen.of(taken))),
-          outsider.post_call(Server.meals.skip_meal(home.meal("Lunch", 2))),
-          outsider.post_call(Server.meals.unskip_meal(home.meal("Dinner", 2))),
+          outsider.post_call(Server.meals.skip_meal(home.meal("Lunch"))),
+          outsider.post_call(Server.meals.unskip_meal(home.meal("Dinner"))),
           outsider.post_call(Server.treats.record(home.rex, :one_off("Crust", 1), none)),
           outsider.post_call(Server.pets.update(home.rex, Edit.of(dog("Rex"), dog("Max")))),
           outsider.post_call(Server.people.set_place(home.id, ann_id, Seen.of(family), family)),
@@ -142,11 +142,11 @@ fn undo_breakfast(home: Home) { home.reopen(home.ann, "Breakfast") }
 
 fn set_up_day(home: Home) {
   home.change_plan(plan => { plan.allowance = 16 })
-  _ = home.ann.send(Server.treats.log(home.rex, biscuit))
-  home.ann.send(Server.treats.take_back(home.ann.send(Server.treats.log(home.rex, biscuit))))
+  _ = home.log_treat(home.ann, biscuit)
+  home.ann.send(Server.treats.take_back(home.log_treat(home.ann, biscuit)))
   home.feed(home.ann, "Breakfast")
   undo_breakfast(home)
-  home.record(home.ann, "Breakfast", 8, "08:00", day: 1)
+  home.record(home.ann, "Breakfast", 8, "08:00")
   undo_breakfast(home)
   for name in ["Lunch", "Dinner"] {
     home.skip_meal(name)
@@ -165,18 +165,18 @@ fn set_up_day(home: Home) {
 fn set_up_cut_meal(home: Home) {
   claiming = Server.meals.claim_meal(home.meal("Breakfast"))
   home.ann.send(claiming)
-  cutting = home.ann.send(Server.treats.log(home.rex, bone))
+  cutting = home.log_treat(home.ann, bone)
   home.ann.send(Server.meals.record_more(home.meal("Breakfast"), 8))
   undo_breakfast(home)
   home.ann.send(Server.treats.take_back(cutting))
   home.ann.send(claiming)
-  _ = home.ann.send(Server.treats.log(home.rex, bone))
+  _ = home.log_treat(home.ann, bone)
 }
 
 fn set_up_served_meal(home: Home) {
-  home.record(home.ann, "Breakfast", 8, "08:00", day: 1)
+  home.record(home.ann, "Breakfast", 8, "08:00")
   undo_breakfast(home)
-  home.record(home.ann, "Breakfast", 8, "08:00", day: 1)
+  home.record(home.ann, "Breakfast", 8, "08:00")
   amounts: List<Int?> = [2, none]
   for amount in amounts {
     bowl = home.today().meals[0].bowl else panic("it was just served")

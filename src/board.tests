@@ -112,7 +112,7 @@ test "whatever became of lunch, a meal that can be claimed has its button, unles
     (bo, fate) = (home.add("Bo"), each(Fate.all))
     match fate {
       :served | :refused => home.feed(bo, "Lunch")
-      :claimed => bo.send(Server.meals.claim_meal(home.meal("Lunch", 8)))
+      :claimed => bo.send(Server.meals.claim_meal(home.meal("Lunch")))
       :skipped => home.skip_meal("Lunch")
     }
 
@@ -140,7 +140,7 @@ test "a claim from just before midnight holds back the next day's button for 15 
   play(() => {
     home = a_week_on("23:55")
     home.change_plan(plan => { plan.mealtimes[1].time = at("01:00") })
-    home.add("Bo").send(Server.meals.claim_meal(home.meal("Dinner", 8)))
+    home.add("Bo").send(Server.meals.claim_meal(home.meal("Dinner")))
     set_clock("00:09", day: 9)
     tab = home.ann.open_tab("/")
     expect home.today().meals[0].may_claim and claim_buttons(tab).is_empty()
@@ -180,7 +180,7 @@ test "a meal that's claimed before midnight and confirmed after counts for its o
     set_clock("23:58")
     home.ann.send(Server.meals.claim_meal(home.meal("Dinner")))
     set_clock("00:03", day: 2)
-    expect home.ann.send(Server.meals.claim_meal(home.meal("Lunch"))) fails e
+    expect home.ann.send(Server.meals.claim_meal(home.meal("Lunch", 1))) fails e
       and e.message.contains("too late")
     tab = home.ann.open_tab("/")
     expect tab.is_visible("Yesterday's Dinner was claimed by you at 11:58 PM, and isn't confirmed.")

@@ -16,7 +16,7 @@ fn breakfast_cut() -> (Home, TestClient, BrowserTab) {
   home = a_week_on("09:50")
   (bo, tab) = (home.add("Bo"), home.ann.open_tab("/"))
   tab.click("Claim Breakfast")
-  _ = bo.send(Server.treats.log(home.rex, bone))
+  _ = home.log_treat(bo, bone)
   wait(5s)
   (home, bo, tab)
 }
@@ -41,7 +41,7 @@ fn happen(event: Event, home: Home, bo: TestClient) {
     :nothing => {}
     :next_meal_opens => set_clock("11:07", day: 8)
     :cut_to_nothing => {
-      mistake = bo.send(Server.treats.log(home.rex, chew))
+      mistake = home.log_treat(bo, chew)
       wait(5s)
       bo.send(Server.treats.take_back(mistake))
     }
@@ -79,7 +79,7 @@ test "a feeder isn't stopped over a portion that they were never asked to serve"
     (home, _, tab) = breakfast_cut()
     tab.click("Give it back")
     if each(false, true) { set_clock("10:30", day: 8) }
-    _ = home.ann.send(Server.treats.log(home.rex, biscuit))
+    _ = home.log_treat(home.ann, biscuit)
     wait(5s)
     tab.click(css(".banner button"))
     tab.click("I served ¼ scoop")

@@ -6,7 +6,6 @@ import ./main { play }
 import ./meals
 import ./pets
 import ./scenes { Home, dog, home_with_rex, set_clock }
-import ./treats
 
 with scenarios
 
@@ -16,12 +15,12 @@ fn three_days() -> Home {
   home = home_with_rex()
   bo = home.add("Bo")
   home.feed(bo, "Breakfast")
-  for kind in [bone, chew] { _ = home.ann.send(Server.treats.log(home.rex, kind)) }
+  for kind in [bone, chew] { _ = home.log_treat(home.ann, kind) }
   set_clock("08:00", day: 3)
-  _ = bo.send(Server.treats.log(home.rex, biscuit))
+  _ = home.log_treat(bo, biscuit)
   home.feed(bo, "Breakfast")
   set_clock("13:00", day: 3)
-  home.ann.send(Server.meals.claim_meal(home.meal("Lunch", 3)))
+  home.ann.send(Server.meals.claim_meal(home.meal("Lunch")))
   set_clock("05:00", day: 4)
   home
 }
@@ -118,7 +117,7 @@ test "the history has each treat once, however the household's clock has been mo
     home = home_with_rex()
     for _ in 0..2 {
       home.move_to(each("Etc/GMT+12", "UTC", "Pacific/Kiritimati"))
-      _ = home.ann.send(Server.treats.log(home.rex, biscuit))
+      _ = home.log_treat(home.ann, biscuit)
     }
 
     // The first days fall on either side of a page's edge.

@@ -49,7 +49,7 @@ test "leftovers are noted, changed by an owner to a refusal, and go when the mea
     expect family.texts(css(".legend li")) == ["Set aside 1", "Left 2"]
     expect family.count(css(".banner button")) == 0
       and family.count(css(".meals footer button")) == 0
-    expect sam.send(Server.meals.claim_meal(home.meal("Breakfast", 8))) fails e
+    expect sam.send(Server.meals.claim_meal(home.meal("Breakfast"))) fails e
       and e.message == "Bo has already served Breakfast."
     expect home.record(sam, "Breakfast", 8, "08:00") fails e
       and e.message == "Bo has already served Breakfast."
@@ -88,11 +88,11 @@ test "leftovers aren't noted on a missed meal, one that was served afresh, or an
     home = a_week_on("12:00")
     home.feed(home.ann, "Lunch")
     (before, bowl) = (home.today(), bowl_seen_by(home.ann, "Lunch"))
-    expect home.ann.send(Server.meals.note_leftovers(home.meal("Breakfast", 8), bowl, 2)) fails e
+    expect home.ann.send(Server.meals.note_leftovers(home.meal("Breakfast"), bowl, 2)) fails e
       and e.message == "Breakfast hasn't been served, so it has no leftovers."
     expect home.today() == before
 
-    lunch = home.meal("Lunch", 8)
+    lunch = home.meal("Lunch")
     home.ann.send(Server.meals.reopen(lunch, Seen.of(before.meals[1].taken)))
     home.record(home.ann, "Lunch", 16, "12:00")
     expect home.ann.send(Server.meals.note_leftovers(lunch, bowl, 8)) fails e

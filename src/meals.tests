@@ -130,7 +130,7 @@ test "a late meal that's given back is set aside in full again, even after a res
   play(() => {
     home = home_with_rex()
     set_clock("10:30")
-    treat = home.ann.send(Server.treats.log(home.rex, bone))
+    treat = home.log_treat(home.ann, bone)
     home.ann.send(Server.meals.claim_meal(home.meal("Breakfast")))
     expect home.today().meals[0].portion == 4
 
@@ -147,9 +147,9 @@ test "a meal can't be claimed outside its hours, or for another day" {
     home = home_with_rex()
     set_clock("11:00", day: 3)
     refusals = [
-      (home.meal("Breakfast", 3), "It's too late for Breakfast."),
-      (home.meal("Dinner", 3), "It's too early for Dinner."),
-      (home.meal("Brunch", 3), "That meal is no longer on the plan."),
+      (home.meal("Breakfast"), "It's too late for Breakfast."),
+      (home.meal("Dinner"), "It's too early for Dinner."),
+      (home.meal("Brunch"), "That meal is no longer on the plan."),
       (home.meal("Lunch", 2), "That's for another day."),
       (home.meal("Lunch", 4), "That's for another day."),
     ]
@@ -169,7 +169,7 @@ fn dinner_cut_by(chews: Int) -> (Home, TestClient) {
   home.feed(home.ann, "Lunch")
   set_clock("18:00")
   bo.send(Server.meals.claim_meal(home.meal("Dinner")))
-  for _ in 0..chews { _ = home.ann.send(Server.treats.log(home.rex, chew)) }
+  for _ in 0..chews { _ = home.log_treat(home.ann, chew) }
   (home, bo)
 }
 
@@ -220,7 +220,7 @@ test "only its claimer records more of a meal, in quarters, and up to what it wa
     expect bo.send(Server.meals.record_more(dinner, 8)) fails e
       and e.message == "Dinner has its whole portion, so confirm it as usual."
 
-    _ = home.ann.send(Server.treats.log(home.rex, chew))
+    _ = home.log_treat(home.ann, chew)
     for portion in [10, 7, 4, 2, 0, -2] {
       expect bo.send(Server.meals.record_more(dinner, portion)) fails e
         and e.message == "Choose from ¾ to 1 scoop, in whole quarters."
@@ -278,7 +278,7 @@ test "however a meal is cut, and whenever its feeder comes back, they can record
 
     (cut, served) = each((0, 2), (0, 8), (2, 4), (2, 6), (4, 6), (6, 8))
     match each(Cause.treats, :diet) {
-      :treats => for _ in cut..8 { _ = home.ann.send(Server.treats.log(home.rex, biscuit)) }
+      :treats => for _ in cut..8 { _ = home.log_treat(home.ann, biscuit) }
       :diet => home.change_plan(plan => { plan.allowance = 16 + cut })
     }
 

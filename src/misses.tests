@@ -57,7 +57,7 @@ test "dinner keeps what a bone gave back before a miss, and rises only to its us
     with test_tabs {
   play(() => {
     home = a_week_on("07:00")
-    given = home.ann.send(Server.treats.log(home.rex, bone))
+    given = home.log_treat(home.ann, bone)
     home.feed(home.ann, "Breakfast")
     is_early = each(true, false)
     set_clock(if is_early { "09:00" } else { "15:30" }, day: 8)

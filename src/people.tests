@@ -11,7 +11,6 @@ import ./main { play }
 import ./meals
 import ./pets
 import ./scenes { dog, family, home_with_rex, id_of, sitter_until }
-import ./treats
 
 with scenarios
 
@@ -99,7 +98,7 @@ test "no reply that names someone gives their email address" {
     home = home_with_rex()
     bo = home.add("Bo")
     home.feed(home.ann, "Breakfast")
-    _ = home.ann.send(Server.treats.log(home.rex, biscuit))
+    _ = home.log_treat(home.ann, biscuit)
     replies = [
       bo.post_call(Server.board.today()),
       bo.post_call(Server.households.mine()),

@@ -1,6 +1,5 @@
 import test_tabs { css }
 import server/scenarios { stored_rows }
-import ../share/scoops
 import ./main { play }
 import ./scenes { Home, dog, home_with_rex, set_clock }
 
@@ -144,21 +143,17 @@ fn edit_breakfast(home: Home, name: Str, time: Str) {
   tab.close()
 }
 
-fn menu(home: Home) -> Text {
-  home.today().meals.map(meal => "{meal.name} {scoops.figure(meal.portion)}").join(", ")
-}
-
 test "a served breakfast isn't offered again when its row is renamed and moved" with test_tabs {
   play(() => {
     home = home_with_rex()
     home.feed(home.ann, "Breakfast")
     for (name, time) in [each(("Morning", "09:30"), ("breakfast", "09:00")), ("Brunch", "11:00")] {
       edit_breakfast(home, name, time)
-      expect menu(home) == "Breakfast 1, Lunch 1, Dinner 1" and home.today().totals.meals == 8
+      expect home.menu() == "Breakfast 1, Lunch 1, Dinner 1" and home.today().totals.meals == 8
     }
 
     set_clock("07:00", day: 2)
-    expect menu(home) == "Brunch 1, Lunch 1, Dinner 1"
+    expect home.menu() == "Brunch 1, Lunch 1, Dinner 1"
   })
 }
 
@@ -168,10 +163,10 @@ test "a missed breakfast isn't offered again when its row is renamed and moved" 
     day = each(1, 2)  // Nothing has been saved for the second.
     set_clock("10:30", day: day)
     edit_breakfast(home, "Brunch", "11:00")
-    expect menu(home) == "Breakfast 1, Lunch 1, Dinner 1"
+    expect home.menu() == "Breakfast 1, Lunch 1, Dinner 1"
     expect home.today().meals[0].phase is :missed and home.today().totals.set_aside == 8
     set_clock("07:00", day: day + 1)
-    expect menu(home) == "Brunch 1, Lunch 1, Dinner 1"
+    expect home.menu() == "Brunch 1, Lunch 1, Dinner 1"
   })
 }
 
@@ -191,7 +186,7 @@ test "a row that's added in place of a served meal's is an extra meal" with test
     tab.type("Name of meal 3", "Snack")
     tab.type("Time of meal 3", "10:30")
     tab.click("Save")
-    expect menu(home) == "Breakfast 1, Snack ¾, Lunch ¾, Dinner ½"
+    expect home.menu() == "Breakfast 1, Snack ¾, Lunch ¾, Dinner ½"
       and home.today().totals.meals == 8
   })
 }

@@ -58,7 +58,7 @@ test "a recorded meal can't be claimed, or a claimed one recorded, and each says
       and sitter.texts(css(".legend li")) == ["Left 3"]
 
     sitter.click("I fed Breakfast on Monday")
-    home.ann.send(Server.meals.claim_meal(home.meal("Breakfast", 8)))
+    home.ann.send(Server.meals.claim_meal(home.meal("Breakfast")))
     wait(5s)
     sitter.click("Record it")
     expect sitter.is_visible("Ann has already claimed Breakfast.")
@@ -92,7 +92,7 @@ test "a meal isn't recorded early, at an odd size, in the future or for an older
 test "recording a small missed meal doesn't hand the later ones a treat's food" {
   play(() => {
     home = a_week_on("07:00")
-    given = home.ann.send(Server.treats.log(home.rex, bone))
+    given = home.log_treat(home.ann, bone)
     set_clock("11:00", day: 8)
     home.ann.send(Server.treats.take_back(given))
     missed = home.today()
@@ -107,7 +107,7 @@ test "a meal that treats had emptied is recorded, and isn't offered again when i
     with test_tabs {
   play(() => {
     home = a_week_on("07:00")
-    given = [bone, bone].map(kind => home.ann.send(Server.treats.log(home.rex, kind)))
+    given = [bone, bone].map(kind => home.log_treat(home.ann, kind))
     tab = home.add("Bo").open_tab("/")
     tab.click("I fed Breakfast on Monday")
     expect (tab.value("What you served"), tab.value("When")) == ("2", "07:00")
@@ -165,12 +165,11 @@ test "a recorded time is on the household's clock, and can't be one that it skip
     home.move_to("America/New_York")
     set_clock("14:00", day: 14)  // It's 10:00 there, and 2:00 became 3:00.
     for (clock, reason) in [("02:30", "skipped"), ("10:01", "hasn't come")] {
-      expect home.record(home.ann, "Breakfast", 8, clock, day: 14) fails e
-        and e.message.contains(reason)
+      expect home.record(home.ann, "Breakfast", 8, clock) fails e and e.message.contains(reason)
     }
 
     given_at = each("00:00", "01:59", "10:00")
-    home.record(home.ann, "Breakfast", 8, given_at, day: 14)
+    home.record(home.ann, "Breakfast", 8, given_at)
     expect home.today().meals[0].phase is :fed(by) and by.time == at(given_at)
   })
 }

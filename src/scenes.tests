@@ -6,6 +6,7 @@ import ../share/names { Name }
 import ../share/places { Place }
 import ../share/plans { Plan, at, three_meals }
 import ../share/profiles { Profile }
+import ../share/scoops { figure }
 import ./account { joined }
 import ./board
 import ./diary { Bowl, ShownDay }
@@ -13,6 +14,7 @@ import ./households { Settings }
 import ./invitations
 import ./meals { Slot }
 import ./pets
+import ./treats { Logged }
 
 pub fn dog(name: Name) -> Profile {
   Profile { name, species: :dog, instructions: "", plan: three_meals() }
@@ -57,10 +59,10 @@ pub fn id_of(member: TestClient) -> Text {
   copy (people.first_where(person => person.is_you) else panic("they aren't listed")).id
 }
 
+fn scene_time() -> Moment { Moment.from_ms(checkpoint().at) }
+
 // Moves the clock to this time in UTC, on a day in March.
-pub fn set_clock(clock: Str, day: Int = 1) {
-  move_clock(march(day).at(at(clock)) - Moment.from_ms(checkpoint().at))
-}
+pub fn set_clock(clock: Str, day: Int = 1) { move_clock(march(day).at(at(clock)) - scene_time()) }
 
 pub fn Home.move_to(self, time_zone: Str) {
   was = copy @ann.send(Server.households.mine())[0].settings
@@ -74,8 +76,9 @@ pub fn Home.change_plan(self, change: fn(edit Plan)) {
   _ = @ann.send(Server.pets.update(@rex, Edit.of(was, edited)))
 }
 
-pub fn Home.meal(self, name: Str, day: Int = 1) -> Slot {
-  Slot { pet_id: @rex, date: march(day), name }
+// One of Rex's meals on a day in March, or else today in UTC.
+pub fn Home.meal(self, name: Str, day: Int? = none) -> Slot {
+  Slot { pet_id: @rex, date: day.map(march) else time.date(scene_time()), name }
 }
 
 // Rex's day, as Ann sees it.
@@ -84,6 +87,11 @@ pub fn Home.today(self) -> ShownDay { @today_for(@ann) }
 fn Home.today_for(self, person: TestClient) -> ShownDay {
   cards = person.send(Server.board.today()).flat_map(home => copy home.pets)
   copy (cards.first_where(pet => pet.id == @rex) else panic("Rex has gone")).today
+}
+
+// Today's meals with their portions, as in "Breakfast 1, Dinner ¾".
+pub fn Home.menu(self) -> Text {
+  @today().meals.map(meal => "{meal.name} {figure(meal.portion)}").join(", ")
 }
 
 // Has someone claim one of today's meals and confirm it.
@@ -95,8 +103,20 @@ pub fn Home.feed(self, feeder: TestClient, name: Str) {
 }
 
 // Has someone record a meal that they fed without a claim.
-pub fn Home.record(self, feeder: TestClient, name: Str, portion: Int, clock: Str, day: Int = 8) {
+pub fn Home.record(
+  self,
+  feeder: TestClient,
+  name: Str,
+  portion: Int,
+  clock: Str,
+  day: Int? = none,
+) {
   feeder.send(Server.meals.record(@meal(name, day), portion, at(clock)))
+}
+
+// Has someone log one of the plan's kinds of treat.
+pub fn Home.log_treat(self, giver: TestClient, kind_id: Int) -> Logged {
+  giver.send(Server.treats.log(@rex, kind_id))
 }
 
 // Has Ann skip one of today's meals.

@@ -8,7 +8,6 @@ import ./main { play }
 import ./meals
 import ./scenes { Home, a_week_on, home_with_rex, set_clock, sitter_until }
 import ./treats
-import ../share/scoops
 
 with scenarios
 
@@ -16,10 +15,6 @@ const warnings = ".loose-end, .tone-bad, .tone-warning, .danger"
 
 fn amounts(tab: BrowserTab) -> Text {
   tab.texts(css(".meals .amount")).map(it => Text(it.cut(' ').0)).join(" ")
-}
-
-fn menu(home: Home) -> List<Text> {
-  home.today().meals.map(meal => "{meal.name} {scoops.figure(meal.portion)}")
 }
 
 test "a skipped lunch goes to dinner, raises no warning, and is for that day alone" with test_tabs {
@@ -76,7 +71,7 @@ test "only an owner skips a meal or takes that back, for today, and not over a c
     with test_tabs {
   play(() => {
     home = a_week_on("08:00")
-    (bo, sam, lunch) = (home.add("Bo"), home.add("Sam", sitter_until(9)), home.meal("Lunch", 8))
+    (bo, sam, lunch) = (home.add("Bo"), home.add("Sam", sitter_until(9)), home.meal("Lunch"))
     for person in [bo, sam] {
       expect person.send(Server.meals.skip_meal(lunch)) fails e and e.kind is :forbidden
       expect not person.open_tab("/").is_visible("Skip Lunch")
@@ -85,18 +80,18 @@ test "only an owner skips a meal or takes that back, for today, and not over a c
     expect home.ann.send(Server.meals.skip_meal(home.meal("Dinner", 9))) fails e
       and e.message.starts_with("That's for another day.")
 
-    bo.send(Server.meals.claim_meal(home.meal("Breakfast", 8)))
+    bo.send(Server.meals.claim_meal(home.meal("Breakfast")))
     expect home.skip_meal("Breakfast") fails e and e.message == "Bo has already claimed Breakfast."
     expect not home.ann.open_tab("/").is_visible("Skip Breakfast")
     home.skip_meal("Lunch")
     expect bo.send(Server.meals.unskip_meal(lunch)) fails e and e.kind is :forbidden
     expect not bo.open_tab("/").is_visible("Don't skip Lunch")
-    expect menu(home) == ["Breakfast 1", "Lunch 0", "Dinner 2"]
+    expect home.menu() == "Breakfast 1, Lunch 0, Dinner 2"
 
-    bo.send(Server.meals.confirm(home.meal("Breakfast", 8), 8))
+    bo.send(Server.meals.confirm(home.meal("Breakfast"), 8))
     expect home.skip_meal("Breakfast") fails e and e.message == "Bo has already served Breakfast."
     home.add("Cy", Place { role: :owner }).send(Server.meals.unskip_meal(lunch))
-    expect menu(home) == ["Breakfast 1", "Lunch 1", "Dinner 1"]
+    expect home.menu() == "Breakfast 1, Lunch 1, Dinner 1"
   })
 }
 
@@ -143,7 +138,7 @@ test "a skipped dinner leaves its food over, and stays skipped after its hours" 
     set_clock("20:30", day: 8)
     tab.reload()
     expect tab.count(css(warnings)) == 0 and not tab.is_visible("Don't skip Dinner")
-    expect home.ann.send(Server.meals.unskip_meal(home.meal("Dinner", 8))) fails e
+    expect home.ann.send(Server.meals.unskip_meal(home.meal("Dinner"))) fails e
       and e.message == "The hours for Dinner are over, so it stays skipped."
   })
 }
@@ -159,10 +154,10 @@ test "a skipped meal stays as it is when its row is edited, and the edit starts 
       plan.allowance = 32
     })
 
-    expect menu(home) == ["Breakfast 1", "Lunch 0", "Dinner 3"]
+    expect home.menu() == "Breakfast 1, Lunch 0, Dinner 3"
     expect home.today().meals[0].phase is :fed(_) and home.today().meals[1].phase is :skipped(_)
     set_clock("07:00", day: 9)
-    expect menu(home) == ["Breakfast 1½", "Tea 1¼", "Dinner 1¼"]
+    expect home.menu() == "Breakfast 1½, Tea 1¼, Dinner 1¼"
   })
 }
 
@@ -183,7 +178,7 @@ test "yesterday's meals can't be skipped, but one that was can still be recorded
   play(() => {
     home = a_week_on("10:30")
     home.skip_meal("Lunch")
-    expect menu(home) == ["Breakfast 1", "Lunch 0", "Dinner 2"]
+    expect home.menu() == "Breakfast 1, Lunch 0, Dinner 2"
     set_clock("07:00", day: 9)
     for call in [
       Server.meals.skip_meal(home.meal("Dinner", 8)),

@@ -37,7 +37,7 @@ test "everyone's treats come out of the meals that are still to come" with test_
 test "treats that go over the allowance leave no meal to claim, or to miss" with test_tabs {
   play(() => {
     home = home_with_rex()
-    for kind in [bone, chew, biscuit] { _ = home.ann.send(Server.treats.log(home.rex, kind)) }
+    for kind in [bone, chew, biscuit] { _ = home.log_treat(home.ann, kind) }
     set_clock("10:30")
     tab = home.ann.open_tab("/")
     expect tab.texts(css(".left-today dd")) == ["0 scoops", "⅛ scoop over"]
@@ -55,7 +55,7 @@ test "a meal that was skipped for treats is shown as missed once they're taken b
     with test_tabs {
   play(() => {
     home = home_with_rex()
-    given = [bone, chew].map(kind => home.ann.send(Server.treats.log(home.rex, kind)))
+    given = [bone, chew].map(kind => home.log_treat(home.ann, kind))
     set_clock("10:15")
     for treat in given { home.ann.send(Server.treats.take_back(treat)) }
     tab = home.ann.open_tab("/")
@@ -70,7 +70,7 @@ test "a feeder is stopped once if a treat shrinks the portion that they're measu
     home = home_with_rex()
     tab = home.add("Bo").open_tab("/")
     tab.click("Claim Breakfast")
-    _ = home.ann.send(Server.treats.log(home.rex, bone))
+    _ = home.log_treat(home.ann, bone)
     wait(3s)
     tab.click("I served ½ scoop")
     expect tab.has_text(css("body"), "The portion has just changed to ½ scoop.")
@@ -86,7 +86,7 @@ test "a feeder is only stopped once if a treat overtakes their confirmation" wit
     tab.click("Claim Breakfast")
     tab.set_network(:late_request(2s))
     tab.click("I served 1 scoop")
-    _ = home.ann.send(Server.treats.log(home.rex, bone))
+    _ = home.log_treat(home.ann, bone)
     wait(10s)
     expect tab.has_text(css("body"), "The portion has just changed to ½ scoop.")
     tab.set_network(:ok)
@@ -100,7 +100,7 @@ test "a feeder is told that their portion has shrunk, even if their page reloads
     home = home_with_rex()
     tab = home.add("Bo").open_tab("/")
     tab.click("Claim Breakfast")
-    _ = home.ann.send(Server.treats.log(home.rex, bone))
+    _ = home.log_treat(home.ann, bone)
     tab.reload()
     expect tab.is_visible("Breakfast has been cut from 1 scoop to ½ scoop.")
   })
@@ -115,7 +115,7 @@ test "whatever a feeder is doing, they're told of each cut, and stopped no more 
     home = home_with_rex()
     tab = home.add("Bo").open_tab("/")
     tab.click("Claim Breakfast")
-    for _ in 0..4 { _ = home.ann.send(Server.treats.log(home.rex, chew)) }
+    for _ in 0..4 { _ = home.log_treat(home.ann, chew) }
     set_clock(each("09:05", "11:05"))  // By the second of these, lunch has the banner.
     wait(10s)
 
@@ -128,7 +128,7 @@ test "whatever a feeder is doing, they're told of each cut, and stopped no more 
         tab.click("I served {shown} scoop")
       }
 
-      for _ in 0..2 { _ = home.ann.send(Server.treats.log(home.rex, biscuit)) }
+      for _ in 0..2 { _ = home.log_treat(home.ann, biscuit) }
       wait(10s)
       tab.set_network(:ok)
       if doing is :reloading { tab.reload() }
@@ -152,7 +152,7 @@ test "a treat is taken back by whoever logged it or an owner, until the next day
   play(() => {
     home = home_with_rex()
     (bo, cy) = (home.add("Bo"), home.add("Cy"))
-    given = [biscuit, chew, bone].map(kind => bo.send(Server.treats.log(home.rex, kind)))
+    given = [biscuit, chew, bone].map(kind => home.log_treat(bo, kind))
     expect cy.open_tab("/").count(css(".treats button")) == 0
     expect cy.send(Server.treats.take_back(given[0])) fails e and e.kind is :forbidden
     bo.open_tab("/").click("Undo Chew from you at 9:00 AM")
@@ -266,7 +266,7 @@ test "a treat is counted once, even if the server crashes or its disk fails" {
     home = home_with_rex()
     same_call = home.ann.with_header("idempotency-key", "one-chew")
     _ = simulate(() => same_call.post_call(Server.treats.log(home.rex, chew)))
-    _ = same_call.send(Server.treats.log(home.rex, chew))
+    _ = home.log_treat(same_call, chew)
     expect home.today().treats.size == 1
   })
 }

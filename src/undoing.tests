@@ -5,7 +5,6 @@ import server/scenarios { wait }
 import ../share/plans { chew }
 import ./main { play }
 import ./scenes { Home, a_week_on }
-import ./treats
 import ./account
 
 with scenarios
@@ -87,7 +86,7 @@ test "whatever overtakes an Undo, it erases the serving that its sender saw, or 
       :served_alike => home.record(bo, "Breakfast", 8, "08:00")
       :other_leftovers => home.note(bo, "Breakfast", 4)
       :no_leftovers => home.note(bo, "Breakfast", none)
-      :treat => _ = bo.send(Server.treats.log(home.rex, chew))
+      :treat => _ = home.log_treat(bo, chew)
       :lunch_skipped => home.skip_meal("Lunch")
     }
 
