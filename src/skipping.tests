@@ -6,7 +6,7 @@ import ../share/places { Place }
 import ../share/plans { at, chew }
 import ./main { play }
 import ./meals
-import ./scenes { Home, a_week_on, home_with_rex, set_clock, sitter_until }
+import ./scenes { a_week_on, home_with_rex, set_clock, sitter_until }
 import ./treats
 
 with scenarios

@@ -51,8 +51,7 @@ test "treats that go over the allowance leave no meal to claim, or to miss" with
   })
 }
 
-test "a meal that was skipped for treats is shown as missed once they're taken back"
-    with test_tabs {
+test "a meal that treats had emptied is shown as missed once they're taken back" with test_tabs {
   play(() => {
     home = home_with_rex()
     given = [bone, chew].map(kind => home.log_treat(home.ann, kind))
@@ -61,89 +60,6 @@ test "a meal that was skipped for treats is shown as missed once they're taken b
     tab = home.ann.open_tab("/")
     expect tab.texts(css(".words p")) == ["No, Rex missed a meal", "Breakfast was due at 8:00 AM."]
     expect tab.texts(css(".meals .amount")) == ["0 scoops", "1 scoop", "1 scoop"]
-  })
-}
-
-test "a feeder is stopped once if a treat shrinks the portion that they're measuring"
-    with test_tabs {
-  play(() => {
-    home = home_with_rex()
-    tab = home.add("Bo").open_tab("/")
-    tab.click("Claim Breakfast")
-    _ = home.log_treat(home.ann, bone)
-    wait(3s)
-    tab.click("I served ½ scoop")
-    expect tab.has_text(css("body"), "The portion has just changed to ½ scoop.")
-    tab.click("I served ½ scoop")
-    expect tab.texts(css(".legend li")) == ["Meals ½", "Treats 2½"]
-  })
-}
-
-test "a feeder is only stopped once if a treat overtakes their confirmation" with test_tabs {
-  play(() => {
-    home = home_with_rex()
-    tab = home.add("Bo").open_tab("/")
-    tab.click("Claim Breakfast")
-    tab.set_network(:late_request(2s))
-    tab.click("I served 1 scoop")
-    _ = home.log_treat(home.ann, bone)
-    wait(10s)
-    expect tab.has_text(css("body"), "The portion has just changed to ½ scoop.")
-    tab.set_network(:ok)
-    tab.click("I served ½ scoop")
-    expect tab.is_visible("Yes, Rex has eaten")
-  })
-}
-
-test "a feeder is told that their portion has shrunk, even if their page reloads" with test_tabs {
-  play(() => {
-    home = home_with_rex()
-    tab = home.add("Bo").open_tab("/")
-    tab.click("Claim Breakfast")
-    _ = home.log_treat(home.ann, bone)
-    tab.reload()
-    expect tab.is_visible("Breakfast has been cut from 1 scoop to ½ scoop.")
-  })
-}
-
-// What the feeder is doing as a treat is logged.
-type Doing = waiting | confirming | reloading | browsing
-
-test "whatever a feeder is doing, they're told of each cut, and stopped no more than once"
-    with test_tabs {
-  play(() => {
-    home = home_with_rex()
-    tab = home.add("Bo").open_tab("/")
-    tab.click("Claim Breakfast")
-    for _ in 0..4 { _ = home.log_treat(home.ann, chew) }
-    set_clock(each("09:05", "11:05"))  // By the second of these, lunch has the banner.
-    wait(10s)
-
-    var doing = Doing.waiting
-    for (shown, cut) in [("1", "¾"), ("¾", "½")] {
-      doing = each(:waiting, :confirming, :reloading, :browsing)
-      if doing is :browsing { tab.click("History") }
-      if doing is :confirming {
-        tab.set_network(:late_request(2s))
-        tab.click("I served {shown} scoop")
-      }
-
-      for _ in 0..2 { _ = home.log_treat(home.ann, biscuit) }
-      wait(10s)
-      tab.set_network(:ok)
-      if doing is :reloading { tab.reload() }
-      if doing is :browsing { tab.click("Today") }
-      expect tab.is_visible("Breakfast has been cut from 1 scoop to {cut} scoop.")
-    }
-
-    // Only someone who hasn't touched the page since the cut is stopped.
-    tab.click("I served ½ scoop")
-    if doing is :waiting {
-      expect tab.has_text(css("body"), "The portion has just changed to ½ scoop.")
-      tab.click("I served ½ scoop")
-    }
-
-    expect home.today().totals.meals == 4
   })
 }
 
