@@ -316,3 +316,25 @@ test "however a meal is cut, and whenever its feeder comes back, they can record
     expect day.totals.meals == 16 + served and day.totals.over == served - cut
   })
 }
+
+test "the form for having served more can be canceled, and starts at the whole portion"
+    with test_tabs {
+  play(() => {
+    home = a_week_on("08:00")
+    tab = home.ann.open_tab("/")
+    tab.click("Claim Breakfast")
+    tab.click("Log Bone")
+    tab.click("I had already served more")
+    expect tab.attribute(css("dialog"), "aria-label") == "Record Breakfast"
+    expect tab.texts(css("dialog h2")) == ["How much had you served?"]
+    expect tab.texts(css("dialog option")) == ["¾ scoop", "1 scoop"]
+    tab.click("Cancel")
+    expect not tab.is_visible("Record it") and tab.is_visible("Serve Rex ½ scoop")
+
+    tab.click("I had already served more")
+    tab.click("Record it")
+    expect not tab.is_visible("Record it") and tab.is_visible("Yes, Rex has eaten")
+    expect home.today().totals.meals == 8
+    expect tab.texts(css(".left-today dd")) == ["0 scoops", "½ scoop over"]
+  })
+}

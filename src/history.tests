@@ -5,7 +5,7 @@ import ./account { joined }
 import ./main { play }
 import ./meals
 import ./pets
-import ./scenes { Home, dog, home_with_rex, set_clock }
+import ./scenes { Home, a_week_on, dog, home_with_rex, set_clock }
 
 with scenarios
 
@@ -44,6 +44,17 @@ test "the history lists each day, and what each person gave" with test_tabs {
     expect tab.is_visible("Undo Breakfast")
     tab.click("Show Mar 1")
     expect tab.count(css(".list button")) == 0
+  })
+}
+
+test "a claim is shown in the history, but only the board has its buttons" with test_tabs {
+  play(() => {
+    tab = a_week_on("10:30").ann.open_tab("/")
+    tab.click("Claim Breakfast late")
+    expect tab.texts(css(".banner button")) == ["I served 1 scoop", "Give it back"]
+    tab.click("History")
+    expect tab.texts(css(".meals li:first-child small")) == ["Claimed by you at 10:30 AM"]
+    expect tab.count(css(".meals li:first-child button")) == 0
   })
 }
 

@@ -3,7 +3,7 @@ import test_tabs { css, open_tab }
 import server/scenarios { day, move_clock }
 import ./account { join_by_form, joined }
 import ./main { play }
-import ./scenes { family, home_with_rex, sitter_until }
+import ./scenes { a_week_on, family, home_with_rex, set_clock, sitter_until }
 
 with scenarios
 
@@ -82,5 +82,17 @@ test "family and sitters can't make, see or withdraw an invitation" {
     expect bo.send(Server.invitations.create(home.id, "Cy", family)) fails e
       and e.kind is :forbidden
     expect bo.send(Server.invitations.withdraw(home.id, code)) fails e and e.kind is :forbidden
+  })
+}
+
+test "invitations count toward a household's 30 people until they run out" {
+  play(() => {
+    home = a_week_on("09:00")
+    for _ in 0..29 { _ = home.invite(sitter_until(9)) }
+    expect home.invite(sitter_until(9)) fails e
+      and e.message == "A household can have up to 30 people, counting invitations."
+
+    set_clock("09:00", day: 10)
+    expect home.invite(sitter_until(11)) succeeds
   })
 }

@@ -2,11 +2,12 @@
 import calls { Seen }
 import tasks
 import test_tabs { css }
-import server/scenarios { becomes_true, wait }
+import time
+import server/scenarios { becomes_true, move_clock, wait }
 import ../share/plans { at, bone }
 import ./main { play }
 import ./meals
-import ./scenes { a_week_on, home_with_rex, set_clock, sitter_until }
+import ./scenes { a_week_on, home_with_rex, scene_time, set_clock, sitter_until }
 import ./treats
 
 with scenarios
@@ -171,5 +172,29 @@ test "a recorded time is on the household's clock, and can't be one that it skip
     given_at = each("00:00", "01:59", "10:00")
     home.record(home.ann, "Breakfast", 8, given_at)
     expect home.today().meals[0].phase is :fed(by) and by.time == at(given_at)
+  })
+}
+
+fn move_clock_to(moment: Str) {
+  move_clock((time.parse(moment) else panic("not a moment")) - scene_time())
+}
+
+test "a time that the clocks showed twice is taken as the first" with test_tabs {
+  play(() => {
+    move_clock_to("2027-10-31T12:00:00Z")
+    home = home_with_rex()
+    home.move_to("America/New_York")
+    home.change_plan(plan => { plan.mealtimes[1].time = at("02:00") })
+
+    move_clock_to("2027-11-07T01:15:00-04:00")
+    tab = home.ann.open_tab("/")
+    tab.click("I fed Breakfast on Sunday")
+    tab.type("When", "01:30")
+    tab.click("Record it")
+    expect tab.is_visible("That time hasn't come yet.")
+
+    move_clock_to("2027-11-07T01:15:00-05:00")
+    tab.click("Record it")
+    expect tab.is_visible("Fed by you at 1:30 AM, recorded later")
   })
 }

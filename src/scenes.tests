@@ -59,7 +59,7 @@ pub fn id_of(member: TestClient) -> Text {
   copy (people.first_where(person => person.is_you) else panic("they aren't listed")).id
 }
 
-fn scene_time() -> Moment { Moment.from_ms(checkpoint().at) }
+pub fn scene_time() -> Moment { Moment.from_ms(checkpoint().at) }
 
 // Moves the clock to this time in UTC, on a day in March.
 pub fn set_clock(clock: Str, day: Int = 1) { move_clock(march(day).at(at(clock)) - scene_time()) }

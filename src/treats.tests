@@ -91,6 +91,16 @@ test "treats that several people log at once are all counted" {
   })
 }
 
+test "two presses with no pause log two treats" with test_tabs {
+  play(() => {
+    tab = a_week_on("09:00").ann.open_tab("/")
+    tab.double_click("Log Biscuit")
+    expect tab.count(css(".treats li")) == 2
+    expect tab.texts(css(".left-today dd")) == ["2¾ scoops", "of 3 scoops"]
+    expect tab.texts(css(".meals .amount")) == ["1 scoop", "1 scoop", "¾ scoop"]
+  })
+}
+
 test "four presses a second apart log four treats, though each reply takes longer" with test_tabs {
   play(() => {
     tab = a_week_on("09:00").ann.open_tab("/")
