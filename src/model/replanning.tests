@@ -6,14 +6,11 @@ pub fn after_breakfast() -> Day {
   confirm(claim_meal(Day(three_meals()), 0, minute("08:00"), by("ann")), 0, 8, by("ann"))
 }
 
-// Each name has its own row, and the first three are those of `three_meals`.
-fn row_for(name: Str) -> Int {
-  names: [Str] = ["Breakfast", "Lunch", "Dinner", "Morning", "Snack", "Tea", "Supper"]
-  (names.find(name) else panic("that name has no row")) + 1
-}
+pub fn added_at(time: Str) -> Day { first_day(three_meals(), minute(time)) }
 
-fn with_times(times: [(Str, Str)]) -> Plan {
-  mealtimes = times.map(((name, time)) => Mealtime { id: row_for(name), name, time: at(time) })
+// In `three_meals`, rows 1 to 3 are Breakfast, Lunch and Dinner.
+pub fn plan_of(rows: [(Int, Str, Str)]) -> Plan {
+  mealtimes = rows.map(((id, name, time)) => Mealtime { id, name, time: at(time) })
   Plan { ..three_meals(), mealtimes }
 }
 
@@ -22,48 +19,51 @@ pub fn changed_at(time: Str, day: Day, plan: Plan, from: Plan = three_meals()) -
 }
 
 test "a pet that's added in the afternoon doesn't get the whole day's food at dinner" {
-  day = first_day(three_meals(), minute("17:00"))
+  day = added_at("17:00")
   expect sizes(day) == "1 1 1" and day.totals().left == 8
   expect day.meals.map(meal => meal.was_added_late) == [true, true, false]
   expect sizes(changed_at("17:05", day, Plan { ..three_meals(), allowance: 12 })) == "½ ½ ½"
 }
 
-fn added_at_noon() -> Day { first_day(three_meals(), minute("12:00")) }
-
 test "a meal that wasn't recorded stays set aside when it's replaced or dropped" {
-  replaced = with_times([("Morning", "07:00"), ("Lunch", "13:00"), ("Dinner", "18:00")])
-  dropped = with_times([("Lunch", "13:00"), ("Dinner", "18:00")])
-  day = changed_at("12:05", added_at_noon(), each(replaced, dropped))
+  replaced = plan_of([(4, "Morning", "07:00"), (2, "Lunch", "13:00"), (3, "Dinner", "18:00")])
+  dropped = plan_of([(2, "Lunch", "13:00"), (3, "Dinner", "18:00")])
+  day = changed_at("12:05", added_at("12:00"), each(replaced, dropped))
   expect sizes(day) == "1 1 1" and day.totals().left == 16
-  expect day == added_at_noon()
+  expect day == added_at("12:00")
 }
 
 test "more mealtimes take nothing from a meal that wasn't recorded" {
   time = each("08:00", "06:00")
-  plan =
-    with_times([("Breakfast", time), ("Lunch", "13:00"), ("Dinner", "18:00"), ("Supper", "22:00")])
-  day = changed_at("12:05", added_at_noon(), plan)
+  plan = plan_of([
+    (1, "Breakfast", time),
+    (2, "Lunch", "13:00"),
+    (3, "Dinner", "18:00"),
+    (7, "Supper", "22:00"),
+  ])
+  day = changed_at("12:05", added_at("12:00"), plan)
   expect sizes(day) == "1 ¾ ¾ ½" and day.meals[0].time == at(time)
   expect sizes(changed_at("12:10", day, Plan { ..plan, allowance: 22 })) == "1 ¾ ½ ½"
 }
 
 test "a meal that wasn't recorded takes its share of a new allowance, and gives it back" {
   (allowance, portions) = each((8, "½ ¼ ¼"), (22, "1 1 ¾"), (50, "2¼ 2 2"))
-  day = changed_at("12:05", added_at_noon(), Plan { ..three_meals(), allowance })
+  day = changed_at("12:05", added_at("12:00"), Plan { ..three_meals(), allowance })
   expect sizes(day) == portions
-  expect changed_at("12:10", day, three_meals()) == added_at_noon()
+  expect changed_at("12:10", day, three_meals()) == added_at("12:00")
 }
 
 test "a dinner that was put in the morning by mistake is served once that's put right" {
-  mistaken = with_times([("Breakfast", "08:00"), ("Lunch", "13:00"), ("Dinner", "06:00")])
+  mistaken = plan_of([(1, "Breakfast", "08:00"), (2, "Lunch", "13:00"), (3, "Dinner", "06:00")])
   day = changed_at("12:00", after_breakfast(), mistaken)
   expect day.totals().left == 8
   expect changed_at("12:05", day, three_meals()) == after_breakfast()
 }
 
 test "a meal that wasn't recorded stays set aside when it's moved onto one that was claimed" {
-  day = claim_meal(added_at_noon(), 1, minute("12:00"), by("ann"))
-  expect changed_at("12:05", day, with_times([("Breakfast", "13:30"), ("Dinner", "18:00")])) == day
+  day = claim_meal(added_at("12:00"), 1, minute("12:00"), by("ann"))
+  expect changed_at("12:05", day, plan_of([(1, "Breakfast", "13:30"), (3, "Dinner", "18:00")]))
+    == day
 }
 
 test "a new allowance counts what has been eaten" {
@@ -73,20 +73,20 @@ test "a new allowance counts what has been eaten" {
 }
 
 test "a meal that was served isn't offered again when it's moved or renamed" {
-  first = each(("Breakfast", "10:00"), ("Morning", "08:30"))
-  plan = with_times([first, ("Lunch", "13:00"), ("Dinner", "18:00")])
+  first = each((1, "Breakfast", "10:00"), (4, "Morning", "08:30"))
+  plan = plan_of([first, (2, "Lunch", "13:00"), (3, "Dinner", "18:00")])
   expect changed_at("09:00", after_breakfast(), plan) == after_breakfast()
 }
 
 test "a skipped meal stays on the day, whether its row is dropped, moved or renamed" {
   day = skip_meal(after_breakfast(), 1, by("ann"))
-  others: List<(Str, Str)> = [("Breakfast", "08:00"), ("Dinner", "18:00")]
-  plan = with_times(each(others, others + [("Lunch", "15:00")], others + [("Tea", "13:30")]))
+  others: List<(Int, Str, Str)> = [(1, "Breakfast", "08:00"), (3, "Dinner", "18:00")]
+  plan = plan_of(each(others, others + [(2, "Lunch", "15:00")], others + [(6, "Tea", "13:30")]))
   expect changed_at("09:00", day, plan) == day
 }
 
 test "a missed meal stays missed, and set aside, through a change of plan" {
-  plan = with_times([("Lunch", "13:00"), ("Dinner", "18:00")])
+  plan = plan_of([(2, "Lunch", "13:00"), (3, "Dinner", "18:00")])
   day = changed_at("10:30", Day(three_meals()), plan)
   expect day == Day(three_meals()).as_of(minute("10:30"))
 }
@@ -117,15 +117,15 @@ test "after a miss, a day that was saved without its peaks gets back what a trea
 
 test "a meal that's due is missed, with its portion, if a new plan ends its hours" {
   (breakfast, lunch) = each(("07:00", "13:00"), ("08:00", "10:30"))
-  plan = with_times([("Breakfast", breakfast), ("Lunch", lunch), ("Dinner", "18:00")])
+  plan = plan_of([(1, "Breakfast", breakfast), (2, "Lunch", lunch), (3, "Dinner", "18:00")])
   day = changed_at("09:30", Day(three_meals()).with_treat(treat(12)), plan)
   expect day.meals[0].status is :missed and not day.meals[0].is_unrecorded()
   expect sizes(day) == "½ ½ ½"
 }
 
 test "a new mealtime shares in today's food only if it can still be served" {
-  plan = with_times([
-    ("Breakfast", "08:00"), ("Snack", "11:00"), ("Lunch", "13:00"), ("Dinner", "18:00"),
+  plan = plan_of([
+    (1, "Breakfast", "08:00"), (5, "Snack", "11:00"), (2, "Lunch", "13:00"), (3, "Dinner", "18:00"),
   ])
   expect sizes(changed_at("09:00", after_breakfast(), plan)) == "1 ¾ ¾ ½"
   expect sizes(changed_at("12:00", after_breakfast(), plan)) == "1 1 1"
@@ -152,7 +152,7 @@ test "through any changes of plan, a day keeps its claims, and its meals stay di
 
     times = [a, b, c].map(hour => "{hour.zero_pad(2)}:00")
     claimed = day.meals.count(meal => meal.feeder() is not none)
-    edited = with_times([("Breakfast", times[0]), ("Tea", times[1]), ("Dinner", times[2])])
+    edited = plan_of([(1, "Breakfast", times[0]), (6, "Tea", times[1]), (3, "Dinner", times[2])])
     day = replanned(day, plan, edited, now)
     plan = edited
     expect day.meals.count(meal => meal.feeder() is not none) == claimed

@@ -1,14 +1,8 @@
-import ../../share/plans { Mealtime, at, three_meals }
+import ../../share/plans { three_meals }
 import ../../share/scoops { figure }
-import ./day { minute, without_rows }
-import ./replanning { after_breakfast, changed_at, first_day }
+import ./day { without_rows }
+import ./replanning { added_at, after_breakfast, changed_at, plan_of }
 import ./day_changes { Actor }
-
-// In `three_meals`, rows 1 to 3 are Breakfast, Lunch and Dinner.
-fn plan_of(rows: [(Int, Str, Str)]) -> Plan {
-  mealtimes = rows.map(((id, name, time)) => Mealtime { id, name, time: at(time) })
-  Plan { ..three_meals(), mealtimes }
-}
 
 fn starting_with(id: Int, name: Str, time: Str) -> Plan {
   plan_of([(id, name, time), (2, "Lunch", "13:00"), (3, "Dinner", "18:00")])
@@ -23,8 +17,6 @@ fn menu(day: Day) -> Text {
     })
     .join(", ")
 }
-
-fn added_at(time: Str) -> Day { first_day(three_meals(), minute(time)) }
 
 test "a meal that wasn't recorded follows its row to a new name and time" {
   (time, brunch) = each(("08:00", "[Brunch 1]"), ("07:00", "[Brunch 1]"), ("11:00", "Brunch 1"))
