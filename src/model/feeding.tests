@@ -1,6 +1,7 @@
-import ../../share/plans { TreatWorth, three_meals }
+import ../../share/plans { three_meals }
 import ./day { Totals, by, minute, sizes, treat }
-import ./replanning { first_day }
+import ./drawn_days { Run, Step }
+import ./replanning { added_at }
 
 fn claimed(day: Day, index: Int, time: Str) -> Day {
   claim_meal(day.as_of(minute(time)), index, minute(time), by("ann"))
@@ -103,7 +104,7 @@ test "a missed meal that's recorded goes on holding the later ones to their usua
 }
 
 test "undoing a recorded meal leaves the day as if it had never been recorded" {
-  day = each(Day(three_meals()), first_day(three_meals(), minute("10:00")))
+  day = each(Day(three_meals()), added_at("10:00"))
   (first, then) = each(("09:00", "09:59"), ("09:00", "10:00"), ("10:15", "10:30"))
   fed = recorded(day, 0, first, each(2, 8, 40))
   expect reopen(fed, 0, minute(then)) == day.as_of(minute(then))
@@ -159,7 +160,7 @@ test "a skipped meal can be recorded once it has opened, and is skipped again if
 }
 
 test "skipping a meal that's already over hands its portion to no other" {
-  over = each(Day(three_meals()).as_of(minute("10:00")), first_day(three_meals(), minute("10:00")))
+  over = each(Day(three_meals()).as_of(minute("10:00")), added_at("10:00"))
   day = skipped(over, 0, "10:30")
   expect sizes(day) == "1 1 1" and day.totals() == over.totals()
   expect reopen(recorded(day, 0, "10:30", each(2, 40)), 0, minute("10:30")) == day
@@ -184,34 +185,22 @@ test "later meals don't make up for what a missed one would have gained by a ski
   expect sizes(unskip_meal(day.without_treat("20"), 1, minute("10:00"))) == "¼ ¾ ¾"
 }
 
-type Minutes = Int where 0 <= it <= 300
-type Worth = Int where 0 <= it <= 12
-type Step = pass(Minutes) | give(Worth) | take_back | claim_open | confirm_claimed | give_up
+// Skips, records and new plans can rightly make a meal larger, or take a pet over its allowance.
+type EverydayStep = Step
+  where it is :pass(_) | :give(_) | :take_back(_) | :claim_open | :confirm_any(_) | :reopen_any(_)
 
 test "whatever people do, no meal is over its usual size or takes the pet over its allowance" (
-  steps: List<Step>,
+  steps: List<EverydayStep>,
 ) {
-  var day = Day(three_meals()), now = minute("06:00")
-  for step in steps {
-    open = [0, 1, 2].filter(i => claim_refusal(day, i, now) is none)
-    expect open.size <= 1
-    held = day.meals.find_where(meal => meal.status is :claimed(_) and meal.portion > 0)
-    match step {
-      :pass(minutes) => now += minutes
-      :give(worth) => day = day.with_treat(treat(worth))
-      :take_back => day = day.without_treat(day.treats.first()?.id else "")
-      :claim_open => day = claim_meal(day, open.first() else continue, now, by("ann"))
-      :give_up => day = reopen(day, held else continue, now)
-      :confirm_claimed => {
-        index = held else continue
-        day = confirm(day, index, day.meals[index].portion, by("ann"))
-        expect day.totals().over == 0
-      }
-    }
-
-    day = day.as_of(now)
+  start = Run { day: Day(three_meals()), plan: three_meals(), now: minute("06:00") }
+  var is_taken_back = false
+  for turn in start.play(steps.map(step => copy step)) {
+    Run { day, now, .. } = turn.after
+    expect [0, 1, 2].count(i => claim_refusal(day, i, now) is none) <= 1
+    if turn.step is :confirm_any(_) { expect day.totals().over == 0 }
 
     // Taking a treat back after a small meal rightly leaves more for the later ones.
-    expect day.meals.all(meal => meal.portion <= 8) or steps.has(:take_back)
+    if turn.step is :take_back(_) { is_taken_back = true }
+    expect day.meals.all(meal => meal.portion <= 8) or is_taken_back
   }
 }

@@ -1,8 +1,9 @@
-import ../../share/plans { three_meals }
+import ../../share/plans { Mealtime, three_meals }
 import ../../share/scoops { figure }
 import ./day { without_rows }
-import ./replanning { added_at, after_breakfast, changed_at, plan_of }
 import ./day_changes { Actor }
+import ./drawn_days { NewPet, Run, Sketch, Step }
+import ./replanning { added_at, after_breakfast, changed_at, plan_of, replanned }
 
 fn starting_with(id: Int, name: Str, time: Str) -> Plan {
   plan_of([(id, name, time), (2, "Lunch", "13:00"), (3, "Dinner", "18:00")])
@@ -71,4 +72,67 @@ test "a served meal that was saved without its row is known by its name, or else
   (name, time) = each(("Breakfast", "08:00"), ("Breakfast", "10:00"), ("Morning", "08:30"))
   (was, plan) = (starting_with(1, name, time), starting_with(1, "Brunch", "11:00"))
   expect changed_at("09:00", without_rows(after_breakfast()), plan, from: was) == after_breakfast()
+}
+
+// Names each row for its id, so that no row is ever renamed.
+fn numbered(plan: Plan) -> Plan {
+  Plan { ..plan, mealtimes: plan.mealtimes.map(row => Mealtime { ..row, name: "{row.id}" }) }
+}
+
+fn without_names(day: Day) -> List<Meal> { day.meals.map(meal => Meal { ..meal, name: "" }) }
+
+// A name does matter if a row takes it from a meal that was claimed, served or missed, or if a new
+// row takes it from one that's gone.
+fn takes_over_a_name(was: Plan, plan: Plan, day: Day, twin: Day) -> Bool {
+  for i, meal in day.meals {
+    own_id = twin.meals[i].name.to_int() else panic("a twin's meals are numbered")
+    row = plan.mealtimes.first_where(it => it.name == meal.name and it.id != own_id) else continue
+    if meal.status is not :waiting and not meal.is_unrecorded() { return true }
+    if plan.mealtimes.all(it => it.id != own_id) and was.mealtimes.all(it => it.id != row.id) {
+      return true
+    }
+  }
+
+  false
+}
+
+test "however its rows are edited, a day goes just as it would had they kept their names" (
+  pet: NewPet,
+  steps: List<Step>,
+) {
+  var run = pet.begin()
+  var twin = Run.first_day(numbered(run.plan), run.now)
+  for step in steps {
+    after = run.step(step) else continue
+    if step is :replan(edited) {
+      if takes_over_a_name(run.plan, edited.plan(), run.day, twin.day) { continue }
+      plan = numbered(edited.plan())
+      twin = Run { ..twin, day: replanned(twin.day, twin.plan, plan, twin.now), plan }
+    } else {
+      twin = twin.step(step) else panic("the two were alike")
+    }
+
+    run = after
+    expect without_names(run.day) == without_names(twin.day)
+  }
+}
+
+test "a day that was saved without its rows takes a new plan like any other" (
+  pet: NewPet,
+  steps: List<Step>,
+  last: Sketch,
+) {
+  for turn in pet.begin().play(steps) {
+    Run { day, plan, now } = turn.after
+    changed = replanned(without_rows(day), plan, last.plan(), now)
+    ann = Actor { id: "ann", is_owner: true, now: Moment.epoch() }
+    expect ann.keeps_set_aside(with_rows(without_rows(day), plan), changed)
+
+    // After an earlier edit, a meal's row can only be guessed.
+    if day.meals.all(
+      meal => plan.mealtimes.any(it => meal.row_id == it.id and meal.name == it.name)
+    ) {
+      expect changed == replanned(day, plan, last.plan(), now)
+    }
+  }
 }
