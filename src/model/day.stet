@@ -3,10 +3,8 @@ import server/store
 import ../../share/plans { Allowance, Plan, TreatWorth }
 import ../../share/scoops { Amount, even_part, quarter }
 import ./meal { Leftovers, Meal, Stamp, are_distinct, are_in_order, closing_minute }
-import ./portions {
-  are_even, claims_come_first, due, gain, has_miss, has_no_skips, limit_after_miss, peak_of,
-  promised, shortfall, spent, usual_share, with_peaks,
-}
+import ./miss_limit { has_miss, has_no_skips, usual_share }
+import ./portions { are_even, claims_come_first, due, promised, shortfall, spent }
 
 // A treat keeps the name and the worth that its kind had when it was given.
 pub data Treat { id: Text, name: Text, worth: TreatWorth, stamp: Stamp }
@@ -58,7 +56,9 @@ pub fn usual_meals(plan: Plan) -> List<Meal> {
   })
 }
 
-// Makes a day of these, with new portions for the meals that are still to come.
+// Makes a day of these, with new portions for the meals that are still to come. The portions and
+// peaks that the waiting ones come with matter, since the limit after a miss goes by them. So pass
+// them as they stood, or as a `before_` function in miss_limit.stet gives them.
 pub fn portioned(allowance: Allowance, take meals: List<Meal>, take treats: List<Treat>) -> Day {
   proved require are_in_order(meals) and are_distinct(meals)
   claim never panics
@@ -95,25 +95,11 @@ pub fn portioned(allowance: Allowance, take meals: List<Meal>, take treats: List
   }
 
   spec before = meals
-  give_portions(allowance, total_worth(treats), edit meals)
-  spec given = meals
-  portions.note_gains(allowance, edit meals)
-  settled = with_peaks(allowance, meals)
+  settled = miss_limit.spread_within_limit(allowance, total_worth(treats), meals)
 
-  prove every i in 0..before.size { settled[i].continues(before[i]) }
-  proof portions.same_usual_shares(allowance, given, settled)
-  proof portions.same_usual_shares(allowance, before, meals)
-  proof portions.same_usual_shares(allowance, before, settled)
-  proof portions.same_totals(given, settled)
+  proof miss_limit.same_usual_shares(allowance, before, settled)
   proof portions.same_dues(allowance - total_worth(treats), before, settled)
-  proof portions.promises_no_more(given, settled)
-  prove are_even(settled) and claims_come_first(settled)
   prove settled.sum(meal => meal.portion) <= promised(settled) + spent(settled)
-  proof if has_miss(before) { portions.limits_stay(allowance, before, settled) }
-  prove every i in 0..before.size {
-    settled[i].portion == fair_portion(allowance, total_worth(treats), settled, i)
-  }
-
   prove every i in 0..before.size {
     if has_no_skips(settled) and settled[i].status is :waiting {
       usual_share(allowance, settled, i)
@@ -121,35 +107,11 @@ pub fn portioned(allowance: Allowance, take meals: List<Meal>, take treats: List
     }
   } by {
     if has_no_skips(settled) and settled[i].status is :waiting {
-      portions.usual_without_skips(allowance, settled, i)
+      miss_limit.usual_without_skips(allowance, settled, i)
     }
   }
 
   Day { allowance, meals: settled, treats }
-}
-
-fn give_portions(allowance: Allowance, treats: Int, edit meals: List<Meal>) {
-  proved require treats >= 0
-  claim meals.size == old meals.size
-  claim every i, was in old meals {
-    meals[i] == Meal { ..was, portion: meals[i].portion }
-      and meals[i].portion == fair_portion(allowance, treats, old meals, i)
-  }
-
-  claim promised(meals) <= max(0, allowance - treats - spent(meals))
-  claim are_even(meals) and claims_come_first(meals)
-
-  before = copy meals
-  portions.spread(max(0, allowance - treats), edit meals)
-  proof portions.same_dues(max(0, allowance - treats), before, meals)
-  proof portions.debt_is_as_nothing(allowance - treats, before)
-  if not has_miss(before) { return }
-
-  spec unlimited = meals
-  portions.hold_back(allowance, before, edit meals)
-  proof portions.same_totals(unlimited, meals)
-  proof portions.promises_no_more(unlimited, meals)
-  proof portions.limits_are_even(allowance, before)
 }
 
 // It has just these meals, though those that are to come may have other portions.
@@ -157,39 +119,14 @@ pub spec fn Day.has_meals(self, meals: [Meal]) -> Bool {
   @meals.size == meals.size and every i in 0..meals.size { @meals[i].continues(meals[i]) }
 }
 
-// Its portions are the fair ones for these meals. A peak is only ever a portion that its meal has
-// had, and lasts while there's a miss.
+// Its portions and peaks are the fair ones for these meals.
 pub spec fn Day.follows(self, meals: [Meal]) -> Bool {
-  @meals.size == meals.size and every i, was in meals {
-    meal = @meals[i]
-    meal.portion == fair_portion(@allowance, total_worth(@treats), meals, i)
-      and if was.status is :waiting {
-        meal.peak == max(
-          if has_miss(meals) { was.peak } else { 0 },
-          if meal.portion > usual_share(@allowance, meals, i) { meal.portion } else { 0 },
-        )
-      }
-  }
+  miss_limit.follows(@allowance, total_worth(@treats), meals, @meals)
 }
 
 // Every meal has its fair portion.
 pub spec fn Day.is_shared_out(self) -> Bool {
-  every i in 0..@meals.size {
-    @meals[i].portion == fair_portion(@allowance, @treats.sum(treat => treat.worth), @meals, i)
-      and if @meals[i].status is :waiting {
-        @meals[i].skip_gain == gain(@allowance, @meals, i)
-          and @meals[i].peak == peak_of(@allowance, @meals, i)
-      }
-  }
-}
-
-// What's due to a meal once the treats are counted, within the limit that follows a miss.
-pub spec fn fair_portion(allowance: Allowance, treats: Int, meals: [Meal], index: Int) -> Int {
-  require 0 <= index < meals.size
-
-  portion = due(allowance - treats, meals, index)
-  is_limited = meals[index].status is :waiting and has_miss(meals)
-  if is_limited { min(portion, limit_after_miss(allowance, meals, index)) } else { portion }
+  miss_limit.is_shared_out(@allowance, @treats.sum(treat => treat.worth), @meals)
 }
 
 // However a day has come about, no waiting meal is larger than it would be if the missed ones had
@@ -333,9 +270,8 @@ pub fn Day.with_treat(self, treat: Treat) -> Day {
     }
   }
 
-  // A day that an earlier release saved has no peaks yet.
-  noted = with_peaks(@allowance, @meals)
-  proof portions.same_usual_shares(@allowance, @meals, noted)
+  noted = miss_limit.before_treat(@allowance, @meals)
+  proof miss_limit.same_usual_shares(@allowance, @meals, noted)
   proof if @is_shared_out() {
     prove noted == @meals
     spec budget = @allowance - total_worth(@treats)
@@ -370,8 +306,8 @@ pub proof fn taking_back_undoes_a_treat(day: Day, treat: Treat) {
 
   if day.with_treat(treat) returns treated and treated.without_treat(treat.id) returns after {
     prove after.treats == day.treats and after.has_meals(day.meals)
-    portions.same_usual_shares(day.allowance, day.meals, treated.meals)
-    portions.same_usual_shares(day.allowance, day.meals, after.meals)
+    miss_limit.same_usual_shares(day.allowance, day.meals, treated.meals)
+    miss_limit.same_usual_shares(day.allowance, day.meals, after.meals)
     portions.same_dues(day.allowance - total_worth(day.treats), day.meals, treated.meals)
     dues_cover_portions(day, treated.meals)
     prove every i, was in day.meals {
@@ -380,7 +316,7 @@ pub proof fn taking_back_undoes_a_treat(day: Day, treat: Treat) {
 
     if not day.is_shared_out() { return }
     if has_miss(day.meals) {
-      portions.limits_stay(day.allowance, day.meals, treated.meals)
+      miss_limit.limits_stay(day.allowance, day.meals, treated.meals)
     }
 
     prove every i in 0..day.meals.size { after.meals[i].portion == day.meals[i].portion }

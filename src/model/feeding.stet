@@ -5,6 +5,7 @@ import ./day { Day, dues_cover_portions, mark_missed, portioned, total_worth }
 import ./meal {
   Claim, Leftovers, Meal, Stamp, Status, closing_minute, last_call_minute, opening_minute,
 }
+import ./miss_limit
 import ./portions { reserved, spent, spent_on }
 
 pub type Refusal =
@@ -415,13 +416,7 @@ pub fn unskip_meal(day: Day, index: Int, minute: Int) -> Day {
 
   if unskip_refusal(day, index, minute) is some(refusal) { fail refusal }
   var meals = copy day.meals
-  if meals[index].missed_portion is none {
-    // The others give back what the skip gave them, even after a miss.
-    for edit other in meals {
-      if other.status is :waiting { other.portion = 0 }
-    }
-  }
-
+  if meals[index].missed_portion is none { meals = miss_limit.before_unskip(meals) }
   edit meal = meals[index]
   meal.status = if meal.missed_portion is none { :waiting } else { :missed }
   meal.missed_portion = none

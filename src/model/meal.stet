@@ -46,6 +46,8 @@ pub data Meal {
   // If it was skipped and then fed anyway, this is who had skipped it.
   earlier_skip: Stamp? = none,
 
+  // The last two are kept for the limit after a miss (miss_limit.stet).
+
   // How much the day's skips had added to its usual share, when it was last waiting. This is below
   // zero if a skip was taken back after an earlier meal had gained by it.
   skip_gain: Gain = 0,
@@ -73,8 +75,8 @@ pub fn Meal.eaten(self) -> Int {
   if @status is :fed(_) { @portion - (@leftovers?.amount else 0) } else { 0 }
 }
 
-// Whether it holds the later meals to their usual size. Recording or skipping a missed meal doesn't
-// end that.
+// Whether it puts the later meals under the limit after a miss (miss_limit.stet). Recording or
+// skipping a missed meal doesn't end that.
 pub fn Meal.counts_as_miss(self) -> Bool {
   @status is :missed
     or ((@was_recorded_later() or @status is :skipped(_)) and @missed_portion is not none)

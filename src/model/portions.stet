@@ -1,8 +1,7 @@
-// Spreads what's left of a day's food over the meals that are still to come.
-import ../../share/scoops {
-  Amount, Portion, deals_in_turn, even_part, first_share, last_shares, nth_share, quarter, undealt,
-}
-import ./meal { Gain, Meal }
+// Spreads what's left of a day's food over the meals that are still to come. After a miss,
+// miss_limit.stet may then hold them to less.
+import ../../share/scoops { Amount, deals_in_turn, even_part, first_share, quarter, undealt }
+import ./meal { Meal }
 
 part lemmas/portions
 
@@ -101,163 +100,6 @@ pub spec fn due(budget: Int, meals: [Meal], index: Int) -> Int {
       earlier.count(is_waiting),
     ) * quarter
   }
-}
-
-// What a waiting meal gets on a day without treats, taking the waiting meals to be the day's last.
-pub spec fn usual_share(allowance: Portion, meals: [Meal], index: Int) -> Int {
-  require 0 <= index < meals.size
-
-  quarters = usual_left(allowance, meals) / quarter
-  even_part(quarters, meals.count(is_waiting), meals[..index].count(is_waiting)) * quarter
-}
-
-// What the waiting meals get between them on such a day. That's their own shares and the skipped
-// meals', less as much of those as has already gone.
-pub spec fn usual_left(allowance: Int, meals: [Meal]) -> Int {
-  shares = undealt(allowance / quarter, meals.size, meals.size - meals.count(has_share_left))
-  max(0, min(allowance, shares * quarter - meals.sum(taken_from_skips)))
-}
-
-fn usual_portion(allowance: Portion, meals: [Meal], index: Int) -> Portion {
-  proved require 0 <= index < meals.size and is_waiting(meals[index])
-  claim result == usual_share(allowance, meals, index)
-
-  (sharers, ahead) = (meals.count(is_waiting), meals[..index].count(is_waiting))
-  nth_share(usual_total(allowance, meals), sharers, ahead)
-}
-
-fn usual_total(allowance: Portion, meals: [Meal]) -> Amount {
-  require meals.size >= 1
-  claim result == usual_left(allowance, meals)
-
-  gone = meals.sum(taken_from_skips)
-  (last_shares(allowance, meals.size, meals.count(has_share_left)) - gone).clamp(0, allowance)
-}
-
-// No meal is skipped, and none has taken a gain from a skip.
-pub spec fn has_no_skips(meals: [Meal]) -> Bool {
-  every meal in meals {
-    not meal.gave_up_share() and (is_waiting(meal) or meal.skip_gain == 0)
-  }
-}
-
-// What skips add to a waiting meal's usual share.
-pub spec fn gain(allowance: Portion, meals: [Meal], index: Int) -> Int {
-  require 0 <= index < meals.size
-
-  place = meals.size - meals.count(has_share_left) + meals[..index].count(is_waiting)
-  usual_share(allowance, meals, index) - even_part(allowance / quarter, meals.size, place) * quarter
-}
-
-fn has_share_left(meal: Meal) -> Bool { is_waiting(meal) or meal.gave_up_share() }
-
-fn taken_from_skips(meal: Meal) -> Gain {
-  if is_waiting(meal) { 0 } else if meal.gave_up_share() { meal.portion } else { meal.skip_gain }
-}
-
-// Each waiting meal is told its gain now, so that it takes that along once it's claimed or missed.
-// Otherwise the later meals would be allowed the whole of a skipped meal's share.
-pub fn note_gains(allowance: Portion, edit meals: List<Meal>) {
-  claim meals.size == old meals.size
-  claim every i, was in old meals {
-    meals[i] == if is_waiting(was) { Meal { ..was, skip_gain: meals[i].skip_gain } } else { was }
-  }
-
-  claim every i, was in old meals {
-    if is_waiting(was) { meals[i].skip_gain == gain(allowance, old meals, i) }
-  }
-
-  if meals.is_empty() { return }
-  (count, sharers) = (meals.size, meals.count(is_waiting))
-  (total, first) = (usual_total(allowance, meals), count - meals.count(has_share_left))
-  var ahead = 0
-  for i, edit meal in meals {
-    invariant ahead == (old meals)[..i].count(is_waiting)
-
-    if not is_waiting(meal) { continue }
-    meal.skip_gain = nth_share(total, sharers, ahead) - nth_share(allowance, count, first + ahead)
-    ahead += 1
-  }
-}
-
-pub fn has_miss(meals: [Meal]) -> Bool { meals.any(meal => meal.counts_as_miss()) }
-
-// A meal can be missed while it's small, and the treat that shrank it then be taken back. So that
-// the later meals don't make up for it even then, none is raised above this.
-pub fn limit_after_miss(allowance: Portion, meals: [Meal], index: Int) -> Portion {
-  proved require 0 <= index < meals.size and is_waiting(meals[index])
-
-  // It allows the meal's usual share and what it has had, and no more than some meal has had.
-  spec usual = usual_share(allowance, meals, index)
-  claim result >= usual and result >= meals[index].portion and result >= meals[index].peak
-  claim result == usual
-    or meals.any(meal => meal.status is :waiting and result <= max(meal.portion, meal.peak))
-
-  max(usual_portion(allowance, meals, index), level(meals, index))
-}
-
-// The least that a waiting meal has to be allowed, if they're all to stay even and none is to lose
-// what it has had.
-fn level(meals: [Meal], index: Int) -> Portion {
-  claim every i, meal in meals { asks_of(meal, i, index) <= result }
-  claim result == 0 or any i in 0..meals.size { asks_of(meals[i], i, index) == result }
-
-  var most: Portion = 0
-  for i, meal in meals { most = max(most, asks_of(meal, i, index)) }
-
-  most
-}
-
-// What the meal at `place` needs the one at `index` to be allowed. Odd quarters go to the earlier
-// meals, so a later one may have a quarter less.
-fn asks_of(meal: Meal, place: Int, index: Int) -> Int {
-  if not is_waiting(meal) { return 0 }
-  max(meal.portion, meal.peak) - if place < index { quarter } else { 0 }
-}
-
-// Holds each waiting meal to its limit. `before` is these meals before the food was spread.
-pub fn hold_back(allowance: Portion, before: [Meal], edit meals: List<Meal>) {
-  proved require before.size == meals.size
-  claim meals.size == old meals.size
-  claim every i, was in old meals {
-    meals[i]
-      == if is_waiting(before[i]) {
-        Meal { ..was, portion: min(was.portion, limit_after_miss(allowance, before, i)) }
-      } else {
-        was
-      }
-  }
-
-  for i, edit meal in meals {
-    if not is_waiting(before[i]) { continue }
-    meal.portion = min(meal.portion, limit_after_miss(allowance, before, i))
-  }
-}
-
-// Has each waiting meal remember its portion, if that's more than its usual share.
-pub fn with_peaks(allowance: Portion, meals: [Meal]) -> List<Meal> {
-  claim result.size == meals.size
-  claim every i, was in meals {
-    result[i]
-      == if is_waiting(was) { Meal { ..was, peak: peak_of(allowance, meals, i) } } else { was }
-  }
-
-  var noted = List<Meal>()
-  for i, meal in meals {
-    peak = if is_waiting(meal) { peak_of(allowance, meals, i) } else { meal.peak }
-    noted.push(Meal { ..meal, peak })
-  }
-
-  noted
-}
-
-pub fn peak_of(allowance: Portion, meals: [Meal], index: Int) -> Portion {
-  proved require 0 <= index < meals.size and is_waiting(meals[index])
-
-  meal = meals[index]
-  earlier = if has_miss(meals) { meal.peak } else { 0 }
-  is_above_usual = meal.portion > usual_portion(allowance, meals, index)
-  if is_above_usual { max(earlier, meal.portion) } else { earlier }
 }
 
 // Gives each claimed meal the portion that it was claimed with, or as much of that as there's room

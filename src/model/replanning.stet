@@ -3,6 +3,7 @@ import ../../share/plans { Allowance, Plan, are_close, minute_of }
 import ../../share/scoops { Portion, even_part, max_allowance, nth_share, quarter }
 import ./day { Day, mark_missed, portioned, usual_meals }
 import ./meal { Meal, are_distinct, are_in_order, closing_minute, last_call_minute, opening_minute }
+import ./miss_limit
 import ./portions { spent }
 import ./rows
 
@@ -30,11 +31,11 @@ pub fn first_day(plan: Plan, minute: Int) -> Day {
     (day.meals[i].status is :waiting) == (minute < closing_minute(day.meals, i))
   }
 
-  prove portions.has_no_skips(day.meals)
+  prove miss_limit.has_no_skips(day.meals)
   prove every i in 0..day.meals.size {
     day.meals[i].portion == even_part(plan.allowance / quarter, day.meals.size, i) * quarter
   } by {
-    portions.usual_after_usual(plan.allowance, day.meals, i)
+    miss_limit.usual_after_usual(plan.allowance, day.meals, i)
   }
 
   day
@@ -123,7 +124,8 @@ fn fitted(day: Day, plan: Plan, minute: Int) -> Day {
   today = for_today(all, day, minute)
   closed = close_overdue(today, day.meals, minute)
   spec unportioned = closed
-  changed = portioned(plan.allowance, with_old_portions(closed, day, plan.allowance), day.treats)
+  ready = miss_limit.before_new_plan(closed, day.meals, plan.allowance == day.allowance)
+  changed = portioned(plan.allowance, ready, day.treats)
 
   proof portions.same_totals(unportioned, changed.meals)
   prove every i in 0..today.size { closing_minute(changed.meals, i) == closing_minute(today, i) }
@@ -353,19 +355,6 @@ fn close_overdue(meals: [Meal], earlier: [Meal], minute: Int) -> List<Meal> {
   }
 
   marked
-}
-
-// Gives each waiting meal the portion that it had, or nothing if it's new, since that's what the
-// limit after a miss goes by. What it had earlier still doesn't count under another allowance.
-fn with_old_portions(meals: [Meal], day: Day, allowance: Allowance) -> List<Meal> {
-  claim result.size == meals.size and every i in 0..meals.size { result[i].continues(meals[i]) }
-
-  meals.map(meal => {
-    if meal.status is not :waiting { return copy meal }
-    was = day.meals.first_where(it => it.status is :waiting and it.shares_row(meal))
-    peak = if allowance == day.allowance { was?.peak else 0 } else { 0 }
-    Meal { ..meal, portion: was?.portion else 0, peak }
-  })
 }
 
 spec fn is_closed(meal: Meal, was: Meal, earlier: [Meal]) -> Bool {
