@@ -1,7 +1,7 @@
 // What one person's change may do to a day. `State.rules` holds every mutation to these. They're
 // written apart from the checks that the mutations make, so that one slip can't get past both.
 import ./day { Day }
-import ./meal { Leftovers, Meal, Stamp, Status }
+import ./meal { Meal }
 
 pub data Actor { id: Text, is_owner: Bool, now: Moment }
 
@@ -17,12 +17,16 @@ pub fn Actor.may_turn(self, before: Day?, after: Day?) -> Bool {
   @is_owner or keeps_others_deeds(earlier, after, @id, @now)
 }
 
+fn meal_in(day: Day?, name: Str) -> read Meal? {
+  (try day).meals.first_where(meal => meal.name == name)
+}
+
 // Each meal that's newly claimed or recorded is the user's own, and nobody had it. Each new
 // confirmation is of their own claim.
 fn claims_are_fair(before: Day?, after: Day, user_id: Str) -> Bool {
   after.meals.all(meal => {
     feeder = meal.feeder() else return true
-    earlier = status_in(before, meal.name)
+    earlier = meal_in(before, meal.name)?.status else :waiting
     earlier == meal.status
       or (feeder.user_id == user_id and match (earlier, meal.status) {
         (:waiting | :missed, :claimed(_)) => true
@@ -33,25 +37,16 @@ fn claims_are_fair(before: Day?, after: Day, user_id: Str) -> Bool {
   })
 }
 
-fn status_in(day: Day?, name: Str) -> Status {
-  saved = day else return :waiting
-  saved.meals.first_where(meal => meal.name == name)?.status else :waiting
-}
-
 // Each new note of leftovers is the user's own. Unless they're an owner, another person's is still
 // there, or its meal has been undone.
 fn Actor.notes_are_fair(self, before: Day?, after: Day) -> Bool {
   after.meals.all(meal => {
-    earlier = leftovers_in(before, meal.name)
+    earlier = meal_in(before, meal.name)?.leftovers
     if meal.leftovers == earlier { return true }
     if meal.leftovers is some(note) and note.stamp.user_id != @id { return false }
     replaced = earlier else return true
     replaced.stamp.user_id == @id or @is_owner or meal.status is not :fed(_)
   })
-}
-
-fn leftovers_in(day: Day?, name: Str) -> Leftovers? {
-  (try (try day).meals.first_where(meal => meal.name == name)).leftovers
 }
 
 // Only an owner skips a meal, in their own name and if nobody has it, or takes a skip back.
@@ -65,17 +60,14 @@ pub fn Actor.skips_are_fair(self, before: Day?, after: Day) -> Bool {
   }
 
   after.meals.all(meal => {
-    if meal.skipper() == skipper_in(before, meal.name) { return true }
-    @is_owner and match (status_in(before, meal.name), meal.status) {
+    was = meal_in(before, meal.name)
+    if meal.skipper() == was?.skipper() { return true }
+    @is_owner and match (was?.status else :waiting, meal.status) {
       (:waiting | :missed, :skipped(stamp)) => stamp.user_id == @id
       (:skipped(_), :waiting | :missed) => true
       else => false
     }
   })
-}
-
-fn skipper_in(day: Day?, name: Str) -> Stamp? {
-  (try (try day).meals.first_where(meal => meal.name == name)).skipper()
 }
 
 // Only a served meal has leftovers, and no more than was served.
@@ -100,7 +92,7 @@ fn keeps_others_deeds(before: Day, after: Day?, user_id: Str, now: Moment) -> Bo
       feeder = meal.feeder() else return true
       feeder.user_id == user_id
         or meal.is_stalled(now)
-        or status_in(after, meal.name) == meal.status
+        or meal_in(after, meal.name)?.status == meal.status
     })
 }
 
