@@ -5,6 +5,7 @@ import time { Date, TimeOfDay }
 import zone { LocalTime, Zone }
 import server/backend { User }
 import server/private_rows { Private, Reader }
+import ../share/days { Found }
 import ../share/plans { minute_of }
 import ./account
 import ./model/day { Day, Treat }
@@ -136,55 +137,56 @@ pub fn Viewer.minute_on(self, date: Date) -> Int {
   if date < @now.date { end_of_day } else if date > @now.date { 0 } else { minute_of(@now.time) }
 }
 
-// A pet's day as it stands now, or none if nothing has been done on it.
-pub fn Viewer.day(self, db: State, pet_id: Str, date: Date) -> Day? {
-  stored = try db.days.get((pet_id, date))
-  saved = stored.read(@reader) else panic("a day belongs to its pet's household")
-  saved.as_of(@minute_on(date))
+// To read a day, use `day`, or `today` if it's that. To change one, use `day_to_change`. Each gives
+// it as it stands now.
+pub fn Viewer.day(self, db: State, pet_id: Str, of_pet: Pet, date: Date) -> Found<Day> {
+  claim if result is :blank(_) { of_pet.added_on <= date }
+
+  if date == @now.date { return :logged(@today(db, pet_id, of_pet)) }
+  if @saved_day(db, pet_id, date) is some(saved) { return :logged(saved) }
+  if not @may_change(date) { return :absent }
+  plan = of_pet.plan_on(date) else return :absent
+  :blank(Day(plan).as_of(end_of_day))
 }
 
 pub fn Viewer.today(self, db: State, pet_id: Str, of_pet: Pet) -> Day {
-  @day(db, pet_id, @now.date) else Day(of_pet.profile.plan).as_of(minute_of(@now.time))
+  @saved_day(db, pet_id, @now.date) else Day(of_pet.profile.plan).as_of(minute_of(@now.time))
+}
+
+fn Viewer.saved_day(self, db: State, pet_id: Str, date: Date) -> Day? {
+  stored = try db.days.get((pet_id, date))
+  saved = stored.read(@reader) else panic("a day belongs to its pet's household")
+  saved.as_of(@minute_on(date))
 }
 
 // Yesterday can still be put right, since a meal may be claimed before midnight and confirmed
 // after.
 pub fn Viewer.may_change(self, date: Date) -> Bool { 0 <= time.days_between(date, @now.date) <= 1 }
 
-fn Viewer.is_yesterday(self, date: Date) -> Bool { time.days_between(date, @now.date) == 1 }
+// What a change does if it's for yesterday, and nothing was logged then. Only a recorded meal or a
+// treat can be a day's first entry.
+pub type IfBlank = refuse | begin
 
-// Yesterday as its first entry would find it, with every meal missed. This is none for any other
-// day, or if the pet hadn't been added.
-pub fn Viewer.blank_day(self, of_pet: Pet, date: Date) -> Day? {
-  claim if result is not none { of_pet.added_on <= date }
-
-  if not @is_yesterday(date) { return none }
-  Day(try of_pet.plan_on(date)).as_of(end_of_day)
-}
-
-pub fn day_to_change(db: State, user: User, now: Moment, pet_id: Str, date: Date) -> (Viewer, Day) {
-  (viewer, found) = pet(db, user, now, pet_id)
-  recent = viewer.recent_day(db, pet_id, found, date)
-  (viewer, recent)
-}
-
-fn Viewer.recent_day(self, db: State, pet_id: Str, of_pet: Pet, date: Date) -> Day {
-  if date == @now.date { return @today(db, pet_id, of_pet) }
-  if @may_change(date) and @day(db, pet_id, date) is some(saved) { return saved }
-  fail another_day()
+pub fn Viewer.day_to_change(
+  self,
+  db: State,
+  pet_id: Str,
+  of_pet: Pet,
+  date: Date,
+  if_blank: IfBlank,
+) -> Day {
+  if not @may_change(date) { fail another_day() }
+  match take @day(db, pet_id, of_pet, date) {
+    :logged(day) => day
+    :blank(day) if if_blank is :begin => day
+    :absent if if_blank is :begin =>
+      fail calls.invalid("That's before {of_pet.profile.name} was added.")
+    else => fail another_day()
+  }
 }
 
 fn another_day() -> calls.CallError {
   calls.invalid("That's for another day. Please look at today's board.")
-}
-
-// The day for an entry that may be yesterday's first.
-pub fn Viewer.day_to_add_to(self, db: State, pet_id: Str, of_pet: Pet, date: Date) -> Day {
-  if not @is_yesterday(date) or db.days.has((pet_id, date)) {
-    return @recent_day(db, pet_id, of_pet, date)
-  }
-
-  @blank_day(of_pet, date) else fail calls.invalid("That's before {of_pet.profile.name} was added.")
 }
 
 pub fn Viewer.save_day(self, edit db: State, pet_id: Str, date: Date, take changed: Day) {

@@ -1,18 +1,18 @@
 // The front screen's query.
 import time { Date }
 import server/backend { Now, User }
+import ../share/days { Found }
 import ../share/profiles { Profile }
 import ./access { Viewer }
-import ./diary { ShownDay, show_day }
+import ./diary { ShownDay, show_day, show_found }
 import ./state { Pet, State }
 
 pub data PetCard {
   key id: Text,
   profile: Profile,
   today: ShownDay,
-  yesterday: ShownDay?,        // It's none if nothing was logged.
-  blank_yesterday: ShownDay?,  // If so, this is what there is to fill in.
-  is_new: Bool,                // It was added today.
+  yesterday: Found<ShownDay>,
+  is_new: Bool,  // It was added today.
 }
 
 pub data Board { key id: Text, name: Text, date: Date, is_owner: Bool, pets: List<PetCard> }
@@ -34,13 +34,11 @@ export query today(user: User, db: State, now: Now) -> List<Board> {
 
 fn card(db: State, viewer: Viewer, id: Str, pet: Pet) -> PetCard {
   date = viewer.now.date.plus_days(-1) else panic("today isn't the calendar's first day")
-  yesterday = diary.saved_day(db, viewer, id, date)
   PetCard {
     id,
     profile: pet.profile,
     today: show_day(db, viewer, viewer.now.date, viewer.today(db, id, pet)),
-    blank_yesterday: if yesterday is none { diary.blank_day(db, viewer, pet, date) } else { none },
-    yesterday,
+    yesterday: show_found(db, viewer, date, viewer.day(db, id, pet, date)),
     is_new: pet.added_on >= viewer.now.date,
   }
 }

@@ -186,7 +186,7 @@ test "a meal that's claimed before midnight and confirmed after counts for its o
     expect tab.is_visible("Yesterday's Dinner was claimed by you at 11:58 PM, and isn't confirmed.")
     tab.click("I served 1 scoop")
     expect tab.texts(css(".legend li")) == ["Left 3"]
-    expect home.ann.send(Server.board.today())[0].pets[0].yesterday?.totals.meals == 8
+    expect home.ann.send(Server.board.today())[0].pets[0].yesterday.if_logged()?.totals.meals == 8
   })
 }
 

@@ -74,7 +74,7 @@ test "whatever happens to the day after a cut, its feeder is stopped just once" 
     if not is_before_press { happen(event, home, bo) }
     tab.click("I served ½ scoop")
     card = copy bo.send(Server.board.today())[0].pets[0]
-    expect (card.yesterday else card.today).totals.meals == 4
+    expect (card.yesterday.if_logged() else card.today).totals.meals == 4
   })
 }
 
@@ -256,7 +256,7 @@ test "yesterday's dinner is recorded against yesterday's allowance" with test_ta
     tab.click("Record it")
     expect tab.texts(css(".left-today dd")) == ["6 scoops", "of 6 scoops"]
     expect tab.texts(css(".meals .amount")) == ["2 scoops", "2 scoops", "2 scoops"]
-    expect bo.send(Server.board.today())[0].pets[0].yesterday?.totals.allowance == 24
+    expect bo.send(Server.board.today())[0].pets[0].yesterday.if_logged()?.totals.allowance == 24
     tab.click("History")
     expect tab.texts(css("tbody tr:last-child td")) == ["Mon, Mar 1", "3", "1", "1 over"]
   })
@@ -311,7 +311,8 @@ test "however a meal is cut, and whenever its feeder comes back, they can record
     tab.click("Record it")
 
     past = bo.send(Server.history.fortnight(home.rex, none))
-    day = past?.entries[0].day else panic("Rex has no history")
+    :logged(day) =
+      (past else panic("Rex has no history")).entries[0].day else panic("nothing was logged")
     expect day.meals[2].phase is :fed(by) and by.is_you
     expect day.totals.meals == 16 + served and day.totals.over == served - cut
   })

@@ -1,5 +1,6 @@
 // A pet's day as the page shows it, with names in place of ids and times on the household's clock.
 import time { Date, TimeOfDay }
+import ../share/days { Found }
 import ../share/plans { minute_of }
 import ../share/scoops { quarter }
 import ./access { Viewer }
@@ -9,7 +10,7 @@ import ./model/feeding
 import ./model/household
 import ./model/meal { Meal, Stamp, opening_minute }
 import ./model/portions { shortfall }
-import ./state { Pet, State }
+import ./state { State }
 
 // Who did something, and when.
 pub data Deed { name: Text, is_you: Bool, time: TimeOfDay }
@@ -72,14 +73,12 @@ pub data ShownDay {
   treats: List<ShownTreat>,
 }
 
-// Gives none if nothing was done on that day.
-pub fn saved_day(db: State, viewer: Viewer, pet_id: Str, date: Date) -> ShownDay? {
-  show_day(db, viewer, date, try viewer.day(db, pet_id, date))
-}
-
-// What there is to fill in, for a day on which nothing was done.
-pub fn blank_day(db: State, viewer: Viewer, pet: Pet, date: Date) -> ShownDay? {
-  show_day(db, viewer, date, try viewer.blank_day(pet, date))
+pub fn show_found(db: State, viewer: Viewer, date: Date, found: Found<Day>) -> Found<ShownDay> {
+  match found {
+    :logged(day) => :logged(show_day(db, viewer, date, day))
+    :blank(day) => :blank(show_day(db, viewer, date, day))
+    :absent => :absent
+  }
 }
 
 pub fn show_day(db: State, viewer: Viewer, date: Date, day: Day) -> ShownDay {

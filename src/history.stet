@@ -1,16 +1,16 @@
 // A pet's past days, two weeks at a time.
 import time { Date }
 import server/backend { Now, User }
+import ../share/days { Found }
 import ./access { Viewer }
 import ./account
-import ./diary { ShownDay, show_day }
+import ./diary { ShownDay, show_found }
 import ./model/day { Day }
 import ./state { Pet, State }
 
 const days_shown = 14
 
-// `day` is none if nothing was logged. If that was yesterday, `blank` is what there is to fill in.
-pub data Entry { key date: Date, day: ShownDay?, blank: ShownDay? }
+pub data Entry { key date: Date, day: Found<ShownDay> }
 
 // What one person has given. `treat_worth` is what their treats add up to.
 pub data Tally { key id: Text, name: Text, meals: Int = 0, treats: Int = 0, treat_worth: Int = 0 }
@@ -36,10 +36,9 @@ export query fortnight(user: User, db: State, now: Now, pet_id: Text?, until: Da
 
   var entries = List<Entry>(), tallies = Map<Text, Tally>()
   for date in first.through(last) {
-    found: Day? = if date == today { viewer.today(db, id, pet) } else { viewer.day(db, id, date) }
-    blank = if found is none { diary.blank_day(db, viewer, pet, date) } else { none }
-    entries.push(Entry { date, day: found.map(day => show_day(db, viewer, date, day)), blank })
-    if found is some(day) { count_deeds(db, day, edit tallies) }
+    found = viewer.day(db, id, pet, date)
+    entries.push(Entry { date, day: show_found(db, viewer, date, found) })
+    if found is :logged(day) { count_deeds(db, day, edit tallies) }
   }
 
   History {

@@ -112,14 +112,14 @@ test "a new pet's first dinner is in its history, though its time zone had to be
     home.feed(home.ann, "Dinner")
     set_clock("20:00", day: 2)
     past = home.ann.send(Server.history.fortnight(home.rex, none)) else panic("Rex has no history")
-    expect past.entries.map(entry => entry.day?.totals.meals else -1) == [8, 0]
+    expect past.entries.map(entry => entry.day.if_logged()?.totals.meals else -1) == [8, 0]
   })
 }
 
 // Pages back through all of Rex's history.
 fn treats_on_record(home: Home, until: Date? = none) -> Int {
   past = home.ann.send(Server.history.fortnight(home.rex, until)) else panic("Rex has no history")
-  count = past.entries.sum(entry => entry.day?.treats.size else 0)
+  count = past.entries.sum(entry => entry.day.if_logged()?.treats.size else 0)
   if past.earlier is some(date) { count + treats_on_record(home, date) } else { count }
 }
 

@@ -5,7 +5,7 @@ import time { Date, TimeOfDay }
 import server/backend { Tx, User }
 import ../share/portion_codes { code_for }
 import ../share/scoops
-import ./access { Viewer }
+import ./access { IfBlank, Viewer }
 import ./diary { Bowl, Taken }
 import ./model/day { Day }
 import ./model/feeding { Refusal }
@@ -80,13 +80,13 @@ export mutation record(
   portion: Int,
   given_at: TimeOfDay,
 ) {
-  claim if find_to_record(old db, user, old tx.now, slot) returns (_, found, place) {
+  claim if find(old db, user, old tx.now, slot, if_blank: :begin) returns (_, found, place) {
     if found.meals[place].feeder() is some(winner) {
       fails CallError(reply) and names_winner(reply.message, old db, user.id, winner.user_id)
     }
   }
 
-  (viewer, day, index) = find_to_record(db, user, tx.now, slot)
+  (viewer, day, index) = find(db, user, tx.now, slot, if_blank: :begin)
   minute = viewer.minute_on(slot.date)
 
   // If someone has the meal, that matters more than a mistake in the time.
@@ -182,22 +182,19 @@ export mutation unskip_meal(user: User, edit db: State, edit tx: Tx, slot: Slot)
   viewer.save_day(edit db, slot.pet_id, slot.date, restored)
 }
 
-fn find(db: State, user: User, now: Moment, slot: Slot) -> (Viewer, Day, Int) {
-  (viewer, day) = access.day_to_change(db, user, now, slot.pet_id, slot.date)
-  index = index_of(day, slot.name)
-  (viewer, day, index)
-}
-
-fn find_to_record(db: State, user: User, now: Moment, slot: Slot) -> (Viewer, Day, Int) {
+// Gives the meal's day, and its index there.
+fn find(
+  db: State,
+  user: User,
+  now: Moment,
+  slot: Slot,
+  if_blank: IfBlank = :refuse,
+) -> (Viewer, Day, Int) {
   (viewer, pet) = access.pet(db, user, now, slot.pet_id)
-  day = viewer.day_to_add_to(db, slot.pet_id, pet, slot.date)
-  index = index_of(day, slot.name)
-  (viewer, day, index)
-}
-
-fn index_of(day: Day, name: Str) -> Int {
-  day.meals.find_where(meal => meal.name == name)
+  day = viewer.day_to_change(db, slot.pet_id, pet, slot.date, if_blank)
+  index = day.meals.find_where(meal => meal.name == slot.name)
     else fail calls.invalid("That meal is no longer on the plan.")
+  (viewer, day, index)
 }
 
 fn explain(db: State, viewer: Viewer, meal: Str, refusal: Refusal) -> CallError {

@@ -58,7 +58,7 @@ fn apply_plan(edit db: State, viewer: Viewer, id: Str, old_pet: Pet, plan: Plan)
   for (_, date) in db.days.all().under(id).from((id, today)).keys() {
     invariant db.has_same_days_except(old db, id)
 
-    day = viewer.day(db, id, date) else panic("that day was just listed")
+    :logged(day) = viewer.day(db, id, old_pet, date) else panic("that day was just listed")
     changed = replanned(day, old_pet.profile.plan, plan, viewer.minute_on(date))
     viewer.save_day(edit db, id, date, changed)
   }

@@ -40,7 +40,7 @@ fn add(edit db: State, edit tx: Tx, user: User, pet_id: Str, given: Given, when:
   (viewer, pet) = access.pet(db, user, tx.now, pet_id)
   (name, worth) = name_and_worth(given, pet.profile.plan)
   date = when?.date else viewer.now.date
-  day = viewer.day_to_add_to(db, pet_id, pet, date)
+  day = viewer.day_to_change(db, pet_id, pet, date, :begin)
   if day.treats.size >= max_treats_a_day {
     whose = if date == viewer.now.date { "today's" } else { "yesterday's" }
     fail calls.invalid("A day has room for {max_treats_a_day} treats, and {whose} is full.")
@@ -64,7 +64,8 @@ fn name_and_worth(given: Given, plan: Plan) -> (Name, TreatWorth) {
 }
 
 export mutation take_back(user: User, edit db: State, edit tx: Tx, logged: Logged) {
-  (viewer, day) = access.day_to_change(db, user, tx.now, logged.pet_id, logged.date)
+  (viewer, pet) = access.pet(db, user, tx.now, logged.pet_id)
+  day = viewer.day_to_change(db, logged.pet_id, pet, logged.date, :refuse)
   treat = day.treats.first_where(it => it.id == logged.id) else return
   viewer.check_may_take_back(treat)
   viewer.save_day(edit db, logged.pet_id, logged.date, day.without_treat(logged.id))

@@ -11,7 +11,7 @@ import ./treats { When }
 with scenarios
 
 fn yesterday_of(home: Home) -> ShownDay? {
-  copy home.ann.send(Server.board.today())[0].pets[0].yesterday
+  copy home.ann.send(Server.board.today())[0].pets[0].yesterday.if_logged()
 }
 
 test "a day with nothing logged is filled in on the plan that it had, and today stays as it is"

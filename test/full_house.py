@@ -84,16 +84,17 @@ def fill_household():
         slot = {"pet_id": pets[1], "date": day["date"], "name": meal["name"]}
         assert not call("meals/record", slot=slot, portion=160, given_at="00:00")
         card = call("board/today")[0]["pets"][1]
-        shown = card["today"] if card["today"]["date"] == day["date"] else card["yesterday"]
+        shown = card["today"] if card["today"]["date"] == day["date"] else card["yesterday"]["logged"]
         refusal = call("meals/note_leftovers", slot=slot, seen=shown["meals"][i]["bowl"], amount=160)
         assert not refusal, refusal
     print(f"Recording a full day's meals and leftovers took {(time.monotonic() - started) * 1000:.0f} ms.")
     entries = call("history/fortnight", pet_id=pets[1], until=day["date"])["entries"]
-    assert entries[-1]["day"]["totals"]["meals"] == 0 and entries[-1]["day"]["meals"][0]["portion"] == 160
+    shown = entries[-1]["day"]["logged"]
+    assert shown["totals"]["meals"] == 0 and shown["meals"][0]["portion"] == 160
 
     # Each is undone, though not by someone who hadn't seen its leftovers.
     started = time.monotonic()
-    for meal in entries[-1]["day"]["meals"]:
+    for meal in shown["meals"]:
         if not (taken := meal.get("taken")):
             continue
         slot = {"pet_id": pets[1], "date": day["date"], "name": meal["name"]}

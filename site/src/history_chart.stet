@@ -16,14 +16,14 @@ pub view Chart(entries: List<Entry>, picked: Date?, on.pick: Date) {
         on.click={on.pick(entry.date)}
       >
         <span class="bar">
-          if entry.day?.totals is some(totals) {
+          if entry.day.if_logged()?.totals is some(totals) {
             <span class="fill-meals" style.height="{percent(totals.meals, @tallest)}%"></span>
             <span class="fill-treats" style.height="{percent(totals.treats, @tallest)}%"></span>
             <span class="limit" style.bottom="{percent(totals.allowance, @tallest)}%"></span>
           }
         </span>
         <span class="total">
-          if entry.day?.totals is some(totals) {
+          if entry.day.if_logged()?.totals is some(totals) {
             {figure(totals.meals + totals.treats)}
           } else {
             "–"
@@ -41,7 +41,7 @@ pub view Chart(entries: List<Entry>, picked: Date?, on.pick: Date) {
 }
 
 fn height(entry: Entry) -> Int {
-  day = entry.day else return 0
+  :logged(day) = entry.day else return 0
   day.totals.allowance + day.totals.over
 }
 

@@ -70,7 +70,7 @@ view Fortnight(past: History, kinds: List<TreatKind>) {
 view DayDetail(pet_id: Text, kinds: List<TreatKind>, entry: Entry) {
   <section class="card stack">
     <h2>{locale.date(entry.date, :full)}</h2>
-    <DayLog pet_id={pet_id} kinds={kinds} logged={entry.day} blank={entry.blank}/>
+    <DayLog pet_id={pet_id} kinds={kinds} found={entry.day}/>
   </section>
 }
 

@@ -13,7 +13,7 @@ data Row { date: Date, meals: Int = 0, treats: Int = 0, note: Text, warning: Tex
 Row is fields.Fields
 
 fn Row.new(entry: Entry) -> Row {
-  day = entry.day
+  :logged(day) = entry.day
     else return Row { date: entry.date, note: "Nothing logged", warning: "Nothing logged" }
   var notes = List<Text>(), skips = List<Text>()
   for meal in day.meals {

@@ -19,7 +19,7 @@ pub view LooseEnds(pet: PetCard, edit measured: Measured) {
       measured={edit @measured}
     />
   }
-  if pet.yesterday is some(day) {
+  if pet.yesterday is :logged(day) {
     for meal in day.meals if meal.phase is :claimed(_) or not @has_eaten_today {
       <LooseEnd
         pet={pet}

@@ -48,7 +48,7 @@ pub view FeedButtons(pet: PetCard, date: Date, meal: ShownMeal, edit measured: M
 pub fn is_offered(pet: PetCard, meal: ShownMeal) -> Bool {
   meal.may_claim
     and not pet.today.meals.any(is_being_fed)
-    and not (pet.yesterday is some(day) and day.meals.any(is_being_fed))
+    and not (pet.yesterday is :logged(day) and day.meals.any(is_being_fed))
 }
 
 // The feeder is looking at the bowl, so they may not notice that the portion has changed. If it
