@@ -24,7 +24,7 @@ pub type Phase =
   | missed
   | skipped(Deed)
   | not_needed  // Treats have left nothing for it.
-  | untracked   // It was over before it was put on the plan.
+  | unrecorded  // It was over before it was put on the plan.
 
 // How much the pet left, and who says so.
 pub data Note { amount: Int, written: Deed }
@@ -195,9 +195,9 @@ fn phase_of(db: State, viewer: Viewer, date: Date, day: Day, index: Int) -> Phas
   spec actual = day.meals[index]
   spec spoken_for =
     day.meals.sum(it => it.portion) + shortfall(day.meals) + day.treats.sum(it => it.worth)
-  claim (result is :missed | :untracked)
+  claim (result is :missed | :unrecorded)
     == (actual.status is :missed and (actual.portion > 0 or spoken_for + quarter <= day.allowance))
-  claim if result is :untracked { actual.was_added_late }
+  claim if result is :unrecorded { actual.began_unrecorded }
 
   meal = day.meals[index]
   opens = opening_minute(day.meals, index)
@@ -210,7 +210,7 @@ fn phase_of(db: State, viewer: Viewer, date: Date, day: Day, index: Int) -> Phas
       :upcoming(TimeOfDay.from_ms_since_midnight(opens * 60_000))
     :waiting => if meal.portion == 0 { :not_needed } else { :due }
     :missed if meal.portion == 0 and not day.has_spare_food() => :not_needed
-    :missed => if meal.was_added_late { :untracked } else { :missed }
+    :missed => if meal.began_unrecorded { :unrecorded } else { :missed }
   }
 }
 

@@ -113,7 +113,7 @@ pub view SkipButton(pet_id: Text, date: Date, meal: ShownMeal) {
 // Once a meal's hours are over, its skip can't be taken back, so this asks first.
 fn skip_meal(slot: Slot, phase: Phase) {
   detail = "Its hours are over, so this can't be taken back, and later meals won't make up for it."
-  if phase is not :missed | :untracked
+  if phase is not :missed | :unrecorded
       or await dialog.confirm("Skip {slot.name}?", detail: detail, accept: "Skip it") {
     await Server.meals.skip_meal(slot)
   }

@@ -19,7 +19,7 @@ pub view MealList(pet_id: Text, day: ShownDay, is_blank: Bool = false) {
 }
 
 view MealRow(pet_id: Text, date: Date, meal: ShownMeal, is_blank: Bool) {
-  (tone, icon) = mark(if is_blank { :untracked } else { meal.phase })
+  (tone, icon) = mark(if is_blank { :unrecorded } else { meal.phase })
 
   <li>
     <span class="mark tone-{tone.name}"><Icon name={icon}/></span>
@@ -35,7 +35,7 @@ view MealRow(pet_id: Text, date: Date, meal: ShownMeal, is_blank: Bool) {
     }
     <span
       class="amount"
-      class.unserved={meal.phase is :missed | :refused(_) | :skipped(_) | :untracked}
+      class.unserved={meal.phase is :missed | :refused(_) | :skipped(_) | :unrecorded}
     >
       {scoops.text(meal.portion)}
     </span>
@@ -50,11 +50,11 @@ view MealRow(pet_id: Text, date: Date, meal: ShownMeal, is_blank: Bool) {
 }
 
 table mark(phase: Phase) -> (Tone, icons.Drawing) {
-  :upcoming(_)              => (:quiet, icons.clock)
-  :due                      => (:calm, icons.bell)
-  :claimed(_)               => (:busy, icons.hand)
-  :fed(_)                   => (:good, icons.check)
-  :missed or :refused(_)    => (:bad, icons.x)
-  :skipped(_)               => (:quiet, icons.skip_forward)
-  :not_needed or :untracked => (:quiet, icons.minus)
+  :upcoming(_)               => (:quiet, icons.clock)
+  :due                       => (:calm, icons.bell)
+  :claimed(_)                => (:busy, icons.hand)
+  :fed(_)                    => (:good, icons.check)
+  :missed or :refused(_)     => (:bad, icons.x)
+  :skipped(_)                => (:quiet, icons.skip_forward)
+  :not_needed or :unrecorded => (:quiet, icons.minus)
 }

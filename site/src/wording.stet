@@ -45,7 +45,8 @@ pub fn answer(pet: Str, meal: ShownMeal) -> Answer {
     :missed => Answer(:bad, "No, {pet} missed a meal", "{meal.name} was due at {time}.")
     :skipped(by) => Answer(:quiet, "{meal.name} is skipped", "It was skipped by {byline(by)}.")
     :not_needed => Answer(:warning, "No meal for now", "There's not enough left for {meal.name}.")
-    :untracked => Answer(:quiet, "Not recorded", "{meal.name} was over before it was on the board.")
+    :unrecorded =>
+      Answer(:quiet, "Not recorded", "{meal.name} was over before it was on the board.")
   }
 }
 
@@ -63,7 +64,7 @@ pub fn status(meal: ShownMeal) -> Text {
     :refused(by) => "Refused. Served by {feeder(meal, by)}"
     :missed => "Missed"
     :skipped(by) => "Skipped by {byline(by)}"
-    :untracked => "Not recorded"
+    :unrecorded => "Not recorded"
   }
 }
 

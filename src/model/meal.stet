@@ -1,5 +1,6 @@
 // One meal of one day, and the hours in which it can be served.
 import time { TimeOfDay }
+import server/store
 import ../../share/plans { minute_of }
 import ../../share/scoops { Portion, max_allowance, quarter }
 
@@ -23,8 +24,9 @@ pub data Meal {
   portion: Portion,
   status: Status = :waiting,
 
-  // Its time had already gone when it was put on the plan, so nobody is blamed for missing it.
-  was_added_late: Bool = false,
+  // Its time had already gone when it was put on the day, so nobody is blamed for missing it. For
+  // as long as it's missed, it's called "not recorded" instead.
+  began_unrecorded: Bool = false,
 
   // If it was missed and then claimed late, recorded or skipped, this is what had been set aside
   // for it.
@@ -57,6 +59,8 @@ pub data Meal {
   peak: Portion = 0,
 }
 
+pub Meal is store.Row { began_unrecorded as "was_added_late" }
+
 pub fn Meal.is_called(self, name: Str) -> Bool { @name.trim() == name.trim() }
 
 pub fn Meal.shares_row(self, other: Meal) -> Bool {
@@ -65,7 +69,7 @@ pub fn Meal.shares_row(self, other: Meal) -> Bool {
 
 pub fn Meal.is_to_come(self) -> Bool { @status is :waiting | :claimed(_) }
 
-pub fn Meal.is_unrecorded(self) -> Bool { @status is :missed and @was_added_late }
+pub fn Meal.is_unrecorded(self) -> Bool { @status is :missed and @began_unrecorded }
 
 pub fn Meal.was_recorded_later(self) -> Bool {
   @status is :fed(_) and @unclaimed_portion is not none

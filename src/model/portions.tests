@@ -49,7 +49,7 @@ fn now_as(was: Meal, day: Day) -> Meal {
 // An owner can correct a meal that wasn't recorded, by a new allowance or by moving it to a time
 // that's still to come.
 fn forget_corrected(edit missed: Map<Text, Int>, before: Day, after: Day) {
-  for was in before.meals.filter(it => it.status is :missed and it.was_added_late) {
+  for was in before.meals.filter(it => it.status is :missed and it.began_unrecorded) {
     meal = now_as(was, after)
     if after.allowance != before.allowance or (meal.status is :waiting and meal.time != was.time) {
       _ = missed.swap_remove(was.name)

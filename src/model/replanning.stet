@@ -139,7 +139,7 @@ fn fitted(day: Day, plan: Plan, minute: Int) -> Day {
 
 spec fn has_happened(meal: Meal) -> Bool {
   meal.status is :claimed(_) | :fed(_) | :skipped(_)
-    or (meal.status is :missed and not meal.was_added_late)
+    or (meal.status is :missed and not meal.began_unrecorded)
 }
 
 // It's one of those meals, which is either as it was or has just been missed.
@@ -261,7 +261,7 @@ fn moved(meal: Meal, day: Day, usual: [Meal]) -> Meal {
     return renamed
   }
 
-  Meal { ..renamed, time: row.time, status: :waiting, was_added_late: false }
+  Meal { ..renamed, time: row.time, status: :waiting, began_unrecorded: false }
 }
 
 // Adds the plan's other meals to those that are kept.
@@ -348,9 +348,9 @@ fn close_overdue(meals: [Meal], earlier: [Meal], minute: Int) -> List<Meal> {
         ..meal,
         portion: was.portion,
         skip_gain: was.skip_gain,
-        was_added_late: false,
+        began_unrecorded: false,
       }
-      none => meal.was_added_late = true
+      none => meal.began_unrecorded = true
     }
   }
 
@@ -358,14 +358,14 @@ fn close_overdue(meals: [Meal], earlier: [Meal], minute: Int) -> List<Meal> {
 }
 
 spec fn is_closed(meal: Meal, was: Meal, earlier: [Meal]) -> Bool {
-  if meal.was_added_late {
-    meal == Meal { ..was, status: :missed, was_added_late: true }
+  if meal.began_unrecorded {
+    meal == Meal { ..was, status: :missed, began_unrecorded: true }
       and every i in 0..earlier.size { not was_on_offer(was, earlier, i) }
   } else {
     meal == Meal {
       ..was,
       status: :missed,
-      was_added_late: false,
+      began_unrecorded: false,
       portion: meal.portion,
       skip_gain: meal.skip_gain,
     }

@@ -21,7 +21,7 @@ pub fn changed_at(time: Str, day: Day, plan: Plan, from: Plan = three_meals()) -
 test "a pet that's added in the afternoon doesn't get the whole day's food at dinner" {
   day = added_at("17:00")
   expect sizes(day) == "1 1 1" and day.totals().left == 8
-  expect day.meals.map(meal => meal.was_added_late) == [true, true, false]
+  expect day.meals.map(meal => meal.began_unrecorded) == [true, true, false]
   expect sizes(changed_at("17:05", day, Plan { ..three_meals(), allowance: 12 })) == "½ ½ ½"
 }
 
