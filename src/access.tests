@@ -56,7 +56,7 @@ test "a stranger, a past sitter and someone who was removed learn nothing of a h
       home.ann.send(Server.people.remove(home.id, id_of(removed)))
       home.feed(home.ann, "Breakfast")
       bowl = bowl_seen_by(home.ann, "Breakfast")
-      taken = copy home.today().meals[0].taken
+      served = copy home.today().meals[0].phase
       move_clock(24h)
       outsiders = [joined("Mal"), removed, past_sitter, anonymous()]
       newcomer = joined("Gran")
@@ -80,7 +80,7 @@ test "a stranger, a past sitter and someone who was removed learn nothing of a h
           outsider.post_call(Server.meals.record_more(breakfast, 8)),
           outsider.post_call(Server.meals.record(breakfast, 8, at("08:00"))),
           outsider.post_call(Server.meals.note_leftovers(breakfast, bowl, 2)),
-          outsider.post_call(Server.meals.reopen(breakfast, Seen.of(taken))),
+          outsider.post_call(Server.meals.reopen(breakfast, Seen.of(served))),
           outsider.post_call(Server.meals.skip_meal(home.meal("Lunch"))),
           outsider.post_call(Server.meals.unskip_meal(home.meal("Dinner"))),
           outsider.post_call(Server.treats.record(home.rex, :one_off("Crust", 1), none)),
@@ -178,10 +178,7 @@ fn set_up_served_meal(home: Home) {
   undo_breakfast(home)
   home.record(home.ann, "Breakfast", 8, "08:00")
   amounts: List<Int?> = [2, none]
-  for amount in amounts {
-    bowl = home.today().meals[0].bowl else panic("it was just served")
-    home.ann.send(Server.meals.note_leftovers(home.meal("Breakfast"), Seen.of(bowl), amount))
-  }
+  for amount in amounts { home.note(home.ann, "Breakfast", amount) }
 }
 
 // A link works once, so a second is left open for the search.

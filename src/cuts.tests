@@ -313,7 +313,7 @@ test "however a meal is cut, and whenever its feeder comes back, they can record
     past = bo.send(Server.history.fortnight(home.rex, none))
     :logged(day) =
       (past else panic("Rex has no history")).entries[0].day else panic("nothing was logged")
-    expect day.meals[2].phase is :fed(by) and by.is_you
+    expect day.meals[2].phase is :fed(serving) and serving.bowl.served.is_you
     expect day.totals.meals == 16 + served and day.totals.over == served - cut
   })
 }

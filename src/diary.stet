@@ -15,26 +15,29 @@ import ./state { State }
 // Who did something, and when.
 pub data Deed { name: Text, is_you: Bool, time: TimeOfDay }
 
-pub type Phase =
-  | upcoming(opens: TimeOfDay)
-  | due
-  | claimed(Deed)
-  | fed(Deed)
-  | refused(Deed)  // It was served, and the pet left all of it.
-  | missed
-  | skipped(Deed)
-  | not_needed  // Treats have left nothing for it.
-  | unrecorded  // It was over before it was put on the plan.
+// `at` tells it from a later claim that looks the same.
+pub data ShownClaim { by: Deed, at: Moment }
 
 // How much the pet left, and who says so.
 pub data Note { amount: Int, written: Deed }
 
-// A meal that was served. Whoever notes its leftovers is going by all of this.
+// What was served. Whoever notes its leftovers is going by all of this.
 pub data Bowl { served: Deed, portion: Int, note: Note? }
 
-// A claim or a serving. Whoever takes it back is going by all of this. `at` and `record_id` tell it
-// from a later one that looks the same.
-pub data Taken { by: Deed, at: Moment, record_id: Text?, bowl: Bowl? }
+// `at` and `record_id` tell it from a later serving that looks the same.
+pub data Serving { bowl: Bowl, at: Moment, record_id: Text? }
+
+// Whoever takes back a claim or a serving is going by all of this.
+pub type Phase =
+  | upcoming(opens: TimeOfDay)
+  | due
+  | claimed(ShownClaim)
+  | fed(Serving)
+  | refused(Serving)  // The pet left all of it.
+  | missed
+  | skipped(Deed)
+  | not_needed  // Treats have left nothing for it.
+  | unrecorded  // It was over before it was put on the plan.
 
 // What the form for recording a meal starts with.
 pub data Suggestion { portion: Int, time: TimeOfDay }
@@ -45,8 +48,6 @@ pub data ShownMeal {
   portion: Int,
   cut_from: Int?,  // What it was claimed with, if it now has less.
   phase: Phase,
-  bowl: Bowl?,
-  taken: Taken?,
   has_opened: Bool,  // Even a missed meal may not have, if the clock has been moved back.
   is_stalled: Bool,
   was_recorded_later: Bool,
@@ -112,7 +113,7 @@ fn show_meal(db: State, viewer: Viewer, date: Date, day: Day, index: Int) -> Sho
 
   (meal, may_change) = (day.meals[index], viewer.may_change(date))
   phase = phase_of(db, viewer, date, day, index)
-  may_record = may_change and phase is :claimed(by) and by.is_you
+  is_own_claim = phase is :claimed(held) and held.by.is_you
   cut_from: Int? = match meal.status {
     :claimed(held) if held.portion > meal.portion => held.portion
     else => none
@@ -124,39 +125,18 @@ fn show_meal(db: State, viewer: Viewer, date: Date, day: Day, index: Int) -> Sho
     portion: meal.portion,
     cut_from,
     phase,
-    bowl: bowl_of(db, viewer, meal),
-    taken: taken_of(db, viewer, meal),
     has_opened: viewer.minute_on(date) >= opening_minute(day.meals, index),
     is_stalled: meal.is_stalled(viewer.moment),
     was_recorded_later: meal.was_recorded_later(),
     may_claim: feeding.claim_refusal(day, index, viewer.minute_on(date)) is none,
-    may_confirm: may_record and meal.portion > 0,
-    may_record_more: may_record and cut_from is not none,
+    may_confirm: may_change and is_own_claim and meal.portion > 0,
+    may_record_more: may_change and is_own_claim and cut_from is not none,
     may_reopen: may_change and viewer.may_reopen(meal),
     may_note: may_change and meal.status is :fed(_) and viewer.may_note(meal),
     may_skip: viewer.may_skip(date) and feeding.skip_refusal(meal) is none,
     may_unskip: viewer.may_skip(date)
       and feeding.unskip_refusal(day, index, viewer.minute_on(date)) is none,
     suggestion: if may_change { suggestion_for(day, index, viewer.minute_on(date)) } else { none },
-  }
-}
-
-pub fn bowl_of(db: State, viewer: Viewer, meal: Meal) -> Bowl? {
-  :fed(stamp) = meal.status else return none
-  Bowl {
-    served: deed(db, viewer, stamp),
-    portion: meal.portion,
-    note: meal.leftovers.map(it => Note { amount: it.amount, written: deed(db, viewer, it.stamp) }),
-  }
-}
-
-pub fn taken_of(db: State, viewer: Viewer, meal: Meal) -> Taken? {
-  stamp = try meal.feeder()
-  Taken {
-    by: deed(db, viewer, stamp),
-    at: stamp.at,
-    record_id: meal.record_id,
-    bowl: bowl_of(db, viewer, meal),
   }
 }
 
@@ -169,14 +149,14 @@ fn suggestion_for(day: Day, index: Int, minute: Int) -> Suggestion? {
   }
 }
 
-fn phase_of(db: State, viewer: Viewer, date: Date, day: Day, index: Int) -> Phase {
+pub fn phase_of(db: State, viewer: Viewer, date: Date, day: Day, index: Int) -> Phase {
   // The board names whoever has claimed or served a meal.
   claim if day.meals[index].status is :claimed(theirs) {
-    result is :claimed(shown) and shown.is_by(db, viewer, theirs.stamp.user_id)
+    result is :claimed(shown) and shown.by.is_by(db, viewer, theirs.stamp.user_id)
   }
 
   claim if day.meals[index].status is :fed(theirs) {
-    result is :fed(shown) | :refused(shown) and shown.is_by(db, viewer, theirs.user_id)
+    result is :fed(shown) | :refused(shown) and shown.bowl.served.is_by(db, viewer, theirs.user_id)
   }
 
   // It names whoever skipped one, and calls no other skipped.
@@ -202,15 +182,26 @@ fn phase_of(db: State, viewer: Viewer, date: Date, day: Day, index: Int) -> Phas
   meal = day.meals[index]
   opens = opening_minute(day.meals, index)
   match meal.status {
-    :claimed(held) => :claimed(deed(db, viewer, held.stamp))
-    :fed(stamp) if meal.leftovers?.amount == meal.portion => :refused(deed(db, viewer, stamp))
-    :fed(stamp) => :fed(deed(db, viewer, stamp))
+    :claimed(held) => :claimed(ShownClaim { by: deed(db, viewer, held.stamp), at: held.stamp.at })
+    :fed(stamp) => {
+      serving = Serving { bowl: bowl_of(db, viewer, meal, stamp), at: stamp.at, record_id: meal.record_id }
+      if meal.leftovers?.amount == meal.portion { :refused(serving) } else { :fed(serving) }
+    }
     :skipped(stamp) => :skipped(deed(db, viewer, stamp))
     :waiting if viewer.minute_on(date) < opens =>
       :upcoming(TimeOfDay.from_ms_since_midnight(opens * 60_000))
     :waiting => if meal.portion == 0 { :not_needed } else { :due }
     :missed if meal.portion == 0 and not day.has_spare_food() => :not_needed
     :missed => if meal.began_unrecorded { :unrecorded } else { :missed }
+  }
+}
+
+// `stamp` is the one that the meal was served with.
+pub fn bowl_of(db: State, viewer: Viewer, meal: Meal, stamp: Stamp) -> Bowl {
+  Bowl {
+    served: deed(db, viewer, stamp),
+    portion: meal.portion,
+    note: meal.leftovers.map(it => Note { amount: it.amount, written: deed(db, viewer, it.stamp) }),
   }
 }
 

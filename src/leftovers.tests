@@ -93,7 +93,7 @@ test "leftovers aren't noted on a missed meal, one that was served afresh, or an
     expect home.today() == before
 
     lunch = home.meal("Lunch")
-    home.ann.send(Server.meals.reopen(lunch, Seen.of(before.meals[1].taken)))
+    home.ann.send(Server.meals.reopen(lunch, Seen.of(before.meals[1].phase)))
     home.record(home.ann, "Lunch", 16, "12:00")
     expect home.ann.send(Server.meals.note_leftovers(lunch, bowl, 8)) fails e
       and e.message.contains("changed")

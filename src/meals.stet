@@ -6,7 +6,7 @@ import server/backend { Tx, User }
 import ../share/portion_codes { code_for }
 import ../share/scoops
 import ./access { IfBlank, Viewer }
-import ./diary { Bowl, Taken }
+import ./diary { Bowl, Phase, Serving }
 import ./model/day { Day }
 import ./model/feeding { Refusal }
 import ./model/meal { Meal }
@@ -117,22 +117,23 @@ export mutation note_leftovers(
     fail explain(db, viewer, slot.name, refusal)
   }
 
-  seen.check_unchanged(diary.bowl_of(db, viewer, day.meals[index]) else panic("it was served"))
+  :fed(served) = day.meals[index].status else panic("it was served")
+  seen.check_unchanged(diary.bowl_of(db, viewer, day.meals[index], served))
   viewer.save_day(edit db, slot.pet_id, slot.date, noted)
 }
 
 // Releases a claim, or undoes a serving.
-export mutation reopen(user: User, edit db: State, edit tx: Tx, slot: Slot, seen: Seen<Taken?>) {
+export mutation reopen(user: User, edit db: State, edit tx: Tx, slot: Slot, seen: Seen<Phase>) {
   // It only erases the serving that its sender saw.
   claim if succeeds and find(old db, user, old tx.now, slot) returns (_, found, place) {
     if found.meals[place].status is :fed(_) {
-      seen.value is some(shown) and is_serving(shown, found.meals[place])
+      seen.value is :fed(shown) | :refused(shown) and is_serving(shown, found.meals[place])
     }
   }
 
   (viewer, day, index) = find(db, user, tx.now, slot)
   seen.check_unchanged(
-    diary.taken_of(db, viewer, day.meals[index]),
+    diary.phase_of(db, viewer, slot.date, day, index),
     message: "{slot.name} has changed since you saw it, so nothing was undone. Please look again.",
   )
 
@@ -142,13 +143,12 @@ export mutation reopen(user: User, edit db: State, edit tx: Tx, slot: Slot, seen
 }
 
 // It's the same entry, and has the same time, amount and leftovers.
-spec fn is_serving(shown: Taken, meal: Meal) -> Bool {
+spec fn is_serving(shown: Serving, meal: Meal) -> Bool {
   meal.status is :fed(stamp)
     and shown.record_id == meal.record_id
     and shown.at == stamp.at
-    and shown.bowl is some(bowl)
-    and bowl.portion == meal.portion
-    and bowl.note?.amount == meal.leftovers?.amount
+    and shown.bowl.portion == meal.portion
+    and shown.bowl.note?.amount == meal.leftovers?.amount
 }
 
 export mutation skip_meal(user: User, edit db: State, edit tx: Tx, slot: Slot) {

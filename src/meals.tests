@@ -50,7 +50,7 @@ test "four people claim at once, and the three who lose are given the winner's n
       replies = tasks.map_index(people.size, i => people[i].post_call(claiming))
       winner = names[replies.find_where(reply => reply.status() == 200) else panic("nobody won")]
       expect replies.count(reply => reply.contains("{winner} has already claimed")) == 3
-      expect home.today().meals[0].phase is :claimed(by) and by.name == winner
+      expect home.today().meals[0].phase is :claimed(held) and held.by.name == winner
     })
   })
 }
@@ -82,7 +82,7 @@ test "nobody else confirms a claim, and family can only release it once it has s
       and e.message == "Bo has already claimed Breakfast."
 
     set_clock("09:24")
-    releasing = Server.meals.reopen(breakfast, Seen.of(home.today().meals[0].taken))
+    releasing = Server.meals.reopen(breakfast, Seen.of(home.today().meals[0].phase))
     expect cy.send(releasing) fails e and e.kind is :forbidden
 
     set_clock("09:26")
@@ -101,7 +101,7 @@ test "a release that arrives after the confirmation doesn't undo it" {
     home = home_with_rex()
     (bo, breakfast) = (home.add("Bo"), home.meal("Breakfast"))
     bo.send(Server.meals.claim_meal(breakfast))
-    releasing = Server.meals.reopen(breakfast, Seen.of(home.today().meals[0].taken))
+    releasing = Server.meals.reopen(breakfast, Seen.of(home.today().meals[0].phase))
     bo.send(Server.meals.confirm(breakfast, 8))
     expect home.ann.send(releasing) fails e and e.code == "changed_elsewhere"
   })
@@ -112,7 +112,7 @@ test "an owner can undo someone's confirmation, and family can't" with test_tabs
     home = home_with_rex()
     home.feed(home.add("Bo"), "Breakfast")
     set_clock("10:30")
-    undoing = Server.meals.reopen(home.meal("Breakfast"), Seen.of(home.today().meals[0].taken))
+    undoing = Server.meals.reopen(home.meal("Breakfast"), Seen.of(home.today().meals[0].phase))
     expect home.add("Cy").send(undoing) fails e and e.kind is :forbidden
 
     tab = home.ann.open_tab("/")
@@ -134,7 +134,7 @@ test "a late meal that's given back is set aside in full again, even after a res
 
     kill()
     start([])
-    home.ann.send(Server.meals.reopen(home.meal("Breakfast"), Seen.of(home.today().meals[0].taken)))
+    home.ann.send(Server.meals.reopen(home.meal("Breakfast"), Seen.of(home.today().meals[0].phase)))
     home.ann.send(Server.treats.take_back(treat))
     expect home.today().totals.set_aside == 8 and home.today().totals.left == 16
   })

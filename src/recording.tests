@@ -171,7 +171,7 @@ test "a recorded time is on the household's clock, and can't be one that it skip
 
     given_at = each("00:00", "01:59", "10:00")
     home.record(home.ann, "Breakfast", 8, given_at)
-    expect home.today().meals[0].phase is :fed(by) and by.time == at(given_at)
+    expect home.today().meals[0].phase is :fed(serving) and serving.bowl.served.time == at(given_at)
   })
 }
 

@@ -128,14 +128,15 @@ pub fn Home.skip_meal(self, name: Str) {
 pub fn bowl_seen_by(person: TestClient, name: Str) -> Seen<Bowl> {
   shown = copy person.send(Server.board.today())[0].pets[0].today.meals
   meal = shown.first_where(it => it.name == name) else panic("no such meal")
-  Seen.of(meal.bowl else panic("it wasn't served"))
+  (:fed(serving) | :refused(serving)) = meal.phase else panic("it wasn't served")
+  Seen.of(serving.bowl)
 }
 
 // Has someone release the claim on one of today's meals, or undo its serving.
 pub fn Home.reopen(self, person: TestClient, name: Str) {
   day = @today_for(person)
   meal = day.meals.first_where(it => it.name == name) else panic("no such meal")
-  person.send(Server.meals.reopen(@meal(name, day.date.day), Seen.of(meal.taken)))
+  person.send(Server.meals.reopen(@meal(name, day.date.day), Seen.of(meal.phase)))
 }
 
 // Has someone note the leftovers of one of today's meals.

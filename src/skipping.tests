@@ -211,7 +211,9 @@ test "of those who skip and claim a meal at once, one gets their way, and the re
 
       winner = names[replies.find_where(reply => reply.status() == 200) else panic("nobody won")]
       expect replies.count(reply => reply.contains("{winner} has already")) == 2
-      expect home.today().meals[0].phase is :claimed(by) | :skipped(by) and by.name == winner
+      phase = copy home.today().meals[0].phase
+      expect (phase is :claimed(held) and held.by.name == winner)
+        or (phase is :skipped(by) and by.name == winner)
     })
   })
 }

@@ -85,7 +85,8 @@ def fill_household():
         assert not call("meals/record", slot=slot, portion=160, given_at="00:00")
         card = call("board/today")[0]["pets"][1]
         shown = card["today"] if card["today"]["date"] == day["date"] else card["yesterday"]["logged"]
-        refusal = call("meals/note_leftovers", slot=slot, seen=shown["meals"][i]["bowl"], amount=160)
+        bowl = shown["meals"][i]["phase"]["fed"]["bowl"]
+        refusal = call("meals/note_leftovers", slot=slot, seen=bowl, amount=160)
         assert not refusal, refusal
     print(f"Recording a full day's meals and leftovers took {(time.monotonic() - started) * 1000:.0f} ms.")
     entries = call("history/fortnight", pet_id=pets[1], until=day["date"])["entries"]
@@ -95,12 +96,13 @@ def fill_household():
     # Each is undone, though not by someone who hadn't seen its leftovers.
     started = time.monotonic()
     for meal in shown["meals"]:
-        if not (taken := meal.get("taken")):
+        if "refused" not in meal["phase"]:
             continue
         slot = {"pet_id": pets[1], "date": day["date"], "name": meal["name"]}
-        stale = {**taken, "bowl": {**taken["bowl"], "note": None}}
+        serving = meal["phase"]["refused"]
+        stale = {"fed": {**serving, "bowl": {**serving["bowl"], "note": None}}}
         assert "has changed" in call("meals/reopen", slot=slot, seen=stale)["message"]
-        refusal = call("meals/reopen", slot=slot, seen=taken)
+        refusal = call("meals/reopen", slot=slot, seen=meal["phase"])
         assert not refusal, refusal
     print(f"Undoing a full day's meals took {(time.monotonic() - started) * 1000:.0f} ms.")
 

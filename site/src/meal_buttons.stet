@@ -24,11 +24,11 @@ pub view FeedButtons(pet: PetCard, date: Date, meal: ShownMeal, edit measured: M
         if meal.phase is :due { "Claim {meal.name}" } else { "Claim {meal.name} late" }
       </button>
     }
-    if meal.may_confirm and meal.taken is some(taken) {
+    if meal.may_confirm and meal.phase is :claimed(held) {
       <ConfirmButton
-        key={taken.at}
+        key={held.at}
         slot={@slot}
-        claimed_at={taken.at}
+        claimed_at={held.at}
         portion={meal.portion}
         measured={edit @measured}
       />
@@ -36,9 +36,9 @@ pub view FeedButtons(pet: PetCard, date: Date, meal: ShownMeal, edit measured: M
     if meal.may_record_more and meal.cut_from is some(cut_from) {
       <ServedMoreButton key={meal.name} slot={@slot} cut_from={cut_from} cut_to={meal.portion}/>
     }
-    if meal.may_reopen and meal.phase is :claimed(by) {
+    if meal.may_reopen and meal.phase is :claimed(held) {
       <button on.click={await reopen(@slot, meal)}>
-        if by.is_you { "Give it back" } else { "Release the claim" }
+        if held.by.is_you { "Give it back" } else { "Release the claim" }
       </button>
     }
   </div>
@@ -133,7 +133,7 @@ pub view UndoButton(pet_id: Text, date: Date, meal: ShownMeal) {
 // Reopening a meal that was served gets it served twice, so this asks first, unless the person is
 // giving back their own claim.
 fn reopen(slot: Slot, meal: ShownMeal) {
-  is_own_claim = meal.phase is :claimed(by) and by.is_you
+  is_own_claim = meal.phase is :claimed(held) and held.by.is_you
   detail = "Only go on if you're sure, since someone could then serve it again."
   if is_own_claim
       or await dialog.confirm(
@@ -142,6 +142,6 @@ fn reopen(slot: Slot, meal: ShownMeal) {
         accept: "It wasn't served",
       ) {
     // allow(unchecked-edit): this is the meal as it was shown when the button was pressed.
-    await Server.meals.reopen(slot, Seen.of(meal.taken))
+    await Server.meals.reopen(slot, Seen.of(meal.phase))
   }
 }

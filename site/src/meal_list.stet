@@ -30,7 +30,7 @@ view MealRow(pet_id: Text, date: Date, meal: ShownMeal, is_blank: Bool) {
       </small>
       if wording.leftovers(meal) is some(line) { <small>{line}</small> }
     </div>
-    if meal.may_reopen and meal.bowl is not none {
+    if meal.may_reopen and meal.phase is :fed(_) | :refused(_) {
       <UndoButton pet_id={pet_id} date={date} meal={meal}/>
     }
     <span
@@ -42,8 +42,8 @@ view MealRow(pet_id: Text, date: Date, meal: ShownMeal, is_blank: Bool) {
     <footer>
       <RecordButton pet_id={pet_id} date={date} meal={meal}/>
       <SkipButton pet_id={pet_id} date={date} meal={meal}/>
-      if meal.bowl is some(bowl) {
-        <LeftoversButton key={date} pet_id={pet_id} date={date} meal={meal} bowl={bowl}/>
+      if meal.phase is :fed(serving) | :refused(serving) {
+        <LeftoversButton key={date} pet_id={pet_id} date={date} meal={meal} bowl={serving.bowl}/>
       }
     </footer>
   </li>

@@ -1,7 +1,7 @@
 // The sentences that the board says about a day.
 import locale
 import ../../share/scoops
-import ../../src/diary { Deed, ShownDay, ShownMeal }
+import ../../src/diary { Deed, Serving, ShownDay, ShownMeal }
 
 pub type Tone = good | busy | warning | bad | calm | quiet
 
@@ -25,23 +25,23 @@ pub fn answer(pet: Str, meal: ShownMeal) -> Answer {
     :upcoming(_) | :due => Answer(:calm, "Not yet", "{meal.name} is at {time}.")
     :claimed(_) if meal.portion == 0 =>
       Answer(:warning, "Don't fill the bowl", "There's no longer anything left for {meal.name}.")
-    :claimed(by) if by.is_you and not meal.is_stalled => Answer(
+    :claimed(held) if held.by.is_you and not meal.is_stalled => Answer(
       :busy,
       "Serve {pet} {scoops.text(meal.portion)}",
       "{meal.name} is yours. Confirm when the bowl is down.",
     )
-    :claimed(by) if meal.is_stalled => Answer(
+    :claimed(held) if meal.is_stalled => Answer(
       :warning,
-      if by.is_you { "Did you feed {pet}?" } else { "Maybe. Ask {by.name}" },
-      "{meal.name} was claimed by {byline(by)}, and isn't confirmed.",
+      if held.by.is_you { "Did you feed {pet}?" } else { "Maybe. Ask {held.by.name}" },
+      "{meal.name} was claimed by {byline(held.by)}, and isn't confirmed.",
     )
-    :claimed(by) => Answer(
+    :claimed(held) => Answer(
       :busy,
-      "{by.name} is feeding {pet} now",
-      "{meal.name} was claimed at {locale.time(by.time)}.",
+      "{held.by.name} is feeding {pet} now",
+      "{meal.name} was claimed at {locale.time(held.by.time)}.",
     )
-    :fed(by) => Answer(:good, "Yes, {pet} has eaten", served_by(meal, by))
-    :refused(by) => Answer(:bad, "No, {pet} refused {meal.name}", served_by(meal, by))
+    :fed(serving) => Answer(:good, "Yes, {pet} has eaten", served_by(meal, serving))
+    :refused(serving) => Answer(:bad, "No, {pet} refused {meal.name}", served_by(meal, serving))
     :missed => Answer(:bad, "No, {pet} missed a meal", "{meal.name} was due at {time}.")
     :skipped(by) => Answer(:quiet, "{meal.name} is skipped", "It was skipped by {byline(by)}.")
     :not_needed => Answer(:warning, "No meal for now", "There's not enough left for {meal.name}.")
@@ -59,9 +59,9 @@ pub fn status(meal: ShownMeal) -> Text {
     :upcoming(opens) if meal.portion > 0 => "Can be claimed from {locale.time(opens)}"
     :upcoming(_) | :not_needed => "Nothing left for it"
     :due => "Ready to be claimed"
-    :claimed(by) => "Claimed by {byline(by)}"
-    :fed(by) => "Fed by {feeder(meal, by)}"
-    :refused(by) => "Refused. Served by {feeder(meal, by)}"
+    :claimed(held) => "Claimed by {byline(held.by)}"
+    :fed(serving) => "Fed by {feeder(meal, serving)}"
+    :refused(serving) => "Refused. Served by {feeder(meal, serving)}"
     :missed => "Missed"
     :skipped(by) => "Skipped by {byline(by)}"
     :unrecorded => "Not recorded"
@@ -73,7 +73,8 @@ pub fn cut_notice(meal: ShownMeal) -> Text? {
 }
 
 pub fn leftovers(meal: ShownMeal) -> Text? {
-  note = try (try meal.bowl).note
+  (:fed(serving) | :refused(serving)) = meal.phase else return none
+  note = try serving.bowl.note
   eaten = if note.amount == meal.portion {
     "none"
   } else {
@@ -83,13 +84,14 @@ pub fn leftovers(meal: ShownMeal) -> Text? {
   "Ate {eaten} of {scoops.text(meal.portion)}, noted by {whom(note.written)}"
 }
 
-fn served_by(meal: ShownMeal, deed: Deed) -> Text {
-  served = "{meal.name} was served by {feeder(meal, deed)}."
+fn served_by(meal: ShownMeal, serving: Serving) -> Text {
+  served = "{meal.name} was served by {feeder(meal, serving)}."
   if leftovers(meal) is some(line) { "{served} {line}." } else { served }
 }
 
-fn feeder(meal: ShownMeal, deed: Deed) -> Text {
-  if meal.was_recorded_later { "{byline(deed)}, recorded later" } else { byline(deed) }
+fn feeder(meal: ShownMeal, serving: Serving) -> Text {
+  line = byline(serving.bowl.served)
+  if meal.was_recorded_later { "{line}, recorded later" } else { line }
 }
 
 pub fn byline(deed: Deed) -> Text { "{whom(deed)} at {locale.time(deed.time)}" }
