@@ -2,9 +2,10 @@
 import widgets/dialog
 import ../../share/scoops { quarter }
 
-// It closes once `on.save` has succeeded. A refusal is shown in it.
-pub view EntryDialog(title: Str, detail: Str, accept: Str, children: view(), on.save, on.close) {
-  <dialog.Dialog aria-label={title} on.close={on.close()}>
+// It closes once `on.save` has succeeded. A refusal is shown in it. A screen reader calls it by its
+// `name`, or else its title.
+pub view EntryDialog(title: Str, name: Str? = none, detail: Str, accept: Str, children: view(), on.save, on.close) {
+  <dialog.Dialog aria-label={name else title} on.close={on.close()}>
     <form
       data-never-store=""
       on.submit={
@@ -22,11 +23,11 @@ pub view EntryDialog(title: Str, detail: Str, accept: Str, children: view(), on.
   </dialog.Dialog>
 }
 
-pub view PortionField(label: Str, most: Int, edit portion: Int) {
+pub view PortionField(label: Str, least: Int = quarter, most: Int, edit portion: Int) {
   <label>
     {label}
     <select value={edit @portion}>
-      for choice in quarter..=most by quarter {
+      for choice in least..=most by quarter {
         <option value="{choice}">{scoops.text(choice)}</option>
       }
     </select>

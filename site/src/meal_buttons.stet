@@ -8,6 +8,7 @@ import ../../share/scoops { quarter }
 import ../../src/board { PetCard }
 import ../../src/diary { Phase, ShownMeal }
 import ../../src/meals { Slot }
+import ./entry_dialog { EntryDialog, PortionField }
 import ./wording { is_being_fed }
 
 // For each of the person's claims, by when it was made, the portion that they were first asked to
@@ -74,26 +75,16 @@ view ServedMoreButton(slot: Slot, cut_from: Int, cut_to: Int) {
 
   <button on.click={@is_asking = true}>"I had already served more"</button>
   if @is_asking {
-    <dialog.Dialog aria-label="Record {slot.name}" on.close={@is_asking = false}>
-      <form on.submit={await Server.meals.record_more(slot, @served)}>
-        <hgroup>
-          <h2>"How much had you served?"</h2>
-          <p>"It will count as {slot.name}, even if that takes the day over its allowance."</p>
-        </hgroup>
-        <label>
-          "What you served"
-          <select value={edit @served}>
-            for portion in cut_to + quarter..=cut_from by quarter {
-              <option value="{portion}">{scoops.text(portion)}</option>
-            }
-          </select>
-        </label>
-        <footer>
-          <button class="primary">"Record it"</button>
-          <button type="button" on.click={@is_asking = false}>"Cancel"</button>
-        </footer>
-      </form>
-    </dialog.Dialog>
+    <EntryDialog
+      name="Record {slot.name}"
+      title="How much had you served?"
+      detail="It will count as {slot.name}, even if that takes the day over its allowance."
+      accept="Record it"
+      on.save={await Server.meals.record_more(slot, @served)}
+      on.close={@is_asking = false}
+    >
+      <PortionField label="What you served" least={cut_to + quarter} most={cut_from} portion={edit @served}/>
+    </EntryDialog>
   }
 }
 
