@@ -15,7 +15,7 @@ import ./meals
 import ./people
 import ./pets
 import ./reset
-import ./scenes { Home, bowl_seen_by, dog, family, home_with_rex, id_of, sitter_until }
+import ./scenes { Home, dog, family, home_with_rex, id_of, sitter_until }
 import ./treats { Given, When }
 
 // This fails if someone can see or change what's another household's. It finds each export by
@@ -55,7 +55,7 @@ test "a stranger, a past sitter and someone who was removed learn nothing of a h
       (removed, past_sitter) = (home.add("Bo"), home.add("Sam", sitter_until(1)))
       home.ann.send(Server.people.remove(home.id, id_of(removed)))
       home.feed(home.ann, "Breakfast")
-      bowl = bowl_seen_by(home.ann, "Breakfast")
+      bowl = home.bowl_seen_by(home.ann, "Breakfast")
       served = copy home.today().meals[0].phase
       move_clock(24h)
       outsiders = [joined("Mal"), removed, past_sitter, anonymous()]

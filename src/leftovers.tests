@@ -5,7 +5,7 @@ import test_tabs { css }
 import server/scenarios { wait }
 import ./main { play }
 import ./meals
-import ./scenes { a_week_on, bowl_seen_by, home_with_rex, set_clock, sitter_until }
+import ./scenes { a_week_on, home_with_rex, set_clock, sitter_until }
 
 with scenarios
 
@@ -87,7 +87,7 @@ test "leftovers aren't noted on a missed meal, one that was served afresh, or an
   play(() => {
     home = a_week_on("12:00")
     home.feed(home.ann, "Lunch")
-    (before, bowl) = (home.today(), bowl_seen_by(home.ann, "Lunch"))
+    (before, bowl) = (home.today(), home.bowl_seen_by(home.ann, "Lunch"))
     expect home.ann.send(Server.meals.note_leftovers(home.meal("Breakfast"), bowl, 2)) fails e
       and e.message == "Breakfast hasn't been served, so it has no leftovers."
     expect home.today() == before
@@ -98,7 +98,7 @@ test "leftovers aren't noted on a missed meal, one that was served afresh, or an
     expect home.ann.send(Server.meals.note_leftovers(lunch, bowl, 8)) fails e
       and e.message.contains("changed")
 
-    current = bowl_seen_by(home.ann, "Lunch")
+    current = home.bowl_seen_by(home.ann, "Lunch")
     set_clock("00:00", day: 10)
     expect home.ann.send(Server.meals.note_leftovers(lunch, current, 8)) fails e
       and e.message.contains("another day")
@@ -136,7 +136,7 @@ test "of those who note leftovers at once, one does, and the rest are told who" 
     (home, names) = (home_with_rex(), ["Bo", "Cy", "Di"])
     people = names.map(name => home.add(name))
     home.feed(home.ann, "Breakfast")
-    bowl = bowl_seen_by(people[0], "Breakfast")
+    bowl = home.bowl_seen_by(people[0], "Breakfast")
     simulate(only: [], () => {
       replies = tasks.map_index(people.size, i => {
         people[i].post_call(Server.meals.note_leftovers(home.meal("Breakfast"), bowl, 2 + 2 * i))

@@ -125,9 +125,9 @@ pub fn Home.skip_meal(self, name: Str) {
 }
 
 // One of today's served meals, as this person sees it.
-pub fn bowl_seen_by(person: TestClient, name: Str) -> Seen<Bowl> {
-  shown = copy person.send(Server.board.today())[0].pets[0].today.meals
-  meal = shown.first_where(it => it.name == name) else panic("no such meal")
+pub fn Home.bowl_seen_by(self, person: TestClient, name: Str) -> Seen<Bowl> {
+  day = @today_for(person)
+  meal = day.meals.first_where(it => it.name == name) else panic("no such meal")
   (:fed(serving) | :refused(serving)) = meal.phase else panic("it wasn't served")
   Seen.of(serving.bowl)
 }
@@ -142,5 +142,5 @@ pub fn Home.reopen(self, person: TestClient, name: Str) {
 // Has someone note the leftovers of one of today's meals.
 pub fn Home.note(self, writer: TestClient, name: Str, amount: Int?) {
   slot = @meal(name, @today().date.day)
-  writer.send(Server.meals.note_leftovers(slot, bowl_seen_by(writer, name), amount))
+  writer.send(Server.meals.note_leftovers(slot, @bowl_seen_by(writer, name), amount))
 }
