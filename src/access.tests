@@ -33,7 +33,7 @@ test "each route keeps households apart" with scenarios {
 
 // A seed takes about 45 seconds, so this tries three of the 128. Its report names any mutation that
 // it never got to save a change, which should only be reopen. An Undo is for one serving, so it
-// can't be replayed.
+// can't be replayed, and drawn_undos.tests covers it instead.
 test "no request breaks a rule or panics" with scenarios {
   set_time_limit(10m)
   request_search.run(play, each(0, 1, 2), set_up_household)
