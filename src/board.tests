@@ -1,11 +1,37 @@
-import test_tabs { BrowserTab, css }
+import test_tabs { BrowserTab, css, open_tab }
 import server/scenarios { becomes_true }
 import ../share/plans { Mealtime, at }
+import ./account { join_by_form }
 import ./main { play }
 import ./meals
 import ./scenes { Home, a_week_on, home_with_rex, set_clock }
 
 with scenarios
+
+test "the README's example runs as shown, at any time before 11 PM" with test_tabs {
+  play(() => {
+    now = each("00:00", "12:34", "22:59")
+    set_clock(now, day: 2)
+    tab = open_tab("/")
+    join_by_form(tab, "Ann")
+    tab.type("Household name", "Elm Street")
+    tab.click("Start the household")
+    tab.click("Add a pet")
+    tab.type("Pet's name", "Rex")
+    tab.type("Time of meal 1", now)
+    tab.type("Time of meal 2", "23:59")
+    for (button, headline, next, meal, left) in [
+      ("Add the pet", "Not yet", "1 scoop", "Breakfast", "2 scoops"),
+      ("Claim Breakfast", "Serve Rex 1 scoop", "1 scoop", "Breakfast", "2 scoops"),
+      ("I served 1 scoop", "Yes, Rex has eaten", "1 scoop", "Dinner", "1 scoop"),
+      ("Log Biscuit", "Yes, Rex has eaten", "¾ scoop", "Dinner", "⅞ scoop"),
+    ] {
+      tab.click(button)
+      expect tab.texts(css(".headline, .figures dd:not(.muted)")) == [headline, next, left]
+      expect tab.has_text(css(".next-portion"), meal)
+    }
+  })
+}
 
 test "an open board shows a meal as missed by itself, and the later ones stay as they were"
     with test_tabs {
