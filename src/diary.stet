@@ -184,7 +184,12 @@ pub fn phase_of(db: State, viewer: Viewer, date: Date, day: Day, index: Int) -> 
   match meal.status {
     :claimed(held) => :claimed(ShownClaim { by: deed(db, viewer, held.stamp), at: held.stamp.at })
     :fed(stamp) => {
-      serving = Serving { bowl: bowl_of(db, viewer, meal, stamp), at: stamp.at, record_id: meal.record_id }
+      serving = Serving {
+        bowl: bowl_of(db, viewer, meal, stamp),
+        at: stamp.at,
+        record_id: meal.record_id,
+      }
+
       if meal.leftovers?.amount == meal.portion { :refused(serving) } else { :fed(serving) }
     }
     :skipped(stamp) => :skipped(deed(db, viewer, stamp))

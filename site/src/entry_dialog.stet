@@ -4,7 +4,15 @@ import ../../share/scoops { quarter }
 
 // It closes once `on.save` has succeeded. A refusal is shown in it. A screen reader calls it by its
 // `name`, or else its title.
-pub view EntryDialog(title: Str, name: Str? = none, detail: Str, accept: Str, children: view(), on.save, on.close) {
+pub view EntryDialog(
+  title: Str,
+  name: Str? = none,
+  detail: Str,
+  accept: Str,
+  children: view(),
+  on.save,
+  on.close,
+) {
   <dialog.Dialog aria-label={name else title} on.close={on.close()}>
     <form
       data-never-store=""

@@ -38,7 +38,8 @@ view LooseEnd(pet: PetCard, date: Date, meal: ShownMeal, title: Str, edit measur
   (tone, sentence) = match meal.phase {
     :missed => (Tone.bad, "{title} was missed. Later meals won't make up for it.")
     :refused(_) => (Tone.bad, "{title} was refused. Later meals won't make up for it.")
-    :claimed(held) => (Tone.warning, "{title} was claimed by {byline(held.by)}, and isn't confirmed.")
+    :claimed(held) =>
+      (Tone.warning, "{title} was claimed by {byline(held.by)}, and isn't confirmed.")
     else => if is_offered(pet, meal) { (Tone.calm, "{title} can be claimed now.") } else { return }
   }
 

@@ -83,7 +83,12 @@ view ServedMoreButton(slot: Slot, cut_from: Int, cut_to: Int) {
       on.save={await Server.meals.record_more(slot, @served)}
       on.close={@is_asking = false}
     >
-      <PortionField label="What you served" least={cut_to + quarter} most={cut_from} portion={edit @served}/>
+      <PortionField
+        label="What you served"
+        least={cut_to + quarter}
+        most={cut_from}
+        portion={edit @served}
+      />
     </EntryDialog>
   }
 }
